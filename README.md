@@ -1,0 +1,3 @@
+# predicates
+
+Always-correct side, circle and sphere tests on floating-point coordinates.
