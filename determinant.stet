@@ -1,0 +1,71 @@
+// Each of the four tests is the sign of a determinant. The formulas are written once, here, and
+// each stage runs them on its own kind of number.
+
+import arrays
+
+pub trait Arithmetic: Owned + Copy {
+  plus(self, other: Self) -> Self
+  minus(self, other: Self) -> Self
+  times(self, other: Self) -> Self
+}
+
+// The determinant of n points in d dimensions. With d + 1 points it's a side test, and with d + 2
+// it's a circle or sphere test. The first point is used as the origin, so a coordinate only comes
+// in through `difference`, which subtracts its second argument from its first.
+pub inline fn of<T: Arithmetic, d, n>(points: [[F64; d]; n], difference: fn(F64, F64) -> T) -> T {
+  u = offset(points[1], points[0], difference)
+  v = offset(points[2], points[0], difference)
+  if n == 3 {
+    area(u, v)
+  } else {
+    w = offset(points[3], points[0], difference)
+    if d == 2 {
+      circle(u, v, w)
+    } else if n == 4 {
+      volume(u[2], v[2], w[2], area(v, w), area(u, w), area(u, v))
+    } else {
+      sphere(u, v, w, offset(points[4], points[0], difference))
+    }
+  }
+}
+
+inline fn offset<T: Arithmetic, d>(
+  point: [F64; d],
+  origin: [F64; d],
+  difference: fn(F64, F64) -> T,
+) -> [T; d] {
+  arrays.filled_by(axis => difference(point[axis], origin[axis]))
+}
+
+// The 2 by 2 determinant of the first two coordinates.
+inline fn area<T: Arithmetic, d>(u: [T; d], v: [T; d]) -> T {
+  u[0].times(v[1]).minus(u[1].times(v[0]))
+}
+
+// A 3 by 3 determinant, from its last column and the areas that are left without each row.
+inline fn volume<T: Arithmetic>(u: T, v: T, w: T, vw: T, uw: T, uv: T) -> T {
+  u.times(vw).minus(v.times(uw)).plus(w.times(uv))
+}
+
+// The squared length. With this as an extra coordinate, the points of a circle lie on a plane, and
+// the points inside the circle are below that plane.
+inline fn lift<T: Arithmetic, d>(u: [T; d]) -> T {
+  flat = u[0].times(u[0]).plus(u[1].times(u[1]))
+  if d == 2 { flat } else { flat.plus(u[2].times(u[2])) }
+}
+
+// The lifted volume, with the areas reversed so that inside is positive.
+inline fn circle<T: Arithmetic, d>(u: [T; d], v: [T; d], w: [T; d]) -> T {
+  volume(lift(u), lift(v), lift(w), area(w, v), area(w, u), area(v, u))
+}
+
+// The lifted 4 by 4 determinant, negated so that inside is positive.
+inline fn sphere<T: Arithmetic, d>(u: [T; d], v: [T; d], w: [T; d], p: [T; d]) -> T {
+  (uv, uw, up) = (area(u, v), area(u, w), area(u, p))
+  (vw, vp, wp) = (area(v, w), area(v, p), area(w, p))
+  from_u = lift(u).times(volume(v[2], w[2], p[2], wp, vp, vw))
+  from_v = lift(v).times(volume(u[2], w[2], p[2], wp, up, uw))
+  from_w = lift(w).times(volume(u[2], v[2], p[2], vp, up, uv))
+  from_p = lift(p).times(volume(u[2], v[2], w[2], vw, uw, uv))
+  from_u.minus(from_v).plus(from_w.minus(from_p))
+}

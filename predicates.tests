@@ -1,0 +1,58 @@
+const origin: Point3 = [0.0, 0.0, 0.0]
+const unit_x: Point3 = [1.0, 0.0, 0.0]
+const unit_y: Point3 = [0.0, 1.0, 0.0]
+const unit_z: Point3 = [0.0, 0.0, 1.0]
+
+test "left is positive" {
+  expect side_of_line([0, 0], [2, 0], [1, 1]).sign == 1
+  expect side_of_line([0, 0], [2, 0], [1, -1]).sign == -1
+  expect side_of_line([0, 0], [2, 0], [7, -0.0]).sign == 0
+}
+
+test "above is positive" {
+  expect side_of_plane(origin, unit_x, unit_y, [5, 5, 1]).sign == 1
+  expect side_of_plane(origin, unit_x, unit_y, [5, 5, -1]).sign == -1
+  expect side_of_plane(origin, unit_x, unit_y, [5, 5, 0]).sign == 0
+}
+
+test "inside a counterclockwise circle is positive" {
+  expect in_circle([5, 0], [0, 5], [-5, 0], [3, -3]).sign == 1
+  expect in_circle([5, 0], [0, 5], [-5, 0], [3, -5]).sign == -1
+  expect in_circle([5, 0], [0, 5], [-5, 0], [3, -4]).sign == 0
+  expect in_circle([0, 5], [5, 0], [-5, 0], [3, -3]).sign == -1
+}
+
+test "inside a sphere whose fourth point is above the others is positive" {
+  expect in_sphere(origin, unit_x, unit_y, unit_z, [0.5, 0.5, 0.5]).sign == 1
+  expect in_sphere(origin, unit_x, unit_y, unit_z, [1, 1, 2]).sign == -1
+  expect in_sphere(origin, unit_x, unit_y, unit_z, [1, 1, 1]).sign == 0
+  expect in_sphere(origin, unit_y, unit_x, unit_z, [0.5, 0.5, 0.5]).sign == -1
+}
+
+// Ordinary arithmetic gets about half of this neighborhood wrong (Kettner and others, "Classroom
+// examples of robustness problems in geometric computations").
+test "the floats around a diagonal are on the side that their coordinates say" {
+  for i in 0..32 {
+    for j in 0..32 {
+      point = [0.5 + F64(i).ldexp(-53), 0.5 + F64(j).ldexp(-53)]
+      expect side_of_line(point, [12, 12], [24, 24]).sign == (j - i).sign()
+    }
+  }
+}
+
+test "the largest and smallest floats can be in one call" {
+  (huge, tiny) = (F64.max_value(), F64.from_bits(1))
+  expect side_of_line([-huge, -huge], [huge, huge], [0, tiny]).sign == 1
+  expect side_of_line([-huge, -huge], [huge, huge], [tiny, tiny]).sign == 0
+  expect side_of_plane([-huge, 0, 0], [huge, 0, 0], [0, tiny, 0], [0, 0, -tiny]).sign == -1
+  expect in_circle([huge, 0], [0, huge], [-huge, 0], [tiny, -huge]).sign == -1
+  (a, b, c, d) = ([huge, 0, 0], [0, huge, 0], [-huge, 0, 0], [0, 0, huge])
+  expect in_sphere(a, b, c, d, [0, 0, -huge]).sign == 0
+  expect in_sphere(a, b, c, d, [tiny, 0, -huge]).sign == -1
+}
+
+test "a refusal names the first point that isn't finite" {
+  expect side_of_line([0, 0], [F64.nan(), 0], [0, F64.infinity()]) fails NotFinite { position: 1 }
+  expect "{NotFinite { position: 1 }}"
+    == "the point at position 1 has a coordinate that isn't finite"
+}

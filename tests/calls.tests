@@ -1,0 +1,16 @@
+// Lets one generic test cover all four of the package's functions.
+
+import predicates { Answer, in_circle, in_sphere, side_of_line, side_of_plane }
+
+// Calls the function that takes n points in d dimensions.
+pub fn ask<d, n>(points: [[F64; d]; n]) -> Answer {
+  if d == 2 {
+    flat = points.map(point => [point[0], point[1]])
+    if n == 3 { return side_of_line(flat[0], flat[1], flat[2]) }
+    return in_circle(flat[0], flat[1], flat[2], flat[3])
+  }
+
+  solid = points.map(point => [point[0], point[1], point[2]])
+  if n == 4 { return side_of_plane(solid[0], solid[1], solid[2], solid[3]) }
+  in_sphere(solid[0], solid[1], solid[2], solid[3], solid[4])
+}

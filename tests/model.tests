@@ -1,0 +1,45 @@
+// The four tests as a textbook gives them: the determinant of a matrix of whole numbers, expanded
+// along its first row. It shares no code with the package.
+
+import big { Integer }
+
+// The float times 2^1074, which is a whole number for every finite float.
+pub fn whole(x: F64) -> Integer {
+  exponent = Int((x.bits() >> 52) & 0x7ff)
+  fraction = Integer.from_int(Int(x.bits() & 0xf_ffff_ffff_ffff))
+  size = if exponent == 0 { fraction } else { fraction.add_int(1 << 52).shl(exponent - 1) }
+  if x < 0.0 { size.neg() } else { size }
+}
+
+// Each row is 1 and a point's coordinates. For a circle or a sphere it ends with minus the point's
+// squared length, so that inside is positive.
+fn matrix<d, n>(points: [[F64; d]; n]) -> List<List<Integer>> {
+  points.map(point => {
+    var row: List<Integer> = [Integer.from_int(1)], squares = Integer.from_int(0)
+    for x in point {
+      row.push(whole(x))
+      squares = squares.add(whole(x).mul(whole(x)))
+    }
+
+    if n == d + 2 { row.push(squares.neg()) }
+    row
+  })
+}
+
+fn expand(rows: [List<Integer>], columns: [Int]) -> Integer {
+  if rows.is_empty() { return Integer.from_int(1) }
+  var total = Integer.from_int(0)
+  for at, column in columns {
+    term = rows[0][column].mul(expand(rows[1..], columns.filter(other => other != column)))
+    total = if at % 2 == 0 { total.add(term) } else { total.sub(term) }
+  }
+
+  total
+}
+
+// The determinant, in the units that `whole` gives each coordinate.
+pub fn value<d, n>(points: [[F64; d]; n]) -> Integer {
+  expand(matrix(points), List.filled_by(n, column => column))
+}
+
+pub fn sign<d, n>(points: [[F64; d]; n]) -> Int { value(points).sign() }

@@ -1,0 +1,103 @@
+// Points that are hard to judge. Random ones almost never are, so these are built on purpose.
+
+import arrays
+import random { Rng }
+
+pub type Shape =
+  | scattered  // Anywhere in a box.
+  | grid       // Small whole numbers, which often tie and often repeat a point.
+  | rounded    // On one line, plane, circle or sphere, until they were rounded.
+  | tied       // Exactly on one, with coordinates of such mixed sizes that subtracting them rounds.
+  | nudged     // The same, with one coordinate moved to the next float.
+  | extreme    // Drawn from a few floats of any size.
+
+// With d + 1 points the sample is for a side test, and with d + 2 for a circle or a sphere.
+pub fn draw<d, n>(edit rng: Rng, shape: Shape) -> [[F64; d]; n] {
+  var points = [[0.0; d]; n]
+  match shape {
+    :scattered => fill(edit points, () => signed(edit rng))
+    :grid => fill(edit points, () => F64(rng.between(-1, 1)))
+    :rounded => if n == d + 1 {
+      near_flat(edit points, edit rng)
+    } else {
+      near_round(edit points, edit rng)
+    }
+    :tied => tie(edit points, edit rng)
+    :nudged => {
+      tie(edit points, edit rng)
+      edit x = points[rng.below(n)][rng.below(d)]
+      x = x.nextafter(signed(edit rng).sign() * F64.infinity())
+    }
+    :extreme => {
+      pool = List.filled_by(rng.between(2, 8), _ => any_float(edit rng))
+      fill(edit points, () => pool[rng.below(pool.size)])
+    }
+  }
+
+  rng.shuffle(edit points)
+  points
+}
+
+// A sample that's often scaled, as a whole or along each axis, to where its products overflow or
+// underflow.
+pub fn draw_at_any_scale<d, n>(edit rng: Rng, shape: Shape) -> [[F64; d]; n] {
+  points = draw<d, n>(edit rng, shape)
+  if shape == :extreme or rng.chance(0.3) { return points }
+
+  degree = if n == d + 1 { d } else { n }
+  var shifts = [rng.between(-1120, 1050) / degree; d]
+  if rng.chance(0.3) { shifts = arrays.filled_by(_ => rng.between(-1070, 1000)) }
+  arrays.map(points, point => arrays.filled_by<d, F64>(axis => point[axis].ldexp(shifts[axis])))
+}
+
+pub fn any_float(edit rng: Rng) -> F64 {
+  edges = [0.0, F64.from_bits(1), F64.smallest_normal(), 1.0, F64.max_value()]
+  x = if rng.chance(0.3) { edges[rng.below(edges.size)] } else { F64.from_bits(rng.next() >> 1) }
+  if x.is_finite() { x.copysign(signed(edit rng)) } else { any_float(edit rng) }
+}
+
+fn signed(edit rng: Rng) -> F64 { rng.normal().clamp(-4.0, 4.0) }
+
+fn fill<d, n>(edit points: [[F64; d]; n], next: fn() -> F64) {
+  for edit point in points {
+    for edit x in point { x = next() }
+  }
+}
+
+// The last point is a weighted average of the others.
+fn near_flat<d, n>(edit points: [[F64; d]; n], edit rng: Rng) {
+  fill(edit points, () => signed(edit rng))
+  points[n - 1] = points[0]
+  for i in 1..n - 1 {
+    weight = signed(edit rng)
+    for axis in 0..d {
+      points[n - 1][axis] += weight * (points[i][axis] - points[0][axis])
+    }
+  }
+}
+
+fn near_round<d, n>(edit points: [[F64; d]; n], edit rng: Rng) {
+  fill(edit points, () => signed(edit rng))
+  center: [F64; d] = arrays.filled_by(_ => signed(edit rng))
+  for edit point in points {
+    length = point.sum(x => x * x).sqrt()
+    for axis in 0..d { point[axis] = center[axis] + point[axis] / length }
+  }
+}
+
+// For a side test, two coordinates of each point are equal. For a circle or a sphere, the points
+// are different corners of one box.
+fn tie<d, n>(edit points: [[F64; d]; n], edit rng: Rng) {
+  spread = rng.below(90)
+  fill(edit points, () => signed(edit rng).ldexp(-rng.between(0, spread)))
+  if n == d + 1 {
+    axis = rng.below(d)
+    for edit point in points { point[axis] = point[(axis + 1) % d] }
+  } else {
+    ends = [points[0], points[1]]
+    corners = rng.sample(List.filled_by(1 << d, corner => corner), n)
+    for i, corner in corners {
+      for axis in 0..d { points[i][axis] = ends[(corner >> axis) & 1][axis] }
+    }
+  }
+}
