@@ -29,6 +29,11 @@ pub inline fn of<T: Arithmetic, d, n>(points: [[F64; d]; n], difference: fn(F64,
   }
 }
 
+// How many differences are multiplied together in each of the determinant's terms.
+pub inline fn degree(dimensions: Int, points: Int) -> Int {
+  if points == dimensions + 1 { dimensions } else { dimensions + 2 }
+}
+
 inline fn offset<T: Arithmetic, d>(
   point: [F64; d],
   origin: [F64; d],

@@ -16,6 +16,7 @@ pub type Sign = Int where -1 <= it <= 1
 
 // What settled a sign. The sign is equally certain at every stage.
 pub type Stage =
+  | plain        // Ordinary arithmetic, with a bound on its error.
   | big_integer  // Exact integers of any size.
 
 pub data Answer { sign: Sign, stage: Stage }

@@ -56,3 +56,10 @@ test "a refusal names the first point that isn't finite" {
   expect "{NotFinite { position: 1 }}"
     == "the point at position 1 has a coordinate that isn't finite"
 }
+
+test "ordinary arithmetic settles a clear case" {
+  expect side_of_line([0, 0], [2, 0], [1, 1]).stage == :plain
+  expect side_of_plane(origin, unit_x, unit_y, [5, 5, -1]).stage == :plain
+  expect in_circle([5, 0], [0, 5], [-5, 0], [3, -3]).stage == :plain
+  expect in_sphere(origin, unit_x, unit_y, unit_z, [1, 1, 2]).stage == :plain
+}

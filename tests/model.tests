@@ -37,9 +37,16 @@ fn expand(rows: [List<Integer>], columns: [Int]) -> Integer {
   total
 }
 
-// The determinant, in the units that `whole` gives each coordinate.
-pub fn value<d, n>(points: [[F64; d]; n]) -> Integer {
+fn value<d, n>(points: [[F64; d]; n]) -> Integer {
   expand(matrix(points), List.filled_by(n, column => column))
+}
+
+// Whether the determinant is within `tolerance` of the sum of `parts`.
+pub fn is_near<d, n>(points: [[F64; d]; n], parts: [F64], tolerance: F64) -> Bool {
+  scale = 1074 * (if n == d + 2 { d + 1 } else { d - 1 })
+  var error = value(points)
+  for part in parts { error = error.sub(whole(part).shl(scale)) }
+  error.abs().compare(whole(tolerance).shl(scale)) <= 0
 }
 
 pub fn sign<d, n>(points: [[F64; d]; n]) -> Int { value(points).sign() }

@@ -1,0 +1,56 @@
+// Ordinary arithmetic that keeps a bound on its own error.
+//
+// After k roundings, a formula's error is at most about k * roundoff times its magnitude, which is
+// the same formula with every term made positive (Higham, "Accuracy and Stability of Numerical
+// Algorithms", section 3.1). That argument ignores the two ends of the floats' range:
+// - A product that underflows can be off by 2^-1075, however small it is. So each difference's
+//   magnitude starts at a floor. No product of magnitudes is then under 2^-960, and that error is
+//   far less than what the bound allows for the rounding.
+// - A magnitude is never less than its value. So if anything overflows, or a coordinate isn't
+//   finite, the bound is an infinity or a NaN, and no sign is certain.
+
+import ../determinant { Arithmetic }
+
+// The largest relative error of one rounding, which is 2^-53.
+pub const roundoff = F64.epsilon() / 2.0
+
+// `roundings` depends only on the formula, so the compiler works it out.
+pub type Estimate {
+  pub readonly value: F64,
+  pub readonly magnitude: F64,
+  pub readonly roundings: F64,
+}
+
+// `degree` is the most differences that the formula multiplies together.
+pub inline fn Estimate.difference(a: F64, b: F64, degree: Int) -> Estimate {
+  floor = F64(1.0).ldexp(-960 / degree)
+  Estimate { value: a - b, magnitude: (a - b).abs() + floor, roundings: 1.0 }
+}
+
+// The extra 1 covers the errors of second order, and the rounding of the bound itself.
+pub inline fn Estimate.error_bound(self) -> F64 { (@roundings + 1.0) * roundoff * @magnitude }
+
+// Whether the exact result is sure to have the sign of `value`, which then isn't zero.
+pub inline fn Estimate.is_certain(self) -> Bool { @value.abs() > @error_bound() }
+
+pub Estimate is Arithmetic {
+  inline fn plus(self, other: Estimate) -> Estimate {
+    Estimate {
+      value: @value + other.value,
+      magnitude: @magnitude + other.magnitude,
+      roundings: max(@roundings, other.roundings) + 1.0,
+    }
+  }
+
+  inline fn minus(self, other: Estimate) -> Estimate {
+    @plus(Estimate { ..other, value: -other.value })
+  }
+
+  inline fn times(self, other: Estimate) -> Estimate {
+    Estimate {
+      value: @value * other.value,
+      magnitude: @magnitude * other.magnitude,
+      roundings: @roundings + other.roundings + 1.0,
+    }
+  }
+}
