@@ -17,7 +17,8 @@ pub type Sign = Int where -1 <= it <= 1
 // What settled a sign. The sign is equally certain at every stage.
 pub type Stage =
   | plain        // Ordinary arithmetic, with a bound on its error.
-  | big_integer  // Exact integers of any size.
+  | expansion    // Exact sums of as many floats as it takes.
+  | big_integer  // Exact integers, for coordinates whose products would overflow or underflow.
 
 pub data Answer { sign: Sign, stage: Stage }
 

@@ -63,3 +63,17 @@ test "ordinary arithmetic settles a clear case" {
   expect in_circle([5, 0], [0, 5], [-5, 0], [3, -3]).stage == :plain
   expect in_sphere(origin, unit_x, unit_y, unit_z, [1, 1, 2]).stage == :plain
 }
+
+test "expansions settle a tie that ordinary arithmetic would round" {
+  tie = Answer { sign: 0, stage: :expansion }
+  expect side_of_line([0.1, 0.1], [0.7, 0.7], [1e9, 1e9]) == tie
+  expect side_of_plane([0.1, 0.1, 0.3], [0.7, 0.7, 0.9], [1e9, 1e9, 0.1], [3, 3, 3]) == tie
+  expect in_circle([0.1, 0.2], [0.7, 0.2], [0.7, 0.9], [0.1, 0.9]) == tie
+  expect in_sphere([0.1, 0.2, 0], [0.7, 0.2, 0], [0.7, 0.9, 0], [0.1, 0.2, 0.3], [0.1, 0.9, 0.3])
+    == tie
+}
+
+test "big integers settle what's too small or too large for expansions" {
+  expect side_of_line([0, 0], [1e-200, 0], [0, 1e-200]) == Answer { sign: 1, stage: :big_integer }
+  expect side_of_line([0, 0], [0, 1e200], [1e200, 0]) == Answer { sign: -1, stage: :big_integer }
+}

@@ -4,6 +4,7 @@ import hint
 import ./determinant { degree }
 import ./numbers/dyadic { Dyadic }
 import ./numbers/estimate { Estimate }
+import ./numbers/expansion { Expansion }
 import ./predicates { Answer, NotFinite, Sign }
 
 pub inline fn settle<d, n>(points: [[F64; d]; n]) -> Answer fails NotFinite {
@@ -14,6 +15,11 @@ pub inline fn settle<d, n>(points: [[F64; d]; n]) -> Answer fails NotFinite {
 
 fn settle_close_call<d, n>(points: [[F64; d]; n]) -> Answer fails NotFinite {
   hint.no_inline()
+
+  if points.all(point => point.all(x => expansion.is_in_range(x, degree(d, n)))) {
+    exact = determinant.of(points, Expansion.difference)
+    return Answer { sign: sign_of(exact.leading_term()), stage: :expansion }
+  }
 
   // An estimate from a NaN or an infinity is never certain, so this needn't come any sooner.
   for position, point in points {

@@ -1,0 +1,78 @@
+import big { Integer }
+import random { Rng }
+import ../determinant { degree }
+import ../tests/model { whole }
+
+fn Expansion.terms(self) -> List<F64> { @smaller + [@largest] }
+
+fn Expansion.whole(self) -> Integer {
+  var total = Integer.from_int(0)
+  for term in @terms() { total = total.add(whole(term)) }
+  total
+}
+
+// Each term is nonzero, and all of its bits are under the lowest one that's set in the next.
+fn Expansion.is_well_formed(self) -> Bool {
+  sizes = @terms().map(term => whole(term).magnitude)
+  every i in 1..sizes.size {
+    not sizes[i - 1].is_zero()
+      and not sizes[i].is_zero()
+      and sizes[i].low_bits(sizes[i - 1].bit_length()).is_zero()
+  }
+}
+
+// Short floats that are close in size make the ties and cancellations that could break a term.
+fn draw_float(edit rng: Rng) -> F64 {
+  bits = if rng.chance(0.5) { 3 } else { 53 }
+  shift = if rng.chance(0.5) { 53 * rng.between(-1, 1) + rng.below(3) } else { rng.below(60) }
+  F64(rng.between(-(1 << bits), 1 << bits)).ldexp(shift - bits)
+}
+
+fn draw_formula(edit rng: Rng, depth: Int) -> Expansion {
+  if depth == 0 {
+    (x, y) = (draw_float(edit rng), draw_float(edit rng))
+    difference = Expansion.difference(x, y)
+    expect difference.whole() == whole(x).sub(whole(y)) and difference.is_well_formed()
+    return difference
+  }
+
+  (a, b) = (draw_formula(edit rng, depth - 1), draw_formula(edit rng, rng.below(depth)))
+  results = [a.plus(b), a.minus(b), a.times(b), a.plus(b).minus(a)]
+  expect results[0].whole() == a.whole().add(b.whole())
+  expect results[1].whole() == a.whole().sub(b.whole())
+  expect results[2].whole().shl(1074) == a.whole().mul(b.whole())
+  expect results[3].whole() == b.whole()
+  expect results.all(each => each.is_well_formed())
+  results[rng.below(results.size)]
+}
+
+test "sums and products are exact, and their terms never overlap" (seed: u64) {
+  var rng = random.new(seed)
+  for _ in 0..10 { _ = draw_formula(edit rng, 3) }
+}
+
+// The coordinates are as small and as large as the range allows, and use their last bits.
+fn check_ends_of_range<d, n>(edit rng: Rng) {
+  powers =
+    List.filled_by(2098, i => F64(1.0).ldexp(i - 1074)).filter(x => is_in_range(x, degree(d, n)))
+  (low, high) = (powers[0], powers[powers.size - 1] / 2.0)
+  for share_of_low in [0.0, 0.5, 1.0] {
+    var points = [[0.0; d]; n]
+    for edit point in points {
+      for edit x in point {
+        size = if rng.chance(share_of_low) { low } else { high }
+        x = (size * (1.0 + rng.float())).copysign(rng.normal())
+      }
+    }
+
+    expect model.is_near(points, determinant.of(points, Expansion.difference).terms(), 0.0)
+  }
+}
+
+test "a determinant is exact at both ends of the range" (seed: u64) {
+  var rng = random.new(seed)
+  check_ends_of_range<2, 3>(edit rng)
+  check_ends_of_range<3, 4>(edit rng)
+  check_ends_of_range<2, 4>(edit rng)
+  check_ends_of_range<3, 5>(edit rng)
+}
