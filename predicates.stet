@@ -17,6 +17,7 @@ pub type Sign = Int where -1 <= it <= 1
 // What settled a sign. The sign is equally certain at every stage.
 pub type Stage =
   | plain        // Ordinary arithmetic, with a bound on its error.
+  | compensated  // The same, with its rounding errors kept in a second float.
   | expansion    // Exact sums of as many floats as it takes.
   | big_integer  // Exact integers, for coordinates whose products would overflow or underflow.
 

@@ -64,6 +64,29 @@ test "ordinary arithmetic settles a clear case" {
   expect in_sphere(origin, unit_x, unit_y, unit_z, [1, 1, 2]).stage == :plain
 }
 
+test "a second float settles a near tie" {
+  (over, under) = (F64(1.0).nextafter(2.0), F64(1.0).nextafter(0.0))
+  (positive, negative) =
+    (Answer { sign: 1, stage: :compensated }, Answer { sign: -1, stage: :compensated })
+  expect side_of_line([0.1, 0.1], [0.7, 0.7], [1, over]) == positive
+  expect side_of_plane(unit_x, unit_y, unit_z, [1, -1, under]) == negative
+  expect in_circle([0, 0], [1, 0], [1, 1], [0, over]) == negative
+  expect in_sphere(origin, unit_x, unit_y, unit_z, [1, 1, under]) == positive
+}
+
+test "a tie needs no expansions if no rounding affects it" {
+  tie = Answer { sign: 0, stage: :compensated }
+  expect side_of_line([0.1, 0.3], [0.7, 0.3], [1e9, 0.3]) == tie
+  expect side_of_plane(unit_x, unit_y, unit_z, [1, -1, 1]) == tie
+  expect in_circle([5, 0], [0, 5], [-5, 0], [3, -4]) == tie
+  expect in_sphere(origin, unit_x, unit_y, unit_z, [1, 1, 1]) == tie
+}
+
+test "expansions settle a difference that's too slight for two floats" {
+  expect side_of_line([0.1, 0.1], [0.7, 0.7], [0, 1e-50]) == Answer { sign: 1, stage: :expansion }
+  expect in_circle([1, 0], [0, 1], [-1, 0], [1e-30, -1]) == Answer { sign: -1, stage: :expansion }
+}
+
 test "expansions settle a tie that ordinary arithmetic would round" {
   tie = Answer { sign: 0, stage: :expansion }
   expect side_of_line([0.1, 0.1], [0.7, 0.7], [1e9, 1e9]) == tie

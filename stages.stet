@@ -2,6 +2,7 @@
 
 import hint
 import ./determinant { degree }
+import ./numbers/compensated { Compensated }
 import ./numbers/dyadic { Dyadic }
 import ./numbers/estimate { Estimate }
 import ./numbers/expansion { Expansion }
@@ -10,16 +11,29 @@ import ./predicates { Answer, NotFinite, Sign }
 pub inline fn settle<d, n>(points: [[F64; d]; n]) -> Answer fails NotFinite {
   plain = determinant.of(points, (a, b) => Estimate.difference(a, b, degree(d, n)))
   if plain.is_certain() { return Answer { sign: sign_of(plain.value), stage: :plain } }
-  settle_close_call(points)
+  settle_close_call(points, plain)
 }
 
-fn settle_close_call<d, n>(points: [[F64; d]; n]) -> Answer fails NotFinite {
+fn settle_close_call<d, n>(points: [[F64; d]; n], plain: Estimate) -> Answer fails NotFinite {
   hint.no_inline()
 
-  if points.all(point => point.all(x => expansion.is_in_range(x, degree(d, n)))) {
-    exact = determinant.of(points, Expansion.difference)
-    return Answer { sign: sign_of(exact.leading_term()), stage: :expansion }
+  closer = determinant.of(points, Compensated.difference)
+  if closer.is_certain(plain) {
+    return Answer { sign: sign_of(closer.corrected()), stage: :compensated }
   }
+
+  is_in_range = points.all(point => point.all(x => expansion.is_in_range(x, degree(d, n))))
+  if not is_in_range { return settle_out_of_range(points) }
+  if closer.is_exact() {
+    return Answer { sign: sign_of(closer.value), stage: :compensated }
+  }
+
+  exact = determinant.of(points, Expansion.difference)
+  Answer { sign: sign_of(exact.leading_term()), stage: :expansion }
+}
+
+fn settle_out_of_range<d, n>(points: [[F64; d]; n]) -> Answer fails NotFinite {
+  hint.no_inline()
 
   // An estimate from a NaN or an infinity is never certain, so this needn't come any sooner.
   for position, point in points {

@@ -8,7 +8,7 @@
 import ../determinant { Arithmetic }
 import ./error_free { two_product, two_sum }
 
-// Points on a grid often need no more than one float, and then nothing is allocated.
+// Many differences need no more than one float, and then nothing is allocated.
 pub type Expansion { smaller: List<F64> = [], largest: F64 }
 
 // Whether expansions stay exact on coordinates like this one, in a formula that multiplies `degree`

@@ -1,0 +1,37 @@
+import random { Rng }
+import ../determinant { degree }
+import ../tests/model
+import ../tests/samples { Shape }
+import ./expansion
+
+fn check_bound<d, n>(edit rng: Rng, shape: Shape) {
+  points = samples.draw_at_any_scale<d, n>(edit rng, shape)
+  bound = error_bound(determinant.of(points, (a, b) => Estimate.difference(a, b, degree(d, n))))
+  found = determinant.of(points, Compensated.difference)
+  if bound.is_finite() and not found.corrected().is_nan() {
+    expect model.is_near(points, [found.value, found.correction], bound)
+  }
+
+  if found.is_exact() and points.all(p => p.all(x => expansion.is_in_range(x, degree(d, n)))) {
+    expect model.is_near(points, [found.value], 0.0)
+  }
+}
+
+test "the exact determinant is within the bound, and is the value if nothing was lost" (seed: u64) {
+  var rng = random.new(seed)
+  for shape in Shape.all {
+    check_bound<2, 3>(edit rng, shape)
+    check_bound<3, 4>(edit rng, shape)
+    check_bound<2, 4>(edit rng, shape)
+    check_bound<3, 5>(edit rng, shape)
+  }
+}
+
+test "a number that was rounded to zero doesn't make a product exact" {
+  one = Compensated.difference(1.0, 0.0)
+  nearly_zero = Compensated.difference(1.0, 1e-30).minus(one)
+  expect nearly_zero.value == 0.0 and nearly_zero.corrected() == -1e-30
+  expect not nearly_zero.times(nearly_zero).is_exact()
+  expect not nearly_zero.times(one).is_exact() and not one.times(nearly_zero).is_exact()
+  expect nearly_zero.times(one.minus(one)).is_exact()
+}
