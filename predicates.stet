@@ -1,10 +1,14 @@
 // Always-correct side, circle and sphere tests on floating-point coordinates.
 //
-// Each test gives the sign that exact arithmetic would, for any finite coordinates.
+// Each test gives the sign that exact arithmetic would, for any finite coordinates. To break
+// ties, pass `numbers`, with one for each point, such as its index in your list. Distinctly
+// numbered points never give zero. The answers are consistent as long as each point keeps its
+// number.
 
 pub module
 
 import ./stages
+import ./ties
 
 // The coordinates x and y.
 pub type Point2 = [F64; 2]
@@ -20,6 +24,7 @@ pub type Stage =
   | compensated  // The same, with its rounding errors kept in a second float.
   | expansion    // Exact sums of as many floats as it takes.
   | big_integer  // Exact integers, for coordinates whose products would overflow or underflow.
+  | tie_break    // The exact sign is zero, and the points' numbers decided.
 
 pub data Answer { sign: Sign, stage: Stage }
 
@@ -34,15 +39,22 @@ NotFinite is Shown {
 
 // Gives 1 if the path from a through b to c turns left, -1 if it turns right, and 0 if the three
 // points are on one line. Left is counterclockwise, with x pointing right and y pointing up.
-pub fn side_of_line(a: Point2, b: Point2, c: Point2) -> Answer fails NotFinite {
-  stages.settle([a, b, c])
+pub fn side_of_line(a: Point2, b: Point2, c: Point2, numbers: [Int; 3]? = none) -> Answer
+    fails NotFinite {
+  ties.decide([a, b, c], numbers)
 }
 
 // Gives 1 if d is above the plane through a, b and c, -1 if it's below, and 0 if the four points
 // are on one plane. With right-handed axes, above is the side from which a, b and c are seen to go
 // counterclockwise.
-pub fn side_of_plane(a: Point3, b: Point3, c: Point3, d: Point3) -> Answer fails NotFinite {
-  stages.settle([a, b, c, d])
+pub fn side_of_plane(
+  a: Point3,
+  b: Point3,
+  c: Point3,
+  d: Point3,
+  numbers: [Int; 4]? = none,
+) -> Answer fails NotFinite {
+  ties.decide([a, b, c, d], numbers)
 }
 
 // Gives 1 if d is inside the circle through a, b and c, -1 if it's outside, and 0 if the four

@@ -100,3 +100,15 @@ test "big integers settle what's too small or too large for expansions" {
   expect side_of_line([0, 0], [1e-200, 0], [0, 1e-200]) == Answer { sign: 1, stage: :big_integer }
   expect side_of_line([0, 0], [0, 1e200], [1e200, 0]) == Answer { sign: -1, stage: :big_integer }
 }
+
+test "in a tie, the point with the lowest number is moved along x first" {
+  (a, b, c) = ([0.0, 0.0], [0.0, 1.0], [0.0, 2.0])
+  expect side_of_line(a, b, c, numbers: [8, 9, 7]) == Answer { sign: -1, stage: :tie_break }
+  expect side_of_line(a, b, c, numbers: [8, 7, 9]) == Answer { sign: 1, stage: :tie_break }
+  expect side_of_plane(origin, unit_y, unit_z, [0, 1, 1], numbers: [1, 2, 3, 0]).sign == 1
+}
+
+test "a repeated number leaves a tie as it is, and any other sign too" {
+  expect side_of_line([0, 0], [1, 1], [0, 0], numbers: [4, 5, 4]).sign == 0
+  expect side_of_line([0, 0], [1, 1], [0, 1], numbers: [4, 5, 4]).sign == 1
+}

@@ -3,14 +3,25 @@
 import predicates { Answer, in_circle, in_sphere, side_of_line, side_of_plane }
 
 // Calls the function that takes n points in d dimensions.
-pub fn ask<d, n>(points: [[F64; d]; n]) -> Answer {
+pub fn ask<d, n>(points: [[F64; d]; n], numbers: [Int; n]? = none) -> Answer {
   if d == 2 {
     flat = points.map(point => [point[0], point[1]])
-    if n == 3 { return side_of_line(flat[0], flat[1], flat[2]) }
+    if n == 3 {
+      return side_of_line(flat[0], flat[1], flat[2], numbers.map(k => [k[0], k[1], k[2]]))
+    }
+
     return in_circle(flat[0], flat[1], flat[2], flat[3])
   }
 
   solid = points.map(point => [point[0], point[1], point[2]])
-  if n == 4 { return side_of_plane(solid[0], solid[1], solid[2], solid[3]) }
+  if n == 4 {
+    return side_of_plane(solid[0], solid[1], solid[2], solid[3], numbers.map(k => [
+      k[0],
+      k[1],
+      k[2],
+      k[3],
+    ]))
+  }
+
   in_sphere(solid[0], solid[1], solid[2], solid[3], solid[4])
 }

@@ -50,3 +50,47 @@ pub fn is_near<d, n>(points: [[F64; d]; n], parts: [F64], tolerance: F64) -> Boo
 }
 
 pub fn sign<d, n>(points: [[F64; d]; n]) -> Int { value(points).sign() }
+
+// A polynomial in an infinitesimal ε, as a map from each power to its coefficient.
+type Polynomial = Map<Int, Integer>
+
+// The power of ε that's added to an entry of the matrix. Each is a power of two, so that no two
+// products of entries have the same one.
+fn power_added<d>(rank: Int, column: Int) -> Int { 1 << (rank * d + column - 1) }
+
+fn expand_shifted(rows: [List<Polynomial>], columns: [Int]) -> Polynomial {
+  var total = Polynomial()
+  if rows.is_empty() { total[0] = Integer.from_int(1) }
+  for at, column in columns {
+    minor = expand_shifted(rows[1..], columns.filter(other => other != column))
+    for power, coefficient in rows[0][column] {
+      for other_power, other in minor {
+        edit sum = total.get_or_insert(power + other_power, Integer.from_int(0))
+        sum = if at % 2 == 0 {
+          sum.add(coefficient.mul(other))
+        } else {
+          sum.sub(coefficient.mul(other))
+        }
+      }
+    }
+  }
+
+  total
+}
+
+// The sign of the determinant once every entry but the ones has its infinitesimal added.
+pub fn shifted_sign<d, n>(points: [[F64; d]; n], numbers: [Int; n]) -> Int {
+  var rows = List<List<Polynomial>>()
+  for i, entries in matrix(points) {
+    rank = numbers.count(other => other < numbers[i])
+    var row = entries.map(entry => Map.of_pairs([(0, entry)]))
+    for column in 1..n {
+      row[column][power_added<d>(rank, column)] = Integer.from_int(1)
+    }
+
+    rows.push(row)
+  }
+
+  terms = expand_shifted(rows, List.filled_by(n, column => column)).entry_list()
+  terms.filter(term => not term.value.is_zero()).min_by(term => term.key)?.value.sign() else 0
+}

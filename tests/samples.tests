@@ -101,3 +101,23 @@ fn tie<d, n>(edit points: [[F64; d]; n], edit rng: Rng) {
     }
   }
 }
+
+// Points that repeat or line up so often that every one of the tie-break's terms gets a turn.
+pub fn draw_degenerate<d, n>(edit rng: Rng) -> [[F64; d]; n] {
+  var points = [[0.0; d]; n]
+  for axis in 0..d {
+    values = List.filled_by(rng.between(1, 3), _ => {
+      if rng.chance(0.1) { any_float(edit rng) } else { F64(rng.between(-3, 3)) }
+    })
+
+    for edit point in points { point[axis] = values[rng.below(values.size)] }
+  }
+
+  for _ in 0..rng.below(3) { points[rng.below(n)] = points[rng.below(n)] }
+  points
+}
+
+pub fn distinct_numbers<n>(edit rng: Rng) -> [Int; n] {
+  picks = rng.sample([Int.min_value(), -7, 0, 1, 2, 3, 1000, Int.max_value()], n)
+  arrays.filled_by(i => picks[i])
+}

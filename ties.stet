@@ -1,0 +1,96 @@
+// Breaks ties by Simulation of Simplicity (Edelsbrunner and Mücke, 1990).
+//
+// Imagine that each point is shifted along each axis by an infinitesimal amount. A point with a
+// lower number is shifted infinitely further than one with a higher number, and each is shifted
+// infinitely further along x than y, and along y than z. The determinant is then a polynomial in
+// the shifts, and its largest term that isn't zero gives its sign. The shifts depend only on the
+// numbers, so all the answers describe the same set of points.
+
+import hint
+import ./predicates { Answer, NotFinite, Sign }
+import ./stages
+
+// A point's place in the order of the numbers. Only the lowest three ever need to be shifted.
+type Rank = Int where 0 <= it <= 2
+
+// A product of shifts, given as the point that's shifted along each of x, y and z.
+type Term = [Rank?; 3]
+
+// The terms from the largest down. Those that would repeat an earlier coefficient are left out.
+// After these comes a term that shifts a point along every axis, and whose coefficient is constant.
+const terms_2d: List<Term> = [[0, none, none], [none, 0, none], [1, none, none]]
+
+const terms_3d: List<Term> = [
+  [0, none, none],
+  [none, 0, none],
+  [none, none, 0],
+  [1, none, none],
+  [1, 0, none],
+  [1, none, 0],
+  [none, 1, none],
+  [none, 1, 0],
+  [none, none, 1],
+  [2, none, none],
+  [2, 0, none],
+  [2, none, 0],
+  [2, 1, none],
+]
+
+// Gives the exact sign, unless that's zero and the points have distinct numbers.
+pub inline fn decide<d, n>(points: [[F64; d]; n], numbers: [Int; n]?) -> Answer fails NotFinite {
+  exact = stages.settle(points)
+  if exact.sign == 0 and numbers is some(given) and are_distinct(given) {
+    return Answer { sign: break_tie(points, given), stage: :tie_break }
+  }
+
+  exact
+}
+
+fn are_distinct<n>(numbers: [Int; n]) -> Bool {
+  every i in 0..n {
+    every j in 0..i { numbers[i] != numbers[j] }
+  }
+}
+
+fn break_tie<d, n>(points: [[F64; d]; n], numbers: [Int; n]) -> Sign fails NotFinite {
+  hint.no_inline()
+
+  var sorted = copy points, parity: Sign = 1
+  for i in 0..n {
+    sorted[numbers.count(other => other < numbers[i])] = points[i]
+    for j in 0..i {
+      if numbers[j] > numbers[i] { parity = -parity }
+    }
+  }
+
+  parity * first_nonzero_term(sorted)
+}
+
+// The points are in the order of their numbers, and their own determinant is zero.
+fn first_nonzero_term<d, n>(points: [[F64; d]; n]) -> Sign fails NotFinite {
+  for term in if d == 2 { terms_2d[..] } else { terms_3d[..] } {
+    (stand_ins, direction) = substitute(points, term)
+    sign = stages.settle(stand_ins).sign
+    if sign != 0 { return direction * sign }
+  }
+
+  if d == 2 { -1 } else { 1 }
+}
+
+// A term's coefficient is the determinant with each shifted point's row replaced by its axis. A
+// copy of the last point that's moved along that axis stands in for such a row, so the ordinary
+// test gives the coefficient's sign, once it's multiplied by the directions of those moves.
+fn substitute<d, n>(points: [[F64; d]; n], term: Term) -> ([[F64; d]; n], Sign) {
+  var stand_ins = copy points, direction: Sign = 1
+  last = points[n - 1]
+  for axis in 0..d {
+    rank = term[axis] else continue
+    stand_ins[rank] = last
+
+    // Adding a step could overflow, or be rounded away.
+    stand_ins[rank][axis] = if last[axis] == 0.0 { 1.0 } else { 0.0 }
+    if last[axis] > 0.0 { direction = -direction }
+  }
+
+  (stand_ins, direction)
+}
