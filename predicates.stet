@@ -7,7 +7,6 @@
 
 pub module
 
-import ./stages
 import ./ties
 
 // The coordinates x and y.
@@ -60,13 +59,21 @@ pub fn side_of_plane(
 // Gives 1 if d is inside the circle through a, b and c, -1 if it's outside, and 0 if the four
 // points are on one circle or one line. That's when `side_of_line(a, b, c)` is 1. When it's -1,
 // the sign is reversed.
-pub fn in_circle(a: Point2, b: Point2, c: Point2, d: Point2) -> Answer fails NotFinite {
-  stages.settle([a, b, c, d])
+pub fn in_circle(a: Point2, b: Point2, c: Point2, d: Point2, numbers: [Int; 4]? = none) -> Answer
+    fails NotFinite {
+  ties.decide([a, b, c, d], numbers)
 }
 
 // Gives 1 if e is inside the sphere through a, b, c and d, -1 if it's outside, and 0 if the five
 // points are on one sphere or one plane. That's when `side_of_plane(a, b, c, d)` is 1. When it's
 // -1, the sign is reversed.
-pub fn in_sphere(a: Point3, b: Point3, c: Point3, d: Point3, e: Point3) -> Answer fails NotFinite {
-  stages.settle([a, b, c, d, e])
+pub fn in_sphere(
+  a: Point3,
+  b: Point3,
+  c: Point3,
+  d: Point3,
+  e: Point3,
+  numbers: [Int; 5]? = none,
+) -> Answer fails NotFinite {
+  ties.decide([a, b, c, d, e], numbers)
 }

@@ -112,3 +112,10 @@ test "a repeated number leaves a tie as it is, and any other sign too" {
   expect side_of_line([0, 0], [1, 1], [0, 0], numbers: [4, 5, 4]).sign == 0
   expect side_of_line([0, 0], [1, 1], [0, 1], numbers: [4, 5, 4]).sign == 1
 }
+
+test "in a tie, the point with the lowest number is outside the circle through the others" {
+  (a, b, c, d) = ([0.0, 0.0], [1.0, 0.0], [1.0, 1.0], [0.0, 1.0])
+  expect in_circle(a, b, c, d, numbers: [1, 2, 3, 0]) == Answer { sign: -1, stage: :tie_break }
+  expect in_circle(a, b, c, d, numbers: [0, 1, 2, 3]) == Answer { sign: 1, stage: :tie_break }
+  expect in_sphere(origin, unit_x, unit_y, unit_z, [1, 1, 1], numbers: [1, 2, 3, 4, 0]).sign == -1
+}

@@ -5,7 +5,12 @@
 // infinitely further along x than y, and along y than z. The determinant is then a polynomial in
 // the shifts, and its largest term that isn't zero gives its sign. The shifts depend only on the
 // numbers, so all the answers describe the same set of points.
+//
+// The circle and sphere tests use those same shifts, and also raise each point's squared length,
+// which pushes it outside the circle through the others. That too is more for a lower number, and
+// it's infinitely more than any shift.
 
+import arrays
 import hint
 import ./predicates { Answer, NotFinite, Sign }
 import ./stages
@@ -68,18 +73,40 @@ fn break_tie<d, n>(points: [[F64; d]; n], numbers: [Int; n]) -> Sign fails NotFi
 
 // The points are in the order of their numbers, and their own determinant is zero.
 fn first_nonzero_term<d, n>(points: [[F64; d]; n]) -> Sign fails NotFinite {
+  if n == d + 2 {
+    raised = first_raised_term(points, [none, none, none])
+    if raised != 0 { return raised }
+  }
+
   for term in if d == 2 { terms_2d[..] } else { terms_3d[..] } {
     (stand_ins, direction) = substitute(points, term)
-    sign = stages.settle(stand_ins).sign
+    var sign = stages.settle(stand_ins).sign
+    if n == d + 2 and sign == 0 { sign = first_raised_term(stand_ins, term) }
     if sign != 0 { return direction * sign }
   }
 
   if d == 2 { -1 } else { 1 }
 }
 
+// The terms that have these shifts and also raise one point. Each one's coefficient is a side test
+// of the other points. The last point is left out, as its coefficient is zero if the rest are.
+fn first_raised_term<d, n>(points: [[F64; d]; n], term: Term) -> Sign fails NotFinite {
+  for raised in 0..n - 1 {
+    if term.any(rank => rank == raised) { continue }
+    others: [[F64; d]; d + 1] = arrays.filled_by(i => points[if i < raised { i } else { i + 1 }])
+    sign = stages.settle(others).sign
+    if sign != 0 {
+      return if (raised + n) % 2 == 0 { sign } else { -sign }
+    }
+  }
+
+  0
+}
+
 // A term's coefficient is the determinant with each shifted point's row replaced by its axis. A
 // copy of the last point that's moved along that axis stands in for such a row, so the ordinary
-// test gives the coefficient's sign, once it's multiplied by the directions of those moves.
+// test gives the coefficient's sign, once it's multiplied by the directions of those moves. The
+// move also changes the squared length, but that only adds an earlier term, which was zero.
 fn substitute<d, n>(points: [[F64; d]; n], term: Term) -> ([[F64; d]; n], Sign) {
   var stand_ins = copy points, direction: Sign = 1
   last = points[n - 1]

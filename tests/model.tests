@@ -55,8 +55,10 @@ pub fn sign<d, n>(points: [[F64; d]; n]) -> Int { value(points).sign() }
 type Polynomial = Map<Int, Integer>
 
 // The power of ε that's added to an entry of the matrix. Each is a power of two, so that no two
-// products of entries have the same one.
-fn power_added<d>(rank: Int, column: Int) -> Int { 1 << (rank * d + column - 1) }
+// products of entries have the same one. The squared lengths get the lowest, and so change most.
+fn power_added<d>(rank: Int, column: Int) -> Int {
+  if column > d { 1 << rank } else { 1 << (5 + rank * d + column - 1) }
+}
 
 fn expand_shifted(rows: [List<Polynomial>], columns: [Int]) -> Polynomial {
   var total = Polynomial()
@@ -85,7 +87,8 @@ pub fn shifted_sign<d, n>(points: [[F64; d]; n], numbers: [Int; n]) -> Int {
     rank = numbers.count(other => other < numbers[i])
     var row = entries.map(entry => Map.of_pairs([(0, entry)]))
     for column in 1..n {
-      row[column][power_added<d>(rank, column)] = Integer.from_int(1)
+      // The column of squared lengths is negated, so what's added to one is too.
+      row[column][power_added<d>(rank, column)] = Integer.from_int(if column > d { -1 } else { 1 })
     }
 
     rows.push(row)

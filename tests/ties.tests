@@ -16,6 +16,8 @@ test "a broken tie has the sign that the shifted points have" (seed: u64) {
   for _ in 0..10 {
     check_against_model<2, 3>(edit rng)
     check_against_model<3, 4>(edit rng)
+    check_against_model<2, 4>(edit rng)
+    check_against_model<3, 5>(edit rng)
   }
 }
 
@@ -46,6 +48,8 @@ test "numbers only change a zero, and a swap still flips the sign" (seed: u64, s
   var rng = random.new(seed)
   check_rules_on_samples<2, 3>(edit rng, shape)
   check_rules_on_samples<3, 4>(edit rng, shape)
+  check_rules_on_samples<2, 4>(edit rng, shape)
+  check_rules_on_samples<3, 5>(edit rng, shape)
 }
 
 // The signs of any real points obey the Grassmann-Plücker relation. With the other arguments fixed,
@@ -74,5 +78,7 @@ test "broken ties don't contradict each other" (seed: u64) {
   for _ in 0..10 {
     check_consistent<2, 3>(edit rng)
     check_consistent<3, 4>(edit rng)
+    check_consistent<2, 4>(edit rng)
+    check_consistent<3, 5>(edit rng)
   }
 }
