@@ -1,9 +1,7 @@
 // Each of the four tests is the sign of a determinant. The formulas are written once, here, and
 // each stage runs them on its own kind of number.
 
-import arrays
-
-pub trait Arithmetic: Owned + Copy {
+pub trait Arithmetic: Owned {
   plus(self, other: Self) -> Self
   minus(self, other: Self) -> Self
   times(self, other: Self) -> Self
@@ -13,18 +11,16 @@ pub trait Arithmetic: Owned + Copy {
 // it's a circle or sphere test. The first point is used as the origin, so a coordinate only comes
 // in through `difference`, which subtracts its second argument from its first.
 pub inline fn of<T: Arithmetic, d, n>(points: [[F64; d]; n], difference: fn(F64, F64) -> T) -> T {
-  u = offset(points[1], points[0], difference)
-  v = offset(points[2], points[0], difference)
-  if n == 3 {
-    area(u, v)
+  if d == 2 {
+    (u, v) = (offset2(points, 1, difference), offset2(points, 2, difference))
+    if n == 3 { area(u, v) } else { circle(u, v, offset2(points, 3, difference)) }
   } else {
-    w = offset(points[3], points[0], difference)
-    if d == 2 {
-      circle(u, v, w)
-    } else if n == 4 {
+    (u, v) = (offset3(points, 1, difference), offset3(points, 2, difference))
+    w = offset3(points, 3, difference)
+    if n == 4 {
       volume(u[2], v[2], w[2], area(v, w), area(u, w), area(u, v))
     } else {
-      sphere(u, v, w, offset(points[4], points[0], difference))
+      sphere(u, v, w, offset3(points, 4, difference))
     }
   }
 }
@@ -34,12 +30,22 @@ pub inline fn degree(dimensions: Int, points: Int) -> Int {
   if points == dimensions + 1 { dimensions } else { dimensions + 2 }
 }
 
-inline fn offset<T: Arithmetic, d>(
-  point: [F64; d],
-  origin: [F64; d],
+inline fn offset2<T: Arithmetic, d>(
+  points: [[F64; d]],
+  at: Int,
   difference: fn(F64, F64) -> T,
-) -> [T; d] {
-  arrays.filled_by(axis => difference(point[axis], origin[axis]))
+) -> [T; 2] {
+  (to, from) = (points[at], points[0])
+  [difference(to[0], from[0]), difference(to[1], from[1])]
+}
+
+inline fn offset3<T: Arithmetic, d>(
+  points: [[F64; d]],
+  at: Int,
+  difference: fn(F64, F64) -> T,
+) -> [T; 3] {
+  (to, from) = (points[at], points[0])
+  [difference(to[0], from[0]), difference(to[1], from[1]), difference(to[2], from[2])]
 }
 
 // The 2 by 2 determinant of the first two coordinates.
@@ -60,12 +66,12 @@ inline fn lift<T: Arithmetic, d>(u: [T; d]) -> T {
 }
 
 // The lifted volume, with the areas reversed so that inside is positive.
-inline fn circle<T: Arithmetic, d>(u: [T; d], v: [T; d], w: [T; d]) -> T {
+inline fn circle<T: Arithmetic>(u: [T; 2], v: [T; 2], w: [T; 2]) -> T {
   volume(lift(u), lift(v), lift(w), area(w, v), area(w, u), area(v, u))
 }
 
 // The lifted 4 by 4 determinant, negated so that inside is positive.
-inline fn sphere<T: Arithmetic, d>(u: [T; d], v: [T; d], w: [T; d], p: [T; d]) -> T {
+inline fn sphere<T: Arithmetic>(u: [T; 3], v: [T; 3], w: [T; 3], p: [T; 3]) -> T {
   (uv, uw, up) = (area(u, v), area(u, w), area(u, p))
   (vw, vp, wp) = (area(v, w), area(v, p), area(w, p))
   from_u = lift(u).times(volume(v[2], w[2], p[2], wp, vp, vw))

@@ -38,7 +38,7 @@ NotFinite is Shown {
 
 // Gives 1 if the path from a through b to c turns left, -1 if it turns right, and 0 if the three
 // points are on one line. Left is counterclockwise, with x pointing right and y pointing up.
-pub fn side_of_line(a: Point2, b: Point2, c: Point2, numbers: [Int; 3]? = none) -> Answer
+pub inline fn side_of_line(a: Point2, b: Point2, c: Point2, numbers: [Int; 3]? = none) -> Answer
     fails NotFinite {
   ties.decide([a, b, c], numbers)
 }
@@ -46,7 +46,7 @@ pub fn side_of_line(a: Point2, b: Point2, c: Point2, numbers: [Int; 3]? = none) 
 // Gives 1 if d is above the plane through a, b and c, -1 if it's below, and 0 if the four points
 // are on one plane. With right-handed axes, above is the side from which a, b and c are seen to go
 // counterclockwise.
-pub fn side_of_plane(
+pub inline fn side_of_plane(
   a: Point3,
   b: Point3,
   c: Point3,
@@ -59,15 +59,20 @@ pub fn side_of_plane(
 // Gives 1 if d is inside the circle through a, b and c, -1 if it's outside, and 0 if the four
 // points are on one circle or one line. That's when `side_of_line(a, b, c)` is 1. When it's -1,
 // the sign is reversed.
-pub fn in_circle(a: Point2, b: Point2, c: Point2, d: Point2, numbers: [Int; 4]? = none) -> Answer
-    fails NotFinite {
+pub inline fn in_circle(
+  a: Point2,
+  b: Point2,
+  c: Point2,
+  d: Point2,
+  numbers: [Int; 4]? = none,
+) -> Answer fails NotFinite {
   ties.decide([a, b, c, d], numbers)
 }
 
 // Gives 1 if e is inside the sphere through a, b, c and d, -1 if it's outside, and 0 if the five
 // points are on one sphere or one plane. That's when `side_of_plane(a, b, c, d)` is 1. When it's
 // -1, the sign is reversed.
-pub fn in_sphere(
+pub inline fn in_sphere(
   a: Point3,
   b: Point3,
   c: Point3,

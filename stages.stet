@@ -1,6 +1,5 @@
 // Finds the exact sign of a determinant, by trying each kind of number from the cheapest up.
 
-import hint
 import ./determinant { degree }
 import ./numbers/compensated { Compensated }
 import ./numbers/dyadic { Dyadic }
@@ -15,8 +14,6 @@ pub inline fn settle<d, n>(points: [[F64; d]; n]) -> Answer fails NotFinite {
 }
 
 fn settle_close_call<d, n>(points: [[F64; d]; n], plain: Estimate) -> Answer fails NotFinite {
-  hint.no_inline()
-
   closer = determinant.of(points, Compensated.difference)
   if closer.is_certain(plain) {
     return Answer { sign: sign_of(closer.corrected()), stage: :compensated }
@@ -33,8 +30,6 @@ fn settle_close_call<d, n>(points: [[F64; d]; n], plain: Estimate) -> Answer fai
 }
 
 fn settle_out_of_range<d, n>(points: [[F64; d]; n]) -> Answer fails NotFinite {
-  hint.no_inline()
-
   // An estimate from a NaN or an infinity is never certain, so this needn't come any sooner.
   for position, point in points {
     if not point.all(x => x.is_finite()) { fail NotFinite { position } }

@@ -10,8 +10,6 @@
 // which pushes it outside the circle through the others. That too is more for a lower number, and
 // it's infinitely more than any shift.
 
-import arrays
-import hint
 import ./predicates { Answer, NotFinite, Sign }
 import ./stages
 
@@ -58,8 +56,6 @@ fn are_distinct<n>(numbers: [Int; n]) -> Bool {
 }
 
 fn break_tie<d, n>(points: [[F64; d]; n], numbers: [Int; n]) -> Sign fails NotFinite {
-  hint.no_inline()
-
   var sorted = copy points, parity: Sign = 1
   for i in 0..n {
     sorted[numbers.count(other => other < numbers[i])] = points[i]
@@ -93,7 +89,11 @@ fn first_nonzero_term<d, n>(points: [[F64; d]; n]) -> Sign fails NotFinite {
 fn first_raised_term<d, n>(points: [[F64; d]; n], term: Term) -> Sign fails NotFinite {
   for raised in 0..n - 1 {
     if term.any(rank => rank == raised) { continue }
-    others: [[F64; d]; d + 1] = arrays.filled_by(i => points[if i < raised { i } else { i + 1 }])
+    var others = [points[0]; d + 1]
+    for i in 0..d + 1 {
+      others[i] = points[if i < raised { i } else { i + 1 }]
+    }
+
     sign = stages.settle(others).sign
     if sign != 0 {
       return if (raised + n) % 2 == 0 { sign } else { -sign }

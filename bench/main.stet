@@ -1,6 +1,5 @@
 // Times each test on a million calls of each kind, and counts the stages that settled them.
 
-import arrays
 import predicates { Answer, Stage, in_circle, in_sphere, side_of_line, side_of_plane }
 import random { Rng }
 
@@ -14,11 +13,17 @@ type Kind =
   | fraction_tie  // The same, where every coordinate uses all 53 bits.
   | tiny_tie      // The same, at about 1e-200.
 
+fn array_of<n, T: Owned + Copy>(item: fn(Int) -> T) -> [T; n] {
+  var items = [item(0); n]
+  for i in 1..n { items[i] = item(i) }
+  items
+}
+
 fn draw<d, n>(edit rng: Rng, kind: Kind) -> [[F64; d]; n] {
   match kind {
-    :scattered => arrays.filled_by(_ => arrays.filled_by(_ => rng.normal()))
+    :scattered => array_of(_ => array_of(_ => rng.normal()))
     :near_tie =>
-      arrays.filled_by(_ => if n == d + 1 { on_slope(edit rng) } else { on_unit_sphere(edit rng) })
+      array_of(_ => if n == d + 1 { on_slope(edit rng) } else { on_unit_sphere(edit rng) })
     :whole_tie => corners(edit rng, x => (x * 100.0).round())
     :fraction_tie => corners(edit rng, x => x)
     :tiny_tie => corners(edit rng, x => x * 1e-200)
@@ -26,19 +31,19 @@ fn draw<d, n>(edit rng: Rng, kind: Kind) -> [[F64; d]; n] {
 }
 
 fn on_slope<d>(edit rng: Rng) -> [F64; d] {
-  var point: [F64; d] = arrays.filled_by(_ => rng.normal())
+  var point: [F64; d] = array_of(_ => rng.normal())
   point[0] = 0.3 + 0.7 * point[1..].sum()
   point
 }
 
 fn on_unit_sphere<d>(edit rng: Rng) -> [F64; d] {
-  point: [F64; d] = arrays.filled_by(_ => rng.normal())
-  arrays.map(point, x => x / point.sum(y => y * y).sqrt())
+  point: [F64; d] = array_of(_ => rng.normal())
+  array_of(axis => point[axis] / point.sum(y => y * y).sqrt())
 }
 
 // For a side test, the points share one coordinate, and the rest are free.
 fn corners<d, n>(edit rng: Rng, place: fn(F64) -> F64) -> [[F64; d]; n] {
-  var points: [[F64; d]; n] = arrays.filled_by(_ => arrays.filled_by(_ => place(rng.normal())))
+  var points: [[F64; d]; n] = array_of(_ => array_of(_ => place(rng.normal())))
   if n == d + 1 {
     axis = rng.below(d)
     for i in 1..n { points[i][axis] = points[0][axis] }
@@ -46,7 +51,7 @@ fn corners<d, n>(edit rng: Rng, place: fn(F64) -> F64) -> [[F64; d]; n] {
   }
 
   picks = rng.sample(List.filled_by(1 << d, corner => corner), n)
-  arrays.filled_by(i => arrays.filled_by(axis => points[(picks[i] >> axis) & 1][axis]))
+  array_of(i => array_of(axis => points[(picks[i] >> axis) & 1][axis]))
 }
 
 fn report<d, n>(name: Str, ask: fn([[F64; d]; n]) -> Answer fails predicates.NotFinite) {

@@ -1,7 +1,7 @@
 // Lets one generic test cover all four of the package's functions.
 
-import arrays
 import predicates { Answer, in_circle, in_sphere, side_of_line, side_of_plane }
+import ./samples { array_of }
 
 // Calls the function that takes n points in d dimensions.
 pub fn ask<d, n>(points: [[F64; d]; n], numbers: [Int; n]? = none) -> Answer {
@@ -25,5 +25,5 @@ pub fn ask<d, n>(points: [[F64; d]; n], numbers: [Int; n]? = none) -> Answer {
 // The two sizes are the same wherever this runs, but their types don't say so.
 fn resized<n, m>(numbers: [Int; n]?) -> [Int; m]? {
   given = try numbers
-  some(arrays.filled_by(i => given[i]))
+  some(array_of(i => given[i]))
 }

@@ -1,10 +1,9 @@
 // What the side and circle tests are for, on points with as many ties as possible. If their broken
 // ties disagreed, the mesh would have a hole or an overlap.
 
-import arrays
 import random { Rng }
 import ./calls { ask }
-import ./samples
+import ./samples { array_of }
 
 // Every choice of `size` numbers under `count`, each in increasing order.
 fn choices(count: Int, size: Int) -> List<List<Int>> {
@@ -14,8 +13,8 @@ fn choices(count: Int, size: Int) -> List<List<Int>> {
 }
 
 fn sign<d, n>(points: [[F64; d]], chosen: [Int]) -> Int {
-  numbers: [Int; n] = arrays.filled_by(i => chosen[i])
-  ask(arrays.map(numbers, number => points[number]), numbers).sign
+  numbers: [Int; n] = array_of(i => chosen[i])
+  ask(array_of<n, [F64; d]>(i => points[numbers[i]]), numbers).sign
 }
 
 // The cells are the triangles or tetrahedra whose circle or sphere has no point inside.

@@ -1,6 +1,5 @@
 // Points that are hard to judge. Random ones almost never are, so these are built on purpose.
 
-import arrays
 import random { Rng }
 
 pub type Shape =
@@ -46,8 +45,8 @@ pub fn draw_at_any_scale<d, n>(edit rng: Rng, shape: Shape) -> [[F64; d]; n] {
 
   degree = if n == d + 1 { d } else { n }
   var shifts = [rng.between(-1120, 1050) / degree; d]
-  if rng.chance(0.3) { shifts = arrays.filled_by(_ => rng.between(-1070, 1000)) }
-  arrays.map(points, point => arrays.filled_by<d, F64>(axis => point[axis].ldexp(shifts[axis])))
+  if rng.chance(0.3) { shifts = array_of(_ => rng.between(-1070, 1000)) }
+  array_of(i => array_of(axis => points[i][axis].ldexp(shifts[axis])))
 }
 
 pub fn any_float(edit rng: Rng) -> F64 {
@@ -78,7 +77,7 @@ fn near_flat<d, n>(edit points: [[F64; d]; n], edit rng: Rng) {
 
 fn near_round<d, n>(edit points: [[F64; d]; n], edit rng: Rng) {
   fill(edit points, () => signed(edit rng))
-  center: [F64; d] = arrays.filled_by(_ => signed(edit rng))
+  center: [F64; d] = array_of(_ => signed(edit rng))
   for edit point in points {
     length = point.sum(x => x * x).sqrt()
     for axis in 0..d { point[axis] = center[axis] + point[axis] / length }
@@ -119,5 +118,11 @@ pub fn draw_degenerate<d, n>(edit rng: Rng) -> [[F64; d]; n] {
 
 pub fn distinct_numbers<n>(edit rng: Rng) -> [Int; n] {
   picks = rng.sample([Int.min_value(), -7, 0, 1, 2, 3, 1000, Int.max_value()], n)
-  arrays.filled_by(i => picks[i])
+  array_of(i => picks[i])
+}
+
+pub fn array_of<n, T: Owned + Copy>(item: fn(Int) -> T) -> [T; n] {
+  var items = [item(0); n]
+  for i in 1..n { items[i] = item(i) }
+  items
 }

@@ -1,8 +1,7 @@
-import arrays
 import random { Rng }
 import ./calls { ask }
 import ./model
-import ./samples { Shape }
+import ./samples { Shape, array_of }
 
 fn check_against_model<d, n>(edit rng: Rng) {
   (points, numbers) =
@@ -69,8 +68,9 @@ fn check_consistent<d, n>(edit rng: Rng) {
 
 // Asks about two of the first four points, and all the rest.
 fn sign_with<d, n>(points: [[F64; d]], numbers: [Int], first: Int, second: Int) -> Int {
-  picks: [Int; n] = arrays.filled_by(i => if i < 2 { [first, second][i] } else { i + 2 })
-  ask(arrays.map(picks, i => points[i]), arrays.map(picks, i => numbers[i])).sign
+  picks: [Int; n] = array_of(i => if i < 2 { [first, second][i] } else { i + 2 })
+  picked: [[F64; d]; n] = array_of(i => points[picks[i]])
+  ask(picked, array_of<n, Int>(i => numbers[picks[i]])).sign
 }
 
 test "broken ties don't contradict each other" (seed: u64) {
