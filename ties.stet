@@ -56,6 +56,8 @@ fn are_distinct<n>(numbers: [Int; n]) -> Bool {
 }
 
 fn break_tie<d, n>(points: [[F64; d]; n], numbers: [Int; n]) -> Sign fails NotFinite {
+  claim if succeeds { result != 0 }
+
   var sorted = copy points, parity: Sign = 1
   for i in 0..n {
     sorted[numbers.count(other => other < numbers[i])] = points[i]
@@ -69,6 +71,8 @@ fn break_tie<d, n>(points: [[F64; d]; n], numbers: [Int; n]) -> Sign fails NotFi
 
 // The points are in the order of their numbers, and their own determinant is zero.
 fn first_nonzero_term<d, n>(points: [[F64; d]; n]) -> Sign fails NotFinite {
+  claim if succeeds { result != 0 }
+
   if n == d + 2 {
     raised = first_raised_term(points, [none, none, none])
     if raised != 0 { return raised }
