@@ -7,6 +7,7 @@
 
 pub module
 
+import ./stages { are_finite }
 import ./ties
 
 // The coordinates x and y.
@@ -40,6 +41,8 @@ NotFinite is Shown {
 // points are on one line. Left is counterclockwise, with x pointing right and y pointing up.
 pub inline fn side_of_line(a: Point2, b: Point2, c: Point2, numbers: [Int; 3]? = none) -> Answer
     fails NotFinite {
+  claim if are_finite([a, b, c]) { succeeds }
+
   ties.decide([a, b, c], numbers)
 }
 
@@ -53,6 +56,8 @@ pub inline fn side_of_plane(
   d: Point3,
   numbers: [Int; 4]? = none,
 ) -> Answer fails NotFinite {
+  claim if are_finite([a, b, c, d]) { succeeds }
+
   ties.decide([a, b, c, d], numbers)
 }
 
@@ -66,6 +71,8 @@ pub inline fn in_circle(
   d: Point2,
   numbers: [Int; 4]? = none,
 ) -> Answer fails NotFinite {
+  claim if are_finite([a, b, c, d]) { succeeds }
+
   ties.decide([a, b, c, d], numbers)
 }
 
@@ -80,5 +87,7 @@ pub inline fn in_sphere(
   e: Point3,
   numbers: [Int; 5]? = none,
 ) -> Answer fails NotFinite {
+  claim if are_finite([a, b, c, d, e]) { succeeds }
+
   ties.decide([a, b, c, d, e], numbers)
 }

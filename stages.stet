@@ -7,13 +7,27 @@ import ./numbers/estimate { Estimate }
 import ./numbers/expansion { Expansion }
 import ./predicates { Answer, NotFinite, Sign }
 
+pub spec fn are_finite<d>(points: [[F64; d]]) -> Bool {
+  every point in points {
+    every x in point { x.is_finite() }
+  }
+}
+
 pub inline fn settle<d, n>(points: [[F64; d]; n]) -> Answer fails NotFinite {
+  claim if are_finite(points) { succeeds }
+
+  // These rest on the error bounds and the expansions, which aren't proved.
+  tested claim if succeeds { are_finite(points) }
+  tested claim if succeeds { result.sign == big_integer_sign(points) }
+
   plain = determinant.of(points, (a, b) => Estimate.difference(a, b, degree(d, n)))
   if plain.is_certain() { return Answer { sign: sign_of(plain.value), stage: :plain } }
   settle_close_call(points, plain)
 }
 
 fn settle_close_call<d, n>(points: [[F64; d]; n], plain: Estimate) -> Answer fails NotFinite {
+  claim if are_finite(points) { succeeds }
+
   closer = determinant.of(points, Compensated.difference)
   if closer.is_certain(plain) {
     return Answer { sign: sign_of(closer.corrected()), stage: :compensated }
@@ -30,12 +44,18 @@ fn settle_close_call<d, n>(points: [[F64; d]; n], plain: Estimate) -> Answer fai
 }
 
 fn settle_out_of_range<d, n>(points: [[F64; d]; n]) -> Answer fails NotFinite {
+  claim if are_finite(points) { succeeds }
+
   // An estimate from a NaN or an infinity is never certain, so this needn't come any sooner.
   for position, point in points {
     if not point.all(x => x.is_finite()) { fail NotFinite { position } }
   }
 
-  Answer { sign: determinant.of(points, Dyadic.difference).sign(), stage: :big_integer }
+  Answer { sign: big_integer_sign(points), stage: :big_integer }
+}
+
+fn big_integer_sign<d, n>(points: [[F64; d]; n]) -> Sign {
+  determinant.of(points, Dyadic.difference).sign()
 }
 
 // This doesn't branch, since a sign is as hard to predict as a coin toss.

@@ -11,7 +11,7 @@
 // it's infinitely more than any shift.
 
 import ./predicates { Answer, NotFinite, Sign }
-import ./stages
+import ./stages { are_finite }
 
 // A point's place in the order of the numbers. Only the lowest three ever need to be shifted.
 type Rank = Int where 0 <= it <= 2
@@ -41,6 +41,8 @@ const terms_3d: List<Term> = [
 
 // Gives the exact sign, unless that's zero and the points have distinct numbers.
 pub inline fn decide<d, n>(points: [[F64; d]; n], numbers: [Int; n]?) -> Answer fails NotFinite {
+  claim if are_finite(points) { succeeds }
+
   exact = stages.settle(points)
   if exact.sign == 0 and numbers is some(given) and are_distinct(given) {
     return Answer { sign: break_tie(points, given), stage: :tie_break }
@@ -56,10 +58,13 @@ fn are_distinct<n>(numbers: [Int; n]) -> Bool {
 }
 
 fn break_tie<d, n>(points: [[F64; d]; n], numbers: [Int; n]) -> Sign fails NotFinite {
+  claim if are_finite(points) { succeeds }
   claim if succeeds { result != 0 }
 
   var sorted = copy points, parity: Sign = 1
   for i in 0..n {
+    invariant if are_finite(points) { are_finite(sorted) }
+
     sorted[numbers.count(other => other < numbers[i])] = points[i]
     for j in 0..i {
       if numbers[j] > numbers[i] { parity = -parity }
@@ -71,6 +76,7 @@ fn break_tie<d, n>(points: [[F64; d]; n], numbers: [Int; n]) -> Sign fails NotFi
 
 // The points are in the order of their numbers, and their own determinant is zero.
 fn first_nonzero_term<d, n>(points: [[F64; d]; n]) -> Sign fails NotFinite {
+  claim if are_finite(points) { succeeds }
   claim if succeeds { result != 0 }
 
   if n == d + 2 {
@@ -91,6 +97,8 @@ fn first_nonzero_term<d, n>(points: [[F64; d]; n]) -> Sign fails NotFinite {
 // The terms that have these shifts and also raise one point. Each one's coefficient is a side test
 // of the other points. The last point is left out, as its coefficient is zero if the rest are.
 fn first_raised_term<d, n>(points: [[F64; d]; n], term: Term) -> Sign fails NotFinite {
+  claim if are_finite(points) { succeeds }
+
   for raised in 0..n - 1 {
     if term.any(rank => rank == raised) { continue }
     var others = [points[0]; d + 1]
@@ -112,9 +120,13 @@ fn first_raised_term<d, n>(points: [[F64; d]; n], term: Term) -> Sign fails NotF
 // test gives the coefficient's sign, once it's multiplied by the directions of those moves. The
 // move also changes the squared length, but that only adds an earlier term, which was zero.
 fn substitute<d, n>(points: [[F64; d]; n], term: Term) -> ([[F64; d]; n], Sign) {
+  claim if are_finite(points) { are_finite(result.0) }
+
   var stand_ins = copy points, direction: Sign = 1
   last = points[n - 1]
   for axis in 0..d {
+    invariant if are_finite(points) { are_finite(stand_ins) }
+
     rank = term[axis] else continue
     stand_ins[rank] = last
 
