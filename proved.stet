@@ -2,6 +2,7 @@
 // its proofs.
 
 import ./predicates { Answer, Point2, Point3, in_circle, in_sphere, side_of_line, side_of_plane }
+import ./ties { are_distinct, break_tie, in_order, inversions, rank_of }
 
 spec fn all_differ(numbers: [Int]) -> Bool {
   every i in 0..numbers.size {
@@ -40,4 +41,117 @@ pub proof fn sphere_ties(a: Point3, b: Point3, c: Point3, d: Point3, e: Point3, 
   claim if in_sphere(a, b, c, d, e, numbers) returns numbered {
     only_breaks_ties(in_sphere(a, b, c, d, e), numbers, numbered)
   }
+}
+
+// Whether `after` is `before` with the items at i and j swapped.
+spec fn is_swap<T: Exact>(before: [T], after: [T], i: Int, j: Int) -> Bool {
+  0 <= i < j < before.size and after.size == before.size and every k in 0..before.size {
+    identical(after[k], before[if k == i { j } else if k == j { i } else { k }])
+  }
+}
+
+// A swap leaves the sorted points as they were, and changes whether the inversions are even.
+proof fn swap_flips<d, n>(
+  points: [[F64; d]; n],
+  numbers: [Int; n],
+  swapped: [[F64; d]; n],
+  renumbered: [Int; n],
+  i: Int,
+  j: Int,
+) {
+  require is_swap(points, swapped, i, j), is_swap(numbers, renumbered, i, j)
+
+  claim if are_distinct(numbers)
+      and break_tie(points, numbers) returns before
+      and break_tie(swapped, renumbered) returns after {
+    after == -before
+  }
+
+  if are_distinct(numbers) {
+    prove inversions(renumbered) % 2 != inversions(numbers) % 2 by {
+      cases i
+      cases j
+    }
+
+    prove every k in 0..n {
+      rank_of(renumbered, numbers[k]) == rank_of(numbers, numbers[k])
+    }
+
+    prove every rank in 0..n {
+      any k in 0..n { rank_of(numbers, numbers[k]) == rank }
+    }
+
+    prove every k in 0..n {
+      identical(in_order(swapped, renumbered)[rank_of(numbers, numbers[k])], points[k])
+    }
+
+    prove every rank in 0..n {
+      identical(in_order(swapped, renumbered)[rank], in_order(points, numbers)[rank])
+    }
+
+    prove identical(in_order(swapped, renumbered), in_order(points, numbers))
+  }
+}
+
+// In the rest, p and k are some points and their numbers, and q and m have two of them swapped.
+spec fn flips_if_tied(before: Answer, after: Answer) -> Bool {
+  before.stage != :tie_break or after.stage != :tie_break or after.sign == -before.sign
+}
+
+pub proof fn line_swaps(p: [Point2; 3], k: [Int; 3], q: [Point2; 3], m: [Int; 3], i: Int, j: Int) {
+  require is_swap(p, q, i, j), is_swap(k, m, i, j)
+
+  claim if side_of_line(p[0], p[1], p[2], k) returns before
+      and side_of_line(q[0], q[1], q[2], m) returns after {
+    flips_if_tied(before, after)
+  }
+
+  swap_flips([p[0], p[1], p[2]], k, [q[0], q[1], q[2]], m, i, j)
+}
+
+pub proof fn plane_swaps(p: [Point3; 4], k: [Int; 4], q: [Point3; 4], m: [Int; 4], i: Int, j: Int) {
+  require is_swap(p, q, i, j), is_swap(k, m, i, j)
+
+  claim if side_of_plane(p[0], p[1], p[2], p[3], k) returns before
+      and side_of_plane(q[0], q[1], q[2], q[3], m) returns after {
+    flips_if_tied(before, after)
+  }
+
+  swap_flips([p[0], p[1], p[2], p[3]], k, [q[0], q[1], q[2], q[3]], m, i, j)
+}
+
+pub proof fn circle_swaps(
+  p: [Point2; 4],
+  k: [Int; 4],
+  q: [Point2; 4],
+  m: [Int; 4],
+  i: Int,
+  j: Int,
+) {
+  require is_swap(p, q, i, j), is_swap(k, m, i, j)
+
+  claim if in_circle(p[0], p[1], p[2], p[3], k) returns before
+      and in_circle(q[0], q[1], q[2], q[3], m) returns after {
+    flips_if_tied(before, after)
+  }
+
+  swap_flips([p[0], p[1], p[2], p[3]], k, [q[0], q[1], q[2], q[3]], m, i, j)
+}
+
+pub proof fn sphere_swaps(
+  p: [Point3; 5],
+  k: [Int; 5],
+  q: [Point3; 5],
+  m: [Int; 5],
+  i: Int,
+  j: Int,
+) {
+  require is_swap(p, q, i, j), is_swap(k, m, i, j)
+
+  claim if in_sphere(p[0], p[1], p[2], p[3], p[4], k) returns before
+      and in_sphere(q[0], q[1], q[2], q[3], q[4], m) returns after {
+    flips_if_tied(before, after)
+  }
+
+  swap_flips([p[0], p[1], p[2], p[3], p[4]], k, [q[0], q[1], q[2], q[3], q[4]], m, i, j)
 }

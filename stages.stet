@@ -15,6 +15,7 @@ pub spec fn are_finite<d>(points: [[F64; d]]) -> Bool {
 
 pub inline fn settle<d, n>(points: [[F64; d]; n]) -> Answer fails NotFinite {
   claim if are_finite(points) { succeeds }
+  claim if succeeds { result.stage != :tie_break }
 
   // These rest on the error bounds and the expansions, which aren't proved.
   tested claim if succeeds { are_finite(points) }
@@ -27,6 +28,7 @@ pub inline fn settle<d, n>(points: [[F64; d]; n]) -> Answer fails NotFinite {
 
 fn settle_close_call<d, n>(points: [[F64; d]; n], plain: Estimate) -> Answer fails NotFinite {
   claim if are_finite(points) { succeeds }
+  claim if succeeds { result.stage != :tie_break }
 
   closer = determinant.of(points, Compensated.difference)
   if closer.is_certain(plain) {
@@ -45,6 +47,7 @@ fn settle_close_call<d, n>(points: [[F64; d]; n], plain: Estimate) -> Answer fai
 
 fn settle_out_of_range<d, n>(points: [[F64; d]; n]) -> Answer fails NotFinite {
   claim if are_finite(points) { succeeds }
+  claim if succeeds { result.stage != :tie_break }
 
   // An estimate from a NaN or an infinity is never certain, so this needn't come any sooner.
   for position, point in points {

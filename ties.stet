@@ -51,27 +51,52 @@ pub inline fn decide<d, n>(points: [[F64; d]; n], numbers: [Int; n]?) -> Answer 
   exact
 }
 
-fn are_distinct<n>(numbers: [Int; n]) -> Bool {
+pub fn are_distinct<n>(numbers: [Int; n]) -> Bool {
   every i in 0..n {
     every j in 0..i { numbers[i] != numbers[j] }
   }
 }
 
-fn break_tie<d, n>(points: [[F64; d]; n], numbers: [Int; n]) -> Sign fails NotFinite {
+pub fn break_tie<d, n>(points: [[F64; d]; n], numbers: [Int; n]) -> Sign fails NotFinite {
   claim if are_finite(points) { succeeds }
   claim if succeeds { result != 0 }
 
-  var sorted = copy points, parity: Sign = 1
-  for i in 0..n {
-    invariant if are_finite(points) { are_finite(sorted) }
+  sign = first_nonzero_term(in_order(points, numbers))
+  if inversions(numbers) % 2 == 0 { sign } else { -sign }
+}
 
-    sorted[numbers.count(other => other < numbers[i])] = points[i]
-    for j in 0..i {
-      if numbers[j] > numbers[i] { parity = -parity }
-    }
+pub fn in_order<d, n>(points: [[F64; d]; n], numbers: [Int; n]) -> [[F64; d]; n] {
+  claim if are_finite(points) { are_finite(result) }
+  claim if are_distinct(numbers) {
+    every i in 0..n { identical(result[rank_of(numbers, numbers[i])], points[i]) }
   }
 
-  parity * first_nonzero_term(sorted)
+  var sorted = copy points
+  for i in 0..n {
+    invariant if are_finite(points) { are_finite(sorted) }
+    invariant if are_distinct(numbers) {
+      every j in 0..i { identical(sorted[rank_of(numbers, numbers[j])], points[j]) }
+    }
+
+    sorted[rank_of(numbers, numbers[i])] = points[i]
+  }
+
+  sorted
+}
+
+pub fn rank_of<n>(numbers: [Int; n], number: Int) -> Int { numbers.count(other => other < number) }
+
+// How many pairs are out of order, among the five or fewer numbers of a test. Sorting takes that
+// many swaps of neighbors, and each flips the determinant's sign.
+pub fn inversions<n>(numbers: [Int; n]) -> Int {
+  larger_before(numbers, 1)
+    + larger_before(numbers, 2)
+    + larger_before(numbers, 3)
+    + larger_before(numbers, 4)
+}
+
+fn larger_before<n>(numbers: [Int; n], at: Size) -> Int {
+  if at < n { numbers[..at].count(other => other > numbers[at]) } else { 0 }
 }
 
 // The points are in the order of their numbers, and their own determinant is zero.
