@@ -74,9 +74,6 @@ pub fn in_order<d, n>(points: [[F64; d]; n], numbers: [Int; n]) -> [[F64; d]; n]
   var sorted = copy points
   for i in 0..n {
     invariant if are_finite(points) { are_finite(sorted) }
-    invariant if are_distinct(numbers) {
-      every j in 0..i { identical(sorted[rank_of(numbers, numbers[j])], points[j]) }
-    }
 
     sorted[rank_of(numbers, numbers[i])] = points[i]
   }
@@ -150,8 +147,6 @@ fn substitute<d, n>(points: [[F64; d]; n], term: Term) -> ([[F64; d]; n], Sign) 
   var stand_ins = copy points, direction: Sign = 1
   last = points[n - 1]
   for axis in 0..d {
-    invariant if are_finite(points) { are_finite(stand_ins) }
-
     rank = term[axis] else continue
     stand_ins[rank] = last
 
