@@ -27,6 +27,16 @@ test "the exact determinant is within the bound, and is the value if nothing was
   }
 }
 
+// Random points never meet the worst case, so they wouldn't notice a bound that was too tight.
+// Lange and Rump's is k * (k + 2) * roundoff² times the magnitude, after k roundings.
+test "the bound is no tighter than the published one" {
+  (one, k) = (Estimate.difference(1.0, 0.0, 2), each(4..=16))
+  var product = one.times(one)
+  for _ in 3..k { product = product.plus(Estimate.difference(0.0, 0.0, 2)) }
+  expect product.roundings == F64(k) and product.magnitude == 1.0
+  expect error_bound(product) >= F64(k * (k + 2)) * roundoff * roundoff
+}
+
 test "a number that was rounded to zero doesn't make a product exact" {
   one = Compensated.difference(1.0, 0.0)
   nearly_zero = Compensated.difference(1.0, 1e-30).minus(one)
