@@ -102,27 +102,27 @@ fn first_nonzero_term<d, n>(points: [[F64; d]; n]) -> Sign fails NotFinite {
   claim if succeeds { result != 0 }
 
   if n == d + 2 {
-    raised = first_raised_term(points, [none, none, none])
+    raised = first_raised_term(points)
     if raised != 0 { return raised }
   }
 
   for term in if d == 2 { terms_2d[..] } else { terms_3d[..] } {
     (stand_ins, direction) = substitute(points, term)
     var sign = stages.settle(stand_ins).sign
-    if n == d + 2 and sign == 0 { sign = first_raised_term(stand_ins, term) }
+    if n == d + 2 and sign == 0 { sign = first_raised_term(stand_ins) }
     if sign != 0 { return direction * sign }
   }
 
   if d == 2 { -1 } else { 1 }
 }
 
-// The terms that have these shifts and also raise one point. Each one's coefficient is a side test
-// of the other points. The last point is left out, as its coefficient is zero if the rest are.
-fn first_raised_term<d, n>(points: [[F64; d]; n], term: Term) -> Sign fails NotFinite {
+// The terms that also raise one of these points. Each one's coefficient is a side test of the other
+// points. Raising a stand-in only repeats an earlier term, which was zero. The last point is left
+// out, as its coefficient is zero if the rest are.
+fn first_raised_term<d, n>(points: [[F64; d]; n]) -> Sign fails NotFinite {
   claim if are_finite(points) { succeeds }
 
   for raised in 0..n - 1 {
-    if term.any(rank => rank == raised) { continue }
     var others = [points[0]; d + 1]
     for i in 0..d + 1 {
       others[i] = points[if i < raised { i } else { i + 1 }]
