@@ -81,4 +81,9 @@ fn main() {
   report<3, 4>("side_of_plane", p => side_of_plane(p[0], p[1], p[2], p[3]))
   report<2, 4>("in_circle", p => in_circle(p[0], p[1], p[2], p[3]))
   report<3, 5>("in_sphere", p => in_sphere(p[0], p[1], p[2], p[3], p[4]))
+
+  report<2, 3>("numbered side_of_line", p => side_of_line(p[0], p[1], p[2], [2, 0, 1]))
+  report<3, 4>("numbered side_of_plane", p => side_of_plane(p[0], p[1], p[2], p[3], [2, 0, 3, 1]))
+  report<2, 4>("numbered in_circle", p => in_circle(p[0], p[1], p[2], p[3], [2, 0, 3, 1]))
+  report<3, 5>("numbered in_sphere", p => in_sphere(p[0], p[1], p[2], p[3], p[4], [2, 0, 4, 3, 1]))
 }
