@@ -17,3 +17,12 @@
 5. Broken ties never contradict each other, within one test or between tests: they all describe
    one slightly changed set of points.
 6. A NaN or an infinity is refused and never gets a sign. Nothing else is refused.
+
+## Other rules
+- A tie is broken by moving the lowest-numbered point toward +x, then +y, then +z, and then the next
+  point in the same way. In a circle or sphere test, something else is tried first: the
+  lowest-numbered point counts as just outside the circle or sphere through the others.
+- Numbers may be any Ints, and only their order matters.
+- -0.0 is the same coordinate as 0.0.
+- The stage may depend on the order of the arguments.
+- `NotFinite` gives the position of the first bad point among the arguments, counting from 0.
