@@ -119,3 +119,51 @@ test "in a tie, the point with the lowest number is outside the circle through t
   expect in_circle(a, b, c, d, numbers: [0, 1, 2, 3]) == Answer { sign: 1, stage: :tie_break }
   expect in_sphere(origin, unit_x, unit_y, unit_z, [1, 1, 1], numbers: [1, 2, 3, 4, 0]).sign == -1
 }
+
+// The line tests of a, b, c, and of d with each edge. They're all 1 if d is inside the triangle.
+fn turns(a: Point2, b: Point2, c: Point2, d: Point2, numbers: [Int; 4]) -> [Int; 4] {
+  (i, j, k, m) = (numbers[0], numbers[1], numbers[2], numbers[3])
+  [
+    side_of_line(a, b, c, [i, j, k]).sign,
+    side_of_line(a, b, d, [i, j, m]).sign,
+    side_of_line(b, c, d, [j, k, m]).sign,
+    side_of_line(c, a, d, [k, i, m]).sign,
+  ]
+}
+
+test "a point on an edge that's put inside the triangle is inside its circle" {
+  (a, b, c, d) = ([0.0, 0.0], [4.0, -1.0], [4.0, 1.0], [2.0, -0.5])
+  expect turns(a, b, c, d, [1, 2, 3, 0]) == [1, 1, 1, 1]
+  expect in_circle(a, b, c, d, numbers: [1, 2, 3, 0]).sign == 1
+}
+
+// This is the limit that README.md gives.
+test "a corner's lower-numbered copy is outside the circle, even from inside the triangle" {
+  (a, b, c) = ([0.0, 0.0], [4.0, -1.0], [4.0, 1.0])
+  expect turns(a, b, c, a, [1, 2, 3, 0]) == [1, 1, 1, 1]
+  expect in_circle(a, b, c, a, numbers: [1, 2, 3, 0]) == Answer { sign: -1, stage: :tie_break }
+}
+
+test "a corner's higher-numbered copy is inside the circle" {
+  (a, b, c) = ([0.0, 0.0], [4.0, -1.0], [4.0, 1.0])
+  expect in_circle(a, b, c, a, numbers: [0, 1, 2, 3]) == Answer { sign: 1, stage: :tie_break }
+}
+
+test "a corner's lower-numbered copy is outside the sphere, even from inside the tetrahedron" {
+  (a, b, c, d) = (origin, [4.0, -1.0, -1.0], [4.0, 1.0, -1.0], [4.0, 0.0, 1.0])
+  e = a
+  expect side_of_plane(a, b, c, d, numbers: [1, 2, 3, 4]).sign == 1
+  expect side_of_plane(e, b, c, d, numbers: [0, 2, 3, 4]).sign == 1
+  expect side_of_plane(a, e, c, d, numbers: [1, 0, 3, 4]).sign == 1
+  expect side_of_plane(a, b, e, d, numbers: [1, 2, 0, 4]).sign == 1
+  expect side_of_plane(a, b, c, e, numbers: [1, 2, 3, 0]).sign == 1
+  expect in_sphere(a, b, c, d, e, numbers: [1, 2, 3, 4, 0])
+    == Answer { sign: -1, stage: :tie_break }
+}
+
+// No circle goes through three points on a line, so the shifts decide, and not the rule for copies.
+test "a lower-numbered copy of a flat triangle's corner can count as inside its circle" {
+  (a, b, c) = ([0.0, 0.0], [1.0, 0.0], [2.0, 0.0])
+  expect side_of_line(a, b, c, numbers: [1, 2, 3]) == Answer { sign: 1, stage: :tie_break }
+  expect in_circle(a, b, c, a, numbers: [1, 2, 3, 0]) == Answer { sign: 1, stage: :tie_break }
+}
