@@ -57,13 +57,36 @@ slower as the coordinates' sizes get further apart.
 ## Breaking ties
 
 Pass `numbers`, with one Int for each point, such as its index in your list. A sign that would be
-zero then becomes 1 or -1, at the stage `tie_break`, even if the points are all the same. It's the
-sign that the points would have if each were changed infinitesimally, and lower numbers more
-(Simulation of Simplicity). So the four tests agree with each other, as long as each point keeps its
-number. If two points in a call have the same number, a tie stays zero.
+zero then becomes 1 or -1, at the stage `tie_break`, even if the points are all the same. Each point
+counts as shifted infinitesimally, and lower numbers more (Simulation of Simplicity). Before that, a
+circle or sphere test counts the lowest-numbered point as just outside the circle or sphere through
+the others. Each point has to keep its number from call to call. If two points in a call have the
+same number, a tie stays zero.
 
-With numbers, three points on a line count as a triangle. If you don't want such flat triangles,
-pass numbers only to the circle or sphere test, as the demo does.
+**For points at different places, the four tests agree with each other.** A point that the side
+tests put inside a triangle or tetrahedron is inside its circle or sphere. So you may pass numbers
+to every test, and flip edges.
+
+With numbers, three points on a line count as a triangle, and four on a plane as a tetrahedron. If
+you don't want such flat ones, pass numbers only to the circle or sphere test, as the demo does.
+
+### The limit: repeated points
+
+If a point is repeated, each test still agrees with itself, but the circle and sphere tests can
+contradict the side tests. Of two copies of a point, the lower-numbered counts as outside a circle
+or sphere through the other, wherever the side tests put it. (A flat triangle or tetrahedron has no
+such circle or sphere, and there either copy may count as inside.)
+
+Take a (0, 0), b (4, -1), c (4, 1) and d (0, 0), numbered 1, 2, 3 and 0. The line tests put d inside
+the triangle a, b, c, yet `in_circle` gives -1. No real points are like that, and flipping edges
+among them can make an edge twice, which breaks the mesh.
+
+- **A mesher that flips edges must remove repeated points first.** Compare coordinates with `==`,
+  since -0.0 and 0.0 are the same place.
+- **The demo's way of meshing is safe with repeats.** Pass numbers only to the circle or sphere
+  test. Skip each triangle or tetrahedron whose side test is zero, and keep the others whose circles
+  or spheres are empty. They fill the hull exactly once, and use only the highest-numbered copy of
+  each point.
 
 ## What's proved
 
@@ -79,6 +102,8 @@ These hold for all four tests, and for every call that returns or fails.
 - **That each sign is exact,** and so that zero means degenerate and that a swap flips any other
   sign. The tests compare it with a textbook determinant in big integers, on ties, near ties and
   floats of every size. They also check each error bound and the expansions' arithmetic.
-- **That broken ties agree with each other.** They're compared with the whole polynomial of the
-  changed points, and have to give Delaunay meshes with no holes or overlaps.
+- **That broken ties agree as far as "Breaking ties" says,** and its rule for copies. They're
+  compared with the whole polynomial of the changed points, and the circle and sphere tests with the
+  side tests. Keeping the empty circles or spheres has to give meshes with no holes or overlaps,
+  even with repeated points. So does flipping edges without them, which is tested in the plane only.
 - That a NaN or an infinity is always refused, which stage settles a call, and that none panics.

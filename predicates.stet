@@ -2,8 +2,10 @@
 //
 // Each test gives the sign that exact arithmetic would, for any finite coordinates. To break
 // ties, pass `numbers`, with one for each point, such as its index in your list. Distinctly
-// numbered points never give zero. The answers are consistent as long as each point keeps its
-// number.
+// numbered points never give zero. As long as each point keeps its number, each test agrees with
+// itself, and for points at different places the tests agree with each other. A repeated point can
+// be inside a triangle and outside its circle, so remove repeats before flipping edges. README.md
+// has a way of meshing that's safe with them.
 
 pub module
 

@@ -4,11 +4,12 @@
 // lower number is shifted infinitely further than one with a higher number, and each is shifted
 // infinitely further along x than y, and along y than z. The determinant is then a polynomial in
 // the shifts, and its largest term that isn't zero gives its sign. The shifts depend only on the
-// numbers, so all the answers describe the same set of points.
+// numbers, so all the side tests describe the same set of points.
 //
 // The circle and sphere tests use those same shifts, and also raise each point's squared length,
 // which pushes it outside the circle through the others. That too is more for a lower number, and
-// it's infinitely more than any shift.
+// it's infinitely more than any shift. A raise can't push a point out of the circle of a triangle
+// that it's in, unless it's a copy of a corner. Only there does it contradict the side tests.
 
 import ./predicates { Answer, NotFinite, Sign }
 import ./stages { are_finite }
