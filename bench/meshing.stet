@@ -1,0 +1,121 @@
+// Meshes each cloud, and times the calls that the mesher made by making them again, apart from its
+// other work. Its arguments are how many points to mesh, and then which clouds, as in
+// `meshing 1000000 sphere slope`. Two versions of the package should print the same checksums.
+
+import predicates {
+  Answer, NotFinite, Point2, Point3, Stage, in_circle, in_sphere, side_of_line, side_of_plane,
+}
+import ./clouds { Cloud }
+import ./mesher { Mesh }
+
+// This many calls are too many for the processor to learn their branches.
+const batch_size = 200_000
+
+// A batch's time is the best of this many.
+const repeats = 3
+
+type Tally { time: Duration = 0s, checksum: u32 = 0, by_stage: [Int; 5] = [0; 5] }
+
+// A point's index is its number.
+inline fn line(p: [Point2], c: [u32; 3]) -> Answer {
+  side_of_line(p[c[0]], p[c[1]], p[c[2]], [c[0], c[1], c[2]])
+}
+
+inline fn circle(p: [Point2], c: [u32; 4]) -> Answer {
+  in_circle(p[c[0]], p[c[1]], p[c[2]], p[c[3]], [c[0], c[1], c[2], c[3]])
+}
+
+inline fn plane(p: [Point3], c: [u32; 4]) -> Answer {
+  side_of_plane(p[c[0]], p[c[1]], p[c[2]], p[c[3]], [c[0], c[1], c[2], c[3]])
+}
+
+inline fn sphere(p: [Point3], c: [u32; 5]) -> Answer {
+  in_sphere(p[c[0]], p[c[1]], p[c[2]], p[c[3]], p[c[4]], [c[0], c[1], c[2], c[3], c[4]])
+}
+
+fn sum_of_signs<n>(calls: [[u32; n]], ask: fn([u32; n]) -> Answer fails NotFinite) -> Int {
+  var sum = 0
+  for call in calls { sum += ask(call).sign }
+  sum
+}
+
+fn Tally.replay<n>(edit self, calls: [[u32; n]], ask: fn([u32; n]) -> Answer fails NotFinite) {
+  var best = 1h
+  for _ in 0..repeats {
+    start = Clock.monotonic()
+    @checksum +%= u32.wrap(sum_of_signs(calls, ask))
+    best = min(best, Clock.monotonic() - start)
+  }
+
+  @time += best
+  for call in calls {
+    answer = ask(call)
+    @by_stage[Int(answer.stage)] += 1
+    @checksum = @checksum *% 31 +% u32(3 * Int(answer.stage) + answer.sign + 1)
+  }
+}
+
+fn Tally.print(self, label: Str) {
+  calls = F64(max(@by_stage.sum(), 1))
+  shares = Stage.all
+    .filter(stage => @by_stage[Int(stage)] > 0)
+    .map(stage => "{stage.name} {(100.0 * F64(@by_stage[Int(stage)]) / calls).to_fixed(1)}%")
+  millions = (calls / 1e6).to_fixed(1).pad_start(6)
+  each = (@time.float_seconds() * 1e9 / calls).to_fixed(1).pad_start(7)
+  Console.print(
+    "{label.pad_end(34)}{millions}M calls{each} ns  {@checksum.hex(8)}  {shares.join(", ")}"
+  )
+  _ = Stdout.flush()
+}
+
+// Meshes the points, and hands over the log of calls whenever it has a batch.
+fn mesh_in_batches<d>(take points: List<[F64; d]>, replay: fn(Mesh<d>) fails NotFinite) {
+  var mesh = Mesh<d>.new(points)
+  for point in d + 1..mesh.points.size {
+    mesh.insert(u32(point))
+    if mesh.side_calls.size + mesh.sphere_calls.size > batch_size or point == mesh.points.size - 1 {
+      replay(mesh)
+      mesh.side_calls.clear()
+      mesh.sphere_calls.clear()
+    }
+  }
+}
+
+// Returns the time that the calls took.
+fn report(cloud: Cloud, count: Int) -> Duration {
+  var lines = Tally {}, circles = Tally {}, planes = Tally {}, spheres = Tally {}
+  mesh_in_batches<2>(clouds.draw(cloud, count), mesh => {
+    lines.replay(mesh.side_calls, call => line(mesh.points, call))
+    circles.replay(mesh.sphere_calls, call => circle(mesh.points, call))
+  })
+
+  mesh_in_batches<3>(clouds.draw(cloud, count), mesh => {
+    planes.replay(mesh.side_calls, call => plane(mesh.points, call))
+    spheres.replay(mesh.sphere_calls, call => sphere(mesh.points, call))
+  })
+
+  lines.print("{cloud.name} side_of_line")
+  circles.print("{cloud.name} in_circle")
+  planes.print("{cloud.name} side_of_plane")
+  spheres.print("{cloud.name} in_sphere")
+  lines.time + circles.time + planes.time + spheres.time
+}
+
+data BadArgument { text: Text }
+
+fn main() {
+  var count = 1_000_000, chosen = List<Cloud>(), total = 0s
+  for arg in Env.args() {
+    if arg.to_int() is some(number) and number >= 8 {
+      count = number
+    } else {
+      chosen.push(Cloud.from_name("{arg}") else fail BadArgument { text: "{arg}" })
+    }
+  }
+
+  for cloud in Cloud.all {
+    if chosen.is_empty() or chosen.has(cloud) { total += report(cloud, count) }
+  }
+
+  Console.print("The calls took {total.float_seconds().to_fixed(2)} s in all.")
+}
