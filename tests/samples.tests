@@ -5,6 +5,7 @@ import random { Rng }
 pub type Shape =
   | scattered  // Anywhere in a box.
   | grid       // Small whole numbers, which often tie and often repeat a point.
+  | lattice    // Nearby points of a grid with any spacing and origin, often on one plane.
   | rounded    // On one line, plane, circle or sphere, until they were rounded.
   | tied       // Exactly on one, with coordinates of such mixed sizes that subtracting them rounds.
   | nudged     // The same, with one coordinate moved to the next float.
@@ -16,6 +17,7 @@ pub fn draw<d, n>(edit rng: Rng, shape: Shape) -> [[F64; d]; n] {
   match shape {
     :scattered => fill(edit points, () => signed(edit rng))
     :grid => fill(edit points, () => F64(rng.between(-1, 1)))
+    :lattice => on_lattice(edit points, edit rng)
     :rounded => if n == d + 1 {
       near_flat(edit points, edit rng)
     } else {
@@ -60,6 +62,27 @@ fn signed(edit rng: Rng) -> F64 { rng.normal().clamp(-4.0, 4.0) }
 fn fill<d, n>(edit points: [[F64; d]; n], next: fn() -> F64) {
   for edit point in points {
     for edit x in point { x = next() }
+  }
+}
+
+fn on_lattice<d, n>(edit points: [[F64; d]; n], edit rng: Rng) {
+  spacing = [1.0, 0.1, 0.375, 1021.0, 3e7 + 1.0, rng.float()][rng.below(6)]
+  var steps = [[0; d]; n]
+  for axis in 0..d {
+    width = rng.between(1, 4)
+    for edit step in steps { step[axis] = rng.below(width) }
+  }
+
+  if rng.chance(0.3) {
+    (tilted, slopes) = (rng.below(d), [rng.between(-2, 2), rng.between(-2, 2)])
+    for edit step in steps {
+      step[tilted] = slopes[0] * step[(tilted + 1) % d] + slopes[1] * step[(tilted + d - 1) % d]
+    }
+  }
+
+  for axis in 0..d {
+    origin = [0.0, 0.0, -0.2, 100.0, 500_000.0, -4_000_000.0][rng.below(6)]
+    for i in 0..n { points[i][axis] = origin + spacing * F64(steps[i][axis]) }
   }
 }
 

@@ -1,0 +1,117 @@
+// The package as it was before it was tuned. It tries each kind of number in turn, and breaks a tie
+// by sorting the points and trying each term. The tuned code has to give the same sign and stage.
+
+import ../determinant { degree }
+import ../numbers/compensated { Compensated }
+import ../numbers/dyadic { Dyadic }
+import ../numbers/estimate { Estimate }
+import ../numbers/expansion { Expansion }
+import ../predicates { Answer, NotFinite, Sign }
+import ./samples { array_of }
+
+pub fn decide<d, n>(points: [[F64; d]; n], numbers: [Int; n]?) -> Answer {
+  exact = settle(points)
+  if exact.sign == 0 and numbers is some(given) and Set.of(given).size == n {
+    return Answer { sign: break_tie(points, given), stage: :tie_break }
+  }
+
+  exact
+}
+
+fn settle<d, n>(points: [[F64; d]; n]) -> Answer {
+  for position, point in points {
+    if not point.all(x => x.is_finite()) { fail NotFinite { position } }
+  }
+
+  plain = determinant.of(points, (a, b) => Estimate.difference(a, b, degree(d, n)))
+  if plain.is_certain() { return Answer { sign: sign_of(plain.value), stage: :plain } }
+
+  closer = determinant.of(points, Compensated.difference)
+  if closer.is_certain(plain) {
+    return Answer { sign: sign_of(closer.corrected()), stage: :compensated }
+  }
+
+  if not points.all(point => point.all(x => expansion.is_in_range(x, degree(d, n)))) {
+    return Answer { sign: determinant.of(points, Dyadic.difference).sign(), stage: :big_integer }
+  }
+
+  if closer.is_exact() {
+    return Answer { sign: sign_of(closer.value), stage: :compensated }
+  }
+
+  exact = determinant.of(points, Expansion.difference)
+  Answer { sign: sign_of(exact.leading_term()), stage: :expansion }
+}
+
+fn sign_of(x: F64) -> Sign { Int(x > 0.0) - Int(x < 0.0) }
+
+// Each term gives the rank of the point that's shifted along each of x, y and z.
+const terms_2d: List<[Int?; 3]> = [[0, none, none], [none, 0, none], [1, none, none]]
+
+const terms_3d: List<[Int?; 3]> = [
+  [0, none, none],
+  [none, 0, none],
+  [none, none, 0],
+  [1, none, none],
+  [1, 0, none],
+  [1, none, 0],
+  [none, 1, none],
+  [none, 1, 0],
+  [none, none, 1],
+  [2, none, none],
+  [2, 0, none],
+  [2, none, 0],
+  [2, 1, none],
+]
+
+fn break_tie<d, n>(points: [[F64; d]; n], numbers: [Int; n]) -> Sign {
+  var sorted = copy points, inversions = 0
+  for i, number in numbers {
+    sorted[numbers.count(other => other < number)] = points[i]
+    inversions += numbers[..i].count(other => other > number)
+  }
+
+  sign = first_nonzero_term(sorted)
+  if inversions % 2 == 0 { sign } else { -sign }
+}
+
+fn first_nonzero_term<d, n>(points: [[F64; d]; n]) -> Sign {
+  if n == d + 2 {
+    raised = first_raised_term(points)
+    if raised != 0 { return raised }
+  }
+
+  for term in if d == 2 { terms_2d[..] } else { terms_3d[..] } {
+    (stand_ins, direction) = substitute(points, term)
+    var sign = settle(stand_ins).sign
+    if n == d + 2 and sign == 0 { sign = first_raised_term(stand_ins) }
+    if sign != 0 { return direction * sign }
+  }
+
+  if d == 2 { -1 } else { 1 }
+}
+
+fn first_raised_term<d, n>(points: [[F64; d]; n]) -> Sign {
+  for raised in 0..n - 1 {
+    others: [[F64; d]; d + 1] = array_of(i => points[if i < raised { i } else { i + 1 }])
+    sign = settle(others).sign
+    if sign != 0 {
+      return if (raised + n) % 2 == 0 { sign } else { -sign }
+    }
+  }
+
+  0
+}
+
+fn substitute<d, n>(points: [[F64; d]; n], term: [Int?; 3]) -> ([[F64; d]; n], Sign) {
+  var stand_ins = copy points, direction: Sign = 1
+  last = points[n - 1]
+  for axis in 0..d {
+    rank = term[axis] else continue
+    stand_ins[rank] = last
+    stand_ins[rank][axis] = if last[axis] == 0.0 { 1.0 } else { 0.0 }
+    if last[axis] > 0.0 { direction = -direction }
+  }
+
+  (stand_ins, direction)
+}
