@@ -5,6 +5,7 @@ import ./numbers/compensated { Compensated }
 import ./numbers/dyadic { Dyadic }
 import ./numbers/estimate { Estimate }
 import ./numbers/expansion { Expansion }
+import ./numbers/rough { Rough }
 import ./predicates { Answer, NotFinite, Sign }
 
 pub spec fn are_finite<d>(points: [[F64; d]]) -> Bool {
@@ -21,14 +22,17 @@ pub inline fn settle<d, n>(points: [[F64; d]; n]) -> Answer fails NotFinite {
   tested claim if succeeds { are_finite(points) }
   tested claim if succeeds { result.sign == big_integer_sign(points) }
 
-  plain = determinant.of(points, (a, b) => Estimate.difference(a, b, degree(d, n)))
-  if plain.is_certain() { return Answer { sign: sign_of(plain.value), stage: :plain } }
-  settle_close_call(points, plain)
+  rough = Rough.of(points)
+  if rough.is_certain() { return Answer { sign: sign_of(rough.value), stage: :plain } }
+  settle_close_call(points)
 }
 
-fn settle_close_call<d, n>(points: [[F64; d]; n], plain: Estimate) -> Answer fails NotFinite {
+fn settle_close_call<d, n>(points: [[F64; d]; n]) -> Answer fails NotFinite {
   claim if are_finite(points) { succeeds }
   claim if succeeds { result.stage != :tie_break }
+
+  plain = determinant.of(points, (a, b) => Estimate.difference(a, b, degree(d, n)))
+  if plain.is_certain() { return Answer { sign: sign_of(plain.value), stage: :plain } }
 
   closer = determinant.of(points, Compensated.difference)
   if closer.is_certain(plain) {

@@ -23,9 +23,11 @@ pub type Estimate {
 
 // `degree` is the most differences that the formula multiplies together.
 pub inline fn Estimate.difference(a: F64, b: F64, degree: Int) -> Estimate {
-  floor = F64(1.0).ldexp(-960 / degree)
-  Estimate { value: a - b, magnitude: (a - b).abs() + floor, roundings: 1.0 }
+  Estimate { value: a - b, magnitude: (a - b).abs() + floor_for(degree), roundings: 1.0 }
 }
+
+// The least that a difference's magnitude can be.
+pub inline fn floor_for(degree: Int) -> F64 { F64(1.0).ldexp(-960 / degree) }
 
 // The extra 1 covers the errors of second order, and the rounding of the bound itself.
 pub inline fn Estimate.error_bound(self) -> F64 { (@roundings + 1.0) * roundoff * @magnitude }

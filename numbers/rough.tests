@@ -1,0 +1,31 @@
+import random { Rng }
+import ../tests/samples { Shape }
+
+fn check_bound<d, n>(points: [[F64; d]; n]) {
+  rough = Rough.of(points)
+  plain = determinant.of(points, (a, b) => Estimate.difference(a, b, degree(d, n)))
+  if rough.bound.is_finite() {
+    expect rough.value == plain.value and rough.bound >= plain.error_bound()
+  }
+}
+
+test "the bound is never less than the estimate's" (seed: u64) {
+  var rng = random.new(seed)
+  for shape in Shape.all {
+    check_bound(samples.draw_at_any_scale<2, 3>(edit rng, shape))
+    check_bound(samples.draw_at_any_scale<3, 4>(edit rng, shape))
+    check_bound(samples.draw_at_any_scale<2, 4>(edit rng, shape))
+    check_bound(samples.draw_at_any_scale<3, 5>(edit rng, shape))
+  }
+}
+
+// Random points never meet the worst case, so they wouldn't notice a bound that was too tight.
+test "the bound holds for the points that come nearest to it, at every scale" {
+  for power in -1074..1024 {
+    x = F64(1.0).ldexp(power)
+    check_bound([[0.0, 0.0, 0.0], [x, 0.0, 0.0], [0.0, x, 0.0], [0.0, 0.0, x]])
+    check_bound([[0.0, 0.0, 0.0], [x, 0.0, 0.0], [0.0, x, 0.0], [0.0, 0.0, 1.0 / x]])
+    check_bound([[0.0, 0.0], [x, x], [x, -x], [-x, x]])
+    check_bound([[0.0, 0.0, 0.0], [x, x, x], [x, -x, x], [-x, x, x], [x, x, -x]])
+  }
+}
