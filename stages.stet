@@ -5,7 +5,6 @@ import ./numbers/compensated { Compensated }
 import ./numbers/dyadic { Dyadic }
 import ./numbers/estimate { Estimate }
 import ./numbers/expansion { Expansion }
-import ./numbers/rough { Rough }
 import ./predicates { Answer, NotFinite, Sign }
 
 pub spec fn are_finite<d>(points: [[F64; d]]) -> Bool {
@@ -14,20 +13,8 @@ pub spec fn are_finite<d>(points: [[F64; d]]) -> Bool {
   }
 }
 
-pub inline fn settle<d, n>(points: [[F64; d]; n]) -> Answer fails NotFinite {
-  claim if are_finite(points) { succeeds }
-  claim if succeeds { result.stage != :tie_break }
-
-  // These rest on the error bounds and the expansions, which aren't proved.
-  tested claim if succeeds { are_finite(points) }
-  tested claim if succeeds { result.sign == big_integer_sign(points) }
-
-  rough = Rough.of(points)
-  if rough.is_certain() { return Answer { sign: sign_of(rough.value), stage: :plain } }
-  settle_close_call(points)
-}
-
-fn settle_close_call<d, n>(points: [[F64; d]; n]) -> Answer fails NotFinite {
+// This is for a call that the rough bound left open.
+pub fn settle<d, n>(points: [[F64; d]; n]) -> Answer fails NotFinite {
   claim if are_finite(points) { succeeds }
   claim if succeeds { result.stage != :tie_break }
 
@@ -39,8 +26,18 @@ fn settle_close_call<d, n>(points: [[F64; d]; n]) -> Answer fails NotFinite {
     return Answer { sign: sign_of(closer.corrected()), stage: :compensated }
   }
 
+  settle_exactly(points)
+}
+
+// This is for a call that no error bound can settle.
+pub fn settle_exactly<d, n>(points: [[F64; d]; n]) -> Answer fails NotFinite {
+  claim if are_finite(points) { succeeds }
+  claim if succeeds { result.stage != :tie_break }
+
   is_in_range = points.all(point => point.all(x => expansion.is_in_range(x, degree(d, n))))
   if not is_in_range { return settle_out_of_range(points) }
+
+  closer = determinant.of(points, Compensated.difference)
   if closer.is_exact() {
     return Answer { sign: sign_of(closer.value), stage: :compensated }
   }
@@ -61,9 +58,9 @@ fn settle_out_of_range<d, n>(points: [[F64; d]; n]) -> Answer fails NotFinite {
   Answer { sign: big_integer_sign(points), stage: :big_integer }
 }
 
-fn big_integer_sign<d, n>(points: [[F64; d]; n]) -> Sign {
+pub fn big_integer_sign<d, n>(points: [[F64; d]; n]) -> Sign {
   determinant.of(points, Dyadic.difference).sign()
 }
 
 // This doesn't branch, since a sign is as hard to predict as a coin toss.
-inline fn sign_of(x: F64) -> Sign { Int(x > 0.0) - Int(x < 0.0) }
+pub inline fn sign_of(x: F64) -> Sign { Int(x > 0.0) - Int(x < 0.0) }

@@ -11,8 +11,10 @@
 // it's infinitely more than any shift. A raise can't push a point out of the circle of a triangle
 // that it's in, unless it's a copy of a corner. Only there does it contradict the side tests.
 
+import ./evident { Pattern }
+import ./numbers/rough { Rough }
 import ./predicates { Answer, NotFinite, Sign }
-import ./stages { are_finite }
+import ./stages { are_finite, sign_of }
 
 // A point's place in the order of the numbers. Only the lowest three ever need to be shifted.
 type Rank = Int where 0 <= it <= 2
@@ -44,12 +46,51 @@ const terms_3d: List<Term> = [
 pub inline fn decide<d, n>(points: [[F64; d]; n], numbers: [Int; n]?) -> Answer fails NotFinite {
   claim if are_finite(points) { succeeds }
 
+  // These rest on the error bounds and the expansions, which aren't proved.
+  tested claim if succeeds { are_finite(points) }
+  tested claim if succeeds {
+    stages.big_integer_sign(points) == if result.stage == :tie_break { 0 } else { result.sign }
+  }
+
+  rough = Rough.of(points)
+  if rough.is_certain() { return Answer { sign: sign_of(rough.value), stage: :plain } }
+  decide_close_call(points, numbers, rough.bound)
+}
+
+simd fn decide_close_call<d, n>(points: [[F64; d]; n], numbers: [Int; n]?, bound: F64) -> Answer
+    fails NotFinite {
+  claim if are_finite(points) { succeeds }
+
+  pattern = Pattern.of(points)
+  if evident.is_tie(points, pattern, bound) {
+    if numbers is some(given) and are_distinct(given) {
+      return Answer { sign: break_tie(points, given), stage: :tie_break }
+    }
+
+    // The stages only have to say which of them it takes.
+    return Answer { sign: 0, stage: stages.settle_exactly(points).stage }
+  }
+
   exact = stages.settle(points)
   if exact.sign == 0 and numbers is some(given) and are_distinct(given) {
     return Answer { sign: break_tie(points, given), stage: :tie_break }
   }
 
   exact
+}
+
+// The exact sign, for a caller that doesn't need the stage.
+inline fn exact_sign<d, n>(points: [[F64; d]; n]) -> Sign fails NotFinite {
+  claim if are_finite(points) { succeeds }
+
+  rough = Rough.of(points)
+  if rough.is_certain() { sign_of(rough.value) } else { close_sign(points, rough.bound) }
+}
+
+simd fn close_sign<d, n>(points: [[F64; d]; n], bound: F64) -> Sign fails NotFinite {
+  claim if are_finite(points) { succeeds }
+
+  if evident.is_tie(points, Pattern.of(points), bound) { 0 } else { stages.settle(points).sign }
 }
 
 pub fn are_distinct<n>(numbers: [Int; n]) -> Bool {
@@ -109,7 +150,7 @@ fn first_nonzero_term<d, n>(points: [[F64; d]; n]) -> Sign fails NotFinite {
 
   for term in if d == 2 { terms_2d[..] } else { terms_3d[..] } {
     (stand_ins, direction) = substitute(points, term)
-    var sign = stages.settle(stand_ins).sign
+    var sign = exact_sign(stand_ins)
     if n == d + 2 and sign == 0 { sign = first_raised_term(stand_ins) }
     if sign != 0 { return direction * sign }
   }
@@ -129,7 +170,7 @@ fn first_raised_term<d, n>(points: [[F64; d]; n]) -> Sign fails NotFinite {
       others[i] = points[if i < raised { i } else { i + 1 }]
     }
 
-    sign = stages.settle(others).sign
+    sign = exact_sign(others)
     if sign != 0 {
       return if (raised + n) % 2 == 0 { sign } else { -sign }
     }

@@ -1,0 +1,83 @@
+import random { Rng }
+import ./numbers/rough { Rough }
+import ./tests/model
+import ./tests/samples { array_of }
+
+fn is_evident<d, n>(points: [[F64; d]; n]) -> Bool {
+  rough = Rough.of(points)
+  not rough.is_certain() and is_tie(points, Pattern.of(points), rough.bound)
+}
+
+// The coordinates are unrelated, apart from which of them are equal.
+fn draw_pattern<d, n>(edit rng: Rng) -> [[F64; d]; n] {
+  values = List.filled_by(d, _ => List.filled_by(rng.between(2, 4), _ => rng.normal()))
+  array_of(_ => array_of(axis => values[axis][rng.below(values[axis].size)]))
+}
+
+fn check_pattern<d, n>(edit rng: Rng) {
+  points = draw_pattern<d, n>(edit rng)
+  if Pattern.of(points).is_tie() { expect (points, model.sign(points)) == (points, 0) }
+}
+
+test "points whose pattern says that they tie do" (seed: u64) {
+  var rng = random.new(seed)
+  for _ in 0..10 {
+    check_pattern<2, 3>(edit rng)
+    check_pattern<3, 4>(edit rng)
+    check_pattern<2, 4>(edit rng)
+    check_pattern<3, 5>(edit rng)
+  }
+}
+
+test "a grid's usual ties are evident, in any order" (seed: u64) {
+  var rng = random.new(seed)
+  var line = [[0.1, 0.3], [0.7, 0.3], [1e9, 0.3]]
+  var square = [[0.1, 0.2], [0.7, 0.2], [0.7, 0.9], [0.1, 0.9]]
+  var edges = [[0.1, 0.2, 0.3], [0.1, 0.2, 0.4], [0.7, 0.9, 0.5], [0.7, 0.9, 0.6]]
+  var cube = [[0.1, 0.1, 0.1], [0.3, 0.1, 0.1], [0.1, 0.3, 0.1], [0.1, 0.1, 0.3], [0.3, 0.3, 0.3]]
+  var face = [[0.1, 0.2, 0.3], [0.1, 0.2, 0.4], [0.7, 0.9, 0.3], [0.7, 0.9, 0.4], [1.1, 1.2, 1.3]]
+  var whole = [[500_005.0, 0.0], [500_000.0, 5.0], [499_995.0, 0.0], [500_003.0, -4.0]]
+  rng.shuffle(edit line)
+  rng.shuffle(edit square)
+  rng.shuffle(edit edges)
+  rng.shuffle(edit cube)
+  rng.shuffle(edit face)
+  rng.shuffle(edit whole)
+  expect is_evident(line) and is_evident(square) and is_evident(edges)
+  expect is_evident(cube) and is_evident(face) and is_evident(whole)
+  expect Pattern.of(cube).point_off_rectangle() == 5
+  expect face[Pattern.of(face).point_off_rectangle()] == [1.1, 1.2, 1.3]
+}
+
+// Consecutive Fibonacci numbers make an area of 1, which is the least that isn't a tie.
+test "the nearest miss on a grid isn't taken for a tie, however large or small it is" {
+  scale = F64(1.0).ldexp(each(-500, -31, -30, -29, 0, 1, 2, 200))
+  var a = scale, b = scale
+  for _ in 0..75 {
+    (a, b) = (b, a + b)
+    expect not is_evident([[0.0, 0.0], [a, b], [b, a + b]])
+    expect not is_evident([[0.0, 0.0, 0.0], [a, b, 0.0], [b, a + b, 0.0], [0.0, 0.0, scale]])
+  }
+}
+
+fn check_coarse<d, n>(edit rng: Rng) {
+  (power, scale) = (rng.between(-1000, 1000), 1.0 + rng.float())
+  step = F64(1.0).ldexp(power / degree(d, n))
+  var points: [[F64; d]; n] = array_of(_ => array_of(_ => step * F64(rng.between(-9, 9))))
+
+  // The determinant is a multiple of `least`.
+  least = step.powi(degree(d, n))
+  expect is_too_coarse_to_miss(points, least / 4.0 * scale)
+  points[rng.below(n)][rng.below(d)] = step * F64(2 * rng.between(-9, 9) + 1)
+  expect not is_too_coarse_to_miss(points, least / 2.0 * scale)
+}
+
+test "coordinates are coarse enough just if their step's power is over twice the bound" (
+  seed: u64,
+) {
+  var rng = random.new(seed)
+  check_coarse<2, 3>(edit rng)
+  check_coarse<3, 4>(edit rng)
+  check_coarse<2, 4>(edit rng)
+  check_coarse<3, 5>(edit rng)
+}
