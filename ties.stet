@@ -64,7 +64,7 @@ simd fn decide_close_call<d, n>(points: [[F64; d]; n], numbers: [Int; n]?, bound
   pattern = Pattern.of(points)
   if evident.is_tie(points, pattern, bound) {
     if numbers is some(given) and are_distinct(given) {
-      return Answer { sign: break_tie(points, given), stage: :tie_break }
+      return Answer { sign: break_evident_tie(points, given, pattern), stage: :tie_break }
     }
 
     // The stages only have to say which of them it takes.
@@ -99,6 +99,94 @@ pub fn are_distinct<n>(numbers: [Int; n]) -> Bool {
   }
 }
 
+// Nearly always, the pattern says which term is the first that isn't zero. A term's sign doesn't
+// depend on the points' order, so that one can be tried without sorting them.
+inline fn break_evident_tie<d, n>(
+  points: [[F64; d]; n],
+  numbers: [Int; n],
+  pattern: Pattern<d, n>,
+) -> Sign fails NotFinite {
+  claim if are_finite(points) { succeeds }
+  claim if succeeds { result != 0 }
+
+  axis = pattern.flat_axis()
+  sign = if n == d + 2 and axis == d {
+    raised_term(points, lowest_except(numbers, pattern.point_off_rectangle()))
+  } else {
+    shifted_term(points, numbers, if axis == d { 0 } else { axis })
+  }
+
+  if sign != 0 { sign } else { break_tie(points, numbers) }
+}
+
+// The position of the lowest number. This doesn't branch, since it's hard to predict.
+inline fn lowest<n>(numbers: [Int; n]) -> Int {
+  var least = numbers[0], at = 0
+  for i in 1..n { least = min(least, numbers[i]) }
+  for i in 1..n { at += i * Int(numbers[i] == least) }
+  at
+}
+
+inline fn lowest_except<n>(numbers: [Int; n], skipped: Int) -> Int {
+  if n < 5 { return lowest(numbers) }
+  var keys = copy numbers
+  for i in 0..n {
+    keys[i] = if i == skipped { Int.max_value() } else { numbers[i] }
+  }
+
+  lowest(keys)
+}
+
+// The position of the ith point, once one has been left out.
+inline fn other(i: Int, left_out: Int) -> Int { i + Int(i >= left_out) }
+
+inline fn negated(sign: Sign, times: Int) -> Sign { sign * (1 - 2 * (times & 1)) }
+
+// The term that raises one point. Its coefficient is a side test of the others.
+inline fn raised_term<d, n>(points: [[F64; d]; n], raised: Int) -> Sign fails NotFinite {
+  claim if are_finite(points) { succeeds }
+
+  var others = [points[0]; d + 1]
+  for i in 0..d + 1 { others[i] = points[other(i, raised)] }
+  negated(exact_sign(others), raised + n)
+}
+
+// The term that shifts the lowest-numbered point along an axis. Its coefficient is the same test of
+// the other points without that axis. For a circle or a sphere, they have to be flat along it.
+inline fn shifted_term<d, n>(points: [[F64; d]; n], numbers: [Int; n], axis: Int) -> Sign
+    fails NotFinite {
+  claim if are_finite(points) { succeeds }
+
+  shifted = lowest(numbers)
+  (x, y) = (other(0, axis), other(1, axis))
+  (a, b) = (points[other(0, shifted)], points[other(1, shifted)])
+  if n == 3 { return negated(compare(b[x], a[x]), shifted + axis + 1) }
+
+  c = points[other(2, shifted)]
+  sign = if d == 2 {
+    compare(a[x], b[x]) * compare(a[x], c[x]) * compare(b[x], c[x])
+  } else if n == 4 {
+    exact_sign([[a[x], a[y]], [b[x], b[y]], [c[x], c[y]]])
+  } else {
+    e = points[other(3, shifted)]
+    var rest = [0; 4]
+    for i in 0..4 { rest[i] = numbers[other(i, shifted)] }
+    circle_term([[a[x], a[y]], [b[x], b[y]], [c[x], c[y]], [e[x], e[y]]], rest)
+  }
+
+  negated(sign, shifted + axis + 1)
+}
+
+// If the other points are on one circle, the next term raises the lowest of them too.
+inline fn circle_term(points: [[F64; 2]; 4], numbers: [Int; 4]) -> Sign fails NotFinite {
+  claim if are_finite(points) { succeeds }
+
+  sign = exact_sign(points)
+  if sign != 0 { sign } else { raised_term(points, lowest(numbers)) }
+}
+
+inline fn compare(a: F64, b: F64) -> Sign { Int(a > b) - Int(a < b) }
+
 pub fn break_tie<d, n>(points: [[F64; d]; n], numbers: [Int; n]) -> Sign fails NotFinite {
   claim if are_finite(points) { succeeds }
   claim if succeeds { result != 0 }
@@ -123,7 +211,7 @@ pub fn in_order<d, n>(points: [[F64; d]; n], numbers: [Int; n]) -> [[F64; d]; n]
   sorted
 }
 
-pub fn rank_of<n>(numbers: [Int; n], number: Int) -> Int { numbers.count(other => other < number) }
+pub fn rank_of<n>(numbers: [Int; n], number: Int) -> Int { numbers.count(each => each < number) }
 
 // How many pairs are out of order, among the five or fewer numbers of a test. Sorting takes that
 // many swaps of neighbors, and each flips the determinant's sign.
@@ -135,7 +223,7 @@ pub fn inversions<n>(numbers: [Int; n]) -> Int {
 }
 
 fn larger_before<n>(numbers: [Int; n], at: Size) -> Int {
-  if at < n { numbers[..at].count(other => other > numbers[at]) } else { 0 }
+  if at < n { numbers[..at].count(each => each > numbers[at]) } else { 0 }
 }
 
 // The points are in the order of their numbers, and their own determinant is zero.
@@ -143,12 +231,15 @@ fn first_nonzero_term<d, n>(points: [[F64; d]; n]) -> Sign fails NotFinite {
   claim if are_finite(points) { succeeds }
   claim if succeeds { result != 0 }
 
-  if n == d + 2 {
+  // If the points are flat along an axis, a term is zero unless it shifts one of them along it.
+  flat = Pattern.of(points).flat_axis()
+  if n == d + 2 and flat == d {
     raised = first_raised_term(points)
     if raised != 0 { return raised }
   }
 
   for term in if d == 2 { terms_2d[..] } else { terms_3d[..] } {
+    if flat < d and term[flat] is none { continue }
     (stand_ins, direction) = substitute(points, term)
     var sign = exact_sign(stand_ins)
     if n == d + 2 and sign == 0 { sign = first_raised_term(stand_ins) }
@@ -165,15 +256,8 @@ fn first_raised_term<d, n>(points: [[F64; d]; n]) -> Sign fails NotFinite {
   claim if are_finite(points) { succeeds }
 
   for raised in 0..n - 1 {
-    var others = [points[0]; d + 1]
-    for i in 0..d + 1 {
-      others[i] = points[if i < raised { i } else { i + 1 }]
-    }
-
-    sign = exact_sign(others)
-    if sign != 0 {
-      return if (raised + n) % 2 == 0 { sign } else { -sign }
-    }
+    sign = raised_term(points, raised)
+    if sign != 0 { return sign }
   }
 
   0
