@@ -2,6 +2,7 @@
 
 import ./determinant { degree }
 import ./numbers/compensated { Compensated }
+import ./numbers/digits
 import ./numbers/dyadic { Dyadic }
 import ./numbers/estimate { Estimate }
 import ./numbers/expansion { Expansion }
@@ -42,8 +43,12 @@ pub fn settle_exactly<d, n>(points: [[F64; d]; n]) -> Answer fails NotFinite {
     return Answer { sign: sign_of(closer.value), stage: :compensated }
   }
 
-  exact = determinant.of(points, Expansion.difference)
-  Answer { sign: sign_of(exact.leading_term()), stage: :expansion }
+  exact = digits.determinant_sign(points) else leading_term(points)
+  Answer { sign: sign_of(exact), stage: :expansion }
+}
+
+fn leading_term<d, n>(points: [[F64; d]; n]) -> F64 {
+  determinant.of(points, Expansion.difference).leading_term()
 }
 
 fn settle_out_of_range<d, n>(points: [[F64; d]; n]) -> Answer fails NotFinite {

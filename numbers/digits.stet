@@ -1,0 +1,158 @@
+// Expansions of a fixed length, four at a time. Each term is a digit in base 2^22, so nothing has
+// to be sorted, and nothing branches or allocates. They only hold differences whose bits are all
+// within 65 places of the largest one's first, which nearly every mesh's are.
+//
+// Nothing rounds unless it's meant to. A digit is a whole number, of at most 2^22 in a difference
+// or after a carry, and no column adds up more than 24 products of those, so it's under 2^49.
+
+import ./error_free { two_sum }
+
+type Row = [F64; 4]
+
+// Each lane has a number, whose least digit comes first.
+type Digits<size> = [Row; size]
+
+const base = 4_194_304.0
+
+// Adding this to a float under 2^51, and taking it away again, rounds that to a whole number.
+const rounder = 6_755_399_441_055_744.0
+
+// A float that has the determinant's sign, unless a difference doesn't fit. The coordinates have to
+// be in the range of expansions.
+pub simd fn determinant_sign<d, n>(points: [[F64; d]; n]) -> F64? {
+  var largest = 1e-160  // This is less than any difference but zero, and keeps the scale finite.
+  for i in 1..n {
+    for axis in 0..d {
+      largest = largest.max_ignoring_nan((points[i][axis] - points[0][axis]).abs())
+    }
+  }
+
+  // This power of two takes the largest difference to just under 2^65.
+  scale = F64.from_bits((2 * 1023 + 64 - (largest.bits() >> 52)) << 52)
+  var left_over = [0.0; 4]
+  x = differences(points, 0, scale, edit left_over)
+  y = differences(points, 1, scale, edit left_over)
+  z = if d == 2 { y } else { differences(points, d - 1, scale, edit left_over) }
+  if (left_over[0] + left_over[1]) + (left_over[2] + left_over[3]) != 0.0 { return none }
+
+  // Each lane has a point's last column, times the determinant of the others without it.
+  if n == 3 {
+    return sign_of_sum(product(x, picked(y, [1, 0, 0, 0])), [1.0, -1.0, 0.0, 0.0])
+  }
+
+  if n == 5 { return sphere(x, y, z) }
+  areas = area(x, y, [1, 2, 0, 0], [2, 0, 1, 0])
+  if d == 3 { return sign_of_sum(product(z, areas), [1.0, 1.0, 1.0, 0.0]) }
+  lifts = sum(product(x, x), product(y, y))
+  sign_of_sum(product(carried(lifts), areas), [-1.0, -1.0, -1.0, 0.0])
+}
+
+inline fn sphere(x: Digits<3>, y: Digits<3>, z: Digits<3>) -> F64 {
+  (next, across, last) = ([1, 2, 3, 0], [2, 3, 0, 1], [3, 0, 1, 2])
+  adjacent = area(x, y, [0, 1, 2, 3], next)
+  from_next = product(picked(z, next), picked(adjacent, across))
+  from_across = product(picked(z, across), area(x, y, last, next))
+  from_last = product(picked(z, last), picked(adjacent, next))
+  volumes = sum(sum(from_next, from_across), from_last)
+  lifts = sum(sum(product(x, x), product(y, y)), product(z, z))
+  sign_of_sum(product(carried(lifts), carried(volumes)), [1.0, -1.0, 1.0, -1.0])
+}
+
+// Lane k has point k + 1's offset from the first point. What doesn't fit is added to `left_over`.
+inline fn differences<d, n>(
+  points: [[F64; d]; n],
+  axis: Int,
+  scale: F64,
+  edit left_over: Row,
+) -> Digits<3> {
+  to = [points[1][axis], points[2][axis], points[min(3, n - 1)][axis], points[n - 1][axis]]
+  from = points[0][axis]
+  var digits = [[0.0; 4]; 3]
+  for k in 0..4 {
+    (rounded, error) = two_sum(to[k], -from)
+    (high, low) = (rounded * scale, error * scale)
+    top = nearest(high * (1.0 / (base * base)))
+    rest = high - top * (base * base)
+    middle = nearest(rest * (1.0 / base))
+    last = rest - middle * base
+    (digits[0][k], digits[1][k], digits[2][k]) = (last + low, middle, top)
+    left_over[k] += (last - nearest(last)).abs() + (low - nearest(low)).abs()
+  }
+
+  digits
+}
+
+inline fn nearest(x: F64) -> F64 { (x + rounder) - rounder }
+
+// The 2 by 2 determinants of the lanes that `first` and `second` name.
+inline fn area(x: Digits<3>, y: Digits<3>, first: [Int; 4], second: [Int; 4]) -> Digits<6> {
+  var total = product(picked(x, first), picked(y, second))
+  taken = product(picked(y, first), picked(x, second))
+  for i in 0..5 {
+    for k in 0..4 { total[i][k] -= taken[i][k] }
+  }
+
+  carried(total)
+}
+
+inline fn picked<size>(a: Digits<size>, lanes: [Int; 4]) -> Digits<size> {
+  var digits = [[0.0; 4]; size]
+  for i in 0..size {
+    for k in 0..4 { digits[i][k] = a[i][lanes[k]] }
+  }
+
+  digits
+}
+
+inline fn sum<size>(a: Digits<size>, b: Digits<size>) -> Digits<size> {
+  var digits = [[0.0; 4]; size]
+  for i in 0..size {
+    for k in 0..4 { digits[i][k] = a[i][k] + b[i][k] }
+  }
+
+  digits
+}
+
+inline fn product<p, q>(a: Digits<p>, b: Digits<q>) -> Digits<p + q - 1> {
+  var digits = [[0.0; 4]; p + q - 1]
+  for i in 0..p {
+    for j in 0..q {
+      for k in 0..4 {
+        digits[i + j][k] = if i == 0 or j == q - 1 {
+          a[i][k] * b[j][k]
+        } else {
+          digits[i + j][k] + a[i][k] * b[j][k]
+        }
+      }
+    }
+  }
+
+  digits
+}
+
+// Moves what's too large for each digit into the next.
+inline fn carried<size>(a: Digits<size>) -> Digits<size + 1> {
+  var digits = [[0.0; 4]; size + 1]
+  for i in 0..size {
+    for k in 0..4 {
+      carry = nearest((a[i][k] + digits[i][k]) * (1.0 / base))
+      digits[i][k] = (a[i][k] + digits[i][k]) - carry * base
+      digits[i + 1][k] = carry
+    }
+  }
+
+  digits
+}
+
+// Adds up the lanes, each times its weight, from the greatest digit down. The total is exact until
+// it's too large for the rest of the digits to change its sign.
+inline fn sign_of_sum<size>(a: Digits<size>, weights: Row) -> F64 {
+  var total = 0.0
+  for i in 0..size {
+    var row = [0.0; 4]
+    for k in 0..4 { row[k] = a[size - 1 - i][k] * weights[k] }
+    total = total * base + ((row[0] + row[1]) + (row[2] + row[3]))
+  }
+
+  total
+}

@@ -1,0 +1,56 @@
+import random { Rng }
+import ../determinant { degree }
+import ../tests/model
+import ../tests/samples { Shape, array_of }
+import ./expansion
+
+fn sign_of(x: F64) -> Int { Int(x > 0.0) - Int(x < 0.0) }
+
+fn check_sign<d, n>(points: [[F64; d]; n]) {
+  if points.all(point => point.all(x => expansion.is_in_range(x, degree(d, n))))
+      and determinant_sign(points) is some(found) {
+    expect (points, sign_of(found)) == (points, model.sign(points))
+  }
+}
+
+test "the sign is the exact one, if the differences fit" (seed: u64) {
+  var rng = random.new(seed)
+  for shape in Shape.all {
+    check_sign(samples.draw_at_any_scale<2, 3>(edit rng, shape))
+    check_sign(samples.draw_at_any_scale<3, 4>(edit rng, shape))
+    check_sign(samples.draw_at_any_scale<2, 4>(edit rng, shape))
+    check_sign(samples.draw_at_any_scale<3, 5>(edit rng, shape))
+  }
+}
+
+// Each digit of each difference is nearly as large as it can be, and one point is a copy of
+// another, or the nearest thing to one. So every digit of the result has to be right.
+fn check_full_digits<d, n>(edit rng: Rng) {
+  var points: [[F64; d]; n] = array_of(_ => array_of(_ => {
+    high = ((1 << 21) - 1 - rng.below(3)) * (1 << 22) + (1 << 21) - 1 - rng.below(3)
+    (F64(high) * base + base / 2.0 - 4096.0).copysign(rng.normal())
+  }))
+
+  points[0] = array_of(_ => F64(rng.between(-2047, 2047)))
+  copied = rng.between(1, n - 1)
+  points[copied] = points[0]
+  points[copied][rng.below(d)] += F64(rng.between(-1, 1))
+  if rng.chance(0.5) { points[copied] = points[copied % (n - 1) + 1] }
+  expect (points, determinant_sign(points).map(sign_of)) == (points, model.sign(points))
+}
+
+test "differences of 65 bits fit, and are exact" (seed: u64) {
+  var rng = random.new(seed)
+  check_full_digits<2, 3>(edit rng)
+  check_full_digits<3, 4>(edit rng)
+  check_full_digits<2, 4>(edit rng)
+  check_full_digits<3, 5>(edit rng)
+}
+
+test "a 66th bit doesn't fit, whether or not subtracting rounds it off" {
+  (fits, too_small) = (F64(1.0).ldexp(-64), F64(1.0).ldexp(-65))
+  expect determinant_sign([[0.0, 0.0], [1.0, 0.0], [1.0, fits]]).map(sign_of) == 1
+  expect determinant_sign([[0.0, 0.0], [1.0, 0.0], [1.0, too_small]]) is none
+  expect determinant_sign([[fits, 0.0], [1.5, 1.5], [0.5, 0.5]]).map(sign_of) == 1
+  expect determinant_sign([[too_small, 0.0], [1.5, 1.5], [0.5, 0.5]]) is none
+}
