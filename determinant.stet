@@ -25,6 +25,35 @@ pub inline fn of<T: Arithmetic, d, n>(points: [[F64; d]; n], difference: fn(F64,
   }
 }
 
+// The same determinant, as a sum of one term for each point but the first. The terms all take the
+// same operations, so a loop over them becomes vector code. `offset` gives a point's difference
+// from the first along an axis, and counts the points from the second.
+pub inline fn term<T: Arithmetic, d, n>(at: Int, offset: fn(Int, Int) -> T) -> T {
+  (i, j) = ([1, 0, 0, 0][at], [2, 2, 1, 1][at])
+  (u, v) = ([offset(i, 0), offset(i, 1)], [offset(j, 0), offset(j, 1)])
+  if d == 2 {
+    return lift([offset(at, 0), offset(at, 1)]).times(area(v, u))
+  }
+
+  if n == 4 { return offset(at, 2).times(area(u, v)) }
+
+  k = [3, 3, 3, 2][at]
+  w = [offset(k, 0), offset(k, 1)]
+  others = volume(offset(i, 2), offset(j, 2), offset(k, 2), area(v, w), area(u, w), area(u, v))
+  lift([offset(at, 0), offset(at, 1), offset(at, 2)]).times(others)
+}
+
+// One coordinate of each point but the first. If there are fewer than four, the last is repeated.
+pub inline fn column<d, n>(points: [[F64; d]; n], axis: Int) -> [F64; 4] {
+  [points[1][axis], points[2][axis], points[min(3, n - 1)][axis], points[n - 1][axis]]
+}
+
+// Adds up the terms in the order that `of` does, so the two round alike.
+pub inline fn sum_of_terms<T: Arithmetic>(points: Int, term_at: fn(Int) -> T) -> T {
+  first = term_at(0).minus(term_at(1))
+  first.plus(if points == 4 { term_at(2) } else { term_at(2).minus(term_at(3)) })
+}
+
 // How many differences are multiplied together in each of the determinant's terms.
 pub inline fn degree(dimensions: Int, points: Int) -> Int {
   if points == dimensions + 1 { dimensions } else { dimensions + 2 }

@@ -15,14 +15,14 @@ pub spec fn are_finite<d>(points: [[F64; d]]) -> Bool {
 }
 
 // This is for a call that the rough bound left open.
-pub fn settle<d, n>(points: [[F64; d]; n]) -> Answer fails NotFinite {
+pub simd fn settle<d, n>(points: [[F64; d]; n]) -> Answer fails NotFinite {
   claim if are_finite(points) { succeeds }
   claim if succeeds { result.stage != :tie_break }
 
   plain = determinant.of(points, (a, b) => Estimate.difference(a, b, degree(d, n)))
   if plain.is_certain() { return Answer { sign: sign_of(plain.value), stage: :plain } }
 
-  closer = determinant.of(points, Compensated.difference)
+  closer = Compensated.determinant(points)
   if closer.is_certain(plain) {
     return Answer { sign: sign_of(closer.corrected()), stage: :compensated }
   }
@@ -31,14 +31,14 @@ pub fn settle<d, n>(points: [[F64; d]; n]) -> Answer fails NotFinite {
 }
 
 // This is for a call that no error bound can settle.
-pub fn settle_exactly<d, n>(points: [[F64; d]; n]) -> Answer fails NotFinite {
+pub simd fn settle_exactly<d, n>(points: [[F64; d]; n]) -> Answer fails NotFinite {
   claim if are_finite(points) { succeeds }
   claim if succeeds { result.stage != :tie_break }
 
   is_in_range = points.all(point => point.all(x => expansion.is_in_range(x, degree(d, n))))
   if not is_in_range { return settle_out_of_range(points) }
 
-  closer = determinant.of(points, Compensated.difference)
+  closer = Compensated.determinant(points)
   if closer.is_exact() {
     return Answer { sign: sign_of(closer.value), stage: :compensated }
   }

@@ -15,6 +15,41 @@ pub inline fn Compensated.difference(a: F64, b: F64) -> Compensated {
   Compensated { value, correction: error, lost: error.abs() }
 }
 
+// What `determinant.of` gives for these numbers, but with the terms worked out side by side.
+pub inline fn Compensated.determinant<d, n>(points: [[F64; d]; n]) -> Compensated {
+  if n == 3 { return determinant.of(points, Compensated.difference) }
+
+  offsets = [offsets_along(points, 0), offsets_along(points, 1), offsets_along(points, d - 1)]
+  var terms = Lanes {}
+  for k in 0..4 {
+    terms.set(k, determinant.term<Compensated, d, n>(k, (at, axis) => offsets[axis].get(at)))
+  }
+
+  determinant.sum_of_terms(n, k => terms.get(k))
+}
+
+inline fn offsets_along<d, n>(points: [[F64; d]; n], axis: Int) -> Lanes {
+  (to, from) = (determinant.column(points, axis), points[0][axis])
+  var offsets = Lanes {}
+  for k in 0..4 { offsets.set(k, Compensated.difference(to[k], from)) }
+  offsets
+}
+
+// Four numbers, with each field in a vector.
+type Lanes {
+  values: [F64; 4] = [0.0; 4],
+  corrections: [F64; 4] = [0.0; 4],
+  losses: [F64; 4] = [0.0; 4],
+}
+
+inline fn Lanes.get(self, k: Int) -> Compensated {
+  Compensated { value: @values[k], correction: @corrections[k], lost: @losses[k] }
+}
+
+inline fn Lanes.set(edit self, k: Int, number: Compensated) {
+  (@values[k], @corrections[k], @losses[k]) = (number.value, number.correction, number.lost)
+}
+
 pub inline fn Compensated.corrected(self) -> F64 { @value + @correction }
 
 // Whether no rounding had any effect on `value`. That can only be trusted if nothing underflowed.

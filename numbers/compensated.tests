@@ -4,10 +4,13 @@ import ../tests/model
 import ../tests/samples { Shape }
 import ./expansion
 
+fn Compensated.bits(self) -> [u64; 3] { [@value.bits(), @correction.bits(), @lost.bits()] }
+
 fn check_bound<d, n>(edit rng: Rng, shape: Shape) {
   points = samples.draw_at_any_scale<d, n>(edit rng, shape)
   bound = error_bound(determinant.of(points, (a, b) => Estimate.difference(a, b, degree(d, n))))
   found = determinant.of(points, Compensated.difference)
+  expect Compensated.determinant(points).bits() == found.bits()
   if bound.is_finite() and not found.corrected().is_nan() {
     expect model.is_near(points, [found.value, found.correction], bound)
   }

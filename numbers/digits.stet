@@ -5,6 +5,7 @@
 // Nothing rounds unless it's meant to. A digit is a whole number, of at most 2^22 in a difference
 // or after a carry, and no column adds up more than 24 products of those, so it's under 2^49.
 
+import ../determinant
 import ./error_free { two_sum }
 
 type Row = [F64; 4]
@@ -65,8 +66,7 @@ inline fn differences<d, n>(
   scale: F64,
   edit left_over: Row,
 ) -> Digits<3> {
-  to = [points[1][axis], points[2][axis], points[min(3, n - 1)][axis], points[n - 1][axis]]
-  from = points[0][axis]
+  (to, from) = (determinant.column(points, axis), points[0][axis])
   var digits = [[0.0; 4]; 3]
   for k in 0..4 {
     (rounded, error) = two_sum(to[k], -from)
