@@ -29,7 +29,7 @@ pub inline fn of<T: Arithmetic, d, n>(points: [[F64; d]; n], difference: fn(F64,
 // same operations, so a loop over them becomes vector code. `offset` gives a point's difference
 // from the first along an axis, and counts the points from the second.
 pub inline fn term<T: Arithmetic, d, n>(at: Int, offset: fn(Int, Int) -> T) -> T {
-  (i, j) = ([1, 0, 0, 0][at], [2, 2, 1, 1][at])
+  (i, j, k) = others(at)
   (u, v) = ([offset(i, 0), offset(i, 1)], [offset(j, 0), offset(j, 1)])
   if d == 2 {
     return lift([offset(at, 0), offset(at, 1)]).times(area(v, u))
@@ -37,10 +37,14 @@ pub inline fn term<T: Arithmetic, d, n>(at: Int, offset: fn(Int, Int) -> T) -> T
 
   if n == 4 { return offset(at, 2).times(area(u, v)) }
 
-  k = [3, 3, 3, 2][at]
   w = [offset(k, 0), offset(k, 1)]
-  others = volume(offset(i, 2), offset(j, 2), offset(k, 2), area(v, w), area(u, w), area(u, v))
-  lift([offset(at, 0), offset(at, 1), offset(at, 2)]).times(others)
+  minor = volume(offset(i, 2), offset(j, 2), offset(k, 2), area(v, w), area(u, w), area(u, v))
+  lift([offset(at, 0), offset(at, 1), offset(at, 2)]).times(minor)
+}
+
+// The points of a term's minor. With three terms, only the first two count.
+pub inline fn others(at: Int) -> (Int, Int, Int) {
+  ([1, 0, 0, 0][at], [2, 2, 1, 1][at], [3, 3, 3, 2][at])
 }
 
 // One coordinate of each point but the first. If there are fewer than four, the last is repeated.

@@ -1,12 +1,14 @@
 // Finds the exact sign of a determinant, by trying each kind of number from the cheapest up.
 
 import ./determinant { degree }
+import ./numbers/anchored { Anchored }
 import ./numbers/compensated { Compensated }
 import ./numbers/digits
 import ./numbers/dyadic { Dyadic }
 import ./numbers/estimate { Estimate }
 import ./numbers/expansion { Expansion }
-import ./predicates { Answer, NotFinite, Sign }
+import ./numbers/rough { Rough }
+import ./predicates { Answer, NotFinite, Sign, Stage }
 
 pub spec fn are_finite<d>(points: [[F64; d]]) -> Bool {
   every point in points {
@@ -15,11 +17,31 @@ pub spec fn are_finite<d>(points: [[F64; d]]) -> Bool {
 }
 
 // This is for a call that the rough bound left open.
-pub simd fn settle<d, n>(points: [[F64; d]; n]) -> Answer fails NotFinite {
+pub inline fn settle<d, n>(points: [[F64; d]; n], rough: Rough) -> Answer fails NotFinite {
   claim if are_finite(points) { succeeds }
   claim if succeeds { result.stage != :tie_break }
 
-  plain = determinant.of(points, (a, b) => Estimate.difference(a, b, degree(d, n)))
+  if n > 3 {
+    closer = Anchored.determinant(points, rough)
+    if closer.is_certain(rough) {
+      plain = estimate_of(points).with_result(rough.value, closer.magnitude)
+      stage: Stage = if plain.is_certain() { :plain } else { :compensated }
+      return Answer { sign: sign_of(closer.corrected()), stage }
+    }
+  }
+
+  settle_by_bounds(points)
+}
+
+inline fn estimate_of<d, n>(points: [[F64; d]; n]) -> Estimate {
+  determinant.of(points, (a, b) => Estimate.difference(a, b, degree(d, n)))
+}
+
+simd fn settle_by_bounds<d, n>(points: [[F64; d]; n]) -> Answer fails NotFinite {
+  claim if are_finite(points) { succeeds }
+  claim if succeeds { result.stage != :tie_break }
+
+  plain = estimate_of(points)
   if plain.is_certain() { return Answer { sign: sign_of(plain.value), stage: :plain } }
 
   closer = Compensated.determinant(points)

@@ -54,15 +54,15 @@ pub inline fn decide<d, n>(points: [[F64; d]; n], numbers: [Int; n]?) -> Answer 
 
   rough = Rough.of(points)
   if rough.is_certain() { return Answer { sign: sign_of(rough.value), stage: :plain } }
-  decide_close_call(points, numbers, rough.bound)
+  decide_close_call(points, numbers, rough)
 }
 
-simd fn decide_close_call<d, n>(points: [[F64; d]; n], numbers: [Int; n]?, bound: F64) -> Answer
+simd fn decide_close_call<d, n>(points: [[F64; d]; n], numbers: [Int; n]?, rough: Rough) -> Answer
     fails NotFinite {
   claim if are_finite(points) { succeeds }
 
   pattern = Pattern.of(points)
-  if evident.is_tie(points, pattern, bound) {
+  if evident.is_tie(points, pattern, rough.bound) {
     if numbers is some(given) and are_distinct(given) {
       return Answer { sign: break_evident_tie(points, given, pattern), stage: :tie_break }
     }
@@ -71,7 +71,7 @@ simd fn decide_close_call<d, n>(points: [[F64; d]; n], numbers: [Int; n]?, bound
     return Answer { sign: 0, stage: stages.settle_exactly(points).stage }
   }
 
-  exact = stages.settle(points)
+  exact = stages.settle(points, rough)
   if exact.sign == 0 and numbers is some(given) and are_distinct(given) {
     return Answer { sign: break_tie(points, given), stage: :tie_break }
   }
@@ -84,13 +84,17 @@ inline fn exact_sign<d, n>(points: [[F64; d]; n]) -> Sign fails NotFinite {
   claim if are_finite(points) { succeeds }
 
   rough = Rough.of(points)
-  if rough.is_certain() { sign_of(rough.value) } else { close_sign(points, rough.bound) }
+  if rough.is_certain() { sign_of(rough.value) } else { close_sign(points, rough) }
 }
 
-simd fn close_sign<d, n>(points: [[F64; d]; n], bound: F64) -> Sign fails NotFinite {
+simd fn close_sign<d, n>(points: [[F64; d]; n], rough: Rough) -> Sign fails NotFinite {
   claim if are_finite(points) { succeeds }
 
-  if evident.is_tie(points, Pattern.of(points), bound) { 0 } else { stages.settle(points).sign }
+  if evident.is_tie(points, Pattern.of(points), rough.bound) {
+    0
+  } else {
+    stages.settle(points, rough).sign
+  }
 }
 
 pub fn are_distinct<n>(numbers: [Int; n]) -> Bool {

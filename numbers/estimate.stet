@@ -29,6 +29,11 @@ pub inline fn Estimate.difference(a: F64, b: F64, degree: Int) -> Estimate {
 // The least that a difference's magnitude can be.
 pub inline fn floor_for(degree: Int) -> F64 { F64(1.0).ldexp(-960 / degree) }
 
+// The same formula's estimate, if it had come to this value and magnitude.
+pub inline fn Estimate.with_result(self, value: F64, magnitude: F64) -> Estimate {
+  Estimate { ..self, value, magnitude }
+}
+
 // The extra 1 covers the errors of second order, and the rounding of the bound itself.
 pub inline fn Estimate.error_bound(self) -> F64 { (@roundings + 1.0) * roundoff * @magnitude }
 
