@@ -1,11 +1,27 @@
 // Ties that can be seen without working out the determinant. Nearly all of a grid's are like that.
 
-import ./determinant { degree }
+import ./determinant { column, degree }
+import ./numbers/rough { Rough }
 
-// Whether a call that its rough bound left open is evidently a tie. That bound is only finite if
-// the coordinates are.
-pub inline fn is_tie<d, n>(points: [[F64; d]; n], pattern: Pattern<d, n>, bound: F64) -> Bool {
-  bound <= F64.max_value() and (pattern.is_tie() or is_too_coarse_to_miss(points, bound))
+// The points' pattern, if a call that its rough bound left open is evidently a tie. That bound is
+// only finite if the coordinates are.
+pub inline fn tie_pattern<d, n>(points: [[F64; d]; n], rough: Rough<d, n>) -> Pattern<d, n>? {
+  if not looks_like_grid(points) or not rough.is_bounded() { return none }
+  pattern = Pattern.of(points)
+  if pattern.is_tie() or is_too_coarse_to_miss(points, rough.bound()) { pattern } else { none }
+}
+
+// A quick guess, which spares sampled points the rest of the work. Two points share a coordinate,
+// or the first one's are short.
+inline fn looks_like_grid<d, n>(points: [[F64; d]; n]) -> Bool {
+  if n == 3 { return true }
+  first = points[0]
+  (x, y, z) = (column(points, 0), column(points, 1), column(points, d - 1))
+  shared = lanes_where(k => (x[k] == first[0]) | (y[k] == first[1]) | (z[k] == first[d - 1]))
+  paired = lanes_where(k => (x[k] == x[(k + 1) & 3]) | (x[k] == x[k ^ 2]))
+  (shared != 0)
+    | ((n == 5) & (paired != 0))
+    | ((first[0].bits() | first[d - 1].bits()) & 0xffff == 0)
 }
 
 // Which of the points have equal coordinates. Each axis has a bit for each of `pairs`.

@@ -1,11 +1,10 @@
 import random { Rng }
-import ./numbers/rough { Rough }
 import ./tests/model
 import ./tests/samples { array_of }
 
 fn is_evident<d, n>(points: [[F64; d]; n]) -> Bool {
   rough = Rough.of(points)
-  not rough.is_certain() and is_tie(points, Pattern.of(points), rough.bound)
+  not rough.is_certain() and tie_pattern(points, rough) is not none
 }
 
 // The coordinates are unrelated, apart from which of them are equal.

@@ -17,7 +17,7 @@ pub spec fn are_finite<d>(points: [[F64; d]]) -> Bool {
 }
 
 // This is for a call that the rough bound left open.
-pub inline fn settle<d, n>(points: [[F64; d]; n], rough: Rough) -> Answer fails NotFinite {
+pub inline fn settle<d, n>(points: [[F64; d]; n], rough: Rough<d, n>) -> Answer fails NotFinite {
   claim if are_finite(points) { succeeds }
   claim if succeeds { result.stage != :tie_break }
 

@@ -54,15 +54,17 @@ pub inline fn decide<d, n>(points: [[F64; d]; n], numbers: [Int; n]?) -> Answer 
 
   rough = Rough.of(points)
   if rough.is_certain() { return Answer { sign: sign_of(rough.value), stage: :plain } }
-  decide_close_call(points, numbers, rough)
+  decide_close_call(copy points, copy numbers, rough)
 }
 
-simd fn decide_close_call<d, n>(points: [[F64; d]; n], numbers: [Int; n]?, rough: Rough) -> Answer
-    fails NotFinite {
+simd fn decide_close_call<d, n>(
+  points: [[F64; d]; n],
+  numbers: [Int; n]?,
+  rough: Rough<d, n>,
+) -> Answer fails NotFinite {
   claim if are_finite(points) { succeeds }
 
-  pattern = Pattern.of(points)
-  if evident.is_tie(points, pattern, rough.bound) {
+  if evident.tie_pattern(points, rough) is some(pattern) {
     if numbers is some(given) and are_distinct(given) {
       return Answer { sign: break_evident_tie(points, given, pattern), stage: :tie_break }
     }
@@ -84,17 +86,13 @@ inline fn exact_sign<d, n>(points: [[F64; d]; n]) -> Sign fails NotFinite {
   claim if are_finite(points) { succeeds }
 
   rough = Rough.of(points)
-  if rough.is_certain() { sign_of(rough.value) } else { close_sign(points, rough) }
+  if rough.is_certain() { sign_of(rough.value) } else { close_sign(copy points, rough) }
 }
 
-simd fn close_sign<d, n>(points: [[F64; d]; n], rough: Rough) -> Sign fails NotFinite {
+simd fn close_sign<d, n>(points: [[F64; d]; n], rough: Rough<d, n>) -> Sign fails NotFinite {
   claim if are_finite(points) { succeeds }
 
-  if evident.is_tie(points, Pattern.of(points), rough.bound) {
-    0
-  } else {
-    stages.settle(points, rough).sign
-  }
+  if evident.tie_pattern(points, rough) is not none { 0 } else { stages.settle(points, rough).sign }
 }
 
 pub fn are_distinct<n>(numbers: [Int; n]) -> Bool {

@@ -18,11 +18,11 @@ import ./rough { Rough }
 pub type Anchored { value: F64, correction: F64, pub readonly magnitude: F64 }
 
 // This is for a circle, a plane or a sphere. Each lane has one term of the determinant.
-pub inline fn Anchored.determinant<d, n>(points: [[F64; d]; n], rough: Rough) -> Anchored {
+pub inline fn Anchored.determinant<d, n>(points: [[F64; d]; n], rough: Rough<d, n>) -> Anchored {
   (x, y, z) = (offsets(points, 0), offsets(points, 1), offsets(points, d - 1))
 
   // With the same anchor in each lane, their values add up exactly.
-  anchor = rough.bound / roundoff
+  anchor = rough.bound() / roundoff
   var terms = Lanes {}
   for k in 0..4 {
     (a, b, c) = determinant.others(k)
@@ -51,10 +51,12 @@ pub inline fn Anchored.corrected(self) -> F64 { @value + @correction }
 // The rough bound is at least 9·u times the magnitude, so this is over 2^20·u² times that. It
 // covers the error here, and twice a Compensated's bound as well. So if this is certain, that would
 // be too.
-pub inline fn error_bound(rough: Rough) -> F64 { rough.bound * (131_072.0 * roundoff) }
+pub inline fn error_bound<d, n>(rough: Rough<d, n>) -> F64 {
+  rough.bound() * (131_072.0 * roundoff)
+}
 
 // Whether the exact result is sure to have the sign of `corrected`, which then isn't zero.
-pub inline fn Anchored.is_certain(self, rough: Rough) -> Bool {
+pub inline fn Anchored.is_certain<d, n>(self, rough: Rough<d, n>) -> Bool {
   @corrected().abs() > error_bound(rough)
 }
 

@@ -7,7 +7,7 @@ fn check_bound<d, n>(edit rng: Rng, shape: Shape) {
   points = samples.draw_at_any_scale<d, n>(edit rng, shape)
   rough = Rough.of(points)
   found = Anchored.determinant(points, rough)
-  if not rough.bound.is_finite() or found.corrected().is_nan() { return }
+  if not rough.bound().is_finite() or found.corrected().is_nan() { return }
 
   plain = determinant.of(points, (a, b) => Estimate.difference(a, b, degree(d, n)))
   expect found.magnitude == plain.magnitude

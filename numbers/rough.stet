@@ -7,56 +7,70 @@
 import ../determinant { degree }
 import ./estimate { Estimate, roundoff }
 
-pub type Rough { pub readonly value: F64, pub readonly bound: F64 }
+// For a sphere, `limit` is the square of the bound, which saves waiting for a square root.
+pub type Rough<d, n> { pub readonly value: F64, limit: F64 }
 
-pub inline fn Rough.of<d, n>(points: [[F64; d]; n]) -> Rough {
-  // A line test's own bound is as cheap as any.
+pub inline fn Rough.of(points: [[F64; d]; n]) -> Rough<d, n> {
   plain = determinant.of(points, (a, b) => Estimate.difference(a, b, degree(d, n)))
-  if n == 3 {
-    return Rough { value: plain.value, bound: plain.error_bound() }
+  limit = if n == 3 {
+    plain.error_bound()  // A line's own bound is as cheap as any.
+  } else if d == 2 {
+    circle_bound(points)
+  } else if n == 4 {
+    plane_bound(points)
+  } else {
+    squared_sphere_bound(points)
   }
 
-  floor = estimate.floor_for(degree(d, n))
-  if n == d + 1 {
-    // Multiplying out the three sums gives every term of the magnitude. The doubling makes the
-    // product of the first two overflow well before an area can.
-    sizes = 2.0 * spread(points, 0, floor) * spread(points, 1, floor) * spread(points, 2, floor)
-    return Rough { value: plain.value, bound: sizes * (4.6 * roundoff) }
-  }
-
-  // Let s be the sum of the squared lengths. The floors add under 0.1% to what's computed here.
-  // - A circle's magnitude is at most s² / 3, and its Estimate allows for 12 roundings.
-  // - A volume's magnitude is at most 2 / √3 times the product of three lengths (Carlen, Lieb and
-  //   Loss, "An Inequality of Hadamard Type for Permanents"). So a sphere's is at most
-  //   s^2.5 / (4 · √3), and its Estimate allows for 17 roundings.
-  s = squared_lengths(points) + 16_384.0 * floor * floor
-  bound = if d == 2 { s * s * (4.1 * roundoff) } else { s * s * s.sqrt() * (2.5 * roundoff) }
-  Rough { value: plain.value, bound }
+  Rough { value: plain.value, limit }
 }
+
+pub inline fn Rough.bound(self) -> F64 {
+  if n == 5 { @limit.sqrt() } else { @limit }
+}
+
+pub inline fn Rough.is_bounded(self) -> Bool { @limit <= F64.max_value() }
 
 // Whether the exact result is sure to have the sign of `value`, which then isn't zero.
-pub inline fn Rough.is_certain(self) -> Bool { @value.abs() > @bound }
+pub inline fn Rough.is_certain(self) -> Bool {
+  (if n == 5 { @value * @value } else { @value.abs() }) > @limit
+}
+
+// Multiplying out the three sums gives every term of the magnitude, and the Estimate allows for 9
+// roundings. The doubling makes the product of the first two overflow well before an area can.
+inline fn plane_bound<d>(points: [[F64; d]]) -> F64 {
+  2.0 * spread(points, 0) * spread(points, 1) * spread(points, 2) * (4.6 * roundoff)
+}
+
+// An area's magnitude is at most the product of two lengths, and so at most the mean of their
+// squares. The Estimate allows for 12 roundings. The doubling makes this overflow before that does.
+inline fn circle_bound<d>(points: [[F64; d]]) -> F64 {
+  (u, v, w) = (squared_length(points, 1), squared_length(points, 2), squared_length(points, 3))
+  (u * v + (u + v) * w) * 2.0 * (6.1 * roundoff)
+}
+
+// A volume's magnitude is at most 2 / √3 times the product of three lengths (Carlen, Lieb and Loss,
+// "An Inequality of Hadamard Type for Permanents"). So the sphere's is at most that much times the
+// product of all four and their sum, and the Estimate allows for 17 roundings. The sum's square is
+// at most 4 times the sum of the squares, and 17² · 4 / 3 · 4 is 1541.3.
+inline fn squared_sphere_bound<d>(points: [[F64; d]]) -> F64 {
+  (u, v) = (squared_length(points, 1), squared_length(points, 2))
+  (w, p) = (squared_length(points, 3), squared_length(points, 4))
+  (u * v) * (w * p) * (((u + v) + (w + p)) * (1560.0 * roundoff * roundoff))
+}
 
 // The sum of the magnitudes of a plane test's differences along one axis.
-inline fn spread<d>(points: [[F64; d]], axis: Int, floor: F64) -> F64 {
+inline fn spread<d>(points: [[F64; d]], axis: Int) -> F64 {
   from = points[0][axis]
   ((points[1][axis] - from).abs() + (points[2][axis] - from).abs())
-    + ((points[3][axis] - from).abs() + 3.0 * floor)
+    + ((points[3][axis] - from).abs() + 3.0 * estimate.floor_for(3))
 }
 
-inline fn squared_lengths<d, n>(points: [[F64; d]; n]) -> F64 {
-  first = squared_length(points, 1) + squared_length(points, 2)
-  if n == 4 {
-    first + squared_length(points, 3)
-  } else {
-    first + (squared_length(points, 3) + squared_length(points, 4))
-  }
-}
-
-// The determinant has these same operations, so the compiler does them once.
+// The determinant has these same operations, so the compiler does them once. What's added keeps the
+// bound from underflowing. With it, an Estimate's floors make a squared length under 0.1% larger.
 inline fn squared_length<d>(points: [[F64; d]], at: Int) -> F64 {
   (x, y) = (points[at][0] - points[0][0], points[at][1] - points[0][1])
-  if d == 2 { return x * x + y * y }
+  if d == 2 { return x * x + y * y + 1e-140 }
   z = points[at][2] - points[0][2]
-  x * x + y * y + z * z
+  x * x + y * y + z * z + 1e-54
 }

@@ -4,8 +4,8 @@ import ../tests/samples { Shape }
 fn check_bound<d, n>(points: [[F64; d]; n]) {
   rough = Rough.of(points)
   plain = determinant.of(points, (a, b) => Estimate.difference(a, b, degree(d, n)))
-  if rough.bound.is_finite() {
-    expect rough.value == plain.value and rough.bound >= plain.error_bound()
+  if rough.bound().is_finite() {
+    expect rough.value == plain.value and rough.bound() >= plain.error_bound()
   }
 }
 
