@@ -4,7 +4,7 @@ import ./tests/samples { array_of }
 
 fn is_evident<d, n>(points: [[F64; d]; n]) -> Bool {
   rough = Rough.of(points)
-  not rough.is_certain() and tie_pattern(points, rough) is not none
+  not rough.is_certain() and tie(points, rough) is not none
 }
 
 // The coordinates are unrelated, apart from which of them are equal.
@@ -15,7 +15,7 @@ fn draw_pattern<d, n>(edit rng: Rng) -> [[F64; d]; n] {
 
 fn check_pattern<d, n>(edit rng: Rng) {
   points = draw_pattern<d, n>(edit rng)
-  if Pattern.of(points).is_tie() { expect (points, model.sign(points)) == (points, 0) }
+  if is_evident(points) { expect (points, model.sign(points)) == (points, 0) }
 }
 
 test "points whose pattern says that they tie do" (seed: u64) {
@@ -44,8 +44,8 @@ test "a grid's usual ties are evident, in any order" (seed: u64) {
   rng.shuffle(edit whole)
   expect is_evident(line) and is_evident(square) and is_evident(edges)
   expect is_evident(cube) and is_evident(face) and is_evident(whole)
-  expect Pattern.of(cube).point_off_rectangle() == 5
-  expect face[Pattern.of(face).point_off_rectangle()] == [1.1, 1.2, 1.3]
+  expect tie(cube, Rough.of(cube)) == Tie { flat_axis: 3, off_rectangle: 5 }
+  expect tie(face, Rough.of(face))?.off_rectangle == face.find([1.1, 1.2, 1.3])
 }
 
 // Consecutive Fibonacci numbers make an area of 1, which is the least that isn't a tie.

@@ -9,6 +9,7 @@
 
 pub module
 
+import ./numbers/rough { Rough }
 import ./stages { are_finite }
 import ./ties
 
@@ -45,7 +46,8 @@ pub inline fn side_of_line(a: Point2, b: Point2, c: Point2, numbers: [Int; 3]? =
     fails NotFinite {
   claim if are_finite([a, b, c]) { succeeds }
 
-  ties.decide([a, b, c], numbers)
+  rough = Rough.of([a, b, c])
+  if rough.is_certain() { plain(rough.sign()) } else { ties.decide([a, b, c], numbers, rough) }
 }
 
 // Gives 1 if d is above the plane through a, b and c, -1 if it's below, and 0 if the four points
@@ -60,7 +62,8 @@ pub inline fn side_of_plane(
 ) -> Answer fails NotFinite {
   claim if are_finite([a, b, c, d]) { succeeds }
 
-  ties.decide([a, b, c, d], numbers)
+  rough = Rough.of([a, b, c, d])
+  if rough.is_certain() { plain(rough.sign()) } else { ties.decide([a, b, c, d], numbers, rough) }
 }
 
 // Gives 1 if d is inside the circle through a, b and c, -1 if it's outside, and 0 if the four
@@ -75,7 +78,8 @@ pub inline fn in_circle(
 ) -> Answer fails NotFinite {
   claim if are_finite([a, b, c, d]) { succeeds }
 
-  ties.decide([a, b, c, d], numbers)
+  rough = Rough.of([a, b, c, d])
+  if rough.is_certain() { plain(rough.sign()) } else { ties.decide([a, b, c, d], numbers, rough) }
 }
 
 // Gives 1 if e is inside the sphere through a, b, c and d, -1 if it's outside, and 0 if the five
@@ -91,5 +95,14 @@ pub inline fn in_sphere(
 ) -> Answer fails NotFinite {
   claim if are_finite([a, b, c, d, e]) { succeeds }
 
-  ties.decide([a, b, c, d, e], numbers)
+  rough = Rough.of([a, b, c, d, e])
+  if rough.is_certain() {
+    plain(rough.sign())
+  } else {
+    ties.decide([a, b, c, d, e], numbers, rough)
+  }
 }
+
+// Each test builds its array of points again for a close call, so that a clear one needn't store
+// it.
+inline fn plain(sign: Sign) -> Answer { Answer { sign, stage: :plain } }

@@ -2,7 +2,7 @@
 // its proofs.
 
 import ./predicates { Answer, Point2, Point3, in_circle, in_sphere, side_of_line, side_of_plane }
-import ./ties { are_distinct, break_tie, in_order, inversions, rank_of }
+import ./ties { are_distinct, break_tie_in_order, in_order, inversions, rank_of }
 
 spec fn all_differ(numbers: [Int]) -> Bool {
   every i in 0..numbers.size {
@@ -62,8 +62,8 @@ proof fn swap_flips<d, n>(
   require is_swap(points, swapped, i, j), is_swap(numbers, renumbered, i, j)
 
   claim if are_distinct(numbers)
-      and break_tie(points, numbers) returns before
-      and break_tie(swapped, renumbered) returns after {
+      and break_tie_in_order(points, numbers) returns before
+      and break_tie_in_order(swapped, renumbered) returns after {
     after == -before
   }
 

@@ -57,7 +57,11 @@ pub simd fn settle_exactly<d, n>(points: [[F64; d]; n]) -> Answer fails NotFinit
   claim if are_finite(points) { succeeds }
   claim if succeeds { result.stage != :tie_break }
 
-  is_in_range = points.all(point => point.all(x => expansion.is_in_range(x, degree(d, n))))
+  var is_in_range = true
+  for point in points {
+    for x in point { is_in_range &= expansion.is_in_range(x, degree(d, n)) }
+  }
+
   if not is_in_range { return settle_out_of_range(points) }
 
   closer = Compensated.determinant(points)
@@ -90,4 +94,4 @@ pub fn big_integer_sign<d, n>(points: [[F64; d]; n]) -> Sign {
 }
 
 // This doesn't branch, since a sign is as hard to predict as a coin toss.
-pub inline fn sign_of(x: F64) -> Sign { Int(x > 0.0) - Int(x < 0.0) }
+inline fn sign_of(x: F64) -> Sign { Int(x > 0.0) - Int(x < 0.0) }

@@ -11,10 +11,10 @@
 // it's infinitely more than any shift. A raise can't push a point out of the circle of a triangle
 // that it's in, unless it's a copy of a corner. Only there does it contradict the side tests.
 
-import ./evident { Pattern }
+import ./evident { Tie }
 import ./numbers/rough { Rough }
-import ./predicates { Answer, NotFinite, Sign }
-import ./stages { are_finite, sign_of }
+import ./predicates { Answer, NotFinite, Sign, Stage }
+import ./stages { are_finite }
 
 // A point's place in the order of the numbers. Only the lowest three ever need to be shifted.
 type Rank = Int where 0 <= it <= 2
@@ -42,8 +42,10 @@ const terms_3d: List<Term> = [
   [2, 1, none],
 ]
 
-// Gives the exact sign, unless that's zero and the points have distinct numbers.
-pub inline fn decide<d, n>(points: [[F64; d]; n], numbers: [Int; n]?) -> Answer fails NotFinite {
+// Gives the exact sign, unless that's zero and the points have distinct numbers. This is for a call
+// that the rough bound left open.
+pub simd fn decide<d, n>(points: [[F64; d]; n], numbers: [Int; n]?, rough: Rough<d, n>) -> Answer
+    fails NotFinite {
   claim if are_finite(points) { succeeds }
 
   // These rest on the error bounds and the expansions, which aren't proved.
@@ -52,33 +54,21 @@ pub inline fn decide<d, n>(points: [[F64; d]; n], numbers: [Int; n]?) -> Answer 
     stages.big_integer_sign(points) == if result.stage == :tie_break { 0 } else { result.sign }
   }
 
-  rough = Rough.of(points)
-  if rough.is_certain() { return Answer { sign: sign_of(rough.value), stage: :plain } }
-  decide_close_call(copy points, copy numbers, rough)
-}
-
-simd fn decide_close_call<d, n>(
-  points: [[F64; d]; n],
-  numbers: [Int; n]?,
-  rough: Rough<d, n>,
-) -> Answer fails NotFinite {
-  claim if are_finite(points) { succeeds }
-
-  if evident.tie_pattern(points, rough) is some(pattern) {
-    if numbers is some(given) and are_distinct(given) {
-      return Answer { sign: break_evident_tie(points, given, pattern), stage: :tie_break }
-    }
-
-    // The stages only have to say which of them it takes.
-    return Answer { sign: 0, stage: stages.settle_exactly(points).stage }
+  seen = evident.tie(points, rough)
+  var stage: Stage? = none
+  if seen is none {
+    exact = stages.settle(points, rough)
+    if exact.sign != 0 { return exact }
+    stage = exact.stage
   }
 
-  exact = stages.settle(points, rough)
-  if exact.sign == 0 and numbers is some(given) and are_distinct(given) {
-    return Answer { sign: break_tie(points, given), stage: :tie_break }
+  if numbers is some(given) and are_distinct(given) {
+    tie = seen else Tie { flat_axis: d }
+    return Answer { sign: break_tie(points, given, tie), stage: :tie_break }
   }
 
-  exact
+  // For an evident tie, the stages only have to say which of them it takes.
+  Answer { sign: 0, stage: stage else stages.settle_exactly(points).stage }
 }
 
 // The exact sign, for a caller that doesn't need the stage.
@@ -86,13 +76,13 @@ inline fn exact_sign<d, n>(points: [[F64; d]; n]) -> Sign fails NotFinite {
   claim if are_finite(points) { succeeds }
 
   rough = Rough.of(points)
-  if rough.is_certain() { sign_of(rough.value) } else { close_sign(copy points, rough) }
+  if rough.is_certain() { rough.sign() } else { close_sign(points, rough) }
 }
 
 simd fn close_sign<d, n>(points: [[F64; d]; n], rough: Rough<d, n>) -> Sign fails NotFinite {
   claim if are_finite(points) { succeeds }
 
-  if evident.tie_pattern(points, rough) is not none { 0 } else { stages.settle(points, rough).sign }
+  if evident.tie(points, rough) is not none { 0 } else { stages.settle(points, rough).sign }
 }
 
 pub fn are_distinct<n>(numbers: [Int; n]) -> Bool {
@@ -101,42 +91,50 @@ pub fn are_distinct<n>(numbers: [Int; n]) -> Bool {
   }
 }
 
-// Nearly always, the pattern says which term is the first that isn't zero. A term's sign doesn't
-// depend on the points' order, so that one can be tried without sorting them.
-inline fn break_evident_tie<d, n>(
-  points: [[F64; d]; n],
-  numbers: [Int; n],
-  pattern: Pattern<d, n>,
-) -> Sign fails NotFinite {
+// Nearly always, what's known of the tie says which term is the first that isn't zero. A term's
+// sign doesn't depend on the points' order, so that one can be tried without sorting them.
+inline fn break_tie<d, n>(points: [[F64; d]; n], numbers: [Int; n], tie: Tie) -> Sign
+    fails NotFinite {
   claim if are_finite(points) { succeeds }
   claim if succeeds { result != 0 }
 
-  axis = pattern.flat_axis()
-  sign = if n == d + 2 and axis == d {
-    raised_term(points, lowest_except(numbers, pattern.point_off_rectangle()))
+  sign = if n == d + 2 and tie.flat_axis == d {
+    // Raising the point that's off a rectangle does nothing, since the others are on a plane.
+    raised_term(points, lowest_except(numbers, tie.off_rectangle))
   } else {
-    shifted_term(points, numbers, if axis == d { 0 } else { axis })
+    shifted_term(points, numbers, if tie.flat_axis == d { 0 } else { tie.flat_axis })
   }
 
-  if sign != 0 { sign } else { break_tie(points, numbers) }
+  if sign != 0 { sign } else { break_tie_in_order(points, numbers) }
 }
 
-// The position of the lowest number. This doesn't branch, since it's hard to predict.
+// The position of the lowest number. This is written out so that it becomes conditional moves, as a
+// loop would become slower vector code.
 inline fn lowest<n>(numbers: [Int; n]) -> Int {
-  var least = numbers[0], at = 0
-  for i in 1..n { least = min(least, numbers[i]) }
-  for i in 1..n { at += i * Int(numbers[i] == least) }
-  at
+  first = lower((numbers[0], 0), (numbers[1], 1))
+  if n == 3 { return lower(first, (numbers[2], 2)).1 }
+  second = lower((numbers[2], 2), (numbers[3], 3))
+  if n == 4 { lower(first, second).1 } else { lower(lower(first, (numbers[n - 1], 4)), second).1 }
+}
+
+inline fn lower(a: (Int, Int), b: (Int, Int)) -> (Int, Int) {
+  (min(a.0, b.0), if b.0 < a.0 { b.1 } else { a.1 })
 }
 
 inline fn lowest_except<n>(numbers: [Int; n], skipped: Int) -> Int {
-  if n < 5 { return lowest(numbers) }
-  var keys = copy numbers
-  for i in 0..n {
-    keys[i] = if i == skipped { Int.max_value() } else { numbers[i] }
-  }
+  least = lowest(numbers)
+  if n < 5 { return least }
+  next = other(lowest(four_others(numbers, least)), least)
+  if least == skipped { next } else { least }
+}
 
-  lowest(keys)
+inline fn four_others<n>(numbers: [Int; n], left_out: Int) -> [Int; 4] {
+  [
+    numbers[other(0, left_out)],
+    numbers[other(1, left_out)],
+    numbers[other(2, left_out)],
+    numbers[other(3, left_out)],
+  ]
 }
 
 // The position of the ith point, once one has been left out.
@@ -148,9 +146,14 @@ inline fn negated(sign: Sign, times: Int) -> Sign { sign * (1 - 2 * (times & 1))
 inline fn raised_term<d, n>(points: [[F64; d]; n], raised: Int) -> Sign fails NotFinite {
   claim if are_finite(points) { succeeds }
 
-  var others = [points[0]; d + 1]
-  for i in 0..d + 1 { others[i] = points[other(i, raised)] }
-  negated(exact_sign(others), raised + n)
+  (a, b, c) = (points[other(0, raised)], points[other(1, raised)], points[other(2, raised)])
+  sign = if n == 4 {
+    exact_sign([a, b, c])
+  } else {
+    exact_sign([a, b, c, points[other(3, raised)]])
+  }
+
+  negated(sign, raised + n)
 }
 
 // The term that shifts the lowest-numbered point along an axis. Its coefficient is the same test of
@@ -171,8 +174,7 @@ inline fn shifted_term<d, n>(points: [[F64; d]; n], numbers: [Int; n], axis: Int
     exact_sign([[a[x], a[y]], [b[x], b[y]], [c[x], c[y]]])
   } else {
     e = points[other(3, shifted)]
-    var rest = [0; 4]
-    for i in 0..4 { rest[i] = numbers[other(i, shifted)] }
+    rest = four_others(numbers, shifted)
     circle_term([[a[x], a[y]], [b[x], b[y]], [c[x], c[y]], [e[x], e[y]]], rest)
   }
 
@@ -189,7 +191,8 @@ inline fn circle_term(points: [[F64; 2]; 4], numbers: [Int; 4]) -> Sign fails No
 
 inline fn compare(a: F64, b: F64) -> Sign { Int(a > b) - Int(a < b) }
 
-pub fn break_tie<d, n>(points: [[F64; d]; n], numbers: [Int; n]) -> Sign fails NotFinite {
+pub simd fn break_tie_in_order<d, n>(points: [[F64; d]; n], numbers: [Int; n]) -> Sign
+    fails NotFinite {
   claim if are_finite(points) { succeeds }
   claim if succeeds { result != 0 }
 
@@ -234,7 +237,7 @@ fn first_nonzero_term<d, n>(points: [[F64; d]; n]) -> Sign fails NotFinite {
   claim if succeeds { result != 0 }
 
   // If the points are flat along an axis, a term is zero unless it shifts one of them along it.
-  flat = Pattern.of(points).flat_axis()
+  flat = evident.flat_axis(points)
   if n == d + 2 and flat == d {
     raised = first_raised_term(points)
     if raised != 0 { return raised }

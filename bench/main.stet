@@ -11,7 +11,8 @@ type Kind =
   | near_tie      // Points that tied until they were rounded.
   | whole_tie     // Corners of a box, or of one of its faces or edges, at small whole numbers.
   | fraction_tie  // The same, where every coordinate uses all 53 bits.
-  | tiny_tie      // The same, at about 1e-200.
+  | sloping_tie   // Whole numbers at survey offsets, all on one sloping line or plane.
+  | tiny_tie      // Corners again, at about 1e-200.
 
 fn array_of<n, T: Owned + Copy>(item: fn(Int) -> T) -> [T; n] {
   var items = [item(0); n]
@@ -26,6 +27,7 @@ fn draw<d, n>(edit rng: Rng, kind: Kind) -> [[F64; d]; n] {
       array_of(_ => if n == d + 1 { on_slope(edit rng) } else { on_unit_sphere(edit rng) })
     :whole_tie => corners(edit rng, x => (x * 100.0).round())
     :fraction_tie => corners(edit rng, x => x)
+    :sloping_tie => array_of(_ => on_whole_slope(edit rng))
     :tiny_tie => corners(edit rng, x => x * 1e-200)
   }
 }
@@ -33,6 +35,12 @@ fn draw<d, n>(edit rng: Rng, kind: Kind) -> [[F64; d]; n] {
 fn on_slope<d>(edit rng: Rng) -> [F64; d] {
   var point: [F64; d] = array_of(_ => rng.normal())
   point[0] = 0.3 + 0.7 * point[1..].sum()
+  point
+}
+
+fn on_whole_slope<d>(edit rng: Rng) -> [F64; d] {
+  var point: [F64; d] = array_of(_ => F64(500_000 + rng.below(100)))
+  point[0] = 3.0 * point[1..].sum()
   point
 }
 

@@ -16,7 +16,7 @@ pub type Expansion { smaller: List<F64> = [], largest: F64 }
 // is then under 2^-1020. At the other end, 2^1000 leaves room for the differences and the sums.
 pub inline fn is_in_range(x: F64, degree: Int) -> Bool {
   (low, high) = (F64(1.0).ldexp(52 - 1020 / degree), F64(1.0).ldexp(1000 / degree))
-  x == 0.0 or low <= x.abs() <= high
+  ((x == 0.0) | (low <= x.abs())) & (x.abs() <= high)
 }
 
 pub inline fn Expansion.difference(a: F64, b: F64) -> Expansion { from_pair(two_sum(a, -b)) }

@@ -5,12 +5,18 @@
 // magnitude it's an infinity or a NaN if anything overflows, or a coordinate isn't finite.
 
 import ../determinant { degree }
+import ../predicates { Sign }
+import ../stages { are_finite, big_integer_sign }
 import ./estimate { Estimate, roundoff }
 
 // For a sphere, `limit` is the square of the bound, which saves waiting for a square root.
 pub type Rough<d, n> { pub readonly value: F64, limit: F64 }
 
 pub inline fn Rough.of(points: [[F64; d]; n]) -> Rough<d, n> {
+  tested claim if result.is_certain() {
+    are_finite(points) and result.sign() == big_integer_sign(points)
+  }
+
   plain = determinant.of(points, (a, b) => Estimate.difference(a, b, degree(d, n)))
   limit = if n == 3 {
     plain.error_bound()  // A line's own bound is as cheap as any.
@@ -35,6 +41,9 @@ pub inline fn Rough.is_bounded(self) -> Bool { @limit <= F64.max_value() }
 pub inline fn Rough.is_certain(self) -> Bool {
   (if n == 5 { @value * @value } else { @value.abs() }) > @limit
 }
+
+// The sign of a value that's certain. This doesn't branch, since it's as hard to predict as a coin.
+pub inline fn Rough.sign(self) -> Sign { 2 * Int(@value > 0.0) - 1 }
 
 // Multiplying out the three sums gives every term of the magnitude, and the Estimate allows for 9
 // roundings. The doubling makes the product of the first two overflow well before an area can.
