@@ -18,6 +18,9 @@ pub inline fn tie<d, n>(points: [[F64; d]; n], rough: Rough<d, n>) -> Tie? {
   // The bound is only finite if the coordinates are.
   if not rough.is_bounded() { return none }
 
+  // A line's evident ties all have equal products.
+  if n == 3 and rough.value != 0.0 { return none }
+
   // Sampled points seldom have a coordinate that's shared or short, so this spares them the rest.
   shared = shared_with_first(points)
   if n > 3 and shared == 0 and not looks_like_grid(points) { return none }

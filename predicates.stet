@@ -103,6 +103,5 @@ pub inline fn in_sphere(
   }
 }
 
-// Each test builds its array of points again for a close call, so that a clear one needn't store
-// it.
+// Each test builds its array of points anew for a close call, so that a clear one stores none.
 inline fn plain(sign: Sign) -> Answer { Answer { sign, stage: :plain } }

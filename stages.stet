@@ -21,16 +21,20 @@ pub inline fn settle<d, n>(points: [[F64; d]; n], rough: Rough<d, n>) -> Answer 
   claim if are_finite(points) { succeeds }
   claim if succeeds { result.stage != :tie_break }
 
-  if n > 3 {
-    closer = Anchored.determinant(points, rough)
-    if closer.is_certain(rough) {
-      plain = estimate_of(points).with_result(rough.value, closer.magnitude)
-      stage: Stage = if plain.is_certain() { :plain } else { :compensated }
-      return Answer { sign: sign_of(closer.corrected()), stage }
-    }
+  if n == 3 {
+    // A line's rough bound was its estimate's, and its two terms are too few to gain by an anchor.
+    closer = Compensated.determinant(points)
+    if not closer.is_certain(estimate_of(points)) { return settle_exactly(points) }
+    return Answer { sign: sign_of(closer.corrected()), stage: :compensated }
   }
 
-  settle_by_bounds(points)
+  closer = Anchored.determinant(points, rough)
+  if not closer.is_certain(rough) { return settle_by_bounds(points) }
+
+  // Only a circle's or a sphere's estimate can be certain where its rough bound wasn't.
+  plain = estimate_of(points).with_result(rough.value, closer.magnitude)
+  stage: Stage = if n == d + 2 and plain.is_certain() { :plain } else { :compensated }
+  Answer { sign: sign_of(closer.corrected()), stage }
 }
 
 inline fn estimate_of<d, n>(points: [[F64; d]; n]) -> Estimate {

@@ -191,6 +191,7 @@ inline fn circle_term(points: [[F64; 2]; 4], numbers: [Int; 4]) -> Sign fails No
 
 inline fn compare(a: F64, b: F64) -> Sign { Int(a > b) - Int(a < b) }
 
+// Sorts the points and tries every term. This is rare, and `simd` keeps it from being inlined.
 pub simd fn break_tie_in_order<d, n>(points: [[F64; d]; n], numbers: [Int; n]) -> Sign
     fails NotFinite {
   claim if are_finite(points) { succeeds }
@@ -257,15 +258,24 @@ fn first_nonzero_term<d, n>(points: [[F64; d]; n]) -> Sign fails NotFinite {
 // The terms that also raise one of these points. Each one's coefficient is a side test of the other
 // points. Raising a stand-in only repeats an earlier term, which was zero. The last point is left
 // out, as its coefficient is zero if the rest are.
-fn first_raised_term<d, n>(points: [[F64; d]; n]) -> Sign fails NotFinite {
+simd fn first_raised_term<d, n>(points: [[F64; d]; n]) -> Sign fails NotFinite {
   claim if are_finite(points) { succeeds }
 
   for raised in 0..n - 1 {
+    // If any term isn't zero, the points are on a true circle or sphere. Then d - 1 zeros would put
+    // three of them on a line, which takes a repeated point.
+    if raised == d - 1 and not has_repeat(points) { break }
     sign = raised_term(points, raised)
     if sign != 0 { return sign }
   }
 
   0
+}
+
+fn has_repeat<d, n>(points: [[F64; d]; n]) -> Bool {
+  any i in 0..n {
+    any j in 0..i { points[i] == points[j] }
+  }
 }
 
 // A term's coefficient is the determinant with each shifted point's row replaced by its axis. A
@@ -281,9 +291,14 @@ fn substitute<d, n>(points: [[F64; d]; n], term: Term) -> ([[F64; d]; n], Sign) 
     rank = term[axis] else continue
     stand_ins[rank] = last
 
-    // Adding a step could overflow, or be rounded away.
-    stand_ins[rank][axis] = if last[axis] == 0.0 { 1.0 } else { 0.0 }
-    if last[axis] > 0.0 { direction = -direction }
+    // Adding a step could overflow, or be rounded away. A short move keeps the error bounds small.
+    var moved = if last[axis] == 0.0 { 1.0 } else { 0.0 }
+    for point in points {
+      moved = if point[axis] == last[axis] { moved } else { point[axis] }
+    }
+
+    stand_ins[rank][axis] = moved
+    direction = negated(direction, Int(moved < last[axis]))
   }
 
   (stand_ins, direction)

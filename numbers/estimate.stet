@@ -23,11 +23,9 @@ pub type Estimate {
 
 // `degree` is the most differences that the formula multiplies together.
 pub inline fn Estimate.difference(a: F64, b: F64, degree: Int) -> Estimate {
-  Estimate { value: a - b, magnitude: (a - b).abs() + floor_for(degree), roundings: 1.0 }
+  floor = F64(1.0).ldexp(-960 / degree)
+  Estimate { value: a - b, magnitude: (a - b).abs() + floor, roundings: 1.0 }
 }
-
-// The least that a difference's magnitude can be.
-pub inline fn floor_for(degree: Int) -> F64 { F64(1.0).ldexp(-960 / degree) }
 
 // The same formula's estimate, if it had come to this value and magnitude.
 pub inline fn Estimate.with_result(self, value: F64, magnitude: F64) -> Estimate {

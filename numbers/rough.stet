@@ -1,8 +1,8 @@
-// Ordinary arithmetic with a looser bound than an Estimate's, which takes far fewer operations.
+// Ordinary arithmetic with a bound that's quick to work out, since every call needs it.
 //
 // The value is the Estimate's own, and the bound is never less than the Estimate's. So if this is
-// certain, the Estimate is too. The bound comes from the sizes of the differences alone, and like a
-// magnitude it's an infinity or a NaN if anything overflows, or a coordinate isn't finite.
+// certain, the Estimate is too. A circle's or a sphere's comes from the offsets' lengths alone.
+// Like a magnitude, it's an infinity or a NaN if anything overflows, or a coordinate isn't finite.
 
 import ../determinant { degree }
 import ../predicates { Sign }
@@ -18,12 +18,10 @@ pub inline fn Rough.of(points: [[F64; d]; n]) -> Rough<d, n> {
   }
 
   plain = determinant.of(points, (a, b) => Estimate.difference(a, b, degree(d, n)))
-  limit = if n == 3 {
-    plain.error_bound()  // A line's own bound is as cheap as any.
+  limit = if n == d + 1 {
+    plain.error_bound()  // A side test's own bound is cheap, and a looser one costs more in misses.
   } else if d == 2 {
     circle_bound(points)
-  } else if n == 4 {
-    plane_bound(points)
   } else {
     squared_sphere_bound(points)
   }
@@ -45,12 +43,6 @@ pub inline fn Rough.is_certain(self) -> Bool {
 // The sign of a value that's certain. This doesn't branch, since it's as hard to predict as a coin.
 pub inline fn Rough.sign(self) -> Sign { 2 * Int(@value > 0.0) - 1 }
 
-// Multiplying out the three sums gives every term of the magnitude, and the Estimate allows for 9
-// roundings. The doubling makes the product of the first two overflow well before an area can.
-inline fn plane_bound<d>(points: [[F64; d]]) -> F64 {
-  2.0 * spread(points, 0) * spread(points, 1) * spread(points, 2) * (4.6 * roundoff)
-}
-
 // An area's magnitude is at most the product of two lengths, and so at most the mean of their
 // squares. The Estimate allows for 12 roundings. The doubling makes this overflow before that does.
 inline fn circle_bound<d>(points: [[F64; d]]) -> F64 {
@@ -66,13 +58,6 @@ inline fn squared_sphere_bound<d>(points: [[F64; d]]) -> F64 {
   (u, v) = (squared_length(points, 1), squared_length(points, 2))
   (w, p) = (squared_length(points, 3), squared_length(points, 4))
   (u * v) * (w * p) * (((u + v) + (w + p)) * (1560.0 * roundoff * roundoff))
-}
-
-// The sum of the magnitudes of a plane test's differences along one axis.
-inline fn spread<d>(points: [[F64; d]], axis: Int) -> F64 {
-  from = points[0][axis]
-  ((points[1][axis] - from).abs() + (points[2][axis] - from).abs())
-    + ((points[3][axis] - from).abs() + 3.0 * estimate.floor_for(3))
 }
 
 // The determinant has these same operations, so the compiler does them once. What's added keeps the
