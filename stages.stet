@@ -57,16 +57,11 @@ simd fn settle_by_bounds<d, n>(points: [[F64; d]; n]) -> Answer fails NotFinite 
 }
 
 // This is for a call that no error bound can settle.
-pub simd fn settle_exactly<d, n>(points: [[F64; d]; n]) -> Answer fails NotFinite {
+simd fn settle_exactly<d, n>(points: [[F64; d]; n]) -> Answer fails NotFinite {
   claim if are_finite(points) { succeeds }
   claim if succeeds { result.stage != :tie_break }
 
-  var is_in_range = true
-  for point in points {
-    for x in point { is_in_range &= expansion.is_in_range(x, degree(d, n)) }
-  }
-
-  if not is_in_range { return settle_out_of_range(points) }
+  if not are_in_range(points) { return settle_out_of_range(points) }
 
   closer = Compensated.determinant(points)
   if closer.is_exact() {
@@ -75,6 +70,24 @@ pub simd fn settle_exactly<d, n>(points: [[F64; d]; n]) -> Answer fails NotFinit
 
   exact = digits.determinant_sign(points) else leading_term(points)
   Answer { sign: sign_of(exact), stage: :expansion }
+}
+
+// The stage at which `settle_exactly` would find a tie, for one that's already known.
+pub simd fn stage_of_tie<d, n>(points: [[F64; d]; n]) -> Stage {
+  claim result != :tie_break
+
+  if not are_in_range(points) { return :big_integer }
+  if Compensated.determinant(points).is_exact() { :compensated } else { :expansion }
+}
+
+// This doesn't stop early, so that it has no branches.
+inline fn are_in_range<d, n>(points: [[F64; d]; n]) -> Bool {
+  var all = true
+  for point in points {
+    for x in point { all &= expansion.is_in_range(x, degree(d, n)) }
+  }
+
+  all
 }
 
 fn leading_term<d, n>(points: [[F64; d]; n]) -> F64 {

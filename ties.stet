@@ -67,8 +67,7 @@ pub simd fn decide<d, n>(points: [[F64; d]; n], numbers: [Int; n]?, rough: Rough
     return Answer { sign: break_tie(points, given, tie), stage: :tie_break }
   }
 
-  // For an evident tie, the stages only have to say which of them it takes.
-  Answer { sign: 0, stage: stage else stages.settle_exactly(points).stage }
+  Answer { sign: 0, stage: stage else stages.stage_of_tie(points) }
 }
 
 // The exact sign, for a caller that doesn't need the stage.
