@@ -11,7 +11,7 @@ pub module
 
 import ./numbers/rough { Rough }
 import ./stages { are_finite }
-import ./ties
+import ./ties { is_answer }
 
 // The coordinates x and y.
 pub type Point2 = [F64; 2]
@@ -45,6 +45,7 @@ NotFinite is Shown {
 pub inline fn side_of_line(a: Point2, b: Point2, c: Point2, numbers: [Int; 3]? = none) -> Answer
     fails NotFinite {
   claim if are_finite([a, b, c]) { succeeds }
+  claim if succeeds { is_answer([a, b, c], numbers, result) }
 
   rough = Rough.of([a, b, c])
   if rough.is_certain() { plain(rough.sign()) } else { ties.decide([a, b, c], numbers, rough) }
@@ -61,6 +62,7 @@ pub inline fn side_of_plane(
   numbers: [Int; 4]? = none,
 ) -> Answer fails NotFinite {
   claim if are_finite([a, b, c, d]) { succeeds }
+  claim if succeeds { is_answer([a, b, c, d], numbers, result) }
 
   rough = Rough.of([a, b, c, d])
   if rough.is_certain() { plain(rough.sign()) } else { ties.decide([a, b, c, d], numbers, rough) }
@@ -77,6 +79,7 @@ pub inline fn in_circle(
   numbers: [Int; 4]? = none,
 ) -> Answer fails NotFinite {
   claim if are_finite([a, b, c, d]) { succeeds }
+  claim if succeeds { is_answer([a, b, c, d], numbers, result) }
 
   rough = Rough.of([a, b, c, d])
   if rough.is_certain() { plain(rough.sign()) } else { ties.decide([a, b, c, d], numbers, rough) }
@@ -94,6 +97,7 @@ pub inline fn in_sphere(
   numbers: [Int; 5]? = none,
 ) -> Answer fails NotFinite {
   claim if are_finite([a, b, c, d, e]) { succeeds }
+  claim if succeeds { is_answer([a, b, c, d, e], numbers, result) }
 
   rough = Rough.of([a, b, c, d, e])
   if rough.is_certain() {

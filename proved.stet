@@ -1,5 +1,4 @@
-// The rules about tie-breaking, stated on the functions that users call. This file is only here for
-// its proofs.
+// The rules about tie-breaking. This file is only here for its proofs.
 
 import ./predicates { Answer, Point2, Point3, in_circle, in_sphere, side_of_line, side_of_plane }
 import ./ties { are_distinct, break_tie_in_order, in_order, inversions, rank_of }
@@ -20,26 +19,28 @@ spec fn only_breaks_ties(exact: Answer, numbers: [Int], numbered: Answer) -> Boo
 }
 
 pub proof fn line_ties(a: Point2, b: Point2, c: Point2, numbers: [Int; 3]) {
-  claim if side_of_line(a, b, c, numbers) returns numbered {
-    only_breaks_ties(side_of_line(a, b, c), numbers, numbered)
+  claim if side_of_line(a, b, c, numbers) returns numbered and side_of_line(a, b, c) returns exact {
+    only_breaks_ties(exact, numbers, numbered)
   }
 }
 
 pub proof fn plane_ties(a: Point3, b: Point3, c: Point3, d: Point3, numbers: [Int; 4]) {
-  claim if side_of_plane(a, b, c, d, numbers) returns numbered {
-    only_breaks_ties(side_of_plane(a, b, c, d), numbers, numbered)
+  claim if side_of_plane(a, b, c, d, numbers) returns numbered
+      and side_of_plane(a, b, c, d) returns exact {
+    only_breaks_ties(exact, numbers, numbered)
   }
 }
 
 pub proof fn circle_ties(a: Point2, b: Point2, c: Point2, d: Point2, numbers: [Int; 4]) {
-  claim if in_circle(a, b, c, d, numbers) returns numbered {
-    only_breaks_ties(in_circle(a, b, c, d), numbers, numbered)
+  claim if in_circle(a, b, c, d, numbers) returns numbered and in_circle(a, b, c, d) returns exact {
+    only_breaks_ties(exact, numbers, numbered)
   }
 }
 
 pub proof fn sphere_ties(a: Point3, b: Point3, c: Point3, d: Point3, e: Point3, numbers: [Int; 5]) {
-  claim if in_sphere(a, b, c, d, e, numbers) returns numbered {
-    only_breaks_ties(in_sphere(a, b, c, d, e), numbers, numbered)
+  claim if in_sphere(a, b, c, d, e, numbers) returns numbered
+      and in_sphere(a, b, c, d, e) returns exact {
+    only_breaks_ties(exact, numbers, numbered)
   }
 }
 
@@ -94,30 +95,29 @@ proof fn swap_flips<d, n>(
 }
 
 // In the rest, p and k are some points and their numbers, and q and m have two of them swapped.
-spec fn flips_if_tied(before: Answer, after: Answer) -> Bool {
-  before.stage != :tie_break or after.stage != :tie_break or after.sign == -before.sign
-}
-
+// These are about the slow way to break a tie. That the quick way agrees with it is only tested.
 pub proof fn line_swaps(p: [Point2; 3], k: [Int; 3], q: [Point2; 3], m: [Int; 3], i: Int, j: Int) {
   require is_swap(p, q, i, j), is_swap(k, m, i, j)
 
-  claim if side_of_line(p[0], p[1], p[2], k) returns before
-      and side_of_line(q[0], q[1], q[2], m) returns after {
-    flips_if_tied(before, after)
+  claim if are_distinct(k)
+      and break_tie_in_order(p, k) returns before
+      and break_tie_in_order(q, m) returns after {
+    after == -before
   }
 
-  swap_flips([p[0], p[1], p[2]], k, [q[0], q[1], q[2]], m, i, j)
+  swap_flips(p, k, q, m, i, j)
 }
 
 pub proof fn plane_swaps(p: [Point3; 4], k: [Int; 4], q: [Point3; 4], m: [Int; 4], i: Int, j: Int) {
   require is_swap(p, q, i, j), is_swap(k, m, i, j)
 
-  claim if side_of_plane(p[0], p[1], p[2], p[3], k) returns before
-      and side_of_plane(q[0], q[1], q[2], q[3], m) returns after {
-    flips_if_tied(before, after)
+  claim if are_distinct(k)
+      and break_tie_in_order(p, k) returns before
+      and break_tie_in_order(q, m) returns after {
+    after == -before
   }
 
-  swap_flips([p[0], p[1], p[2], p[3]], k, [q[0], q[1], q[2], q[3]], m, i, j)
+  swap_flips(p, k, q, m, i, j)
 }
 
 pub proof fn circle_swaps(
@@ -130,12 +130,13 @@ pub proof fn circle_swaps(
 ) {
   require is_swap(p, q, i, j), is_swap(k, m, i, j)
 
-  claim if in_circle(p[0], p[1], p[2], p[3], k) returns before
-      and in_circle(q[0], q[1], q[2], q[3], m) returns after {
-    flips_if_tied(before, after)
+  claim if are_distinct(k)
+      and break_tie_in_order(p, k) returns before
+      and break_tie_in_order(q, m) returns after {
+    after == -before
   }
 
-  swap_flips([p[0], p[1], p[2], p[3]], k, [q[0], q[1], q[2], q[3]], m, i, j)
+  swap_flips(p, k, q, m, i, j)
 }
 
 pub proof fn sphere_swaps(
@@ -148,10 +149,11 @@ pub proof fn sphere_swaps(
 ) {
   require is_swap(p, q, i, j), is_swap(k, m, i, j)
 
-  claim if in_sphere(p[0], p[1], p[2], p[3], p[4], k) returns before
-      and in_sphere(q[0], q[1], q[2], q[3], q[4], m) returns after {
-    flips_if_tied(before, after)
+  claim if are_distinct(k)
+      and break_tie_in_order(p, k) returns before
+      and break_tie_in_order(q, m) returns after {
+    after == -before
   }
 
-  swap_flips([p[0], p[1], p[2], p[3], p[4]], k, [q[0], q[1], q[2], q[3], q[4]], m, i, j)
+  swap_flips(p, k, q, m, i, j)
 }

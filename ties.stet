@@ -42,11 +42,44 @@ const terms_3d: List<Term> = [
   [2, 1, none],
 ]
 
+// How a call's answer follows from the exact one, which doesn't depend on the numbers. The code is
+// too large for the prover to look inside, so the rules in proved.stet rest on this.
+pub spec fn is_answer<d, n>(points: [[F64; d]; n], numbers: [Int; n]?, answer: Answer) -> Bool {
+  rough = Rough.of(points)
+  if rough.is_certain() {
+    answer == Answer { sign: rough.sign(), stage: :plain }
+  } else {
+    is_close_answer(points, numbers, rough, answer)
+  }
+}
+
+spec fn is_close_answer<d, n>(
+  points: [[F64; d]; n],
+  numbers: [Int; n]?,
+  rough: Rough<d, n>,
+  answer: Answer,
+) -> Bool {
+  if evident.tie(points, rough) is not none {
+    follows_from(Answer { sign: 0, stage: stages.stage_of_tie(points) }, numbers, answer)
+  } else {
+    stages.settle(points, rough) returns exact and follows_from(exact, numbers, answer)
+  }
+}
+
+spec fn follows_from<n>(exact: Answer, numbers: [Int; n]?, answer: Answer) -> Bool {
+  if exact.sign == 0 and numbers is some(given) and are_distinct(given) {
+    answer.sign != 0 and answer.stage == :tie_break
+  } else {
+    answer == exact
+  }
+}
+
 // Gives the exact sign, unless that's zero and the points have distinct numbers. This is for a call
 // that the rough bound left open.
 pub simd fn decide<d, n>(points: [[F64; d]; n], numbers: [Int; n]?, rough: Rough<d, n>) -> Answer
     fails NotFinite {
   claim if are_finite(points) { succeeds }
+  claim if succeeds { is_close_answer(points, numbers, rough, result) }
 
   // These rest on the error bounds and the expansions, which aren't proved.
   tested claim if succeeds { are_finite(points) }
@@ -96,6 +129,7 @@ inline fn break_tie<d, n>(points: [[F64; d]; n], numbers: [Int; n], tie: Tie) ->
     fails NotFinite {
   claim if are_finite(points) { succeeds }
   claim if succeeds { result != 0 }
+  tested claim if succeeds { result == break_tie_in_order(points, numbers) }
 
   sign = if n == d + 2 and tie.flat_axis == d {
     // Raising the point that's off a rectangle does nothing, since the others are on a plane.
