@@ -1,0 +1,32 @@
+scattered side_of_line ec2fa7df
+scattered in_circle b9a4beef
+scattered side_of_plane 779903c0
+scattered in_sphere 52a426a0
+whole_grid side_of_line 761dc552
+whole_grid in_circle ab30c3c7
+whole_grid side_of_plane ec1cb2bd
+whole_grid in_sphere b7fceaf9
+decimal_grid side_of_line 33c39064
+decimal_grid in_circle 2c8bec05
+decimal_grid side_of_plane b94e8ae4
+decimal_grid in_sphere ba032a31
+whole_survey_grid side_of_line 761dc552
+whole_survey_grid in_circle ab30c3c7
+whole_survey_grid side_of_plane ec1cb2bd
+whole_survey_grid in_sphere b7fceaf9
+decimal_survey_grid side_of_line ed298da5
+decimal_survey_grid in_circle cf6d6319
+decimal_survey_grid side_of_plane 8433b482
+decimal_survey_grid in_sphere e6aca2ee
+sphere side_of_line 3a268757
+sphere in_circle bcf5f73a
+sphere side_of_plane 38de25b3
+sphere in_sphere c5138aea
+slope side_of_line f5099b91
+slope in_circle 741f7a06
+slope side_of_plane 5009e3d2
+slope in_sphere 8c0913ef
+exact_slope side_of_line 1792b320
+exact_slope in_circle 64144388
+exact_slope side_of_plane 88bb498e
+exact_slope in_sphere 46942457

@@ -1,0 +1,8 @@
+#!/bin/sh
+# Runs the meshing benchmark's calls through optimized vector code, which other tests don't use. The
+# checksums cover every sign and stage, and came from the package as it was before it was tuned.
+set -e
+count=${1:-30000}
+stet build bench/meshing.stet -o tmp/meshing-check
+tmp/meshing-check "$count" > tmp/meshing-check.txt
+awk '$4 == "calls" { print $1, $2, $7 }' tmp/meshing-check.txt | diff "bench/checksums-$count.txt" -
