@@ -30,5 +30,6 @@
   others are flat, the next lowest is tried, and so on.
 - Numbers may be any Ints, and only their order matters.
 - -0.0 is the same coordinate as 0.0.
-- The stage may depend on the order of the arguments.
+- The stage may depend on the order of the arguments. It's the first one that can settle the call,
+  even where a shortcut found the sign.
 - `NotFinite` gives the position of the first bad point among the arguments, counting from 0.

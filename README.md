@@ -41,18 +41,39 @@ that both have the opposite signs to these.
 
 ## Stages
 
-Every stage's sign is equally certain. These are rough times for one call on a Xeon, from
-bench/main.stet, which you can build with `stet build bench/main.stet -o tmp/bench`.
+Every stage's sign is equally certain.
 
-| Stage | How | What it settles | Line | Plane | Circle | Sphere |
-|-|-|-|-:|-:|-:|-:|
-| `plain` | Floats, with an error bound | Nearly everything | 2 ns | 4 ns | 4 ns | 10 ns |
-| `compensated` | Two floats, with an error bound | Near ties, and ties that no rounding affects | 20 ns | 50 ns | 60 ns | 150 ns |
-| `expansion` | Exact sums of floats | Other ties, and the very nearest misses | 0.2 µs | 1.5 µs | 2 µs | 5 µs |
-| `big_integer` | Exact integers | Close calls and overflows with extreme coordinates | 0.4 µs | 1 µs | 1.5 µs | 4 µs |
+| Stage | How | What it settles |
+|-|-|-|
+| `plain` | Floats, with an error bound | Nearly everything |
+| `compensated` | Two floats, with an error bound | Near ties, and ties that no rounding affects |
+| `expansion` | Exact sums of floats | Other ties, and the very nearest misses |
+| `big_integer` | Exact integers | Close calls and overflows with extreme coordinates |
 
-Big integers are never needed if each coordinate is 0 or has a size from 1e-45 to 1e60. They get
-slower as the coordinates' sizes get further apart.
+Big integers are never needed if each coordinate is 0 or has a size from 1e-45 to 1e60.
+
+Most of a grid's ties show in the coordinates themselves, as when the points are corners of a box.
+Those skip the exact arithmetic, but still name the stage that it would have taken.
+
+## Speed
+
+These are rough times in ns for one call, with numbers, on a 2 GHz Xeon. They're averages over the
+calls that Delaunay meshing makes for a million points. To get your own, build bench/meshing.stet
+with `stet build bench/meshing.stet -o tmp/meshing`. bench/main.stet times each kind of tie alone.
+
+| Points | Line | Circle | Plane | Sphere |
+|-|-:|-:|-:|-:|
+| Scattered | 5 | 4 | 6 | 8 |
+| A grid with a spacing of 1 or 0.1, near the origin or at survey offsets | 8 | 20 | 29 | 45 |
+| On a circle or a sphere | 5 | 7 | 7 | 60 |
+| On a sloping line or plane, until they were rounded | 11 | 48 | 12 | 55 |
+
+The compiler can vectorize that benchmark's loop, so a clear call on its own takes longer than the
+first row says. Close calls rely on fused multiply-add, and are much slower in JavaScript and Wasm,
+which lack it.
+
+A call allocates nothing unless it needs big integers, or expansions of differences that span more
+than 65 bits. Those take up to a few µs, and more as the coordinates' sizes get further apart.
 
 ## Breaking ties
 
@@ -90,18 +111,22 @@ among them can make an edge twice, which breaks the mesh.
 
 ## What's proved
 
-These hold for all four tests, and for every call that returns or fails.
+These hold for all four tests, and for calls that return or fail. The first two compare a call
+that has numbers with the same call without them, where both return.
 - With distinct numbers, the sign is never zero.
 - Numbers never change an answer whose sign wasn't zero, and repeated numbers change nothing.
-- If the numbers broke a tie both before and after two points were swapped, along with their
-  numbers, the two signs are opposite.
 - Finite points are never refused.
 
 ## What's only tested
 
 - **That each sign is exact,** and so that zero means degenerate and that a swap flips any other
   sign. The tests compare it with a textbook determinant in big integers, on ties, near ties and
-  floats of every size. They also check each error bound and the expansions' arithmetic.
+  floats of every size. They also check each error bound, the expansions' arithmetic and the ties
+  that are recognized by their coordinates.
+- **That a swap flips a broken tie.** That's proved of the slow way to break one, which sorts the
+  points. Most ties are broken by a quick way, and tests compare the two.
+- **That the shortcuts change no sign or stage.** The tests compare them with a plain version, in
+  tests/plain.tests. test/meshing.sh and slow/meshing.sh check the built benchmark's answers too.
 - **That broken ties agree as far as "Breaking ties" says,** and its rule for copies. They're
   compared with the whole polynomial of the changed points, and the circle and sphere tests with the
   side tests. Keeping the empty circles or spheres has to give meshes with no holes or overlaps,
