@@ -15,6 +15,8 @@ pub data Tie {
 
 // This is for a call that the rough bound left open. It may miss a tie, but never makes one up.
 pub inline fn tie<d, n>(points: [[F64; d]; n], rough: Rough<d, n>) -> Tie? {
+  claim if result is not none { rough.is_bounded() }
+
   // The bound is only finite if the coordinates are.
   if not rough.is_bounded() { return none }
 

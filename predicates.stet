@@ -10,7 +10,7 @@
 pub module
 
 import ./numbers/rough { Rough }
-import ./stages { are_finite }
+import ./stages { are_finite, is_first_bad }
 import ./ties { is_answer }
 
 // The coordinates x and y.
@@ -44,7 +44,8 @@ NotFinite is Shown {
 // points are on one line. Left is counterclockwise, with x pointing right and y pointing up.
 pub inline fn side_of_line(a: Point2, b: Point2, c: Point2, numbers: [Int; 3]? = none) -> Answer
     fails NotFinite {
-  claim if are_finite([a, b, c]) { succeeds }
+  claim succeeds == are_finite([a, b, c])
+  claim if fails NotFinite { position } { is_first_bad([a, b, c], position) }
   claim if succeeds { is_answer([a, b, c], numbers, result) }
 
   rough = Rough.of([a, b, c])
@@ -61,7 +62,8 @@ pub inline fn side_of_plane(
   d: Point3,
   numbers: [Int; 4]? = none,
 ) -> Answer fails NotFinite {
-  claim if are_finite([a, b, c, d]) { succeeds }
+  claim succeeds == are_finite([a, b, c, d])
+  claim if fails NotFinite { position } { is_first_bad([a, b, c, d], position) }
   claim if succeeds { is_answer([a, b, c, d], numbers, result) }
 
   rough = Rough.of([a, b, c, d])
@@ -78,7 +80,8 @@ pub inline fn in_circle(
   d: Point2,
   numbers: [Int; 4]? = none,
 ) -> Answer fails NotFinite {
-  claim if are_finite([a, b, c, d]) { succeeds }
+  claim succeeds == are_finite([a, b, c, d])
+  claim if fails NotFinite { position } { is_first_bad([a, b, c, d], position) }
   claim if succeeds { is_answer([a, b, c, d], numbers, result) }
 
   rough = Rough.of([a, b, c, d])
@@ -96,7 +99,8 @@ pub inline fn in_sphere(
   e: Point3,
   numbers: [Int; 5]? = none,
 ) -> Answer fails NotFinite {
-  claim if are_finite([a, b, c, d, e]) { succeeds }
+  claim succeeds == are_finite([a, b, c, d, e])
+  claim if fails NotFinite { position } { is_first_bad([a, b, c, d, e], position) }
   claim if succeeds { is_answer([a, b, c, d, e], numbers, result) }
 
   rough = Rough.of([a, b, c, d, e])

@@ -16,9 +16,18 @@ pub spec fn are_finite<d>(points: [[F64; d]]) -> Bool {
   }
 }
 
+// The point at `position` is the first that has a NaN or an infinity.
+pub spec fn is_first_bad<d>(points: [[F64; d]], position: Int) -> Bool {
+  0 <= position < points.size
+    and are_finite(points[..position])
+    and not points[position].all(x => x.is_finite())
+}
+
 // This is for a call that the rough bound left open.
 pub inline fn settle<d, n>(points: [[F64; d]; n], rough: Rough<d, n>) -> Answer fails NotFinite {
-  claim if are_finite(points) { succeeds }
+  proved require rough.is_of(points)
+  claim succeeds == are_finite(points)
+  claim if fails NotFinite { position } { is_first_bad(points, position) }
   claim if succeeds { result.stage != :tie_break }
 
   if n == 3 {
@@ -38,11 +47,15 @@ pub inline fn settle<d, n>(points: [[F64; d]; n], rough: Rough<d, n>) -> Answer 
 }
 
 inline fn estimate_of<d, n>(points: [[F64; d]; n]) -> Estimate {
+  claim if result.magnitude.is_finite() { are_finite(points) }
+  claim not (result.magnitude < 0.0), result.roundings >= 1.0
+
   determinant.of(points, (a, b) => Estimate.difference(a, b, degree(d, n)))
 }
 
 simd fn settle_by_bounds<d, n>(points: [[F64; d]; n]) -> Answer fails NotFinite {
-  claim if are_finite(points) { succeeds }
+  claim succeeds == are_finite(points)
+  claim if fails NotFinite { position } { is_first_bad(points, position) }
   claim if succeeds { result.stage != :tie_break }
 
   plain = estimate_of(points)
@@ -58,7 +71,8 @@ simd fn settle_by_bounds<d, n>(points: [[F64; d]; n]) -> Answer fails NotFinite 
 
 // This is for a call that no error bound can settle.
 simd fn settle_exactly<d, n>(points: [[F64; d]; n]) -> Answer fails NotFinite {
-  claim if are_finite(points) { succeeds }
+  claim succeeds == are_finite(points)
+  claim if fails NotFinite { position } { is_first_bad(points, position) }
   claim if succeeds { result.stage != :tie_break }
 
   if not are_in_range(points) { return settle_out_of_range(points) }
@@ -82,6 +96,8 @@ pub simd fn stage_of_tie<d, n>(points: [[F64; d]; n]) -> Stage {
 
 // This doesn't stop early, so that it has no branches.
 inline fn are_in_range<d, n>(points: [[F64; d]; n]) -> Bool {
+  claim if result { are_finite(points) }
+
   var all = true
   for point in points {
     for x in point { all &= expansion.is_in_range(x, degree(d, n)) }
@@ -95,7 +111,8 @@ fn leading_term<d, n>(points: [[F64; d]; n]) -> F64 {
 }
 
 fn settle_out_of_range<d, n>(points: [[F64; d]; n]) -> Answer fails NotFinite {
-  claim if are_finite(points) { succeeds }
+  claim succeeds == are_finite(points)
+  claim if fails NotFinite { position } { is_first_bad(points, position) }
   claim if succeeds { result.stage != :tie_break }
 
   // An estimate from a NaN or an infinity is never certain, so this needn't come any sooner.

@@ -14,7 +14,7 @@
 import ./evident { Tie }
 import ./numbers/rough { Rough }
 import ./predicates { Answer, NotFinite, Sign, Stage }
-import ./stages { are_finite }
+import ./stages { are_finite, is_first_bad }
 
 // A point's place in the order of the numbers. Only the lowest three ever need to be shifted.
 type Rank = Int where 0 <= it <= 2
@@ -59,6 +59,8 @@ spec fn is_close_answer<d, n>(
   rough: Rough<d, n>,
   answer: Answer,
 ) -> Bool {
+  require rough.is_of(points)
+
   if evident.tie(points, rough) is not none {
     follows_from(Answer { sign: 0, stage: stages.stage_of_tie(points) }, numbers, answer)
   } else {
@@ -78,11 +80,13 @@ spec fn follows_from<n>(exact: Answer, numbers: [Int; n]?, answer: Answer) -> Bo
 // that the rough bound left open.
 pub simd fn decide<d, n>(points: [[F64; d]; n], numbers: [Int; n]?, rough: Rough<d, n>) -> Answer
     fails NotFinite {
-  claim if are_finite(points) { succeeds }
+  proved require rough.is_of(points)
+
+  claim succeeds == are_finite(points)
+  claim if fails NotFinite { position } { is_first_bad(points, position) }
   claim if succeeds { is_close_answer(points, numbers, rough, result) }
 
-  // These rest on the error bounds and the expansions, which aren't proved.
-  tested claim if succeeds { are_finite(points) }
+  // This rests on the error bounds and the expansions, which aren't proved.
   tested claim if succeeds {
     stages.big_integer_sign(points) == if result.stage == :tie_break { 0 } else { result.sign }
   }
@@ -112,6 +116,7 @@ inline fn exact_sign<d, n>(points: [[F64; d]; n]) -> Sign fails NotFinite {
 }
 
 simd fn close_sign<d, n>(points: [[F64; d]; n], rough: Rough<d, n>) -> Sign fails NotFinite {
+  proved require rough.is_of(points)
   claim if are_finite(points) { succeeds }
 
   if evident.tie(points, rough) is not none { 0 } else { stages.settle(points, rough).sign }

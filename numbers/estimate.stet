@@ -23,6 +23,9 @@ pub type Estimate {
 
 // `degree` is the most differences that the formula multiplies together.
 pub inline fn Estimate.difference(a: F64, b: F64, degree: Int) -> Estimate {
+  claim if result.magnitude.is_finite() { a.is_finite() and b.is_finite() }
+  claim not (result.magnitude < 0.0)
+
   floor = F64(1.0).ldexp(-960 / degree)
   Estimate { value: a - b, magnitude: (a - b).abs() + floor, roundings: 1.0 }
 }
@@ -36,10 +39,22 @@ pub inline fn Estimate.with_result(self, value: F64, magnitude: F64) -> Estimate
 pub inline fn Estimate.error_bound(self) -> F64 { (@roundings + 1.0) * roundoff * @magnitude }
 
 // Whether the exact result is sure to have the sign of `value`, which then isn't zero.
-pub inline fn Estimate.is_certain(self) -> Bool { @value.abs() > @error_bound() }
+pub inline fn Estimate.is_certain(self) -> Bool {
+  claim if result and not (@magnitude < 0.0) and @roundings >= 1.0 { @magnitude.is_finite() }
+
+  @value.abs() > @error_bound()
+}
+
+// An infinity or a NaN in an operand's magnitude stays in the result's, which is never negative.
+spec fn Estimate.magnitude_covers(self, a: Estimate, b: Estimate) -> Bool {
+  (not @magnitude.is_finite() or (a.magnitude.is_finite() and b.magnitude.is_finite()))
+    and (a.magnitude < 0.0 or b.magnitude < 0.0 or not (@magnitude < 0.0))
+}
 
 pub Estimate is Arithmetic {
   inline fn plus(self, other: Estimate) -> Estimate {
+    claim result.magnitude_covers(self, other)
+
     Estimate {
       value: @value + other.value,
       magnitude: @magnitude + other.magnitude,
@@ -48,10 +63,14 @@ pub Estimate is Arithmetic {
   }
 
   inline fn minus(self, other: Estimate) -> Estimate {
+    claim result.magnitude_covers(self, other)
+
     @plus(Estimate { ..other, value: -other.value })
   }
 
   inline fn times(self, other: Estimate) -> Estimate {
+    claim result.magnitude_covers(self, other)
+
     Estimate {
       value: @value * other.value,
       magnitude: @magnitude * other.magnitude,

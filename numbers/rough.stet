@@ -13,9 +13,8 @@ import ./estimate { Estimate, roundoff }
 pub type Rough<d, n> { pub readonly value: F64, limit: F64 }
 
 pub inline fn Rough.of(points: [[F64; d]; n]) -> Rough<d, n> {
-  tested claim if result.is_certain() {
-    are_finite(points) and result.sign() == big_integer_sign(points)
-  }
+  claim if result.is_certain() or result.is_bounded() { are_finite(points) }
+  tested claim if result.is_certain() { result.sign() == big_integer_sign(points) }
 
   plain = determinant.of(points, (a, b) => Estimate.difference(a, b, degree(d, n)))
   limit = if n == d + 1 {
@@ -28,6 +27,8 @@ pub inline fn Rough.of(points: [[F64; d]; n]) -> Rough<d, n> {
 
   Rough { value: plain.value, limit }
 }
+
+pub spec fn Rough.is_of(self, points: [[F64; d]; n]) -> Bool { identical(self, Rough.of(points)) }
 
 pub inline fn Rough.bound(self) -> F64 {
   if n == 5 { @limit.sqrt() } else { @limit }
