@@ -1,6 +1,7 @@
 // Finds the exact sign of a determinant, by trying each kind of number from the cheapest up.
 
 import ./determinant { degree }
+import ./exact
 import ./numbers/anchored { Anchored }
 import ./numbers/compensated { Compensated }
 import ./numbers/digits
@@ -82,8 +83,8 @@ simd fn settle_exactly<d, n>(points: [[F64; d]; n]) -> Answer fails NotFinite {
     return Answer { sign: sign_of(closer.value), stage: :compensated }
   }
 
-  exact = digits.determinant_sign(points) else leading_term(points)
-  Answer { sign: sign_of(exact), stage: :expansion }
+  found = digits.determinant_sign(points) else leading_term(points)
+  Answer { sign: sign_of(found), stage: :expansion }
 }
 
 // The stage at which `settle_exactly` would find a tie, for one that's already known.
@@ -124,7 +125,14 @@ fn settle_out_of_range<d, n>(points: [[F64; d]; n]) -> Answer fails NotFinite {
 }
 
 pub fn big_integer_sign<d, n>(points: [[F64; d]; n]) -> Sign {
-  determinant.of(points, Dyadic.difference).sign()
+  claim result == exact.sign(points)
+  claim never panics except ["deep recursion"]
+  claim terminates
+
+  found = determinant.of(points, Dyadic.difference)
+  prove found.value() == exact.value_from_first(points)
+  proof exact.origin_is_ignored(points)
+  found.sign()
 }
 
 // This doesn't branch, since a sign is as hard to predict as a coin toss.

@@ -3,36 +3,75 @@
 
 import big
 import ../determinant { Arithmetic }
+import ../exact
 
-// The number mantissa * 2^exponent.
-pub type Dyadic { mantissa: big.Integer, exponent: Int }
+// The whole number mantissa * 2^exponent.
+pub type Dyadic { mantissa: big.Integer, pub readonly exponent: Size }
 
-// Both floats have to be finite.
-pub fn Dyadic.difference(a: F64, b: F64) -> Dyadic { from_float(a).minus(from_float(b)) }
+pub spec fn Dyadic.value(self) -> Int {
+  opaque
 
-pub fn Dyadic.sign(self) -> Int { @mantissa.sign() }
+  @mantissa.value() * big.power(2, @exponent)
+}
+
+// The difference of two finite floats, times 2^1074. Scaling every difference alike keeps a
+// determinant's sign.
+pub fn Dyadic.difference(a: F64, b: F64) -> Dyadic {
+  claim result.value() == exact.gap(a, b), result.exponent < 2048
+
+  from_float(a).minus(from_float(b))
+}
+
+pub fn Dyadic.sign(self) -> Int {
+  claim result == exact.sign_of(@value())
+
+  @mantissa.sign()
+}
 
 fn from_float(x: F64) -> Dyadic {
-  (fraction, exponent) = x.frexp()
-  mantissa = fraction.ldexp(53).to_int() else panic("a coordinate wasn't checked to be finite")
-  Dyadic { mantissa: big.Integer.from_int(mantissa), exponent: exponent - 53 }
+  claim result.value() == exact.whole(x), result.exponent < 2048
+
+  // Zero gets the exponent of 1, so that adding it to an ordinary number takes no long shift.
+  if x == 0.0 {
+    return Dyadic { mantissa: big.Integer.from_int(0), exponent: 1022 }
+  }
+
+  biased = Int((x.bits() >> 52) & 0x7ff)
+  size = Int(x.bits() & 0xf_ffff_ffff_ffff) + if biased == 0 { 0 } else { 1 << 52 }
+  mantissa = big.Integer.from_int(if x < 0.0 { -size } else { size })
+  Dyadic { mantissa, exponent: max(biased - 1, 0) }
 }
 
 // The mantissa that gives the same number with a smaller exponent.
-fn Dyadic.mantissa_for(self, exponent: Int) -> big.Integer { @mantissa.shl(@exponent - exponent) }
+fn Dyadic.mantissa_for(self, exponent: Size) -> big.Integer {
+  require exponent <= @exponent
+
+  claim result.value() * big.power(2, exponent) == @value()
+
+  proof big.exponents_add(2, @exponent - exponent, exponent)
+  @mantissa.shl(@exponent - exponent)
+}
 
 pub Dyadic is Arithmetic {
   fn plus(self, other: Dyadic) -> Dyadic {
+    claim result.value() == @value() + other.value(), result.exponent <= @exponent
+
     exponent = min(@exponent, other.exponent)
     Dyadic { mantissa: @mantissa_for(exponent).add(other.mantissa_for(exponent)), exponent }
   }
 
   fn minus(self, other: Dyadic) -> Dyadic {
+    claim result.value() == @value() - other.value(), result.exponent <= @exponent
+
     exponent = min(@exponent, other.exponent)
     Dyadic { mantissa: @mantissa_for(exponent).sub(other.mantissa_for(exponent)), exponent }
   }
 
   fn times(self, other: Dyadic) -> Dyadic {
+    claim result.value() == @value() * other.value()
+    claim result.exponent == @exponent + other.exponent
+
+    proof big.exponents_add(2, @exponent, other.exponent)
     Dyadic { mantissa: @mantissa.mul(other.mantissa), exponent: @exponent + other.exponent }
   }
 }

@@ -1,0 +1,72 @@
+// What "the sign that exact arithmetic gives" means, for claims to use. None of this is built.
+//
+// Each test is the determinant of a matrix of whole numbers with a row for each point, as a
+// textbook gives it. It shares no code with the package.
+
+part exact/algebra
+
+import big
+
+// A finite float times 2^1074, which is a whole number.
+pub spec fn whole(x: F64) -> Int {
+  opaque
+
+  exponent = Int((x.bits() >> 52) & 0x7ff)
+  fraction = Int(x.bits() & 0xf_ffff_ffff_ffff)
+  size = if exponent == 0 { fraction } else { (fraction + (1 << 52)) * big.power(2, exponent - 1) }
+  if x < 0.0 { -size } else { size }
+}
+
+// A test of n points uses the first n columns.
+pub spec data Row { one: Int = 0, x: Int = 0, y: Int = 0, z: Int = 0, w: Int = 0 }
+
+// A point's row is 1, its coordinates, and minus its squared length, so that inside is positive.
+pub spec fn row<d>(point: [F64; d]) -> Row {
+  row_at(d, whole(point[0]), whole(point[1]), whole(point[d - 1]))
+}
+
+pub spec fn row_at(dimensions: Int, x: Int, y: Int, z: Int) -> Row {
+  if dimensions == 2 {
+    Row { one: 1, x, y, z: -(x * x + y * y) }
+  } else {
+    Row { one: 1, x, y, z, w: -(x * x + y * y + z * z) }
+  }
+}
+
+// Each of these is expanded along its last column.
+pub spec fn det2(a: Row, b: Row) -> Int { b.x * a.one - a.x * b.one }
+
+pub spec fn det3(a: Row, b: Row, c: Row) -> Int {
+  c.y * det2(a, b) - b.y * det2(a, c) + a.y * det2(b, c)
+}
+
+pub spec fn det4(a: Row, b: Row, c: Row, d: Row) -> Int {
+  d.z * det3(a, b, c) - c.z * det3(a, b, d) + b.z * det3(a, c, d) - a.z * det3(b, c, d)
+}
+
+pub spec fn det5(a: Row, b: Row, c: Row, d: Row, e: Row) -> Int {
+  e.w * det4(a, b, c, d)
+    - d.w * det4(a, b, c, e)
+    + c.w * det4(a, b, d, e)
+    - b.w * det4(a, c, d, e)
+    + a.w * det4(b, c, d, e)
+}
+
+pub spec fn value<d, n>(points: [[F64; d]; n]) -> Int {
+  opaque
+
+  (a, b, c) = (row(points[0]), row(points[1]), row(points[2]))
+  if n == 3 {
+    det3(a, b, c)
+  } else if n == 4 {
+    det4(a, b, c, row(points[n - 1]))
+  } else {
+    det5(a, b, c, row(points[n - 2]), row(points[n - 1]))
+  }
+}
+
+pub spec fn sign_of(x: Int) -> Int {
+  if x > 0 { 1 } else if x < 0 { -1 } else { 0 }
+}
+
+pub spec fn sign<d, n>(points: [[F64; d]; n]) -> Int { sign_of(value(points)) }

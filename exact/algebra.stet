@@ -1,0 +1,109 @@
+// Lemmas about determinants.
+
+part of exact
+
+// The row of `to`, if `from` were the origin.
+pub spec fn offset<d>(to: [F64; d], from: [F64; d]) -> Row {
+  row_at(d, gap(to[0], from[0]), gap(to[1], from[1]), gap(to[d - 1], from[d - 1]))
+}
+
+pub spec fn gap(to: F64, from: F64) -> Int {
+  opaque
+
+  whole(to) - whole(from)
+}
+
+// The determinant that the code works out, which has the first point as its origin.
+pub spec fn value_from_first<d, n>(points: [[F64; d]; n]) -> Int {
+  (u, v) = (offset(points[1], points[0]), offset(points[2], points[0]))
+  if n == 3 {
+    det3(Row { one: 1 }, u, v)
+  } else if n == 4 {
+    det4(Row { one: 1 }, u, v, offset(points[n - 1], points[0]))
+  } else {
+    det5(Row { one: 1 }, u, v, offset(points[n - 2], points[0]), offset(points[n - 1], points[0]))
+  }
+}
+
+pub proof fn origin_is_ignored<d, n>(points: [[F64; d]; n]) {
+  claim value_from_first(points) == value(points)
+
+  (a, b, c) = (row(points[0]), row(points[1]), row(points[2]))
+  prove every i in 0..n { offset(points[i], points[0]) == moved(d, row(points[i]), a) }
+  prove moved(d, a, a) == Row { one: 1 }
+  if n == 3 {
+    moving_line(a, b, c)
+  } else if d == 2 {
+    moving_circle(a, b, c, row(points[n - 1]))
+  } else if n == 4 {
+    moving_plane(a, b, c, row(points[n - 1]), a)
+  } else {
+    moving_sphere(a, b, c, row(points[n - 2]), row(points[n - 1]))
+  }
+}
+
+spec fn is_point(dimensions: Int, a: Row) -> Bool { a == row_at(dimensions, a.x, a.y, a.z) }
+
+spec fn moved(dimensions: Int, a: Row, origin: Row) -> Row {
+  row_at(dimensions, a.x - origin.x, a.y - origin.y, a.z - origin.z)
+}
+
+proof fn moving_line(a: Row, b: Row, c: Row) {
+  require a.one == 1, b.one == 1, c.one == 1
+
+  claim det3(a, b, c) == det3(Row { one: 1 }, moved(2, b, a), moved(2, c, a))
+}
+
+proof fn moving_circle(a: Row, b: Row, c: Row, d: Row) {
+  require is_point(2, a), is_point(2, b), is_point(2, c), is_point(2, d)
+
+  claim det4(a, b, c, d) == det4(Row { one: 1 }, moved(2, b, a), moved(2, c, a), moved(2, d, a))
+}
+
+proof fn moving_plane(a: Row, b: Row, c: Row, d: Row, o: Row) {
+  require a.one == 1, b.one == 1, c.one == 1, d.one == 1
+
+  claim det4(a, b, c, d) == det4(moved(3, a, o), moved(3, b, o), moved(3, c, o), moved(3, d, o))
+}
+
+// Moving the origin keeps the minors, and adds a mix of the other columns to the last.
+proof fn moving_sphere(a: Row, b: Row, c: Row, d: Row, e: Row) {
+  require is_point(3, a), is_point(3, b), is_point(3, c), is_point(3, d), is_point(3, e)
+
+  claim det5(a, b, c, d, e)
+    == det5(moved(3, a, a), moved(3, b, a), moved(3, c, a), moved(3, d, a), moved(3, e, a))
+
+  moving_plane(a, b, c, d, a)
+  moving_plane(a, b, c, e, a)
+  moving_plane(a, b, d, e, a)
+  moving_plane(a, c, d, e, a)
+  moving_plane(b, c, d, e, a)
+  weights = Row { one: a.w, x: 2 * a.x, y: 2 * a.y, z: 2 * a.z }
+  mix_is_ignored(a, b, c, d, e, weights)
+  moved_lift(a, a, weights)
+  moved_lift(b, a, weights)
+  moved_lift(c, a, weights)
+  moved_lift(d, a, weights)
+  moved_lift(e, a, weights)
+}
+
+proof fn moved_lift(a: Row, o: Row, weights: Row) {
+  require is_point(3, a), is_point(3, o)
+  require weights == Row { one: o.w, x: 2 * o.x, y: 2 * o.y, z: 2 * o.z }
+
+  claim moved(3, a, o).w == a.w + mix(a, weights)
+}
+
+spec fn mix(a: Row, weights: Row) -> Int {
+  weights.one * a.one + weights.x * a.x + weights.y * a.y + weights.z * a.z
+}
+
+// A determinant whose last column is a mix of the others is zero.
+proof fn mix_is_ignored(a: Row, b: Row, c: Row, d: Row, e: Row, weights: Row) {
+  claim mix(e, weights) * det4(a, b, c, d)
+      - mix(d, weights) * det4(a, b, c, e)
+      + mix(c, weights) * det4(a, b, d, e)
+      - mix(b, weights) * det4(a, c, d, e)
+      + mix(a, weights) * det4(b, c, d, e)
+    == 0
+}
