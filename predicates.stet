@@ -6,6 +6,8 @@
 // itself, and for points at different places the tests agree with each other. A repeated point can
 // be inside a triangle and outside its circle, so remove repeats before flipping edges. README.md
 // has a way of meshing that's safe with them.
+//
+// The only recursion that the claims let off is in the library that multiplies big integers.
 
 pub module
 
@@ -47,6 +49,8 @@ pub inline fn side_of_line(a: Point2, b: Point2, c: Point2, numbers: [Int; 3]? =
   claim succeeds == are_finite([a, b, c])
   claim if fails NotFinite { position } { is_first_bad([a, b, c], position) }
   claim if succeeds { is_answer([a, b, c], numbers, result) }
+  claim never panics except ["deep recursion"]
+  claim terminates
 
   rough = Rough.of([a, b, c])
   if rough.is_certain() { plain(rough.sign()) } else { ties.decide([a, b, c], numbers, rough) }
@@ -65,6 +69,8 @@ pub inline fn side_of_plane(
   claim succeeds == are_finite([a, b, c, d])
   claim if fails NotFinite { position } { is_first_bad([a, b, c, d], position) }
   claim if succeeds { is_answer([a, b, c, d], numbers, result) }
+  claim never panics except ["deep recursion"]
+  claim terminates
 
   rough = Rough.of([a, b, c, d])
   if rough.is_certain() { plain(rough.sign()) } else { ties.decide([a, b, c, d], numbers, rough) }
@@ -83,6 +89,8 @@ pub inline fn in_circle(
   claim succeeds == are_finite([a, b, c, d])
   claim if fails NotFinite { position } { is_first_bad([a, b, c, d], position) }
   claim if succeeds { is_answer([a, b, c, d], numbers, result) }
+  claim never panics except ["deep recursion"]
+  claim terminates
 
   rough = Rough.of([a, b, c, d])
   if rough.is_certain() { plain(rough.sign()) } else { ties.decide([a, b, c, d], numbers, rough) }
@@ -102,6 +110,8 @@ pub inline fn in_sphere(
   claim succeeds == are_finite([a, b, c, d, e])
   claim if fails NotFinite { position } { is_first_bad([a, b, c, d, e], position) }
   claim if succeeds { is_answer([a, b, c, d, e], numbers, result) }
+  claim never panics except ["deep recursion"]
+  claim terminates
 
   rough = Rough.of([a, b, c, d, e])
   if rough.is_certain() {

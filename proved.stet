@@ -1,6 +1,7 @@
 // The rules about tie-breaking. This file is only here for its proofs.
 
 import ./predicates { Answer, Point2, Point3, in_circle, in_sphere, side_of_line, side_of_plane }
+import ./stages { are_finite }
 import ./ties { are_distinct, break_tie_in_order, in_order, inversions, rank_of }
 
 spec fn all_differ(numbers: [Int]) -> Bool {
@@ -19,28 +20,26 @@ spec fn only_breaks_ties(exact: Answer, numbers: [Int], numbered: Answer) -> Boo
 }
 
 pub proof fn line_ties(a: Point2, b: Point2, c: Point2, numbers: [Int; 3]) {
-  claim if side_of_line(a, b, c, numbers) returns numbered and side_of_line(a, b, c) returns exact {
-    only_breaks_ties(exact, numbers, numbered)
+  claim if are_finite([a, b, c]) {
+    only_breaks_ties(side_of_line(a, b, c), numbers, side_of_line(a, b, c, numbers))
   }
 }
 
 pub proof fn plane_ties(a: Point3, b: Point3, c: Point3, d: Point3, numbers: [Int; 4]) {
-  claim if side_of_plane(a, b, c, d, numbers) returns numbered
-      and side_of_plane(a, b, c, d) returns exact {
-    only_breaks_ties(exact, numbers, numbered)
+  claim if are_finite([a, b, c, d]) {
+    only_breaks_ties(side_of_plane(a, b, c, d), numbers, side_of_plane(a, b, c, d, numbers))
   }
 }
 
 pub proof fn circle_ties(a: Point2, b: Point2, c: Point2, d: Point2, numbers: [Int; 4]) {
-  claim if in_circle(a, b, c, d, numbers) returns numbered and in_circle(a, b, c, d) returns exact {
-    only_breaks_ties(exact, numbers, numbered)
+  claim if are_finite([a, b, c, d]) {
+    only_breaks_ties(in_circle(a, b, c, d), numbers, in_circle(a, b, c, d, numbers))
   }
 }
 
 pub proof fn sphere_ties(a: Point3, b: Point3, c: Point3, d: Point3, e: Point3, numbers: [Int; 5]) {
-  claim if in_sphere(a, b, c, d, e, numbers) returns numbered
-      and in_sphere(a, b, c, d, e) returns exact {
-    only_breaks_ties(exact, numbers, numbered)
+  claim if are_finite([a, b, c, d, e]) {
+    only_breaks_ties(in_sphere(a, b, c, d, e), numbers, in_sphere(a, b, c, d, e, numbers))
   }
 }
 
