@@ -1,6 +1,9 @@
 // Ties that can be seen without working out the determinant. Nearly all of a grid's are like that.
 
+part proofs/evident
+
 import ./determinant { column, degree }
+import ./exact { Row, rows_of }
 import ./numbers/error_free { two_product, two_sum }
 import ./numbers/rough { Rough }
 
@@ -13,9 +16,38 @@ pub data Tie {
   off_rectangle: Int = 5,
 }
 
+pub spec fn describes<d, n>(tie: Tie, points: [[F64; d]; n]) -> Bool {
+  0 <= tie.flat_axis <= d
+    and (tie.flat_axis == d or is_flat(points, tie.flat_axis))
+    and (n < 5
+      or not (0 <= tie.off_rectangle < 5)
+      or exact.raised(rows_of(points), tie.off_rectangle) == 0)
+}
+
+pub spec fn is_flat<d, n>(points: [[F64; d]; n], axis: Int) -> Bool {
+  0 <= axis < d and every i in 1..n { points[i][axis] == points[0][axis] }
+}
+
+// Two of the shortcuts rest on how floats round, which the prover can't follow.
+pub spec fn rounding_makes_up_no_tie<d, n>(points: [[F64; d]; n], rough: Rough<d, n>) -> Bool {
+  opaque
+
+  is_tie = if n == 3 {
+    are_products_equal(points)
+  } else {
+    is_too_coarse_to_miss(points, rough.bound())
+  }
+
+  not is_tie or exact.value(points) == 0
+}
+
 // This is for a call that the rough bound left open. It may miss a tie, but never makes one up.
 pub inline fn tie<d, n>(points: [[F64; d]; n], rough: Rough<d, n>) -> Tie? {
   claim if result is not none { rough.is_bounded() }
+  claim if result is some(found) { describes(found, points) }
+  claim if result is not none and rounding_makes_up_no_tie(points, rough) {
+    exact.value(points) == 0
+  }
 
   // The bound is only finite if the coordinates are.
   if not rough.is_bounded() { return none }
@@ -28,6 +60,8 @@ pub inline fn tie<d, n>(points: [[F64; d]; n], rough: Rough<d, n>) -> Tie? {
   if n > 3 and shared == 0 and not looks_like_grid(points) { return none }
 
   flat = flat_axis_of<d>(shared)
+  prove is_first_flat_axis(points, flat)
+  proof if flat < d { flat_points_tie(points, flat) }
   if flat < d { return Tie { flat_axis: flat } }
   if n == 3 {
     return if are_products_equal(points) { Tie { flat_axis: d } } else { none }
@@ -35,6 +69,7 @@ pub inline fn tie<d, n>(points: [[F64; d]; n], rough: Rough<d, n>) -> Tie? {
 
   (x, y) = (pattern(points, shared, 0), pattern(points, shared, 1))
   z = pattern(points, shared, d - 1)
+  proof shapes_tie(points, x, y, z)
   shapes = if n == 5 { shapes_allowed[x] & shapes_allowed[y] & shapes_allowed[z] } else { 0 }
   has_shape = if n == 5 {
     shapes != 0
@@ -57,16 +92,22 @@ inline fn looks_like_grid<d, n>(points: [[F64; d]; n]) -> Bool {
 }
 
 pub inline fn flat_axis<d, n>(points: [[F64; d]; n]) -> Int {
+  claim is_first_flat_axis(points, result)
+
   flat_axis_of<d>(shared_with_first(points))
 }
 
 // Each axis has a byte, with a bit for each lane of its column that equals the first point's.
 inline fn shared_with_first<d, n>(points: [[F64; d]; n]) -> Int {
+  claim is_shared(points, result)
+
   in_plane = shared_along(points, 0) | shared_along(points, 1) << 8
   if d == 2 { in_plane } else { in_plane | shared_along(points, d - 1) << 16 }
 }
 
 inline fn shared_along<d, n>(points: [[F64; d]; n], axis: Int) -> Int {
+  claim result == with_first(points, axis)
+
   (others, first) = (column(points, axis), points[0][axis])
   lanes_where(k => others[k] == first)
 }
@@ -92,14 +133,18 @@ const pairs_of_4 = [(0, 1), (0, 2), (0, 3), (1, 2), (2, 3), (3, 1)]
 const pairs_of_5 = [(0, 1), (0, 2), (0, 3), (0, 4), (1, 2), (2, 3), (3, 4), (4, 1), (1, 3), (2, 4)]
 
 inline fn pattern<d, n>(points: [[F64; d]; n], shared: Int, axis: Int) -> Pattern {
-  (others, with_first) = (column(points, axis), shared >> (8 * axis))
+  proved require is_shared(points, shared), 0 <= axis < d, n > 3
+
+  claim is_pattern(points, axis, result)
+
+  (others, first) = (column(points, axis), shared >> (8 * axis))
   if n == 4 {
-    return (with_first & 7) | (lanes_where(k => others[k] == others[[1, 2, 0, 0][k]]) & 7) << 3
+    return (first & 7) | (lanes_where(k => others[k] == others[[1, 2, 0, 0][k]]) & 7) << 3
   }
 
   adjacent = lanes_where(k => others[k] == others[(k + 1) & 3])
   opposite = lanes_where(k => others[k] == others[k ^ 2])
-  (with_first & 15) | adjacent << 4 | (opposite & 3) << 8
+  (first & 15) | adjacent << 4 | (opposite & 3) << 8
 }
 
 // This is for four points.

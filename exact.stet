@@ -3,7 +3,7 @@
 // Each test is the determinant of a matrix of whole numbers with a row for each point, as a
 // textbook gives it. It shares no code with the package.
 
-part exact/algebra
+part exact/origin, exact/zeros
 
 import big
 
@@ -52,21 +52,40 @@ pub spec fn det5(a: Row, b: Row, c: Row, d: Row, e: Row) -> Int {
     + a.w * det4(b, c, d, e)
 }
 
-pub spec fn value<d, n>(points: [[F64; d]; n]) -> Int {
+pub spec fn det(rows: [Row]) -> Int {
   opaque
 
-  (a, b, c) = (row(points[0]), row(points[1]), row(points[2]))
-  if n == 3 {
-    det3(a, b, c)
-  } else if n == 4 {
-    det4(a, b, c, row(points[n - 1]))
+  if rows.size == 3 {
+    det3(rows[0], rows[1], rows[2])
+  } else if rows.size == 4 {
+    det4(rows[0], rows[1], rows[2], rows[3])
+  } else if rows.size == 5 {
+    det5(rows[0], rows[1], rows[2], rows[3], rows[4])
   } else {
-    det5(a, b, c, row(points[n - 2]), row(points[n - 1]))
+    0
   }
 }
+
+pub spec fn rows_of<d, n>(points: [[F64; d]; n]) -> [Row] {
+  opaque
+
+  claim result.size == n
+  claim every i in 0..n { result[i] == row(points[i]) }
+
+  points.map(point => row(point))
+}
+
+pub spec fn value<d, n>(points: [[F64; d]; n]) -> Int { det(rows_of(points)) }
 
 pub spec fn sign_of(x: Int) -> Int {
   if x > 0 { 1 } else if x < 0 { -1 } else { 0 }
 }
 
 pub spec fn sign<d, n>(points: [[F64; d]; n]) -> Int { sign_of(value(points)) }
+
+// What raising a point's squared length by 1 adds to a circle's or a sphere's determinant.
+pub spec fn raised(rows: [Row], at: Int) -> Int {
+  require 0 <= at < rows.size
+
+  det(rows.with_item_at(at, if rows.size == 4 { Row { z: -1 } } else { Row { w: -1 } }))
+}

@@ -1,4 +1,4 @@
-// Lemmas about determinants.
+// A determinant doesn't depend on where the origin is.
 
 part of exact
 
@@ -42,7 +42,7 @@ pub proof fn origin_is_ignored<d, n>(points: [[F64; d]; n]) {
   }
 }
 
-spec fn is_point(dimensions: Int, a: Row) -> Bool { a == row_at(dimensions, a.x, a.y, a.z) }
+pub spec fn is_point(dimensions: Int, a: Row) -> Bool { a == row_at(dimensions, a.x, a.y, a.z) }
 
 spec fn moved(dimensions: Int, a: Row, origin: Row) -> Row {
   row_at(dimensions, a.x - origin.x, a.y - origin.y, a.z - origin.z)
