@@ -5,15 +5,13 @@
 
 part exact/origin, exact/zeros
 
-import big
-
 // A finite float times 2^1074, which is a whole number.
 pub spec fn whole(x: F64) -> Int {
   opaque
 
   exponent = Int((x.bits() >> 52) & 0x7ff)
   fraction = Int(x.bits() & 0xf_ffff_ffff_ffff)
-  size = if exponent == 0 { fraction } else { (fraction + (1 << 52)) * big.power(2, exponent - 1) }
+  size = if exponent == 0 { fraction } else { (fraction + (1 << 52)) * (1 << (exponent - 1)) }
   if x < 0.0 { -size } else { size }
 }
 

@@ -12,8 +12,9 @@
 pub module
 
 import ./numbers/rough { Rough }
+import ./rounding
 import ./stages { are_finite, is_first_bad }
-import ./ties { is_answer }
+import ./ties { is_answer, is_exact }
 
 // The coordinates x and y.
 pub type Point2 = [F64; 2]
@@ -49,6 +50,7 @@ pub inline fn side_of_line(a: Point2, b: Point2, c: Point2, numbers: [Int; 3]? =
   claim succeeds == are_finite([a, b, c])
   claim if fails NotFinite { position } { is_first_bad([a, b, c], position) }
   claim if succeeds { is_answer([a, b, c], numbers, result) }
+  claim if succeeds and rounding.is_right_for([a, b, c]) { is_exact([a, b, c], result) }
   claim never panics except ["deep recursion"]
   claim terminates
 
@@ -69,6 +71,7 @@ pub inline fn side_of_plane(
   claim succeeds == are_finite([a, b, c, d])
   claim if fails NotFinite { position } { is_first_bad([a, b, c, d], position) }
   claim if succeeds { is_answer([a, b, c, d], numbers, result) }
+  claim if succeeds and rounding.is_right_for([a, b, c, d]) { is_exact([a, b, c, d], result) }
   claim never panics except ["deep recursion"]
   claim terminates
 
@@ -89,6 +92,7 @@ pub inline fn in_circle(
   claim succeeds == are_finite([a, b, c, d])
   claim if fails NotFinite { position } { is_first_bad([a, b, c, d], position) }
   claim if succeeds { is_answer([a, b, c, d], numbers, result) }
+  claim if succeeds and rounding.is_right_for([a, b, c, d]) { is_exact([a, b, c, d], result) }
   claim never panics except ["deep recursion"]
   claim terminates
 
@@ -110,6 +114,7 @@ pub inline fn in_sphere(
   claim succeeds == are_finite([a, b, c, d, e])
   claim if fails NotFinite { position } { is_first_bad([a, b, c, d, e], position) }
   claim if succeeds { is_answer([a, b, c, d, e], numbers, result) }
+  claim if succeeds and rounding.is_right_for([a, b, c, d, e]) { is_exact([a, b, c, d, e], result) }
   claim never panics except ["deep recursion"]
   claim terminates
 

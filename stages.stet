@@ -24,12 +24,42 @@ pub spec fn is_first_bad<d>(points: [[F64; d]], position: Int) -> Bool {
     and not points[position].all(x => x.is_finite())
 }
 
+// Each stage after the rough bound's gives this sign, under the condition that it's trusted on.
+pub spec fn floats_give<d, n>(sign: Int, points: [[F64; d]; n], rough: Rough<d, n>) -> Bool {
+  opaque
+
+  (plain, closer) = (estimate_of(points), Compensated.determinant(points))
+  (not plain.is_certain() or has_sign(plain.value, sign))
+    and (n == 3 or anchors_give(sign, points, rough))
+    and (not closer.is_certain(plain) or has_sign(closer.corrected(), sign))
+    and (not are_in_range(points) or expansions_give(sign, points))
+}
+
+spec fn anchors_give<d, n>(sign: Int, points: [[F64; d]; n], rough: Rough<d, n>) -> Bool {
+  closer = Anchored.determinant(points, rough)
+  not closer.is_certain(rough) or has_sign(closer.corrected(), sign)
+}
+
+spec fn expansions_give<d, n>(sign: Int, points: [[F64; d]; n]) -> Bool {
+  closer = Compensated.determinant(points)
+  (not closer.is_exact() or has_sign(closer.value, sign))
+    and (if digits.determinant_sign(points) is some(found) { has_sign(found, sign) } else { true })
+    and has_sign(leading_term(points), sign)
+}
+
+spec fn has_sign(x: F64, sign: Int) -> Bool {
+  sign == if x > 0.0 { 1 } else if x < 0.0 { -1 } else { 0 }
+}
+
 // This is for a call that the rough bound left open.
 pub inline fn settle<d, n>(points: [[F64; d]; n], rough: Rough<d, n>) -> Answer fails NotFinite {
   proved require rough.is_of(points)
   claim succeeds == are_finite(points)
   claim if fails NotFinite { position } { is_first_bad(points, position) }
   claim if succeeds { result.stage != :tie_break }
+  claim if succeeds and floats_give(exact.sign(points), points, rough) {
+    result.sign == exact.sign(points)
+  }
 
   if n == 3 {
     // A line's rough bound was its estimate's, and its two terms are too few to gain by an anchor.
@@ -58,6 +88,9 @@ simd fn settle_by_bounds<d, n>(points: [[F64; d]; n]) -> Answer fails NotFinite 
   claim succeeds == are_finite(points)
   claim if fails NotFinite { position } { is_first_bad(points, position) }
   claim if succeeds { result.stage != :tie_break }
+  claim if succeeds and floats_give(exact.sign(points), points, Rough.of(points)) {
+    result.sign == exact.sign(points)
+  }
 
   plain = estimate_of(points)
   if plain.is_certain() { return Answer { sign: sign_of(plain.value), stage: :plain } }
@@ -75,6 +108,9 @@ simd fn settle_exactly<d, n>(points: [[F64; d]; n]) -> Answer fails NotFinite {
   claim succeeds == are_finite(points)
   claim if fails NotFinite { position } { is_first_bad(points, position) }
   claim if succeeds { result.stage != :tie_break }
+  claim if succeeds and floats_give(exact.sign(points), points, Rough.of(points)) {
+    result.sign == exact.sign(points)
+  }
 
   if not are_in_range(points) { return settle_out_of_range(points) }
 
@@ -115,6 +151,7 @@ fn settle_out_of_range<d, n>(points: [[F64; d]; n]) -> Answer fails NotFinite {
   claim succeeds == are_finite(points)
   claim if fails NotFinite { position } { is_first_bad(points, position) }
   claim if succeeds { result.stage != :tie_break }
+  claim if succeeds { result.sign == exact.sign(points) }
 
   // An estimate from a NaN or an infinity is never certain, so this needn't come any sooner.
   for position, point in points {

@@ -12,8 +12,10 @@
 // that it's in, unless it's a copy of a corner. Only there does it contradict the side tests.
 
 import ./evident { Tie }
+import ./exact
 import ./numbers/rough { Rough }
 import ./predicates { Answer, NotFinite, Sign, Stage }
+import ./rounding
 import ./stages { are_finite, is_first_bad }
 
 // A point's place in the order of the numbers. Only the lowest three ever need to be shifted.
@@ -64,27 +66,33 @@ spec fn is_close_answer<d, n>(
   if evident.tie(points, rough) is not none {
     follows_from(Answer { sign: 0, stage: stages.stage_of_tie(points) }, numbers, answer)
   } else {
-    stages.settle(points, rough) returns exact and follows_from(exact, numbers, answer)
+    stages.settle(points, rough) returns settled and follows_from(settled, numbers, answer)
   }
 }
 
-spec fn follows_from<n>(exact: Answer, numbers: [Int; n]?, answer: Answer) -> Bool {
-  if exact.sign == 0 and numbers is some(given) and are_distinct(given) {
+spec fn follows_from<n>(settled: Answer, numbers: [Int; n]?, answer: Answer) -> Bool {
+  if settled.sign == 0 and numbers is some(given) and are_distinct(given) {
     answer.sign != 0 and answer.stage == :tie_break
   } else {
-    answer == exact
+    answer == settled
   }
+}
+
+// The sign is the exact one, unless that's zero and the tie was broken.
+pub spec fn is_exact<d, n>(points: [[F64; d]; n], answer: Answer) -> Bool {
+  exact.sign(points) == if answer.stage == :tie_break { 0 } else { answer.sign }
 }
 
 // Gives the exact sign, unless that's zero and the points have distinct numbers. This is for a call
 // that the rough bound left open.
 pub simd fn decide<d, n>(points: [[F64; d]; n], numbers: [Int; n]?, rough: Rough<d, n>) -> Answer
     fails NotFinite {
-  proved require rough.is_of(points)
+  proved require rough.is_of(points), not rough.is_certain()
 
   claim succeeds == are_finite(points)
   claim if fails NotFinite { position } { is_first_bad(points, position) }
   claim if succeeds { is_close_answer(points, numbers, rough, result) }
+  claim if succeeds and rounding.is_right_for(points) { is_exact(points, result) }
 
   // This rests on the error bounds and the expansions, which aren't proved.
   tested claim if succeeds {
@@ -94,9 +102,9 @@ pub simd fn decide<d, n>(points: [[F64; d]; n], numbers: [Int; n]?, rough: Rough
   seen = evident.tie(points, rough)
   var stage: Stage? = none
   if seen is none {
-    exact = stages.settle(points, rough)
-    if exact.sign != 0 { return exact }
-    stage = exact.stage
+    settled = stages.settle(points, rough)
+    if settled.sign != 0 { return settled }
+    stage = settled.stage
   }
 
   if numbers is some(given) and are_distinct(given) {
@@ -110,7 +118,9 @@ pub simd fn decide<d, n>(points: [[F64; d]; n], numbers: [Int; n]?, rough: Rough
 // The exact sign, for a caller that doesn't need the stage.
 inline fn exact_sign<d, n>(points: [[F64; d]; n]) -> Sign fails NotFinite {
   claim if are_finite(points) { succeeds }
+  claim if succeeds and rounding.is_right() { result == exact.sign(points) }
 
+  proof rounding.applies_to(points)
   rough = Rough.of(points)
   if rough.is_certain() { rough.sign() } else { close_sign(points, rough) }
 }

@@ -39,7 +39,16 @@ fn from_float(x: F64) -> Dyadic {
   biased = Int((x.bits() >> 52) & 0x7ff)
   size = Int(x.bits() & 0xf_ffff_ffff_ffff) + if biased == 0 { 0 } else { 1 << 52 }
   mantissa = big.Integer.from_int(if x < 0.0 { -size } else { size })
+  proof shift_is_big_power(max(biased - 1, 0))
   Dyadic { mantissa, exponent: max(biased - 1, 0) }
+}
+
+proof fn shift_is_big_power(n: Int) {
+  require n >= 0
+
+  claim 1 << n == big.power(2, n)
+
+  if n > 0 { shift_is_big_power(n - 1) }
 }
 
 // The mantissa that gives the same number with a smaller exponent.

@@ -1,0 +1,42 @@
+import random { Rng }
+import ./tests/samples { Shape }
+
+fn check<d, n>(points: [[F64; d]; n]) {
+  tested claim is_right_for(points)
+}
+
+fn check_samples<d, n>(edit rng: Rng, shape: Shape) {
+  check(samples.draw_at_any_scale<d, n>(edit rng, shape))
+}
+
+test "each stage that uses floats is right, even where an earlier one would have answered" (
+  seed: u64,
+) {
+  var rng = random.new(seed)
+  for shape in Shape.all {
+    check_samples<2, 3>(edit rng, shape)
+    check_samples<3, 4>(edit rng, shape)
+    check_samples<2, 4>(edit rng, shape)
+    check_samples<3, 5>(edit rng, shape)
+  }
+}
+
+// A nudge of the right size puts a tie just inside or outside a stage's bound.
+fn check_nudged<d, n>(edit rng: Rng) {
+  shape = [Shape.rounded, Shape.tied, Shape.lattice][rng.below(3)]
+  var points = samples.draw_at_any_scale<d, n>(edit rng, shape)
+  (i, axis) = (rng.below(n), rng.below(d))
+  largest = points.map(point => point[axis].abs()).max() else 0.0
+  points[i][axis] -= largest.ldexp(-rng.between(36, 110))
+  check(points)
+}
+
+test "each is right about a tie that's nudged by any amount" (seed: u64) {
+  var rng = random.new(seed)
+  for _ in 0..5 {
+    check_nudged<2, 3>(edit rng)
+    check_nudged<3, 4>(edit rng)
+    check_nudged<2, 4>(edit rng)
+    check_nudged<3, 5>(edit rng)
+  }
+}
