@@ -3,7 +3,7 @@
 // Each test is the determinant of a matrix of whole numbers with a row for each point, as a
 // textbook gives it. It shares no code with the package.
 
-part exact/origin, exact/zeros
+part exact/minors, exact/order, exact/origin, exact/zeros
 
 // A finite float times 2^1074, which is a whole number.
 pub spec fn whole(x: F64) -> Int {
@@ -85,5 +85,20 @@ pub spec fn sign<d, n>(points: [[F64; d]; n]) -> Int { sign_of(value(points)) }
 pub spec fn raised(rows: [Row], at: Int) -> Int {
   require 0 <= at < rows.size
 
-  det(rows.with_item_at(at, if rows.size == 4 { Row { z: -1 } } else { Row { w: -1 } }))
+  det(rows.with_item_at(at, lift(rows.size)))
+}
+
+pub spec fn lift(size: Int) -> Row {
+  if size == 4 { Row { z: -1 } } else { Row { w: -1 } }
+}
+
+// What shifting a point by 1 along an axis adds, if its squared length is left as it was.
+pub spec fn shifted(rows: [Row], at: Int, axis: Int) -> Int {
+  require 0 <= at < rows.size
+
+  det(rows.with_item_at(at, unit(axis)))
+}
+
+pub spec fn unit(axis: Int) -> Row {
+  Row { x: Int(axis == 0), y: Int(axis == 1), z: Int(axis == 2) }
 }

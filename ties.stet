@@ -11,8 +11,10 @@
 // it's infinitely more than any shift. A raise can't push a point out of the circle of a triangle
 // that it's in, unless it's a copy of a corner. Only there does it contradict the side tests.
 
+part proofs/terms
+
 import ./evident { Tie }
-import ./exact
+import ./exact { Row, rows_of, sign_of, signed }
 import ./numbers/rough { Rough }
 import ./predicates { Answer, NotFinite, Sign, Stage }
 import ./rounding
@@ -159,6 +161,8 @@ inline fn break_tie<d, n>(points: [[F64; d]; n], numbers: [Int; n], tie: Tie) ->
 // The position of the lowest number. This is written out so that it becomes conditional moves, as a
 // loop would become slower vector code.
 inline fn lowest<n>(numbers: [Int; n]) -> Int {
+  claim 0 <= result < n, every i in 0..n { numbers[result] <= numbers[i] }
+
   first = lower((numbers[0], 0), (numbers[1], 1))
   if n == 3 { return lower(first, (numbers[2], 2)).1 }
   second = lower((numbers[2], 2), (numbers[3], 3))
@@ -192,8 +196,14 @@ inline fn negated(sign: Sign, times: Int) -> Sign { sign * (1 - 2 * (times & 1))
 
 // The term that raises one point. Its coefficient is a side test of the others.
 inline fn raised_term<d, n>(points: [[F64; d]; n], raised: Int) -> Sign fails NotFinite {
-  claim if are_finite(points) { succeeds }
+  proved require n == d + 2, 0 <= raised < n
 
+  claim if are_finite(points) { succeeds }
+  claim if succeeds and rounding.is_right() {
+    result == sign_of(exact.raised(rows_of(points), raised))
+  }
+
+  proof raised_is_side(points, raised)
   (a, b, c) = (points[other(0, raised)], points[other(1, raised)], points[other(2, raised)])
   sign = if n == 4 {
     exact_sign([a, b, c])
@@ -208,9 +218,15 @@ inline fn raised_term<d, n>(points: [[F64; d]; n], raised: Int) -> Sign fails No
 // the other points without that axis. For a circle or a sphere, they have to be flat along it.
 inline fn shifted_term<d, n>(points: [[F64; d]; n], numbers: [Int; n], axis: Int) -> Sign
     fails NotFinite {
-  claim if are_finite(points) { succeeds }
+  proved require are_finite(points), are_distinct(numbers), may_shift(points, axis)
+
+  claim succeeds
+  claim if succeeds and rounding.is_right() {
+    result == shift_sign(rows_of(points), lowest(numbers), second_lowest(numbers), axis)
+  }
 
   shifted = lowest(numbers)
+  proof shifted_is_smaller_test(points, numbers, shifted, axis)
   (x, y) = (other(0, axis), other(1, axis))
   (a, b) = (points[other(0, shifted)], points[other(1, shifted)])
   if n == 3 { return negated(compare(b[x], a[x]), shifted + axis + 1) }
@@ -232,6 +248,9 @@ inline fn shifted_term<d, n>(points: [[F64; d]; n], numbers: [Int; n], axis: Int
 // If the other points are on one circle, the next term raises the lowest of them too.
 inline fn circle_term(points: [[F64; 2]; 4], numbers: [Int; 4]) -> Sign fails NotFinite {
   claim if are_finite(points) { succeeds }
+  claim if succeeds and rounding.is_right() {
+    result == circle_sign(rows_of(points), lowest(numbers))
+  }
 
   sign = exact_sign(points)
   if sign != 0 { sign } else { raised_term(points, lowest(numbers)) }

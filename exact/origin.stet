@@ -26,6 +26,8 @@ pub spec fn value_from_first<d, n>(points: [[F64; d]; n]) -> Int {
 }
 
 pub proof fn origin_is_ignored<d, n>(points: [[F64; d]; n]) {
+  require 2 <= d <= 3, d < n <= d + 2
+
   claim value_from_first(points) == value(points)
 
   (a, b, c) = (row(points[0]), row(points[1]), row(points[2]))

@@ -6,10 +6,6 @@ pub spec fn Row.along(self, axis: Int) -> Int {
   if axis == 0 { @x } else if axis == 1 { @y } else { @z }
 }
 
-pub proof fn equal_floats(a: F64, b: F64) {
-  claim if a == b { whole(a) == whole(b) }
-}
-
 // All of the points have the same coordinate along the axis.
 pub spec fn is_flat(rows: [Row], axis: Int, level: Int) -> Bool {
   every i in 0..rows.size { rows[i].along(axis) == level * rows[i].one }
@@ -263,9 +259,12 @@ pub proof fn rectangle_is_on_sphere(rows: [Row], off: Int) {
   (a, b, c, d) =
     (rows[other(0, off)], rows[other(1, off)], rows[other(2, off)], rows[other(3, off)])
   rectangle_is_zero(a, b, c, d, rows[off])
-  rectangle_is_zero(a, b, c, d, Row { w: -1 })
-  moved_last(rows, off)
-  moved_last(rows.with_item_at(off, Row { w: -1 }), off)
+  rectangle_is_zero(a, b, c, d, lift(5))
+  moved_last(rows, off, rows[off])
+  moved_last(rows, off, lift(5))
+  prove rows.with_item_at(off, rows[off]) == rows
+  prove rows.without(off) + [rows[off]] == [a, b, c, d, rows[off]]
+  prove rows.without(off) + [lift(5)] == [a, b, c, d, lift(5)]
 }
 
 pub spec fn has_rectangle(rows: [Row], off: Int) -> Bool {
@@ -290,47 +289,4 @@ proof fn rectangle_is_zero(a: Row, b: Row, c: Row, d: Row, e: Row) {
   } else {
     corners_in_order_are_zero(b, a, c, d, e)
   }
-}
-
-proof fn moved_last(rows: [Row], off: Int) {
-  require rows.size == 5, 0 <= off < 5
-
-  spec rest = [rows[other(0, off)], rows[other(1, off)], rows[other(2, off)], rows[other(3, off)]]
-  claim det(rows) == signed(det(rest + [rows[off]]), off)
-
-  (a, b, c, d, e) = (rows[0], rows[1], rows[2], rows[3], rows[4])
-  prove rows == [a, b, c, d, e]
-  if off == 0 {
-    swaps5(a, b, c, d, e)
-    swaps5(b, a, c, d, e)
-    swaps5(b, c, a, d, e)
-    swaps5(b, c, d, a, e)
-    prove rest + [rows[off]] == [b, c, d, e, a]
-  } else if off == 1 {
-    swaps5(a, b, c, d, e)
-    swaps5(a, c, b, d, e)
-    swaps5(a, c, d, b, e)
-    prove rest + [rows[off]] == [a, c, d, e, b]
-  } else if off == 2 {
-    swaps5(a, b, c, d, e)
-    swaps5(a, b, d, c, e)
-    prove rest + [rows[off]] == [a, b, d, e, c]
-  } else if off == 3 {
-    swaps5(a, b, c, d, e)
-    prove rest + [rows[off]] == [a, b, c, e, d]
-  } else {
-    prove rest + [rows[off]] == rows
-  }
-}
-
-// The number, negated so many times.
-pub spec fn signed(x: Int, times: Int) -> Int {
-  if times % 2 == 0 { x } else { -x }
-}
-
-proof fn swaps5(a: Row, b: Row, c: Row, d: Row, e: Row) {
-  claim det([b, a, c, d, e]) == -det([a, b, c, d, e])
-  claim det([a, c, b, d, e]) == -det([a, b, c, d, e])
-  claim det([a, b, d, c, e]) == -det([a, b, c, d, e])
-  claim det([a, b, c, e, d]) == -det([a, b, c, d, e])
 }
