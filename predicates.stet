@@ -14,7 +14,7 @@ pub module
 import ./numbers/rough { Rough }
 import ./rounding
 import ./stages { are_finite, is_first_bad }
-import ./ties { is_answer, is_exact }
+import ./ties { has_right_sign, is_answer, is_exact }
 
 // The coordinates x and y.
 pub type Point2 = [F64; 2]
@@ -51,9 +51,11 @@ pub inline fn side_of_line(a: Point2, b: Point2, c: Point2, numbers: [Int; 3]? =
   claim if fails NotFinite { position } { is_first_bad([a, b, c], position) }
   claim if succeeds { is_answer([a, b, c], numbers, result) }
   claim if succeeds and rounding.is_right_for([a, b, c]) { is_exact([a, b, c], result) }
+  claim if succeeds and rounding.is_right() { has_right_sign([a, b, c], numbers, result.sign) }
   claim never panics except ["deep recursion"]
   claim terminates
 
+  proof rounding.applies_to([a, b, c])
   rough = Rough.of([a, b, c])
   if rough.is_certain() { plain(rough.sign()) } else { ties.decide([a, b, c], numbers, rough) }
 }
@@ -72,9 +74,11 @@ pub inline fn side_of_plane(
   claim if fails NotFinite { position } { is_first_bad([a, b, c, d], position) }
   claim if succeeds { is_answer([a, b, c, d], numbers, result) }
   claim if succeeds and rounding.is_right_for([a, b, c, d]) { is_exact([a, b, c, d], result) }
+  claim if succeeds and rounding.is_right() { has_right_sign([a, b, c, d], numbers, result.sign) }
   claim never panics except ["deep recursion"]
   claim terminates
 
+  proof rounding.applies_to([a, b, c, d])
   rough = Rough.of([a, b, c, d])
   if rough.is_certain() { plain(rough.sign()) } else { ties.decide([a, b, c, d], numbers, rough) }
 }
@@ -93,9 +97,11 @@ pub inline fn in_circle(
   claim if fails NotFinite { position } { is_first_bad([a, b, c, d], position) }
   claim if succeeds { is_answer([a, b, c, d], numbers, result) }
   claim if succeeds and rounding.is_right_for([a, b, c, d]) { is_exact([a, b, c, d], result) }
+  claim if succeeds and rounding.is_right() { has_right_sign([a, b, c, d], numbers, result.sign) }
   claim never panics except ["deep recursion"]
   claim terminates
 
+  proof rounding.applies_to([a, b, c, d])
   rough = Rough.of([a, b, c, d])
   if rough.is_certain() { plain(rough.sign()) } else { ties.decide([a, b, c, d], numbers, rough) }
 }
@@ -115,9 +121,14 @@ pub inline fn in_sphere(
   claim if fails NotFinite { position } { is_first_bad([a, b, c, d, e], position) }
   claim if succeeds { is_answer([a, b, c, d, e], numbers, result) }
   claim if succeeds and rounding.is_right_for([a, b, c, d, e]) { is_exact([a, b, c, d, e], result) }
+  claim if succeeds and rounding.is_right() {
+    has_right_sign([a, b, c, d, e], numbers, result.sign)
+  }
+
   claim never panics except ["deep recursion"]
   claim terminates
 
+  proof rounding.applies_to([a, b, c, d, e])
   rough = Rough.of([a, b, c, d, e])
   if rough.is_certain() {
     plain(rough.sign())

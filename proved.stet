@@ -1,8 +1,10 @@
-// The rules about tie-breaking. This file is only here for its proofs.
+// The rules that compare several calls, stated on the functions that users call. This file is only
+// here for its proofs.
 
 import ./predicates { Answer, Point2, Point3, in_circle, in_sphere, side_of_line, side_of_plane }
+import ./rounding
 import ./stages { are_finite }
-import ./ties { are_distinct, break_tie_in_order, in_order, inversions, rank_of }
+import ./ties { is_swap }
 
 spec fn all_differ(numbers: [Int]) -> Bool {
   every i in 0..numbers.size {
@@ -43,80 +45,25 @@ pub proof fn sphere_ties(a: Point3, b: Point3, c: Point3, d: Point3, e: Point3, 
   }
 }
 
-// Whether `after` is `before` with the items at i and j swapped.
-spec fn is_swap<T: Exact>(before: [T], after: [T], i: Int, j: Int) -> Bool {
-  0 <= i < j < before.size and after.size == before.size and every k in 0..before.size {
-    identical(after[k], before[if k == i { j } else if k == j { i } else { k }])
-  }
-}
-
-// A swap leaves the sorted points as they were, and changes whether the inversions are even.
-proof fn swap_flips<d, n>(
-  points: [[F64; d]; n],
-  numbers: [Int; n],
-  swapped: [[F64; d]; n],
-  renumbered: [Int; n],
-  i: Int,
-  j: Int,
-) {
-  require is_swap(points, swapped, i, j), is_swap(numbers, renumbered, i, j)
-
-  claim if are_distinct(numbers)
-      and break_tie_in_order(points, numbers) returns before
-      and break_tie_in_order(swapped, renumbered) returns after {
-    after == -before
-  }
-
-  if are_distinct(numbers) {
-    prove inversions(renumbered) % 2 != inversions(numbers) % 2 by {
-      cases i
-      cases j
-    }
-
-    prove every k in 0..n {
-      rank_of(renumbered, numbers[k]) == rank_of(numbers, numbers[k])
-    }
-
-    prove every rank in 0..n {
-      any k in 0..n { rank_of(numbers, numbers[k]) == rank }
-    }
-
-    prove every k in 0..n {
-      identical(in_order(swapped, renumbered)[rank_of(numbers, numbers[k])], points[k])
-    }
-
-    prove every rank in 0..n {
-      identical(in_order(swapped, renumbered)[rank], in_order(points, numbers)[rank])
-    }
-
-    prove identical(in_order(swapped, renumbered), in_order(points, numbers))
-  }
-}
-
-// In the rest, p and k are some points and their numbers, and q and m have two of them swapped.
-// These are about the slow way to break a tie. That the quick way agrees with it is only tested.
+// In the next four, p and k are some points and their numbers, and q and m have two of them
+// swapped.
 pub proof fn line_swaps(p: [Point2; 3], k: [Int; 3], q: [Point2; 3], m: [Int; 3], i: Int, j: Int) {
-  require is_swap(p, q, i, j), is_swap(k, m, i, j)
+  require rounding.is_right(), are_finite(p), is_swap(p, q, i, j), is_swap(k, m, i, j)
 
-  claim if are_distinct(k)
-      and break_tie_in_order(p, k) returns before
-      and break_tie_in_order(q, m) returns after {
-    after == -before
-  }
+  claim side_of_line(q[0], q[1], q[2]).sign == -side_of_line(p[0], p[1], p[2]).sign
+  claim side_of_line(q[0], q[1], q[2], m).sign == -side_of_line(p[0], p[1], p[2], k).sign
 
-  swap_flips(p, k, q, m, i, j)
+  ties.swap_flips([p[0], p[1], p[2]], k, [q[0], q[1], q[2]], m, i, j)
 }
 
 pub proof fn plane_swaps(p: [Point3; 4], k: [Int; 4], q: [Point3; 4], m: [Int; 4], i: Int, j: Int) {
-  require is_swap(p, q, i, j), is_swap(k, m, i, j)
+  require rounding.is_right(), are_finite(p), is_swap(p, q, i, j), is_swap(k, m, i, j)
 
-  claim if are_distinct(k)
-      and break_tie_in_order(p, k) returns before
-      and break_tie_in_order(q, m) returns after {
-    after == -before
-  }
+  claim side_of_plane(q[0], q[1], q[2], q[3]).sign == -side_of_plane(p[0], p[1], p[2], p[3]).sign
+  claim side_of_plane(q[0], q[1], q[2], q[3], m).sign
+    == -side_of_plane(p[0], p[1], p[2], p[3], k).sign
 
-  swap_flips(p, k, q, m, i, j)
+  ties.swap_flips([p[0], p[1], p[2], p[3]], k, [q[0], q[1], q[2], q[3]], m, i, j)
 }
 
 pub proof fn circle_swaps(
@@ -127,15 +74,12 @@ pub proof fn circle_swaps(
   i: Int,
   j: Int,
 ) {
-  require is_swap(p, q, i, j), is_swap(k, m, i, j)
+  require rounding.is_right(), are_finite(p), is_swap(p, q, i, j), is_swap(k, m, i, j)
 
-  claim if are_distinct(k)
-      and break_tie_in_order(p, k) returns before
-      and break_tie_in_order(q, m) returns after {
-    after == -before
-  }
+  claim in_circle(q[0], q[1], q[2], q[3]).sign == -in_circle(p[0], p[1], p[2], p[3]).sign
+  claim in_circle(q[0], q[1], q[2], q[3], m).sign == -in_circle(p[0], p[1], p[2], p[3], k).sign
 
-  swap_flips(p, k, q, m, i, j)
+  ties.swap_flips([p[0], p[1], p[2], p[3]], k, [q[0], q[1], q[2], q[3]], m, i, j)
 }
 
 pub proof fn sphere_swaps(
@@ -146,13 +90,12 @@ pub proof fn sphere_swaps(
   i: Int,
   j: Int,
 ) {
-  require is_swap(p, q, i, j), is_swap(k, m, i, j)
+  require rounding.is_right(), are_finite(p), is_swap(p, q, i, j), is_swap(k, m, i, j)
 
-  claim if are_distinct(k)
-      and break_tie_in_order(p, k) returns before
-      and break_tie_in_order(q, m) returns after {
-    after == -before
-  }
+  claim in_sphere(q[0], q[1], q[2], q[3], q[4]).sign
+    == -in_sphere(p[0], p[1], p[2], p[3], p[4]).sign
+  claim in_sphere(q[0], q[1], q[2], q[3], q[4], m).sign
+    == -in_sphere(p[0], p[1], p[2], p[3], p[4], k).sign
 
-  swap_flips(p, k, q, m, i, j)
+  ties.swap_flips([p[0], p[1], p[2], p[3], p[4]], k, [q[0], q[1], q[2], q[3], q[4]], m, i, j)
 }

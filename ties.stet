@@ -11,7 +11,7 @@
 // it's infinitely more than any shift. A raise can't push a point out of the circle of a triangle
 // that it's in, unless it's a copy of a corner. Only there does it contradict the side tests.
 
-part proofs/terms
+part proofs/lead, proofs/sorting, proofs/swaps, proofs/terms
 
 import ./evident { Tie }
 import ./exact { Row, rows_of, sign_of, signed }
@@ -85,6 +85,28 @@ pub spec fn is_exact<d, n>(points: [[F64; d]; n], answer: Answer) -> Bool {
   exact.sign(points) == if answer.stage == :tie_break { 0 } else { answer.sign }
 }
 
+// The sign is the exact one, or if that's zero and the numbers are distinct, a broken tie's.
+pub spec fn has_right_sign<d, n>(points: [[F64; d]; n], numbers: [Int; n]?, sign: Int) -> Bool {
+  if exact.sign(points) == 0 and numbers is some(given) and are_distinct(given) {
+    sign != 0 and is_broken_by(sign, points, given)
+  } else {
+    sign == exact.sign(points)
+  }
+}
+
+// A broken tie has a sign that depends only on the sorted points, and on whether sorting them takes
+// an even number of swaps.
+pub spec fn is_broken_by<d, n>(sign: Int, points: [[F64; d]; n], numbers: [Int; n]) -> Bool {
+  opaque
+
+  if leading_sign(points, numbers) != 0 {
+    sign == leading_sign(points, numbers)
+  } else {
+    break_tie_in_order(points, numbers) returns _
+      and sign == (break_tie_in_order(points, numbers) catch _ { 0 })
+  }
+}
+
 // Gives the exact sign, unless that's zero and the points have distinct numbers. This is for a call
 // that the rough bound left open.
 pub simd fn decide<d, n>(points: [[F64; d]; n], numbers: [Int; n]?, rough: Rough<d, n>) -> Answer
@@ -95,12 +117,14 @@ pub simd fn decide<d, n>(points: [[F64; d]; n], numbers: [Int; n]?, rough: Rough
   claim if fails NotFinite { position } { is_first_bad(points, position) }
   claim if succeeds { is_close_answer(points, numbers, rough, result) }
   claim if succeeds and rounding.is_right_for(points) { is_exact(points, result) }
+  claim if succeeds and rounding.is_right() { has_right_sign(points, numbers, result.sign) }
 
   // This rests on the error bounds and the expansions, which aren't proved.
   tested claim if succeeds {
     stages.big_integer_sign(points) == if result.stage == :tie_break { 0 } else { result.sign }
   }
 
+  proof rounding.applies_to(points)
   seen = evident.tie(points, rough)
   var stage: Stage? = none
   if seen is none {
@@ -144,8 +168,10 @@ pub fn are_distinct<n>(numbers: [Int; n]) -> Bool {
 // sign doesn't depend on the points' order, so that one can be tried without sorting them.
 inline fn break_tie<d, n>(points: [[F64; d]; n], numbers: [Int; n], tie: Tie) -> Sign
     fails NotFinite {
-  claim if are_finite(points) { succeeds }
-  claim if succeeds { result != 0 }
+  proved require are_finite(points), are_distinct(numbers), evident.describes(tie, points)
+
+  claim succeeds and result != 0
+  claim if succeeds and rounding.is_right() { is_broken_by(result, points, numbers) }
   tested claim if succeeds { result == break_tie_in_order(points, numbers) }
 
   sign = if n == d + 2 and tie.flat_axis == d {
@@ -155,6 +181,7 @@ inline fn break_tie<d, n>(points: [[F64; d]; n], numbers: [Int; n], tie: Tie) ->
     shifted_term(points, numbers, if tie.flat_axis == d { 0 } else { tie.flat_axis })
   }
 
+  proof if rounding.is_right() and sign != 0 { quick_term_leads(points, numbers, tie, sign) }
   if sign != 0 { sign } else { break_tie_in_order(points, numbers) }
 }
 
@@ -174,6 +201,9 @@ inline fn lower(a: (Int, Int), b: (Int, Int)) -> (Int, Int) {
 }
 
 inline fn lowest_except<n>(numbers: [Int; n], skipped: Int) -> Int {
+  claim result
+    == if n == 5 and lowest(numbers) == skipped { second_lowest(numbers) } else { lowest(numbers) }
+
   least = lowest(numbers)
   if n < 5 { return least }
   next = other(lowest(four_others(numbers, least)), least)
@@ -263,6 +293,12 @@ pub simd fn break_tie_in_order<d, n>(points: [[F64; d]; n], numbers: [Int; n]) -
     fails NotFinite {
   claim if are_finite(points) { succeeds }
   claim if succeeds { result != 0 }
+  claim if succeeds
+      and rounding.is_right()
+      and are_finite(points)
+      and leading_sign(points, numbers) != 0 {
+    result == leading_sign(points, numbers)
+  }
 
   sign = first_nonzero_term(in_order(points, numbers))
   if inversions(numbers) % 2 == 0 { sign } else { -sign }
@@ -303,6 +339,9 @@ fn larger_before<n>(numbers: [Int; n], at: Size) -> Int {
 fn first_nonzero_term<d, n>(points: [[F64; d]; n]) -> Sign fails NotFinite {
   claim if are_finite(points) { succeeds }
   claim if succeeds { result != 0 }
+  claim if succeeds and rounding.is_right() and are_finite(points) and lead(points) != 0 {
+    result == lead(points)
+  }
 
   // If the points are flat along an axis, a term is zero unless it shifts one of them along it.
   flat = evident.flat_axis(points)
@@ -311,9 +350,19 @@ fn first_nonzero_term<d, n>(points: [[F64; d]; n]) -> Sign fails NotFinite {
     if raised != 0 { return raised }
   }
 
-  for term in if d == 2 { terms_2d[..] } else { terms_3d[..] } {
+  spec axis = if flat == d { 0 } else { flat }
+  spec leads = rounding.is_right() and are_finite(points) and lead(points) != 0
+  prove if leads {
+    may_shift(points, axis) and lead(points) == shift_sign(rows_of(points), 0, 1, axis)
+  }
+
+  for at, term in if d == 2 { terms_2d[..] } else { terms_3d[..] } {
+    invariant if leads { at <= axis }
+
+    prove if at < d { shifts_first_along(term, at) }
     if flat < d and term[flat] is none { continue }
     (stand_ins, direction) = substitute(points, term)
+    proof if leads { stand_ins_lead(points, stand_ins, direction, axis) }
     var sign = exact_sign(stand_ins)
     if n == d + 2 and sign == 0 { sign = first_raised_term(stand_ins) }
     if sign != 0 { return direction * sign }
@@ -326,9 +375,20 @@ fn first_nonzero_term<d, n>(points: [[F64; d]; n]) -> Sign fails NotFinite {
 // points. Raising a stand-in only repeats an earlier term, which was zero. The last point is left
 // out, as its coefficient is zero if the rest are.
 simd fn first_raised_term<d, n>(points: [[F64; d]; n]) -> Sign fails NotFinite {
+  proved require n == d + 2
+
   claim if are_finite(points) { succeeds }
+  claim if succeeds and rounding.is_right() {
+    result == first_raise(rows_of(points), 0, raises_tried(points))
+  }
 
   for raised in 0..n - 1 {
+    invariant raised <= raises_tried(points)
+    invariant if rounding.is_right() {
+      first_raise(rows_of(points), 0, raises_tried(points))
+        == first_raise(rows_of(points), raised, raises_tried(points))
+    }
+
     // If any term isn't zero, the points are on a true circle or sphere. Then d - 1 zeros would put
     // three of them on a line, which takes a repeated point.
     if raised == d - 1 and not has_repeat(points) { break }
@@ -351,16 +411,34 @@ fn has_repeat<d, n>(points: [[F64; d]; n]) -> Bool {
 // move also changes the squared length, but that only adds an earlier term, which was zero.
 fn substitute<d, n>(points: [[F64; d]; n], term: Term) -> ([[F64; d]; n], Sign) {
   claim if are_finite(points) { are_finite(result.0) }
+  claim every axis in 0..d {
+    if are_finite(points) and shifts_first_along(term, axis) {
+      stands_in(points, result.0, result.1, axis)
+    }
+  }
 
   var stand_ins = copy points, direction: Sign = 1
   last = points[n - 1]
   for axis in 0..d {
+    invariant every along in 0..d {
+      if are_finite(points) and shifts_first_along(term, along) {
+        if along < axis {
+          stands_in(points, stand_ins, direction, along)
+        } else {
+          identical(stand_ins, points) and direction == 1
+        }
+      }
+    }
+
     rank = term[axis] else continue
     stand_ins[rank] = last
 
     // Adding a step could overflow, or be rounded away. A short move keeps the error bounds small.
     var moved = if last[axis] == 0.0 { 1.0 } else { 0.0 }
     for point in points {
+      invariant moved != last[axis]
+      invariant if are_finite(points) { moved.is_finite() }
+
       moved = if point[axis] == last[axis] { moved } else { point[axis] }
     }
 

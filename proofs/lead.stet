@@ -1,0 +1,199 @@
+// Both ways to break a tie start with the same term, so they agree if it isn't zero.
+
+part of ties
+
+// The sign from the first terms that could matter, for points in the order of their numbers. It's 0
+// if those are all zero.
+spec fn lead<d, n>(points: [[F64; d]; n]) -> Int {
+  opaque
+
+  flat = evident.flat_axis(points)
+  if n == d + 2 and flat == d {
+    first_raise(rows_of(points), 0, raises_tried(points))
+  } else {
+    shift_sign(rows_of(points), 0, 1, if flat == d { 0 } else { flat })
+  }
+}
+
+// The same, for points in any order.
+pub spec fn leading_sign<d, n>(points: [[F64; d]; n], numbers: [Int; n]) -> Int {
+  signed(lead(in_order(points, numbers)), inversions(numbers))
+}
+
+spec fn raises_tried<d, n>(points: [[F64; d]; n]) -> Int {
+  if has_repeat(points) { n - 1 } else { d - 1 }
+}
+
+spec fn first_raise(rows: [Row], from: Int, to: Int) -> Int {
+  decreases to - from
+
+  if not (0 <= from < min(to, rows.size)) { return 0 }
+  if exact.raised(rows, from) != 0 {
+    sign_of(exact.raised(rows, from))
+  } else {
+    first_raise(rows, from + 1, to)
+  }
+}
+
+// The term shifts the first point along the axis, and does nothing else.
+spec fn shifts_first_along(term: Term, axis: Int) -> Bool {
+  every k in 0..3 {
+    term[k] == if k == axis { some(0) } else { none }
+  }
+}
+
+// The first point has become a copy of the last, which is moved along the axis in that direction.
+spec fn stands_in<d, n>(
+  points: [[F64; d]; n],
+  stand_ins: [[F64; d]; n],
+  direction: Int,
+  axis: Int,
+) -> Bool {
+  0 <= axis < d
+    and (every i in 1..n { identical(stand_ins[i], points[i]) })
+    and (every k in 0..d { k == axis or identical(stand_ins[0][k], points[n - 1][k]) })
+    and direction != 0
+    and direction == compare(stand_ins[0][axis], points[n - 1][axis])
+}
+
+proof fn stand_ins_lead<d, n>(
+  points: [[F64; d]; n],
+  stand_ins: [[F64; d]; n],
+  direction: Int,
+  axis: Int,
+) {
+  require are_finite(points), are_finite(stand_ins), may_shift(points, axis)
+  require stands_in(points, stand_ins, direction, axis),
+    shift_sign(rows_of(points), 0, 1, axis) != 0
+
+  spec sign = if n == d + 2 and exact.sign(stand_ins) == 0 {
+    first_raise(rows_of(stand_ins), 0, raises_tried(stand_ins))
+  } else {
+    exact.sign(stand_ins)
+  }
+
+  claim direction * sign == shift_sign(rows_of(points), 0, 1, axis)
+
+  (rows, moved, level) = (rows_of(points), exact.row(stand_ins[0]), exact.whole(points[0][axis]))
+  if n == d + 2 { evident.flat_rows(points, axis) }
+  prove rows_of(stand_ins) == rows.with_item_at(0, moved)
+  prove every k in 0..d { k == axis or moved.along(k) == rows[n - 1].along(k) } by { cases k }
+  exact.floats_compare(stand_ins[0][axis], points[n - 1][axis])
+  step = moved.along(axis) - rows[n - 1].along(axis)
+  prove sign_of(step) == direction by { cases axis }
+  exact.stand_in_shifts(d, rows, moved, axis, level)
+  exact.sign_of_product(step, exact.shifted(rows, 0, axis))
+  prove exact.sign(stand_ins) == direction * sign_of(exact.shifted(rows, 0, axis))
+  if exact.shifted(rows, 0, axis) == 0 {
+    exact.flat_is_zero(rows.with_item_at(0, exact.lift(n)), axis, level)
+    prove rows_of(stand_ins).with_item_at(0, exact.lift(n)) == rows.with_item_at(0, exact.lift(n))
+    lifted = rows.with_item_at(1, exact.lift(n))
+    exact.stand_in_shifts(d, lifted, moved, axis, level)
+    exact.sign_of_product(step, exact.shifted(lifted, 0, axis))
+    prove rows_of(stand_ins).with_item_at(1, exact.lift(n)) == lifted.with_item_at(0, moved)
+    prove rows.with_item_at(0, exact.unit(axis)).with_item_at(1, exact.lift(n))
+      == lifted.with_item_at(0, exact.unit(axis))
+    prove sign == direction * sign_of(exact.shifted(lifted, 0, axis)) by {
+      unfold first_raise(rows_of(stand_ins), 0, raises_tried(stand_ins)) 2
+    }
+  }
+}
+
+proof fn quick_term_leads<d, n>(points: [[F64; d]; n], numbers: [Int; n], tie: Tie, sign: Int) {
+  require are_finite(points), are_distinct(numbers), evident.describes(tie, points), sign != 0
+  require sign
+    == if n == d + 2 and tie.flat_axis == d {
+      sign_of(exact.raised(rows_of(points), lowest_except(numbers, tie.off_rectangle)))
+    } else {
+      shift_sign(
+        rows_of(points),
+        lowest(numbers),
+        second_lowest(numbers),
+        if tie.flat_axis == d { 0 } else { tie.flat_axis },
+      )
+    }
+
+  claim leading_sign(points, numbers) == sign
+
+  lowest_ranks(numbers)
+  if n == d + 2 and tie.flat_axis == d {
+    raise_leads(points, numbers, lowest_except(numbers, tie.off_rectangle))
+  } else {
+    shift_leads(points, numbers, if tie.flat_axis == d { 0 } else { tie.flat_axis })
+  }
+}
+
+// The lowest-numbered point whose raise matters decides, if it's among those that are tried.
+pub proof fn raise_leads<d, n>(points: [[F64; d]; n], numbers: [Int; n], at: Int) {
+  require n == d + 2, are_finite(points), are_distinct(numbers), 0 <= at < n
+  require exact.raised(rows_of(points), at) != 0
+  require every i in 0..n {
+    numbers[i] >= numbers[at] or exact.raised(rows_of(points), i) == 0
+  }
+
+  require rank_of(numbers, numbers[at]) < if has_repeat(points) { n - 1 } else { d - 1 }
+
+  claim leading_sign(points, numbers) == sign_of(exact.raised(rows_of(points), at))
+
+  (sorted, rank) = (in_order(points, numbers), rank_of(numbers, numbers[at]))
+  rows = rows_of(sorted)
+  ranks_follow_numbers(numbers)
+  sorting_keeps_raise(points, numbers, at)
+  prove every r in 0..rank { exact.raised(rows, r) == 0 } by {
+    sorting_keeps_raise(points, numbers, position_of(numbers, r))
+  }
+
+  sorting_keeps_repeat(points, numbers)
+  first_raise_is(rows, 0, rank, raises_tried(sorted))
+  flat = evident.flat_axis(sorted)
+  if flat != d {
+    evident.flat_rows(sorted, flat)
+    exact.flat_is_zero(rows.with_item_at(rank, exact.lift(n)), flat, exact.whole(sorted[0][flat]))
+  }
+
+  prove lead(sorted) == sign_of(exact.raised(rows, rank)) by { unfold lead(sorted) }
+}
+
+proof fn first_raise_is(rows: [Row], from: Int, at: Int, to: Int) {
+  require 0 <= from <= at < min(to, rows.size), exact.raised(rows, at) != 0
+  require every r in from..at { exact.raised(rows, r) == 0 }
+  decreases at - from
+
+  claim first_raise(rows, from, to) == sign_of(exact.raised(rows, at))
+
+  if from < at { first_raise_is(rows, from + 1, at, to) }
+}
+
+proof fn shift_leads<d, n>(points: [[F64; d]; n], numbers: [Int; n], axis: Int) {
+  require are_finite(points), are_distinct(numbers), may_shift(points, axis)
+  require shift_sign(rows_of(points), lowest(numbers), second_lowest(numbers), axis) != 0
+
+  claim leading_sign(points, numbers)
+    == shift_sign(rows_of(points), lowest(numbers), second_lowest(numbers), axis)
+
+  (sorted, first, second) = (in_order(points, numbers), lowest(numbers), second_lowest(numbers))
+  (rows, unit) = (rows_of(sorted), exact.unit(axis))
+  lowest_ranks(numbers)
+  sorting_keeps_row(points, numbers, first, unit)
+  if n == 5 {
+    sorting_keeps_rows(points, numbers, first, unit, second, exact.lift(5))
+  }
+
+  prove shift_sign(rows, 0, 1, axis)
+    == signed(shift_sign(rows_of(points), first, second, axis), inversions(numbers))
+
+  // Points that are flat along another axis stay flat, so their terms would be zero.
+  flat = evident.flat_axis(sorted)
+  if flat != d and flat != axis {
+    level = exact.whole(sorted[0][flat])
+    evident.flat_rows(sorted, flat)
+    exact.flat_is_zero(rows.with_item_at(0, unit), flat, level)
+    if n == 5 {
+      exact.flat_is_zero(rows.with_item_at(0, unit).with_item_at(1, exact.lift(5)), flat, level)
+    }
+  }
+
+  if evident.is_flat(points, axis) { sorting_keeps_flat(points, numbers, axis) }
+  prove flat == axis or (flat == d and n == d + 1 and axis == 0)
+  prove lead(sorted) == shift_sign(rows, 0, 1, axis) by { unfold lead(sorted) }
+}
