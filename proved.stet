@@ -1,6 +1,7 @@
 // The rules that compare several calls, stated on the functions that users call. This file is only
 // here for its proofs.
 
+import ./exact
 import ./predicates { Answer, Point2, Point3, in_circle, in_sphere, side_of_line, side_of_plane }
 import ./rounding
 import ./stages { are_finite }
@@ -13,11 +14,11 @@ spec fn all_differ(numbers: [Int]) -> Bool {
 }
 
 // Numbers change nothing but a zero, and distinct ones always change that.
-spec fn only_breaks_ties(exact: Answer, numbers: [Int], numbered: Answer) -> Bool {
-  if exact.sign == 0 and all_differ(numbers) {
+spec fn only_breaks_ties(unnumbered: Answer, numbers: [Int], numbered: Answer) -> Bool {
+  if unnumbered.sign == 0 and all_differ(numbers) {
     numbered.sign != 0 and numbered.stage == :tie_break
   } else {
-    numbered == exact
+    numbered == unnumbered
   }
 }
 
@@ -98,4 +99,73 @@ pub proof fn sphere_swaps(
     == -in_sphere(p[0], p[1], p[2], p[3], p[4], k).sign
 
   ties.swap_flips([p[0], p[1], p[2], p[3], p[4]], k, [q[0], q[1], q[2], q[3], q[4]], m, i, j)
+}
+
+// In the rest, the cell isn't flat, and k has the points' numbers.
+
+// A point that the line tests put inside a triangle is inside its circle, unless it's a corner.
+pub proof fn circle_agrees(a: Point2, b: Point2, c: Point2, d: Point2, k: [Int; 4]) {
+  require rounding.is_right(), are_finite([a, b, c, d]), a != d, b != d, c != d
+
+  spec turn = side_of_line(a, b, c).sign
+  claim if turn != 0
+      and side_of_line(d, b, c, [k[3], k[1], k[2]]).sign == turn
+      and side_of_line(a, d, c, [k[0], k[3], k[2]]).sign == turn
+      and side_of_line(a, b, d, [k[0], k[1], k[3]]).sign == turn {
+    in_circle(a, b, c, d, k).sign == turn
+  }
+
+  ties.triangle_sides(a, b, c, d)
+  ties.inside_cell_is_inside([a, b, c, d])
+}
+
+pub proof fn sphere_agrees(a: Point3, b: Point3, c: Point3, d: Point3, e: Point3, k: [Int; 5]) {
+  require rounding.is_right(), are_finite([a, b, c, d, e]), a != e, b != e, c != e, d != e
+
+  spec turn = side_of_plane(a, b, c, d).sign
+  claim if turn != 0
+      and side_of_plane(e, b, c, d, [k[4], k[1], k[2], k[3]]).sign == turn
+      and side_of_plane(a, e, c, d, [k[0], k[4], k[2], k[3]]).sign == turn
+      and side_of_plane(a, b, e, d, [k[0], k[1], k[4], k[3]]).sign == turn
+      and side_of_plane(a, b, c, e, [k[0], k[1], k[2], k[4]]).sign == turn {
+    in_sphere(a, b, c, d, e, k).sign == turn
+  }
+
+  ties.tetrahedron_sides(a, b, c, d, e)
+  ties.inside_cell_is_inside([a, b, c, d, e])
+}
+
+// A corner's copy is inside the circle if its number is higher, and outside if it's lower.
+pub proof fn circle_copies(a: Point2, b: Point2, c: Point2, d: Point2, k: [Int; 4], corner: Int) {
+  require rounding.is_right(), are_finite([a, b, c, d]), all_differ(k)
+  require 0 <= corner < 3, [a, b, c][corner] == d
+
+  spec turn = side_of_line(a, b, c).sign
+  claim if turn != 0 {
+    in_circle(a, b, c, d, k).sign == if k[3] > k[corner] { turn } else { -turn }
+  }
+
+  ties.triangle_sides(a, b, c, d)
+  if exact.sign([a, b, c]) != 0 { ties.copies_go_by_number([a, b, c, d], k, corner) }
+}
+
+pub proof fn sphere_copies(
+  a: Point3,
+  b: Point3,
+  c: Point3,
+  d: Point3,
+  e: Point3,
+  k: [Int; 5],
+  corner: Int,
+) {
+  require rounding.is_right(), are_finite([a, b, c, d, e]), all_differ(k)
+  require 0 <= corner < 4, [a, b, c, d][corner] == e
+
+  spec turn = side_of_plane(a, b, c, d).sign
+  claim if turn != 0 {
+    in_sphere(a, b, c, d, e, k).sign == if k[4] > k[corner] { turn } else { -turn }
+  }
+
+  ties.tetrahedron_sides(a, b, c, d, e)
+  if exact.sign([a, b, c, d]) != 0 { ties.copies_go_by_number([a, b, c, d, e], k, corner) }
 }

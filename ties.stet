@@ -11,7 +11,7 @@
 // it's infinitely more than any shift. A raise can't push a point out of the circle of a triangle
 // that it's in, unless it's a copy of a corner. Only there does it contradict the side tests.
 
-part proofs/lead, proofs/sorting, proofs/swaps, proofs/terms
+part proofs/agreement, proofs/lead, proofs/sorting, proofs/swaps, proofs/terms
 
 import ./evident { Tie }
 import ./exact { Row, rows_of, sign_of, signed }
