@@ -68,3 +68,17 @@ test "the circle and sphere tests agree with the side tests on hard samples" (se
     check_agreement_on_samples<3, 5>(edit rng, shape)
   }
 }
+
+// proved.stet leaves out flat cells. A point can only be inside one if it's on the same plane.
+test "the sphere test agrees with the plane tests on any five places of a flat grid" {
+  (across, up) = each(([1, 0, 0], [0, 1, 0]), ([0, 1, 0], [0, 0, 1]), ([1, 0, 1], [0, 1, -1]))
+  numbers = [0, 2, 4, 6, each(-1, 1, 3, 5, 7)]
+  grid =
+    List.filled_by(6, i => array_of<3, F64>(axis => F64(i / 3 * across[axis] + i % 3 * up[axis])))
+  for choice in 0..Int(6).pow(5) {
+    picks = List.filled_by(5, i => choice / Int(6).pow(i) % 6)
+    if Set.of(picks).size == 5 {
+      check_agreement(array_of<5, [F64; 3]>(i => grid[picks[i]]), numbers)
+    }
+  }
+}
