@@ -1,5 +1,5 @@
 #!/bin/sh
-# Runs the meshing benchmark's calls through optimized vector code, which other tests don't use. The
+# Runs the meshing benchmark's calls through the built program, at a size that no test reaches. The
 # checksums cover every sign and stage, and came from the package as it was before it was tuned.
 set -e
 count=${1:-30000}
