@@ -40,3 +40,17 @@ test "each is right about a tie that's nudged by any amount" (seed: u64) {
     check_nudged<3, 5>(edit rng)
   }
 }
+
+// Random scales seldom land on the few where a guard against underflow or overflow is all that
+// stands between a miss and a tie. In these, the determinant is in the products' very last bits.
+test "each is right about the nearest misses, at every scale" {
+  start = each(-1020, -510, 0, 510)
+  for power in start..start + 510 {
+    x = F64(1.0).ldexp(power)
+    (over, under) = (x * (1.0 + F64.epsilon()), x * (1.0 - F64.epsilon()))
+    check([[0.0, 0.0], [over, x], [x, under]])
+    check([[0.0, 0.0, 0.0], [over, x, 0.0], [x, under, 0.0], [x, x, over]])
+    check([[x, 0.0], [0.0, x], [-x, 0.0], [x.ldexp(-52), -x]])
+    check([[x, 0.0, 0.0], [0.0, x, 0.0], [-x, 0.0, 0.0], [0.0, 0.0, x], [x.ldexp(-52), 0.0, -x]])
+  }
+}

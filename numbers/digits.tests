@@ -54,3 +54,22 @@ test "a 66th bit doesn't fit, whether or not subtracting rounds it off" {
   expect determinant_sign([[fits, 0.0], [1.5, 1.5], [0.5, 0.5]]).map(sign_of) == 1
   expect determinant_sign([[too_small, 0.0], [1.5, 1.5], [0.5, 0.5]]) is none
 }
+
+fn check_each_place<d, n>() {
+  for i in 1..n {
+    for axis in 0..d {
+      var points: [[F64; d]; n] = array_of(at => [F64(min(at, 1)); d])
+      points[i][axis] = F64(1.0).ldexp(-64)
+      expect determinant_sign(points) is not none
+      points[i][axis] /= 2.0
+      expect determinant_sign(points) is none
+    }
+  }
+}
+
+test "a 66th bit is noticed in every point, along every axis" {
+  check_each_place<2, 3>()
+  check_each_place<3, 4>()
+  check_each_place<2, 4>()
+  check_each_place<3, 5>()
+}

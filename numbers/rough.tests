@@ -6,6 +6,9 @@ fn check_bound<d, n>(points: [[F64; d]; n]) {
   plain = determinant.of(points, (a, b) => Estimate.difference(a, b, degree(d, n)))
   if rough.bound().is_finite() {
     expect rough.value == plain.value and rough.bound() >= plain.error_bound()
+
+    // The bound has to overflow first, with room for the two to round differently.
+    expect n == d + 1 or (1.5 * plain.magnitude).is_finite()
   }
 }
 

@@ -2,7 +2,7 @@ import predicates { NotFinite }
 import random { Rng }
 import ./calls { ask }
 import ./model
-import ./samples { Shape }
+import ./samples { Shape, array_of }
 
 fn check_exact<d, n>(edit rng: Rng, shape: Shape) {
   points = samples.draw_at_any_scale<d, n>(edit rng, shape)
@@ -60,4 +60,22 @@ test "a NaN or an infinity is refused wherever it is" (seed: u64, shape: Shape) 
     check_refused<2, 4>(edit rng, shape, bad)
     check_refused<3, 5>(edit rng, shape, bad)
   }
+}
+
+fn check_without_big_integers<d, n>(edit rng: Rng) {
+  sizes = [0.0, 1e-45, F64(1e-45).nextafter(1.0), 1.0, 1e60]
+  var points: [[F64; d]; n] =
+    array_of(_ => array_of(_ => sizes[rng.below(5)].copysign(rng.normal())))
+  if rng.chance(0.5) { points[rng.below(n)] = points[rng.below(n)] }
+  answer = ask(points)
+  expect (points, answer.sign, answer.stage == :big_integer) == (points, model.sign(points), false)
+}
+
+// This is the range that README.md gives.
+test "coordinates from 1e-45 to 1e60 need no big integers" (seed: u64) {
+  var rng = random.new(seed)
+  check_without_big_integers<2, 3>(edit rng)
+  check_without_big_integers<3, 4>(edit rng)
+  check_without_big_integers<2, 4>(edit rng)
+  check_without_big_integers<3, 5>(edit rng)
 }
