@@ -54,3 +54,26 @@ test "each is right about the nearest misses, at every scale" {
     check([[x, 0.0, 0.0], [0.0, x, 0.0], [-x, 0.0, 0.0], [0.0, 0.0, x], [x.ldexp(-52), 0.0, -x]])
   }
 }
+
+// If what's supposed were false of any points at all, the proofs that suppose it would say nothing.
+fn check_spoiled<d, n>(edit rng: Rng, shape: Shape, bad: F64) {
+  var points = samples.draw_at_any_scale<d, n>(edit rng, shape)
+  for _ in 0..rng.between(1, 5) {
+    points[rng.below(n)][rng.below(d)] = bad.copysign(rng.normal())
+  }
+
+  check(points)
+}
+
+test "each is right or silent about NaNs, infinities and the largest floats" (
+  seed: u64,
+  shape: Shape,
+) {
+  var rng = random.new(seed)
+  for bad in [F64.nan(), F64.infinity(), F64.max_value()] {
+    check_spoiled<2, 3>(edit rng, shape, bad)
+    check_spoiled<3, 4>(edit rng, shape, bad)
+    check_spoiled<2, 4>(edit rng, shape, bad)
+    check_spoiled<3, 5>(edit rng, shape, bad)
+  }
+}
