@@ -16,6 +16,7 @@ pub data Tie {
   off_rectangle: Int = 5,
 }
 
+// What it says of the points is true. Raising the one that's off a rectangle changes nothing.
 pub spec fn describes<d, n>(tie: Tie, points: [[F64; d]; n]) -> Bool {
   0 <= tie.flat_axis <= d
     and (tie.flat_axis == d or is_flat(points, tie.flat_axis))

@@ -55,6 +55,7 @@ pub inline fn side_of_line(a: Point2, b: Point2, c: Point2, numbers: [Int; 3]? =
   claim never panics except ["deep recursion"]
   claim terminates
 
+  // What's supposed of all points holds of these.
   proof rounding.applies_to([a, b, c])
   rough = Rough.of([a, b, c])
   if rough.is_certain() { plain(rough.sign()) } else { ties.decide([a, b, c], numbers, rough) }
@@ -78,6 +79,7 @@ pub inline fn side_of_plane(
   claim never panics except ["deep recursion"]
   claim terminates
 
+  // What's supposed of all points holds of these.
   proof rounding.applies_to([a, b, c, d])
   rough = Rough.of([a, b, c, d])
   if rough.is_certain() { plain(rough.sign()) } else { ties.decide([a, b, c, d], numbers, rough) }
@@ -101,6 +103,7 @@ pub inline fn in_circle(
   claim never panics except ["deep recursion"]
   claim terminates
 
+  // What's supposed of all points holds of these.
   proof rounding.applies_to([a, b, c, d])
   rough = Rough.of([a, b, c, d])
   if rough.is_certain() { plain(rough.sign()) } else { ties.decide([a, b, c, d], numbers, rough) }
@@ -128,6 +131,7 @@ pub inline fn in_sphere(
   claim never panics except ["deep recursion"]
   claim terminates
 
+  // What's supposed of all points holds of these.
   proof rounding.applies_to([a, b, c, d, e])
   rough = Rough.of([a, b, c, d, e])
   if rough.is_certain() {

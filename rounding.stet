@@ -27,6 +27,4 @@ pub spec fn is_right() -> Bool {
 
 pub proof fn applies_to<d, n>(points: [[F64; d]; n]) {
   claim if is_right() { is_right_for(points) }
-
-  unfold is_right()
 }

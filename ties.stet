@@ -124,7 +124,6 @@ pub simd fn decide<d, n>(points: [[F64; d]; n], numbers: [Int; n]?, rough: Rough
     stages.big_integer_sign(points) == if result.stage == :tie_break { 0 } else { result.sign }
   }
 
-  proof rounding.applies_to(points)
   seen = evident.tie(points, rough)
   var stage: Stage? = none
   if seen is none {
@@ -146,7 +145,6 @@ inline fn exact_sign<d, n>(points: [[F64; d]; n]) -> Sign fails NotFinite {
   claim if are_finite(points) { succeeds }
   claim if succeeds and rounding.is_right() { result == exact.sign(points) }
 
-  proof rounding.applies_to(points)
   rough = Rough.of(points)
   if rough.is_certain() { rough.sign() } else { close_sign(points, rough) }
 }
@@ -352,13 +350,11 @@ fn first_nonzero_term<d, n>(points: [[F64; d]; n]) -> Sign fails NotFinite {
 
   spec axis = if flat == d { 0 } else { flat }
   spec leads = rounding.is_right() and are_finite(points) and lead(points) != 0
-  prove if leads {
-    may_shift(points, axis) and lead(points) == shift_sign(rows_of(points), 0, 1, axis)
-  }
 
   for at, term in if d == 2 { terms_2d[..] } else { terms_3d[..] } {
     invariant if leads { at <= axis }
 
+    // The first terms shift the first point along each axis in turn.
     prove if at < d { shifts_first_along(term, at) }
     if flat < d and term[flat] is none { continue }
     (stand_ins, direction) = substitute(points, term)
@@ -384,10 +380,6 @@ simd fn first_raised_term<d, n>(points: [[F64; d]; n]) -> Sign fails NotFinite {
 
   for raised in 0..n - 1 {
     invariant raised <= raises_tried(points)
-    invariant if rounding.is_right() {
-      first_raise(rows_of(points), 0, raises_tried(points))
-        == first_raise(rows_of(points), raised, raises_tried(points))
-    }
 
     // If any term isn't zero, the points are on a true circle or sphere. Then d - 1 zeros would put
     // three of them on a line, which takes a repeated point.

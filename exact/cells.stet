@@ -24,11 +24,8 @@ pub proof fn raised_replaces(rows: [Row], corner: Int) {
 
   (last, up) = (rows.size - 1, lift(rows.size))
   replaced = rows.with_item_at(corner, rows[last])
-  raised_is_side(rows, last)
   raised_is_side(replaced, last)
   swap_negates(rows.with_item_at(corner, up), corner, last)
-  prove swapped(rows.with_item_at(corner, up), corner, last) == replaced.with_item_at(last, up)
-  prove replaced.without(last) == rows.without(last).with_item_at(corner, rows[last])
 }
 
 // If the last point is a copy of a corner, only raising one of the two matters.
@@ -43,7 +40,6 @@ pub proof fn copy_ties(rows: [Row], corner: Int) {
   last = rows.size - 1
   equal_rows_are_zero(rows, corner, last)
   raised_replaces(rows, corner)
-  prove rows.without(last).with_item_at(corner, rows[last]) == rows.without(last)
   prove every i in 0..last { i == corner or raised(rows, i) == 0 } by {
     if i != corner {
       equal_rows_are_zero(rows.with_item_at(i, lift(rows.size)), corner, last)
@@ -66,10 +62,8 @@ pub proof fn inside_cell_is_inside(rows: [Row]) {
   } by {
     raised_replaces(rows, i)
     apart_is_positive(rows.size - 2, rows[i], rows[rows.size - 1])
-    sign_of_product(squared_distance(rows.size - 2, rows[i], rows[rows.size - 1]), raised(rows, i))
   }
 
-  raised_replaces(rows, 0)
   if rows.size == 4 { circle_by_distances(rows) } else { sphere_by_distances(rows) }
 }
 
@@ -82,8 +76,7 @@ proof fn apart_is_positive(dimensions: Int, a: Row, b: Row) {
 
   claim squared_distance(dimensions, a, b) > 0
 
-  prove a.x != b.x or a.y != b.y or (dimensions == 3 and a.z != b.z)
-
+  // No square is negative.
   sign_of_product(a.x - b.x, a.x - b.x)
   sign_of_product(a.y - b.y, a.y - b.y)
   sign_of_product(a.z - b.z, a.z - b.z)
@@ -108,10 +101,6 @@ proof fn circle_by_distances(rows: [Row]) {
   prove raised(rows, 1) == -det3(a, c, d) by { raised_is_side(rows, 1) }
   prove raised(rows, 2) == det3(a, b, d) by { raised_is_side(rows, 2) }
   prove raised(rows, 3) == -det3(a, b, c) by { raised_is_side(rows, 3) }
-  prove det(rows) == det4(a, b, c, d)
-  prove weighted(rows, 0) == squared_distance(2, a, d) * det3(b, c, d)
-  prove weighted(rows, 1) == -squared_distance(2, b, d) * det3(a, c, d)
-  prove weighted(rows, 2) == squared_distance(2, c, d) * det3(a, b, d)
   circle_sums(a, b, c, d)
 }
 
@@ -129,7 +118,6 @@ proof fn circle_sums(a: Row, b: Row, c: Row, d: Row) {
   prove squared_distance(2, a, d) == -(a.z + mix(a, weights))
   prove squared_distance(2, b, d) == -(b.z + mix(b, weights))
   prove squared_distance(2, c, d) == -(c.z + mix(c, weights))
-  prove d.z + mix(d, weights) == 0
 }
 
 proof fn sphere_by_distances(rows: [Row]) {
@@ -144,11 +132,6 @@ proof fn sphere_by_distances(rows: [Row]) {
   prove raised(rows, 2) == -det4(a, b, d, e) by { raised_is_side(rows, 2) }
   prove raised(rows, 3) == det4(a, b, c, e) by { raised_is_side(rows, 3) }
   prove raised(rows, 4) == -det4(a, b, c, d) by { raised_is_side(rows, 4) }
-  prove det(rows) == det5(a, b, c, d, e)
-  prove weighted(rows, 0) == -squared_distance(3, a, e) * det4(b, c, d, e)
-  prove weighted(rows, 1) == squared_distance(3, b, e) * det4(a, c, d, e)
-  prove weighted(rows, 2) == -squared_distance(3, c, e) * det4(a, b, d, e)
-  prove weighted(rows, 3) == squared_distance(3, d, e) * det4(a, b, c, e)
   sphere_sums(a, b, c, d, e)
 }
 

@@ -14,7 +14,6 @@ pub proof fn raised_is_side(rows: [Row], at: Int) {
   moved_last(rows, at, lift(rows.size))
   prove det(rest + [lift(rows.size)]) == -det(rest) by {
     unfold det(rest + [lift(rows.size)])
-    unfold det(rest)
     cases rows.size == 4
   }
 }
@@ -32,9 +31,7 @@ pub spec fn dropped(a: Row, axis: Int, square: Int) -> Row {
 pub proof fn shifted_line(a: Row, b: Row, axis: Int) {
   require a.one == 1, b.one == 1, 0 <= axis < 2
 
-  claim det([a, b, unit(axis)]) == signed(b.along(1 - axis) - a.along(1 - axis), axis + 1) by {
-    cases axis
-  }
+  claim det([a, b, unit(axis)]) == signed(b.along(1 - axis) - a.along(1 - axis), axis + 1)
 }
 
 pub proof fn shifted_circle(a: Row, b: Row, c: Row, axis: Int) {
@@ -72,8 +69,6 @@ pub proof fn shifted_sphere(rows: [Row], seen: [Row], axis: Int, square: Int) {
 
   (a, b, c, d) = (rows[0], rows[1], rows[2], rows[3])
   dropping_axis(a, b, c, d, axis, square)
-  prove det(rows + [unit(axis)]) == det5(a, b, c, d, unit(axis))
-  prove det(seen) == det4(seen[0], seen[1], seen[2], seen[3])
 }
 
 proof fn dropping_axis(a: Row, b: Row, c: Row, d: Row, axis: Int, square: Int) {
@@ -99,7 +94,7 @@ proof fn shifted_minor(a: Row, b: Row, c: Row, axis: Int, square: Int) {
   require 0 <= axis < 3
 
   spec (p, q, r) = (dropped(a, axis, square), dropped(b, axis, square), dropped(c, axis, square))
-  claim det4(a, b, c, unit(axis)) == signed(det3(p, q, r), axis) by { cases axis }
+  claim det4(a, b, c, unit(axis)) == signed(det3(p, q, r), axis)
 }
 
 // A determinant is linear in its first row.
@@ -124,13 +119,7 @@ proof fn first_row_expands(a: Row, rows: [Row]) {
   with_first(unit(1), rows)
   with_first(unit(2), rows)
   with_first(Row { w: 1 }, rows)
-  if rows.size == 3 {
-    expands3(a, rows[1], rows[2])
-  } else if rows.size == 4 {
-    expands4(a, rows[1], rows[2], rows[3])
-  } else {
-    expands5(a, rows[1], rows[2], rows[3], rows[4])
-  }
+  if rows.size == 5 { expands5(a, rows[1], rows[2], rows[3], rows[4]) }
 }
 
 proof fn with_first(a: Row, rows: [Row]) {
@@ -140,12 +129,6 @@ proof fn with_first(a: Row, rows: [Row]) {
   claim if rows.size == 3 { found == det3(a, rows[1], rows[2]) }
   claim if rows.size == 4 { found == det4(a, rows[1], rows[2], rows[3]) }
   claim if rows.size == 5 { found == det5(a, rows[1], rows[2], rows[3], rows[4]) }
-}
-
-proof fn expands3(a: Row, b: Row, c: Row) {
-  claim det3(unit(2), b, c) == 0, det3(Row { w: 1 }, b, c) == 0
-  claim det3(a, b, c)
-    == a.one * det3(Row { one: 1 }, b, c) + a.x * det3(unit(0), b, c) + a.y * det3(unit(1), b, c)
 }
 
 proof fn expands4(a: Row, b: Row, c: Row, d: Row) {
@@ -193,7 +176,6 @@ pub proof fn stand_in_shifts(dimensions: Int, rows: [Row], moved: Row, axis: Int
   }
 
   prove det(rows.with_item_at(0, Row { w: 1 })) == 0
-  prove dimensions == 3 or shifted(rows, 0, 2) == 0
   prove moved.x * shifted(rows, 0, 0)
         + moved.y * shifted(rows, 0, 1)
         + moved.z * shifted(rows, 0, 2)
@@ -204,6 +186,5 @@ pub proof fn stand_in_shifts(dimensions: Int, rows: [Row], moved: Row, axis: Int
     prove axis == 0 or moved.along(0) == last.along(0)
     prove axis == 1 or moved.along(1) == last.along(1)
     prove axis == 2 or dimensions == 2 or moved.along(2) == last.along(2)
-    cases axis, dimensions
   }
 }

@@ -16,9 +16,7 @@ pub proof fn flat_is_zero(rows: [Row], axis: Int, level: Int) {
 
   claim det(rows) == 0
 
-  if rows.size == 3 {
-    flat3(rows[0], rows[1], rows[2], axis, level)
-  } else if rows.size == 4 {
+  if rows.size == 4 {
     flat4(rows[0], rows[1], rows[2], rows[3], axis, level)
   } else if rows.size == 5 {
     flat4(rows[0], rows[1], rows[2], rows[3], axis, level)
@@ -29,18 +27,11 @@ pub proof fn flat_is_zero(rows: [Row], axis: Int, level: Int) {
   }
 }
 
-proof fn flat3(a: Row, b: Row, c: Row, axis: Int, level: Int) {
-  require 0 <= axis < 2, a.along(axis) == level * a.one
-  require b.along(axis) == level * b.one, c.along(axis) == level * c.one
-
-  claim det3(a, b, c) == 0 by { cases axis }
-}
-
 proof fn flat4(a: Row, b: Row, c: Row, d: Row, axis: Int, level: Int) {
   require 0 <= axis < 3, a.along(axis) == level * a.one, b.along(axis) == level * b.one
   require c.along(axis) == level * c.one, d.along(axis) == level * d.one
 
-  claim det4(a, b, c, d) == 0 by { cases axis }
+  claim det4(a, b, c, d) == 0
 }
 
 // Among any three of the points, two have the same coordinate along the axis.
@@ -60,8 +51,6 @@ proof fn square_is_linear(rows: [Row], axis: Int, i: Int) {
   spec first = rows[0].along(axis)
   spec second = other_value(rows, axis)
   claim x * x == (first + second) * x - first * second
-
-  prove x == first or x == second
 }
 
 pub proof fn rectangle_is_on_circle(rows: [Row]) {
@@ -137,21 +126,6 @@ pub proof fn repeats_make_two_lines(rows: [Row], first: Int, second: Int) {
   }
 
   claim are_on_two_lines(rows, first, second)
-
-  new = range_list(1, rows.size).first_where(j => not repeats_earlier(rows, j, first, second))
-    else 0
-  every_is_like(rows, new, first, second, rows.size)
-}
-
-proof fn every_is_like(rows: [Row], new: Int, first: Int, second: Int, count: Int) {
-  require 0 <= new < rows.size, 0 <= count <= rows.size
-  require every j in 1..rows.size { j == new or repeats_earlier(rows, j, first, second) }
-
-  claim every j in 0..count {
-    are_in_line(rows[0], rows[j], first, second) or are_in_line(rows[new], rows[j], first, second)
-  }
-
-  if count > 0 { every_is_like(rows, new, first, second, count - 1) }
 }
 
 pub proof fn two_lines_are_on_plane(rows: [Row], first: Int, second: Int) {
@@ -161,6 +135,8 @@ pub proof fn two_lines_are_on_plane(rows: [Row], first: Int, second: Int) {
   claim det(rows) == 0
 
   (a, b, c, d) = (rows[0], rows[1], rows[2], rows[3])
+
+  // Turning the axes around makes the lines upright.
   if second == 1 {
     two_upright_lines(a, b, c, d)
   } else if first == 1 {
@@ -184,6 +160,7 @@ proof fn two_upright_lines(a: Row, b: Row, c: Row, d: Row) {
 
   claim det4(a, b, c, d) == 0
 
+  // Each minor has two points of one line.
   repeat_is_zero(a, b, c)
   repeat_is_zero(a, b, d)
   repeat_is_zero(a, c, d)
@@ -225,6 +202,7 @@ proof fn fourth_corner_is_zero(a: Row, b: Row, c: Row, e: Row) {
   spec d = fourth_corner(a, b, c)
   claim det5(a, b, c, d, e) == 0
 
+  // One minor is zero, and the three others that have d are equal.
   prove det4(a, b, c, d) == 0
   prove det4(a, b, d, e) == det4(a, b, c, e)
   prove det4(a, c, d, e) == det4(a, b, c, e)
@@ -235,11 +213,6 @@ proof fn corners_in_order_are_zero(a: Row, b: Row, c: Row, d: Row, e: Row) {
   require is_point(3, a), is_point(3, b), is_point(3, c), is_point(3, d), is_rectangle(a, b, c, d)
 
   claim det([a, b, c, d, e]) == 0
-
-  prove a.x * a.x + c.x * c.x == b.x * b.x + d.x * d.x
-  prove a.y * a.y + c.y * c.y == b.y * b.y + d.y * d.y
-  prove a.z * a.z + c.z * c.z == b.z * b.z + d.z * d.z
-  prove d == fourth_corner(a, b, c)
 
   fourth_corner_is_zero(a, b, c, e)
 }
@@ -261,10 +234,7 @@ pub proof fn rectangle_is_on_sphere(rows: [Row], off: Int) {
   rectangle_is_zero(a, b, c, d, rows[off])
   rectangle_is_zero(a, b, c, d, lift(5))
   moved_last(rows, off, rows[off])
-  moved_last(rows, off, lift(5))
-  prove rows.with_item_at(off, rows[off]) == rows
   prove rows.without(off) + [rows[off]] == [a, b, c, d, rows[off]]
-  prove rows.without(off) + [lift(5)] == [a, b, c, d, lift(5)]
 }
 
 pub spec fn has_rectangle(rows: [Row], off: Int) -> Bool {
@@ -282,6 +252,8 @@ proof fn rectangle_is_zero(a: Row, b: Row, c: Row, d: Row, e: Row) {
   claim det([a, b, c, d, e]) == 0
 
   swaps5(a, b, c, d, e)
+
+  // At most one swap puts the corners in order.
   if is_rectangle(d, a, b, c) {
     corners_in_order_are_zero(a, b, c, d, e)
   } else if is_rectangle(d, b, c, a) {

@@ -45,11 +45,6 @@ pub proof fn triangle_sides(a: [F64; 2], b: [F64; 2], c: [F64; 2], d: [F64; 2]) 
   claim exact.side_replacing(rows, 0) == exact.value([d, b, c])
   claim exact.side_replacing(rows, 1) == exact.value([a, d, c])
   claim exact.side_replacing(rows, 2) == exact.value([a, b, d])
-
-  prove rows.without(3) == rows_of([a, b, c])
-  prove rows.without(3).with_item_at(0, rows[3]) == rows_of([d, b, c])
-  prove rows.without(3).with_item_at(1, rows[3]) == rows_of([a, d, c])
-  prove rows.without(3).with_item_at(2, rows[3]) == rows_of([a, b, d])
 }
 
 pub proof fn tetrahedron_sides(a: [F64; 3], b: [F64; 3], c: [F64; 3], d: [F64; 3], e: [F64; 3]) {
@@ -59,10 +54,4 @@ pub proof fn tetrahedron_sides(a: [F64; 3], b: [F64; 3], c: [F64; 3], d: [F64; 3
   claim exact.side_replacing(rows, 1) == exact.value([a, e, c, d])
   claim exact.side_replacing(rows, 2) == exact.value([a, b, e, d])
   claim exact.side_replacing(rows, 3) == exact.value([a, b, c, e])
-
-  prove rows.without(4) == rows_of([a, b, c, d])
-  prove rows.without(4).with_item_at(0, rows[4]) == rows_of([e, b, c, d])
-  prove rows.without(4).with_item_at(1, rows[4]) == rows_of([a, e, c, d])
-  prove rows.without(4).with_item_at(2, rows[4]) == rows_of([a, b, e, d])
-  prove rows.without(4).with_item_at(3, rows[4]) == rows_of([a, b, c, e])
 }

@@ -84,8 +84,6 @@ proof fn pattern_is_true<d, n>(points: [[F64; d]; n], axis: Int, equal: Pattern)
     every i in 0..j {
       if marks(equal, n, i, j) { points[i][axis] == points[j][axis] }
     }
-  } by {
-    cases j, i
   }
 
   prove every j in 0..n {
@@ -136,8 +134,6 @@ proof fn rectangle_table(equal: Pattern, off: Int, way: Int) {
       exact.other((way + 1) % 3, off),
       exact.other((way + 2) % 3, off),
     )
-  } by {
-    cases off, way
   }
 }
 
@@ -158,17 +154,6 @@ proof fn five_in_shape(rows: [Row], x: Pattern, y: Pattern, z: Pattern) {
     rectangle_table(x, off, way)
     rectangle_table(y, off, way)
     rectangle_table(z, off, way)
-    (a, b, c, e) = (
-      exact.other(3, off),
-      exact.other(way, off),
-      exact.other((way + 1) % 3, off),
-      exact.other((way + 2) % 3, off),
-    )
-    rectangle_is_true(rows, 0, x, a, b, c, e)
-    rectangle_is_true(rows, 1, y, a, b, c, e)
-    rectangle_is_true(rows, 2, z, a, b, c, e)
-    prove exact.is_rectangle(rows[a], rows[b], rows[c], rows[e])
-    prove exact.has_rectangle(rows, off) by { cases way }
     exact.rectangle_is_on_sphere(rows, off)
   } else if shapes != 0 {
     prove shapes_allowed[x] & box != 0
@@ -177,6 +162,8 @@ proof fn five_in_shape(rows: [Row], x: Pattern, y: Pattern, z: Pattern) {
     box_table(x)
     box_table(y)
     box_table(z)
+
+    // Along each axis, the points have just two values.
     two_values_are_true(rows, 0, x)
     two_values_are_true(rows, 1, y)
     two_values_are_true(rows, 2, z)
@@ -184,21 +171,11 @@ proof fn five_in_shape(rows: [Row], x: Pattern, y: Pattern, z: Pattern) {
   }
 }
 
-proof fn rectangle_is_true(rows: [Row], axis: Int, equal: Pattern, a: Int, b: Int, c: Int, e: Int) {
-  require rows.size == 5, is_true_of(rows, axis, equal), marks_rectangle(equal, a, b, c, e)
-  require a < 5, 0 <= b < a, 0 <= c < a, 0 <= e < a
-
-  claim exact.is_rectangle_along(rows[a], rows[b], rows[c], rows[e], axis)
-
-  unfold is_true_of(rows, axis, equal)
-}
-
 proof fn two_values_are_true(rows: [Row], axis: Int, equal: Pattern) {
   require 4 <= rows.size <= 5, is_true_of(rows, axis, equal), marks_two_values(equal, rows.size)
 
   claim exact.has_two_values(rows, axis)
 
-  unfold is_true_of(rows, axis, equal)
   exact.repeats_make_two_lines(rows, axis, axis)
 }
 
@@ -210,15 +187,7 @@ proof fn two_lines_are_true(rows: [Row], first: Int, second: Int, x: Pattern, y:
 
   if has_two_values(x & y) {
     two_values_table(x & y)
-    prove every j in 0..4 {
-      every i in 0..j {
-        if marks(x & y, 4, i, j) { marks(x, 4, i, j) and marks(y, 4, i, j) }
-      }
-    } by {
-      cases j, i
-    }
 
-    unfold is_true_of(rows, first, x)
     unfold is_true_of(rows, second, y)
     exact.repeats_make_two_lines(rows, first, second)
     exact.two_lines_are_on_plane(rows, first, second)
@@ -241,16 +210,20 @@ proof fn shapes_tie<d, n>(points: [[F64; d]; n], x: Pattern, y: Pattern, z: Patt
   }
 
   rows = rows_of(points)
+
+  // What each axis's pattern marks is true of the rows.
   pattern_is_true(points, 0, x)
   pattern_is_true(points, 1, y)
   pattern_is_true(points, d - 1, z)
   if n == 5 {
     five_in_shape(rows, x, y, z)
   } else if d == 3 {
+    // The lines may run along any axis.
     two_lines_are_true(rows, 0, 1, x, y)
     two_lines_are_true(rows, 0, 2, x, z)
     two_lines_are_true(rows, 1, 2, y, z)
   } else if has_two_values(x) and has_two_values(y) {
+    // Along both axes, the points have just two values.
     two_values_table(x)
     two_values_table(y)
     two_values_are_true(rows, 0, x)

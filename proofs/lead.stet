@@ -77,10 +77,9 @@ proof fn stand_ins_lead<d, n>(
   (rows, moved, level) = (rows_of(points), exact.row(stand_ins[0]), exact.whole(points[0][axis]))
   if n == d + 2 { evident.flat_rows(points, axis) }
   prove rows_of(stand_ins) == rows.with_item_at(0, moved)
-  prove every k in 0..d { k == axis or moved.along(k) == rows[n - 1].along(k) } by { cases k }
   exact.floats_compare(stand_ins[0][axis], points[n - 1][axis])
   step = moved.along(axis) - rows[n - 1].along(axis)
-  prove sign_of(step) == direction by { cases axis }
+  prove sign_of(step) == direction
   exact.stand_in_shifts(d, rows, moved, axis, level)
   exact.sign_of_product(step, exact.shifted(rows, 0, axis))
   prove exact.sign(stand_ins) == direction * sign_of(exact.shifted(rows, 0, axis))
@@ -115,7 +114,6 @@ proof fn quick_term_leads<d, n>(points: [[F64; d]; n], numbers: [Int; n], tie: T
 
   claim leading_sign(points, numbers) == sign
 
-  lowest_ranks(numbers)
   if n == d + 2 and tie.flat_axis == d {
     raise_leads(points, numbers, lowest_except(numbers, tie.off_rectangle))
   } else {
@@ -150,8 +148,6 @@ pub proof fn raise_leads<d, n>(points: [[F64; d]; n], numbers: [Int; n], at: Int
     evident.flat_rows(sorted, flat)
     exact.flat_is_zero(rows.with_item_at(rank, exact.lift(n)), flat, exact.whole(sorted[0][flat]))
   }
-
-  prove lead(sorted) == sign_of(exact.raised(rows, rank)) by { unfold lead(sorted) }
 }
 
 proof fn first_raise_is(rows: [Row], from: Int, at: Int, to: Int) {
@@ -195,5 +191,5 @@ proof fn shift_leads<d, n>(points: [[F64; d]; n], numbers: [Int; n], axis: Int) 
 
   if evident.is_flat(points, axis) { sorting_keeps_flat(points, numbers, axis) }
   prove flat == axis or (flat == d and n == d + 1 and axis == 0)
-  prove lead(sorted) == shift_sign(rows, 0, 1, axis) by { unfold lead(sorted) }
+  prove lead(sorted) == shift_sign(rows, 0, 1, axis)
 }

@@ -27,10 +27,6 @@ proof fn ranks_follow_numbers<n>(numbers: [Int; n]) {
   claim every rank in 0..n {
     rank_of(numbers, numbers[position_of(numbers, rank)]) == rank
   }
-
-  prove every rank in 0..n {
-    any k in 0..n { rank_of(numbers, numbers[k]) == rank }
-  }
 }
 
 proof fn lowest_ranks<n>(numbers: [Int; n]) {
@@ -41,14 +37,6 @@ proof fn lowest_ranks<n>(numbers: [Int; n]) {
   claim if n == 5 { rank_of(numbers, numbers[second]) == 1 }
   claim if n == 5 {
     every i in 0..n { i == first or numbers[second] <= numbers[i] }
-  }
-
-  if n == 5 {
-    rest = four_others(numbers, first)
-    prove every i in 0..4 { rest[i] == numbers[other(i, first)] } by { cases i }
-    prove every i in 0..n { i == first or numbers[second] <= numbers[i] } by {
-      prove i == first or numbers[i] == rest[if i < first { i } else { i - 1 }]
-    }
   }
 }
 
@@ -81,7 +69,7 @@ proof fn swap_keeps_ranks<n>(numbers: [Int; n], swapped: [Int; n], i: Int, j: In
 proof fn one_less_inversion<n>(numbers: [Int; n], swapped: [Int; n], at: Int) {
   require is_swap(numbers, swapped, at, at + 1), numbers[at] > numbers[at + 1]
 
-  claim inversions(swapped) == inversions(numbers) - 1 by { cases at }
+  claim inversions(swapped) == inversions(numbers) - 1
 }
 
 // Each swap of neighbors that are out of order takes away one inversion, and negates the

@@ -7,11 +7,11 @@ spec fn second_lowest<n>(numbers: [Int; n]) -> Int {
   if n < 5 {
     0
   } else {
-    other(lowest(four_others(numbers, lowest(numbers))), lowest(numbers))
+    exact.other(lowest(four_others(numbers, lowest(numbers))), lowest(numbers))
   }
 }
 
-// A shift along this axis is the first that could matter, if it does.
+// No term that comes before the lowest-numbered point's shift along this axis can matter.
 spec fn may_shift<d, n>(points: [[F64; d]; n], axis: Int) -> Bool {
   evident.is_flat(points, axis) or (n == d + 1 and axis == 0)
 }
@@ -24,6 +24,7 @@ spec fn shift_sign(rows: [Row], first: Int, second: Int, axis: Int) -> Int {
   sign_of(exact.raised(rows.with_item_at(first, exact.unit(axis)), second))
 }
 
+// The sign of a circle test, or else from raising one of its points.
 spec fn circle_sign(rows: [Row], at: Int) -> Int {
   if not (0 <= at < rows.size) { return 0 }
   if exact.det(rows) != 0 { sign_of(exact.det(rows)) } else { sign_of(exact.raised(rows, at)) }
@@ -40,11 +41,6 @@ proof fn raised_is_side<d, n>(points: [[F64; d]; n], at: Int) {
   }
 
   exact.raised_is_side(rows_of(points), at)
-  if n == 4 {
-    prove rows_of(points).without(at) == rows_of([a, b, c])
-  } else {
-    prove rows_of(points).without(at) == rows_of([a, b, c, points[other(3, at)]])
-  }
 }
 
 // A point of space, without one axis.
@@ -90,10 +86,8 @@ proof fn shifted_is_smaller_test<d, n>(
   exact.moved_last(rows, at, exact.unit(axis))
   (p, q) = (exact.row(a), exact.row(b))
   if n == 3 {
-    prove rows.without(at) + [exact.unit(axis)] == [p, q, exact.unit(axis)]
     exact.shifted_line(p, q, axis)
     exact.floats_compare(b[x], a[x])
-    cases axis
   } else if n == 4 {
     c = points[other(2, at)]
     r = exact.row(c)
@@ -105,7 +99,6 @@ proof fn shifted_is_smaller_test<d, n>(
       exact.floats_compare(a[x], b[x])
       exact.floats_compare(a[x], c[x])
       exact.floats_compare(b[x], c[x])
-      cases axis
     } else {
       exact.shifted_plane(p, q, r, axis)
       seen_line(a, b, c, axis)
@@ -123,9 +116,7 @@ proof fn seen_line<d>(a: [F64; d], b: [F64; d], c: [F64; d], axis: Int) {
     exact.dropped(exact.row(a), axis, 0),
     exact.dropped(exact.row(b), axis, 0),
     exact.dropped(exact.row(c), axis, 0),
-  ) by {
-    cases axis
-  }
+  )
 }
 
 spec fn four_seen<d, n>(points: [[F64; d]; n], at: Int, axis: Int) -> [[F64; 2]; 4] {
@@ -142,10 +133,7 @@ spec fn four_seen<d, n>(points: [[F64; d]; n], at: Int, axis: Int) -> [[F64; 2];
 proof fn seen_row<d>(point: [F64; d], axis: Int, level: Int) {
   require 0 <= axis < 3, d == 3, exact.row(point).along(axis) == level
 
-  claim exact.row(seen_along(point, axis))
-      == exact.dropped(exact.row(point), axis, level * level) by {
-    cases axis
-  }
+  claim exact.row(seen_along(point, axis)) == exact.dropped(exact.row(point), axis, level * level)
 }
 
 proof fn shifted_is_circle<d, n>(points: [[F64; d]; n], at: Int, next: Int, axis: Int) {
@@ -156,22 +144,16 @@ proof fn shifted_is_circle<d, n>(points: [[F64; d]; n], at: Int, next: Int, axis
     == signed(circle_sign(seen, next), at + axis + 1)
 
   level = exact.whole(points[0][axis])
-  evident.flat_rows(points, axis)
   rest = rows.without(at)
   prove every i in 0..4 { seen[i] == exact.dropped(rest[i], axis, level * level) } by {
     seen_row(points[other(i, at)], axis, level)
-    prove identical(four_seen(points, at, axis)[i], seen_along(points[other(i, at)], axis)) by {
-      cases i
-    }
   }
 
   exact.moved_last(rows, at, exact.unit(axis))
   exact.shifted_sphere(rest, seen, axis, level * level)
-  prove exact.shifted(rows, at, axis) == signed(exact.det(seen), at + axis + 1)
 
   lifted = rows.with_item_at(other(next, at), exact.lift(5))
   exact.moved_last(lifted, at, exact.unit(axis))
-  prove lifted.without(at) == rest.with_item_at(next, exact.lift(5))
   exact.shifted_sphere(
     lifted.without(at),
     seen.with_item_at(next, exact.lift(4)),
