@@ -111,24 +111,40 @@ among them can make an edge twice, which breaks the mesh.
 
 ## What's proved
 
-These hold for all four tests, and for calls that return or fail. The first two compare a call
-that has numbers with the same call without them, where both return.
+These hold for all four tests, on every input.
+- A call is refused just if it has a NaN or an infinity, and the refusal names the first such point.
+- Every call ends, and none panics. That leaves out running out of memory, or of stack in the
+  library that multiplies big integers.
 - With distinct numbers, the sign is never zero.
 - Numbers never change an answer whose sign wasn't zero, and repeated numbers change nothing.
-- Finite points are never refused.
+
+**The rest suppose one thing, which is only tested:** that when a stage that uses floats gives a
+sign, it's the exact one. That's the error bounds, the expansions, and two shortcuts that find a tie
+by arithmetic (a line's equal products, and coordinates too coarse to miss). rounding.stet states
+it. The prover can't relate a rounded result to the exact one, so the reasons are in comments.
+- Every sign that isn't a broken tie is that of a textbook determinant in whole numbers
+  (exact.stet), and a tie is only broken if that's zero. Big integers, and the ties that show in
+  equal coordinates, are proved right outright.
+- Swapping two points, along with their numbers if they have any, flips the sign.
+- A point that the side tests put inside a triangle or tetrahedron is inside its circle or sphere,
+  if it isn't at a corner. A corner's copy is inside if its number is higher, and outside if it's
+  lower. Both leave out flat triangles and tetrahedra.
+
+The rules for one call are in predicates.stet, and those for several are in proved.stet. The proofs
+are of the source, and not of what it's compiled to.
 
 ## What's only tested
 
-- **That each sign is exact,** and so that zero means degenerate and that a swap flips any other
-  sign. The tests compare it with a textbook determinant in big integers, on ties, near ties and
-  floats of every size. They also check each error bound, the expansions' arithmetic and the ties
-  that are recognized by their coordinates.
-- **That a swap flips a broken tie.** That's proved of the slow way to break one, which sorts the
-  points. Most ties are broken by a quick way, and tests compare the two.
-- **That the shortcuts change no sign or stage.** The tests compare them with a plain version, in
-  tests/plain.tests. test/meshing.sh and slow/meshing.sh check the built benchmark's answers too.
-- **That broken ties agree as far as "Breaking ties" says,** and its rule for copies. They're
-  compared with the whole polynomial of the changed points, and the circle and sphere tests with the
-  side tests. Keeping the empty circles or spheres has to give meshes with no holes or overlaps,
-  even with repeated points. So does flipping edges without them, which is tested in the plane only.
-- That a NaN or an infinity is always refused, which stage settles a call, and that none panics.
+- **That the stages that use floats are right.** rounding.tests tries the very statement that the
+  proofs suppose, on ties, near ties and floats of every size. Other tests check each error bound
+  and the expansions' arithmetic, and compare the answers with a determinant in big integers.
+- **That a tie is broken as "Breaking ties" says, and that each test then agrees with itself.**
+  Broken ties are compared with the whole polynomial of the changed points.
+- **That the tests agree with each other on flat triangles and tetrahedra.**
+- **That meshing works.** Keeping the empty circles or spheres has to give meshes with no holes or
+  overlaps, even with repeated points. So does flipping without repeats, in the plane and in space.
+- **Which stage settles a call,** and that the shortcuts don't change it. The tests compare them
+  with a plain version, in tests/plain.tests.
+- **That each kind of build is right.** test/optimized.sh runs all of the tests on optimized vector
+  code, and test/meshing.sh checks the built benchmark's answers. test/javascript_and_wasm.sh runs
+  the examples and tests/builds.tests as JavaScript and as Wasm. The scripts in slow/ go further.
