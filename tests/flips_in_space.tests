@@ -2,9 +2,9 @@
 // Topological Flipping Works for Regular Triangulations"). It has numbers in every call, and would
 // get stuck or fold over if the sphere test contradicted the plane tests.
 
-import arrays
 import predicates { Point3, in_sphere, side_of_plane }
 import random { Rng }
+import ./samples { array_of }
 
 // A point's index is its number. A cell's corners are in an order whose plane test is 1.
 type Cell = [Int; 4]
@@ -22,7 +22,7 @@ fn Mesh.encloses(self, cell: Cell, point: Int) -> Bool {
 }
 
 fn replaced(cell: Cell, corner: Int, point: Int) -> Cell {
-  arrays.map(cell, each => if each == corner { point } else { each })
+  array_of(i => if cell[i] == corner { point } else { cell[i] })
 }
 
 // The cell that has these corners, and not the one that's left out.
