@@ -109,8 +109,28 @@ pub spec fn is_broken_by<d, n>(sign: Int, points: [[F64; d]; n], numbers: [Int; 
 
 // Gives the exact sign, unless that's zero and the points have distinct numbers. This is for a call
 // that the rough bound left open.
-pub simd fn decide<d, n>(points: [[F64; d]; n], numbers: [Int; n]?, rough: Rough<d, n>) -> Answer
+pub inline fn decide<d, n>(points: [[F64; d]; n], numbers: [Int; n]?, rough: Rough<d, n>) -> Answer
     fails NotFinite {
+  proved require rough.is_of(points), not rough.is_certain()
+
+  // These don't suppose that rounding is right. They have this function to themselves, since a test
+  // runs all the claims beside a tested one, and those below are slow to run.
+  tested claim if succeeds {
+    stages.big_integer_sign(points) == if result.stage == :tie_break { 0 } else { result.sign }
+  }
+
+  tested claim if succeeds and result.stage == :tie_break {
+    numbers is some(given) and result.sign == break_tie_in_order(points, given)
+  }
+
+  settle_or_break(points, numbers, rough)
+}
+
+simd fn settle_or_break<d, n>(
+  points: [[F64; d]; n],
+  numbers: [Int; n]?,
+  rough: Rough<d, n>,
+) -> Answer fails NotFinite {
   proved require rough.is_of(points), not rough.is_certain()
 
   claim succeeds == are_finite(points)
@@ -118,11 +138,6 @@ pub simd fn decide<d, n>(points: [[F64; d]; n], numbers: [Int; n]?, rough: Rough
   claim if succeeds { is_close_answer(points, numbers, rough, result) }
   claim if succeeds and rounding.is_right_for(points) { is_exact(points, result) }
   claim if succeeds and rounding.is_right() { has_right_sign(points, numbers, result.sign) }
-
-  // This rests on the error bounds and the expansions, which aren't proved.
-  tested claim if succeeds {
-    stages.big_integer_sign(points) == if result.stage == :tie_break { 0 } else { result.sign }
-  }
 
   seen = evident.tie(points, rough)
   var stage: Stage? = none
@@ -170,7 +185,6 @@ inline fn break_tie<d, n>(points: [[F64; d]; n], numbers: [Int; n], tie: Tie) ->
 
   claim succeeds and result != 0
   claim if succeeds and rounding.is_right() { is_broken_by(result, points, numbers) }
-  tested claim if succeeds { result == break_tie_in_order(points, numbers) }
 
   sign = if n == d + 2 and tie.flat_axis == d {
     // Raising the point that's off a rectangle does nothing, since the others are on a plane.
@@ -337,9 +351,7 @@ fn larger_before<n>(numbers: [Int; n], at: Size) -> Int {
 fn first_nonzero_term<d, n>(points: [[F64; d]; n]) -> Sign fails NotFinite {
   claim if are_finite(points) { succeeds }
   claim if succeeds { result != 0 }
-  claim if succeeds and rounding.is_right() and are_finite(points) and lead(points) != 0 {
-    result == lead(points)
-  }
+  claim if succeeds and lead_decides(points) { result == lead(points) }
 
   // If the points are flat along an axis, a term is zero unless it shifts one of them along it.
   flat = evident.flat_axis(points)
@@ -349,16 +361,14 @@ fn first_nonzero_term<d, n>(points: [[F64; d]; n]) -> Sign fails NotFinite {
   }
 
   spec axis = if flat == d { 0 } else { flat }
-  spec leads = rounding.is_right() and are_finite(points) and lead(points) != 0
-
   for at, term in if d == 2 { terms_2d[..] } else { terms_3d[..] } {
-    invariant if leads { at <= axis }
+    invariant if lead_decides(points) { at <= axis }
 
     // The first terms shift the first point along each axis in turn.
     prove if at < d { shifts_first_along(term, at) }
     if flat < d and term[flat] is none { continue }
     (stand_ins, direction) = substitute(points, term)
-    proof if leads { stand_ins_lead(points, stand_ins, direction, axis) }
+    proof if lead_decides(points) { stand_ins_lead(points, stand_ins, direction, axis) }
     var sign = exact_sign(stand_ins)
     if n == d + 2 and sign == 0 { sign = first_raised_term(stand_ins) }
     if sign != 0 { return direction * sign }

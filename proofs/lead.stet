@@ -15,7 +15,11 @@ spec fn lead<d, n>(points: [[F64; d]; n]) -> Int {
   }
 }
 
-// The same, for points in any order.
+spec fn lead_decides<d, n>(points: [[F64; d]; n]) -> Bool {
+  rounding.is_right() and are_finite(points) and lead(points) != 0
+}
+
+// The sign from the first terms, for points in any order.
 pub spec fn leading_sign<d, n>(points: [[F64; d]; n], numbers: [Int; n]) -> Int {
   signed(lead(in_order(points, numbers)), inversions(numbers))
 }
