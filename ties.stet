@@ -413,6 +413,7 @@ fn has_repeat<d, n>(points: [[F64; d]; n]) -> Bool {
 // move also changes the squared length, but that only adds an earlier term, which was zero.
 fn substitute<d, n>(points: [[F64; d]; n], term: Term) -> ([[F64; d]; n], Sign) {
   claim if are_finite(points) { are_finite(result.0) }
+  claim result.1 != 0
   claim every axis in 0..d {
     if are_finite(points) and shifts_first_along(term, axis) {
       stands_in(points, result.0, result.1, axis)
@@ -422,6 +423,7 @@ fn substitute<d, n>(points: [[F64; d]; n], term: Term) -> ([[F64; d]; n], Sign) 
   var stand_ins = copy points, direction: Sign = 1
   last = points[n - 1]
   for axis in 0..d {
+    invariant direction != 0
     invariant every along in 0..d {
       if are_finite(points) and shifts_first_along(term, along) {
         if along < axis {
