@@ -148,3 +148,4 @@ are of the source, and not of what it's compiled to.
 - **That each kind of build is right.** test/optimized.sh runs all of the tests on optimized vector
   code, and test/meshing.sh checks the built benchmark's answers. test/javascript_and_wasm.sh runs
   the examples and tests/builds.tests as JavaScript and as Wasm. The scripts in slow/ go further.
+  Those builds run no claims, so rounding.tests only checks the ordinary one.
