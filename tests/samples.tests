@@ -40,7 +40,7 @@ pub fn draw<d, n>(edit rng: Rng, shape: Shape) -> [[F64; d]; n] {
 }
 
 // A sample that's often scaled, as a whole or along each axis, to where its products overflow or
-// underflow.
+// underflow. A coordinate that would itself overflow becomes the largest float.
 pub fn draw_at_any_scale<d, n>(edit rng: Rng, shape: Shape) -> [[F64; d]; n] {
   points = draw<d, n>(edit rng, shape)
   if shape == :extreme or rng.chance(0.3) { return points }
@@ -48,7 +48,17 @@ pub fn draw_at_any_scale<d, n>(edit rng: Rng, shape: Shape) -> [[F64; d]; n] {
   degree = if n == d + 1 { d } else { n }
   var shifts = [rng.between(-1120, 1050) / degree; d]
   if rng.chance(0.3) { shifts = array_of(_ => rng.between(-1070, 1000)) }
-  array_of(i => array_of(axis => points[i][axis].ldexp(shifts[axis])))
+  largest = F64.max_value()
+  array_of(i => array_of(axis => points[i][axis].ldexp(shifts[axis]).clamp(-largest, largest)))
+}
+
+// Only a few scales come near the largest float, so this takes many draws.
+test "a sample is finite at any scale" {
+  shape = each(Shape.all)
+  var rng = random.new(1)
+  for _ in 0..20_000 {
+    expect draw_at_any_scale<3, 4>(edit rng, shape).all(point => point.all(x => x.is_finite()))
+  }
 }
 
 pub fn any_float(edit rng: Rng) -> F64 {
