@@ -9,6 +9,8 @@ pub type Shape =
   | rounded    // On one line, plane, circle or sphere, until they were rounded.
   | tied       // Exactly on one, with coordinates of such mixed sizes that subtracting them rounds.
   | nudged     // The same, with one coordinate moved to the next float.
+  | mirrored   // Mirror images of one point, with its coordinates in any order.
+  | whole      // Exactly on one, at whole numbers that are so large that their products round.
   | extreme    // Drawn from a few floats of any size.
 
 // With d + 1 points the sample is for a side test, and with d + 2 for a circle or a sphere.
@@ -28,6 +30,12 @@ pub fn draw<d, n>(edit rng: Rng, shape: Shape) -> [[F64; d]; n] {
       tie(edit points, edit rng)
       edit x = points[rng.below(n)][rng.below(d)]
       x = x.nextafter(signed(edit rng).sign() * F64.infinity())
+    }
+    :mirrored => mirror(edit points, edit rng)
+    :whole => if n == d + 1 {
+      whole_flat(edit points, edit rng)
+    } else {
+      whole_round(edit points, edit rng)
     }
     :extreme => {
       pool = List.filled_by(rng.between(2, 8), _ => any_float(edit rng))
@@ -131,6 +139,49 @@ fn tie<d, n>(edit points: [[F64; d]; n], edit rng: Rng) {
     for i, corner in corners {
       for axis in 0..d { points[i][axis] = ends[(corner >> axis) & 1][axis] }
     }
+  }
+}
+
+// These are on one circle or sphere, and seldom corners of a box. The coordinates are at or next to
+// powers of two, where roundings are largest and often cancel.
+fn mirror<d, n>(edit points: [[F64; d]; n], edit rng: Rng) {
+  spread = [0, 30, 90][rng.below(3)]
+  original: [F64; d] = array_of(_ => {
+    (1.0 + F64(rng.between(-2, 2)) * F64.epsilon()).ldexp(-rng.between(0, spread))
+  })
+
+  for edit point in points {
+    point = array_of(axis => original[axis].copysign(signed(edit rng)))
+    rng.shuffle(edit point)
+  }
+}
+
+// Each point is a few long steps from the origin, in one fewer directions than there are axes.
+fn whole_flat<d, n>(edit points: [[F64; d]; n], edit rng: Rng) {
+  size = 1 << rng.between(10, 48)
+  for _ in 1..d {
+    step: [F64; d] = array_of(_ => F64(rng.between(-size, size)))
+    for edit point in points {
+      count = F64(rng.between(-9, 9))
+      for axis in 0..d { point[axis] += count * step[axis] }
+    }
+  }
+}
+
+// A product of complex numbers is just as long if any of them is swapped for its conjugate. In
+// space, the points are on two such circles, one above the other.
+fn whole_round<d, n>(edit points: [[F64; d]; n], edit rng: Rng) {
+  size = 1 << rng.between(2, 12)
+  factors = List.filled_by(4, _ => (rng.between(1, size), rng.between(1, size)))
+  height = rng.between(1, size)
+  for edit point in points {
+    var x = 1, y = 0
+    for (real, imaginary) in factors {
+      either = if rng.chance(0.5) { imaginary } else { -imaginary }
+      (x, y) = (x * real - y * either, x * either + y * real)
+    }
+
+    point = array_of(axis => F64([x, y, if rng.chance(0.5) { height } else { -height }][axis]))
   }
 }
 

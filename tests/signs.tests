@@ -19,6 +19,24 @@ test "every sign is the exact one" (seed: u64) {
   }
 }
 
+fn check_tied<d, n>(edit rng: Rng, shape: Shape) {
+  points = samples.draw<d, n>(edit rng, shape)
+  expect (points, ask(points).sign) == (points, 0)
+}
+
+// The answer is known from how the points were built, so this needs no model.
+test "points that were put exactly on a line, plane, circle or sphere give zero" (seed: u64) {
+  var rng = random.new(seed)
+  for _ in 0..50 {
+    check_tied<2, 3>(edit rng, :whole)
+    check_tied<3, 4>(edit rng, :whole)
+    for shape in [Shape.whole, Shape.mirrored] {
+      check_tied<2, 4>(edit rng, shape)
+      check_tied<3, 5>(edit rng, shape)
+    }
+  }
+}
+
 fn check_swaps<d, n>(edit rng: Rng, shape: Shape) {
   points = samples.draw_at_any_scale<d, n>(edit rng, shape)
   sign = ask(points).sign
