@@ -59,6 +59,17 @@ test "the nearest miss on a grid isn't taken for a tie, however large or small i
   }
 }
 
+// Subtracting rounds a tiny coordinate away, up or down. Two such errors mustn't hide each other.
+test "a line's tie isn't made up from differences that were rounded, in any mix of directions" {
+  tiny = F64(1.0).ldexp(-60)
+  values = [-tiny, tiny, 3.0 * tiny, -1.0, 1.0]
+  for choice in 0..Int(5).pow(6) {
+    points: [[F64; 2]; 3] =
+      array_of(i => array_of(axis => values[choice / Int(5).pow(2 * i + axis) % 5]))
+    if is_evident(points) { expect (points, model.sign(points)) == (points, 0) }
+  }
+}
+
 fn check_coarse<d, n>(edit rng: Rng) {
   (power, scale) = (rng.between(-1000, 1000), 1.0 + rng.float())
   step = F64(1.0).ldexp(power / degree(d, n))

@@ -11,6 +11,9 @@ fn check_bound<d, n>(edit rng: Rng, shape: Shape) {
   bound = error_bound(determinant.of(points, (a, b) => Estimate.difference(a, b, degree(d, n))))
   found = determinant.of(points, Compensated.difference)
   expect Compensated.determinant(points).bits() == found.bits()
+
+  // If errors could cancel in `lost`, a value that's off could pass for exact.
+  expect not (found.correction.abs() > found.lost)
   if bound.is_finite() and not found.corrected().is_nan() {
     expect model.is_near(points, [found.value, found.correction], bound)
   }
