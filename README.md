@@ -147,5 +147,6 @@ are of the source, and not of what it's compiled to.
   with a plain version, in tests/plain.tests.
 - **That each kind of build is right.** test/optimized.sh runs all of the tests on optimized vector
   code, and test/meshing.sh checks the built benchmark's answers. test/javascript_and_wasm.sh runs
-  the examples and tests/builds.tests as JavaScript and as Wasm. The scripts in slow/ go further.
-  Those builds run no claims, so rounding.tests only checks the ordinary one.
+  the examples, tests/builds.tests and near misses at every scale as JavaScript and as Wasm. The
+  scripts in slow/ go further. Those builds run no claims, so there rounding.tests checks each
+  call's answer, and not each stage's.

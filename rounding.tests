@@ -1,8 +1,15 @@
 import random { Rng }
+import ./tests/calls { ask }
+import ./tests/model
 import ./tests/samples { Shape }
 
 fn check<d, n>(points: [[F64; d]; n]) {
   tested claim is_right_for(points)
+
+  // Optimized code, JavaScript and Wasm run no claims, so this is what checks them on these points.
+  if points.all(point => point.all(x => x.is_finite())) {
+    expect (points, ask(points).sign) == (points, model.sign(points))
+  }
 }
 
 fn check_samples<d, n>(edit rng: Rng, shape: Shape) {
