@@ -82,3 +82,24 @@ test "the sphere test agrees with the plane tests on any five places of a flat g
     }
   }
 }
+
+// Those grids have at most three places in a row. This has a row of n, and one more place beside
+// it.
+fn check_row<d, n>(along: [F64; 3], last_number: Int) {
+  var places = List.filled_by(n, i => array_of<d, F64>(axis => F64(i - 2) * along[axis]))
+  places.push(array_of(axis => F64(axis + 1)))
+  numbers: [Int; n] = array_of(i => if i == n - 1 { last_number } else { 2 * i })
+  for choice in 0..places.size.pow(n) {
+    picks = List.filled_by(n, i => choice / places.size.pow(i) % places.size)
+    if Set.of(picks).size == n {
+      check_agreement(array_of<n, [F64; d]>(i => places[picks[i]]), numbers)
+    }
+  }
+}
+
+test "the tests agree on places that are all on one line, or all but one" {
+  along: [F64; 3] = each([1.0, 0.0, 0.0], [0.0, 1.0, 0.0], [0.0, 0.0, 1.0], [1.0, -1.0, 1.0])
+  last_number = each(-1, 1, 3, 5, 7)
+  check_row<2, 4>(along, last_number)
+  check_row<3, 5>(along, last_number)
+}
