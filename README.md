@@ -114,14 +114,16 @@ among them can make an edge twice, which breaks the mesh.
 These hold for all four tests, on every input.
 - A call is refused just if it has a NaN or an infinity, and the refusal names the first such point.
 - Every call ends, and none panics. That leaves out running out of memory, or of stack in the
-  library that multiplies big integers.
+  library that multiplies big integers. Code that calls the tests doesn't pass `must not panic`,
+  but it can say `claim never panics except ["deep recursion"]`.
 - With distinct numbers, the sign is never zero.
 - Numbers never change an answer whose sign wasn't zero, and repeated numbers change nothing.
 
 **The rest suppose one thing, which is only tested:** that when a stage that uses floats gives a
 sign, it's the exact one. That's the error bounds, the expansions, and two shortcuts that find a tie
 by arithmetic (a line's equal products, and coordinates too coarse to miss). rounding.stet states
-it. The prover can't relate a rounded result to the exact one, so the reasons are in comments.
+it. The prover can't relate a rounded result to the exact one, so the reasons are in comments. A
+slip in that arithmetic could break all three of these rules and still pass `stet prove`.
 - Every sign that isn't a broken tie is that of a textbook determinant in whole numbers
   (exact.stet), and a tie is only broken if that's zero. Big integers, and the ties that show in
   equal coordinates, are proved right outright.
