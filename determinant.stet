@@ -1,26 +1,39 @@
-// Each of the four tests is the sign of a determinant. The formulas are written once, here, and
-// each stage runs them on its own kind of number.
+// Each test is the sign of a determinant. The formulas are written once, here, and each stage runs
+// them on its own kind of number.
+//
+// Throughout the package, a call has n points in d dimensions, and m weights. With d + 1 points and
+// no weights it's a side test. With d + 2 points it's a circle or sphere test, and has a weight for
+// each point or for none. These are all known when the program is built, so a call without weights
+// pays nothing for them.
 
 pub trait Arithmetic: Owned {
   plus(self, other: Self) -> Self
   minus(self, other: Self) -> Self
   times(self, other: Self) -> Self
+
+  // Subtracts `weight - other` from a squared length.
+  less_weight(self, weight: F64, other: F64) -> Self
 }
 
-// The determinant of n points in d dimensions. With d + 1 points it's a side test, and with d + 2
-// it's a circle or sphere test. The first point is used as the origin, so a coordinate only comes
-// in through `difference`, which subtracts its second argument from its first.
-pub inline fn of<T: Arithmetic, d, n>(points: [[F64; d]; n], difference: fn(F64, F64) -> T) -> T {
+pub const no_weights: [F64; 0] = []
+
+// The first point is used as the origin, so a coordinate only comes in through `difference`, which
+// subtracts its second argument from its first. A weight only comes in as a difference too.
+pub inline fn of<T: Arithmetic, d, n, m>(
+  points: [[F64; d]; n],
+  difference: fn(F64, F64) -> T,
+  weights: [F64; m] = no_weights,
+) -> T {
   if d == 2 {
     (u, v) = (offset2(points, 1, difference), offset2(points, 2, difference))
-    if n == 3 { area(u, v) } else { circle(u, v, offset2(points, 3, difference)) }
+    if n == 3 { area(u, v) } else { circle(u, v, offset2(points, 3, difference), weights) }
   } else {
     (u, v) = (offset3(points, 1, difference), offset3(points, 2, difference))
     w = offset3(points, 3, difference)
     if n == 4 {
       volume(u[2], v[2], w[2], area(v, w), area(u, w), area(u, v))
     } else {
-      sphere(u, v, w, offset3(points, 4, difference))
+      sphere(u, v, w, offset3(points, 4, difference), weights)
     }
   }
 }
@@ -28,18 +41,22 @@ pub inline fn of<T: Arithmetic, d, n>(points: [[F64; d]; n], difference: fn(F64,
 // The same determinant, as a sum of one term for each point but the first. The terms all take the
 // same operations, so a loop over them becomes vector code. `offset` gives a point's difference
 // from the first along an axis, and counts the points from the second.
-pub inline fn term<T: Arithmetic, d, n>(at: Int, offset: fn(Int, Int) -> T) -> T {
+pub inline fn term<T: Arithmetic, d, n, m>(
+  at: Int,
+  weights: [F64; m],
+  offset: fn(Int, Int) -> T,
+) -> T {
   (i, j, k) = others(at)
   (u, v) = ([offset(i, 0), offset(i, 1)], [offset(j, 0), offset(j, 1)])
   if d == 2 {
-    return lift([offset(at, 0), offset(at, 1)]).times(area(v, u))
+    return lift([offset(at, 0), offset(at, 1)], weights, at).times(area(v, u))
   }
 
   if n == 4 { return offset(at, 2).times(area(u, v)) }
 
   w = [offset(k, 0), offset(k, 1)]
   minor = volume(offset(i, 2), offset(j, 2), offset(k, 2), area(v, w), area(u, w), area(u, v))
-  lift([offset(at, 0), offset(at, 1), offset(at, 2)]).times(minor)
+  lift([offset(at, 0), offset(at, 1), offset(at, 2)], weights, at).times(minor)
 }
 
 // The points of a term's minor. With three terms, only the first two count.
@@ -50,6 +67,11 @@ pub inline fn others(at: Int) -> (Int, Int, Int) {
 // One coordinate of each point but the first. If there are fewer than four, the last is repeated.
 pub inline fn column<d, n>(points: [[F64; d]; n], axis: Int) -> [F64; 4] {
   [points[1][axis], points[2][axis], points[min(3, n - 1)][axis], points[n - 1][axis]]
+}
+
+// The same of their weights.
+pub inline fn weight_column<m>(weights: [F64; m]) -> [F64; 4] {
+  [weights[1], weights[2], weights[3], weights[m - 1]]
 }
 
 // Adds up the terms in the order that `of` does, so the two round alike.
@@ -91,25 +113,33 @@ inline fn volume<T: Arithmetic>(u: T, v: T, w: T, vw: T, uw: T, uv: T) -> T {
   u.times(vw).minus(v.times(uw)).plus(w.times(uv))
 }
 
-// The squared length. With this as an extra coordinate, the points of a circle lie on a plane, and
-// the points inside the circle are below that plane.
-inline fn lift<T: Arithmetic, d>(u: [T; d]) -> T {
+// The squared length, less the weight. With this as an extra coordinate, the points of a circle lie
+// on a plane, and the points inside the circle are below that plane. `at` counts from the second.
+inline fn lift<T: Arithmetic, d, m>(u: [T; d], weights: [F64; m], at: Int) -> T {
   flat = u[0].times(u[0]).plus(u[1].times(u[1]))
-  if d == 2 { flat } else { flat.plus(u[2].times(u[2])) }
+  squared = if d == 2 { flat } else { flat.plus(u[2].times(u[2])) }
+  if m == 0 { squared } else { squared.less_weight(weight_column(weights)[at], weights[0]) }
 }
 
 // The lifted volume, with the areas reversed so that inside is positive.
-inline fn circle<T: Arithmetic>(u: [T; 2], v: [T; 2], w: [T; 2]) -> T {
-  volume(lift(u), lift(v), lift(w), area(w, v), area(w, u), area(v, u))
+inline fn circle<T: Arithmetic, m>(u: [T; 2], v: [T; 2], w: [T; 2], weights: [F64; m]) -> T {
+  (of_u, of_v, of_w) = (lift(u, weights, 0), lift(v, weights, 1), lift(w, weights, 2))
+  volume(of_u, of_v, of_w, area(w, v), area(w, u), area(v, u))
 }
 
 // The lifted 4 by 4 determinant, negated so that inside is positive.
-inline fn sphere<T: Arithmetic>(u: [T; 3], v: [T; 3], w: [T; 3], p: [T; 3]) -> T {
+inline fn sphere<T: Arithmetic, m>(
+  u: [T; 3],
+  v: [T; 3],
+  w: [T; 3],
+  p: [T; 3],
+  weights: [F64; m],
+) -> T {
   (uv, uw, up) = (area(u, v), area(u, w), area(u, p))
   (vw, vp, wp) = (area(v, w), area(v, p), area(w, p))
-  from_u = lift(u).times(volume(v[2], w[2], p[2], wp, vp, vw))
-  from_v = lift(v).times(volume(u[2], w[2], p[2], wp, up, uw))
-  from_w = lift(w).times(volume(u[2], v[2], p[2], vp, up, uv))
-  from_p = lift(p).times(volume(u[2], v[2], w[2], vw, uw, uv))
+  from_u = lift(u, weights, 0).times(volume(v[2], w[2], p[2], wp, vp, vw))
+  from_v = lift(v, weights, 1).times(volume(u[2], w[2], p[2], wp, up, uw))
+  from_w = lift(w, weights, 2).times(volume(u[2], v[2], p[2], vp, up, uv))
+  from_p = lift(p, weights, 3).times(volume(u[2], v[2], w[2], vw, uw, uv))
   from_u.minus(from_v).plus(from_w.minus(from_p))
 }

@@ -2,7 +2,7 @@
 // its precision (Lange and Rump, "Faithfully Rounded Floating-Point Computations"). It has no loops
 // or branches, so it's many times faster than expansions.
 
-import ../determinant { Arithmetic }
+import ../determinant { Arithmetic, no_weights }
 import ./error_free { two_product, two_sum }
 import ./estimate { Estimate, roundoff }
 
@@ -16,13 +16,21 @@ pub inline fn Compensated.difference(a: F64, b: F64) -> Compensated {
 }
 
 // What `determinant.of` gives for these numbers, but with the terms worked out side by side.
-pub inline fn Compensated.determinant<d, n>(points: [[F64; d]; n]) -> Compensated {
-  if n == 3 { return determinant.of(points, Compensated.difference) }
+pub inline fn Compensated.determinant<d, n, m>(
+  points: [[F64; d]; n],
+  weights: [F64; m] = no_weights,
+) -> Compensated {
+  if n == 3 {
+    return determinant.of(points, Compensated.difference, weights)
+  }
 
   offsets = [offsets_along(points, 0), offsets_along(points, 1), offsets_along(points, d - 1)]
   var terms = Lanes {}
   for k in 0..4 {
-    terms.set(k, determinant.term<Compensated, d, n>(k, (at, axis) => offsets[axis].get(at)))
+    terms.set(
+      k,
+      determinant.term<Compensated, d, n, m>(k, weights, (at, axis) => offsets[axis].get(at)),
+    )
   }
 
   determinant.sum_of_terms(n, k => terms.get(k))
@@ -94,5 +102,9 @@ pub Compensated is Arithmetic {
       correction: error + (@value * other.correction + @correction * other.value),
       lost: error.abs() + (@value.abs() * other.lost + @lost * (other.value.abs() + other.lost)),
     }
+  }
+
+  inline fn less_weight(self, weight: F64, other: F64) -> Compensated {
+    @minus(Compensated.difference(weight, other))
   }
 }

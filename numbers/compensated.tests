@@ -6,30 +6,34 @@ import ./expansion
 
 fn Compensated.bits(self) -> [u64; 3] { [@value.bits(), @correction.bits(), @lost.bits()] }
 
-fn check_bound<d, n>(edit rng: Rng, shape: Shape) {
-  points = samples.draw_at_any_scale<d, n>(edit rng, shape)
-  bound = error_bound(determinant.of(points, (a, b) => Estimate.difference(a, b, degree(d, n))))
-  found = determinant.of(points, Compensated.difference)
-  expect Compensated.determinant(points).bits() == found.bits()
+fn check_bound<d, n, m>(edit rng: Rng, shape: Shape) {
+  (points, weights) = samples.draw_weighted<d, n, m>(edit rng, shape)
+  plain = determinant.of(points, (a, b) => Estimate.difference(a, b, degree(d, n)), weights)
+  (found, bound) = (determinant.of(points, Compensated.difference, weights), error_bound(plain))
+  expect Compensated.determinant(points, weights).bits() == found.bits()
 
   // If errors could cancel in `lost`, a value that's off could pass for exact.
   expect not (found.correction.abs() > found.lost)
   if bound.is_finite() and not found.corrected().is_nan() {
-    expect model.is_near(points, [found.value, found.correction], bound)
+    expect model.is_near(points, [found.value, found.correction], bound, weights)
   }
 
-  if found.is_exact() and points.all(p => p.all(x => expansion.is_in_range(x, degree(d, n)))) {
-    expect model.is_near(points, [found.value], 0.0)
+  if found.is_exact()
+      and points.all(p => p.all(x => expansion.is_in_range(x, degree(d, n))))
+      and weights.all(x => expansion.is_weight_in_range(x, degree(d, n))) {
+    expect model.is_near(points, [found.value], 0.0, weights)
   }
 }
 
 test "the exact determinant is within the bound, and is the value if nothing was lost" (seed: u64) {
   var rng = random.new(seed)
   for shape in Shape.all {
-    check_bound<2, 3>(edit rng, shape)
-    check_bound<3, 4>(edit rng, shape)
-    check_bound<2, 4>(edit rng, shape)
-    check_bound<3, 5>(edit rng, shape)
+    check_bound<2, 3, 0>(edit rng, shape)
+    check_bound<3, 4, 0>(edit rng, shape)
+    check_bound<2, 4, 0>(edit rng, shape)
+    check_bound<3, 5, 0>(edit rng, shape)
+    check_bound<2, 4, 4>(edit rng, shape)
+    check_bound<3, 5, 5>(edit rng, shape)
   }
 }
 

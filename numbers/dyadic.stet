@@ -83,4 +83,10 @@ pub Dyadic is Arithmetic {
     proof big.exponents_add(2, @exponent, other.exponent)
     Dyadic { mantissa: @mantissa.mul(other.mantissa), exponent: @exponent + other.exponent }
   }
+
+  // A squared length has been scaled twice, so the weights have to be too.
+  fn less_weight(self, weight: F64, other: F64) -> Dyadic {
+    gap = Dyadic.difference(weight, other)
+    @minus(Dyadic { ..gap, exponent: gap.exponent + 1074 })
+  }
 }

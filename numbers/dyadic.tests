@@ -1,6 +1,7 @@
 import big { Integer }
-import random
-import ../tests/samples
+import random { Rng }
+import ../tests/model
+import ../tests/samples { Shape }
 
 // The proofs take exact.stet's word for what a float's bits mean. This asks the library instead.
 test "a float is read as the number that it is" (seed: u64) {
@@ -10,4 +11,15 @@ test "a float is read as the number that it is" (seed: u64) {
     whole = from_float(x).mantissa_for(0)
     expect whole.divide_to_float(Integer.from_int(1).shl(1074)) == x
   }
+}
+
+fn check_weighted<d, n, m>(edit rng: Rng, shape: Shape) {
+  (points, weights) = samples.draw_weighted<d, n, m>(edit rng, shape)
+  expect determinant.of(points, Dyadic.difference, weights).sign() == model.sign(points, weights)
+}
+
+test "weights are scaled as squared lengths are" (seed: u64, shape: Shape) {
+  var rng = random.new(seed)
+  check_weighted<2, 4, 4>(edit rng, shape)
+  check_weighted<3, 5, 5>(edit rng, shape)
 }

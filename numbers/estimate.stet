@@ -77,4 +77,15 @@ pub Estimate is Arithmetic {
       roundings: @roundings + other.roundings + 1.0,
     }
   }
+
+  // The squared length has a floor already. A coordinate's floor would swamp a small one.
+  inline fn less_weight(self, weight: F64, other: F64) -> Estimate {
+    claim if result.magnitude.is_finite() {
+      @magnitude.is_finite() and weight.is_finite() and other.is_finite()
+    }
+
+    claim @magnitude < 0.0 or not (result.magnitude < 0.0)
+
+    @minus(Estimate { value: weight - other, magnitude: (weight - other).abs(), roundings: 1.0 })
+  }
 }

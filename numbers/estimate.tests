@@ -1,27 +1,29 @@
 import random { Rng }
-import ../determinant { degree }
+import ../determinant { degree, no_weights }
 import ../tests/model
 import ../tests/samples { Shape }
 
-fn estimate<d, n>(points: [[F64; d]; n]) -> Estimate {
-  determinant.of(points, (a, b) => Estimate.difference(a, b, degree(d, n)))
+fn estimate<d, n, m>(points: [[F64; d]; n], weights: [F64; m] = no_weights) -> Estimate {
+  determinant.of(points, (a, b) => Estimate.difference(a, b, degree(d, n)), weights)
 }
 
-fn check_bound<d, n>(edit rng: Rng, shape: Shape) {
-  points = samples.draw_at_any_scale<d, n>(edit rng, shape)
-  found = estimate(points)
+fn check_bound<d, n, m>(edit rng: Rng, shape: Shape) {
+  (points, weights) = samples.draw_weighted<d, n, m>(edit rng, shape)
+  found = estimate(points, weights)
   if found.error_bound().is_finite() {
-    expect model.is_near(points, [found.value], found.error_bound())
+    expect model.is_near(points, [found.value], found.error_bound(), weights)
   }
 }
 
 test "the exact determinant is within the bound" (seed: u64) {
   var rng = random.new(seed)
   for shape in Shape.all {
-    check_bound<2, 3>(edit rng, shape)
-    check_bound<3, 4>(edit rng, shape)
-    check_bound<2, 4>(edit rng, shape)
-    check_bound<3, 5>(edit rng, shape)
+    check_bound<2, 3, 0>(edit rng, shape)
+    check_bound<3, 4, 0>(edit rng, shape)
+    check_bound<2, 4, 0>(edit rng, shape)
+    check_bound<3, 5, 0>(edit rng, shape)
+    check_bound<2, 4, 4>(edit rng, shape)
+    check_bound<3, 5, 5>(edit rng, shape)
   }
 }
 
@@ -39,6 +41,11 @@ test "the bounds are no tighter than the published ones" {
 
   factors = found.map(each => Estimate { ..each, magnitude: 1.0 }.error_bound() / roundoff)
   expect factors == [5.0, 9.0, 12.0, 17.0]
+}
+
+test "the bounds allow for one more rounding with weights" {
+  expect estimate([[0.0; 2]; 4], [0.0; 4]).roundings == estimate([[0.0; 2]; 4]).roundings + 1.0
+  expect estimate([[0.0; 3]; 5], [0.0; 5]).roundings == estimate([[0.0; 3]; 5]).roundings + 1.0
 }
 
 // The area 2^-540 * 2^-540 rounds to zero, though its term, 2^-1080 * 2^1000, is the larger one.

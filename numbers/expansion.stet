@@ -19,6 +19,12 @@ pub inline fn is_in_range(x: F64, degree: Int) -> Bool {
   ((x == 0.0) | (low <= x.abs())) & (x.abs() <= high)
 }
 
+// The same for a weight, which stands for two differences that are multiplied together.
+pub inline fn is_weight_in_range(x: F64, degree: Int) -> Bool {
+  (low, high) = (F64(1.0).ldexp(52 - 2 * (1020 / degree)), F64(1.0).ldexp(2 * (1000 / degree)))
+  ((x == 0.0) | (low <= x.abs())) & (x.abs() <= high)
+}
+
 pub inline fn Expansion.difference(a: F64, b: F64) -> Expansion { from_pair(two_sum(a, -b)) }
 
 pub inline fn Expansion.leading_term(self) -> F64 { @largest }
@@ -36,6 +42,10 @@ pub Expansion is Arithmetic {
   inline fn times(self, other: Expansion) -> Expansion {
     if @is_single() and other.is_single() { return from_pair(two_product(@largest, other.largest)) }
     if @smaller.size < other.smaller.size { product(other, self) } else { product(self, other) }
+  }
+
+  inline fn less_weight(self, weight: F64, other: F64) -> Expansion {
+    @minus(Expansion.difference(weight, other))
   }
 }
 

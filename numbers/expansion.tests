@@ -51,28 +51,40 @@ test "sums and products are exact, and their terms never overlap" (seed: u64) {
   for _ in 0..10 { _ = draw_formula(edit rng, 3) }
 }
 
-// The coordinates are as small and as large as the range allows, and use their last bits.
-fn check_ends_of_range<d, n>(edit rng: Rng) {
-  powers =
-    List.filled_by(2098, i => F64(1.0).ldexp(i - 1074)).filter(x => is_in_range(x, degree(d, n)))
-  (low, high) = (powers[0], powers[powers.size - 1] / 2.0)
+// The least and the greatest power of two that can start a float that's in range.
+fn ends_of(is_allowed: fn(F64) -> Bool) -> (F64, F64) {
+  powers = List.filled_by(2098, i => F64(1.0).ldexp(i - 1074)).filter(is_allowed)
+  (powers[0], powers[powers.size - 1] / 2.0)
+}
+
+fn at_an_end(edit rng: Rng, ends: (F64, F64), share_of_low: F64) -> F64 {
+  size = if rng.chance(share_of_low) { ends.0 } else { ends.1 }
+  (size * (1.0 + rng.float())).copysign(rng.normal())
+}
+
+// The coordinates and weights are as small and as large as the range allows, and use their last
+// bits.
+fn check_ends_of_range<d, n, m>(edit rng: Rng) {
+  ends = ends_of(x => is_in_range(x, degree(d, n)))
+  weight_ends = ends_of(x => is_weight_in_range(x, degree(d, n)))
   for share_of_low in [0.0, 0.5, 1.0] {
-    var points = [[0.0; d]; n]
+    var points = [[0.0; d]; n], weights = [0.0; m]
     for edit point in points {
-      for edit x in point {
-        size = if rng.chance(share_of_low) { low } else { high }
-        x = (size * (1.0 + rng.float())).copysign(rng.normal())
-      }
+      for edit x in point { x = at_an_end(edit rng, ends, share_of_low) }
     }
 
-    expect model.is_near(points, determinant.of(points, Expansion.difference).terms(), 0.0)
+    for edit x in weights { x = at_an_end(edit rng, weight_ends, share_of_low) }
+    terms = determinant.of(points, Expansion.difference, weights).terms()
+    expect model.is_near(points, terms, 0.0, weights)
   }
 }
 
 test "a determinant is exact at both ends of the range" (seed: u64) {
   var rng = random.new(seed)
-  check_ends_of_range<2, 3>(edit rng)
-  check_ends_of_range<3, 4>(edit rng)
-  check_ends_of_range<2, 4>(edit rng)
-  check_ends_of_range<3, 5>(edit rng)
+  check_ends_of_range<2, 3, 0>(edit rng)
+  check_ends_of_range<3, 4, 0>(edit rng)
+  check_ends_of_range<2, 4, 0>(edit rng)
+  check_ends_of_range<3, 5, 0>(edit rng)
+  check_ends_of_range<2, 4, 4>(edit rng)
+  check_ends_of_range<3, 5, 5>(edit rng)
 }

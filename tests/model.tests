@@ -1,5 +1,5 @@
-// The four tests as a textbook gives them: the determinant of a matrix of whole numbers, expanded
-// along its first row. It shares no code with the package.
+// The tests as a textbook gives them: the determinant of a matrix of whole numbers, expanded along
+// its first row. It shares no code with the package.
 
 import big { Integer }
 
@@ -11,17 +11,20 @@ pub fn whole(x: F64) -> Integer {
   if x < 0.0 { size.neg() } else { size }
 }
 
-// Each row is 1 and a point's coordinates. For a circle or a sphere it ends with minus the point's
-// squared length, so that inside is positive.
-fn matrix<d, n>(points: [[F64; d]; n]) -> List<List<Integer>> {
-  points.map(point => {
+// A weight is scaled as a squared length is. It's zero if there are none.
+fn weight_of(weights: [F64], i: Int) -> Integer { whole(weights.get(i) else 0.0).shl(1074) }
+
+// Each row is 1 and a point's coordinates. For a circle or a sphere it ends with the point's
+// weight minus its squared length, so that inside is positive.
+fn matrix<d, n>(points: [[F64; d]; n], weights: [F64]) -> List<List<Integer>> {
+  List.filled_by(n, i => {
     var row: List<Integer> = [Integer.from_int(1)], squares = Integer.from_int(0)
-    for x in point {
+    for x in points[i] {
       row.push(whole(x))
       squares = squares.add(whole(x).mul(whole(x)))
     }
 
-    if n == d + 2 { row.push(squares.neg()) }
+    if n == d + 2 { row.push(weight_of(weights, i).sub(squares)) }
     row
   })
 }
@@ -37,19 +40,26 @@ fn expand(rows: [List<Integer>], columns: [Int]) -> Integer {
   total
 }
 
-fn value<d, n>(points: [[F64; d]; n]) -> Integer {
-  expand(matrix(points), List.filled_by(n, column => column))
+fn value<d, n>(points: [[F64; d]; n], weights: [F64]) -> Integer {
+  expand(matrix(points, weights), List.filled_by(n, column => column))
 }
 
 // Whether the determinant is within `tolerance` of the sum of `parts`.
-pub fn is_near<d, n>(points: [[F64; d]; n], parts: [F64], tolerance: F64) -> Bool {
+pub fn is_near<d, n>(
+  points: [[F64; d]; n],
+  parts: [F64],
+  tolerance: F64,
+  weights: [F64] = [],
+) -> Bool {
   scale = 1074 * (if n == d + 2 { d + 1 } else { d - 1 })
-  var error = value(points)
+  var error = value(points, weights)
   for part in parts { error = error.sub(whole(part).shl(scale)) }
   error.abs().compare(whole(tolerance).shl(scale)) <= 0
 }
 
-pub fn sign<d, n>(points: [[F64; d]; n]) -> Int { value(points).sign() }
+pub fn sign<d, n>(points: [[F64; d]; n], weights: [F64] = []) -> Int {
+  value(points, weights).sign()
+}
 
 // A polynomial in an infinitesimal ε, as a map from each power to its coefficient.
 type Polynomial = Map<Int, Integer>
@@ -81,9 +91,9 @@ fn expand_shifted(rows: [List<Polynomial>], columns: [Int]) -> Polynomial {
 }
 
 // The sign of the determinant once every entry but the ones has its infinitesimal added.
-pub fn shifted_sign<d, n>(points: [[F64; d]; n], numbers: [Int; n]) -> Int {
+pub fn shifted_sign<d, n>(points: [[F64; d]; n], numbers: [Int; n], weights: [F64] = []) -> Int {
   var rows = List<List<Polynomial>>()
-  for i, entries in matrix(points) {
+  for i, entries in matrix(points, weights) {
     rank = numbers.count(other => other < numbers[i])
     var row = entries.map(entry => Map.of_pairs([(0, entry)]))
     for column in 1..n {

@@ -185,6 +185,50 @@ fn whole_round<d, n>(edit points: [[F64; d]; n], edit rng: Rng) {
   }
 }
 
+type Weighing =
+  | equal    // One float of any size.
+  | whole    // Small whole numbers.
+  | species  // Two sizes, as in a crystal.
+  | fitted   // Such that the points would tie, but for rounding.
+  | slight   // Zero, or so small that they only matter near a tie.
+  | shared   // One large weight, give or take its last bits.
+  | extreme  // Drawn from a few floats of any size.
+
+// A sample at any scale, and m weights that are hard to judge it with.
+pub fn draw_weighted<d, n, m>(edit rng: Rng, shape: Shape) -> ([[F64; d]; n], [F64; m]) {
+  points = draw_at_any_scale<d, n>(edit rng, shape)
+  (points, weights_for(points, edit rng))
+}
+
+pub fn weights_for<d, n, m>(points: [[F64; d]; n], edit rng: Rng) -> [F64; m] {
+  var weights = [0.0; m]
+  if m == 0 { return weights }
+
+  size = squared_distance(points[0], points[1])
+  sizes = [size * rng.float(), size * signed(edit rng)]
+  pool = List.filled_by(rng.between(2, 4), _ => any_float(edit rng))
+  (kind, shift) = (Weighing.all[rng.below(Weighing.all.size)], rng.between(10, 140))
+  for i in 0..m {
+    weight = match kind {
+      :equal => pool[0]
+      :whole => F64(rng.between(-2, 2))
+      :species => sizes[rng.below(2)]
+      :fitted => squared_distance(points[i], points[n - 1])
+      :slight => size.ldexp(-shift) * F64(rng.between(-1, 1))
+      :shared => size.ldexp(shift) * (1.0 + F64(rng.between(-2, 2)) * F64.epsilon())
+      :extreme => pool[rng.below(pool.size)]
+    }
+
+    weights[i] = if weight.is_finite() { weight } else { F64.max_value() }
+  }
+
+  weights
+}
+
+fn squared_distance<d>(a: [F64; d], b: [F64; d]) -> F64 {
+  array_of<d, F64>(axis => a[axis] - b[axis]).sum(x => x * x)
+}
+
 // Points that repeat or line up so often that every one of the tie-break's terms gets a turn.
 pub fn draw_degenerate<d, n>(edit rng: Rng) -> [[F64; d]; n] {
   var points = [[0.0; d]; n]
