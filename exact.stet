@@ -15,6 +15,13 @@ pub spec fn whole(x: F64) -> Int {
   if x < 0.0 { -size } else { size }
 }
 
+// A weight is scaled twice, as a squared length is.
+pub spec fn whole_weight(x: F64) -> Int {
+  opaque
+
+  whole(x) * (1 << 1074)
+}
+
 // A test of n points uses the first n columns.
 pub spec data Row { one: Int = 0, x: Int = 0, y: Int = 0, z: Int = 0, w: Int = 0 }
 
@@ -29,6 +36,11 @@ pub spec fn row_at(dimensions: Int, x: Int, y: Int, z: Int) -> Row {
   } else {
     Row { one: 1, x, y, z, w: -(x * x + y * y + z * z) }
   }
+}
+
+// A point's squared length counts as less by its weight.
+pub spec fn heavier(dimensions: Int, a: Row, weight: Int) -> Row {
+  if dimensions == 2 { Row { ..a, z: a.z + weight } } else { Row { ..a, w: a.w + weight } }
 }
 
 // Each of these is expanded along its last column.
@@ -73,13 +85,35 @@ pub spec fn rows_of<d, n>(points: [[F64; d]; n]) -> [Row] {
   points.map(point => row(point))
 }
 
+pub spec fn weighted_rows<d, n, m>(points: [[F64; d]; n], weights: [F64; m]) -> [Row] {
+  opaque
+
+  require m == n
+
+  claim result.size == n
+  claim every i in 0..n {
+    result[i] == heavier(d, row(points[i]), whole_weight(weights[i]))
+  }
+
+  range_list(0, n).map(i => heavier(d, row(points[i]), whole_weight(weights[i])))
+}
+
 pub spec fn value<d, n>(points: [[F64; d]; n]) -> Int { det(rows_of(points)) }
+
+// The same for a call that has m weights, which may be none.
+pub spec fn value_with<d, n, m>(points: [[F64; d]; n], weights: [F64; m]) -> Int {
+  if m == 0 { value(points) } else { det(weighted_rows(points, weights)) }
+}
 
 pub spec fn sign_of(x: Int) -> Int {
   if x > 0 { 1 } else if x < 0 { -1 } else { 0 }
 }
 
 pub spec fn sign<d, n>(points: [[F64; d]; n]) -> Int { sign_of(value(points)) }
+
+pub spec fn sign_with<d, n, m>(points: [[F64; d]; n], weights: [F64; m]) -> Int {
+  sign_of(value_with(points, weights))
+}
 
 // What raising a point's squared length by 1 adds to a circle's or a sphere's determinant.
 pub spec fn raised(rows: [Row], at: Int) -> Int {

@@ -11,6 +11,7 @@
 
 pub module
 
+import ./determinant { no_weights }
 import ./numbers/rough { Rough }
 import ./rounding
 import ./stages { are_finite, is_first_bad }
@@ -48,9 +49,9 @@ NotFinite is Shown {
 pub inline fn side_of_line(a: Point2, b: Point2, c: Point2, numbers: [Int; 3]? = none) -> Answer
     fails NotFinite {
   claim succeeds == are_finite([a, b, c])
-  claim if fails NotFinite { position } { is_first_bad([a, b, c], position) }
+  claim if fails NotFinite { position } { is_first_bad([a, b, c], position, no_weights) }
   claim if succeeds { is_answer([a, b, c], numbers, result) }
-  claim if succeeds and rounding.is_right_for([a, b, c]) { is_exact([a, b, c], result) }
+  claim if succeeds and rounding.is_right_for([a, b, c], no_weights) { is_exact([a, b, c], result) }
   claim if succeeds and rounding.is_right() { has_right_sign([a, b, c], numbers, result.sign) }
   claim never panics except ["deep recursion"]
   claim terminates
@@ -72,9 +73,12 @@ pub inline fn side_of_plane(
   numbers: [Int; 4]? = none,
 ) -> Answer fails NotFinite {
   claim succeeds == are_finite([a, b, c, d])
-  claim if fails NotFinite { position } { is_first_bad([a, b, c, d], position) }
+  claim if fails NotFinite { position } { is_first_bad([a, b, c, d], position, no_weights) }
   claim if succeeds { is_answer([a, b, c, d], numbers, result) }
-  claim if succeeds and rounding.is_right_for([a, b, c, d]) { is_exact([a, b, c, d], result) }
+  claim if succeeds and rounding.is_right_for([a, b, c, d], no_weights) {
+    is_exact([a, b, c, d], result)
+  }
+
   claim if succeeds and rounding.is_right() { has_right_sign([a, b, c, d], numbers, result.sign) }
   claim never panics except ["deep recursion"]
   claim terminates
@@ -96,9 +100,12 @@ pub inline fn in_circle(
   numbers: [Int; 4]? = none,
 ) -> Answer fails NotFinite {
   claim succeeds == are_finite([a, b, c, d])
-  claim if fails NotFinite { position } { is_first_bad([a, b, c, d], position) }
+  claim if fails NotFinite { position } { is_first_bad([a, b, c, d], position, no_weights) }
   claim if succeeds { is_answer([a, b, c, d], numbers, result) }
-  claim if succeeds and rounding.is_right_for([a, b, c, d]) { is_exact([a, b, c, d], result) }
+  claim if succeeds and rounding.is_right_for([a, b, c, d], no_weights) {
+    is_exact([a, b, c, d], result)
+  }
+
   claim if succeeds and rounding.is_right() { has_right_sign([a, b, c, d], numbers, result.sign) }
   claim never panics except ["deep recursion"]
   claim terminates
@@ -121,9 +128,12 @@ pub inline fn in_sphere(
   numbers: [Int; 5]? = none,
 ) -> Answer fails NotFinite {
   claim succeeds == are_finite([a, b, c, d, e])
-  claim if fails NotFinite { position } { is_first_bad([a, b, c, d, e], position) }
+  claim if fails NotFinite { position } { is_first_bad([a, b, c, d, e], position, no_weights) }
   claim if succeeds { is_answer([a, b, c, d, e], numbers, result) }
-  claim if succeeds and rounding.is_right_for([a, b, c, d, e]) { is_exact([a, b, c, d, e], result) }
+  claim if succeeds and rounding.is_right_for([a, b, c, d, e], no_weights) {
+    is_exact([a, b, c, d, e], result)
+  }
+
   claim if succeeds and rounding.is_right() {
     has_right_sign([a, b, c, d, e], numbers, result.sign)
   }

@@ -1,30 +1,32 @@
 // All that the proofs suppose about floats. The prover can't relate a rounded result to the exact
 // one, so the error bounds and the expansions are left to rounding.tests. None of this is built.
 
+import ./determinant { no_weights }
 import ./evident
 import ./exact
 import ./numbers/rough { Rough }
 import ./stages
 
 // Wherever a stage that uses floats answers for these points, it gives the exact sign.
-pub spec fn is_right_for<d, n>(points: [[F64; d]; n]) -> Bool {
-  (rough, sign) = (Rough.of(points), exact.sign(points))
+pub spec fn is_right_for<d, n, m>(points: [[F64; d]; n], weights: [F64; m]) -> Bool {
+  (rough, sign) = (Rough.of(points, weights), exact.sign_with(points, weights))
   (not rough.is_certain() or rough.sign() == sign)
-    and (rough.is_certain()
+    and (m > 0
+      or rough.is_certain()
       or not rough.is_bounded()
       or evident.rounding_makes_up_no_tie(points, rough))
-    and stages.floats_give(sign, points, rough)
+    and stages.floats_give(sign, points, rough, weights)
 }
 
 pub spec fn is_right() -> Bool {
   opaque
 
-  (every points: [[F64; 2]; 3] { is_right_for(points) })
-    and (every points: [[F64; 3]; 4] { is_right_for(points) })
-    and (every points: [[F64; 2]; 4] { is_right_for(points) })
-    and (every points: [[F64; 3]; 5] { is_right_for(points) })
+  (every points: [[F64; 2]; 3] { is_right_for(points, no_weights) })
+    and (every points: [[F64; 3]; 4] { is_right_for(points, no_weights) })
+    and (every points: [[F64; 2]; 4] { is_right_for(points, no_weights) })
+    and (every points: [[F64; 3]; 5] { is_right_for(points, no_weights) })
 }
 
 pub proof fn applies_to<d, n>(points: [[F64; d]; n]) {
-  claim if is_right() { is_right_for(points) }
+  claim if is_right() { is_right_for(points, no_weights) }
 }

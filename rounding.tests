@@ -4,7 +4,7 @@ import ./tests/model
 import ./tests/samples { Shape }
 
 fn check<d, n>(points: [[F64; d]; n]) {
-  tested claim is_right_for(points)
+  tested claim is_right_for(points, no_weights)
 
   // Optimized code, JavaScript and Wasm run no claims, so this is what checks them on these points.
   if points.all(point => point.all(x => x.is_finite())) {

@@ -13,6 +13,7 @@
 
 part proofs/agreement, proofs/lead, proofs/sorting, proofs/swaps, proofs/terms
 
+import ./determinant { no_weights }
 import ./evident { Tie }
 import ./exact { Row, rows_of, sign_of, signed }
 import ./numbers/rough { Rough }
@@ -63,12 +64,17 @@ spec fn is_close_answer<d, n>(
   rough: Rough<d, n>,
   answer: Answer,
 ) -> Bool {
-  require rough.is_of(points)
+  require rough.is_of(points, no_weights)
 
   if evident.tie(points, rough) is not none {
-    follows_from(Answer { sign: 0, stage: stages.stage_of_tie(points) }, numbers, answer)
+    follows_from(
+      Answer { sign: 0, stage: stages.stage_of_tie(points, no_weights) },
+      numbers,
+      answer,
+    )
   } else {
-    stages.settle(points, rough) returns settled and follows_from(settled, numbers, answer)
+    stages.settle(points, rough, no_weights) returns settled
+      and follows_from(settled, numbers, answer)
   }
 }
 
@@ -111,12 +117,13 @@ pub spec fn is_broken_by<d, n>(sign: Int, points: [[F64; d]; n], numbers: [Int; 
 // that the rough bound left open.
 pub inline fn decide<d, n>(points: [[F64; d]; n], numbers: [Int; n]?, rough: Rough<d, n>) -> Answer
     fails NotFinite {
-  proved require rough.is_of(points), not rough.is_certain()
+  proved require rough.is_of(points, no_weights), not rough.is_certain()
 
   // These don't suppose that rounding is right. They have this function to themselves, since a test
   // runs all the claims beside a tested one, and those below are slow to run.
   tested claim if succeeds {
-    stages.big_integer_sign(points) == if result.stage == :tie_break { 0 } else { result.sign }
+    stages.big_integer_sign(points, no_weights)
+      == if result.stage == :tie_break { 0 } else { result.sign }
   }
 
   tested claim if succeeds and result.stage == :tie_break {
@@ -131,18 +138,18 @@ simd fn settle_or_break<d, n>(
   numbers: [Int; n]?,
   rough: Rough<d, n>,
 ) -> Answer fails NotFinite {
-  proved require rough.is_of(points), not rough.is_certain()
+  proved require rough.is_of(points, no_weights), not rough.is_certain()
 
   claim succeeds == are_finite(points)
-  claim if fails NotFinite { position } { is_first_bad(points, position) }
+  claim if fails NotFinite { position } { is_first_bad(points, position, no_weights) }
   claim if succeeds { is_close_answer(points, numbers, rough, result) }
-  claim if succeeds and rounding.is_right_for(points) { is_exact(points, result) }
+  claim if succeeds and rounding.is_right_for(points, no_weights) { is_exact(points, result) }
   claim if succeeds and rounding.is_right() { has_right_sign(points, numbers, result.sign) }
 
   seen = evident.tie(points, rough)
   var stage: Stage? = none
   if seen is none {
-    settled = stages.settle(points, rough)
+    settled = stages.settle(points, rough, no_weights)
     if settled.sign != 0 { return settled }
     stage = settled.stage
   }
@@ -152,7 +159,7 @@ simd fn settle_or_break<d, n>(
     return Answer { sign: break_tie(points, given, tie), stage: :tie_break }
   }
 
-  Answer { sign: 0, stage: stage else stages.stage_of_tie(points) }
+  Answer { sign: 0, stage: stage else stages.stage_of_tie(points, no_weights) }
 }
 
 // The exact sign, for a caller that doesn't need the stage.
@@ -165,10 +172,14 @@ inline fn exact_sign<d, n>(points: [[F64; d]; n]) -> Sign fails NotFinite {
 }
 
 simd fn close_sign<d, n>(points: [[F64; d]; n], rough: Rough<d, n>) -> Sign fails NotFinite {
-  proved require rough.is_of(points)
+  proved require rough.is_of(points, no_weights)
   claim if are_finite(points) { succeeds }
 
-  if evident.tie(points, rough) is not none { 0 } else { stages.settle(points, rough).sign }
+  if evident.tie(points, rough) is not none {
+    0
+  } else {
+    stages.settle(points, rough, no_weights).sign
+  }
 }
 
 pub fn are_distinct<n>(numbers: [Int; n]) -> Bool {

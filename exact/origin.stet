@@ -2,9 +2,19 @@
 
 part of exact
 
-// The row of `to`, if `from` were the origin.
-pub spec fn offset<d>(to: [F64; d], from: [F64; d]) -> Row {
-  row_at(d, gap(to[0], from[0]), gap(to[1], from[1]), gap(to[d - 1], from[d - 1]))
+// A point's row, if the first point were the origin and had no weight.
+pub spec fn offset<d, n, m>(points: [[F64; d]; n], weights: [F64; m], at: Int) -> Row {
+  require 0 <= at < n, m == 0 or m == n
+
+  (to, from) = (points[at], points[0])
+  found = row_at(d, gap(to[0], from[0]), gap(to[1], from[1]), gap(to[d - 1], from[d - 1]))
+  if m == 0 { found } else { heavier(d, found, weight_gap(weights[at], weights[0])) }
+}
+
+pub spec fn weight_gap(to: F64, from: F64) -> Int {
+  opaque
+
+  whole_weight(to) - whole_weight(from)
 }
 
 pub spec fn gap(to: F64, from: F64) -> Int {
@@ -14,24 +24,24 @@ pub spec fn gap(to: F64, from: F64) -> Int {
 }
 
 // The determinant that the code works out, which has the first point as its origin.
-pub spec fn value_from_first<d, n>(points: [[F64; d]; n]) -> Int {
-  (u, v) = (offset(points[1], points[0]), offset(points[2], points[0]))
+pub spec fn value_from_first<d, n, m>(points: [[F64; d]; n], weights: [F64; m]) -> Int {
+  (u, v) = (offset(points, weights, 1), offset(points, weights, 2))
   if n == 3 {
     det3(Row { one: 1 }, u, v)
   } else if n == 4 {
-    det4(Row { one: 1 }, u, v, offset(points[n - 1], points[0]))
+    det4(Row { one: 1 }, u, v, offset(points, weights, n - 1))
   } else {
-    det5(Row { one: 1 }, u, v, offset(points[n - 2], points[0]), offset(points[n - 1], points[0]))
+    det5(Row { one: 1 }, u, v, offset(points, weights, n - 2), offset(points, weights, n - 1))
   }
 }
 
-pub proof fn origin_is_ignored<d, n>(points: [[F64; d]; n]) {
+pub proof fn origin_is_ignored<d, n, m>(points: [[F64; d]; n], weights: [F64; m]) {
   require 2 <= d <= 3, d < n <= d + 2
 
-  claim value_from_first(points) == value(points)
+  claim value_from_first(points, weights) == value_with(points, weights)
 
   (a, b, c) = (row(points[0]), row(points[1]), row(points[2]))
-  prove every i in 0..n { offset(points[i], points[0]) == moved(d, row(points[i]), a) }
+  prove every i in 0..n { offset(points, weights, i) == moved(d, row(points[i]), a) }
   prove moved(d, a, a) == Row { one: 1 }
   if n == 3 {
     moving_line(a, b, c)

@@ -4,31 +4,36 @@
 // certain, the Estimate is too. A circle's or a sphere's comes from the offsets' lengths alone.
 // Like a magnitude, it's an infinity or a NaN if anything overflows, or a coordinate isn't finite.
 
-import ../determinant { degree }
+import ../determinant { degree, no_weights }
 import ../predicates { Sign }
-import ../stages { are_finite, big_integer_sign }
+import ../stages { are_finite_with, big_integer_sign }
 import ./estimate { Estimate, roundoff }
 
 // For a sphere, `limit` is the square of the bound, which saves waiting for a square root.
 pub type Rough<d, n> { pub readonly value: F64, limit: F64 }
 
-pub inline fn Rough.of(points: [[F64; d]; n]) -> Rough<d, n> {
-  claim if result.is_certain() or result.is_bounded() { are_finite(points) }
-  tested claim if result.is_certain() { result.sign() == big_integer_sign(points) }
+pub inline fn Rough.of<d, n, m>(
+  points: [[F64; d]; n],
+  weights: [F64; m] = no_weights,
+) -> Rough<d, n> {
+  claim if result.is_certain() or result.is_bounded() { are_finite_with(points, weights) }
+  tested claim if result.is_certain() { result.sign() == big_integer_sign(points, weights) }
 
-  plain = determinant.of(points, (a, b) => Estimate.difference(a, b, degree(d, n)))
+  plain = determinant.of(points, (a, b) => Estimate.difference(a, b, degree(d, n)), weights)
   limit = if n == d + 1 {
     plain.error_bound()  // A side test's own bound is cheap, and a looser one costs more in misses.
   } else if d == 2 {
-    circle_bound(points)
+    circle_bound(points, weights)
   } else {
-    squared_sphere_bound(points)
+    squared_sphere_bound(points, weights)
   }
 
   Rough { value: plain.value, limit }
 }
 
-pub spec fn Rough.is_of(self, points: [[F64; d]; n]) -> Bool { identical(self, Rough.of(points)) }
+pub spec fn Rough.is_of<d, n, m>(self, points: [[F64; d]; n], weights: [F64; m]) -> Bool {
+  identical(self, Rough.of(points, weights))
+}
 
 pub inline fn Rough.bound(self) -> F64 {
   if n == 5 { @limit.sqrt() } else { @limit }
@@ -45,20 +50,31 @@ pub inline fn Rough.is_certain(self) -> Bool {
 pub inline fn Rough.sign(self) -> Sign { 2 * Int(@value > 0.0) - 1 }
 
 // An area's magnitude is at most the product of two lengths, and so at most the mean of their
-// squares. The Estimate allows for 12 roundings. The doubling makes this overflow before that does.
-inline fn circle_bound<d>(points: [[F64; d]]) -> F64 {
-  (u, v, w) = (squared_length(points, 1), squared_length(points, 2), squared_length(points, 3))
-  (u * v + (u + v) * w) * 2.0 * (6.1 * roundoff)
+// squares. The Estimate allows for 12 roundings, or 13 with weights. The doubling makes this
+// overflow before that does.
+inline fn circle_bound<d, m>(points: [[F64; d]], weights: [F64; m]) -> F64 {
+  (u, v, w) = (reach(points, weights, 1), reach(points, weights, 2), reach(points, weights, 3))
+  factor = if m == 0 { 6.1 } else { 6.6 }
+  (u * v + (u + v) * w) * 2.0 * (factor * roundoff)
 }
 
 // A volume's magnitude is at most 2 / √3 times the product of three lengths (Carlen, Lieb and Loss,
 // "An Inequality of Hadamard Type for Permanents"). So the sphere's is at most that much times the
 // product of all four and their sum, and the Estimate allows for 17 roundings. The sum's square is
-// at most 4 times the sum of the squares, and 17² · 4 / 3 · 4 is 1541.3.
-inline fn squared_sphere_bound<d>(points: [[F64; d]]) -> F64 {
-  (u, v) = (squared_length(points, 1), squared_length(points, 2))
-  (w, p) = (squared_length(points, 3), squared_length(points, 4))
-  (u * v) * (w * p) * (((u + v) + (w + p)) * (1560.0 * roundoff * roundoff))
+// at most 4 times the sum of the squares, and 17² · 4 / 3 · 4 is 1541.3. With weights it allows
+// for 18, which makes that 1728.
+inline fn squared_sphere_bound<d, m>(points: [[F64; d]], weights: [F64; m]) -> F64 {
+  (u, v) = (reach(points, weights, 1), reach(points, weights, 2))
+  (w, p) = (reach(points, weights, 3), reach(points, weights, 4))
+  factor = if m == 0 { 1560.0 } else { 1750.0 }
+  (u * v) * (w * p) * (((u + v) + (w + p)) * (factor * roundoff * roundoff))
+}
+
+// This covers both an offset's squared length and its lift's magnitude, so the bounds use it for
+// either.
+inline fn reach<d, m>(points: [[F64; d]], weights: [F64; m], at: Int) -> F64 {
+  squared = squared_length(points, at)
+  if m == 0 { squared } else { squared + (weights[at] - weights[0]).abs() }
 }
 
 // The determinant has these same operations, so the compiler does them once. What's added keeps the
