@@ -2,7 +2,7 @@
 
 part proofs/evident
 
-import ./determinant { column, degree }
+import ./determinant { column, degree, no_weights }
 import ./exact { Row, rows_of }
 import ./numbers/error_free { two_product, two_sum }
 import ./numbers/rough { Rough }
@@ -43,12 +43,19 @@ pub spec fn rounding_makes_up_no_tie<d, n>(points: [[F64; d]; n], rough: Rough<d
 }
 
 // This is for a call that the rough bound left open. It may miss a tie, but never makes one up.
-pub inline fn tie<d, n>(points: [[F64; d]; n], rough: Rough<d, n>) -> Tie? {
-  claim if result is not none { rough.is_bounded() }
+pub inline fn tie<d, n, m>(
+  points: [[F64; d]; n],
+  rough: Rough<d, n>,
+  weights: [F64; m] = no_weights,
+) -> Tie? {
+  claim if result is not none { m == 0 and rough.is_bounded() }
   claim if result is some(found) { describes(found, points) }
   claim if result is not none and rounding_makes_up_no_tie(points, rough) {
     exact.value(points) == 0
   }
+
+  // Weights can undo a tie that shows in the coordinates.
+  if not weights.is_empty() { return none }
 
   // The bound is only finite if the coordinates are.
   if not rough.is_bounded() { return none }

@@ -7,6 +7,10 @@
 // be inside a triangle and outside its circle, so remove repeats before flipping edges. README.md
 // has a way of meshing that's safe with them.
 //
+// The circle and sphere tests also take `weights`, with one for each point, such as a ball's radius
+// squared. A point's squared length then counts as less by its weight. With unequal weights, a
+// point can be inside a triangle and outside its circle, and so be left out of the mesh.
+//
 // The only recursion that the claims let off is in the library that multiplies big integers.
 
 pub module
@@ -14,8 +18,8 @@ pub module
 import ./determinant { no_weights }
 import ./numbers/rough { Rough }
 import ./rounding
-import ./stages { are_finite, is_first_bad }
-import ./ties { has_right_sign, is_answer, is_exact }
+import ./stages { are_alike, are_finite, are_finite_with, is_first_bad }
+import ./ties { has_right_sign, is_answer, is_exact, is_right_answer }
 
 // The coordinates x and y.
 pub type Point2 = [F64; 2]
@@ -35,12 +39,13 @@ pub type Stage =
 
 pub data Answer { sign: Sign, stage: Stage }
 
-// A point has a NaN or an infinity. `position` is the first such argument, counting from 0.
+// A point has a NaN or an infinity, as a coordinate or as its weight. `position` is the first such
+// point among the arguments, counting from 0.
 pub data NotFinite { position: Int }
 
 NotFinite is Shown {
   fn text(self) -> Text {
-    "the point at position {@position} has a coordinate that isn't finite"
+    "the point at position {@position} has a coordinate or a weight that isn't finite"
   }
 }
 
@@ -50,16 +55,26 @@ pub inline fn side_of_line(a: Point2, b: Point2, c: Point2, numbers: [Int; 3]? =
     fails NotFinite {
   claim succeeds == are_finite([a, b, c])
   claim if fails NotFinite { position } { is_first_bad([a, b, c], position, no_weights) }
-  claim if succeeds { is_answer([a, b, c], numbers, result) }
-  claim if succeeds and rounding.is_right_for([a, b, c], no_weights) { is_exact([a, b, c], result) }
-  claim if succeeds and rounding.is_right() { has_right_sign([a, b, c], numbers, result.sign) }
+  claim if succeeds { is_answer([a, b, c], numbers, result, no_weights) }
+  claim if succeeds and rounding.is_right_for([a, b, c], no_weights) {
+    is_exact([a, b, c], result, no_weights)
+  }
+
+  claim if succeeds and rounding.is_right() {
+    has_right_sign([a, b, c], numbers, result.sign, no_weights)
+  }
+
   claim never panics except ["deep recursion"]
   claim terminates
 
   // What's supposed of all points holds of these.
-  proof rounding.applies_to([a, b, c])
+  proof rounding.applies_to([a, b, c], no_weights)
   rough = Rough.of([a, b, c])
-  if rough.is_certain() { plain(rough.sign()) } else { ties.decide([a, b, c], numbers, rough) }
+  if rough.is_certain() {
+    plain(rough.sign())
+  } else {
+    ties.decide([a, b, c], numbers, rough, no_weights)
+  }
 }
 
 // Gives 1 if d is above the plane through a, b and c, -1 if it's below, and 0 if the four points
@@ -74,51 +89,68 @@ pub inline fn side_of_plane(
 ) -> Answer fails NotFinite {
   claim succeeds == are_finite([a, b, c, d])
   claim if fails NotFinite { position } { is_first_bad([a, b, c, d], position, no_weights) }
-  claim if succeeds { is_answer([a, b, c, d], numbers, result) }
+  claim if succeeds { is_answer([a, b, c, d], numbers, result, no_weights) }
   claim if succeeds and rounding.is_right_for([a, b, c, d], no_weights) {
-    is_exact([a, b, c, d], result)
+    is_exact([a, b, c, d], result, no_weights)
   }
 
-  claim if succeeds and rounding.is_right() { has_right_sign([a, b, c, d], numbers, result.sign) }
+  claim if succeeds and rounding.is_right() {
+    has_right_sign([a, b, c, d], numbers, result.sign, no_weights)
+  }
+
   claim never panics except ["deep recursion"]
   claim terminates
 
   // What's supposed of all points holds of these.
-  proof rounding.applies_to([a, b, c, d])
+  proof rounding.applies_to([a, b, c, d], no_weights)
   rough = Rough.of([a, b, c, d])
-  if rough.is_certain() { plain(rough.sign()) } else { ties.decide([a, b, c, d], numbers, rough) }
+  if rough.is_certain() {
+    plain(rough.sign())
+  } else {
+    ties.decide([a, b, c, d], numbers, rough, no_weights)
+  }
 }
 
 // Gives 1 if d is inside the circle through a, b and c, -1 if it's outside, and 0 if the four
 // points are on one circle or one line. That's when `side_of_line(a, b, c)` is 1. When it's -1,
-// the sign is reversed.
+// the sign is reversed. With weights, a heavier d is further inside.
 pub inline fn in_circle(
   a: Point2,
   b: Point2,
   c: Point2,
   d: Point2,
   numbers: [Int; 4]? = none,
+  weights: [F64; 4]? = none,
 ) -> Answer fails NotFinite {
-  claim succeeds == are_finite([a, b, c, d])
-  claim if fails NotFinite { position } { is_first_bad([a, b, c, d], position, no_weights) }
-  claim if succeeds { is_answer([a, b, c, d], numbers, result) }
-  claim if succeeds and rounding.is_right_for([a, b, c, d], no_weights) {
-    is_exact([a, b, c, d], result)
-  }
-
-  claim if succeeds and rounding.is_right() { has_right_sign([a, b, c, d], numbers, result.sign) }
+  spec points = [a, b, c, d]
+  spec given = weights else [0.0; 4]
+  claim succeeds == are_finite_with(points, given)
+  claim if fails NotFinite { position } { is_first_bad(points, position, given) }
+  claim if succeeds and are_alike(given) { is_right_answer(points, numbers, result, no_weights) }
+  claim if succeeds and not are_alike(given) { is_right_answer(points, numbers, result, given) }
   claim never panics except ["deep recursion"]
   claim terminates
 
+  if weights is some(unequal) and not are_alike(unequal) {
+    proof rounding.applies_to(points, unequal)
+    rough = Rough.of([a, b, c, d], unequal)
+    if rough.is_certain() { return plain(rough.sign()) }
+    return ties.decide([a, b, c, d], numbers, rough, unequal)
+  }
+
   // What's supposed of all points holds of these.
-  proof rounding.applies_to([a, b, c, d])
+  proof rounding.applies_to([a, b, c, d], no_weights)
   rough = Rough.of([a, b, c, d])
-  if rough.is_certain() { plain(rough.sign()) } else { ties.decide([a, b, c, d], numbers, rough) }
+  if rough.is_certain() {
+    plain(rough.sign())
+  } else {
+    ties.decide([a, b, c, d], numbers, rough, no_weights)
+  }
 }
 
 // Gives 1 if e is inside the sphere through a, b, c and d, -1 if it's outside, and 0 if the five
 // points are on one sphere or one plane. That's when `side_of_plane(a, b, c, d)` is 1. When it's
-// -1, the sign is reversed.
+// -1, the sign is reversed. With weights, a heavier e is further inside.
 pub inline fn in_sphere(
   a: Point3,
   b: Point3,
@@ -126,28 +158,31 @@ pub inline fn in_sphere(
   d: Point3,
   e: Point3,
   numbers: [Int; 5]? = none,
+  weights: [F64; 5]? = none,
 ) -> Answer fails NotFinite {
-  claim succeeds == are_finite([a, b, c, d, e])
-  claim if fails NotFinite { position } { is_first_bad([a, b, c, d, e], position, no_weights) }
-  claim if succeeds { is_answer([a, b, c, d, e], numbers, result) }
-  claim if succeeds and rounding.is_right_for([a, b, c, d, e], no_weights) {
-    is_exact([a, b, c, d, e], result)
-  }
-
-  claim if succeeds and rounding.is_right() {
-    has_right_sign([a, b, c, d, e], numbers, result.sign)
-  }
-
+  spec points = [a, b, c, d, e]
+  spec given = weights else [0.0; 5]
+  claim succeeds == are_finite_with(points, given)
+  claim if fails NotFinite { position } { is_first_bad(points, position, given) }
+  claim if succeeds and are_alike(given) { is_right_answer(points, numbers, result, no_weights) }
+  claim if succeeds and not are_alike(given) { is_right_answer(points, numbers, result, given) }
   claim never panics except ["deep recursion"]
   claim terminates
 
+  if weights is some(unequal) and not are_alike(unequal) {
+    proof rounding.applies_to(points, unequal)
+    rough = Rough.of([a, b, c, d, e], unequal)
+    if rough.is_certain() { return plain(rough.sign()) }
+    return ties.decide([a, b, c, d, e], numbers, rough, unequal)
+  }
+
   // What's supposed of all points holds of these.
-  proof rounding.applies_to([a, b, c, d, e])
+  proof rounding.applies_to([a, b, c, d, e], no_weights)
   rough = Rough.of([a, b, c, d, e])
   if rough.is_certain() {
     plain(rough.sign())
   } else {
-    ties.decide([a, b, c, d, e], numbers, rough)
+    ties.decide([a, b, c, d, e], numbers, rough, no_weights)
   }
 }
 

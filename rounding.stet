@@ -1,7 +1,6 @@
 // All that the proofs suppose about floats. The prover can't relate a rounded result to the exact
 // one, so the error bounds and the expansions are left to rounding.tests. None of this is built.
 
-import ./determinant { no_weights }
 import ./evident
 import ./exact
 import ./numbers/rough { Rough }
@@ -18,15 +17,23 @@ pub spec fn is_right_for<d, n, m>(points: [[F64; d]; n], weights: [F64; m]) -> B
     and stages.floats_give(sign, points, rough, weights)
 }
 
+spec fn is_right_for_all<d, n, m>() -> Bool {
+  every points: [[F64; d]; n] {
+    every weights: [F64; m] { is_right_for(points, weights) }
+  }
+}
+
 pub spec fn is_right() -> Bool {
   opaque
 
-  (every points: [[F64; 2]; 3] { is_right_for(points, no_weights) })
-    and (every points: [[F64; 3]; 4] { is_right_for(points, no_weights) })
-    and (every points: [[F64; 2]; 4] { is_right_for(points, no_weights) })
-    and (every points: [[F64; 3]; 5] { is_right_for(points, no_weights) })
+  is_right_for_all<2, 3, 0>()
+    and is_right_for_all<3, 4, 0>()
+    and is_right_for_all<2, 4, 0>()
+    and is_right_for_all<3, 5, 0>()
+    and is_right_for_all<2, 4, 4>()
+    and is_right_for_all<3, 5, 5>()
 }
 
-pub proof fn applies_to<d, n>(points: [[F64; d]; n]) {
-  claim if is_right() { is_right_for(points, no_weights) }
+pub proof fn applies_to<d, n, m>(points: [[F64; d]; n], weights: [F64; m]) {
+  claim if is_right() { is_right_for(points, weights) }
 }

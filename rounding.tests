@@ -1,5 +1,5 @@
 import random { Rng }
-import ./tests/calls { ask }
+import ./tests/calls { ask, no_weights }
 import ./tests/model
 import ./tests/samples { Shape }
 

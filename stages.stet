@@ -30,6 +30,13 @@ pub spec fn is_first_bad<d, m>(points: [[F64; d]], position: Int, weights: [F64;
       or (position < m and not weights[position].is_finite()))
 }
 
+// Whether the weights are one finite float. Only their differences matter, so they then do nothing.
+pub inline fn are_alike<m>(weights: [F64; m]) -> Bool {
+  var all = weights[0].is_finite()
+  for weight in weights[1..] { all &= weight == weights[0] }
+  all
+}
+
 // Each stage after the rough bound's gives this sign, under the condition that it's trusted on.
 pub spec fn floats_give<d, n, m>(
   sign: Int,

@@ -10,6 +10,9 @@
 // which pushes it outside the circle through the others. That too is more for a lower number, and
 // it's infinitely more than any shift. A raise can't push a point out of the circle of a triangle
 // that it's in, unless it's a copy of a corner. Only there does it contradict the side tests.
+//
+// To raise a point is to make it lighter. A raise's coefficient doesn't depend on the weights, so
+// they only come in if every raise fails, as it does when all of the points are flat.
 
 part proofs/agreement, proofs/lead, proofs/sorting, proofs/swaps, proofs/terms
 
@@ -19,7 +22,7 @@ import ./exact { Row, rows_of, sign_of, signed }
 import ./numbers/rough { Rough }
 import ./predicates { Answer, NotFinite, Sign, Stage }
 import ./rounding
-import ./stages { are_finite, is_first_bad }
+import ./stages { are_finite, are_finite_with, is_first_bad }
 
 // A point's place in the order of the numbers. Only the lowest three ever need to be shifted.
 type Rank = Int where 0 <= it <= 2
@@ -28,7 +31,7 @@ type Rank = Int where 0 <= it <= 2
 type Term = [Rank?; 3]
 
 // The terms from the largest down. Those that would repeat an earlier coefficient are left out.
-// After these comes a term that shifts a point along every axis, and whose coefficient is constant.
+// After these comes a term that shifts a point along every axis, and which always settles the tie.
 const terms_2d: List<Term> = [[0, none, none], [none, 0, none], [1, none, none]]
 
 const terms_3d: List<Term> = [
@@ -49,32 +52,33 @@ const terms_3d: List<Term> = [
 
 // How a call's answer follows from the exact one, which doesn't depend on the numbers. The code is
 // too large for the prover to look inside, so the rules in proved.stet rest on this.
-pub spec fn is_answer<d, n>(points: [[F64; d]; n], numbers: [Int; n]?, answer: Answer) -> Bool {
-  rough = Rough.of(points)
+pub spec fn is_answer<d, n, m>(
+  points: [[F64; d]; n],
+  numbers: [Int; n]?,
+  answer: Answer,
+  weights: [F64; m],
+) -> Bool {
+  rough = Rough.of(points, weights)
   if rough.is_certain() {
     answer == Answer { sign: rough.sign(), stage: :plain }
   } else {
-    is_close_answer(points, numbers, rough, answer)
+    is_close_answer(points, numbers, rough, answer, weights)
   }
 }
 
-spec fn is_close_answer<d, n>(
+spec fn is_close_answer<d, n, m>(
   points: [[F64; d]; n],
   numbers: [Int; n]?,
   rough: Rough<d, n>,
   answer: Answer,
+  weights: [F64; m],
 ) -> Bool {
-  require rough.is_of(points, no_weights)
+  require rough.is_of(points, weights)
 
-  if evident.tie(points, rough) is not none {
-    follows_from(
-      Answer { sign: 0, stage: stages.stage_of_tie(points, no_weights) },
-      numbers,
-      answer,
-    )
+  if evident.tie(points, rough, weights) is not none {
+    follows_from(Answer { sign: 0, stage: stages.stage_of_tie(points, weights) }, numbers, answer)
   } else {
-    stages.settle(points, rough, no_weights) returns settled
-      and follows_from(settled, numbers, answer)
+    stages.settle(points, rough, weights) returns settled and follows_from(settled, numbers, answer)
   }
 }
 
@@ -87,98 +91,129 @@ spec fn follows_from<n>(settled: Answer, numbers: [Int; n]?, answer: Answer) -> 
 }
 
 // The sign is the exact one, unless that's zero and the tie was broken.
-pub spec fn is_exact<d, n>(points: [[F64; d]; n], answer: Answer) -> Bool {
-  exact.sign(points) == if answer.stage == :tie_break { 0 } else { answer.sign }
+pub spec fn is_exact<d, n, m>(points: [[F64; d]; n], answer: Answer, weights: [F64; m]) -> Bool {
+  exact.sign_with(points, weights) == if answer.stage == :tie_break { 0 } else { answer.sign }
 }
 
 // The sign is the exact one, or if that's zero and the numbers are distinct, a broken tie's.
-pub spec fn has_right_sign<d, n>(points: [[F64; d]; n], numbers: [Int; n]?, sign: Int) -> Bool {
-  if exact.sign(points) == 0 and numbers is some(given) and are_distinct(given) {
-    sign != 0 and is_broken_by(sign, points, given)
+pub spec fn has_right_sign<d, n, m>(
+  points: [[F64; d]; n],
+  numbers: [Int; n]?,
+  sign: Int,
+  weights: [F64; m],
+) -> Bool {
+  if exact.sign_with(points, weights) == 0 and numbers is some(given) and are_distinct(given) {
+    sign != 0 and is_broken_by(sign, points, given, weights)
   } else {
-    sign == exact.sign(points)
+    sign == exact.sign_with(points, weights)
   }
+}
+
+// All three of those, with what each supposes about rounding.
+pub spec fn is_right_answer<d, n, m>(
+  points: [[F64; d]; n],
+  numbers: [Int; n]?,
+  answer: Answer,
+  weights: [F64; m],
+) -> Bool {
+  is_answer(points, numbers, answer, weights)
+    and (not rounding.is_right_for(points, weights) or is_exact(points, answer, weights))
+    and (not rounding.is_right() or has_right_sign(points, numbers, answer.sign, weights))
 }
 
 // A broken tie has a sign that depends only on the sorted points, and on whether sorting them takes
 // an even number of swaps.
-pub spec fn is_broken_by<d, n>(sign: Int, points: [[F64; d]; n], numbers: [Int; n]) -> Bool {
+pub spec fn is_broken_by<d, n, m>(
+  sign: Int,
+  points: [[F64; d]; n],
+  numbers: [Int; n],
+  weights: [F64; m],
+) -> Bool {
   opaque
 
-  if leading_sign(points, numbers) != 0 {
-    sign == leading_sign(points, numbers)
+  if leading_sign(points, numbers, m > 0) != 0 {
+    sign == leading_sign(points, numbers, m > 0)
   } else {
-    break_tie_in_order(points, numbers) returns _
-      and sign == (break_tie_in_order(points, numbers) catch _ { 0 })
+    break_tie_in_order(points, numbers, weights) returns _
+      and sign == (break_tie_in_order(points, numbers, weights) catch _ { 0 })
   }
 }
 
 // Gives the exact sign, unless that's zero and the points have distinct numbers. This is for a call
 // that the rough bound left open.
-pub inline fn decide<d, n>(points: [[F64; d]; n], numbers: [Int; n]?, rough: Rough<d, n>) -> Answer
-    fails NotFinite {
-  proved require rough.is_of(points, no_weights), not rough.is_certain()
+pub inline fn decide<d, n, m>(
+  points: [[F64; d]; n],
+  numbers: [Int; n]?,
+  rough: Rough<d, n>,
+  weights: [F64; m],
+) -> Answer fails NotFinite {
+  proved require rough.is_of(points, weights), not rough.is_certain()
 
   // These don't suppose that rounding is right. They have this function to themselves, since a test
   // runs all the claims beside a tested one, and those below are slow to run.
   tested claim if succeeds {
-    stages.big_integer_sign(points, no_weights)
+    stages.big_integer_sign(points, weights)
       == if result.stage == :tie_break { 0 } else { result.sign }
   }
 
   tested claim if succeeds and result.stage == :tie_break {
-    numbers is some(given) and result.sign == break_tie_in_order(points, given)
+    numbers is some(given) and result.sign == break_tie_in_order(points, given, weights)
   }
 
-  settle_or_break(points, numbers, rough)
+  settle_or_break(points, numbers, rough, weights)
 }
 
-simd fn settle_or_break<d, n>(
+simd fn settle_or_break<d, n, m>(
   points: [[F64; d]; n],
   numbers: [Int; n]?,
   rough: Rough<d, n>,
+  weights: [F64; m],
 ) -> Answer fails NotFinite {
-  proved require rough.is_of(points, no_weights), not rough.is_certain()
+  proved require rough.is_of(points, weights), not rough.is_certain()
 
-  claim succeeds == are_finite(points)
-  claim if fails NotFinite { position } { is_first_bad(points, position, no_weights) }
-  claim if succeeds { is_close_answer(points, numbers, rough, result) }
-  claim if succeeds and rounding.is_right_for(points, no_weights) { is_exact(points, result) }
-  claim if succeeds and rounding.is_right() { has_right_sign(points, numbers, result.sign) }
+  claim succeeds == are_finite_with(points, weights)
+  claim if fails NotFinite { position } { is_first_bad(points, position, weights) }
+  claim if succeeds { is_close_answer(points, numbers, rough, result, weights) }
+  claim if succeeds and rounding.is_right_for(points, weights) { is_exact(points, result, weights) }
+  claim if succeeds and rounding.is_right() {
+    has_right_sign(points, numbers, result.sign, weights)
+  }
 
-  seen = evident.tie(points, rough)
+  seen = evident.tie(points, rough, weights)
   var stage: Stage? = none
   if seen is none {
-    settled = stages.settle(points, rough, no_weights)
+    settled = stages.settle(points, rough, weights)
     if settled.sign != 0 { return settled }
     stage = settled.stage
   }
 
   if numbers is some(given) and are_distinct(given) {
     tie = seen else Tie { flat_axis: d }
-    return Answer { sign: break_tie(points, given, tie), stage: :tie_break }
+    return Answer { sign: break_tie(points, given, tie, weights), stage: :tie_break }
   }
 
-  Answer { sign: 0, stage: stage else stages.stage_of_tie(points, no_weights) }
+  Answer { sign: 0, stage: stage else stages.stage_of_tie(points, weights) }
 }
 
 // The exact sign, for a caller that doesn't need the stage.
-inline fn exact_sign<d, n>(points: [[F64; d]; n]) -> Sign fails NotFinite {
-  claim if are_finite(points) { succeeds }
-  claim if succeeds and rounding.is_right() { result == exact.sign(points) }
+inline fn exact_sign<d, n, m>(points: [[F64; d]; n], weights: [F64; m] = no_weights) -> Sign
+    fails NotFinite {
+  claim if are_finite_with(points, weights) { succeeds }
+  claim if succeeds and rounding.is_right() { result == exact.sign_with(points, weights) }
 
-  rough = Rough.of(points)
-  if rough.is_certain() { rough.sign() } else { close_sign(points, rough) }
+  rough = Rough.of(points, weights)
+  if rough.is_certain() { rough.sign() } else { close_sign(points, rough, weights) }
 }
 
-simd fn close_sign<d, n>(points: [[F64; d]; n], rough: Rough<d, n>) -> Sign fails NotFinite {
-  proved require rough.is_of(points, no_weights)
-  claim if are_finite(points) { succeeds }
+simd fn close_sign<d, n, m>(points: [[F64; d]; n], rough: Rough<d, n>, weights: [F64; m]) -> Sign
+    fails NotFinite {
+  proved require rough.is_of(points, weights)
+  claim if are_finite_with(points, weights) { succeeds }
 
-  if evident.tie(points, rough) is not none {
+  if evident.tie(points, rough, weights) is not none {
     0
   } else {
-    stages.settle(points, rough, no_weights).sign
+    stages.settle(points, rough, weights).sign
   }
 }
 
@@ -190,12 +225,19 @@ pub fn are_distinct<n>(numbers: [Int; n]) -> Bool {
 
 // Nearly always, what's known of the tie says which term is the first that isn't zero. A term's
 // sign doesn't depend on the points' order, so that one can be tried without sorting them.
-inline fn break_tie<d, n>(points: [[F64; d]; n], numbers: [Int; n], tie: Tie) -> Sign
-    fails NotFinite {
-  proved require are_finite(points), are_distinct(numbers), evident.describes(tie, points)
+inline fn break_tie<d, n, m>(
+  points: [[F64; d]; n],
+  numbers: [Int; n],
+  tie: Tie,
+  weights: [F64; m],
+) -> Sign fails NotFinite {
+  proved require are_finite_with(points, weights),
+    are_distinct(numbers),
+    evident.describes(tie, points)
+  proved require m == 0 or tie == Tie { flat_axis: d }
 
   claim succeeds and result != 0
-  claim if succeeds and rounding.is_right() { is_broken_by(result, points, numbers) }
+  claim if succeeds and rounding.is_right() { is_broken_by(result, points, numbers, weights) }
 
   sign = if n == d + 2 and tie.flat_axis == d {
     // Raising the point that's off a rectangle does nothing, since the others are on a plane.
@@ -204,8 +246,8 @@ inline fn break_tie<d, n>(points: [[F64; d]; n], numbers: [Int; n], tie: Tie) ->
     shifted_term(points, numbers, if tie.flat_axis == d { 0 } else { tie.flat_axis })
   }
 
-  proof if rounding.is_right() and sign != 0 { quick_term_leads(points, numbers, tie, sign) }
-  if sign != 0 { sign } else { break_tie_in_order(points, numbers) }
+  proof if rounding.is_right() and sign != 0 { quick_term_leads(points, numbers, tie, sign, m > 0) }
+  if sign != 0 { sign } else { break_tie_in_order(points, numbers, weights) }
 }
 
 // The position of the lowest number. This is written out so that it becomes conditional moves, as a
@@ -312,32 +354,36 @@ inline fn circle_term(points: [[F64; 2]; 4], numbers: [Int; 4]) -> Sign fails No
 inline fn compare(a: F64, b: F64) -> Sign { Int(a > b) - Int(a < b) }
 
 // Sorts the points and tries every term. This is rare, and `simd` keeps it from being inlined.
-pub simd fn break_tie_in_order<d, n>(points: [[F64; d]; n], numbers: [Int; n]) -> Sign
-    fails NotFinite {
-  claim if are_finite(points) { succeeds }
+pub simd fn break_tie_in_order<d, n, m>(
+  points: [[F64; d]; n],
+  numbers: [Int; n],
+  weights: [F64; m],
+) -> Sign fails NotFinite {
+  claim if are_finite_with(points, weights) { succeeds }
   claim if succeeds { result != 0 }
   claim if succeeds
       and rounding.is_right()
       and are_finite(points)
-      and leading_sign(points, numbers) != 0 {
-    result == leading_sign(points, numbers)
+      and leading_sign(points, numbers, m > 0) != 0 {
+    result == leading_sign(points, numbers, m > 0)
   }
 
-  sign = first_nonzero_term(in_order(points, numbers))
+  sign = first_nonzero_term(in_order(points, numbers), in_order(weights, numbers))
   if inversions(numbers) % 2 == 0 { sign } else { -sign }
 }
 
-pub fn in_order<d, n>(points: [[F64; d]; n], numbers: [Int; n]) -> [[F64; d]; n] {
-  claim if are_finite(points) { are_finite(result) }
+// Sorts the points, or their weights, of which there may be none.
+pub fn in_order<T: Plain, m, n>(items: [T; m], numbers: [Int; n]) -> [T; m] {
+  claim are_among(result, items)
   claim if are_distinct(numbers) {
-    every i in 0..n { identical(result[rank_of(numbers, numbers[i])], points[i]) }
+    every i in 0..m { identical(result[rank_of(numbers, numbers[i])], items[i]) }
   }
 
-  var sorted = copy points
-  for i in 0..n {
-    invariant if are_finite(points) { are_finite(sorted) }
+  var sorted = copy items
+  for i in 0..m {
+    invariant are_among(sorted, items)
 
-    sorted[rank_of(numbers, numbers[i])] = points[i]
+    sorted[rank_of(numbers, numbers[i])] = items[i]
   }
 
   sorted
@@ -359,52 +405,55 @@ fn larger_before<n>(numbers: [Int; n], at: Size) -> Int {
 }
 
 // The points are in the order of their numbers, and their own determinant is zero.
-fn first_nonzero_term<d, n>(points: [[F64; d]; n]) -> Sign fails NotFinite {
-  claim if are_finite(points) { succeeds }
+fn first_nonzero_term<d, n, m>(points: [[F64; d]; n], weights: [F64; m]) -> Sign fails NotFinite {
+  claim if are_finite_with(points, weights) { succeeds }
   claim if succeeds { result != 0 }
-  claim if succeeds and lead_decides(points) { result == lead(points) }
+  claim if succeeds and lead_decides(points, m > 0) { result == lead(points, m > 0) }
 
   // If the points are flat along an axis, a term is zero unless it shifts one of them along it.
   flat = evident.flat_axis(points)
   if n == d + 2 and flat == d {
-    raised = first_raised_term(points)
+    raised = first_raised_term(points, is_weighted: m > 0)
     if raised != 0 { return raised }
   }
 
   spec axis = if flat == d { 0 } else { flat }
   for at, term in if d == 2 { terms_2d[..] } else { terms_3d[..] } {
-    invariant if lead_decides(points) { at <= axis }
+    invariant if lead_decides(points, m > 0) { at <= axis }
 
     // The first terms shift the first point along each axis in turn.
     prove if at < d { shifts_first_along(term, at) }
     if flat < d and term[flat] is none { continue }
     (stand_ins, direction) = substitute(points, term)
-    proof if lead_decides(points) { stand_ins_lead(points, stand_ins, direction, axis) }
-    var sign = exact_sign(stand_ins)
-    if n == d + 2 and sign == 0 { sign = first_raised_term(stand_ins) }
+    proof if lead_decides(points, m > 0) { stand_ins_lead(points, stand_ins, direction, axis) }
+    var sign = exact_sign(stand_ins, weights)
+    if n == d + 2 and sign == 0 { sign = first_raised_term(stand_ins, is_weighted: m > 0) }
     if sign != 0 { return direction * sign }
   }
 
-  if d == 2 { -1 } else { 1 }
+  // By now the last two points are at one place. The term that shifts all the others is their
+  // difference in weight, and if that's zero too, the first of them is raised.
+  is_heavier = m > 0 and weights[m - 2] > weights[m - 1]
+  negated(if d == 2 { -1 } else { 1 }, Int(is_heavier))
 }
 
 // The terms that also raise one of these points. Each one's coefficient is a side test of the other
 // points. Raising a stand-in only repeats an earlier term, which was zero. The last point is left
 // out, as its coefficient is zero if the rest are.
-simd fn first_raised_term<d, n>(points: [[F64; d]; n]) -> Sign fails NotFinite {
+simd fn first_raised_term<d, n>(points: [[F64; d]; n], is_weighted: Bool) -> Sign fails NotFinite {
   proved require n == d + 2
 
   claim if are_finite(points) { succeeds }
   claim if succeeds and rounding.is_right() {
-    result == first_raise(rows_of(points), 0, raises_tried(points))
+    result == first_raise(rows_of(points), 0, raises_tried(points, is_weighted))
   }
 
   for raised in 0..n - 1 {
-    invariant raised <= raises_tried(points)
+    invariant raised <= raises_tried(points, is_weighted)
 
     // If any term isn't zero, the points are on a true circle or sphere. Then d - 1 zeros would put
-    // three of them on a line, which takes a repeated point.
-    if raised == d - 1 and not has_repeat(points) { break }
+    // three of them on a line, which takes a repeated point, or weights.
+    if raised == d - 1 and not is_weighted and not has_repeat(points) { break }
     sign = raised_term(points, raised)
     if sign != 0 { return sign }
   }
@@ -421,7 +470,8 @@ fn has_repeat<d, n>(points: [[F64; d]; n]) -> Bool {
 // A term's coefficient is the determinant with each shifted point's row replaced by its axis. A
 // copy of the last point that's moved along that axis stands in for such a row, so the ordinary
 // test gives the coefficient's sign, once it's multiplied by the directions of those moves. The
-// move also changes the squared length, but that only adds an earlier term, which was zero.
+// move also changes the squared length, but that only adds an earlier term, which was zero. For the
+// same reason, it doesn't matter what a stand-in weighs.
 fn substitute<d, n>(points: [[F64; d]; n], term: Term) -> ([[F64; d]; n], Sign) {
   claim if are_finite(points) { are_finite(result.0) }
   claim result.1 != 0

@@ -9,7 +9,7 @@ pub proof fn copies_go_by_number<d, n>(points: [[F64; d]; n], numbers: [Int; n],
 
   spec turn = sign_of(exact.side(rows_of(points)))
   claim every sign: Sign {
-    if has_right_sign(points, some(numbers), sign) {
+    if has_right_sign(points, some(numbers), sign, no_weights) {
       sign == if numbers[n - 1] > numbers[corner] { turn } else { -turn }
     }
   }
@@ -18,7 +18,7 @@ pub proof fn copies_go_by_number<d, n>(points: [[F64; d]; n], numbers: [Int; n],
   exact.copy_ties(rows_of(points), corner)
   ranks_follow_numbers(numbers)
   prove points[n - 1] == points[corner] and has_repeat(points)
-  raise_leads(points, numbers, if numbers[n - 1] > numbers[corner] { corner } else { n - 1 })
+  raise_leads(points, numbers, if numbers[n - 1] > numbers[corner] { corner } else { n - 1 }, false)
 }
 
 pub proof fn inside_cell_is_inside<d, n>(points: [[F64; d]; n]) {

@@ -3,29 +3,31 @@
 part of ties
 
 // The sign from the first terms that could matter, for points in the order of their numbers. It's 0
-// if those are all zero.
-spec fn lead<d, n>(points: [[F64; d]; n]) -> Int {
+// if those are all zero. With weights, it only covers the raises, which don't depend on them.
+spec fn lead<d, n>(points: [[F64; d]; n], is_weighted: Bool) -> Int {
   opaque
 
   flat = evident.flat_axis(points)
   if n == d + 2 and flat == d {
-    first_raise(rows_of(points), 0, raises_tried(points))
+    first_raise(rows_of(points), 0, raises_tried(points, is_weighted))
+  } else if is_weighted {
+    0
   } else {
     shift_sign(rows_of(points), 0, 1, if flat == d { 0 } else { flat })
   }
 }
 
-spec fn lead_decides<d, n>(points: [[F64; d]; n]) -> Bool {
-  rounding.is_right() and are_finite(points) and lead(points) != 0
+spec fn lead_decides<d, n>(points: [[F64; d]; n], is_weighted: Bool) -> Bool {
+  rounding.is_right() and are_finite(points) and lead(points, is_weighted) != 0
 }
 
 // The sign from the first terms, for points in any order.
-pub spec fn leading_sign<d, n>(points: [[F64; d]; n], numbers: [Int; n]) -> Int {
-  signed(lead(in_order(points, numbers)), inversions(numbers))
+pub spec fn leading_sign<d, n>(points: [[F64; d]; n], numbers: [Int; n], is_weighted: Bool) -> Int {
+  signed(lead(in_order(points, numbers), is_weighted), inversions(numbers))
 }
 
-spec fn raises_tried<d, n>(points: [[F64; d]; n]) -> Int {
-  if has_repeat(points) { n - 1 } else { d - 1 }
+spec fn raises_tried<d, n>(points: [[F64; d]; n], is_weighted: Bool) -> Int {
+  if is_weighted or has_repeat(points) { n - 1 } else { d - 1 }
 }
 
 spec fn first_raise(rows: [Row], from: Int, to: Int) -> Int {
@@ -71,7 +73,7 @@ proof fn stand_ins_lead<d, n>(
     shift_sign(rows_of(points), 0, 1, axis) != 0
 
   spec sign = if n == d + 2 and exact.sign(stand_ins) == 0 {
-    first_raise(rows_of(stand_ins), 0, raises_tried(stand_ins))
+    first_raise(rows_of(stand_ins), 0, raises_tried(stand_ins, false))
   } else {
     exact.sign(stand_ins)
   }
@@ -97,12 +99,19 @@ proof fn stand_ins_lead<d, n>(
     prove rows.with_item_at(0, exact.unit(axis)).with_item_at(1, exact.lift(n))
       == lifted.with_item_at(0, exact.unit(axis))
     prove sign == direction * sign_of(exact.shifted(lifted, 0, axis)) by {
-      unfold first_raise(rows_of(stand_ins), 0, raises_tried(stand_ins)) 2
+      unfold first_raise(rows_of(stand_ins), 0, raises_tried(stand_ins, false)) 2
     }
   }
 }
 
-proof fn quick_term_leads<d, n>(points: [[F64; d]; n], numbers: [Int; n], tie: Tie, sign: Int) {
+proof fn quick_term_leads<d, n>(
+  points: [[F64; d]; n],
+  numbers: [Int; n],
+  tie: Tie,
+  sign: Int,
+  is_weighted: Bool,
+) {
+  require not is_weighted or (n == d + 2 and tie.flat_axis == d)
   require are_finite(points), are_distinct(numbers), evident.describes(tie, points), sign != 0
   require sign
     == if n == d + 2 and tie.flat_axis == d {
@@ -116,26 +125,31 @@ proof fn quick_term_leads<d, n>(points: [[F64; d]; n], numbers: [Int; n], tie: T
       )
     }
 
-  claim leading_sign(points, numbers) == sign
+  claim leading_sign(points, numbers, is_weighted) == sign
 
   if n == d + 2 and tie.flat_axis == d {
-    raise_leads(points, numbers, lowest_except(numbers, tie.off_rectangle))
+    raise_leads(points, numbers, lowest_except(numbers, tie.off_rectangle), is_weighted)
   } else {
     shift_leads(points, numbers, if tie.flat_axis == d { 0 } else { tie.flat_axis })
   }
 }
 
 // The lowest-numbered point whose raise matters decides, if it's among those that are tried.
-pub proof fn raise_leads<d, n>(points: [[F64; d]; n], numbers: [Int; n], at: Int) {
+pub proof fn raise_leads<d, n>(
+  points: [[F64; d]; n],
+  numbers: [Int; n],
+  at: Int,
+  is_weighted: Bool,
+) {
   require n == d + 2, are_finite(points), are_distinct(numbers), 0 <= at < n
   require exact.raised(rows_of(points), at) != 0
   require every i in 0..n {
     numbers[i] >= numbers[at] or exact.raised(rows_of(points), i) == 0
   }
 
-  require rank_of(numbers, numbers[at]) < if has_repeat(points) { n - 1 } else { d - 1 }
+  require rank_of(numbers, numbers[at]) < raises_tried(points, is_weighted)
 
-  claim leading_sign(points, numbers) == sign_of(exact.raised(rows_of(points), at))
+  claim leading_sign(points, numbers, is_weighted) == sign_of(exact.raised(rows_of(points), at))
 
   (sorted, rank) = (in_order(points, numbers), rank_of(numbers, numbers[at]))
   rows = rows_of(sorted)
@@ -146,7 +160,7 @@ pub proof fn raise_leads<d, n>(points: [[F64; d]; n], numbers: [Int; n], at: Int
   }
 
   sorting_keeps_repeat(points, numbers)
-  first_raise_is(rows, 0, rank, raises_tried(sorted))
+  first_raise_is(rows, 0, rank, raises_tried(sorted, is_weighted))
   flat = evident.flat_axis(sorted)
   if flat != d {
     evident.flat_rows(sorted, flat)
@@ -168,7 +182,7 @@ proof fn shift_leads<d, n>(points: [[F64; d]; n], numbers: [Int; n], axis: Int) 
   require are_finite(points), are_distinct(numbers), may_shift(points, axis)
   require shift_sign(rows_of(points), lowest(numbers), second_lowest(numbers), axis) != 0
 
-  claim leading_sign(points, numbers)
+  claim leading_sign(points, numbers, false)
     == shift_sign(rows_of(points), lowest(numbers), second_lowest(numbers), axis)
 
   (sorted, first, second) = (in_order(points, numbers), lowest(numbers), second_lowest(numbers))
@@ -195,5 +209,5 @@ proof fn shift_leads<d, n>(points: [[F64; d]; n], numbers: [Int; n], axis: Int) 
 
   if evident.is_flat(points, axis) { sorting_keeps_flat(points, numbers, axis) }
   prove flat == axis or (flat == d and n == d + 1 and axis == 0)
-  prove lead(sorted) == shift_sign(rows, 0, 1, axis)
+  prove lead(sorted, false) == shift_sign(rows, 0, 1, axis)
 }

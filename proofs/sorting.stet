@@ -2,6 +2,12 @@
 
 part of ties
 
+spec fn are_among<T: Exact>(found: [T], items: [T]) -> Bool {
+  every k in 0..found.size {
+    any i in 0..items.size { identical(found[k], items[i]) }
+  }
+}
+
 // The position of the number that has this rank.
 spec fn position_of<n>(numbers: [Int; n], rank: Int) -> Int {
   opaque

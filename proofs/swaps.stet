@@ -15,8 +15,8 @@ pub proof fn swap_flips<d, n>(
   claim are_finite(swapped), exact.sign(swapped) == -exact.sign(points)
   claim every before: Sign {
     every after: Sign {
-      if has_right_sign(points, some(numbers), before)
-          and has_right_sign(swapped, some(renumbered), after) {
+      if has_right_sign(points, some(numbers), before, no_weights)
+          and has_right_sign(swapped, some(renumbered), after, no_weights) {
         after == -before
       }
     }
@@ -29,17 +29,18 @@ pub proof fn swap_flips<d, n>(
     swap_changes_parity(numbers, renumbered, i, j)
     swap_keeps_sorted(points, numbers, swapped, renumbered, i, j)
     slow_way_flips(points, numbers, swapped, renumbered, i, j)
-    prove leading_sign(swapped, renumbered) == -leading_sign(points, numbers)
+    prove leading_sign(swapped, renumbered, false) == -leading_sign(points, numbers, false)
     prove every before: Sign {
       every after: Sign {
-        if is_broken_by(before, points, numbers) and is_broken_by(after, swapped, renumbered) {
+        if is_broken_by(before, points, numbers, no_weights)
+            and is_broken_by(after, swapped, renumbered, no_weights) {
           after == -before
         }
       }
     } by {
-      unfold is_broken_by(before, points, numbers)
-      unfold is_broken_by(after, swapped, renumbered)
-      cases leading_sign(points, numbers) == 0
+      unfold is_broken_by(before, points, numbers, no_weights)
+      unfold is_broken_by(after, swapped, renumbered, no_weights)
+      cases leading_sign(points, numbers, false) == 0
     }
   }
 }
@@ -55,8 +56,8 @@ proof fn slow_way_flips<d, n>(
 ) {
   require are_distinct(numbers), is_swap(points, swapped, i, j), is_swap(numbers, renumbered, i, j)
 
-  claim if break_tie_in_order(points, numbers) returns before
-      and break_tie_in_order(swapped, renumbered) returns after {
+  claim if break_tie_in_order(points, numbers, no_weights) returns before
+      and break_tie_in_order(swapped, renumbered, no_weights) returns after {
     after == -before
   }
 

@@ -3,15 +3,22 @@
 import predicates { Answer, in_circle, in_sphere, side_of_line, side_of_plane }
 import ./samples { array_of }
 
-// Calls the function that takes n points in d dimensions.
-pub fn ask<d, n>(points: [[F64; d]; n], numbers: [Int; n]? = none) -> Answer {
+pub const no_weights: [F64; 0] = []
+
+// Calls the function that takes n points in d dimensions, with m weights.
+pub fn ask<d, n, m>(
+  points: [[F64; d]; n],
+  numbers: [Int; n]? = none,
+  weights: [F64; m] = no_weights,
+) -> Answer {
+  given = if m == 0 { none } else { some(weights) }
   if d == 2 {
     flat = points.map(point => [point[0], point[1]])
     if n == 3 {
       return side_of_line(flat[0], flat[1], flat[2], resized(numbers))
     }
 
-    return in_circle(flat[0], flat[1], flat[2], flat[3], resized(numbers))
+    return in_circle(flat[0], flat[1], flat[2], flat[3], resized(numbers), resized(given))
   }
 
   solid = points.map(point => [point[0], point[1], point[2]])
@@ -19,11 +26,11 @@ pub fn ask<d, n>(points: [[F64; d]; n], numbers: [Int; n]? = none) -> Answer {
     return side_of_plane(solid[0], solid[1], solid[2], solid[3], resized(numbers))
   }
 
-  in_sphere(solid[0], solid[1], solid[2], solid[3], solid[4], resized(numbers))
+  in_sphere(solid[0], solid[1], solid[2], solid[3], solid[4], resized(numbers), resized(given))
 }
 
 // The two sizes are the same wherever this runs, but their types don't say so.
-fn resized<n, m>(numbers: [Int; n]?) -> [Int; m]? {
-  given = try numbers
+fn resized<T: Plain, n, m>(items: [T; n]?) -> [T; m]? {
+  given = try items
   some(array_of(i => given[i]))
 }
