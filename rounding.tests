@@ -3,17 +3,19 @@ import ./tests/calls { ask, no_weights }
 import ./tests/model
 import ./tests/samples { Shape }
 
-fn check<d, n>(points: [[F64; d]; n]) {
-  tested claim is_right_for(points, no_weights)
+fn check<d, n, m>(points: [[F64; d]; n], weights: [F64; m] = no_weights) {
+  tested claim is_right_for(points, weights)
 
   // Optimized code, JavaScript and Wasm run no claims, so this is what checks them on these points.
-  if points.all(point => point.all(x => x.is_finite())) {
-    expect (points, ask(points).sign) == (points, model.sign(points))
+  if points.all(point => point.all(x => x.is_finite())) and weights.all(x => x.is_finite()) {
+    expect (points, weights, ask(points, none, weights).sign)
+      == (points, weights, model.sign(points, weights))
   }
 }
 
-fn check_samples<d, n>(edit rng: Rng, shape: Shape) {
-  check(samples.draw_at_any_scale<d, n>(edit rng, shape))
+fn check_samples<d, n, m>(edit rng: Rng, shape: Shape) {
+  (points, weights) = samples.draw_weighted<d, n, m>(edit rng, shape)
+  check(points, weights)
 }
 
 test "each stage that uses floats is right, even where an earlier one would have answered" (
@@ -21,30 +23,35 @@ test "each stage that uses floats is right, even where an earlier one would have
 ) {
   var rng = random.new(seed)
   for shape in Shape.all {
-    check_samples<2, 3>(edit rng, shape)
-    check_samples<3, 4>(edit rng, shape)
-    check_samples<2, 4>(edit rng, shape)
-    check_samples<3, 5>(edit rng, shape)
+    check_samples<2, 3, 0>(edit rng, shape)
+    check_samples<3, 4, 0>(edit rng, shape)
+    check_samples<2, 4, 0>(edit rng, shape)
+    check_samples<3, 5, 0>(edit rng, shape)
+    check_samples<2, 4, 4>(edit rng, shape)
+    check_samples<3, 5, 5>(edit rng, shape)
   }
 }
 
 // A nudge of the right size puts a tie just inside or outside a stage's bound.
-fn check_nudged<d, n>(edit rng: Rng) {
+fn check_nudged<d, n, m>(edit rng: Rng) {
   shape = [Shape.rounded, Shape.tied, Shape.lattice][rng.below(3)]
   var points = samples.draw_at_any_scale<d, n>(edit rng, shape)
+  weights = samples.weights_for<d, n, m>(points, edit rng)
   (i, axis) = (rng.below(n), rng.below(d))
   largest = points.map(point => point[axis].abs()).max() else 0.0
   points[i][axis] -= largest.ldexp(-rng.between(36, 110))
-  check(points)
+  check(points, weights)
 }
 
 test "each is right about a tie that's nudged by any amount" (seed: u64) {
   var rng = random.new(seed)
   for _ in 0..5 {
-    check_nudged<2, 3>(edit rng)
-    check_nudged<3, 4>(edit rng)
-    check_nudged<2, 4>(edit rng)
-    check_nudged<3, 5>(edit rng)
+    check_nudged<2, 3, 0>(edit rng)
+    check_nudged<3, 4, 0>(edit rng)
+    check_nudged<2, 4, 0>(edit rng)
+    check_nudged<3, 5, 0>(edit rng)
+    check_nudged<2, 4, 4>(edit rng)
+    check_nudged<3, 5, 5>(edit rng)
   }
 }
 
@@ -62,14 +69,35 @@ test "each is right about the nearest misses, at every scale" {
   }
 }
 
+// The points tie, so the determinant is the weight's last bit times a small cell's size.
+test "each is right about the slightest weights, at every scale" {
+  start = each(-1074, -550, -26, 498)
+  for power in start..start + 524 by 3 {
+    weight = F64(1.0).ldexp(power)
+    over = weight.nextafter(F64.infinity())
+    for x in [F64(1.0).ldexp(-152), 0.1, F64(1.0).ldexp(199), weight.sqrt()] {
+      check([[0.0, 0.0], [x, 0.0], [x, x], [0.0, x]], [0.0, weight, over, 0.0])
+      check(
+        [[0.0, 0.0, 0.0], [x, 0.0, 0.0], [0.0, x, 0.0], [0.0, 0.0, x], [x, x, 0.0]],
+        [0.0, weight, 0.0, 0.0, over],
+      )
+    }
+  }
+}
+
 // If what's supposed were false of any points at all, the proofs that suppose it would say nothing.
-fn check_spoiled<d, n>(edit rng: Rng, shape: Shape, bad: F64) {
+fn check_spoiled<d, n, m>(edit rng: Rng, shape: Shape, bad: F64) {
   var points = samples.draw_at_any_scale<d, n>(edit rng, shape)
+  var weights = samples.weights_for<d, n, m>(points, edit rng)
   for _ in 0..rng.between(1, 5) {
-    points[rng.below(n)][rng.below(d)] = bad.copysign(rng.normal())
+    if m > 0 and rng.chance(0.5) {
+      weights[rng.below(m)] = bad.copysign(rng.normal())
+    } else {
+      points[rng.below(n)][rng.below(d)] = bad.copysign(rng.normal())
+    }
   }
 
-  check(points)
+  check(points, weights)
 }
 
 test "each is right or silent about NaNs, infinities and the largest floats" (
@@ -78,9 +106,11 @@ test "each is right or silent about NaNs, infinities and the largest floats" (
 ) {
   var rng = random.new(seed)
   for bad in [F64.nan(), F64.infinity(), F64.max_value()] {
-    check_spoiled<2, 3>(edit rng, shape, bad)
-    check_spoiled<3, 4>(edit rng, shape, bad)
-    check_spoiled<2, 4>(edit rng, shape, bad)
-    check_spoiled<3, 5>(edit rng, shape, bad)
+    check_spoiled<2, 3, 0>(edit rng, shape, bad)
+    check_spoiled<3, 4, 0>(edit rng, shape, bad)
+    check_spoiled<2, 4, 0>(edit rng, shape, bad)
+    check_spoiled<3, 5, 0>(edit rng, shape, bad)
+    check_spoiled<2, 4, 4>(edit rng, shape, bad)
+    check_spoiled<3, 5, 5>(edit rng, shape, bad)
   }
 }

@@ -10,27 +10,33 @@ import ./model
 import ./plain
 import ./samples { Shape, array_of }
 
-fn check_call<d, n>(points: [[F64; d]; n], edit rng: Rng) {
+fn check_call<d, n, m>(points: [[F64; d]; n], edit rng: Rng) {
   numbers = samples.distinct_numbers<n>(edit rng)
-  (exact, broken) = (ask(points), ask(points, numbers))
-  expect (points, exact.sign) == (points, model.sign(points))
-  expect (points, exact) == (points, plain.decide(points, none))
-  expect (points, numbers, broken) == (points, numbers, plain.decide(points, numbers))
+  weights = samples.weights_for<d, n, m>(points, edit rng)
+  (exact, broken) = (ask(points, none, weights), ask(points, numbers, weights))
+  expect (points, weights, exact.sign) == (points, weights, model.sign(points, weights))
+  expect (points, weights, exact) == (points, weights, plain.decide(points, none, weights))
+  expect (points, numbers, weights, broken)
+    == (points, numbers, weights, plain.decide(points, numbers, weights))
 
   // A repeated number breaks no tie, only the numbers' order matters, and -0.0 is the same as 0.0.
   var repeated = copy numbers
   repeated[rng.between(1, n - 1)] = numbers[0]
-  expect ask(points, repeated) == exact
-  expect ask(points, array_of<n, Int>(i => numbers.count(other => other < numbers[i]))) == broken
-  expect ask(with_some_replaced(points, edit rng, x => if x == 0.0 { -x } else { x }), numbers)
+  expect ask(points, repeated, weights) == exact
+  expect ask(points, array_of<n, Int>(i => numbers.count(other => other < numbers[i])), weights)
     == broken
+  expect ask(
+    with_some_replaced(points, edit rng, x => if x == 0.0 { -x } else { x }),
+    numbers,
+    weights,
+  ) == broken
 
   // Equal infinities mustn't look like a tie.
   bad = [F64.nan(), F64.infinity(), -F64.infinity()][rng.below(3)]
   spoiled = with_some_replaced(points, edit rng, _ => bad)
   if spoiled.find_where(point => point.any(x => not x.is_finite())) is some(first) {
-    expect ask(spoiled) fails NotFinite { position } and position == first
-    expect ask(spoiled, numbers) fails NotFinite { position } and position == first
+    expect ask(spoiled, none, weights) fails NotFinite { position } and position == first
+    expect ask(spoiled, numbers, weights) fails NotFinite { position } and position == first
   }
 }
 
@@ -48,22 +54,24 @@ fn with_some_replaced<d, n>(
   }))
 }
 
-fn check_calls<d, n>(edit rng: Rng) {
+fn check_calls<d, n, m>(edit rng: Rng) {
   for shape in Shape.all {
-    check_call(samples.draw_at_any_scale<d, n>(edit rng, shape), edit rng)
+    check_call<d, n, m>(samples.draw_at_any_scale<d, n>(edit rng, shape), edit rng)
   }
 
   for _ in 0..3 {
-    check_call(samples.draw_degenerate<d, n>(edit rng), edit rng)
+    check_call<d, n, m>(samples.draw_degenerate<d, n>(edit rng), edit rng)
   }
 }
 
 test "hard, repeated and bad points get the right answers, with numbers or without" {
   var rng = random.new(u64(each(0..40)))
-  check_calls<2, 3>(edit rng)
-  check_calls<3, 4>(edit rng)
-  check_calls<2, 4>(edit rng)
-  check_calls<3, 5>(edit rng)
+  check_calls<2, 3, 0>(edit rng)
+  check_calls<3, 4, 0>(edit rng)
+  check_calls<2, 4, 0>(edit rng)
+  check_calls<3, 5, 0>(edit rng)
+  check_calls<2, 4, 4>(edit rng)
+  check_calls<3, 5, 5>(edit rng)
 }
 
 // A test is inlined in its caller's loop, and the compiler may then do several calls at once.

@@ -3,52 +3,58 @@
 import random { Rng }
 import ../bench/clouds { Cloud }
 import ../bench/mesher { Mesh }
-import ./calls { ask }
+import ./calls { ask, no_weights }
 import ./plain
 import ./samples { Shape, array_of }
 
-fn check_same<d, n>(points: [[F64; d]; n], numbers: [Int; n]) {
-  expect (points, ask(points)) == (points, plain.decide(points, none))
-  expect (points, numbers, ask(points, numbers)) == (points, numbers, plain.decide(points, numbers))
+fn check_same<d, n, m>(points: [[F64; d]; n], numbers: [Int; n], weights: [F64; m] = no_weights) {
+  expect (points, weights, ask(points, none, weights))
+    == (points, weights, plain.decide(points, none, weights))
+  expect (points, numbers, weights, ask(points, numbers, weights))
+    == (points, numbers, weights, plain.decide(points, numbers, weights))
 }
 
-fn check_samples<d, n>(edit rng: Rng) {
+fn check_samples<d, n, m>(edit rng: Rng) {
   for shape in Shape.all {
-    check_same(
-      samples.draw_at_any_scale<d, n>(edit rng, shape),
-      samples.distinct_numbers<n>(edit rng),
-    )
+    (points, weights) = samples.draw_weighted<d, n, m>(edit rng, shape)
+    check_same(points, samples.distinct_numbers<n>(edit rng), weights)
   }
 
-  check_same(samples.draw_degenerate<d, n>(edit rng), samples.distinct_numbers<n>(edit rng))
+  degenerate = samples.draw_degenerate<d, n>(edit rng)
+  numbers = samples.distinct_numbers<n>(edit rng)
+  check_same(degenerate, numbers, samples.weights_for<d, n, m>(degenerate, edit rng))
 }
 
 test "hard samples get the plain version's answers" (seed: u64) {
   var rng = random.new(seed)
-  check_samples<2, 3>(edit rng)
-  check_samples<3, 4>(edit rng)
-  check_samples<2, 4>(edit rng)
-  check_samples<3, 5>(edit rng)
+  check_samples<2, 3, 0>(edit rng)
+  check_samples<3, 4, 0>(edit rng)
+  check_samples<2, 4, 0>(edit rng)
+  check_samples<3, 5, 0>(edit rng)
+  check_samples<2, 4, 4>(edit rng)
+  check_samples<3, 5, 5>(edit rng)
 }
 
 // A nudge of any size takes a tie across each stage's bound.
-fn check_nudges<d, n>(edit rng: Rng, shape: Shape) {
-  points = samples.draw_at_any_scale<d, n>(edit rng, shape)
+fn check_nudges<d, n, m>(edit rng: Rng, shape: Shape) {
+  (points, weights) = samples.draw_weighted<d, n, m>(edit rng, shape)
   (i, axis, numbers) = (rng.below(n), rng.below(d), samples.distinct_numbers<n>(edit rng))
   for power in 36..54 {
     var nudged = copy points
     nudged[i][axis] -= nudged[i][axis].ldexp(-power)
-    check_same(nudged, numbers)
+    check_same(nudged, numbers, weights)
   }
 }
 
 test "calls on both sides of an error bound get the plain version's answers" (seed: u64) {
   var rng = random.new(seed)
   shape = [Shape.rounded, Shape.tied, Shape.lattice][rng.below(3)]
-  check_nudges<2, 3>(edit rng, shape)
-  check_nudges<3, 4>(edit rng, shape)
-  check_nudges<2, 4>(edit rng, shape)
-  check_nudges<3, 5>(edit rng, shape)
+  check_nudges<2, 3, 0>(edit rng, shape)
+  check_nudges<3, 4, 0>(edit rng, shape)
+  check_nudges<2, 4, 0>(edit rng, shape)
+  check_nudges<3, 5, 0>(edit rng, shape)
+  check_nudges<2, 4, 4>(edit rng, shape)
+  check_nudges<3, 5, 5>(edit rng, shape)
 }
 
 fn check_calls<d, n>(points: [[F64; d]], calls: [[u32; n]]) {
