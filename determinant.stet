@@ -3,8 +3,8 @@
 //
 // Throughout the package, a call has n points in d dimensions, and m weights. With d + 1 points and
 // no weights it's a side test. With d + 2 points it's a circle or sphere test, and has a weight for
-// each point or for none. These are all known when the program is built, so a call without weights
-// pays nothing for them.
+// each point or for none. With two weights it's a nearer test, and the third point is the place.
+// These sizes are known when the program is built, so a call without weights pays nothing for them.
 
 pub trait Arithmetic: Owned {
   plus(self, other: Self) -> Self
@@ -24,6 +24,10 @@ pub inline fn of<T: Arithmetic, d, n, m>(
   difference: fn(F64, F64) -> T,
   weights: [F64; m] = no_weights,
 ) -> T {
+  if m == 2 {
+    return nearer(points, difference).less_weight(weights[1], weights[0])
+  }
+
   if d == 2 {
     (u, v) = (offset2(points, 1, difference), offset2(points, 2, difference))
     if n == 3 { area(u, v) } else { circle(u, v, offset2(points, 3, difference), weights) }
@@ -82,7 +86,7 @@ pub inline fn sum_of_terms<T: Arithmetic>(points: Int, term_at: fn(Int) -> T) ->
 
 // How many differences are multiplied together in each of the determinant's terms.
 pub inline fn degree(dimensions: Int, points: Int) -> Int {
-  if points == dimensions + 1 { dimensions } else { dimensions + 2 }
+  if points == dimensions + 2 { points } else { points - 1 }
 }
 
 inline fn offset2<T: Arithmetic, d>(
@@ -142,4 +146,20 @@ inline fn sphere<T: Arithmetic, m>(
   from_w = lift(w, weights, 2).times(volume(u[2], v[2], p[2], vp, up, uv))
   from_p = lift(p, weights, 3).times(volume(u[2], v[2], w[2], vw, uw, uv))
   from_u.minus(from_v).plus(from_w.minus(from_p))
+}
+
+// How much less the third point's squared distance is to the first than to the second. Each axis's
+// difference of squares is factored, so a call is still clear when the place is far from both.
+inline fn nearer<T: Arithmetic, d>(points: [[F64; d]], difference: fn(F64, F64) -> T) -> T {
+  flat = nearer_along(points, 0, difference).plus(nearer_along(points, 1, difference))
+  if d == 2 { flat } else { flat.plus(nearer_along(points, 2, difference)) }
+}
+
+inline fn nearer_along<T: Arithmetic, d>(
+  points: [[F64; d]],
+  axis: Int,
+  difference: fn(F64, F64) -> T,
+) -> T {
+  (a, b, q) = (points[0][axis], points[1][axis], points[2][axis])
+  difference(a, b).times(difference(q, a).plus(difference(q, b)))
 }

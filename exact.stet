@@ -1,7 +1,7 @@
 // What "the sign that exact arithmetic gives" means, for claims to use. None of this is built.
 //
-// Each test is the determinant of a matrix of whole numbers with a row for each point, as a
-// textbook gives it. It shares no code with the package.
+// A nearer test compares two powers. Each other test is the determinant of a matrix of whole
+// numbers with a row for each point, as a textbook gives it. It shares no code with the package.
 
 part exact/cells, exact/minors, exact/order, exact/origin, exact/zeros
 
@@ -102,7 +102,22 @@ pub spec fn value<d, n>(points: [[F64; d]; n]) -> Int { det(rows_of(points)) }
 
 // The same for a call that has m weights, which may be none.
 pub spec fn value_with<d, n, m>(points: [[F64; d]; n], weights: [F64; m]) -> Int {
-  if m == 0 { value(points) } else { det(weighted_rows(points, weights)) }
+  if m == 0 {
+    value(points)
+  } else if m == 2 {
+    power(points[2], points[1], weights[1]) - power(points[2], points[0], weights[0])
+  } else {
+    det(weighted_rows(points, weights))
+  }
+}
+
+// A place's power to a point is their squared distance, minus the point's weight.
+pub spec fn power<d>(place: [F64; d], point: [F64; d], weight: F64) -> Int {
+  opaque
+
+  (x, y) = (whole(place[0]) - whole(point[0]), whole(place[1]) - whole(point[1]))
+  z = if d == 2 { 0 } else { whole(place[d - 1]) - whole(point[d - 1]) }
+  x * x + y * y + z * z - whole_weight(weight)
 }
 
 pub spec fn sign_of(x: Int) -> Int {

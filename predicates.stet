@@ -1,4 +1,4 @@
-// Always-correct side, circle and sphere tests on floating-point coordinates.
+// Always-correct side, circle, sphere and nearer tests on floating-point coordinates.
 //
 // Each test gives the sign that exact arithmetic would, for any finite coordinates. To break
 // ties, pass `numbers`, with one for each point, such as its index in your list. Distinctly
@@ -7,9 +7,9 @@
 // be inside a triangle and outside its circle, so remove repeats before flipping edges. README.md
 // has a way of meshing that's safe with them.
 //
-// The circle and sphere tests also take `weights`, with one for each point, such as a ball's radius
-// squared. A point's squared length then counts as less by its weight. With unequal weights, a
-// point can be inside a triangle and outside its circle, and so be left out of the mesh.
+// The circle, sphere and nearer tests also take `weights`, with one for each point, such as a
+// ball's radius squared. A point's squared length then counts as less by its weight. With unequal
+// weights, a point can be inside a triangle and outside its circle, and so be left out of the mesh.
 //
 // The only recursion that the claims let off is in the library that multiplies big integers.
 
@@ -19,7 +19,7 @@ import ./determinant { no_weights }
 import ./numbers/rough { Rough }
 import ./rounding
 import ./stages { are_alike, are_finite, are_finite_with, is_first_bad }
-import ./ties { has_right_sign, is_answer, is_exact, is_right_answer }
+import ./ties { has_right_sign, is_answer, is_exact, is_nearer_answer, is_right_answer }
 
 // The coordinates x and y.
 pub type Point2 = [F64; 2]
@@ -183,6 +183,56 @@ pub inline fn in_sphere(
     plain(rough.sign())
   } else {
     ties.decide([a, b, c, d, e], numbers, rough, no_weights)
+  }
+}
+
+// Gives 1 if a is nearer than b to the place q, -1 if b is, and 0 if neither is. That goes by q's
+// power to each, which is their squared distance minus the point's weight. The numbers and weights
+// are a's and b's, and in a tie the higher number is the nearer.
+pub inline fn nearer_in_plane(
+  a: Point2,
+  b: Point2,
+  q: Point2,
+  numbers: [Int; 2]? = none,
+  weights: [F64; 2]? = none,
+) -> Answer fails NotFinite {
+  spec given = weights else [0.0; 2]
+  claim succeeds == are_finite_with([a, b, q], given)
+  claim if fails NotFinite { position } { is_first_bad([a, b, q], position, given) }
+  claim if succeeds { is_nearer_answer([a, b, q], numbers, result, given) }
+  claim never panics except ["deep recursion"]
+  claim terminates
+
+  both = weights else [0.0; 2]
+  rough = Rough.of([a, b, q], both)
+  if rough.is_certain() {
+    plain(rough.sign())
+  } else {
+    ties.decide_nearer([a, b, q], numbers, rough, both)
+  }
+}
+
+// The same as `nearer_in_plane`, for points in space.
+pub inline fn nearer_in_space(
+  a: Point3,
+  b: Point3,
+  q: Point3,
+  numbers: [Int; 2]? = none,
+  weights: [F64; 2]? = none,
+) -> Answer fails NotFinite {
+  spec given = weights else [0.0; 2]
+  claim succeeds == are_finite_with([a, b, q], given)
+  claim if fails NotFinite { position } { is_first_bad([a, b, q], position, given) }
+  claim if succeeds { is_nearer_answer([a, b, q], numbers, result, given) }
+  claim never panics except ["deep recursion"]
+  claim terminates
+
+  both = weights else [0.0; 2]
+  rough = Rough.of([a, b, q], both)
+  if rough.is_certain() {
+    plain(rough.sign())
+  } else {
+    ties.decide_nearer([a, b, q], numbers, rough, both)
   }
 }
 

@@ -32,6 +32,8 @@ pub spec fn is_right() -> Bool {
     and is_right_for_all<3, 5, 0>()
     and is_right_for_all<2, 4, 4>()
     and is_right_for_all<3, 5, 5>()
+    and is_right_for_all<2, 3, 2>()
+    and is_right_for_all<3, 3, 2>()
 }
 
 pub proof fn applies_to<d, n, m>(points: [[F64; d]; n], weights: [F64; m]) {

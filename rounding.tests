@@ -29,14 +29,16 @@ test "each stage that uses floats is right, even where an earlier one would have
     check_samples<3, 5, 0>(edit rng, shape)
     check_samples<2, 4, 4>(edit rng, shape)
     check_samples<3, 5, 5>(edit rng, shape)
+    check_samples<2, 3, 2>(edit rng, shape)
+    check_samples<3, 3, 2>(edit rng, shape)
   }
 }
 
 // A nudge of the right size puts a tie just inside or outside a stage's bound.
 fn check_nudged<d, n, m>(edit rng: Rng) {
   shape = [Shape.rounded, Shape.tied, Shape.lattice][rng.below(3)]
-  var points = samples.draw_at_any_scale<d, n>(edit rng, shape)
-  weights = samples.weights_for<d, n, m>(points, edit rng)
+  (drawn, weights) = samples.draw_weighted<d, n, m>(edit rng, shape)
+  var points = copy drawn
   (i, axis) = (rng.below(n), rng.below(d))
   largest = points.map(point => point[axis].abs()).max() else 0.0
   points[i][axis] -= largest.ldexp(-rng.between(36, 110))
@@ -52,20 +54,24 @@ test "each is right about a tie that's nudged by any amount" (seed: u64) {
     check_nudged<3, 5, 0>(edit rng)
     check_nudged<2, 4, 4>(edit rng)
     check_nudged<3, 5, 5>(edit rng)
+    check_nudged<2, 3, 2>(edit rng)
+    check_nudged<3, 3, 2>(edit rng)
   }
 }
 
 // Random scales seldom land on the few where a guard against underflow or overflow is all that
 // stands between a miss and a tie. In these, the determinant is in the products' very last bits.
 test "each is right about the nearest misses, at every scale" {
-  start = each(-1020, -510, 0, 510)
-  for power in start..start + 510 {
+  start = -1020 + 255 * each(0..8)
+  for power in start..start + 255 {
     x = F64(1.0).ldexp(power)
     (over, under) = (x * (1.0 + F64.epsilon()), x * (1.0 - F64.epsilon()))
     check([[0.0, 0.0], [over, x], [x, under]])
     check([[0.0, 0.0, 0.0], [over, x, 0.0], [x, under, 0.0], [x, x, over]])
     check([[x, 0.0], [0.0, x], [-x, 0.0], [x.ldexp(-52), -x]])
     check([[x, 0.0, 0.0], [0.0, x, 0.0], [-x, 0.0, 0.0], [0.0, 0.0, x], [x.ldexp(-52), 0.0, -x]])
+    check([[x, 0.0], [x.ldexp(-52), -x], [0.0, 0.0]], [0.0, 0.0])
+    check([[over, under, x], [x, x, x], [0.0, 0.0, 0.0]], [0.0, 0.0])
   }
 }
 
@@ -76,6 +82,7 @@ test "each is right about the slightest weights, at every scale" {
     weight = F64(1.0).ldexp(power)
     over = weight.nextafter(F64.infinity())
     for x in [F64(1.0).ldexp(-152), 0.1, F64(1.0).ldexp(199), weight.sqrt()] {
+      check([[x, 0.0], [0.0, x], [x, x]], [weight, over])
       check([[0.0, 0.0], [x, 0.0], [x, x], [0.0, x]], [0.0, weight, over, 0.0])
       check(
         [[0.0, 0.0, 0.0], [x, 0.0, 0.0], [0.0, x, 0.0], [0.0, 0.0, x], [x, x, 0.0]],
@@ -112,5 +119,7 @@ test "each is right or silent about NaNs, infinities and the largest floats" (
     check_spoiled<3, 5, 0>(edit rng, shape, bad)
     check_spoiled<2, 4, 4>(edit rng, shape, bad)
     check_spoiled<3, 5, 5>(edit rng, shape, bad)
+    check_spoiled<2, 3, 2>(edit rng, shape, bad)
+    check_spoiled<3, 3, 2>(edit rng, shape, bad)
   }
 }

@@ -85,7 +85,8 @@ pub inline fn settle<d, n, m>(
   }
 
   if n == 3 {
-    // A line's rough bound was its estimate's, and its two terms are too few to gain by an anchor.
+    // A line or nearer test's rough bound was its estimate's, and it has too few terms to gain by
+    // an anchor.
     closer = Compensated.determinant(points, weights)
     if not closer.is_certain(estimate_of(points, weights)) {
       return settle_exactly(points, weights)
@@ -184,8 +185,14 @@ inline fn are_in_range<d, n, m>(points: [[F64; d]; n], weights: [F64; m]) -> Boo
     for x in point { all &= expansion.is_in_range(x, degree(d, n)) }
   }
 
-  for weight in weights { all &= expansion.is_weight_in_range(weight, degree(d, n)) }
-  all
+  if m == 0 { return all }
+
+  var all_weights = true
+  for weight in weights {
+    all_weights &= expansion.is_weight_in_range(weight, degree(d, n))
+  }
+
+  all & (all_weights | are_alike(weights))
 }
 
 fn leading_term<d, n, m>(points: [[F64; d]; n], weights: [F64; m]) -> F64 {

@@ -13,5 +13,7 @@ test "the stages find a weighted sign without the rough bound's help" (seed: u64
   for shape in Shape.all {
     check_weighted<2, 4, 4>(edit rng, shape)
     check_weighted<3, 5, 5>(edit rng, shape)
+    check_weighted<2, 3, 2>(edit rng, shape)
+    check_weighted<3, 3, 2>(edit rng, shape)
   }
 }

@@ -121,6 +121,28 @@ pub spec fn is_right_answer<d, n, m>(
     and (not rounding.is_right() or has_right_sign(points, numbers, answer.sign, weights))
 }
 
+// What `is_right_answer` says of the other tests.
+pub spec fn is_nearer_answer<d>(
+  points: [[F64; d]; 3],
+  numbers: [Int; 2]?,
+  answer: Answer,
+  weights: [F64; 2],
+) -> Bool {
+  rough = Rough.of(points, weights)
+  is_from_stages = if rough.is_certain() {
+    answer == Answer { sign: rough.sign(), stage: :plain }
+  } else {
+    stages.settle(points, rough, weights) returns settled
+      and settled.stage != :tie_break
+      and follows_from(settled, numbers, answer)
+  }
+
+  is_from_stages
+    and (answer.stage != :tie_break
+      or (numbers is some(given) and answer.sign == sign_of(given[0] - given[1])))
+    and (not rounding.is_right_for(points, weights) or is_exact(points, answer, weights))
+}
+
 // A broken tie has a sign that depends only on the sorted points, and on whether sorting them takes
 // an even number of swaps.
 pub spec fn is_broken_by<d, n, m>(
@@ -193,6 +215,28 @@ simd fn settle_or_break<d, n, m>(
   }
 
   Answer { sign: 0, stage: stage else stages.stage_of_tie(points, weights) }
+}
+
+// The same for a nearer test, whose numbers are those of its first two points. The lower-numbered
+// one counts as lighter, which settles every tie.
+pub simd fn decide_nearer<d>(
+  points: [[F64; d]; 3],
+  numbers: [Int; 2]?,
+  rough: Rough<d, 3>,
+  weights: [F64; 2],
+) -> Answer fails NotFinite {
+  proved require rough.is_of(points, weights), not rough.is_certain()
+
+  claim succeeds == are_finite_with(points, weights)
+  claim if fails NotFinite { position } { is_first_bad(points, position, weights) }
+  claim if succeeds { is_nearer_answer(points, numbers, result, weights) }
+
+  settled = stages.settle(points, rough, weights)
+  if settled.sign == 0 and numbers is some(given) and are_distinct(given) {
+    return Answer { sign: 2 * Int(given[0] > given[1]) - 1, stage: :tie_break }
+  }
+
+  settled
 }
 
 // The exact sign, for a caller that doesn't need the stage.

@@ -34,6 +34,8 @@ test "the exact determinant is within the bound, and is the value if nothing was
     check_bound<3, 5, 0>(edit rng, shape)
     check_bound<2, 4, 4>(edit rng, shape)
     check_bound<3, 5, 5>(edit rng, shape)
+    check_bound<2, 3, 2>(edit rng, shape)
+    check_bound<3, 3, 2>(edit rng, shape)
   }
 }
 

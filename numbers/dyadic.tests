@@ -22,4 +22,6 @@ test "weights are scaled as squared lengths are" (seed: u64, shape: Shape) {
   var rng = random.new(seed)
   check_weighted<2, 4, 4>(edit rng, shape)
   check_weighted<3, 5, 5>(edit rng, shape)
+  check_weighted<2, 3, 2>(edit rng, shape)
+  check_weighted<3, 3, 2>(edit rng, shape)
 }

@@ -87,4 +87,6 @@ test "a determinant is exact at both ends of the range" (seed: u64) {
   check_ends_of_range<3, 5, 0>(edit rng)
   check_ends_of_range<2, 4, 4>(edit rng)
   check_ends_of_range<3, 5, 5>(edit rng)
+  check_ends_of_range<2, 3, 2>(edit rng)
+  check_ends_of_range<3, 3, 2>(edit rng)
 }

@@ -20,8 +20,9 @@ pub inline fn Rough.of<d, n, m>(
   tested claim if result.is_certain() { result.sign() == big_integer_sign(points, weights) }
 
   plain = determinant.of(points, (a, b) => Estimate.difference(a, b, degree(d, n)), weights)
-  limit = if n == d + 1 {
-    plain.error_bound()  // A side test's own bound is cheap, and a looser one costs more in misses.
+  limit = if n <= d + 1 {
+    // A side or nearer test's own bound is cheap, and a looser one costs more in misses.
+    plain.error_bound()
   } else if d == 2 {
     circle_bound(points, weights)
   } else {

@@ -1,11 +1,14 @@
-// Lets one generic test cover all four of the package's functions.
+// Lets one generic test cover all of the package's functions.
 
-import predicates { Answer, in_circle, in_sphere, side_of_line, side_of_plane }
+import predicates {
+  Answer, in_circle, in_sphere, nearer_in_plane, nearer_in_space, side_of_line, side_of_plane,
+}
 import ./samples { array_of }
 
 pub const no_weights: [F64; 0] = []
 
-// Calls the function that takes n points in d dimensions, with m weights.
+// Calls the function that takes n points in d dimensions, with m weights. A nearer test has two
+// weights, and uses the first two numbers.
 pub fn ask<d, n, m>(
   points: [[F64; d]; n],
   numbers: [Int; n]? = none,
@@ -14,6 +17,10 @@ pub fn ask<d, n, m>(
   given = if m == 0 { none } else { some(weights) }
   if d == 2 {
     flat = points.map(point => [point[0], point[1]])
+    if m == 2 {
+      return nearer_in_plane(flat[0], flat[1], flat[2], resized(numbers), resized(given))
+    }
+
     if n == 3 {
       return side_of_line(flat[0], flat[1], flat[2], resized(numbers))
     }
@@ -22,6 +29,10 @@ pub fn ask<d, n, m>(
   }
 
   solid = points.map(point => [point[0], point[1], point[2]])
+  if m == 2 {
+    return nearer_in_space(solid[0], solid[1], solid[2], resized(numbers), resized(given))
+  }
+
   if n == 4 {
     return side_of_plane(solid[0], solid[1], solid[2], solid[3], resized(numbers))
   }
@@ -29,7 +40,7 @@ pub fn ask<d, n, m>(
   in_sphere(solid[0], solid[1], solid[2], solid[3], solid[4], resized(numbers), resized(given))
 }
 
-// The two sizes are the same wherever this runs, but their types don't say so.
+// There are enough items wherever this runs, but their types don't say so.
 fn resized<T: Plain, n, m>(items: [T; n]?) -> [T; m]? {
   given = try items
   some(array_of(i => given[i]))

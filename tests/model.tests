@@ -40,7 +40,23 @@ fn expand(rows: [List<Integer>], columns: [Int]) -> Integer {
   total
 }
 
+// Their squared distance, minus the point's weight.
+fn power<d>(place: [F64; d], point: [F64; d], weight: Integer) -> Integer {
+  var total = weight.neg()
+  for axis in 0..d {
+    total = total.add(whole(place[axis]).sub(whole(point[axis])).pow(2))
+  }
+
+  total
+}
+
+// With two weights it's a nearer test, and the third point is the place.
 fn value<d, n>(points: [[F64; d]; n], weights: [F64]) -> Integer {
+  if weights.size == 2 {
+    return power(points[2], points[1], weight_of(weights, 1))
+      .sub(power(points[2], points[0], weight_of(weights, 0)))
+  }
+
   expand(matrix(points, weights), List.filled_by(n, column => column))
 }
 
@@ -51,7 +67,7 @@ pub fn is_near<d, n>(
   tolerance: F64,
   weights: [F64] = [],
 ) -> Bool {
-  scale = 1074 * (if n == d + 2 { d + 1 } else { d - 1 })
+  scale = 1074 * (if n == d + 2 { n - 1 } else { n - 2 })
   var error = value(points, weights)
   for part in parts { error = error.sub(whole(part).shl(scale)) }
   error.abs().compare(whole(tolerance).shl(scale)) <= 0

@@ -23,7 +23,7 @@ pub fn decide<d, n, m>(
   exact
 }
 
-fn settle<d, n, m>(points: [[F64; d]; n], weights: [F64; m]) -> Answer {
+pub fn settle<d, n, m>(points: [[F64; d]; n], weights: [F64; m]) -> Answer {
   for position, point in points {
     if not point.all(x => x.is_finite()) { fail NotFinite { position } }
     if weights.get(position) is some(x) and not x.is_finite() { fail NotFinite { position } }

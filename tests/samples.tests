@@ -196,8 +196,22 @@ type Weighing =
 
 // A sample at any scale, and m weights that are hard to judge it with.
 pub fn draw_weighted<d, n, m>(edit rng: Rng, shape: Shape) -> ([[F64; d]; n], [F64; m]) {
-  points = draw_at_any_scale<d, n>(edit rng, shape)
+  points = if m == 2 {
+    draw_for_nearer<d, n>(edit rng, shape)
+  } else {
+    draw_at_any_scale<d, n>(edit rng, shape)
+  }
+
   (points, weights_for(points, edit rng))
+}
+
+// Two points of a circle's or a sphere's sample, and a place. Some shapes are centered on the
+// origin, and any two points' middle is a tie until it's rounded.
+fn draw_for_nearer<d, n>(edit rng: Rng, shape: Shape) -> [[F64; d]; n] {
+  round = draw_at_any_scale<d, d + 2>(edit rng, shape)
+  middle: [F64; d] = array_of(axis => round[0][axis] / 2.0 + round[1][axis] / 2.0)
+  place = [round[2], [0.0; d], middle][rng.below(3)]
+  array_of(i => [round[0], round[1], place][i])
 }
 
 pub fn weights_for<d, n, m>(points: [[F64; d]; n], edit rng: Rng) -> [F64; m] {

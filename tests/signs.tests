@@ -19,6 +19,8 @@ test "every sign is the exact one" (seed: u64) {
     check_exact<3, 5, 0>(edit rng, shape)
     check_exact<2, 4, 4>(edit rng, shape)
     check_exact<3, 5, 5>(edit rng, shape)
+    check_exact<2, 3, 2>(edit rng, shape)
+    check_exact<3, 3, 2>(edit rng, shape)
   }
 }
 
@@ -92,6 +94,8 @@ test "a NaN or an infinity is refused wherever it is" (seed: u64, shape: Shape) 
     check_refused<3, 5, 0>(edit rng, shape, bad)
     check_refused<2, 4, 4>(edit rng, shape, bad)
     check_refused<3, 5, 5>(edit rng, shape, bad)
+    check_refused<2, 3, 2>(edit rng, shape, bad)
+    check_refused<3, 3, 2>(edit rng, shape, bad)
   }
 }
 
@@ -119,6 +123,8 @@ test "coordinates from 1e-45 to 1e60, and weights from 1e-90 to 1e120, need no b
   check_without_big_integers<3, 5, 0>(edit rng)
   check_without_big_integers<2, 4, 4>(edit rng)
   check_without_big_integers<3, 5, 5>(edit rng)
+  check_without_big_integers<2, 3, 2>(edit rng)
+  check_without_big_integers<3, 3, 2>(edit rng)
 }
 
 fn check_clear<d, n, m>(edit rng: Rng) {
@@ -135,5 +141,7 @@ test "a clear call is plain at any scale, however large a weight its points shar
   for _ in 0..1000 {
     check_clear<2, 4, 4>(edit rng)
     check_clear<3, 5, 5>(edit rng)
+    check_clear<2, 3, 2>(edit rng)
+    check_clear<3, 3, 2>(edit rng)
   }
 }
