@@ -60,28 +60,45 @@ fn exact_side<d>(points: [[F64; d]], chosen: [Int]) -> Int {
   ask(array_of<d + 1, [F64; d]>(i => points[chosen[i]])).sign
 }
 
+fn weighted_sign<d>(points: [[F64; d]], weights: [F64], chosen: [Int]) -> Int {
+  if weights.is_empty() { return sign<d, d + 2>(points, chosen) }
+  numbers: [Int; d + 2] = array_of(i => chosen[i])
+  given: [F64; d + 2] = array_of(i => weights[chosen[i]])
+  ask(array_of<d + 2, [F64; d]>(i => points[chosen[i]]), numbers, given).sign
+}
+
 // The way of meshing that's safe with repeated points. Only the circle or sphere test gets numbers,
 // and flat cells are left out.
-fn solid_cells<d>(points: [[F64; d]]) -> List<List<Int>> {
+fn solid_cells<d>(points: [[F64; d]], weights: [F64] = []) -> List<List<Int>> {
   all = List.filled_by(points.size, number => number)
   choices(points.size, d + 1).filter(cell => {
     side = exact_side(points, cell)
     side != 0
-      and all.all(other => cell.has(other) or sign<d, d + 2>(points, cell + [other]) == -side)
+      and all.all(
+        other => cell.has(other) or weighted_sign(points, weights, cell + [other]) == -side
+      )
   })
 }
 
 // The points have small whole coordinates, so a weighted average of them is exact.
-fn check_solid_mesh<d>(points: [[F64; d]]) {
+fn check_solid_mesh<d>(points: [[F64; d]], weights: [F64] = []) {
   all = List.filled_by(points.size, number => number)
-  cells = solid_cells(points)
+  cells = solid_cells(points, weights)
   if choices(points.size, d + 1).all(cell => exact_side(points, cell) == 0) {
     expect cells.is_empty()
     return
   }
 
-  highest_copies = all.filter(number => not points[number + 1..].has(points[number]))
-  expect all.filter(number => cells.any(cell => cell.has(number))) == highest_copies
+  used = all.filter(number => cells.any(cell => cell.has(number)))
+  if weights.is_empty() {
+    expect used == all.filter(number => not points[number + 1..].has(points[number]))
+  } else {
+    // Any point may be hidden, and all of a point's copies but one have to be.
+    for number in used {
+      copies = all.filter(other => points[other] == points[number])
+      expect copies.max_by(other => (weights[other], other)) == number
+    }
+  }
 
   // A cell's face has one cell on each side that has any points. So the cells cover all parts of
   // the hull the same number of times.
@@ -145,4 +162,78 @@ test "a 3 by 3 by 3 grid is filled however it's numbered, and every point is use
   cells = solid_cells(grid)
   expect cells.sum(cell => six_times_volume(grid, cell)) == 6.0 * 8.0
   expect every number in 0..27 { cells.any(cell => cell.has(number)) }
+}
+
+// Whole weights keep many ties, and slight ones are lost in any sum. The heavy ones hide points.
+fn draw_weights(edit rng: Rng, count: Int) -> List<F64> {
+  (step, shared) = ([1.0, 0.1, 5e-324, 1e300][rng.below(4)], [0.0, 0.0, 4e15][rng.below(3)])
+  most = rng.between(1, 4)
+  List.filled_by(count, _ => shared + step * F64(rng.between(0, most)))
+}
+
+fn is_nearer<d>(points: [[F64; d]], weights: [F64], a: Int, b: Int, place: [F64; d]) -> Bool {
+  ask([points[a], points[b], place], [a, b, 0], [weights[a], weights[b]]).sign == 1
+}
+
+// Returns the point that's nearer to the place than every other.
+fn check_owner<d>(points: [[F64; d]], weights: [F64], cells: [List<Int>], place: [F64; d]) -> Int {
+  all = List.filled_by(points.size, number => number)
+  owners = all.filter(a => all.all(b => a == b or is_nearer(points, weights, a, b, place)))
+  expect owners.size == 1
+  expect cells.is_empty() or cells.any(cell => cell.has(owners[0]))
+
+  // A walk can only stop at the owner. Nor can it go around, since each step is to a point that's
+  // nearer than more of the others.
+  wins = all.map(a => all.count(b => is_nearer(points, weights, a, b, place)))
+  for at in all.filter(number => cells.any(cell => cell.has(number))) {
+    steps = all.filter(
+      next => cells.any(cell => cell.has(at) and cell.has(next))
+        and is_nearer(points, weights, next, at, place)
+    )
+    expect steps.is_empty() == (at == owners[0])
+    expect steps.all(next => wins[next] > wins[at])
+  }
+
+  owners[0]
+}
+
+fn check_weighted_mesh<d, n>(edit rng: Rng) {
+  (points, weights) = (grid_points_with_repeats<d, n>(edit rng), draw_weights(edit rng, n))
+  check_solid_mesh(points, weights)
+
+  // Half steps are often as near to several points, and some of these are outside the hull.
+  cells = solid_cells(points, weights)
+  for _ in 0..3 {
+    _ = check_owner(points, weights, cells, array_of<d, F64>(_ => F64(rng.between(-3, 3)) / 2.0))
+  }
+}
+
+test "weighted triangles cover the hull once, and every walk ends at a place's owner" (seed: u64) {
+  var rng = random.new(seed)
+  check_weighted_mesh<2, 9>(edit rng)
+}
+
+test "weighted tetrahedra fill the hull once, and every walk ends at a place's owner" (seed: u64) {
+  var rng = random.new(seed)
+  check_weighted_mesh<3, 8>(edit rng)
+}
+
+test "a hidden point doesn't own even its own place, and a heavier copy is used over a higher one" {
+  points: [[F64; 2]] = [[0, 0], [4, 0], [0, 4], [1, 1], [4, 0]]
+  (hidden, shown) = ([0.0, 1.0, 0.0, -7.0, 0.0], [0.0, 1.0, 0.0, 0.0, 0.0])
+  expect solid_cells(points, hidden) == [[0, 1, 2]]
+  expect check_owner(points, hidden, [[0, 1, 2]], [1.0, 1.0]) == 0
+  expect solid_cells(points, shown) == [[0, 1, 3], [0, 2, 3], [1, 2, 3]]
+  expect check_owner(points, shown, solid_cells(points, shown), [1.0, 1.0]) == 3
+}
+
+// Sodium and chloride alternate at the corners, and the sides aren't quite equal once rounded.
+test "a cube of rock salt is cut into five tetrahedra, around its heavier ions" (seed: u64) {
+  var rng = random.new(seed)
+  origin: [Int; 3] = array_of(_ => rng.below(100))
+  cube =
+    List.filled_by(8, i => array_of<3, F64>(axis => 2.82 * F64(origin[axis] + ((i >> axis) & 1))))
+  weights = List.filled_by(8, i => if i.count_ones() % 2 == 0 { 1.81 * 1.81 } else { 1.02 * 1.02 })
+  expect solid_cells(cube, weights).sorted()
+    == [[0, 1, 3, 5], [0, 2, 3, 6], [0, 3, 5, 6], [0, 4, 5, 6], [3, 5, 6, 7]]
 }

@@ -1,6 +1,7 @@
 import random { Rng }
 import ./calls { ask }
 import ./model
+import ./plain
 import ./samples { Shape, array_of }
 
 fn check_against_model<d, n, m>(edit rng: Rng) {
@@ -151,5 +152,17 @@ test "broken ties don't contradict each other" (seed: u64) {
     check_consistent<3, 5, 0>(edit rng)
     check_consistent<2, 4, 4>(edit rng)
     check_consistent<3, 5, 5>(edit rng)
+  }
+}
+
+// With weights, three points on a line can be on a circle, and copies needn't tie. Random samples
+// seldom reach the terms that this takes.
+test "any four weighted points of a 3 by 2 grid break their tie as the plain version does" {
+  weights = [0.0, each(0.0, 1.0), each(0.0, 2.0), each(-1.0, 0.0, 2.0)]
+  grid = List.filled_by(6, i => [F64(i % 3), F64(i / 3)])
+  for choice in 0..6 * 6 * 6 * 6 {
+    points: [[F64; 2]; 4] = array_of(i => grid[choice / Int(6).pow(i) % 6])
+    expect (points, ask(points, [0, 1, 2, 3], weights))
+      == (points, plain.decide(points, [0, 1, 2, 3], weights))
   }
 }
