@@ -30,3 +30,15 @@ exact_slope side_of_line a95034ed
 exact_slope in_circle ba461d48
 exact_slope side_of_plane a424f819
 exact_slope in_sphere 70f9d7ee
+atoms side_of_line b55db5d1
+atoms in_circle 486755e6
+atoms side_of_plane 79eb25a6
+atoms in_sphere e9faff2a
+atoms nearer_in_plane 3bc31a19
+atoms nearer_in_space d8c8b5ee
+crystal side_of_line e9691b28
+crystal in_circle 456d4fdc
+crystal side_of_plane 4c1cc967
+crystal in_sphere fdbea24f
+crystal nearer_in_plane facfcd22
+crystal nearer_in_space d698e958

@@ -30,3 +30,15 @@ exact_slope side_of_line 1792b320
 exact_slope in_circle 64144388
 exact_slope side_of_plane 88bb498e
 exact_slope in_sphere 46942457
+atoms side_of_line 75e1ece5
+atoms in_circle 309eb993
+atoms side_of_plane 573d86c8
+atoms in_sphere e5b00d39
+atoms nearer_in_plane da84c792
+atoms nearer_in_space 1374880c
+crystal side_of_line fb0268e0
+crystal in_circle 82c7782d
+crystal side_of_plane 8967f7cb
+crystal in_sphere b2c5614c
+crystal nearer_in_plane 1cf5eecf
+crystal nearer_in_space df87cbb6

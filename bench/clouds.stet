@@ -12,8 +12,17 @@ pub type Cloud =
   | sphere
   | slope        // On a sloping plane, until the points were rounded.
   | exact_slope  // Exactly on one, at whole numbers, and inside a frame.
+  | atoms        // Scattered about as densely as a protein's, and weighted by element.
+  | crystal      // Rock salt, whose two ions alternate on a grid.
 
 const survey_origin = [500_000.0, 4_000_000.0, 100.0]
+
+// These are in ångströms. The atoms are hydrogen, carbon, nitrogen and oxygen, and the ions are
+// sodium and chloride.
+const atom_spacing = 2.2
+const atom_radii = [1.2, 1.7, 1.55, 1.52]
+const ion_spacing = 2.82
+const ion_radii = [1.02, 1.81]
 
 // About `count` points, in the order to insert them.
 pub fn draw<d>(cloud: Cloud, count: Int) -> List<[F64; d]> {
@@ -35,10 +44,38 @@ pub fn draw<d>(cloud: Cloud, count: Int) -> List<[F64; d]> {
         ]),
       )
     }
+    :atoms => {
+      side = atom_spacing * F64(count).pow(1.0 / F64(d))
+      List.filled_by(count, _ => point_of(_ => side * rng.float()))
+    }
+    :crystal => grid(count, ion_spacing, [0.0; 3])
   }
 
   ordered = in_rounds(points, edit rng)
   if cloud == :exact_slope { frame<d>(10.0 * F64(count)) + ordered } else { ordered }
+}
+
+// A weight for each of the cloud's points, or none.
+pub fn weigh<d>(cloud: Cloud, points: [[F64; d]]) -> List<F64> {
+  var rng = random.new(2)
+  radii: List<F64> = match cloud {
+    :atoms => points.map(_ => atom_radii[rng.below(atom_radii.size)])
+    :crystal =>
+      points.map(point => ion_radii[Int((point.sum() / ion_spacing).round() % 2.0 == 1.0)])
+    else => []
+  }
+
+  radii.map(radius => radius * radius)
+}
+
+// A place near each point. A crystal's are half steps away, and so are often as near to several.
+pub fn places<d>(cloud: Cloud, points: [[F64; d]]) -> List<[F64; d]> {
+  var rng = random.new(3)
+  points.map(point => point_of<d>(axis => if cloud == :crystal {
+    ion_spacing * ((point[axis] / ion_spacing).round() + F64(rng.below(2)) / 2.0)
+  } else {
+    point[axis] + rng.normal()
+  }))
 }
 
 // A triangle or a tetrahedron around the origin. Without one, all the cells of points that are

@@ -2,9 +2,12 @@
 //
 // It's Bowyer and Watson's: it walks to the cell that has the new point, removes each cell whose
 // circle or sphere has the point inside, and joins the point to the walls of that cavity. Every
-// call has numbers, so no sign is zero. The points have to be at different places.
+// call has numbers, so no sign is zero. The points have to be at different places. With
+// weights, a point may be hidden, as soon as it's inserted or by a later one.
 
-import predicates { Answer, in_circle, in_sphere, side_of_line, side_of_plane }
+import predicates {
+  Answer, in_circle, in_sphere, nearer_in_plane, nearer_in_space, side_of_line, side_of_plane,
+}
 
 // Each face of the hull has a cell outside it, with this as its other corner.
 const infinity = u32.max_value()
@@ -17,8 +20,10 @@ type Visit { point: u32 = infinity, is_inside: Bool = false }
 
 pub type Mesh<d> {
   pub readonly points: List<[F64; d]>,
+  pub readonly weights: List<F64>,  // One for each point, or none.
   pub side_calls: List<[u32; d + 1]> = [],
   pub sphere_calls: List<[u32; d + 2]> = [],
+  pub nearer_calls: List<[u32; 3]> = [],  // Two points, and the index of a place.
   cells: List<Cell<d>> = [],
   unused: List<u32> = [],
   newest: u32 = 0,
@@ -26,13 +31,19 @@ pub type Mesh<d> {
 }
 
 // Calls the test that takes n points in d dimensions. A point's index is its number.
-inline fn ask<d, n>(points: [[F64; d]], call: [u32; n]) -> Answer {
+inline fn ask<d, n>(points: [[F64; d]], call: [u32; n], weights: [F64] = []) -> Answer {
   (i, j, k) = (Int(call[0]), Int(call[1]), Int(call[2]))
   (a, b, c) = (points[i], points[j], points[k])
   if n == 3 { return side_of_line(flat(a), flat(b), flat(c), [i, j, k]) }
   l = Int(call[3])
   if d == 2 {
-    return in_circle(flat(a), flat(b), flat(c), flat(points[l]), [i, j, k, l])
+    four = if weights.is_empty() {
+      none
+    } else {
+      some([weights[i], weights[j], weights[k], weights[l]])
+    }
+
+    return in_circle(flat(a), flat(b), flat(c), flat(points[l]), [i, j, k, l], four)
   }
 
   if n == 4 {
@@ -40,7 +51,23 @@ inline fn ask<d, n>(points: [[F64; d]], call: [u32; n]) -> Answer {
   }
 
   m = Int(call[4])
-  in_sphere(solid(a), solid(b), solid(c), solid(points[l]), solid(points[m]), [i, j, k, l, m])
+  five = if weights.is_empty() {
+    none
+  } else {
+    some([weights[i], weights[j], weights[k], weights[l], weights[m]])
+  }
+
+  in_sphere(solid(a), solid(b), solid(c), solid(points[l]), solid(points[m]), [i, j, k, l, m], five)
+}
+
+// This is for a mesh that has weights.
+pub inline fn Mesh.nearer(self, a: u32, b: u32, place: [F64; d]) -> Answer {
+  (numbers, weights) = ([Int(a), Int(b)], [@weights[a], @weights[b]])
+  if d == 2 {
+    nearer_in_plane(flat(@points[a]), flat(@points[b]), flat(place), numbers, weights)
+  } else {
+    nearer_in_space(solid(@points[a]), solid(@points[b]), solid(place), numbers, weights)
+  }
 }
 
 inline fn flat<d>(point: [F64; d]) -> [F64; 2] { [point[0], point[1]] }
@@ -48,12 +75,12 @@ inline fn flat<d>(point: [F64; d]) -> [F64; 2] { [point[0], point[1]] }
 inline fn solid<d>(point: [F64; d]) -> [F64; 3] { [point[0], point[1], point[2]] }
 
 // Starts with the first d + 1 points.
-pub fn Mesh.new(take points: List<[F64; d]>) -> Mesh<d> {
+pub fn Mesh.new(take points: List<[F64; d]>, take weights: List<F64>) -> Mesh<d> {
   var first = Cell<d> { corners: [0; d + 1], neighbors: [0; d + 1] }
   for i in 0..=d { first.corners[i] = u32(i) }
   if ask(points, first.corners).sign < 0 { first.corners.swap(0, 1) }
 
-  var mesh = Mesh<d> { points, cells: [first] }
+  var mesh = Mesh<d> { points, weights, cells: [first] }
   for i in 0..=d {
     var outer = copy first
     outer.corners[i] = infinity
@@ -66,6 +93,7 @@ pub fn Mesh.new(take points: List<[F64; d]>) -> Mesh<d> {
 
 pub fn Mesh.insert(edit self, point: u32) {
   var cavity: List<u32> = [@locate(point)], done = 0
+  if not @weights.is_empty() and not @is_inside(@cells[cavity[0]].corners, point) { return }
   @cells[cavity[0]].visit = Visit { point, is_inside: true }
   while done < cavity.size {
     for i in 0..=d {
@@ -95,6 +123,40 @@ pub fn Mesh.inner_cells(self) -> List<[u32; d + 1]> {
   @cells
     .filter(cell => not cell.visit.is_inside and not cell.corners.has(infinity))
     .map(cell => cell.corners)
+}
+
+// The points that each one shares an edge with. A hidden point has none.
+pub fn Mesh.edges(self) -> List<List<u32>> {
+  var edges = List.filled(@points.size, List<u32>())
+  for cell in @inner_cells() {
+    for a in cell {
+      for b in cell {
+        if a != b { edges[a].push_unique(b) }
+      }
+    }
+  }
+
+  edges
+}
+
+// Steps from a corner to any nearer neighbor, until it comes to the owner of a place.
+pub fn Mesh.owner(
+  edit self,
+  edges: [List<u32>],
+  start: u32,
+  places: [[F64; d]],
+  place: u32,
+) -> u32 {
+  var at = start
+  loop {
+    from = at
+    for next in edges[from] {
+      @nearer_calls.push([next, at, place])
+      if @nearer(next, at, places[place]).sign > 0 { at = next }
+    }
+
+    if at == from { return at }
+  }
 }
 
 // Walks from the newest cell to one that has the point, or out through a face of the hull.
@@ -132,7 +194,7 @@ fn Mesh.is_inside(edit self, corners: [u32; d + 1], point: u32) -> Bool {
   var call = [point; d + 2]
   for i in 0..=d { call[i] = corners[i] }
   @sphere_calls.push(call)
-  ask(@points, call).sign > 0
+  ask(@points, call, @weights).sign > 0
 }
 
 // Adds a cell, and joins it to the other new ones that share its corner at `apex`.

@@ -1,6 +1,7 @@
 // Meshes each cloud, and times the calls that the mesher made by making them again, apart from its
 // other work. Its arguments are how many points to mesh, and then which clouds, as in
 // `meshing 1000000 sphere slope`. Two versions of the package should print the same checksums.
+// In a cloud that has weights, it goes on to find the owner of a place near each point.
 
 import predicates {
   Answer, NotFinite, Point2, Point3, Stage, in_circle, in_sphere, side_of_line, side_of_plane,
@@ -31,6 +32,16 @@ inline fn plane(p: [Point3], c: [u32; 4]) -> Answer {
 
 inline fn sphere(p: [Point3], c: [u32; 5]) -> Answer {
   in_sphere(p[c[0]], p[c[1]], p[c[2]], p[c[3]], p[c[4]], [c[0], c[1], c[2], c[3], c[4]])
+}
+
+inline fn weighted_circle(p: [Point2], w: [F64], c: [u32; 4]) -> Answer {
+  weights = [w[c[0]], w[c[1]], w[c[2]], w[c[3]]]
+  in_circle(p[c[0]], p[c[1]], p[c[2]], p[c[3]], [c[0], c[1], c[2], c[3]], weights)
+}
+
+inline fn weighted_sphere(p: [Point3], w: [F64], c: [u32; 5]) -> Answer {
+  weights = [w[c[0]], w[c[1]], w[c[2]], w[c[3]], w[c[4]]]
+  in_sphere(p[c[0]], p[c[1]], p[c[2]], p[c[3]], p[c[4]], [c[0], c[1], c[2], c[3], c[4]], weights)
 }
 
 fn sum_of_signs<n>(calls: [[u32; n]], ask: fn([u32; n]) -> Answer fails NotFinite) -> Int {
@@ -69,8 +80,9 @@ fn Tally.print(self, label: Str) {
 }
 
 // Meshes the points, and hands over the log of calls whenever it has a batch.
-fn mesh_in_batches<d>(take points: List<[F64; d]>, replay: fn(Mesh<d>) fails NotFinite) {
-  var mesh = Mesh<d>.new(points)
+fn mesh_in_batches<d>(cloud: Cloud, count: Int, replay: fn(Mesh<d>) fails NotFinite) -> Mesh<d> {
+  points = clouds.draw<d>(cloud, count)
+  var mesh = Mesh<d>.new(points, clouds.weigh(cloud, points))
   for point in d + 1..mesh.points.size {
     mesh.insert(u32(point))
     if mesh.side_calls.size + mesh.sphere_calls.size > batch_size or point == mesh.points.size - 1 {
@@ -79,26 +91,65 @@ fn mesh_in_batches<d>(take points: List<[F64; d]>, replay: fn(Mesh<d>) fails Not
       mesh.sphere_calls.clear()
     }
   }
+
+  mesh
+}
+
+// Each walk starts where the last one ended. A few owners are checked against every other point.
+fn time_walks<d>(cloud: Cloud, edit mesh: Mesh<d>) -> Tally {
+  if mesh.weights.is_empty() { return Tally {} }
+
+  (edges, places) = (mesh.edges(), clouds.places(cloud, mesh.points))
+  var tally = Tally {}, owner = mesh.inner_cells()[0][0]
+  for at, place in places {
+    owner = mesh.owner(edges, owner, places, u32(at))
+    if at % places.size.ceil_div(100) == 0 {
+      for other in 0..u32(mesh.points.size) {
+        if mesh.nearer(other, owner, place).sign > 0 { panic("a walk missed the owner") }
+      }
+    }
+
+    if mesh.nearer_calls.size > batch_size or at == places.size - 1 {
+      tally.replay(mesh.nearer_calls, call => mesh.nearer(call[0], call[1], places[call[2]]))
+      mesh.nearer_calls.clear()
+    }
+  }
+
+  tally
 }
 
 // Returns the time that the calls took.
 fn report(cloud: Cloud, count: Int) -> Duration {
   var lines = Tally {}, circles = Tally {}, planes = Tally {}, spheres = Tally {}
-  mesh_in_batches<2>(clouds.draw(cloud, count), mesh => {
+  var flat = mesh_in_batches<2>(cloud, count, mesh => {
     lines.replay(mesh.side_calls, call => line(mesh.points, call))
-    circles.replay(mesh.sphere_calls, call => circle(mesh.points, call))
+    if mesh.weights.is_empty() {
+      circles.replay(mesh.sphere_calls, call => circle(mesh.points, call))
+    } else {
+      circles.replay(mesh.sphere_calls, call => weighted_circle(mesh.points, mesh.weights, call))
+    }
   })
 
-  mesh_in_batches<3>(clouds.draw(cloud, count), mesh => {
+  var solid = mesh_in_batches<3>(cloud, count, mesh => {
     planes.replay(mesh.side_calls, call => plane(mesh.points, call))
-    spheres.replay(mesh.sphere_calls, call => sphere(mesh.points, call))
+    if mesh.weights.is_empty() {
+      spheres.replay(mesh.sphere_calls, call => sphere(mesh.points, call))
+    } else {
+      spheres.replay(mesh.sphere_calls, call => weighted_sphere(mesh.points, mesh.weights, call))
+    }
   })
 
   lines.print("{cloud.name} side_of_line")
   circles.print("{cloud.name} in_circle")
   planes.print("{cloud.name} side_of_plane")
   spheres.print("{cloud.name} in_sphere")
-  lines.time + circles.time + planes.time + spheres.time
+  (in_plane, in_space) = (time_walks(cloud, edit flat), time_walks(cloud, edit solid))
+  if not flat.weights.is_empty() {
+    in_plane.print("{cloud.name} nearer_in_plane")
+    in_space.print("{cloud.name} nearer_in_space")
+  }
+
+  lines.time + circles.time + planes.time + spheres.time + in_plane.time + in_space.time
 }
 
 data BadArgument { text: Text }

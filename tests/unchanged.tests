@@ -57,17 +57,24 @@ test "calls on both sides of an error bound get the plain version's answers" (se
   check_nudges<3, 5, 5>(edit rng, shape)
 }
 
-fn check_calls<d, n>(points: [[F64; d]], calls: [[u32; n]]) {
+fn check_calls<d, n>(points: [[F64; d]], calls: [[u32; n]], weights: [F64] = []) {
   for call in calls {
-    check_same(array_of<n, [F64; d]>(i => points[call[i]]), array_of<n, Int>(i => Int(call[i])))
+    (picked, numbers) =
+      (array_of<n, [F64; d]>(i => points[call[i]]), array_of<n, Int>(i => Int(call[i])))
+    if weights.is_empty() {
+      check_same(picked, numbers)
+    } else if n == d + 2 {
+      check_same(picked, numbers, array_of<n, F64>(i => weights[call[i]]))
+    }
   }
 }
 
 fn check_meshing<d>(cloud: Cloud) {
-  var mesh = Mesh<d>.new(clouds.draw(cloud, 125))
+  points = clouds.draw<d>(cloud, 125)
+  var mesh = Mesh<d>.new(points, clouds.weigh(cloud, points))
   for point in d + 1..mesh.points.size { mesh.insert(u32(point)) }
   check_calls(mesh.points, mesh.side_calls)
-  check_calls(mesh.points, mesh.sphere_calls)
+  check_calls(mesh.points, mesh.sphere_calls, mesh.weights)
 }
 
 test "a mesher's calls get the plain version's answers" {
