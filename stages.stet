@@ -61,8 +61,11 @@ spec fn anchors_give<d, n>(sign: Int, points: [[F64; d]; n], rough: Rough<d, n>)
 spec fn expansions_give<d, n, m>(sign: Int, points: [[F64; d]; n], weights: [F64; m]) -> Bool {
   closer = Compensated.determinant(points, weights)
   (not closer.is_exact() or has_sign(closer.value, sign))
-    and (m > 0
-      or if digits.determinant_sign(points) is some(found) { has_sign(found, sign) } else { true })
+    and (if digits.determinant_sign(points, weights) is some(found) {
+      has_sign(found, sign)
+    } else {
+      true
+    })
     and has_sign(leading_term(points, weights), sign)
 }
 
@@ -163,8 +166,7 @@ simd fn settle_exactly<d, n, m>(points: [[F64; d]; n], weights: [F64; m]) -> Ans
     return Answer { sign: sign_of(closer.value), stage: :compensated }
   }
 
-  found =
-    (if m == 0 { digits.determinant_sign(points) } else { none }) else leading_term(points, weights)
+  found = digits.determinant_sign(points, weights) else leading_term(points, weights)
   Answer { sign: sign_of(found), stage: :expansion }
 }
 

@@ -1,11 +1,12 @@
 // Expansions of a fixed length, four at a time. Each term is a digit in base 2^22, so nothing has
 // to be sorted, and nothing branches or allocates. They only hold differences whose bits are all
-// within 65 places of the largest one's first, which nearly every mesh's are.
+// within 65 places of the largest one's first, which nearly every mesh's are. A weight stands for
+// two of them that are multiplied together, and so gets 130 places.
 //
 // Nothing rounds unless it's meant to. A digit is a whole number, of at most 2^22 in a difference
 // or after a carry, and no column adds up more than 24 products of those, so it's under 2^49.
 
-import ../determinant
+import ../determinant { no_weights }
 import ./error_free { two_sum }
 
 type Row = [F64; 4]
@@ -15,17 +16,35 @@ type Digits<size> = [Row; size]
 
 const base = 4_194_304.0
 
+// Multiplying by this moves a number down by four digits.
+const down_four = 1.0 / (base * base * base * base)
+
 // Adding this to a float under 2^51, and taking it away again, rounds that to a whole number.
 const rounder = 6_755_399_441_055_744.0
 
-// A float that has the determinant's sign, unless a difference doesn't fit. The coordinates have to
-// be in the range of expansions.
-pub simd fn determinant_sign<d, n>(points: [[F64; d]; n]) -> F64? {
+// A float that has the determinant's sign, unless a difference doesn't fit. The coordinates and
+// the weights have to be in the range of expansions.
+pub simd fn determinant_sign<d, n, m>(
+  points: [[F64; d]; n],
+  weights: [F64; m] = no_weights,
+) -> F64? {
+  // A nearer test's ties are seldom rounded, and its expansions are short.
+  if m == 2 { return none }
+
   var largest = 1e-160  // This is less than any difference but zero, and keeps the scale finite.
   for i in 1..n {
     for axis in 0..d {
       largest = largest.max_ignoring_nan((points[i][axis] - points[0][axis]).abs())
     }
+  }
+
+  if m > 0 {
+    var heaviest = 0.0
+    for i in 1..m {
+      heaviest = heaviest.max_ignoring_nan((weights[i] - weights[0]).abs())
+    }
+
+    largest = largest.max_ignoring_nan(heaviest.sqrt())
   }
 
   // This power of two takes the largest difference to just under 2^65.
@@ -34,6 +53,7 @@ pub simd fn determinant_sign<d, n>(points: [[F64; d]; n]) -> F64? {
   x = differences(points, 0, scale, edit left_over)
   y = differences(points, 1, scale, edit left_over)
   z = if d == 2 { y } else { differences(points, d - 1, scale, edit left_over) }
+  heavier = weight_differences(weights, scale, edit left_over)
   if (left_over[0] + left_over[1]) + (left_over[2] + left_over[3]) != 0.0 { return none }
 
   // Each lane has a point's last column, times the determinant of the others without it.
@@ -41,21 +61,21 @@ pub simd fn determinant_sign<d, n>(points: [[F64; d]; n]) -> F64? {
     return sign_of_sum(product(x, picked(y, [1, 0, 0, 0])), [1.0, -1.0, 0.0, 0.0])
   }
 
-  if n == 5 { return sphere(x, y, z) }
+  if n == 5 { return sphere<m>(x, y, z, heavier) }
   areas = area(x, y, [1, 2, 0, 0], [2, 0, 1, 0])
   if d == 3 { return sign_of_sum(product(z, areas), [1.0, 1.0, 1.0, 0.0]) }
-  lifts = sum(product(x, x), product(y, y))
+  lifts = lifted<m>(sum(product(x, x), product(y, y)), heavier)
   sign_of_sum(product(carried(lifts), areas), [-1.0, -1.0, -1.0, 0.0])
 }
 
-inline fn sphere(x: Digits<3>, y: Digits<3>, z: Digits<3>) -> F64 {
+inline fn sphere<m>(x: Digits<3>, y: Digits<3>, z: Digits<3>, heavier: Digits<5>) -> F64 {
   (next, across, last) = ([1, 2, 3, 0], [2, 3, 0, 1], [3, 0, 1, 2])
   adjacent = area(x, y, [0, 1, 2, 3], next)
   from_next = product(picked(z, next), picked(adjacent, across))
   from_across = product(picked(z, across), area(x, y, last, next))
   from_last = product(picked(z, last), picked(adjacent, next))
   volumes = sum(sum(from_next, from_across), from_last)
-  lifts = sum(sum(product(x, x), product(y, y)), product(z, z))
+  lifts = lifted<m>(sum(sum(product(x, x), product(y, y)), product(z, z)), heavier)
   sign_of_sum(product(carried(lifts), carried(volumes)), [1.0, -1.0, 1.0, -1.0])
 }
 
@@ -80,6 +100,34 @@ inline fn differences<d, n>(
   }
 
   digits
+}
+
+// Lane k has how much heavier the first point is than point k + 1, scaled as a squared length is.
+// Like a product's, its top digit hasn't been carried, and is at most 2^42.
+inline fn weight_differences<m>(weights: [F64; m], scale: F64, edit left_over: Row) -> Digits<5> {
+  var digits = [[0.0; 4]; 5]
+  if m == 0 { return digits }
+
+  others = determinant.weight_column(weights)
+  var high = [0.0; 4], low = [0.0; 4]
+  for k in 0..4 {
+    (rounded, error) = two_sum(weights[0], -others[k])
+    (high[k], low[k]) = (rounded * scale * scale * down_four, error * scale * scale * down_four)
+  }
+
+  for i in 0..5 {
+    for k in 0..4 {
+      digits[4 - i][k] = nearest(high[k]) + nearest(low[k])
+      (high[k], low[k]) = ((high[k] - nearest(high[k])) * base, (low[k] - nearest(low[k])) * base)
+    }
+  }
+
+  for k in 0..4 { left_over[k] += high[k].abs() + low[k].abs() }
+  digits
+}
+
+inline fn lifted<m>(squares: Digits<5>, heavier: Digits<5>) -> Digits<5> {
+  if m == 0 { squares } else { sum(squares, heavier) }
 }
 
 inline fn nearest(x: F64) -> F64 { (x + rounder) - rounder }

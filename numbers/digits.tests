@@ -1,16 +1,22 @@
 import random { Rng }
-import ../determinant { degree }
+import ../determinant { degree, no_weights }
 import ../tests/model
 import ../tests/samples { Shape, array_of }
 import ./expansion
 
 fn sign_of(x: F64) -> Int { Int(x > 0.0) - Int(x < 0.0) }
 
-fn check_sign<d, n>(points: [[F64; d]; n]) {
+fn check_sign<d, n, m>(points: [[F64; d]; n], weights: [F64; m] = no_weights) {
   if points.all(point => point.all(x => expansion.is_in_range(x, degree(d, n))))
-      and determinant_sign(points) is some(found) {
-    expect (points, sign_of(found)) == (points, model.sign(points))
+      and weights.all(x => expansion.is_weight_in_range(x, degree(d, n)))
+      and determinant_sign(points, weights) is some(found) {
+    expect (points, weights, sign_of(found)) == (points, weights, model.sign(points, weights))
   }
+}
+
+fn check_weighted<d, n>(edit rng: Rng, shape: Shape) {
+  (points, weights) = samples.draw_weighted<d, n, n>(edit rng, shape)
+  check_sign(points, weights)
 }
 
 test "the sign is the exact one, if the differences fit" (seed: u64) {
@@ -20,6 +26,8 @@ test "the sign is the exact one, if the differences fit" (seed: u64) {
     check_sign(samples.draw_at_any_scale<3, 4>(edit rng, shape))
     check_sign(samples.draw_at_any_scale<2, 4>(edit rng, shape))
     check_sign(samples.draw_at_any_scale<3, 5>(edit rng, shape))
+    check_weighted<2, 4>(edit rng, shape)
+    check_weighted<3, 5>(edit rng, shape)
   }
 }
 
@@ -72,4 +80,39 @@ test "a 66th bit is noticed in every point, along every axis" {
   check_each_place<3, 4>()
   check_each_place<2, 4>()
   check_each_place<3, 5>()
+}
+
+// The last point is a copy of another, so the sign is from their weights alone. Their differences
+// from the first point's use every digit, and only differ in the very last bit, if at all.
+fn check_full_weights<d, n>(edit rng: Rng) {
+  var points: [[F64; d]; n] = array_of(_ => array_of(_ => (rng.float() - 0.5).ldexp(65).round()))
+  var weights: [F64; n] = array_of(_ => (rng.float() - 0.5).ldexp(rng.between(0, 130)).round())
+  copied = rng.below(n - 1)
+  points[n - 1] = points[copied]
+  weights[n - 1] = weights[copied] + F64(rng.between(-1, 1))
+  expect (points, weights, determinant_sign(points, weights).map(sign_of))
+    == (points, weights, model.sign(points, weights))
+}
+
+test "differences in weight of 130 bits fit, and are exact" (seed: u64) {
+  var rng = random.new(seed)
+  check_full_weights<2, 4>(edit rng)
+  check_full_weights<3, 5>(edit rng)
+}
+
+fn check_each_weight<d, n>(others: F64) {
+  points: [[F64; d]; n] = array_of(at => [F64(min(at, 1)); d])
+  for i in 0..n {
+    var weights = [others; n]
+    weights[i] = F64(1.0).ldexp(-128)
+    expect determinant_sign(points, weights) is not none
+    weights[i] /= 2.0
+    expect determinant_sign(points, weights) is none
+  }
+}
+
+test "a 131st bit is noticed in every weight, whether or not subtracting rounds it off" {
+  others = each(0.0, 3.0)
+  check_each_weight<2, 4>(others)
+  check_each_weight<3, 5>(others)
 }
