@@ -3,7 +3,7 @@
 // A nearer test compares two powers. Each other test is the determinant of a matrix of whole
 // numbers with a row for each point, as a textbook gives it. It shares no code with the package.
 
-part exact/cells, exact/minors, exact/order, exact/origin, exact/zeros
+part exact/cells, exact/minors, exact/order, exact/origin, exact/weights, exact/zeros
 
 // A finite float times 2^1074, which is a whole number.
 pub spec fn whole(x: F64) -> Int {

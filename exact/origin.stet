@@ -25,6 +25,10 @@ pub spec fn gap(to: F64, from: F64) -> Int {
 
 // The determinant that the code works out, which has the first point as its origin.
 pub spec fn value_from_first<d, n, m>(points: [[F64; d]; n], weights: [F64; m]) -> Int {
+  if m == 2 {
+    return factored_powers(points) - weight_gap(weights[1], weights[0])
+  }
+
   (u, v) = (offset(points, weights, 1), offset(points, weights, 2))
   if n == 3 {
     det3(Row { one: 1 }, u, v)
@@ -36,9 +40,24 @@ pub spec fn value_from_first<d, n, m>(points: [[F64; d]; n], weights: [F64; m]) 
 }
 
 pub proof fn origin_is_ignored<d, n, m>(points: [[F64; d]; n], weights: [F64; m]) {
-  require 2 <= d <= 3, d < n <= d + 2
+  require 2 <= d <= 3,
+    if m == 2 { n == 3 } else if m == 0 { d < n <= d + 2 } else { m == n == d + 2 }
 
   claim value_from_first(points, weights) == value_with(points, weights)
+
+  if m == 0 {
+    origin_of_unweighted(points, weights)
+  } else if m == 2 {
+    powers_factor(points, weights)
+  } else {
+    origin_of_weighted(points, weights)
+  }
+}
+
+proof fn origin_of_unweighted<d, n, m>(points: [[F64; d]; n], weights: [F64; m]) {
+  require 2 <= d <= 3, d < n <= d + 2, m == 0
+
+  claim value_from_first(points, weights) == value(points)
 
   (a, b, c) = (row(points[0]), row(points[1]), row(points[2]))
   prove every i in 0..n { offset(points, weights, i) == moved(d, row(points[i]), a) }

@@ -86,7 +86,14 @@ pub Dyadic is Arithmetic {
 
   // A squared length has been scaled twice, so the weights have to be too.
   fn less_weight(self, weight: F64, other: F64) -> Dyadic {
+    claim result.value() == @value() - exact.weight_gap(weight, other), result.exponent <= @exponent
+
     gap = Dyadic.difference(weight, other)
-    @minus(Dyadic { ..gap, exponent: gap.exponent + 1074 })
+    spec unscaled = gap.value()
+    proof big.exponents_add(2, gap.exponent, 1074)
+    proof shift_is_big_power(1074)
+    scaled = Dyadic { ..gap, exponent: gap.exponent + 1074 }
+    prove scaled.value() == unscaled * (1 << 1074)
+    @minus(scaled)
   }
 }

@@ -74,8 +74,19 @@ inline fn squared_sphere_bound<d, m>(points: [[F64; d]], weights: [F64; m]) -> F
 // This covers both an offset's squared length and its lift's magnitude, so the bounds use it for
 // either.
 inline fn reach<d, m>(points: [[F64; d]], weights: [F64; m], at: Int) -> F64 {
+  claim not (result <= 0.0)
+  claim if result.is_finite() {
+    is_finite_at(points, weights, 0) and is_finite_at(points, weights, at)
+  }
+
   squared = squared_length(points, at)
   if m == 0 { squared } else { squared + (weights[at] - weights[0]).abs() }
+}
+
+spec fn is_finite_at<d, m>(points: [[F64; d]], weights: [F64; m], at: Int) -> Bool {
+  0 <= at < points.size
+    and (every x in points[at] { x.is_finite() })
+    and (at >= m or weights[at].is_finite())
 }
 
 // The determinant has these same operations, so the compiler does them once. What's added keeps the

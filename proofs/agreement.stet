@@ -3,22 +3,39 @@
 
 part of ties
 
-pub proof fn copies_go_by_number<d, n>(points: [[F64; d]; n], numbers: [Int; n], corner: Int) {
-  require n == d + 2, are_finite(points), are_distinct(numbers), 0 <= corner < n - 1
+// Point i is heavier than point j, or it's as heavy and has the higher number.
+pub spec fn outweighs<n, m>(numbers: [Int; n], weights: [F64; m], i: Int, j: Int) -> Bool {
+  require 0 <= i < n, 0 <= j < n, m == 0 or m == n
+
+  if m == 0 or weights[i] == weights[j] { numbers[i] > numbers[j] } else { weights[i] > weights[j] }
+}
+
+pub proof fn copies_are_ranked<d, n, m>(
+  points: [[F64; d]; n],
+  numbers: [Int; n],
+  weights: [F64; m],
+  corner: Int,
+) {
+  require n == d + 2,
+    m == 0 or m == n,
+    are_finite_with(points, weights),
+    are_distinct(numbers),
+    0 <= corner < n - 1
   require points[corner] == points[n - 1], exact.side(rows_of(points)) != 0
 
   spec turn = sign_of(exact.side(rows_of(points)))
   claim every sign: Sign {
-    if has_right_sign(points, some(numbers), sign, no_weights) {
-      sign == if numbers[n - 1] > numbers[corner] { turn } else { -turn }
+    if has_right_sign(points, some(numbers), sign, weights) {
+      sign == if outweighs(numbers, weights, n - 1, corner) { turn } else { -turn }
     }
   }
 
   exact.rows_are_equal(points[corner], points[n - 1])
   exact.copy_ties(rows_of(points), corner)
+  if m > 0 { exact.copy_goes_by_weight(points, weights, corner) }
   ranks_follow_numbers(numbers)
   prove points[n - 1] == points[corner] and has_repeat(points)
-  raise_leads(points, numbers, if numbers[n - 1] > numbers[corner] { corner } else { n - 1 }, false)
+  raise_leads(points, numbers, if numbers[n - 1] > numbers[corner] { corner } else { n - 1 }, m > 0)
 }
 
 pub proof fn inside_cell_is_inside<d, n>(points: [[F64; d]; n]) {
