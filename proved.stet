@@ -231,7 +231,7 @@ pub proof fn equal_weights_keep_circle(
   k: [Int; 4]?,
   weight: F64,
 ) {
-  require rounding.is_right(), are_finite([a, b, c, d]), weight.is_finite()
+  require are_finite([a, b, c, d]), weight.is_finite()
 
   claim in_circle(a, b, c, d, k, [weight; 4]) == in_circle(a, b, c, d, k)
 }
@@ -332,7 +332,7 @@ pub proof fn equal_weights_keep_sphere(
   k: [Int; 5]?,
   weight: F64,
 ) {
-  require rounding.is_right(), are_finite([a, b, c, d, e]), weight.is_finite()
+  require are_finite([a, b, c, d, e]), weight.is_finite()
 
   claim in_sphere(a, b, c, d, e, k, [weight; 5]) == in_sphere(a, b, c, d, e, k)
 }
