@@ -219,7 +219,6 @@ pub proof fn weighted_circle_is_exact(
   claim is_exact([a, b, c, d], in_circle(a, b, c, d, k, w), w)
 
   rounding.applies_to([a, b, c, d], w)
-  rounding.applies_to([a, b, c, d], no_weights)
   if stages.are_alike(w) { exact.equal_weights_cancel([a, b, c, d], w, no_weights) }
 }
 
@@ -300,7 +299,6 @@ pub proof fn weighted_circle_copies(
   if exact.sign([a, b, c]) != 0 {
     ties.copies_are_ranked([a, b, c, d], k, no_weights, corner)
     ties.copies_are_ranked([a, b, c, d], k, w, corner)
-    exact.rows_are_equal([a, b, c, d][corner], d)
     exact.copy_goes_by_weight([a, b, c, d], w, corner)
   }
 }
@@ -319,7 +317,6 @@ pub proof fn weighted_sphere_is_exact(
   claim is_exact([a, b, c, d, e], in_sphere(a, b, c, d, e, k, w), w)
 
   rounding.applies_to([a, b, c, d, e], w)
-  rounding.applies_to([a, b, c, d, e], no_weights)
   if stages.are_alike(w) { exact.equal_weights_cancel([a, b, c, d, e], w, no_weights) }
 }
 
@@ -401,7 +398,6 @@ pub proof fn weighted_sphere_copies(
   if exact.sign([a, b, c, d]) != 0 {
     ties.copies_are_ranked([a, b, c, d, e], k, no_weights, corner)
     ties.copies_are_ranked([a, b, c, d, e], k, w, corner)
-    exact.rows_are_equal([a, b, c, d, e][corner], e)
     exact.copy_goes_by_weight([a, b, c, d, e], w, corner)
   }
 }

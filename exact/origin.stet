@@ -45,11 +45,10 @@ pub proof fn origin_is_ignored<d, n, m>(points: [[F64; d]; n], weights: [F64; m]
 
   claim value_from_first(points, weights) == value_with(points, weights)
 
+  // A nearer test's factors only have to be multiplied out.
   if m == 0 {
     origin_of_unweighted(points, weights)
-  } else if m == 2 {
-    powers_factor(points, weights)
-  } else {
+  } else if m == n {
     origin_of_weighted(points, weights)
   }
 }

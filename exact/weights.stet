@@ -15,21 +15,6 @@ spec fn factored_along<d, n>(points: [[F64; d]; n], axis: Int) -> Int {
   gap(a, b) * (gap(q, a) + gap(q, b))
 }
 
-proof fn powers_factor<d, n, m>(points: [[F64; d]; n], weights: [F64; m]) {
-  require 2 <= d <= 3, n == 3, m == 2
-
-  claim value_from_first(points, weights) == value_with(points, weights)
-
-  squares_factor(points[0][0], points[1][0], points[2][0])
-  squares_factor(points[0][1], points[1][1], points[2][1])
-  squares_factor(points[0][d - 1], points[1][d - 1], points[2][d - 1])
-}
-
-proof fn squares_factor(a: F64, b: F64, q: F64) {
-  spec (from_a, from_b) = (whole(q) - whole(a), whole(q) - whole(b))
-  claim gap(a, b) * (gap(q, a) + gap(q, b)) == from_b * from_b - from_a * from_a
-}
-
 // A weight undoes a raise, so this is what the weights take from a determinant.
 spec fn raises<m>(rows: [Row], weights: [F64; m]) -> Int {
   require rows.size == m, 4 <= m <= 5
