@@ -4,7 +4,7 @@
 // Throughout the package, a call has n points in d dimensions, and m weights. With d + 1 points and
 // no weights it's a side test. With d + 2 points it's a circle or sphere test, and has a weight for
 // each point or for none. With two weights it's a nearer test, and the third point is the place.
-// These sizes are known when the program is built, so a call without weights pays nothing for them.
+// These sizes are known when the program is built, so a call without weights has no code for them.
 
 pub trait Arithmetic: Owned {
   plus(self, other: Self) -> Self

@@ -35,8 +35,22 @@ pub spec fn value_from_first<d, n, m>(points: [[F64; d]; n], weights: [F64; m]) 
   } else if n == 4 {
     det4(Row { one: 1 }, u, v, offset(points, weights, n - 1))
   } else {
-    det5(Row { one: 1 }, u, v, offset(points, weights, n - 2), offset(points, weights, n - 1))
+    sphere_from_origin(u, v, offset(points, weights, n - 2), offset(points, weights, n - 1))
   }
+}
+
+// This is grouped as the code is, so that comparing the two needn't multiply them out.
+spec fn sphere_from_origin(u: Row, v: Row, w: Row, p: Row) -> Int {
+  (-u.w * volume(v, w, p) - -v.w * volume(u, w, p))
+    + (-w.w * volume(u, v, p) - -p.w * volume(u, v, w))
+}
+
+spec fn volume(u: Row, v: Row, w: Row) -> Int {
+  u.z * (v.x * w.y - v.y * w.x) - v.z * (u.x * w.y - u.y * w.x) + w.z * (u.x * v.y - u.y * v.x)
+}
+
+proof fn regrouping_is_ignored(u: Row, v: Row, w: Row, p: Row) {
+  claim sphere_from_origin(u, v, w, p) == det5(Row { one: 1 }, u, v, w, p)
 }
 
 pub proof fn origin_is_ignored<d, n, m>(points: [[F64; d]; n], weights: [F64; m]) {
@@ -69,6 +83,12 @@ proof fn origin_of_unweighted<d, n, m>(points: [[F64; d]; n], weights: [F64; m])
     moving_plane(a, b, c, row(points[n - 1]), a)
   } else {
     moving_sphere(a, b, c, row(points[n - 2]), row(points[n - 1]))
+    regrouping_is_ignored(
+      offset(points, weights, 1),
+      offset(points, weights, 2),
+      offset(points, weights, n - 2),
+      offset(points, weights, n - 1),
+    )
   }
 }
 

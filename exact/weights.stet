@@ -183,6 +183,12 @@ proof fn origin_of_weighted<d, n, m>(points: [[F64; d]; n], weights: [F64; m]) {
     weighted_circle_moves(a, b, c, row(points[3]), p, q, r, s)
   } else {
     weighted_sphere_moves(a, b, c, row(points[3]), row(points[n - 1]), p, q, r, s, last)
+    regrouping_is_ignored(
+      offset(points, weights, 1),
+      offset(points, weights, 2),
+      offset(points, weights, n - 2),
+      offset(points, weights, n - 1),
+    )
   }
 }
 

@@ -57,6 +57,8 @@ pub inline fn error_bound<d, n>(rough: Rough<d, n>) -> F64 {
 
 // Whether the exact result is sure to have the sign of `corrected`, which then isn't zero.
 pub inline fn Anchored.is_certain<d, n>(self, rough: Rough<d, n>) -> Bool {
+  claim if result { rough.is_bounded() }
+
   @corrected().abs() > error_bound(rough)
 }
 
