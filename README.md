@@ -157,8 +157,8 @@ A quarter of the crystal's sphere tests are ties or near ties.
 
 | Weighted points | Circle | Sphere | Nearer in the plane | Nearer in space |
 |-|-:|-:|-:|-:|
-| Scattered atoms of four elements | 10 | 22 | 7 | 7 |
-| A crystal of rock salt, with a spacing of 2.82 | 18 | 95 | 8 | 10 |
+| Scattered atoms of four elements | 12 | 20 | 6 | 6 |
+| A crystal of rock salt, with a spacing of 2.82 | 16 | 85 | 7 | 9 |
 
 The compiler can vectorize that benchmark's loop, so a clear call on its own takes longer than the
 first table's first row says. Close calls rely on fused multiply-add, and are much slower in
