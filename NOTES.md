@@ -5,13 +5,14 @@ None.
 
 ## Rules that must always hold
 A place's power to a point is their squared distance minus the point's weight, which is 0 if none is
-given. A cell is a triangle or a tetrahedron, and it's flat if its side test without numbers is zero.
+given. A point with radius r has the weight r², exactly, even where no float is that number. A cell
+is a triangle or a tetrahedron, and it's flat if its side test without numbers is zero.
 
 1. Every sign is the one that exact arithmetic gives, and zero means truly degenerate. In a circle
    or sphere test, each point's squared length counts as less by its weight. A nearer test compares
    a place's powers to two points.
-2. Swapping two points, with their weights and numbers, flips the sign. In a nearer test, that's a
-   and b.
+2. Swapping two points, with their weights or radii and their numbers, flips the sign. In a nearer
+   test, that's a and b.
 3. With tie-breaking, distinctly numbered points never give zero.
 4. Tie-breaking never changes a sign that wasn't zero.
 5. As long as each point keeps its own number and weight, broken ties agree this far.
@@ -26,9 +27,12 @@ given. A cell is a triangle or a tetrahedron, and it's flat if its side test wit
      they can use only the heaviest, and of those the highest-numbered.
    - One point is nearer to a place than every other. If that mesh has cells, it's a corner, and
      stepping along edges to any nearer neighbor always ends there.
-6. A coordinate or a weight that's a NaN or an infinity is refused and never gets a sign. Nothing
-   else is refused.
+6. A coordinate, a weight or a radius that's a NaN or an infinity is refused and never gets a sign.
+   Nothing else is refused, not even a radius whose square would overflow.
 7. Equal weights give the signs that no weights do, broken ties included.
+8. Equal radii give the signs and stages that no weights do, broken ties included.
+9. Negating a radius never changes an answer, or its stage.
+10. No call can give both weights and radii.
 
 ## Other rules
 - A tie is broken by moving the lowest-numbered point toward +x, then +y, then +z, and then the next
@@ -40,5 +44,7 @@ given. A cell is a triangle or a tetrahedron, and it's flat if its side test wit
 - The stage may depend on the order of the arguments. It's the first one that can settle the call,
   even where a shortcut found the sign.
 - Equal weights, of any size, also give the stage that no weights do.
-- `NotFinite` gives the position of the first point with a bad coordinate or weight, counting from
-  0. A nearer test's place is at position 2.
+- A close call with unequal radii may be settled at another stage than with their squares as
+  weights.
+- `NotFinite` gives the position of the first point with a bad coordinate, weight or radius,
+  counting from 0. A nearer test's place is at position 2. Every call's refusal has the same words.
