@@ -6,6 +6,8 @@
 // each point or for none. With two weights it's a nearer test, and the third point is the place.
 // These sizes are known when the program is built, so a call without weights has no code for them.
 
+import ./weighing { Weight }
+
 pub trait Arithmetic: Owned {
   plus(self, other: Self) -> Self
   minus(self, other: Self) -> Self
@@ -19,13 +21,13 @@ pub const no_weights: [F64; 0] = []
 
 // The first point is used as the origin, so a coordinate only comes in through `difference`, which
 // subtracts its second argument from its first. A weight only comes in as a difference too.
-pub inline fn of<T: Arithmetic, d, n, m>(
+pub inline fn of<T: Arithmetic, d, n, m, W: Weight>(
   points: [[F64; d]; n],
   difference: fn(F64, F64) -> T,
-  weights: [F64; m] = no_weights,
+  weights: [W; m] = no_weights,
 ) -> T {
   if m == 2 {
-    return nearer(points, difference).less_weight(weights[1], weights[0])
+    return nearer(points, difference).less_weight(weights[1].float(), weights[0].float())
   }
 
   if d == 2 {
@@ -45,9 +47,9 @@ pub inline fn of<T: Arithmetic, d, n, m>(
 // The same determinant, as a sum of one term for each point but the first. The terms all take the
 // same operations, so a loop over them becomes vector code. `offset` gives a point's difference
 // from the first along an axis, and counts the points from the second.
-pub inline fn term<T: Arithmetic, d, n, m>(
+pub inline fn term<T: Arithmetic, d, n, m, W: Weight>(
   at: Int,
-  weights: [F64; m],
+  weights: [W; m],
   offset: fn(Int, Int) -> T,
 ) -> T {
   (i, j, k) = others(at)
@@ -74,8 +76,8 @@ pub inline fn column<d, n>(points: [[F64; d]; n], axis: Int) -> [F64; 4] {
 }
 
 // The same of their weights.
-pub inline fn weight_column<m>(weights: [F64; m]) -> [F64; 4] {
-  [weights[1], weights[2], weights[3], weights[m - 1]]
+pub inline fn weight_column<m, W: Weight>(weights: [W; m]) -> [F64; 4] {
+  [weights[1].float(), weights[2].float(), weights[3].float(), weights[m - 1].float()]
 }
 
 // Adds up the terms in the order that `of` does, so the two round alike.
@@ -119,25 +121,34 @@ inline fn volume<T: Arithmetic>(u: T, v: T, w: T, vw: T, uw: T, uv: T) -> T {
 
 // The squared length, less the weight. With this as an extra coordinate, the points of a circle lie
 // on a plane, and the points inside the circle are below that plane. `at` counts from the second.
-inline fn lift<T: Arithmetic, d, m>(u: [T; d], weights: [F64; m], at: Int) -> T {
+inline fn lift<T: Arithmetic, d, m, W: Weight>(u: [T; d], weights: [W; m], at: Int) -> T {
   flat = u[0].times(u[0]).plus(u[1].times(u[1]))
   squared = if d == 2 { flat } else { flat.plus(u[2].times(u[2])) }
-  if m == 0 { squared } else { squared.less_weight(weight_column(weights)[at], weights[0]) }
+  if m == 0 {
+    squared
+  } else {
+    squared.less_weight(weight_column(weights)[at], weights[0].float())
+  }
 }
 
 // The lifted volume, with the areas reversed so that inside is positive.
-inline fn circle<T: Arithmetic, m>(u: [T; 2], v: [T; 2], w: [T; 2], weights: [F64; m]) -> T {
+inline fn circle<T: Arithmetic, m, W: Weight>(
+  u: [T; 2],
+  v: [T; 2],
+  w: [T; 2],
+  weights: [W; m],
+) -> T {
   (of_u, of_v, of_w) = (lift(u, weights, 0), lift(v, weights, 1), lift(w, weights, 2))
   volume(of_u, of_v, of_w, area(w, v), area(w, u), area(v, u))
 }
 
 // The lifted 4 by 4 determinant, negated so that inside is positive.
-inline fn sphere<T: Arithmetic, m>(
+inline fn sphere<T: Arithmetic, m, W: Weight>(
   u: [T; 3],
   v: [T; 3],
   w: [T; 3],
   p: [T; 3],
-  weights: [F64; m],
+  weights: [W; m],
 ) -> T {
   (uv, uw, up) = (area(u, v), area(u, w), area(u, p))
   (vw, vp, wp) = (area(v, w), area(v, p), area(w, p))

@@ -6,6 +6,7 @@ import ./determinant { column, degree, no_weights }
 import ./exact { Row, rows_of }
 import ./numbers/error_free { two_product, two_sum }
 import ./numbers/rough { Rough }
+import ./weighing { Weight }
 
 // What's known about some points that tie. That says where to start in breaking the tie.
 pub data Tie {
@@ -43,10 +44,10 @@ pub spec fn rounding_makes_up_no_tie<d, n>(points: [[F64; d]; n], rough: Rough<d
 }
 
 // This is for a call that the rough bound left open. It may miss a tie, but never makes one up.
-pub inline fn tie<d, n, m>(
+pub inline fn tie<d, n, m, W: Weight>(
   points: [[F64; d]; n],
   rough: Rough<d, n>,
-  weights: [F64; m] = no_weights,
+  weights: [W; m] = no_weights,
 ) -> Tie? {
   claim if result is not none { m == 0 and rough.is_bounded() }
   claim if result is some(found) { describes(found, points) }

@@ -5,6 +5,8 @@
 
 part exact/cells, exact/minors, exact/order, exact/origin, exact/weights, exact/zeros
 
+import ./weighing { Weight }
+
 // A finite float times 2^1074, which is a whole number.
 pub spec fn whole(x: F64) -> Int {
   opaque
@@ -16,10 +18,10 @@ pub spec fn whole(x: F64) -> Int {
 }
 
 // A weight is scaled twice, as a squared length is.
-pub spec fn whole_weight(x: F64) -> Int {
+pub spec fn whole_weight<W: Weight>(weight: W) -> Int {
   opaque
 
-  whole(x) * (1 << 1074)
+  whole(weight.float()) * (1 << 1074)
 }
 
 // A test of n points uses the first n columns.
@@ -85,7 +87,7 @@ pub spec fn rows_of<d, n>(points: [[F64; d]; n]) -> [Row] {
   points.map(point => row(point))
 }
 
-pub spec fn weighted_rows<d, n, m>(points: [[F64; d]; n], weights: [F64; m]) -> [Row] {
+pub spec fn weighted_rows<d, n, m, W: Weight>(points: [[F64; d]; n], weights: [W; m]) -> [Row] {
   opaque
 
   require m == n
@@ -101,7 +103,7 @@ pub spec fn weighted_rows<d, n, m>(points: [[F64; d]; n], weights: [F64; m]) -> 
 pub spec fn value<d, n>(points: [[F64; d]; n]) -> Int { det(rows_of(points)) }
 
 // The same for a call that has m weights, which may be none.
-pub spec fn value_with<d, n, m>(points: [[F64; d]; n], weights: [F64; m]) -> Int {
+pub spec fn value_with<d, n, m, W: Weight>(points: [[F64; d]; n], weights: [W; m]) -> Int {
   if m == 0 {
     value(points)
   } else if m == 2 {
@@ -112,7 +114,7 @@ pub spec fn value_with<d, n, m>(points: [[F64; d]; n], weights: [F64; m]) -> Int
 }
 
 // A place's power to a point is their squared distance, minus the point's weight.
-pub spec fn power<d>(place: [F64; d], point: [F64; d], weight: F64) -> Int {
+pub spec fn power<d, W: Weight>(place: [F64; d], point: [F64; d], weight: W) -> Int {
   opaque
 
   (x, y) = (whole(place[0]) - whole(point[0]), whole(place[1]) - whole(point[1]))
@@ -126,7 +128,7 @@ pub spec fn sign_of(x: Int) -> Int {
 
 pub spec fn sign<d, n>(points: [[F64; d]; n]) -> Int { sign_of(value(points)) }
 
-pub spec fn sign_with<d, n, m>(points: [[F64; d]; n], weights: [F64; m]) -> Int {
+pub spec fn sign_with<d, n, m, W: Weight>(points: [[F64; d]; n], weights: [W; m]) -> Int {
   sign_of(value_with(points, weights))
 }
 

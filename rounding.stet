@@ -5,9 +5,10 @@ import ./evident
 import ./exact
 import ./numbers/rough { Rough }
 import ./stages
+import ./weighing { Weight }
 
 // Wherever a stage that uses floats answers for these points, it gives the exact sign.
-pub spec fn is_right_for<d, n, m>(points: [[F64; d]; n], weights: [F64; m]) -> Bool {
+pub spec fn is_right_for<d, n, m, W: Weight>(points: [[F64; d]; n], weights: [W; m]) -> Bool {
   (rough, sign) = (Rough.of(points, weights), exact.sign_with(points, weights))
   (not rough.is_certain() or rough.sign() == sign)
     and (m > 0
@@ -36,6 +37,6 @@ pub spec fn is_right() -> Bool {
     and is_right_for_all<3, 3, 2>()
 }
 
-pub proof fn applies_to<d, n, m>(points: [[F64; d]; n], weights: [F64; m]) {
+pub proof fn applies_to<d, n, m, W: Weight>(points: [[F64; d]; n], weights: [W; m]) {
   claim if is_right() { is_right_for(points, weights) }
 }

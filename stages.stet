@@ -10,6 +10,7 @@ import ./numbers/estimate { Estimate }
 import ./numbers/expansion { Expansion }
 import ./numbers/rough { Rough }
 import ./predicates { Answer, NotFinite, Sign, Stage }
+import ./weighing { Weight }
 
 pub spec fn are_finite<d>(points: [[F64; d]]) -> Bool {
   every point in points {
@@ -17,12 +18,16 @@ pub spec fn are_finite<d>(points: [[F64; d]]) -> Bool {
   }
 }
 
-pub spec fn are_finite_with<d, m>(points: [[F64; d]], weights: [F64; m]) -> Bool {
+pub spec fn are_finite_with<d, m, W: Weight>(points: [[F64; d]], weights: [W; m]) -> Bool {
   are_finite(points) and every weight in weights { weight.is_finite() }
 }
 
 // The point at `position` is the first that has a NaN or an infinity, in it or as its weight.
-pub spec fn is_first_bad<d, m>(points: [[F64; d]], position: Int, weights: [F64; m]) -> Bool {
+pub spec fn is_first_bad<d, m, W: Weight>(
+  points: [[F64; d]],
+  position: Int,
+  weights: [W; m],
+) -> Bool {
   0 <= position < points.size
     and are_finite(points[..position])
     and (every i in 0..min(position, m) { weights[i].is_finite() })
@@ -31,18 +36,18 @@ pub spec fn is_first_bad<d, m>(points: [[F64; d]], position: Int, weights: [F64;
 }
 
 // Whether the weights are one finite float. Only their differences matter, so they then do nothing.
-pub inline fn are_alike<m>(weights: [F64; m]) -> Bool {
+pub inline fn are_alike<m, W: Weight>(weights: [W; m]) -> Bool {
   var all = weights[0].is_finite()
   for weight in weights[1..] { all &= weight == weights[0] }
   all
 }
 
 // Each stage after the rough bound's gives this sign, under the condition that it's trusted on.
-pub spec fn floats_give<d, n, m>(
+pub spec fn floats_give<d, n, m, W: Weight>(
   sign: Int,
   points: [[F64; d]; n],
   rough: Rough<d, n>,
-  weights: [F64; m],
+  weights: [W; m],
 ) -> Bool {
   opaque
 
@@ -58,7 +63,11 @@ spec fn anchors_give<d, n>(sign: Int, points: [[F64; d]; n], rough: Rough<d, n>)
   not closer.is_certain(rough) or has_sign(closer.corrected(), sign)
 }
 
-spec fn expansions_give<d, n, m>(sign: Int, points: [[F64; d]; n], weights: [F64; m]) -> Bool {
+spec fn expansions_give<d, n, m, W: Weight>(
+  sign: Int,
+  points: [[F64; d]; n],
+  weights: [W; m],
+) -> Bool {
   closer = Compensated.determinant(points, weights)
   (not closer.is_exact() or has_sign(closer.value, sign))
     and (if digits.determinant_sign(points, weights) is some(found) {
@@ -74,10 +83,10 @@ spec fn has_sign(x: F64, sign: Int) -> Bool {
 }
 
 // This is for a call that the rough bound left open.
-pub inline fn settle<d, n, m>(
+pub inline fn settle<d, n, m, W: Weight>(
   points: [[F64; d]; n],
   rough: Rough<d, n>,
-  weights: [F64; m],
+  weights: [W; m],
 ) -> Answer fails NotFinite {
   proved require rough.is_of(points, weights)
   claim succeeds == are_finite_with(points, weights)
@@ -110,14 +119,14 @@ pub inline fn settle<d, n, m>(
   Answer { sign: sign_of(closer.corrected()), stage }
 }
 
-inline fn estimate_of<d, n, m>(points: [[F64; d]; n], weights: [F64; m]) -> Estimate {
+inline fn estimate_of<d, n, m, W: Weight>(points: [[F64; d]; n], weights: [W; m]) -> Estimate {
   claim if result.magnitude.is_finite() { are_finite_with(points, weights) }
   claim not (result.magnitude < 0.0), result.roundings >= 1.0
 
   determinant.of(points, (a, b) => Estimate.difference(a, b, degree(d, n)), weights)
 }
 
-simd fn settle_by_bounds<d, n, m>(points: [[F64; d]; n], weights: [F64; m]) -> Answer
+simd fn settle_by_bounds<d, n, m, W: Weight>(points: [[F64; d]; n], weights: [W; m]) -> Answer
     fails NotFinite {
   claim succeeds == are_finite_with(points, weights)
   claim if fails NotFinite { position } { is_first_bad(points, position, weights) }
@@ -144,7 +153,7 @@ simd fn settle_by_bounds<d, n, m>(points: [[F64; d]; n], weights: [F64; m]) -> A
 }
 
 // This is for a call that no error bound can settle.
-simd fn settle_exactly<d, n, m>(points: [[F64; d]; n], weights: [F64; m]) -> Answer
+simd fn settle_exactly<d, n, m, W: Weight>(points: [[F64; d]; n], weights: [W; m]) -> Answer
     fails NotFinite {
   claim succeeds == are_finite_with(points, weights)
   claim if fails NotFinite { position } { is_first_bad(points, position, weights) }
@@ -171,7 +180,7 @@ simd fn settle_exactly<d, n, m>(points: [[F64; d]; n], weights: [F64; m]) -> Ans
 }
 
 // The stage at which `settle_exactly` would find a tie, for one that's already known.
-pub simd fn stage_of_tie<d, n, m>(points: [[F64; d]; n], weights: [F64; m]) -> Stage {
+pub simd fn stage_of_tie<d, n, m, W: Weight>(points: [[F64; d]; n], weights: [W; m]) -> Stage {
   claim result != :tie_break
 
   if not are_in_range(points, weights) { return :big_integer }
@@ -179,7 +188,7 @@ pub simd fn stage_of_tie<d, n, m>(points: [[F64; d]; n], weights: [F64; m]) -> S
 }
 
 // This doesn't stop early, so that it has no branches.
-inline fn are_in_range<d, n, m>(points: [[F64; d]; n], weights: [F64; m]) -> Bool {
+inline fn are_in_range<d, n, m, W: Weight>(points: [[F64; d]; n], weights: [W; m]) -> Bool {
   claim if result { are_finite_with(points, weights) }
 
   var all = true
@@ -191,17 +200,17 @@ inline fn are_in_range<d, n, m>(points: [[F64; d]; n], weights: [F64; m]) -> Boo
 
   var all_weights = true
   for weight in weights {
-    all_weights &= expansion.is_weight_in_range(weight, degree(d, n))
+    all_weights &= expansion.is_weight_in_range(weight.float(), degree(d, n))
   }
 
   all & (all_weights | are_alike(weights))
 }
 
-fn leading_term<d, n, m>(points: [[F64; d]; n], weights: [F64; m]) -> F64 {
+fn leading_term<d, n, m, W: Weight>(points: [[F64; d]; n], weights: [W; m]) -> F64 {
   determinant.of(points, Expansion.difference, weights).leading_term()
 }
 
-fn settle_out_of_range<d, n, m>(points: [[F64; d]; n], weights: [F64; m]) -> Answer
+fn settle_out_of_range<d, n, m, W: Weight>(points: [[F64; d]; n], weights: [W; m]) -> Answer
     fails NotFinite {
   claim succeeds == are_finite_with(points, weights)
   claim if fails NotFinite { position } { is_first_bad(points, position, weights) }
@@ -217,7 +226,7 @@ fn settle_out_of_range<d, n, m>(points: [[F64; d]; n], weights: [F64; m]) -> Ans
   Answer { sign: big_integer_sign(points, weights), stage: :big_integer }
 }
 
-pub fn big_integer_sign<d, n, m>(points: [[F64; d]; n], weights: [F64; m]) -> Sign {
+pub fn big_integer_sign<d, n, m, W: Weight>(points: [[F64; d]; n], weights: [W; m]) -> Sign {
   claim result == exact.sign_with(points, weights)
   claim never panics except ["deep recursion"]
   claim terminates

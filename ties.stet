@@ -23,6 +23,7 @@ import ./numbers/rough { Rough }
 import ./predicates { Answer, NotFinite, Sign, Stage }
 import ./rounding
 import ./stages { are_finite, are_finite_with, is_first_bad }
+import ./weighing { Weight }
 
 // A point's place in the order of the numbers. Only the lowest three ever need to be shifted.
 type Rank = Int where 0 <= it <= 2
@@ -52,11 +53,11 @@ const terms_3d: List<Term> = [
 
 // How a call's answer follows from the exact one, which doesn't depend on the numbers. The code is
 // too large for the prover to look inside, so the rules in proved.stet rest on this.
-pub spec fn is_answer<d, n, m>(
+pub spec fn is_answer<d, n, m, W: Weight>(
   points: [[F64; d]; n],
   numbers: [Int; n]?,
   answer: Answer,
-  weights: [F64; m],
+  weights: [W; m],
 ) -> Bool {
   rough = Rough.of(points, weights)
   if rough.is_certain() {
@@ -66,12 +67,12 @@ pub spec fn is_answer<d, n, m>(
   }
 }
 
-spec fn is_close_answer<d, n, m>(
+spec fn is_close_answer<d, n, m, W: Weight>(
   points: [[F64; d]; n],
   numbers: [Int; n]?,
   rough: Rough<d, n>,
   answer: Answer,
-  weights: [F64; m],
+  weights: [W; m],
 ) -> Bool {
   require rough.is_of(points, weights)
 
@@ -91,16 +92,20 @@ spec fn follows_from<n>(settled: Answer, numbers: [Int; n]?, answer: Answer) -> 
 }
 
 // The sign is the exact one, unless that's zero and the tie was broken.
-pub spec fn is_exact<d, n, m>(points: [[F64; d]; n], answer: Answer, weights: [F64; m]) -> Bool {
+pub spec fn is_exact<d, n, m, W: Weight>(
+  points: [[F64; d]; n],
+  answer: Answer,
+  weights: [W; m],
+) -> Bool {
   exact.sign_with(points, weights) == if answer.stage == :tie_break { 0 } else { answer.sign }
 }
 
 // The sign is the exact one, or if that's zero and the numbers are distinct, a broken tie's.
-pub spec fn has_right_sign<d, n, m>(
+pub spec fn has_right_sign<d, n, m, W: Weight>(
   points: [[F64; d]; n],
   numbers: [Int; n]?,
   sign: Int,
-  weights: [F64; m],
+  weights: [W; m],
 ) -> Bool {
   if exact.sign_with(points, weights) == 0 and numbers is some(given) and are_distinct(given) {
     sign != 0 and is_broken_by(sign, points, given, weights)
@@ -110,11 +115,11 @@ pub spec fn has_right_sign<d, n, m>(
 }
 
 // All three of those, with what each supposes about rounding.
-pub spec fn is_right_answer<d, n, m>(
+pub spec fn is_right_answer<d, n, m, W: Weight>(
   points: [[F64; d]; n],
   numbers: [Int; n]?,
   answer: Answer,
-  weights: [F64; m],
+  weights: [W; m],
 ) -> Bool {
   is_answer(points, numbers, answer, weights)
     and (not rounding.is_right_for(points, weights) or is_exact(points, answer, weights))
@@ -145,11 +150,11 @@ pub spec fn is_nearer_answer<d>(
 
 // A broken tie has a sign that depends only on the sorted points, and on whether sorting them takes
 // an even number of swaps.
-pub spec fn is_broken_by<d, n, m>(
+pub spec fn is_broken_by<d, n, m, W: Weight>(
   sign: Int,
   points: [[F64; d]; n],
   numbers: [Int; n],
-  weights: [F64; m],
+  weights: [W; m],
 ) -> Bool {
   opaque
 
@@ -163,11 +168,11 @@ pub spec fn is_broken_by<d, n, m>(
 
 // Gives the exact sign, unless that's zero and the points have distinct numbers. This is for a call
 // that the rough bound left open.
-pub inline fn decide<d, n, m>(
+pub inline fn decide<d, n, m, W: Weight>(
   points: [[F64; d]; n],
   numbers: [Int; n]?,
   rough: Rough<d, n>,
-  weights: [F64; m],
+  weights: [W; m],
 ) -> Answer fails NotFinite {
   proved require rough.is_of(points, weights), not rough.is_certain()
 
@@ -185,11 +190,11 @@ pub inline fn decide<d, n, m>(
   settle_or_break(points, numbers, rough, weights)
 }
 
-simd fn settle_or_break<d, n, m>(
+simd fn settle_or_break<d, n, m, W: Weight>(
   points: [[F64; d]; n],
   numbers: [Int; n]?,
   rough: Rough<d, n>,
-  weights: [F64; m],
+  weights: [W; m],
 ) -> Answer fails NotFinite {
   proved require rough.is_of(points, weights), not rough.is_certain()
 
@@ -240,8 +245,10 @@ pub simd fn decide_nearer<d>(
 }
 
 // The exact sign, for a caller that doesn't need the stage.
-inline fn exact_sign<d, n, m>(points: [[F64; d]; n], weights: [F64; m] = no_weights) -> Sign
-    fails NotFinite {
+inline fn exact_sign<d, n, m, W: Weight>(
+  points: [[F64; d]; n],
+  weights: [W; m] = no_weights,
+) -> Sign fails NotFinite {
   claim if are_finite_with(points, weights) { succeeds }
   claim if succeeds and rounding.is_right() { result == exact.sign_with(points, weights) }
 
@@ -249,8 +256,11 @@ inline fn exact_sign<d, n, m>(points: [[F64; d]; n], weights: [F64; m] = no_weig
   if rough.is_certain() { rough.sign() } else { close_sign(points, rough, weights) }
 }
 
-simd fn close_sign<d, n, m>(points: [[F64; d]; n], rough: Rough<d, n>, weights: [F64; m]) -> Sign
-    fails NotFinite {
+simd fn close_sign<d, n, m, W: Weight>(
+  points: [[F64; d]; n],
+  rough: Rough<d, n>,
+  weights: [W; m],
+) -> Sign fails NotFinite {
   proved require rough.is_of(points, weights)
   claim if are_finite_with(points, weights) { succeeds }
 
@@ -269,11 +279,11 @@ pub fn are_distinct<n>(numbers: [Int; n]) -> Bool {
 
 // Nearly always, what's known of the tie says which term is the first that isn't zero. A term's
 // sign doesn't depend on the points' order, so that one can be tried without sorting them.
-inline fn break_tie<d, n, m>(
+inline fn break_tie<d, n, m, W: Weight>(
   points: [[F64; d]; n],
   numbers: [Int; n],
   tie: Tie,
-  weights: [F64; m],
+  weights: [W; m],
 ) -> Sign fails NotFinite {
   proved require are_finite_with(points, weights),
     are_distinct(numbers),
@@ -398,10 +408,10 @@ inline fn circle_term(points: [[F64; 2]; 4], numbers: [Int; 4]) -> Sign fails No
 inline fn compare(a: F64, b: F64) -> Sign { Int(a > b) - Int(a < b) }
 
 // Sorts the points and tries every term. This is rare, and `simd` keeps it from being inlined.
-pub simd fn break_tie_in_order<d, n, m>(
+pub simd fn break_tie_in_order<d, n, m, W: Weight>(
   points: [[F64; d]; n],
   numbers: [Int; n],
-  weights: [F64; m],
+  weights: [W; m],
 ) -> Sign fails NotFinite {
   claim if are_finite_with(points, weights) { succeeds }
   claim if succeeds { result != 0 }
@@ -449,7 +459,8 @@ fn larger_before<n>(numbers: [Int; n], at: Size) -> Int {
 }
 
 // The points are in the order of their numbers, and their own determinant is zero.
-fn first_nonzero_term<d, n, m>(points: [[F64; d]; n], weights: [F64; m]) -> Sign fails NotFinite {
+fn first_nonzero_term<d, n, m, W: Weight>(points: [[F64; d]; n], weights: [W; m]) -> Sign
+    fails NotFinite {
   claim if are_finite_with(points, weights) { succeeds }
   claim if succeeds { result != 0 }
   claim if succeeds and lead_decides(points, m > 0) { result == lead(points, m > 0) }

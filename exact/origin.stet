@@ -3,7 +3,7 @@
 part of exact
 
 // A point's row, if the first point were the origin and had no weight.
-pub spec fn offset<d, n, m>(points: [[F64; d]; n], weights: [F64; m], at: Int) -> Row {
+pub spec fn offset<d, n, m, W: Weight>(points: [[F64; d]; n], weights: [W; m], at: Int) -> Row {
   require 0 <= at < n, m == 0 or m == n
 
   (to, from) = (points[at], points[0])
@@ -11,7 +11,7 @@ pub spec fn offset<d, n, m>(points: [[F64; d]; n], weights: [F64; m], at: Int) -
   if m == 0 { found } else { heavier(d, found, weight_gap(weights[at], weights[0])) }
 }
 
-pub spec fn weight_gap(to: F64, from: F64) -> Int {
+pub spec fn weight_gap<W: Weight>(to: W, from: W) -> Int {
   opaque
 
   whole_weight(to) - whole_weight(from)
@@ -24,7 +24,7 @@ pub spec fn gap(to: F64, from: F64) -> Int {
 }
 
 // The determinant that the code works out, which has the first point as its origin.
-pub spec fn value_from_first<d, n, m>(points: [[F64; d]; n], weights: [F64; m]) -> Int {
+pub spec fn value_from_first<d, n, m, W: Weight>(points: [[F64; d]; n], weights: [W; m]) -> Int {
   if m == 2 {
     return factored_powers(points) - weight_gap(weights[1], weights[0])
   }
@@ -53,7 +53,7 @@ proof fn regrouping_is_ignored(u: Row, v: Row, w: Row, p: Row) {
   claim sphere_from_origin(u, v, w, p) == det5(Row { one: 1 }, u, v, w, p)
 }
 
-pub proof fn origin_is_ignored<d, n, m>(points: [[F64; d]; n], weights: [F64; m]) {
+pub proof fn origin_is_ignored<d, n, m, W: Weight>(points: [[F64; d]; n], weights: [W; m]) {
   require 2 <= d <= 3,
     if m == 2 { n == 3 } else if m == 0 { d < n <= d + 2 } else { m == n == d + 2 }
 
@@ -67,7 +67,7 @@ pub proof fn origin_is_ignored<d, n, m>(points: [[F64; d]; n], weights: [F64; m]
   }
 }
 
-proof fn origin_of_unweighted<d, n, m>(points: [[F64; d]; n], weights: [F64; m]) {
+proof fn origin_of_unweighted<d, n, m, W: Weight>(points: [[F64; d]; n], weights: [W; m]) {
   require 2 <= d <= 3, d < n <= d + 2, m == 0
 
   claim value_from_first(points, weights) == value(points)

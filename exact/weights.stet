@@ -16,7 +16,7 @@ spec fn factored_along<d, n>(points: [[F64; d]; n], axis: Int) -> Int {
 }
 
 // A weight undoes a raise, so this is what the weights take from a determinant.
-spec fn raises<m>(rows: [Row], weights: [F64; m]) -> Int {
+spec fn raises<m, W: Weight>(rows: [Row], weights: [W; m]) -> Int {
   require rows.size == m, 4 <= m <= 5
 
   four = raise(rows, weights, 0)
@@ -26,13 +26,13 @@ spec fn raises<m>(rows: [Row], weights: [F64; m]) -> Int {
   if m == 4 { four } else { four + raise(rows, weights, m - 1) }
 }
 
-spec fn raise<m>(rows: [Row], weights: [F64; m], at: Int) -> Int {
+spec fn raise<m, W: Weight>(rows: [Row], weights: [W; m], at: Int) -> Int {
   require rows.size == m, 0 <= at < m
 
   whole_weight(weights[at]) * raised(rows, at)
 }
 
-proof fn weights_undo_raises<d, n, m>(points: [[F64; d]; n], weights: [F64; m]) {
+proof fn weights_undo_raises<d, n, m, W: Weight>(points: [[F64; d]; n], weights: [W; m]) {
   require 2 <= d <= 3, n == d + 2, m == n
 
   claim value_with(points, weights) == value(points) - raises(rows_of(points), weights)
@@ -165,7 +165,7 @@ proof fn weighted_sphere_moves(
   mix_is_ignored(a, b, c, d, e, Row { one: p })
 }
 
-proof fn origin_of_weighted<d, n, m>(points: [[F64; d]; n], weights: [F64; m]) {
+proof fn origin_of_weighted<d, n, m, W: Weight>(points: [[F64; d]; n], weights: [W; m]) {
   require 2 <= d <= 3, n == d + 2, m == n
 
   claim value_from_first(points, weights) == det(weighted_rows(points, weights))
@@ -193,9 +193,9 @@ proof fn origin_of_weighted<d, n, m>(points: [[F64; d]; n], weights: [F64; m]) {
 }
 
 // Only the differences between weights matter.
-pub proof fn equal_weights_cancel<d, n, m>(
+pub proof fn equal_weights_cancel<d, n, m, W: Weight>(
   points: [[F64; d]; n],
-  weights: [F64; m],
+  weights: [W; m],
   empty: [F64; 0],
 ) {
   require 2 <= d <= 3, n == d + 2, m == n, every i in 0..m { weights[i] == weights[0] }
@@ -203,7 +203,7 @@ pub proof fn equal_weights_cancel<d, n, m>(
   claim value_with(points, weights) == value(points)
 
   prove every i in 0..n { offset(points, weights, i) == offset(points, empty, i) } by {
-    equal_floats(weights[i], weights[0])
+    equal_floats(weights[i].float(), weights[0].float())
   }
 
   origin_is_ignored(points, weights)
@@ -211,7 +211,11 @@ pub proof fn equal_weights_cancel<d, n, m>(
 }
 
 // If the last point is a copy of a corner, all that matters is which of the two is heavier.
-pub proof fn copy_goes_by_weight<d, n, m>(points: [[F64; d]; n], weights: [F64; m], corner: Int) {
+pub proof fn copy_goes_by_weight<d, n, m, W: Weight>(
+  points: [[F64; d]; n],
+  weights: [W; m],
+  corner: Int,
+) {
   require 2 <= d <= 3, n == d + 2, m == n, 0 <= corner < n - 1
   require row(points[corner]) == row(points[n - 1]),
     weights[corner].is_finite(),
@@ -232,7 +236,7 @@ pub proof fn copy_goes_by_weight<d, n, m>(points: [[F64; d]; n], weights: [F64; 
     cases corner
   }
 
-  floats_compare(last, other)
+  floats_compare(last.float(), other.float())
   prove sign_of(whole_weight(last) - whole_weight(other)) == Int(last > other) - Int(last < other)
   sign_of_product(whole_weight(last) - whole_weight(other), side(rows))
 }

@@ -5,6 +5,7 @@
 import ../determinant { Arithmetic, no_weights }
 import ./error_free { two_product, two_sum }
 import ./estimate { Estimate, roundoff }
+import ../weighing { Weight }
 
 // `value` is what ordinary arithmetic gives, and `correction` is nearly all that it's off by.
 // `lost` adds up the same errors without letting them cancel.
@@ -16,9 +17,9 @@ pub inline fn Compensated.difference(a: F64, b: F64) -> Compensated {
 }
 
 // What `determinant.of` gives for these numbers, but with the terms worked out side by side.
-pub inline fn Compensated.determinant<d, n, m>(
+pub inline fn Compensated.determinant<d, n, m, W: Weight>(
   points: [[F64; d]; n],
-  weights: [F64; m] = no_weights,
+  weights: [W; m] = no_weights,
 ) -> Compensated {
   if n == 3 {
     return determinant.of(points, Compensated.difference, weights)
@@ -29,7 +30,7 @@ pub inline fn Compensated.determinant<d, n, m>(
   for k in 0..4 {
     terms.set(
       k,
-      determinant.term<Compensated, d, n, m>(k, weights, (at, axis) => offsets[axis].get(at)),
+      determinant.term<Compensated, d, n, m, W>(k, weights, (at, axis) => offsets[axis].get(at)),
     )
   }
 

@@ -8,6 +8,7 @@
 
 import ../determinant { no_weights }
 import ./error_free { two_sum }
+import ../weighing { Weight }
 
 type Row = [F64; 4]
 
@@ -24,9 +25,9 @@ const rounder = 6_755_399_441_055_744.0
 
 // A float that has the determinant's sign, unless a difference doesn't fit. The coordinates and
 // the weights have to be in the range of expansions.
-pub simd fn determinant_sign<d, n, m>(
+pub simd fn determinant_sign<d, n, m, W: Weight>(
   points: [[F64; d]; n],
-  weights: [F64; m] = no_weights,
+  weights: [W; m] = no_weights,
 ) -> F64? {
   // A nearer test's ties are seldom rounded, and its expansions are short.
   if m == 2 { return none }
@@ -41,7 +42,7 @@ pub simd fn determinant_sign<d, n, m>(
   if m > 0 {
     var heaviest = 0.0
     for i in 1..m {
-      heaviest = heaviest.max_ignoring_nan((weights[i] - weights[0]).abs())
+      heaviest = heaviest.max_ignoring_nan((weights[i].float() - weights[0].float()).abs())
     }
 
     largest = largest.max_ignoring_nan(heaviest.sqrt())
@@ -104,14 +105,18 @@ inline fn differences<d, n>(
 
 // Lane k has how much heavier the first point is than point k + 1, scaled as a squared length is.
 // Like a product's, its top digit hasn't been carried, and is at most 2^42.
-inline fn weight_differences<m>(weights: [F64; m], scale: F64, edit left_over: Row) -> Digits<5> {
+inline fn weight_differences<m, W: Weight>(
+  weights: [W; m],
+  scale: F64,
+  edit left_over: Row,
+) -> Digits<5> {
   var digits = [[0.0; 4]; 5]
   if m == 0 { return digits }
 
   others = determinant.weight_column(weights)
   var high = [0.0; 4], low = [0.0; 4]
   for k in 0..4 {
-    (rounded, error) = two_sum(weights[0], -others[k])
+    (rounded, error) = two_sum(weights[0].float(), -others[k])
     (high[k], low[k]) = (rounded * scale * scale * down_four, error * scale * scale * down_four)
   }
 

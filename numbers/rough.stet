@@ -8,13 +8,14 @@ import ../determinant { degree, no_weights }
 import ../predicates { Sign }
 import ../stages { are_finite_with, big_integer_sign }
 import ./estimate { Estimate, roundoff }
+import ../weighing { Weight }
 
 // For a sphere, `limit` is the square of the bound, which saves waiting for a square root.
 pub type Rough<d, n> { pub readonly value: F64, limit: F64 }
 
-pub inline fn Rough.of<d, n, m>(
+pub inline fn Rough.of<d, n, m, W: Weight>(
   points: [[F64; d]; n],
-  weights: [F64; m] = no_weights,
+  weights: [W; m] = no_weights,
 ) -> Rough<d, n> {
   claim if result.is_certain() or result.is_bounded() { are_finite_with(points, weights) }
   tested claim if result.is_certain() { result.sign() == big_integer_sign(points, weights) }
@@ -32,7 +33,7 @@ pub inline fn Rough.of<d, n, m>(
   Rough { value: plain.value, limit }
 }
 
-pub spec fn Rough.is_of<d, n, m>(self, points: [[F64; d]; n], weights: [F64; m]) -> Bool {
+pub spec fn Rough.is_of<d, n, m, W: Weight>(self, points: [[F64; d]; n], weights: [W; m]) -> Bool {
   identical(self, Rough.of(points, weights))
 }
 
@@ -53,7 +54,7 @@ pub inline fn Rough.sign(self) -> Sign { 2 * Int(@value > 0.0) - 1 }
 // An area's magnitude is at most the product of two lengths, and so at most the mean of their
 // squares. The Estimate allows for 12 roundings, or 13 with weights. The doubling makes this
 // overflow before that does.
-inline fn circle_bound<d, m>(points: [[F64; d]], weights: [F64; m]) -> F64 {
+inline fn circle_bound<d, m, W: Weight>(points: [[F64; d]], weights: [W; m]) -> F64 {
   (u, v, w) = (reach(points, weights, 1), reach(points, weights, 2), reach(points, weights, 3))
   factor = if m == 0 { 6.1 } else { 6.6 }
   (u * v + (u + v) * w) * 2.0 * (factor * roundoff)
@@ -64,7 +65,7 @@ inline fn circle_bound<d, m>(points: [[F64; d]], weights: [F64; m]) -> F64 {
 // product of all four and their sum, and the Estimate allows for 17 roundings. The sum's square is
 // at most 4 times the sum of the squares, and 17² · 4 / 3 · 4 is 1541.3. With weights it allows
 // for 18, which makes that 1728.
-inline fn squared_sphere_bound<d, m>(points: [[F64; d]], weights: [F64; m]) -> F64 {
+inline fn squared_sphere_bound<d, m, W: Weight>(points: [[F64; d]], weights: [W; m]) -> F64 {
   (u, v) = (reach(points, weights, 1), reach(points, weights, 2))
   (w, p) = (reach(points, weights, 3), reach(points, weights, 4))
   factor = if m == 0 { 1560.0 } else { 1750.0 }
@@ -73,17 +74,17 @@ inline fn squared_sphere_bound<d, m>(points: [[F64; d]], weights: [F64; m]) -> F
 
 // This covers both an offset's squared length and its lift's magnitude, so the bounds use it for
 // either.
-inline fn reach<d, m>(points: [[F64; d]], weights: [F64; m], at: Int) -> F64 {
+inline fn reach<d, m, W: Weight>(points: [[F64; d]], weights: [W; m], at: Int) -> F64 {
   claim not (result <= 0.0)
   claim if result.is_finite() {
     is_finite_at(points, weights, 0) and is_finite_at(points, weights, at)
   }
 
   squared = squared_length(points, at)
-  if m == 0 { squared } else { squared + (weights[at] - weights[0]).abs() }
+  if m == 0 { squared } else { squared + (weights[at].float() - weights[0].float()).abs() }
 }
 
-spec fn is_finite_at<d, m>(points: [[F64; d]], weights: [F64; m], at: Int) -> Bool {
+spec fn is_finite_at<d, m, W: Weight>(points: [[F64; d]], weights: [W; m], at: Int) -> Bool {
   0 <= at < points.size
     and (every x in points[at] { x.is_finite() })
     and (at >= m or weights[at].is_finite())

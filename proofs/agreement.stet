@@ -4,16 +4,16 @@
 part of ties
 
 // Point i is heavier than point j, or it's as heavy and has the higher number.
-pub spec fn outweighs<n, m>(numbers: [Int; n], weights: [F64; m], i: Int, j: Int) -> Bool {
+pub spec fn outweighs<n, m, W: Weight>(numbers: [Int; n], weights: [W; m], i: Int, j: Int) -> Bool {
   require 0 <= i < n, 0 <= j < n, m == 0 or m == n
 
   if m == 0 or weights[i] == weights[j] { numbers[i] > numbers[j] } else { weights[i] > weights[j] }
 }
 
-pub proof fn copies_are_ranked<d, n, m>(
+pub proof fn copies_are_ranked<d, n, m, W: Weight>(
   points: [[F64; d]; n],
   numbers: [Int; n],
-  weights: [F64; m],
+  weights: [W; m],
   corner: Int,
 ) {
   require n == d + 2,

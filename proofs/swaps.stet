@@ -2,13 +2,13 @@
 
 part of ties
 
-pub proof fn swap_flips<d, n, m>(
+pub proof fn swap_flips<d, n, m, W: Weight>(
   points: [[F64; d]; n],
   numbers: [Int; n],
-  weights: [F64; m],
+  weights: [W; m],
   swapped: [[F64; d]; n],
   renumbered: [Int; n],
-  reweighted: [F64; m],
+  reweighted: [W; m],
   i: Int,
   j: Int,
 ) {
@@ -57,13 +57,13 @@ pub proof fn swap_flips<d, n, m>(
 }
 
 // This doesn't suppose anything about rounding.
-proof fn slow_way_flips<d, n, m>(
+proof fn slow_way_flips<d, n, m, W: Weight>(
   points: [[F64; d]; n],
   numbers: [Int; n],
-  weights: [F64; m],
+  weights: [W; m],
   swapped: [[F64; d]; n],
   renumbered: [Int; n],
-  reweighted: [F64; m],
+  reweighted: [W; m],
   i: Int,
   j: Int,
 ) {
