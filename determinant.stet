@@ -15,6 +15,9 @@ pub trait Arithmetic: Owned {
 
   // Subtracts `weight - other` from a squared length.
   less_weight(self, weight: F64, other: F64) -> Self
+
+  // The same for `radius² - other²`.
+  less_square(self, radius: F64, other: F64) -> Self
 }
 
 pub const no_weights: [F64; 0] = []
@@ -27,7 +30,7 @@ pub inline fn of<T: Arithmetic, d, n, m, W: Weight>(
   weights: [W; m] = no_weights,
 ) -> T {
   if m == 2 {
-    return nearer(points, difference).less_weight(weights[1].float(), weights[0].float())
+    return lessened(nearer(points, difference), weights[1], weights[0])
   }
 
   if d == 2 {
@@ -76,8 +79,8 @@ pub inline fn column<d, n>(points: [[F64; d]; n], axis: Int) -> [F64; 4] {
 }
 
 // The same of their weights.
-pub inline fn weight_column<m, W: Weight>(weights: [W; m]) -> [F64; 4] {
-  [weights[1].float(), weights[2].float(), weights[3].float(), weights[m - 1].float()]
+pub inline fn weight_column<m, W: Weight>(weights: [W; m]) -> [W; 4] {
+  [weights[1], weights[2], weights[3], weights[m - 1]]
 }
 
 // Adds up the terms in the order that `of` does, so the two round alike.
@@ -124,10 +127,14 @@ inline fn volume<T: Arithmetic>(u: T, v: T, w: T, vw: T, uw: T, uv: T) -> T {
 inline fn lift<T: Arithmetic, d, m, W: Weight>(u: [T; d], weights: [W; m], at: Int) -> T {
   flat = u[0].times(u[0]).plus(u[1].times(u[1]))
   squared = if d == 2 { flat } else { flat.plus(u[2].times(u[2])) }
-  if m == 0 {
-    squared
+  if m == 0 { squared } else { lessened(squared, weight_column(weights)[at], weights[0]) }
+}
+
+inline fn lessened<T: Arithmetic, W: Weight>(squared: T, weight: W, other: W) -> T {
+  if W.is_radius {
+    squared.less_square(weight.float(), other.float())
   } else {
-    squared.less_weight(weight_column(weights)[at], weights[0].float())
+    squared.less_weight(weight.float(), other.float())
   }
 }
 

@@ -21,7 +21,13 @@ pub spec fn whole(x: F64) -> Int {
 pub spec fn whole_weight<W: Weight>(weight: W) -> Int {
   opaque
 
-  whole(weight.float()) * (1 << 1074)
+  if W.is_radius { square(weight.float()) } else { whole(weight.float()) * (1 << 1074) }
+}
+
+pub spec fn square(x: F64) -> Int {
+  opaque
+
+  whole(x) * whole(x)
 }
 
 // A test of n points uses the first n columns.

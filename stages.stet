@@ -200,7 +200,7 @@ inline fn are_in_range<d, n, m, W: Weight>(points: [[F64; d]; n], weights: [W; m
 
   var all_weights = true
   for weight in weights {
-    all_weights &= expansion.is_weight_in_range(weight.float(), degree(d, n))
+    all_weights &= expansion.is_weight_in_range(weight, degree(d, n))
   }
 
   all & (all_weights | are_alike(weights))

@@ -1,11 +1,33 @@
 // The ways that a call can give its points' weights. Which one it uses is known when the program is
 // built, so it has no code for any other.
 
+import arrays
+
 // Of two that are finite, the greater is the heavier.
-pub trait Weight: Plain + Ordered { float(self) -> F64 }
+pub trait Weight: Plain + Ordered {
+  // Whether the weight is the float's square, and not the float itself.
+  const is_radius: Bool
+  float(self) -> F64
+}
 
 pub inline fn Weight.is_finite(self) -> Bool { @float().is_finite() }
 
 F64 is Weight {
+  is_radius = false
   inline fn float(self) -> F64 { self }
+}
+
+// A radius without its sign. It's never turned into a float weight, since its square would round,
+// overflow or underflow. Each stage takes r² - s² as (r - s)(r + s), in its own kind of number.
+pub type Radius { size: F64 } where not (size < 0.0)
+
+pub Radius is Equal, Ordered
+
+pub Radius is Weight {
+  is_radius = true
+  inline fn float(self) -> F64 { @size }
+}
+
+pub inline fn sizes_of<m>(radii: [F64; m]) -> [Radius; m] {
+  arrays.map(radii, radius => Radius { size: radius.abs() })
 }

@@ -9,7 +9,7 @@ import ../weighing { Weight }
 
 // `value` is what ordinary arithmetic gives, and `correction` is nearly all that it's off by.
 // `lost` adds up the same errors without letting them cancel.
-pub type Compensated { pub readonly value: F64, correction: F64, lost: F64 }
+pub type Compensated { pub readonly value: F64, pub readonly correction: F64, lost: F64 }
 
 pub inline fn Compensated.difference(a: F64, b: F64) -> Compensated {
   (value, error) = two_sum(a, -b)
@@ -107,5 +107,9 @@ pub Compensated is Arithmetic {
 
   inline fn less_weight(self, weight: F64, other: F64) -> Compensated {
     @minus(Compensated.difference(weight, other))
+  }
+
+  inline fn less_square(self, radius: F64, other: F64) -> Compensated {
+    @minus(Compensated.difference(radius, other).times(Compensated.difference(radius, -other)))
   }
 }

@@ -30,7 +30,7 @@ pub simd fn determinant_sign<d, n, m, W: Weight>(
   weights: [W; m] = no_weights,
 ) -> F64? {
   // A nearer test's ties are seldom rounded, and its expansions are short.
-  if m == 2 { return none }
+  if m == 2 or W.is_radius { return none }
 
   var largest = 1e-160  // This is less than any difference but zero, and keeps the scale finite.
   for i in 1..n {
@@ -116,7 +116,7 @@ inline fn weight_differences<m, W: Weight>(
   others = determinant.weight_column(weights)
   var high = [0.0; 4], low = [0.0; 4]
   for k in 0..4 {
-    (rounded, error) = two_sum(weights[0].float(), -others[k])
+    (rounded, error) = two_sum(weights[0].float(), -others[k].float())
     (high[k], low[k]) = (rounded * scale * scale * down_four, error * scale * scale * down_four)
   }
 

@@ -96,4 +96,12 @@ pub Dyadic is Arithmetic {
     prove scaled.value() == unscaled * (1 << 1074)
     @minus(scaled)
   }
+
+  fn less_square(self, radius: F64, other: F64) -> Dyadic {
+    claim result.value() == @value() - (exact.square(radius) - exact.square(other))
+    claim result.exponent <= @exponent
+
+    (r, s) = (from_float(radius), from_float(other))
+    @minus(r.minus(s).times(r.plus(s)))
+  }
 }

@@ -88,4 +88,16 @@ pub Estimate is Arithmetic {
 
     @minus(Estimate { value: weight - other, magnitude: (weight - other).abs(), roundings: 1.0 })
   }
+
+  // The squared length's floor also covers this product, if it underflows.
+  inline fn less_square(self, radius: F64, other: F64) -> Estimate {
+    claim if result.magnitude.is_finite() {
+      @magnitude.is_finite() and radius.is_finite() and other.is_finite()
+    }
+
+    claim @magnitude < 0.0 or not (result.magnitude < 0.0)
+
+    gap = (radius - other) * (radius + other)
+    @minus(Estimate { value: gap, magnitude: gap.abs(), roundings: 3.0 })
+  }
 }

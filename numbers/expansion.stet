@@ -7,6 +7,7 @@
 
 import ../determinant { Arithmetic }
 import ./error_free { two_product, two_sum }
+import ../weighing { Weight }
 
 // Many differences need no more than one float, and then nothing is allocated.
 pub type Expansion { smaller: List<F64> = [], largest: F64 }
@@ -19,8 +20,12 @@ pub inline fn is_in_range(x: F64, degree: Int) -> Bool {
   ((x == 0.0) | (low <= x.abs())) & (x.abs() <= high)
 }
 
-// The same for a weight, which stands for two differences that are multiplied together.
-pub inline fn is_weight_in_range(x: F64, degree: Int) -> Bool {
+// The same for a weight, which stands for two differences that are multiplied together. A radius is
+// a length, as a coordinate is.
+pub inline fn is_weight_in_range<W: Weight>(weight: W, degree: Int) -> Bool {
+  x = weight.float()
+  if W.is_radius { return is_in_range(x, degree) }
+
   (low, high) = (F64(1.0).ldexp(52 - 2 * (1020 / degree)), F64(1.0).ldexp(2 * (1000 / degree)))
   ((x == 0.0) | (low <= x.abs())) & (x.abs() <= high)
 }
@@ -46,6 +51,10 @@ pub Expansion is Arithmetic {
 
   inline fn less_weight(self, weight: F64, other: F64) -> Expansion {
     @minus(Expansion.difference(weight, other))
+  }
+
+  inline fn less_square(self, radius: F64, other: F64) -> Expansion {
+    @minus(Expansion.difference(radius, other).times(Expansion.difference(radius, -other)))
   }
 }
 

@@ -81,7 +81,10 @@ inline fn reach<d, m, W: Weight>(points: [[F64; d]], weights: [W; m], at: Int) -
   }
 
   squared = squared_length(points, at)
-  if m == 0 { squared } else { squared + (weights[at].float() - weights[0].float()).abs() }
+  if m == 0 { return squared }
+  (own, first) = (weights[at].float(), weights[0].float())
+  gap = if W.is_radius { (own - first) * (own + first) } else { own - first }
+  squared + gap.abs()
 }
 
 spec fn is_finite_at<d, m, W: Weight>(points: [[F64; d]], weights: [W; m], at: Int) -> Bool {

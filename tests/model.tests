@@ -11,12 +11,16 @@ pub fn whole(x: F64) -> Integer {
   if x < 0.0 { size.neg() } else { size }
 }
 
-// A weight is scaled as a squared length is. It's zero if there are none.
-fn weight_of(weights: [F64], i: Int) -> Integer { whole(weights.get(i) else 0.0).shl(1074) }
+// A weight is scaled as a squared length is. A point with radius r has the weight r².
+fn whole_weights(weights: [F64], radii: [F64]) -> List<Integer> {
+  require weights.is_empty() or radii.is_empty()
+
+  weights.map(weight => whole(weight).shl(1074)) + radii.map(radius => whole(radius).pow(2))
+}
 
 // Each row is 1 and a point's coordinates. For a circle or a sphere it ends with the point's
 // weight minus its squared length, so that inside is positive.
-fn matrix<d, n>(points: [[F64; d]; n], weights: [F64]) -> List<List<Integer>> {
+fn matrix<d, n>(points: [[F64; d]; n], weights: [Integer]) -> List<List<Integer>> {
   List.filled_by(n, i => {
     var row: List<Integer> = [Integer.from_int(1)], squares = Integer.from_int(0)
     for x in points[i] {
@@ -24,7 +28,10 @@ fn matrix<d, n>(points: [[F64; d]; n], weights: [F64]) -> List<List<Integer>> {
       squares = squares.add(whole(x).mul(whole(x)))
     }
 
-    if n == d + 2 { row.push(weight_of(weights, i).sub(squares)) }
+    if n == d + 2 {
+      row.push((weights.get(i) else Integer.from_int(0)).sub(squares))
+    }
+
     row
   })
 }
@@ -51,10 +58,9 @@ fn power<d>(place: [F64; d], point: [F64; d], weight: Integer) -> Integer {
 }
 
 // With two weights it's a nearer test, and the third point is the place.
-fn value<d, n>(points: [[F64; d]; n], weights: [F64]) -> Integer {
+fn value<d, n>(points: [[F64; d]; n], weights: [Integer]) -> Integer {
   if weights.size == 2 {
-    return power(points[2], points[1], weight_of(weights, 1))
-      .sub(power(points[2], points[0], weight_of(weights, 0)))
+    return power(points[2], points[1], weights[1]).sub(power(points[2], points[0], weights[0]))
   }
 
   expand(matrix(points, weights), List.filled_by(n, column => column))
@@ -66,15 +72,16 @@ pub fn is_near<d, n>(
   parts: [F64],
   tolerance: F64,
   weights: [F64] = [],
+  radii: [F64] = [],
 ) -> Bool {
   scale = 1074 * (if n == d + 2 { n - 1 } else { n - 2 })
-  var error = value(points, weights)
+  var error = value(points, whole_weights(weights, radii))
   for part in parts { error = error.sub(whole(part).shl(scale)) }
   error.abs().compare(whole(tolerance).shl(scale)) <= 0
 }
 
-pub fn sign<d, n>(points: [[F64; d]; n], weights: [F64] = []) -> Int {
-  value(points, weights).sign()
+pub fn sign<d, n>(points: [[F64; d]; n], weights: [F64] = [], radii: [F64] = []) -> Int {
+  value(points, whole_weights(weights, radii)).sign()
 }
 
 // A polynomial in an infinitesimal ε, as a map from each power to its coefficient.
@@ -107,9 +114,14 @@ fn expand_shifted(rows: [List<Polynomial>], columns: [Int]) -> Polynomial {
 }
 
 // The sign of the determinant once every entry but the ones has its infinitesimal added.
-pub fn shifted_sign<d, n>(points: [[F64; d]; n], numbers: [Int; n], weights: [F64] = []) -> Int {
+pub fn shifted_sign<d, n>(
+  points: [[F64; d]; n],
+  numbers: [Int; n],
+  weights: [F64] = [],
+  radii: [F64] = [],
+) -> Int {
   var rows = List<List<Polynomial>>()
-  for i, entries in matrix(points, weights) {
+  for i, entries in matrix(points, whole_weights(weights, radii)) {
     rank = numbers.count(other => other < numbers[i])
     var row = entries.map(entry => Map.of_pairs([(0, entry)]))
     for column in 1..n {

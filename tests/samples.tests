@@ -239,6 +239,37 @@ pub fn weights_for<d, n, m>(points: [[F64; d]; n], edit rng: Rng) -> [F64; m] {
   weights
 }
 
+type Sizing =
+  | root        // The roots of hard weights. Their squares seldom fit in a float.
+  | whole       // Small whole numbers.
+  | coordinate  // One of each point's own coordinates, which leaves a box's corners tied.
+  | shared      // One float of any size, or the next one down.
+  | extreme     // Drawn from a few floats of any size.
+
+pub fn draw_with_radii<d, n, m>(edit rng: Rng, shape: Shape) -> ([[F64; d]; n], [F64; m]) {
+  (points, _) = draw_weighted<d, n, m>(edit rng, shape)
+  (points, radii_for(points, edit rng))
+}
+
+// About half of them are negative.
+pub fn radii_for<d, n, m>(points: [[F64; d]; n], edit rng: Rng) -> [F64; m] {
+  weights = weights_for<d, n, m>(points, edit rng)
+  pool = List.filled_by(rng.between(1, 4), _ => any_float(edit rng))
+  kind: Sizing = if rng.chance(0.4) { :root } else { Sizing.all[rng.below(Sizing.all.size)] }
+  axis = rng.below(d)
+  array_of(i => {
+    size = match kind {
+      :root => weights[i].abs().sqrt()
+      :whole => F64(rng.below(3))
+      :coordinate => points[i][axis]
+      :shared => if rng.chance(0.5) { pool[0] } else { pool[0].nextafter(0.0) }
+      :extreme => pool[rng.below(pool.size)]
+    }
+
+    size.copysign(signed(edit rng))
+  })
+}
+
 fn squared_distance<d>(a: [F64; d], b: [F64; d]) -> F64 {
   array_of<d, F64>(axis => a[axis] - b[axis]).sum(x => x * x)
 }
