@@ -7,9 +7,10 @@
 // be inside a triangle and outside its circle, so remove repeats before flipping edges. README.md
 // has a way of meshing that's safe with them.
 //
-// The circle, sphere and nearer tests also take `weights`, with one for each point, such as a
-// ball's radius squared. A point's squared length then counts as less by its weight. With unequal
-// weights, a point can be inside a triangle and outside its circle, and so be left out of the mesh.
+// The circle, sphere and nearer tests also take `weights`, with one for each point. A point's
+// squared length then counts as less by its weight. With unequal weights, a point can be inside a
+// triangle and outside its circle, and so be left out of the mesh. For balls, each of those tests
+// has a form that takes `radii` instead. A radius may be zero, and its sign is ignored.
 //
 // The only recursion that the claims let off is in the library that multiplies big integers.
 
@@ -20,6 +21,7 @@ import ./numbers/rough { Rough }
 import ./rounding
 import ./stages { are_alike, are_finite, are_finite_with, is_first_bad }
 import ./ties { has_right_sign, is_answer, is_exact, is_nearer_answer, is_right_answer }
+import ./weighing { sizes_of }
 
 // The coordinates x and y.
 pub type Point2 = [F64; 2]
@@ -39,13 +41,13 @@ pub type Stage =
 
 pub data Answer { sign: Sign, stage: Stage }
 
-// A point has a NaN or an infinity, as a coordinate or as its weight. `position` is the first such
-// point among the arguments, counting from 0.
+// A point has a NaN or an infinity, as a coordinate or as its weight or radius. `position` is the
+// first such point among the arguments, counting from 0.
 pub data NotFinite { position: Int }
 
 NotFinite is Shown {
   fn text(self) -> Text {
-    "the point at position {@position} has a coordinate or a weight that isn't finite"
+    "the point at position {@position} has a coordinate, a weight or a radius that isn't finite"
   }
 }
 
@@ -234,6 +236,57 @@ pub inline fn nearer_in_space(
   } else {
     ties.decide_nearer([a, b, q], numbers, rough, both)
   }
+}
+
+// The same as `in_circle`, where each point's weight is exactly its radius squared.
+pub inline fn in_circle_with_radii(
+  a: Point2,
+  b: Point2,
+  c: Point2,
+  d: Point2,
+  radii: [F64; 4],
+  numbers: [Int; 4]? = none,
+) -> Answer fails NotFinite {
+  spec points = [a, b, c, d]
+  spec given = sizes_of(radii)
+  claim succeeds == are_finite_with(points, radii)
+  claim if fails NotFinite { position } { is_first_bad(points, position, radii) }
+  claim if succeeds and are_alike(given) { is_right_answer(points, numbers, result, no_weights) }
+  claim if succeeds and not are_alike(given) { is_right_answer(points, numbers, result, given) }
+  claim never panics except ["deep recursion"]
+  claim terminates
+
+  sizes = sizes_of(radii)
+  if are_alike(sizes) { return in_circle(a, b, c, d, numbers) }
+  rough = Rough.of([a, b, c, d], sizes)
+  if rough.is_certain() { return plain(rough.sign()) }
+  ties.decide([a, b, c, d], numbers, rough, sizes)
+}
+
+// The same as `in_sphere`, where each point's weight is exactly its radius squared.
+pub inline fn in_sphere_with_radii(
+  a: Point3,
+  b: Point3,
+  c: Point3,
+  d: Point3,
+  e: Point3,
+  radii: [F64; 5],
+  numbers: [Int; 5]? = none,
+) -> Answer fails NotFinite {
+  spec points = [a, b, c, d, e]
+  spec given = sizes_of(radii)
+  claim succeeds == are_finite_with(points, radii)
+  claim if fails NotFinite { position } { is_first_bad(points, position, radii) }
+  claim if succeeds and are_alike(given) { is_right_answer(points, numbers, result, no_weights) }
+  claim if succeeds and not are_alike(given) { is_right_answer(points, numbers, result, given) }
+  claim never panics except ["deep recursion"]
+  claim terminates
+
+  sizes = sizes_of(radii)
+  if are_alike(sizes) { return in_sphere(a, b, c, d, e, numbers) }
+  rough = Rough.of([a, b, c, d, e], sizes)
+  if rough.is_certain() { return plain(rough.sign()) }
+  ties.decide([a, b, c, d, e], numbers, rough, sizes)
 }
 
 // Each test builds its array of points anew for a close call, so that a clear one stores none.

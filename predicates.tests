@@ -54,7 +54,7 @@ test "the largest and smallest floats can be in one call" {
 test "a refusal names the first point that isn't finite" {
   expect side_of_line([0, 0], [F64.nan(), 0], [0, F64.infinity()]) fails NotFinite { position: 1 }
   expect "{NotFinite { position: 1 }}"
-    == "the point at position 1 has a coordinate or a weight that isn't finite"
+    == "the point at position 1 has a coordinate, a weight or a radius that isn't finite"
 }
 
 test "ordinary arithmetic settles a clear case" {

@@ -1,7 +1,8 @@
 // Lets one generic test cover all of the package's functions.
 
 import predicates {
-  Answer, in_circle, in_sphere, nearer_in_plane, nearer_in_space, side_of_line, side_of_plane,
+  Answer, in_circle, in_circle_with_radii, in_sphere, in_sphere_with_radii, nearer_in_plane,
+  nearer_in_space, side_of_line, side_of_plane,
 }
 import ./samples { array_of }
 
@@ -38,6 +39,21 @@ pub fn ask<d, n, m>(
   }
 
   in_sphere(solid[0], solid[1], solid[2], solid[3], solid[4], resized(numbers), resized(given))
+}
+
+// The same for the functions that take m radii.
+pub fn ask_with_radii<d, n, m>(
+  points: [[F64; d]; n],
+  radii: [F64; m],
+  numbers: [Int; n]? = none,
+) -> Answer {
+  if d == 2 {
+    p = points.map(point => [point[0], point[1]])
+    return in_circle_with_radii(p[0], p[1], p[2], p[3], array_of(i => radii[i]), resized(numbers))
+  }
+
+  p = points.map(point => [point[0], point[1], point[2]])
+  in_sphere_with_radii(p[0], p[1], p[2], p[3], p[4], array_of(i => radii[i]), resized(numbers))
 }
 
 // There are enough items wherever this runs, but their types don't say so.

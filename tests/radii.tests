@@ -1,0 +1,72 @@
+// The tests that take radii, on cases whose answers are known.
+
+import predicates { Answer, NotFinite, Point2, Point3, in_circle_with_radii }
+import ./calls { ask, ask_with_radii }
+
+const inner: [Point2; 4] = [[0, 0], [4, 0], [0, 4], [1, 1]]
+const square: [Point2; 4] = [[0, 0], [1, 0], [1, 1], [0, 1]]
+const box: [Point3; 5] = [[0, 0, 0], [2, 0, 0], [0, 2, 0], [0, 0, 2], [2, 2, 2]]
+
+fn clear(sign: Int) -> Answer { Answer { sign, stage: :plain } }
+
+fn broken(sign: Int) -> Answer { Answer { sign, stage: :tie_break } }
+
+test "a ball that's small enough is hidden, though it's inside the triangle" {
+  expect in_circle_with_radii([0, 0], [4, 0], [0, 4], [1, 1], radii: [2.5, 2.5, 2.5, 1]) == clear(1)
+  expect ask_with_radii(inner, [2.5, 2.5, 2.5, -1.0]) == clear(1)
+  expect ask_with_radii(inner, [2.5, 2.5, 2.5, 0.25]) == clear(-1)
+  expect ask_with_radii(inner, [2.5, 2.5, 2.5, 0.0]) == clear(-1)
+  tied = [2.5, 2.5, 2.5, 0.5]
+  expect ask_with_radii(inner, tied).sign == 0
+  expect ask_with_radii(inner, tied, [0, 1, 2, 3]) == broken(1)
+  expect ask_with_radii(inner, tied, [1, 2, 3, 0]) == broken(-1)
+}
+
+test "a larger ball is further inside a sphere" {
+  expect ask_with_radii(box, [0.0, 1.0, 2.0, 2.0, 3.5]) == clear(1)
+  expect ask_with_radii(box, [0.0, 1.0, 2.0, 2.0, 2.5]) == clear(-1)
+  tied = [0.0, 1.0, 2.0, 2.0, 3.0]
+  expect ask_with_radii(box, tied).sign == 0
+  expect ask_with_radii(box, tied, [0, 1, 2, 3, 4]) == broken(-1)
+  expect ask_with_radii(box, tied, [4, 0, 1, 2, 3]) == broken(1)
+}
+
+test "radii of one size are equal, whatever their signs" {
+  size = each(1.5, 0.0, 5e-324, F64.max_value())
+  radii = [size, -size, size, -size]
+  expect ask_with_radii(square, radii) == Answer { sign: 0, stage: :compensated }
+  expect ask_with_radii(square, radii, [0, 1, 2, 3]) == broken(1)
+}
+
+test "numbers only decide between copies of the same size" {
+  points: [Point2; 4] = [[0, 0], [4, -1], [4, 1], [0, 0]]
+  expect ask_with_radii(points, [1.0, 0.0, 0.0, -2.0], [1, 2, 3, 0]) == clear(1)
+  expect ask_with_radii(points, [1.0, 0.0, 0.0, -1.0], [1, 2, 3, 0]) == broken(-1)
+}
+
+test "a refusal names the first point with a bad coordinate or radius" {
+  (nan, infinity) = (F64.nan(), F64.infinity())
+  spoiled: [Point2; 4] = [[0, 0], [4, 0], [0, 4], [infinity, 1]]
+  expect ask_with_radii(spoiled, [1.0, nan, 1.0, 1.0]) fails NotFinite { position: 1 }
+  expect ask_with_radii(spoiled, [1.0; 4]) fails NotFinite { position: 3 }
+  expect ask_with_radii(inner, [infinity; 4]) fails NotFinite { position: 0 }
+}
+
+// A square's corners tie if its two diagonals weigh the same.
+test "a radius's square isn't rounded" {
+  (a, b, c) = (3.0 * 100_000_003.0, 4.0 * 100_000_003.0, 5.0 * 100_000_003.0)
+  expect ask_with_radii(square, [a, c, b, 0.0]).sign == 0
+  expect ask(square, weights: [a * a, c * c, b * b, 0.0]).sign != 0
+
+  root = F64(17.0).sqrt()
+  expect root * root == 17.0
+  expect ask_with_radii(square, [1.0, root, 4.0, 0.0]).sign == 1
+}
+
+test "a radius counts even if its square would underflow or overflow" {
+  size = each(5e-324, 1e-200, 1e200, F64.max_value())
+  expect ask_with_radii(square, [0.0, 0.0, 0.0, size]).sign == 1
+  expect ask_with_radii(square, [0.0, 0.0, size, size]).sign == 0
+  expect ask_with_radii(square, [size, size, size, size.nextafter(0.0)]).sign == -1
+  expect ask_with_radii(box, [0.0, 0.0, 0.0, 0.0, size]).sign == 1
+}
