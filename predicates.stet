@@ -289,5 +289,53 @@ pub inline fn in_sphere_with_radii(
   ties.decide([a, b, c, d, e], numbers, rough, sizes)
 }
 
+// The same as `nearer_in_plane`, where a's and b's weights are exactly their radii squared.
+pub inline fn nearer_in_plane_with_radii(
+  a: Point2,
+  b: Point2,
+  q: Point2,
+  radii: [F64; 2],
+  numbers: [Int; 2]? = none,
+) -> Answer fails NotFinite {
+  spec points = [a, b, q]
+  spec given = sizes_of(radii)
+  claim succeeds == are_finite_with(points, radii)
+  claim if fails NotFinite { position } { is_first_bad(points, position, radii) }
+  claim if succeeds and are_alike(given) { is_nearer_answer(points, numbers, result, [0.0; 2]) }
+  claim if succeeds and not are_alike(given) { is_nearer_answer(points, numbers, result, given) }
+  claim never panics except ["deep recursion"]
+  claim terminates
+
+  sizes = sizes_of(radii)
+  if are_alike(sizes) { return nearer_in_plane(a, b, q, numbers) }
+  rough = Rough.of([a, b, q], sizes)
+  if rough.is_certain() { return plain(rough.sign()) }
+  ties.decide_nearer([a, b, q], numbers, rough, sizes)
+}
+
+// The same as `nearer_in_space`, where a's and b's weights are exactly their radii squared.
+pub inline fn nearer_in_space_with_radii(
+  a: Point3,
+  b: Point3,
+  q: Point3,
+  radii: [F64; 2],
+  numbers: [Int; 2]? = none,
+) -> Answer fails NotFinite {
+  spec points = [a, b, q]
+  spec given = sizes_of(radii)
+  claim succeeds == are_finite_with(points, radii)
+  claim if fails NotFinite { position } { is_first_bad(points, position, radii) }
+  claim if succeeds and are_alike(given) { is_nearer_answer(points, numbers, result, [0.0; 2]) }
+  claim if succeeds and not are_alike(given) { is_nearer_answer(points, numbers, result, given) }
+  claim never panics except ["deep recursion"]
+  claim terminates
+
+  sizes = sizes_of(radii)
+  if are_alike(sizes) { return nearer_in_space(a, b, q, numbers) }
+  rough = Rough.of([a, b, q], sizes)
+  if rough.is_certain() { return plain(rough.sign()) }
+  ties.decide_nearer([a, b, q], numbers, rough, sizes)
+}
+
 // Each test builds its array of points anew for a close call, so that a clear one stores none.
 inline fn plain(sign: Sign) -> Answer { Answer { sign, stage: :plain } }

@@ -127,11 +127,11 @@ pub spec fn is_right_answer<d, n, m, W: Weight>(
 }
 
 // What `is_right_answer` says of the other tests.
-pub spec fn is_nearer_answer<d>(
+pub spec fn is_nearer_answer<d, W: Weight>(
   points: [[F64; d]; 3],
   numbers: [Int; 2]?,
   answer: Answer,
-  weights: [F64; 2],
+  weights: [W; 2],
 ) -> Bool {
   rough = Rough.of(points, weights)
   is_from_stages = if rough.is_certain() {
@@ -224,11 +224,11 @@ simd fn settle_or_break<d, n, m, W: Weight>(
 
 // The same for a nearer test, whose numbers are those of its first two points. The lower-numbered
 // one counts as lighter, which settles every tie.
-pub simd fn decide_nearer<d>(
+pub simd fn decide_nearer<d, W: Weight>(
   points: [[F64; d]; 3],
   numbers: [Int; 2]?,
   rough: Rough<d, 3>,
-  weights: [F64; 2],
+  weights: [W; 2],
 ) -> Answer fails NotFinite {
   proved require rough.is_of(points, weights), not rough.is_certain()
 

@@ -2,7 +2,8 @@
 
 import predicates {
   Answer, in_circle, in_circle_with_radii, in_sphere, in_sphere_with_radii, nearer_in_plane,
-  nearer_in_space, side_of_line, side_of_plane,
+  nearer_in_plane_with_radii, nearer_in_space, nearer_in_space_with_radii, side_of_line,
+  side_of_plane,
 }
 import ./samples { array_of }
 
@@ -49,10 +50,18 @@ pub fn ask_with_radii<d, n, m>(
 ) -> Answer {
   if d == 2 {
     p = points.map(point => [point[0], point[1]])
+    if m == 2 {
+      return nearer_in_plane_with_radii(p[0], p[1], p[2], [radii[0], radii[1]], resized(numbers))
+    }
+
     return in_circle_with_radii(p[0], p[1], p[2], p[3], array_of(i => radii[i]), resized(numbers))
   }
 
   p = points.map(point => [point[0], point[1], point[2]])
+  if m == 2 {
+    return nearer_in_space_with_radii(p[0], p[1], p[2], [radii[0], radii[1]], resized(numbers))
+  }
+
   in_sphere_with_radii(p[0], p[1], p[2], p[3], p[4], array_of(i => radii[i]), resized(numbers))
 }
 

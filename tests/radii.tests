@@ -1,10 +1,13 @@
 // The tests that take radii, on cases whose answers are known.
 
-import predicates { Answer, NotFinite, Point2, Point3, in_circle_with_radii }
+import predicates {
+  Answer, NotFinite, Point2, Point3, in_circle_with_radii, nearer_in_plane_with_radii,
+}
 import ./calls { ask, ask_with_radii }
 
 const inner: [Point2; 4] = [[0, 0], [4, 0], [0, 4], [1, 1]]
 const square: [Point2; 4] = [[0, 0], [1, 0], [1, 1], [0, 1]]
+const row: [Point2; 3] = [[0, 0], [4, 0], [3, 0]]
 const box: [Point3; 5] = [[0, 0, 0], [2, 0, 0], [0, 2, 0], [0, 0, 2], [2, 2, 2]]
 
 fn clear(sign: Int) -> Answer { Answer { sign, stage: :plain } }
@@ -31,6 +34,23 @@ test "a larger ball is further inside a sphere" {
   expect ask_with_radii(box, tied, [4, 0, 1, 2, 3]) == broken(1)
 }
 
+test "a larger ball is nearer in the plane, and in a tie the higher number is" {
+  expect nearer_in_plane_with_radii([0, 0], [4, 0], [3, 0], radii: [3, 0]) == clear(1)
+  expect ask_with_radii(row, [2.0, 0.0]) == clear(-1)
+  (a, b, q) = (row[0], row[1], row[2])
+  expect nearer_in_plane_with_radii(a, b, q, [3, 1]).sign == 0
+  expect nearer_in_plane_with_radii(a, b, q, [3, 1], numbers: [5, 2]) == broken(1)
+  expect nearer_in_plane_with_radii(a, b, q, [3, 1], numbers: [2, 5]) == broken(-1)
+  expect nearer_in_plane_with_radii(a, b, q, [3, 1], numbers: [2, 2]).sign == 0
+}
+
+test "a larger ball is nearer in space" {
+  points: [Point3; 3] = [[1, 2, 2], [0, 0, -2], [0, 0, 0]]
+  expect ask_with_radii(points, [3.0, 1.5]) == clear(1)
+  expect ask_with_radii(points, [3.0, 2.0]).sign == 0
+  expect ask_with_radii(points, [3.0, 2.5]) == clear(-1)
+}
+
 test "radii of one size are equal, whatever their signs" {
   size = each(1.5, 0.0, 5e-324, F64.max_value())
   radii = [size, -size, size, -size]
@@ -50,6 +70,7 @@ test "a refusal names the first point with a bad coordinate or radius" {
   expect ask_with_radii(spoiled, [1.0, nan, 1.0, 1.0]) fails NotFinite { position: 1 }
   expect ask_with_radii(spoiled, [1.0; 4]) fails NotFinite { position: 3 }
   expect ask_with_radii(inner, [infinity; 4]) fails NotFinite { position: 0 }
+  expect ask_with_radii(row, [-infinity, 1.0]) fails NotFinite { position: 0 }
 }
 
 // A square's corners tie if its two diagonals weigh the same.
@@ -69,4 +90,6 @@ test "a radius counts even if its square would underflow or overflow" {
   expect ask_with_radii(square, [0.0, 0.0, size, size]).sign == 0
   expect ask_with_radii(square, [size, size, size, size.nextafter(0.0)]).sign == -1
   expect ask_with_radii(box, [0.0, 0.0, 0.0, 0.0, size]).sign == 1
+  expect nearer_in_plane_with_radii([0, 0], [4, 0], [2, 0], [size, size.nextafter(0.0)]).sign == 1
+  expect ask_with_radii(row, [size, -size]) == clear(-1)
 }
