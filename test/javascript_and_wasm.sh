@@ -6,6 +6,7 @@ for target in js wasm; do
   stet test --$target predicates.tests
   stet test --$target tests/weights.tests
   stet test --$target tests/nearer.tests
+  stet test --$target tests/radii.tests
   stet test --$target tests/builds.tests
   stet test --$target rounding.tests --only "at every scale"
 done
