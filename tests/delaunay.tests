@@ -2,7 +2,7 @@
 // ties disagreed, the mesh would have a hole or an overlap.
 
 import random { Rng }
-import ./calls { ask }
+import ./calls { ask, ask_with_radii }
 import ./samples { array_of }
 
 // Every choice of `size` numbers under `count`, each in increasing order.
@@ -60,30 +60,44 @@ fn exact_side<d>(points: [[F64; d]], chosen: [Int]) -> Int {
   ask(array_of<d + 1, [F64; d]>(i => points[chosen[i]])).sign
 }
 
-fn weighted_sign<d>(points: [[F64; d]], weights: [F64], chosen: [Int]) -> Int {
+// How the calls are given the floats in `weights`.
+type Given = as_weights | as_radii
+
+fn Given.sign<d, n, m>(self, points: [[F64; d]; n], numbers: [Int; n], floats: [F64; m]) -> Int {
+  match self {
+    :as_weights => ask(points, numbers, floats).sign
+    :as_radii => ask_with_radii(points, floats, numbers).sign
+  }
+}
+
+fn weighted_sign<d>(points: [[F64; d]], weights: [F64], given: Given, chosen: [Int]) -> Int {
   if weights.is_empty() { return sign<d, d + 2>(points, chosen) }
   numbers: [Int; d + 2] = array_of(i => chosen[i])
-  given: [F64; d + 2] = array_of(i => weights[chosen[i]])
-  ask(array_of<d + 2, [F64; d]>(i => points[chosen[i]]), numbers, given).sign
+  floats: [F64; d + 2] = array_of(i => weights[chosen[i]])
+  given.sign(array_of<d + 2, [F64; d]>(i => points[chosen[i]]), numbers, floats)
 }
 
 // The way of meshing that's safe with repeated points. Only the circle or sphere test gets numbers,
 // and flat cells are left out.
-fn solid_cells<d>(points: [[F64; d]], weights: [F64] = []) -> List<List<Int>> {
+fn solid_cells<d>(
+  points: [[F64; d]],
+  weights: [F64] = [],
+  given: Given = :as_weights,
+) -> List<List<Int>> {
   all = List.filled_by(points.size, number => number)
   choices(points.size, d + 1).filter(cell => {
     side = exact_side(points, cell)
     side != 0
       and all.all(
-        other => cell.has(other) or weighted_sign(points, weights, cell + [other]) == -side
+        other => cell.has(other) or weighted_sign(points, weights, given, cell + [other]) == -side
       )
   })
 }
 
 // The points have small whole coordinates, so a weighted average of them is exact.
-fn check_solid_mesh<d>(points: [[F64; d]], weights: [F64] = []) {
+fn check_solid_mesh<d>(points: [[F64; d]], weights: [F64] = [], given: Given = :as_weights) {
   all = List.filled_by(points.size, number => number)
-  cells = solid_cells(points, weights)
+  cells = solid_cells(points, weights, given)
   if choices(points.size, d + 1).all(cell => exact_side(points, cell) == 0) {
     expect cells.is_empty()
     return
@@ -171,24 +185,37 @@ fn draw_weights(edit rng: Rng, count: Int) -> List<F64> {
   List.filled_by(count, _ => shared + step * F64(rng.between(0, most)))
 }
 
-fn is_nearer<d>(points: [[F64; d]], weights: [F64], a: Int, b: Int, place: [F64; d]) -> Bool {
-  ask([points[a], points[b], place], [a, b, 0], [weights[a], weights[b]]).sign == 1
+fn is_nearer<d>(
+  points: [[F64; d]],
+  weights: [F64],
+  given: Given,
+  a: Int,
+  b: Int,
+  place: [F64; d],
+) -> Bool {
+  given.sign([points[a], points[b], place], [a, b, 0], [weights[a], weights[b]]) == 1
 }
 
 // Returns the point that's nearer to the place than every other.
-fn check_owner<d>(points: [[F64; d]], weights: [F64], cells: [List<Int>], place: [F64; d]) -> Int {
+fn check_owner<d>(
+  points: [[F64; d]],
+  weights: [F64],
+  cells: [List<Int>],
+  place: [F64; d],
+  given: Given = :as_weights,
+) -> Int {
   all = List.filled_by(points.size, number => number)
-  owners = all.filter(a => all.all(b => a == b or is_nearer(points, weights, a, b, place)))
+  owners = all.filter(a => all.all(b => a == b or is_nearer(points, weights, given, a, b, place)))
   expect owners.size == 1
   expect cells.is_empty() or cells.any(cell => cell.has(owners[0]))
 
   // A walk can only stop at the owner. Nor can it go around, since each step is to a point that's
   // nearer than more of the others.
-  wins = all.map(a => all.count(b => is_nearer(points, weights, a, b, place)))
+  wins = all.map(a => all.count(b => is_nearer(points, weights, given, a, b, place)))
   for at in all.filter(number => cells.any(cell => cell.has(number))) {
     steps = all.filter(
       next => cells.any(cell => cell.has(at) and cell.has(next))
-        and is_nearer(points, weights, next, at, place)
+        and is_nearer(points, weights, given, next, at, place)
     )
     expect steps.is_empty() == (at == owners[0])
     expect steps.all(next => wins[next] > wins[at])
@@ -197,14 +224,15 @@ fn check_owner<d>(points: [[F64; d]], weights: [F64], cells: [List<Int>], place:
   owners[0]
 }
 
-fn check_weighted_mesh<d, n>(edit rng: Rng) {
+fn check_weighted_mesh<d, n>(edit rng: Rng, given: Given = :as_weights) {
   (points, weights) = (grid_points_with_repeats<d, n>(edit rng), draw_weights(edit rng, n))
-  check_solid_mesh(points, weights)
+  check_solid_mesh(points, weights, given)
 
   // Half steps are often as near to several points, and some of these are outside the hull.
-  cells = solid_cells(points, weights)
+  cells = solid_cells(points, weights, given)
   for _ in 0..3 {
-    _ = check_owner(points, weights, cells, array_of<d, F64>(_ => F64(rng.between(-3, 3)) / 2.0))
+    place: [F64; d] = array_of(_ => F64(rng.between(-3, 3)) / 2.0)
+    _ = check_owner(points, weights, cells, place, given)
   }
 }
 
@@ -236,4 +264,20 @@ test "a cube of rock salt is cut into five tetrahedra, around its heavier ions" 
   weights = List.filled_by(8, i => if i.count_ones() % 2 == 0 { 1.81 * 1.81 } else { 1.02 * 1.02 })
   expect solid_cells(cube, weights).sorted()
     == [[0, 1, 3, 5], [0, 2, 3, 6], [0, 3, 5, 6], [0, 4, 5, 6], [3, 5, 6, 7]]
+}
+
+test "with radii too, cells fill the hull once, and every walk ends at the owner" (seed: u64) {
+  var rng = random.new(seed)
+  check_weighted_mesh<2, 9>(edit rng, :as_radii)
+  check_weighted_mesh<3, 8>(edit rng, :as_radii)
+}
+
+test "a small ball is hidden until it grows, and a larger copy is used over a higher one" {
+  points: [[F64; 2]] = [[0, 0], [4, 0], [0, 4], [1, 1], [4, 0]]
+  (hidden, shown) = ([2.5, 3.0, 2.5, 0.0, 2.0], [2.5, 3.0, 2.5, 2.5, 2.0])
+  expect solid_cells(points, hidden, :as_radii) == [[0, 1, 2]]
+  expect check_owner(points, hidden, [[0, 1, 2]], [1.0, 1.0], :as_radii) == 0
+  cells = solid_cells(points, shown, :as_radii)
+  expect cells == [[0, 1, 3], [0, 2, 3], [1, 2, 3]]
+  expect check_owner(points, shown, cells, [1.0, 1.0], :as_radii) == 3
 }
