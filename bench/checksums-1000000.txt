@@ -36,9 +36,17 @@ atoms side_of_plane 79eb25a6
 atoms in_sphere e9faff2a
 atoms nearer_in_plane 3bc31a19
 atoms nearer_in_space d8c8b5ee
+atoms in_circle_with_radii 486755e6
+atoms in_sphere_with_radii e9faff2a
+atoms nearer_in_plane_with_radii 3bc31a19
+atoms nearer_in_space_with_radii d8c8b5ee
 crystal side_of_line e9691b28
 crystal in_circle 456d4fdc
 crystal side_of_plane 4c1cc967
 crystal in_sphere fdbea24f
 crystal nearer_in_plane facfcd22
 crystal nearer_in_space d698e958
+crystal in_circle_with_radii 456d4fdc
+crystal in_sphere_with_radii fdbea24f
+crystal nearer_in_plane_with_radii facfcd22
+crystal nearer_in_space_with_radii d698e958

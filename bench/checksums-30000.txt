@@ -36,9 +36,17 @@ atoms side_of_plane 573d86c8
 atoms in_sphere e5b00d39
 atoms nearer_in_plane da84c792
 atoms nearer_in_space 1374880c
+atoms in_circle_with_radii 309eb993
+atoms in_sphere_with_radii e5b00d39
+atoms nearer_in_plane_with_radii da84c792
+atoms nearer_in_space_with_radii 1374880c
 crystal side_of_line fb0268e0
 crystal in_circle 82c7782d
 crystal side_of_plane 8967f7cb
 crystal in_sphere b2c5614c
 crystal nearer_in_plane 1cf5eecf
 crystal nearer_in_space df87cbb6
+crystal in_circle_with_radii 82c7782d
+crystal in_sphere_with_radii b2c5614c
+crystal nearer_in_plane_with_radii 1cf5eecf
+crystal nearer_in_space_with_radii df87cbb6

@@ -57,15 +57,17 @@ pub fn draw<d>(cloud: Cloud, count: Int) -> List<[F64; d]> {
 
 // A weight for each of the cloud's points, or none.
 pub fn weigh<d>(cloud: Cloud, points: [[F64; d]]) -> List<F64> {
+  radii_of(cloud, points).map(radius => radius * radius)
+}
+
+pub fn radii_of<d>(cloud: Cloud, points: [[F64; d]]) -> List<F64> {
   var rng = random.new(2)
-  radii: List<F64> = match cloud {
+  match cloud {
     :atoms => points.map(_ => atom_radii[rng.below(atom_radii.size)])
     :crystal =>
       points.map(point => ion_radii[Int((point.sum() / ion_spacing).round() % 2.0 == 1.0)])
     else => []
   }
-
-  radii.map(radius => radius * radius)
 }
 
 // A place near each point. A crystal's are half steps away, and so are often as near to several.

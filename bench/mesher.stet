@@ -70,9 +70,9 @@ pub inline fn Mesh.nearer(self, a: u32, b: u32, place: [F64; d]) -> Answer {
   }
 }
 
-inline fn flat<d>(point: [F64; d]) -> [F64; 2] { [point[0], point[1]] }
+pub inline fn flat<d>(point: [F64; d]) -> [F64; 2] { [point[0], point[1]] }
 
-inline fn solid<d>(point: [F64; d]) -> [F64; 3] { [point[0], point[1], point[2]] }
+pub inline fn solid<d>(point: [F64; d]) -> [F64; 3] { [point[0], point[1], point[2]] }
 
 // Starts with the first d + 1 points.
 pub fn Mesh.new(take points: List<[F64; d]>, take weights: List<F64>) -> Mesh<d> {

@@ -1,10 +1,13 @@
 // Meshes each cloud, and times the calls that the mesher made by making them again, apart from its
 // other work. Its arguments are how many points to mesh, and then which clouds, as in
 // `meshing 1000000 sphere slope`. Two versions of the package should print the same checksums.
-// In a cloud that has weights, it goes on to find the owner of a place near each point.
+// In a cloud that has weights, it goes on to find the owner of a place near each point. It
+// also times the same calls with the radii whose rounded squares those weights are.
 
 import predicates {
-  Answer, NotFinite, Point2, Point3, Stage, in_circle, in_sphere, side_of_line, side_of_plane,
+  Answer, NotFinite, Point2, Point3, Stage, in_circle, in_circle_with_radii, in_sphere,
+  in_sphere_with_radii, nearer_in_plane_with_radii, nearer_in_space_with_radii, side_of_line,
+  side_of_plane,
 }
 import ./clouds { Cloud }
 import ./mesher { Mesh }
@@ -44,6 +47,29 @@ inline fn weighted_sphere(p: [Point3], w: [F64], c: [u32; 5]) -> Answer {
   in_sphere(p[c[0]], p[c[1]], p[c[2]], p[c[3]], p[c[4]], [c[0], c[1], c[2], c[3], c[4]], weights)
 }
 
+inline fn circle_of_balls(p: [Point2], r: [F64], c: [u32; 4]) -> Answer {
+  radii = [r[c[0]], r[c[1]], r[c[2]], r[c[3]]]
+  in_circle_with_radii(p[c[0]], p[c[1]], p[c[2]], p[c[3]], radii, [c[0], c[1], c[2], c[3]])
+}
+
+inline fn sphere_of_balls(p: [Point3], r: [F64], c: [u32; 5]) -> Answer {
+  radii = [r[c[0]], r[c[1]], r[c[2]], r[c[3]], r[c[4]]]
+  numbers: [Int; 5] = [c[0], c[1], c[2], c[3], c[4]]
+  in_sphere_with_radii(p[c[0]], p[c[1]], p[c[2]], p[c[3]], p[c[4]], radii, numbers)
+}
+
+inline fn nearer_ball<d>(p: [[F64; d]], r: [F64], places: [[F64; d]], c: [u32; 3]) -> Answer {
+  (a, b, q, radii) = (p[c[0]], p[c[1]], places[c[2]], [r[c[0]], r[c[1]]])
+  if d == 2 {
+    nearer_in_plane_with_radii(mesher.flat(a), mesher.flat(b), mesher.flat(q), radii, [c[0], c[1]])
+  } else {
+    nearer_in_space_with_radii(mesher.solid(a), mesher.solid(b), mesher.solid(q), radii, [
+      c[0],
+      c[1],
+    ])
+  }
+}
+
 fn sum_of_signs<n>(calls: [[u32; n]], ask: fn([u32; n]) -> Answer fails NotFinite) -> Int {
   var sum = 0
   for call in calls { sum += ask(call).sign }
@@ -79,14 +105,19 @@ fn Tally.print(self, label: Str) {
   _ = Stdout.flush()
 }
 
-// Meshes the points, and hands over the log of calls whenever it has a batch.
-fn mesh_in_batches<d>(cloud: Cloud, count: Int, replay: fn(Mesh<d>) fails NotFinite) -> Mesh<d> {
+// Meshes the points, and hands over the log of calls and any radii whenever it has a batch.
+fn mesh_in_batches<d>(
+  cloud: Cloud,
+  count: Int,
+  replay: fn(Mesh<d>, [F64]) fails NotFinite,
+) -> Mesh<d> {
   points = clouds.draw<d>(cloud, count)
+  radii = clouds.radii_of(cloud, points)
   var mesh = Mesh<d>.new(points, clouds.weigh(cloud, points))
   for point in d + 1..mesh.points.size {
     mesh.insert(u32(point))
     if mesh.side_calls.size + mesh.sphere_calls.size > batch_size or point == mesh.points.size - 1 {
-      replay(mesh)
+      replay(mesh, radii)
       mesh.side_calls.clear()
       mesh.sphere_calls.clear()
     }
@@ -96,11 +127,13 @@ fn mesh_in_batches<d>(cloud: Cloud, count: Int, replay: fn(Mesh<d>) fails NotFin
 }
 
 // Each walk starts where the last one ended. A few owners are checked against every other point.
-fn time_walks<d>(cloud: Cloud, edit mesh: Mesh<d>) -> Tally {
-  if mesh.weights.is_empty() { return Tally {} }
+// The second tally is for radii.
+fn time_walks<d>(cloud: Cloud, edit mesh: Mesh<d>) -> (Tally, Tally) {
+  if mesh.weights.is_empty() { return (Tally {}, Tally {}) }
 
   (edges, places) = (mesh.edges(), clouds.places(cloud, mesh.points))
-  var tally = Tally {}, owner = mesh.inner_cells()[0][0]
+  radii = clouds.radii_of(cloud, mesh.points)
+  var tally = Tally {}, balls = Tally {}, owner = mesh.inner_cells()[0][0]
   for at, place in places {
     owner = mesh.owner(edges, owner, places, u32(at))
     if at % places.size.ceil_div(100) == 0 {
@@ -111,31 +144,35 @@ fn time_walks<d>(cloud: Cloud, edit mesh: Mesh<d>) -> Tally {
 
     if mesh.nearer_calls.size > batch_size or at == places.size - 1 {
       tally.replay(mesh.nearer_calls, call => mesh.nearer(call[0], call[1], places[call[2]]))
+      balls.replay(mesh.nearer_calls, call => nearer_ball(mesh.points, radii, places, call))
       mesh.nearer_calls.clear()
     }
   }
 
-  tally
+  (tally, balls)
 }
 
 // Returns the time that the calls took.
 fn report(cloud: Cloud, count: Int) -> Duration {
   var lines = Tally {}, circles = Tally {}, planes = Tally {}, spheres = Tally {}
-  var flat = mesh_in_batches<2>(cloud, count, mesh => {
+  var ball_circles = Tally {}, ball_spheres = Tally {}
+  var flat = mesh_in_batches<2>(cloud, count, (mesh, radii) => {
     lines.replay(mesh.side_calls, call => line(mesh.points, call))
     if mesh.weights.is_empty() {
       circles.replay(mesh.sphere_calls, call => circle(mesh.points, call))
     } else {
       circles.replay(mesh.sphere_calls, call => weighted_circle(mesh.points, mesh.weights, call))
+      ball_circles.replay(mesh.sphere_calls, call => circle_of_balls(mesh.points, radii, call))
     }
   })
 
-  var solid = mesh_in_batches<3>(cloud, count, mesh => {
+  var solid = mesh_in_batches<3>(cloud, count, (mesh, radii) => {
     planes.replay(mesh.side_calls, call => plane(mesh.points, call))
     if mesh.weights.is_empty() {
       spheres.replay(mesh.sphere_calls, call => sphere(mesh.points, call))
     } else {
       spheres.replay(mesh.sphere_calls, call => weighted_sphere(mesh.points, mesh.weights, call))
+      ball_spheres.replay(mesh.sphere_calls, call => sphere_of_balls(mesh.points, radii, call))
     }
   })
 
@@ -145,11 +182,17 @@ fn report(cloud: Cloud, count: Int) -> Duration {
   spheres.print("{cloud.name} in_sphere")
   (in_plane, in_space) = (time_walks(cloud, edit flat), time_walks(cloud, edit solid))
   if not flat.weights.is_empty() {
-    in_plane.print("{cloud.name} nearer_in_plane")
-    in_space.print("{cloud.name} nearer_in_space")
+    in_plane.0.print("{cloud.name} nearer_in_plane")
+    in_space.0.print("{cloud.name} nearer_in_space")
+    ball_circles.print("{cloud.name} in_circle_with_radii")
+    ball_spheres.print("{cloud.name} in_sphere_with_radii")
+    in_plane.1.print("{cloud.name} nearer_in_plane_with_radii")
+    in_space.1.print("{cloud.name} nearer_in_space_with_radii")
   }
 
-  lines.time + circles.time + planes.time + spheres.time + in_plane.time + in_space.time
+  with_radii = ball_circles.time + ball_spheres.time + in_plane.1.time + in_space.1.time
+  walks = in_plane.0.time + in_space.0.time
+  lines.time + circles.time + planes.time + spheres.time + walks + with_radii
 }
 
 data BadArgument { text: Text }
