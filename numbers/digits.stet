@@ -1,11 +1,13 @@
 // Expansions of a fixed length, four at a time. Each term is a digit in base 2^22, so nothing has
 // to be sorted, and nothing branches or allocates. They only hold differences whose bits are all
 // within 65 places of the largest one's first, which nearly every mesh's are. A weight stands for
-// two of them that are multiplied together, and so gets 130 places.
+// two of them that are multiplied together, and so gets 130 places. Two radii's sum and their
+// difference each get 65.
 //
 // Nothing rounds unless it's meant to. A digit is a whole number, of at most 2^22 in a difference
 // or after a carry, and no column adds up more than 24 products of those, so it's under 2^49.
 
+import arrays
 import ../determinant { no_weights }
 import ./error_free { two_sum }
 import ../weighing { Weight }
@@ -30,7 +32,7 @@ pub simd fn determinant_sign<d, n, m, W: Weight>(
   weights: [W; m] = no_weights,
 ) -> F64? {
   // A nearer test's ties are seldom rounded, and its expansions are short.
-  if m == 2 or W.is_radius { return none }
+  if m == 2 { return none }
 
   var largest = 1e-160  // This is less than any difference but zero, and keeps the scale finite.
   for i in 1..n {
@@ -39,7 +41,11 @@ pub simd fn determinant_sign<d, n, m, W: Weight>(
     }
   }
 
-  if m > 0 {
+  if W.is_radius {
+    for i in 1..m {
+      largest = largest.max_ignoring_nan(weights[i].float() + weights[0].float())
+    }
+  } else if m > 0 {
     var heaviest = 0.0
     for i in 1..m {
       heaviest = heaviest.max_ignoring_nan((weights[i].float() - weights[0].float()).abs())
@@ -87,7 +93,10 @@ inline fn differences<d, n>(
   scale: F64,
   edit left_over: Row,
 ) -> Digits<3> {
-  (to, from) = (determinant.column(points, axis), points[0][axis])
+  subtracted(determinant.column(points, axis), points[0][axis], scale, edit left_over)
+}
+
+inline fn subtracted(to: Row, from: F64, scale: F64, edit left_over: Row) -> Digits<3> {
   var digits = [[0.0; 4]; 3]
   for k in 0..4 {
     (rounded, error) = two_sum(to[k], -from)
@@ -114,6 +123,13 @@ inline fn weight_differences<m, W: Weight>(
   if m == 0 { return digits }
 
   others = determinant.weight_column(weights)
+  if W.is_radius {
+    (radii, first) = (arrays.map(others, other => other.float()), weights[0].float())
+    negated = arrays.map(radii, radius => -radius)
+    sums = subtracted(radii, -first, scale, edit left_over)
+    return product(subtracted(negated, -first, scale, edit left_over), sums)
+  }
+
   var high = [0.0; 4], low = [0.0; 4]
   for k in 0..4 {
     (rounded, error) = two_sum(weights[0].float(), -others[k].float())

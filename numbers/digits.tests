@@ -2,6 +2,7 @@ import random { Rng }
 import ../determinant { degree, no_weights }
 import ../tests/model
 import ../tests/samples { Shape, array_of }
+import ../weighing { sizes_of }
 import ./expansion
 
 fn sign_of(x: F64) -> Int { Int(x > 0.0) - Int(x < 0.0) }
@@ -115,4 +116,38 @@ test "a 131st bit is noticed in every weight, whether or not subtracting rounds 
   others = each(0.0, 3.0)
   check_each_weight<2, 4>(others)
   check_each_weight<3, 5>(others)
+}
+
+// As with full weights, the sign is from the last bit of two copies' radii.
+fn check_full_radii<d, n>(edit rng: Rng) {
+  var points: [[F64; d]; n] = array_of(_ => array_of(_ => (rng.float() - 0.5).ldexp(65).round()))
+  var radii: [F64; n] = array_of(_ => rng.float().ldexp(rng.between(40, 64)).round())
+  copied = rng.below(n - 1)
+  points[n - 1] = points[copied]
+  radii[n - 1] = radii[copied] + F64(rng.between(-1, 1))
+  expect (points, radii, determinant_sign(points, sizes_of(radii)).map(sign_of))
+    == (points, radii, model.sign(points, radii: radii))
+}
+
+test "sums of radii of 65 bits fit, and are exact" (seed: u64) {
+  var rng = random.new(seed)
+  check_full_radii<2, 4>(edit rng)
+  check_full_radii<3, 5>(edit rng)
+}
+
+fn check_each_radius<d, n>(others: F64) {
+  points: [[F64; d]; n] = array_of(at => [F64(min(at, 1)); d])
+  for i in 0..n {
+    var radii = [others; n]
+    radii[i] = F64(1.0).ldexp(-64)
+    expect determinant_sign(points, sizes_of(radii)) is not none
+    radii[i] /= 2.0
+    expect determinant_sign(points, sizes_of(radii)) is none
+  }
+}
+
+test "a 66th bit is noticed in every radius, whether or not adding rounds it off" {
+  others = each(0.0, 0.75)
+  check_each_radius<2, 4>(others)
+  check_each_radius<3, 5>(others)
 }
