@@ -307,9 +307,12 @@ pub inline fn nearer_in_plane_with_radii(
   claim terminates
 
   sizes = sizes_of(radii)
-  if are_alike(sizes) { return nearer_in_plane(a, b, q, numbers) }
   rough = Rough.of([a, b, q], sizes)
   if rough.is_certain() { return plain(rough.sign()) }
+
+  // Equal radii have canceled so far, unless their sum overflowed. Asking any sooner would be a
+  // branch that's hard to predict.
+  if are_alike(sizes) { return nearer_in_plane(a, b, q, numbers) }
   ties.decide_nearer([a, b, q], numbers, rough, sizes)
 }
 
@@ -331,9 +334,9 @@ pub inline fn nearer_in_space_with_radii(
   claim terminates
 
   sizes = sizes_of(radii)
-  if are_alike(sizes) { return nearer_in_space(a, b, q, numbers) }
   rough = Rough.of([a, b, q], sizes)
   if rough.is_certain() { return plain(rough.sign()) }
+  if are_alike(sizes) { return nearer_in_space(a, b, q, numbers) }
   ties.decide_nearer([a, b, q], numbers, rough, sizes)
 }
 
