@@ -258,6 +258,7 @@ pub inline fn in_circle_with_radii(
 
   sizes = sizes_of(radii)
   if are_alike(sizes) { return in_circle(a, b, c, d, numbers) }
+  proof rounding.applies_to(points, sizes)
   rough = Rough.of([a, b, c, d], sizes)
   if rough.is_certain() { return plain(rough.sign()) }
   ties.decide([a, b, c, d], numbers, rough, sizes)
@@ -284,6 +285,7 @@ pub inline fn in_sphere_with_radii(
 
   sizes = sizes_of(radii)
   if are_alike(sizes) { return in_sphere(a, b, c, d, e, numbers) }
+  proof rounding.applies_to(points, sizes)
   rough = Rough.of([a, b, c, d, e], sizes)
   if rough.is_certain() { return plain(rough.sign()) }
   ties.decide([a, b, c, d, e], numbers, rough, sizes)

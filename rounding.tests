@@ -1,7 +1,8 @@
 import random { Rng }
-import ./tests/calls { ask, no_weights }
+import ./tests/calls { ask, ask_with_radii, no_weights }
 import ./tests/model
 import ./tests/samples { Shape }
+import ./weighing { sizes_of }
 
 fn check<d, n, m>(points: [[F64; d]; n], weights: [F64; m] = no_weights) {
   tested claim is_right_for(points, weights)
@@ -121,5 +122,57 @@ test "each is right or silent about NaNs, infinities and the largest floats" (
     check_spoiled<3, 5, 5>(edit rng, shape, bad)
     check_spoiled<2, 3, 2>(edit rng, shape, bad)
     check_spoiled<3, 3, 2>(edit rng, shape, bad)
+  }
+}
+
+fn check_radii<d, n, m>(points: [[F64; d]; n], radii: [F64; m]) {
+  tested claim is_right_for(points, sizes_of(radii))
+
+  if points.all(point => point.all(x => x.is_finite())) and radii.all(x => x.is_finite()) {
+    expect (points, radii, ask_with_radii(points, radii).sign)
+      == (points, radii, model.sign(points, radii: radii))
+  }
+}
+
+fn check_changed_radii<d, n, m>(edit rng: Rng, shape: Shape) {
+  (points, radii) = samples.draw_with_radii<d, n, m>(edit rng, shape)
+  check_radii(points, radii)
+
+  var moved = copy points, spoiled = copy radii
+  (i, axis) = (rng.below(n), rng.below(d))
+  largest = points.map(point => point[axis].abs()).max() else 0.0
+  moved[i][axis] -= largest.ldexp(-rng.between(36, 110))
+  check_radii(moved, radii)
+
+  bad = [F64.nan(), F64.infinity(), F64.max_value()][rng.below(3)]
+  for _ in 0..rng.between(1, m) { spoiled[rng.below(m)] = bad }
+  moved[i][axis] = bad
+  if rng.chance(0.5) { check_radii(points, spoiled) } else { check_radii(moved, radii) }
+}
+
+test "each is right with radii, on samples that are also nudged and spoiled" (seed: u64) {
+  var rng = random.new(seed)
+  for shape in Shape.all {
+    check_changed_radii<2, 4, 4>(edit rng, shape)
+    check_changed_radii<3, 5, 5>(edit rng, shape)
+    check_changed_radii<2, 3, 2>(edit rng, shape)
+    check_changed_radii<3, 3, 2>(edit rng, shape)
+  }
+}
+
+// The points tie, and so do the radii but for the square of their last bit, as 0² + 3² - 1² - 2²
+// isn't zero. In the nearer test, it's the last bit itself that decides.
+test "each is right about a radius's last bit, at every scale" {
+  start = each(-1074, -550, -26, 498)
+  for power in start..start + 524 by 3 {
+    r = List.filled_by(4, steps => (1.0 + F64(steps) * F64.epsilon()).ldexp(power))
+    for x in [F64(1.0).ldexp(-152), 0.1, F64(1.0).ldexp(199), r[0]] {
+      check_radii([[x, 0.0], [0.0, x], [x, x]], [r[0], r[1]])
+      check_radii([[0.0, 0.0], [x, 0.0], [x, x], [0.0, x]], [r[0], r[1], r[3], r[2]])
+      check_radii(
+        [[0.0, 0.0, 0.0], [x, 0.0, 0.0], [0.0, x, 0.0], [0.0, 0.0, x], [x, x, 0.0]],
+        [r[0], r[1], r[2], r[0], r[3]],
+      )
+    }
   }
 }

@@ -123,7 +123,7 @@ pub spec fn is_right_answer<d, n, m, W: Weight>(
 ) -> Bool {
   is_answer(points, numbers, answer, weights)
     and (not rounding.is_right_for(points, weights) or is_exact(points, answer, weights))
-    and (not rounding.is_right() or has_right_sign(points, numbers, answer.sign, weights))
+    and (not rounding.is_right_with<W>() or has_right_sign(points, numbers, answer.sign, weights))
 }
 
 // What `is_right_answer` says of the other tests.
@@ -202,7 +202,7 @@ simd fn settle_or_break<d, n, m, W: Weight>(
   claim if fails NotFinite { position } { is_first_bad(points, position, weights) }
   claim if succeeds { is_close_answer(points, numbers, rough, result, weights) }
   claim if succeeds and rounding.is_right_for(points, weights) { is_exact(points, result, weights) }
-  claim if succeeds and rounding.is_right() {
+  claim if succeeds and rounding.is_right_with<W>() {
     has_right_sign(points, numbers, result.sign, weights)
   }
 
@@ -250,7 +250,7 @@ inline fn exact_sign<d, n, m, W: Weight>(
   weights: [W; m] = no_weights,
 ) -> Sign fails NotFinite {
   claim if are_finite_with(points, weights) { succeeds }
-  claim if succeeds and rounding.is_right() { result == exact.sign_with(points, weights) }
+  claim if succeeds and rounding.is_right_with<W>() { result == exact.sign_with(points, weights) }
 
   rough = Rough.of(points, weights)
   if rough.is_certain() { rough.sign() } else { close_sign(points, rough, weights) }
