@@ -257,7 +257,14 @@ pub inline fn in_circle_with_radii(
   claim terminates
 
   sizes = sizes_of(radii)
-  if are_alike(sizes) { return in_circle(a, b, c, d, numbers) }
+  if are_alike(sizes) {
+    // Calling `in_circle` for this would make the code too large for the prover to look inside.
+    proof rounding.applies_to(points, no_weights)
+    rough = Rough.of([a, b, c, d])
+    if rough.is_certain() { return plain(rough.sign()) }
+    return ties.decide([a, b, c, d], numbers, rough, no_weights)
+  }
+
   proof rounding.applies_to(points, sizes)
   rough = Rough.of([a, b, c, d], sizes)
   if rough.is_certain() { return plain(rough.sign()) }
@@ -284,7 +291,13 @@ pub inline fn in_sphere_with_radii(
   claim terminates
 
   sizes = sizes_of(radii)
-  if are_alike(sizes) { return in_sphere(a, b, c, d, e, numbers) }
+  if are_alike(sizes) {
+    proof rounding.applies_to(points, no_weights)
+    rough = Rough.of([a, b, c, d, e])
+    if rough.is_certain() { return plain(rough.sign()) }
+    return ties.decide([a, b, c, d, e], numbers, rough, no_weights)
+  }
+
   proof rounding.applies_to(points, sizes)
   rough = Rough.of([a, b, c, d, e], sizes)
   if rough.is_certain() { return plain(rough.sign()) }

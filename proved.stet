@@ -1,15 +1,19 @@
 // The rules that compare several calls, stated on the functions that users call. This file is only
 // here for its proofs.
 
+part proofs/radii
+
 import ./determinant { no_weights }
 import ./exact
 import ./predicates {
-  Answer, Point2, Point3, in_circle, in_sphere, nearer_in_plane, nearer_in_space, side_of_line,
-  side_of_plane,
+  Answer, Point2, Point3, in_circle, in_circle_with_radii, in_sphere, in_sphere_with_radii,
+  nearer_in_plane, nearer_in_plane_with_radii, nearer_in_space, nearer_in_space_with_radii,
+  side_of_line, side_of_plane,
 }
 import ./rounding
 import ./stages { are_finite, are_finite_with }
 import ./ties { is_exact, is_swap, outweighs }
+import ./weighing { Radius, sizes_of }
 
 spec fn all_differ(numbers: [Int]) -> Bool {
   every i in 0..numbers.size {

@@ -11,10 +11,30 @@ pub spec fn offset<d, n, m, W: Weight>(points: [[F64; d]; n], weights: [W; m], a
   if m == 0 { found } else { heavier(d, found, weight_gap(weights[at], weights[0])) }
 }
 
+// A weighted point's squared distance from the first in space, less how much heavier it is.
+pub spec fn lifted<d, n, m, W: Weight>(points: [[F64; d]; n], weights: [W; m], at: Int) -> Int {
+  require 0 <= at < n, m == n
+
+  (to, from) = (points[at], points[0])
+  (x, y, z) = (gap(to[0], from[0]), gap(to[1], from[1]), gap(to[d - 1], from[d - 1]))
+  x * x + y * y + z * z - weight_gap(weights[at], weights[0])
+}
+
 pub spec fn weight_gap<W: Weight>(to: W, from: W) -> Int {
+  (x, y) = (to.float(), from.float())
+  if W.is_radius { square_gap(x, y) } else { scaled_gap(x, y) }
+}
+
+pub spec fn scaled_gap(to: F64, from: F64) -> Int {
   opaque
 
   whole_weight(to) - whole_weight(from)
+}
+
+pub spec fn square_gap(to: F64, from: F64) -> Int {
+  opaque
+
+  square(to) - square(from)
 }
 
 pub spec fn gap(to: F64, from: F64) -> Int {

@@ -237,6 +237,25 @@ pub proof fn copy_goes_by_weight<d, n, m, W: Weight>(
   }
 
   floats_compare(last.float(), other.float())
+  if W.is_radius { squares_compare(last.float(), other.float()) }
   prove sign_of(whole_weight(last) - whole_weight(other)) == Int(last > other) - Int(last < other)
   sign_of_product(whole_weight(last) - whole_weight(other), side(rows))
+}
+
+proof fn squares_compare(a: F64, b: F64) {
+  require a.is_finite(), b.is_finite(), a >= 0.0, b >= 0.0
+
+  claim sign_of(square(a) - square(b)) == sign_of(whole(a) - whole(b))
+
+  floats_compare(a, 0.0)
+  floats_compare(b, 0.0)
+  sign_of_product(whole(a) - whole(b), whole(a) + whole(b))
+}
+
+pub proof fn square_ignores_sign(x: F64) {
+  require x.is_finite()
+
+  claim square(x.abs()) == square(x)
+
+  prove whole(x.abs()) == if x < 0.0 { -whole(x) } else { whole(x) }
 }

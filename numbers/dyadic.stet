@@ -98,8 +98,7 @@ pub Dyadic is Arithmetic {
   }
 
   fn less_square(self, radius: F64, other: F64) -> Dyadic {
-    claim result.value() == @value() - (exact.square(radius) - exact.square(other))
-    claim result.exponent <= @exponent
+    claim result.value() == @value() - exact.square_gap(radius, other), result.exponent <= @exponent
 
     (r, s) = (from_float(radius), from_float(other))
     @minus(r.minus(s).times(r.plus(s)))

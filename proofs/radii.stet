@@ -1,0 +1,301 @@
+// The rules for radii, which are r, or s once some are swapped or negated.
+
+part of proved
+
+spec fn have_same_sizes<m>(r: [F64; m], s: [F64; m]) -> Bool {
+  every i in 0..m { s[i] == r[i] or s[i] == -r[i] }
+}
+
+proof fn signs_are_dropped<m>(r: [F64; m], s: [F64; m]) {
+  require have_same_sizes(r, s)
+
+  claim identical(sizes_of(r), sizes_of(s))
+}
+
+// The claims share `sizes_of` with the code, and this says that it gives each point the weight r².
+spec fn are_squares_of<m>(weights: [Radius; m], r: [F64; m]) -> Bool {
+  every i in 0..m { exact.whole_weight(weights[i]) == exact.square(r[i]) }
+}
+
+proof fn radii_weigh_their_squares<m>(r: [F64; m]) {
+  require every radius in r { radius.is_finite() }
+
+  claim are_squares_of(sizes_of(r), r)
+
+  prove every i in 0..m { exact.whole_weight(sizes_of(r)[i]) == exact.square(r[i]) } by {
+    exact.square_ignores_sign(r[i])
+  }
+}
+
+pub proof fn ball_circle_is_exact(
+  a: Point2,
+  b: Point2,
+  c: Point2,
+  d: Point2,
+  k: [Int; 4]?,
+  r: [F64; 4],
+) {
+  require rounding.is_right_with_radii(), are_finite_with([a, b, c, d], r)
+
+  claim is_exact([a, b, c, d], in_circle_with_radii(a, b, c, d, r, k), sizes_of(r))
+  claim are_squares_of(sizes_of(r), r)
+
+  radii_weigh_their_squares(r)
+  rounding.applies_to([a, b, c, d], sizes_of(r))
+  rounding.applies_to([a, b, c, d], no_weights)
+  if stages.are_alike(sizes_of(r)) {
+    exact.equal_weights_cancel([a, b, c, d], sizes_of(r), no_weights)
+  }
+}
+
+pub proof fn equal_radii_keep_circle(p: [Point2; 4], k: [Int; 4]?, r: [F64; 4]) {
+  require are_finite_with(p, r), have_same_sizes(r, [r[0]; 4])
+
+  claim in_circle_with_radii(p[0], p[1], p[2], p[3], r, k) == in_circle(p[0], p[1], p[2], p[3], k)
+}
+
+pub proof fn negated_radii_keep_circle(p: [Point2; 4], k: [Int; 4]?, r: [F64; 4], s: [F64; 4]) {
+  require are_finite_with(p, r), have_same_sizes(r, s)
+
+  claim in_circle_with_radii(p[0], p[1], p[2], p[3], r, k)
+    == in_circle_with_radii(p[0], p[1], p[2], p[3], s, k)
+
+  signs_are_dropped(r, s)
+}
+
+pub proof fn ball_circle_ties(
+  a: Point2,
+  b: Point2,
+  c: Point2,
+  d: Point2,
+  k: [Int; 4],
+  r: [F64; 4],
+) {
+  claim if are_finite_with([a, b, c, d], r) {
+    only_breaks_ties(in_circle_with_radii(a, b, c, d, r), k, in_circle_with_radii(a, b, c, d, r, k))
+  }
+}
+
+pub proof fn ball_circle_swaps(
+  p: [Point2; 4],
+  k: [Int; 4],
+  r: [F64; 4],
+  q: [Point2; 4],
+  m: [Int; 4],
+  s: [F64; 4],
+  i: Int,
+  j: Int,
+) {
+  require rounding.is_right_with_radii(), are_finite_with(p, r)
+  require is_swap(p, q, i, j), is_swap(k, m, i, j), is_swap(r, s, i, j)
+
+  claim in_circle_with_radii(q[0], q[1], q[2], q[3], s).sign
+    == -in_circle_with_radii(p[0], p[1], p[2], p[3], r).sign
+  claim in_circle_with_radii(q[0], q[1], q[2], q[3], s, m).sign
+    == -in_circle_with_radii(p[0], p[1], p[2], p[3], r, k).sign
+
+  (before, after) = ([p[0], p[1], p[2], p[3]], [q[0], q[1], q[2], q[3]])
+  prove is_swap(sizes_of(r), sizes_of(s), i, j)
+  prove stages.are_alike(sizes_of(s)) == stages.are_alike(sizes_of(r))
+  ties.swap_flips(before, k, no_weights, after, m, no_weights, i, j)
+  ties.swap_flips(before, k, sizes_of(r), after, m, sizes_of(s), i, j)
+}
+
+pub proof fn ball_sphere_is_exact(
+  a: Point3,
+  b: Point3,
+  c: Point3,
+  d: Point3,
+  e: Point3,
+  k: [Int; 5]?,
+  r: [F64; 5],
+) {
+  require rounding.is_right_with_radii(), are_finite_with([a, b, c, d, e], r)
+
+  claim is_exact([a, b, c, d, e], in_sphere_with_radii(a, b, c, d, e, r, k), sizes_of(r))
+  claim are_squares_of(sizes_of(r), r)
+
+  radii_weigh_their_squares(r)
+  rounding.applies_to([a, b, c, d, e], sizes_of(r))
+  rounding.applies_to([a, b, c, d, e], no_weights)
+  if stages.are_alike(sizes_of(r)) {
+    exact.equal_weights_cancel([a, b, c, d, e], sizes_of(r), no_weights)
+  }
+}
+
+pub proof fn equal_radii_keep_sphere(p: [Point3; 5], k: [Int; 5]?, r: [F64; 5]) {
+  require are_finite_with(p, r), have_same_sizes(r, [r[0]; 5])
+
+  claim in_sphere_with_radii(p[0], p[1], p[2], p[3], p[4], r, k)
+    == in_sphere(p[0], p[1], p[2], p[3], p[4], k)
+}
+
+pub proof fn negated_radii_keep_sphere(p: [Point3; 5], k: [Int; 5]?, r: [F64; 5], s: [F64; 5]) {
+  require are_finite_with(p, r), have_same_sizes(r, s)
+
+  claim in_sphere_with_radii(p[0], p[1], p[2], p[3], p[4], r, k)
+    == in_sphere_with_radii(p[0], p[1], p[2], p[3], p[4], s, k)
+
+  signs_are_dropped(r, s)
+}
+
+pub proof fn ball_sphere_ties(
+  a: Point3,
+  b: Point3,
+  c: Point3,
+  d: Point3,
+  e: Point3,
+  k: [Int; 5],
+  r: [F64; 5],
+) {
+  claim if are_finite_with([a, b, c, d, e], r) {
+    only_breaks_ties(
+      in_sphere_with_radii(a, b, c, d, e, r),
+      k,
+      in_sphere_with_radii(a, b, c, d, e, r, k),
+    )
+  }
+}
+
+pub proof fn ball_sphere_swaps(
+  p: [Point3; 5],
+  k: [Int; 5],
+  r: [F64; 5],
+  q: [Point3; 5],
+  m: [Int; 5],
+  s: [F64; 5],
+  i: Int,
+  j: Int,
+) {
+  require rounding.is_right_with_radii(), are_finite_with(p, r)
+  require is_swap(p, q, i, j), is_swap(k, m, i, j), is_swap(r, s, i, j)
+
+  claim in_sphere_with_radii(q[0], q[1], q[2], q[3], q[4], s).sign
+    == -in_sphere_with_radii(p[0], p[1], p[2], p[3], p[4], r).sign
+  claim in_sphere_with_radii(q[0], q[1], q[2], q[3], q[4], s, m).sign
+    == -in_sphere_with_radii(p[0], p[1], p[2], p[3], p[4], r, k).sign
+
+  (before, after) = ([p[0], p[1], p[2], p[3], p[4]], [q[0], q[1], q[2], q[3], q[4]])
+  prove is_swap(sizes_of(r), sizes_of(s), i, j)
+  prove stages.are_alike(sizes_of(s)) == stages.are_alike(sizes_of(r))
+  ties.swap_flips(before, k, no_weights, after, m, no_weights, i, j)
+  ties.swap_flips(before, k, sizes_of(r), after, m, sizes_of(s), i, j)
+}
+
+spec fn power_to_ball<d>(place: [F64; d], center: [F64; d], radius: F64) -> Int {
+  exact.power(place, center, 0.0) - exact.square(radius)
+}
+
+pub proof fn nearer_ball_in_plane_goes_by_power(
+  a: Point2,
+  b: Point2,
+  q: Point2,
+  k: [Int; 2]?,
+  r: [F64; 2],
+) {
+  require rounding.is_right_with_radii(), are_finite_with([a, b, q], r)
+
+  claim nearer_in_plane_with_radii(a, b, q, r, k).sign
+    == nearer_sign(power_to_ball(q, a, r[0]), power_to_ball(q, b, r[1]), k)
+
+  rounding.applies_to([a, b, q], sizes_of(r))
+  rounding.applies_to([a, b, q], [0.0; 2])
+  radii_weigh_their_squares(r)
+  exact.equal_floats(r[0].abs(), r[1].abs())
+}
+
+pub proof fn nearer_ball_in_plane_swaps(a: Point2, b: Point2, q: Point2, k: [Int; 2], r: [F64; 2]) {
+  require rounding.is_right_with_radii(), are_finite_with([a, b, q], r)
+
+  claim nearer_in_plane_with_radii(b, a, q, [r[1], r[0]]).sign
+    == -nearer_in_plane_with_radii(a, b, q, r).sign
+  claim nearer_in_plane_with_radii(b, a, q, [r[1], r[0]], [k[1], k[0]]).sign
+    == -nearer_in_plane_with_radii(a, b, q, r, k).sign
+
+  nearer_ball_in_plane_goes_by_power(a, b, q, none, r)
+  nearer_ball_in_plane_goes_by_power(a, b, q, k, r)
+  nearer_ball_in_plane_goes_by_power(b, a, q, none, [r[1], r[0]])
+  nearer_ball_in_plane_goes_by_power(b, a, q, [k[1], k[0]], [r[1], r[0]])
+}
+
+pub proof fn nearer_ball_in_plane_ties(a: Point2, b: Point2, q: Point2, k: [Int; 2], r: [F64; 2]) {
+  claim if are_finite_with([a, b, q], r) {
+    only_breaks_ties(
+      nearer_in_plane_with_radii(a, b, q, r),
+      k,
+      nearer_in_plane_with_radii(a, b, q, r, k),
+    )
+  }
+}
+
+pub proof fn nearer_ball_in_plane_goes_by_size(
+  p: [Point2; 3],
+  k: [Int; 2]?,
+  r: [F64; 2],
+  s: [F64; 2],
+) {
+  require are_finite_with(p, r), have_same_sizes(r, s)
+
+  spec answer = nearer_in_plane_with_radii(p[0], p[1], p[2], r, k)
+  claim answer == nearer_in_plane_with_radii(p[0], p[1], p[2], s, k)
+  claim if s[0] == s[1] { answer == nearer_in_plane(p[0], p[1], p[2], k) }
+
+  signs_are_dropped(r, s)
+}
+
+pub proof fn nearer_ball_in_space_goes_by_power(
+  a: Point3,
+  b: Point3,
+  q: Point3,
+  k: [Int; 2]?,
+  r: [F64; 2],
+) {
+  require rounding.is_right_with_radii(), are_finite_with([a, b, q], r)
+
+  claim nearer_in_space_with_radii(a, b, q, r, k).sign
+    == nearer_sign(power_to_ball(q, a, r[0]), power_to_ball(q, b, r[1]), k)
+
+  rounding.applies_to([a, b, q], sizes_of(r))
+  rounding.applies_to([a, b, q], [0.0; 2])
+  radii_weigh_their_squares(r)
+  exact.equal_floats(r[0].abs(), r[1].abs())
+}
+
+pub proof fn nearer_ball_in_space_swaps(a: Point3, b: Point3, q: Point3, k: [Int; 2], r: [F64; 2]) {
+  require rounding.is_right_with_radii(), are_finite_with([a, b, q], r)
+
+  claim nearer_in_space_with_radii(b, a, q, [r[1], r[0]]).sign
+    == -nearer_in_space_with_radii(a, b, q, r).sign
+  claim nearer_in_space_with_radii(b, a, q, [r[1], r[0]], [k[1], k[0]]).sign
+    == -nearer_in_space_with_radii(a, b, q, r, k).sign
+
+  nearer_ball_in_space_goes_by_power(a, b, q, none, r)
+  nearer_ball_in_space_goes_by_power(a, b, q, k, r)
+  nearer_ball_in_space_goes_by_power(b, a, q, none, [r[1], r[0]])
+  nearer_ball_in_space_goes_by_power(b, a, q, [k[1], k[0]], [r[1], r[0]])
+}
+
+pub proof fn nearer_ball_in_space_ties(a: Point3, b: Point3, q: Point3, k: [Int; 2], r: [F64; 2]) {
+  claim if are_finite_with([a, b, q], r) {
+    only_breaks_ties(
+      nearer_in_space_with_radii(a, b, q, r),
+      k,
+      nearer_in_space_with_radii(a, b, q, r, k),
+    )
+  }
+}
+
+pub proof fn nearer_ball_in_space_goes_by_size(
+  p: [Point3; 3],
+  k: [Int; 2]?,
+  r: [F64; 2],
+  s: [F64; 2],
+) {
+  require are_finite_with(p, r), have_same_sizes(r, s)
+
+  spec answer = nearer_in_space_with_radii(p[0], p[1], p[2], r, k)
+  claim answer == nearer_in_space_with_radii(p[0], p[1], p[2], s, k)
+  claim if s[0] == s[1] { answer == nearer_in_space(p[0], p[1], p[2], k) }
+
+  signs_are_dropped(r, s)
+}
