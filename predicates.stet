@@ -265,6 +265,7 @@ pub inline fn in_circle_with_radii(
     return ties.decide([a, b, c, d], numbers, rough, no_weights)
   }
 
+  // What's supposed of all points holds of these.
   proof rounding.applies_to(points, sizes)
   rough = Rough.of([a, b, c, d], sizes)
   if rough.is_certain() { return plain(rough.sign()) }
@@ -298,6 +299,7 @@ pub inline fn in_sphere_with_radii(
     return ties.decide([a, b, c, d, e], numbers, rough, no_weights)
   }
 
+  // What's supposed of all points holds of these.
   proof rounding.applies_to(points, sizes)
   rough = Rough.of([a, b, c, d, e], sizes)
   if rough.is_certain() { return plain(rough.sign()) }

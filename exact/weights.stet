@@ -246,16 +246,10 @@ proof fn squares_compare(a: F64, b: F64) {
   require a.is_finite(), b.is_finite(), a >= 0.0, b >= 0.0
 
   claim sign_of(square(a) - square(b)) == sign_of(whole(a) - whole(b))
-
-  floats_compare(a, 0.0)
-  floats_compare(b, 0.0)
-  sign_of_product(whole(a) - whole(b), whole(a) + whole(b))
 }
 
 pub proof fn square_ignores_sign(x: F64) {
   require x.is_finite()
 
   claim square(x.abs()) == square(x)
-
-  prove whole(x.abs()) == if x < 0.0 { -whole(x) } else { whole(x) }
 }

@@ -12,11 +12,11 @@ proof fn signs_are_dropped<m>(r: [F64; m], s: [F64; m]) {
   claim identical(sizes_of(r), sizes_of(s))
 }
 
-// The claims share `sizes_of` with the code, and this says that it gives each point the weight r².
 spec fn are_squares_of<m>(weights: [Radius; m], r: [F64; m]) -> Bool {
   every i in 0..m { exact.whole_weight(weights[i]) == exact.square(r[i]) }
 }
 
+// The claims share `sizes_of` with the code, and this says that it gives each point the weight r².
 proof fn radii_weigh_their_squares<m>(r: [F64; m]) {
   require every radius in r { radius.is_finite() }
 
@@ -95,6 +95,8 @@ pub proof fn ball_circle_swaps(
     == -in_circle_with_radii(p[0], p[1], p[2], p[3], r, k).sign
 
   (before, after) = ([p[0], p[1], p[2], p[3]], [q[0], q[1], q[2], q[3]])
+
+  // The sizes are swapped too, so both calls drop them or neither does.
   prove is_swap(sizes_of(r), sizes_of(s), i, j)
   prove stages.are_alike(sizes_of(s)) == stages.are_alike(sizes_of(r))
   ties.swap_flips(before, k, no_weights, after, m, no_weights, i, j)
@@ -176,6 +178,8 @@ pub proof fn ball_sphere_swaps(
     == -in_sphere_with_radii(p[0], p[1], p[2], p[3], p[4], r, k).sign
 
   (before, after) = ([p[0], p[1], p[2], p[3], p[4]], [q[0], q[1], q[2], q[3], q[4]])
+
+  // The sizes are swapped too, so both calls drop them or neither does.
   prove is_swap(sizes_of(r), sizes_of(s), i, j)
   prove stages.are_alike(sizes_of(s)) == stages.are_alike(sizes_of(r))
   ties.swap_flips(before, k, no_weights, after, m, no_weights, i, j)
