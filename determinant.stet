@@ -27,7 +27,7 @@ pub const no_weights: [F64; 0] = []
 pub inline fn of<T: Arithmetic, d, n, m, W: Weight>(
   points: [[F64; d]; n],
   difference: fn(F64, F64) -> T,
-  weights: [W; m] = no_weights,
+  weights: [W; m],
 ) -> T {
   if m == 2 {
     return lessened(nearer(points, difference), weights[1], weights[0])

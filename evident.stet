@@ -2,7 +2,7 @@
 
 part proofs/evident
 
-import ./determinant { column, degree, no_weights }
+import ./determinant { column, degree }
 import ./exact { Row, rows_of }
 import ./numbers/error_free { two_product, two_sum }
 import ./numbers/rough { Rough }
@@ -47,7 +47,7 @@ pub spec fn rounding_makes_up_no_tie<d, n>(points: [[F64; d]; n], rough: Rough<d
 pub inline fn tie<d, n, m, W: Weight>(
   points: [[F64; d]; n],
   rough: Rough<d, n>,
-  weights: [W; m] = no_weights,
+  weights: [W; m],
 ) -> Tie? {
   claim if result is not none { m == 0 and rough.is_bounded() }
   claim if result is some(found) { describes(found, points) }

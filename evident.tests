@@ -1,10 +1,11 @@
 import random { Rng }
+import ./determinant { no_weights }
 import ./tests/model
 import ./tests/samples { array_of }
 
 fn is_evident<d, n>(points: [[F64; d]; n]) -> Bool {
-  rough = Rough.of(points)
-  not rough.is_certain() and tie(points, rough) is not none
+  rough = Rough.of(points, no_weights)
+  not rough.is_certain() and tie(points, rough, no_weights) is not none
 }
 
 // The coordinates are unrelated, apart from which of them are equal.
@@ -44,8 +45,9 @@ test "a grid's usual ties are evident, in any order" (seed: u64) {
   rng.shuffle(edit whole)
   expect is_evident(line) and is_evident(square) and is_evident(edges)
   expect is_evident(cube) and is_evident(face) and is_evident(whole)
-  expect tie(cube, Rough.of(cube)) == Tie { flat_axis: 3, off_rectangle: 5 }
-  expect tie(face, Rough.of(face))?.off_rectangle == face.find([1.1, 1.2, 1.3])
+  expect tie(cube, Rough.of(cube, no_weights), no_weights) == Tie { flat_axis: 3, off_rectangle: 5 }
+  expect tie(face, Rough.of(face, no_weights), no_weights)?.off_rectangle
+    == face.find([1.1, 1.2, 1.3])
 }
 
 // Consecutive Fibonacci numbers make an area of 1, which is the least that isn't a tie.

@@ -71,7 +71,7 @@ pub inline fn side_of_line(a: Point2, b: Point2, c: Point2, numbers: [Int; 3]? =
 
   // What's supposed of all points holds of these.
   proof rounding.applies_to([a, b, c], no_weights)
-  rough = Rough.of([a, b, c])
+  rough = Rough.of([a, b, c], no_weights)
   if rough.is_certain() {
     plain(rough.sign())
   } else {
@@ -105,7 +105,7 @@ pub inline fn side_of_plane(
 
   // What's supposed of all points holds of these.
   proof rounding.applies_to([a, b, c, d], no_weights)
-  rough = Rough.of([a, b, c, d])
+  rough = Rough.of([a, b, c, d], no_weights)
   if rough.is_certain() {
     plain(rough.sign())
   } else {
@@ -142,7 +142,7 @@ pub inline fn in_circle(
 
   // What's supposed of all points holds of these.
   proof rounding.applies_to([a, b, c, d], no_weights)
-  rough = Rough.of([a, b, c, d])
+  rough = Rough.of([a, b, c, d], no_weights)
   if rough.is_certain() {
     plain(rough.sign())
   } else {
@@ -180,7 +180,7 @@ pub inline fn in_sphere(
 
   // What's supposed of all points holds of these.
   proof rounding.applies_to([a, b, c, d, e], no_weights)
-  rough = Rough.of([a, b, c, d, e])
+  rough = Rough.of([a, b, c, d, e], no_weights)
   if rough.is_certain() {
     plain(rough.sign())
   } else {
@@ -260,7 +260,7 @@ pub inline fn in_circle_with_radii(
   if are_alike(sizes) {
     // Calling `in_circle` for this would make the code too large for the prover to look inside.
     proof rounding.applies_to(points, no_weights)
-    rough = Rough.of([a, b, c, d])
+    rough = Rough.of([a, b, c, d], no_weights)
     if rough.is_certain() { return plain(rough.sign()) }
     return ties.decide([a, b, c, d], numbers, rough, no_weights)
   }
@@ -294,7 +294,7 @@ pub inline fn in_sphere_with_radii(
   sizes = sizes_of(radii)
   if are_alike(sizes) {
     proof rounding.applies_to(points, no_weights)
-    rough = Rough.of([a, b, c, d, e])
+    rough = Rough.of([a, b, c, d, e], no_weights)
     if rough.is_certain() { return plain(rough.sign()) }
     return ties.decide([a, b, c, d, e], numbers, rough, no_weights)
   }

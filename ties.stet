@@ -245,10 +245,8 @@ pub simd fn decide_nearer<d, W: Weight>(
 }
 
 // The exact sign, for a caller that doesn't need the stage.
-inline fn exact_sign<d, n, m, W: Weight>(
-  points: [[F64; d]; n],
-  weights: [W; m] = no_weights,
-) -> Sign fails NotFinite {
+inline fn exact_sign<d, n, m, W: Weight>(points: [[F64; d]; n], weights: [W; m]) -> Sign
+    fails NotFinite {
   claim if are_finite_with(points, weights) { succeeds }
   claim if succeeds and rounding.is_right_with<W>() { result == exact.sign_with(points, weights) }
 
@@ -355,9 +353,9 @@ inline fn raised_term<d, n>(points: [[F64; d]; n], raised: Int) -> Sign fails No
   proof raised_is_side(points, raised)
   (a, b, c) = (points[other(0, raised)], points[other(1, raised)], points[other(2, raised)])
   sign = if n == 4 {
-    exact_sign([a, b, c])
+    exact_sign([a, b, c], no_weights)
   } else {
-    exact_sign([a, b, c, points[other(3, raised)]])
+    exact_sign([a, b, c, points[other(3, raised)]], no_weights)
   }
 
   negated(sign, raised + n)
@@ -384,7 +382,7 @@ inline fn shifted_term<d, n>(points: [[F64; d]; n], numbers: [Int; n], axis: Int
   sign = if d == 2 {
     compare(a[x], b[x]) * compare(a[x], c[x]) * compare(b[x], c[x])
   } else if n == 4 {
-    exact_sign([[a[x], a[y]], [b[x], b[y]], [c[x], c[y]]])
+    exact_sign([[a[x], a[y]], [b[x], b[y]], [c[x], c[y]]], no_weights)
   } else {
     e = points[other(3, shifted)]
     rest = four_others(numbers, shifted)
@@ -401,7 +399,7 @@ inline fn circle_term(points: [[F64; 2]; 4], numbers: [Int; 4]) -> Sign fails No
     result == circle_sign(rows_of(points), lowest(numbers))
   }
 
-  sign = exact_sign(points)
+  sign = exact_sign(points, no_weights)
   if sign != 0 { sign } else { raised_term(points, lowest(numbers)) }
 }
 

@@ -1,15 +1,16 @@
 import random { Rng }
+import ../determinant { no_weights }
 import ../tests/model
 import ../tests/samples { Shape }
 import ./compensated
 
 fn check_bound<d, n>(edit rng: Rng, shape: Shape) {
   points = samples.draw_at_any_scale<d, n>(edit rng, shape)
-  rough = Rough.of(points)
+  rough = Rough.of(points, no_weights)
   found = Anchored.determinant(points, rough)
   if not rough.bound().is_finite() or found.corrected().is_nan() { return }
 
-  plain = determinant.of(points, (a, b) => Estimate.difference(a, b, degree(d, n)))
+  plain = determinant.of(points, (a, b) => Estimate.difference(a, b, degree(d, n)), no_weights)
   expect found.magnitude == plain.magnitude
 
   // This is far less than the bound, as the comments say.

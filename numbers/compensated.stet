@@ -2,7 +2,7 @@
 // its precision (Lange and Rump, "Faithfully Rounded Floating-Point Computations"). It has no loops
 // or branches, so it's many times faster than expansions.
 
-import ../determinant { Arithmetic, no_weights }
+import ../determinant { Arithmetic }
 import ./error_free { two_product, two_sum }
 import ./estimate { Estimate, roundoff }
 import ../weighing { Weight }
@@ -19,7 +19,7 @@ pub inline fn Compensated.difference(a: F64, b: F64) -> Compensated {
 // What `determinant.of` gives for these numbers, but with the terms worked out side by side.
 pub inline fn Compensated.determinant<d, n, m, W: Weight>(
   points: [[F64; d]; n],
-  weights: [W; m] = no_weights,
+  weights: [W; m],
 ) -> Compensated {
   if n == 3 {
     return determinant.of(points, Compensated.difference, weights)

@@ -8,7 +8,7 @@
 // or after a carry, and no column adds up more than 24 products of those, so it's under 2^49.
 
 import arrays
-import ../determinant { no_weights }
+import ../determinant
 import ./error_free { two_sum }
 import ../weighing { Weight }
 
@@ -27,10 +27,7 @@ const rounder = 6_755_399_441_055_744.0
 
 // A float that has the determinant's sign, unless a difference doesn't fit. The coordinates and
 // the weights have to be in the range of expansions.
-pub simd fn determinant_sign<d, n, m, W: Weight>(
-  points: [[F64; d]; n],
-  weights: [W; m] = no_weights,
-) -> F64? {
+pub simd fn determinant_sign<d, n, m, W: Weight>(points: [[F64; d]; n], weights: [W; m]) -> F64? {
   // A nearer test's ties are seldom rounded, and its expansions are short.
   if m == 2 { return none }
 

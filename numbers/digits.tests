@@ -45,7 +45,7 @@ fn check_full_digits<d, n>(edit rng: Rng) {
   points[copied] = points[0]
   points[copied][rng.below(d)] += F64(rng.between(-1, 1))
   if rng.chance(0.5) { points[copied] = points[copied % (n - 1) + 1] }
-  expect (points, determinant_sign(points).map(sign_of)) == (points, model.sign(points))
+  expect (points, determinant_sign(points, no_weights).map(sign_of)) == (points, model.sign(points))
 }
 
 test "differences of 65 bits fit, and are exact" (seed: u64) {
@@ -58,10 +58,10 @@ test "differences of 65 bits fit, and are exact" (seed: u64) {
 
 test "a 66th bit doesn't fit, whether or not subtracting rounds it off" {
   (fits, too_small) = (F64(1.0).ldexp(-64), F64(1.0).ldexp(-65))
-  expect determinant_sign([[0.0, 0.0], [1.0, 0.0], [1.0, fits]]).map(sign_of) == 1
-  expect determinant_sign([[0.0, 0.0], [1.0, 0.0], [1.0, too_small]]) is none
-  expect determinant_sign([[fits, 0.0], [1.5, 1.5], [0.5, 0.5]]).map(sign_of) == 1
-  expect determinant_sign([[too_small, 0.0], [1.5, 1.5], [0.5, 0.5]]) is none
+  expect determinant_sign([[0.0, 0.0], [1.0, 0.0], [1.0, fits]], no_weights).map(sign_of) == 1
+  expect determinant_sign([[0.0, 0.0], [1.0, 0.0], [1.0, too_small]], no_weights) is none
+  expect determinant_sign([[fits, 0.0], [1.5, 1.5], [0.5, 0.5]], no_weights).map(sign_of) == 1
+  expect determinant_sign([[too_small, 0.0], [1.5, 1.5], [0.5, 0.5]], no_weights) is none
 }
 
 fn check_each_place<d, n>() {
@@ -69,9 +69,9 @@ fn check_each_place<d, n>() {
     for axis in 0..d {
       var points: [[F64; d]; n] = array_of(at => [F64(min(at, 1)); d])
       points[i][axis] = F64(1.0).ldexp(-64)
-      expect determinant_sign(points) is not none
+      expect determinant_sign(points, no_weights) is not none
       points[i][axis] /= 2.0
-      expect determinant_sign(points) is none
+      expect determinant_sign(points, no_weights) is none
     }
   }
 }

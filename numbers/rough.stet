@@ -4,7 +4,7 @@
 // certain, the Estimate is too. A circle's or a sphere's comes from the offsets' lengths alone.
 // Like a magnitude, it's an infinity or a NaN if anything overflows, or a coordinate isn't finite.
 
-import ../determinant { degree, no_weights }
+import ../determinant { degree }
 import ../predicates { Sign }
 import ../stages { are_finite_with, big_integer_sign }
 import ./estimate { Estimate, roundoff }
@@ -13,10 +13,7 @@ import ../weighing { Weight }
 // For a sphere, `limit` is the square of the bound, which saves waiting for a square root.
 pub type Rough<d, n> { pub readonly value: F64, limit: F64 }
 
-pub inline fn Rough.of<d, n, m, W: Weight>(
-  points: [[F64; d]; n],
-  weights: [W; m] = no_weights,
-) -> Rough<d, n> {
+pub inline fn Rough.of<d, n, m, W: Weight>(points: [[F64; d]; n], weights: [W; m]) -> Rough<d, n> {
   claim if result.is_certain() or result.is_bounded() { are_finite_with(points, weights) }
   tested claim if result.is_certain() { result.sign() == big_integer_sign(points, weights) }
 

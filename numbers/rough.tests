@@ -1,4 +1,5 @@
 import random { Rng }
+import ../determinant { no_weights }
 import ../tests/samples { Shape }
 
 fn check_bound<d, n, m>(points: [[F64; d]; n], weights: [F64; m] = no_weights) {
