@@ -232,12 +232,6 @@ pub fn big_integer_sign<d, n, m, W: Weight>(points: [[F64; d]; n], weights: [W; 
   claim terminates
 
   found = determinant.of(points, Dyadic.difference, weights)
-  prove if m == 5 {
-    every i in 1..n {
-      -exact.offset(points, weights, i).w == exact.lifted(points, weights, i)
-    }
-  }
-
   prove found.value() == exact.value_from_first(points, weights)
   proof exact.origin_is_ignored(points, weights)
   found.sign()

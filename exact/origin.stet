@@ -7,17 +7,14 @@ pub spec fn offset<d, n, m, W: Weight>(points: [[F64; d]; n], weights: [W; m], a
   require 0 <= at < n, m == 0 or m == n
 
   (to, from) = (points[at], points[0])
-  found = row_at(d, gap(to[0], from[0]), gap(to[1], from[1]), gap(to[d - 1], from[d - 1]))
-  if m == 0 { found } else { heavier(d, found, weight_gap(weights[at], weights[0])) }
-}
-
-// A weighted point's squared distance from the first in space, less how much heavier it is.
-pub spec fn lifted<d, n, m, W: Weight>(points: [[F64; d]; n], weights: [W; m], at: Int) -> Int {
-  require 0 <= at < n, m == n
-
-  (to, from) = (points[at], points[0])
   (x, y, z) = (gap(to[0], from[0]), gap(to[1], from[1]), gap(to[d - 1], from[d - 1]))
-  x * x + y * y + z * z - weight_gap(weights[at], weights[0])
+  found = if n == 5 {
+    Row { one: 1, x, y, z, w: -(product(x, x) + product(y, y) + product(z, z)) }
+  } else {
+    row_at(d, x, y, z)
+  }
+
+  if m == 0 { found } else { heavier(d, found, weight_gap(weights[at], weights[0])) }
 }
 
 pub spec fn weight_gap<W: Weight>(to: W, from: W) -> Int {
@@ -61,12 +58,21 @@ pub spec fn value_from_first<d, n, m, W: Weight>(points: [[F64; d]; n], weights:
 
 // This is grouped as the code is, so that comparing the two needn't multiply them out.
 spec fn sphere_from_origin(u: Row, v: Row, w: Row, p: Row) -> Int {
-  (-u.w * volume(v, w, p) - -v.w * volume(u, w, p))
-    + (-w.w * volume(u, v, p) - -p.w * volume(u, v, w))
+  (product(-u.w, volume(v, w, p)) - product(-v.w, volume(u, w, p)))
+    + (product(-w.w, volume(u, v, p)) - product(-p.w, volume(u, v, w)))
 }
 
 spec fn volume(u: Row, v: Row, w: Row) -> Int {
-  u.z * (v.x * w.y - v.y * w.x) - v.z * (u.x * w.y - u.y * w.x) + w.z * (u.x * v.y - u.y * v.x)
+  product(u.z, area(v, w)) - product(v.z, area(u, w)) + product(w.z, area(u, v))
+}
+
+spec fn area(u: Row, v: Row) -> Int { product(u.x, v.y) - product(u.y, v.x) }
+
+// Being opaque, this lets the prover match a sphere's products by their factors alone.
+pub spec fn product(a: Int, b: Int) -> Int {
+  opaque
+
+  a * b
 }
 
 proof fn regrouping_is_ignored(u: Row, v: Row, w: Row, p: Row) {

@@ -77,7 +77,7 @@ pub Dyadic is Arithmetic {
   }
 
   fn times(self, other: Dyadic) -> Dyadic {
-    claim result.value() == @value() * other.value()
+    claim result.value() == exact.product(@value(), other.value())
     claim result.exponent == @exponent + other.exponent
 
     proof big.exponents_add(2, @exponent, other.exponent)
