@@ -1,9 +1,9 @@
 # predicates
 
 Always-correct side, circle, sphere and nearer tests on floating-point coordinates, with optional
-weights. For any finite F64s, each gives the sign that exact arithmetic would, so zero means truly
-degenerate and swapping two points flips the sign. It adds precision only when it has to, and can
-break exact ties consistently.
+weights or radii. For any finite F64s, each gives the sign that exact arithmetic would, so zero
+means truly degenerate and swapping two points flips the sign. It adds precision only when it has
+to, and can break exact ties consistently.
 
 Add it to a program with `stet add DIR geometry/predicates`, where DIR is this folder.
 
@@ -27,8 +27,8 @@ demo/main.stet goes on to cut a grid into Delaunay triangles.
 ## The tests
 
 A point is `[x, y]` or `[x, y, z]`. Each call returns an `Answer`, with a `sign` of -1, 0 or 1 and
-the `stage` that settled it. It fails with `NotFinite` if a coordinate or a weight is a NaN or an
-infinity, and gives the position of the first such point. A nearer test's q is at position 2.
+the `stage` that settled it. It fails with `NotFinite` if a coordinate, a weight or a radius is a NaN
+or an infinity, and gives the position of the first such point. A nearer test's q is at position 2.
 
 | Call | 1 means | 0 means |
 |-|-|-|
@@ -46,7 +46,7 @@ that both have the opposite signs to these.
 ## Weights
 
 Pass `weights` to a circle, sphere or nearer test, with one float of any sign and size for each
-point, such as its ball's radius squared. A place's *power* to a point is their squared distance
+point. (If you have radii, see below.) A place's *power* to a point is their squared distance
 minus the point's weight, and the nearer point is the one with less power. A nearer test's weights
 and numbers are for a and b only. The side tests take no weights.
 
@@ -120,6 +120,33 @@ fn main() {
 }
 ```
 
+## Radii
+
+For atoms, grains or bubbles, pass the radii that you have to `in_circle_with_radii`,
+`in_sphere_with_radii`, `nearer_in_plane_with_radii` or `nearer_in_space_with_radii`. Each takes its
+points, then `radii`, and then any `numbers`. They take no weights. A nearer test's radii are for a
+and b only.
+
+```stet
+import geometry/predicates { in_circle_with_radii, nearer_in_plane_with_radii }
+
+fn main() {
+  // The last ball is so small that it's hidden.
+  hidden = in_circle_with_radii([0, 0], [4, 0], [0, 4], [1, 1], radii: [2.5, 2.5, 2.5, 0.25])
+  Console.print("{hidden.sign} {hidden.stage.name}")  // -1 plain
+
+  tied = nearer_in_plane_with_radii([0, 0], [4, 0], [3, 0], radii: [3, 1], numbers: [5, 2])
+  Console.print("{tied.sign} {tied.stage.name}")  // 1 tie_break
+}
+```
+
+A point with radius r has the weight r², and all that "Weights" says holds for it. A radius may be
+any finite float. A negative one counts as its size, so -2 and 2 are equal radii.
+
+**The square is exact.** It isn't rounded, and can't overflow or underflow. So near a tie, the sign
+can differ from the one that `r * r` gets as a weight. Use radii for all of a mesh's calls, or for
+none.
+
 ## Stages
 
 Every stage's sign is equally certain.
@@ -129,11 +156,11 @@ Every stage's sign is equally certain.
 | `plain` | Floats, with an error bound | Nearly everything |
 | `compensated` | Two floats, with an error bound | Near ties, and ties that no rounding affects |
 | `expansion` | Exact sums of floats | Other ties, and the very nearest misses |
-| `big_integer` | Exact integers | Close calls and overflows with extreme coordinates or weights |
+| `big_integer` | Exact integers | Close calls and overflows with extreme coordinates, weights or radii |
 
-Big integers are never needed if each coordinate is 0 or has a size from 1e-45 to 1e60, and each
-weight is 0 or has a size from 1e-90 to 1e120. A clear call is plain, however large a weight its
-points share.
+Big integers are never needed if each coordinate or radius is 0 or has a size from 1e-45 to 1e60,
+and each weight is 0 or has a size from 1e-90 to 1e120. A clear call is plain, however large a
+weight or radius its points share.
 
 Most of a grid's ties show in the coordinates themselves, as when the points are corners of a box.
 Those skip the exact arithmetic, but still name the stage that it would have taken. With unequal
@@ -160,13 +187,15 @@ A quarter of the crystal's sphere tests are ties or near ties.
 | Scattered atoms of four elements | 12 | 20 | 6 | 6 |
 | A crystal of rock salt, with a spacing of 2.82 | 16 | 85 | 7 | 9 |
 
+With radii in place of weights, each of those takes 1 to 3 ns more.
+
 The compiler can vectorize that benchmark's loop, so a clear call on its own takes longer than the
 first table's first row says. Close calls rely on fused multiply-add, and are much slower in
 JavaScript and Wasm, which lack it.
 
 A call allocates nothing unless it needs big integers, or expansions of differences that span more
-than 65 bits (130 for weights), or a nearer test's expansions. Those take up to a few µs, and more
-as the coordinates' sizes get further apart.
+than 65 bits (130 for weights, and 65 for a sum of two radii), or a nearer test's expansions. Those
+take up to a few µs, and more as the coordinates' sizes get further apart.
 
 ## Breaking ties
 
@@ -206,7 +235,7 @@ among them can make an edge twice, which breaks the mesh.
 
 ## What's proved
 
-These hold for every test, on every input, with weights or without.
+These hold for every test, on every input, with weights, radii or neither.
 - A call is refused just if it has a NaN or an infinity, and the refusal names the first such point.
 - Every call ends, and none panics. That leaves out running out of memory, or of stack in the
   library that multiplies big integers. Code that calls the tests doesn't pass `must not panic`,
@@ -214,6 +243,8 @@ These hold for every test, on every input, with weights or without.
 - With distinct numbers, the sign is never zero.
 - Numbers never change an answer whose sign wasn't zero, and repeated numbers change nothing.
 - Equal weights give a circle or sphere test the very answer that none do, broken ties included.
+- Equal radii give a circle, sphere or nearer test the sign and the stage that no weights do, broken
+  ties included. Negating a radius changes neither.
 
 **The rest suppose one thing, which is only tested:** that when a stage that uses floats gives a
 sign, it's the exact one. That's the error bounds, the expansions, and two shortcuts that find a tie
@@ -223,17 +254,19 @@ slip in that arithmetic could break all of these rules and still pass `stet prov
 - Every sign that isn't a broken tie is that of a textbook determinant in whole numbers
   (exact.stet), or for a nearer test, of the difference between two powers. A tie is only broken if
   that's zero. Big integers, and the ties that show in equal coordinates, are proved right outright.
-- Swapping two points, along with any weights and numbers, flips the sign. For a nearer test, that's
-  a and b.
+  With radii, the weights in that are their exact squares.
+- Swapping two points, along with any weights, radii and numbers, flips the sign. For a nearer test,
+  that's a and b.
 - Without weights, or with equal ones, a point that the side tests put inside a triangle or
   tetrahedron is inside its circle or sphere, if it isn't at a corner. That leaves out flat ones.
 - A corner's copy is inside if it's heavier, and outside if it's lighter. Between equal weights,
   it's inside if its number is higher, and outside if it's lower. That leaves out flat cells too.
+  With radii, this rule is only tested.
 - In a nearer test's tie, the higher number is the nearer. If a is nearer than b, and b than c, then
   a is nearer than c. So among points with distinct numbers, one is nearer than every other.
 
-The rules for one call are in predicates.stet, and those for several are in proved.stet. The proofs
-are of the source, and not of what it's compiled to.
+The rules for one call are in predicates.stet, and those for several are in proved.stet and
+proofs/radii.stet. The proofs are of the source, and not of what it's compiled to.
 
 ## What's only tested
 
@@ -241,18 +274,20 @@ are of the source, and not of what it's compiled to.
   proofs suppose, on ties, near ties and floats of every size. Other tests check each error bound
   and the expansions' arithmetic, and compare the answers with a determinant in big integers.
 - **That a side, circle or sphere test's tie is broken as "Breaking ties" says, and that each then
-  agrees with itself.** Broken ties, with weights and without, are compared with the whole
+  agrees with itself.** Broken ties, with weights, radii or neither, are compared with the whole
   polynomial of the changed points.
 - **That the tests agree with each other on flat triangles and tetrahedra.**
 - **That meshing works.** Keeping the empty circles or spheres has to give meshes with no holes or
-  overlaps, even with weights and repeated points, and has to use the right copy of each. Flipping
-  without weights or repeats has to leave no holes or overlaps either, in the plane and in space.
+  overlaps, even with weights or radii and repeated points, and has to use the right copy of each.
+  Flipping without weights or repeats has to leave no holes or overlaps either, in the plane and in
+  space.
 - **That a place's owner is a corner of the mesh, and that every walk ends there.**
 - **Which stage settles a call,** and that the shortcuts don't change it. The tests compare them
   with a plain version, in tests/plain.tests. That a clear call is plain, and the ranges that need
-  no big integers, are only tested too.
+  no big integers, are only tested too. Radii are tested for those two, and on a small grid for
+  giving the stages that their squares do.
 - **That each kind of build is right.** test/optimized.sh runs all of the tests on optimized vector
   code, and test/meshing.sh checks the built benchmark's answers. test/javascript_and_wasm.sh runs
   the examples, tests/builds.tests and near misses at every scale as JavaScript and as Wasm. The
   scripts in slow/ go further. Those builds run no claims, so there rounding.tests checks each
-  call's answer, and not each stage's.
+  call's answer, and not each stage's. test/importing.sh builds a program that adds the package.
