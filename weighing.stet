@@ -1,8 +1,6 @@
 // The ways that a call can give its points' weights. Which one it uses is known when the program is
 // built, so it has no code for any other.
 
-import arrays
-
 // Of two that are finite, the greater is the heavier.
 pub trait Weight: Plain + Ordered {
   // Whether the weight is the float's square, and not the float itself.
@@ -29,5 +27,9 @@ pub Radius is Weight {
 }
 
 pub inline fn sizes_of<m>(radii: [F64; m]) -> [Radius; m] {
-  arrays.map(radii, radius => Radius { size: radius.abs() })
+  claim every i in 0..m { identical(result[i].float(), radii[i].abs()) }
+
+  var sizes = [Radius { size: 0.0 }; m]
+  for i in 0..m { sizes[i] = Radius { size: radii[i].abs() } }
+  sizes
 }

@@ -7,7 +7,6 @@
 // Nothing rounds unless it's meant to. A digit is a whole number, of at most 2^22 in a difference
 // or after a carry, and no column adds up more than 24 products of those, so it's under 2^49.
 
-import arrays
 import ../determinant
 import ./error_free { two_sum }
 import ../weighing { Weight }
@@ -121,8 +120,13 @@ inline fn weight_differences<m, W: Weight>(
 
   others = determinant.weight_column(weights)
   if W.is_radius {
-    (radii, first) = (arrays.map(others, other => other.float()), weights[0].float())
-    negated = arrays.map(radii, radius => -radius)
+    var radii = [0.0; 4], negated = [0.0; 4]
+    for k in 0..4 {
+      (radii[k], negated[k]) = (others[k].float(), -others[k].float())
+    }
+
+    // This is (first - radius)(first + radius).
+    first = weights[0].float()
     sums = subtracted(radii, -first, scale, edit left_over)
     return product(subtracted(negated, -first, scale, edit left_over), sums)
   }
