@@ -236,34 +236,39 @@ among them can make an edge twice, which breaks the mesh.
 ## What's proved
 
 These hold for every test, on every input, with weights, radii or neither.
-- A call is refused just if it has a NaN or an infinity, and the refusal names the first such point.
+- A call with a NaN or an infinity is refused, and no other is. The refusal names the first such
+  point.
 - Every call ends, and none panics. That leaves out running out of memory, or of stack in the
   library that multiplies big integers. Code that calls the tests doesn't pass `must not panic`,
   but it can say `claim never panics except ["deep recursion"]`.
 - With distinct numbers, the sign is never zero.
-- Numbers never change an answer whose sign wasn't zero, and repeated numbers change nothing.
+- Numbers never change an answer whose sign wasn't zero. If two of a call's numbers are equal, it
+  answers as if it had none.
 - Equal weights give a circle or sphere test the very answer that none do, broken ties included.
 - Equal radii give a circle, sphere or nearer test the sign and the stage that no weights do, broken
   ties included. Negating a radius changes neither.
 
-**The rest suppose one thing, which is only tested:** that when a stage that uses floats gives a
-sign, it's the exact one. That's the error bounds, the expansions, and two shortcuts that find a tie
-by arithmetic (a line's equal products, and coordinates too coarse to miss). rounding.stet states
-it. The prover can't relate a rounded result to the exact one, so the reasons are in comments. A
-slip in that arithmetic could break all of these rules and still pass `stet prove`.
-- Every sign that isn't a broken tie is that of a textbook determinant in whole numbers
-  (exact.stet), or for a nearer test, of the difference between two powers. A tie is only broken if
-  that's zero. Big integers, and the ties that show in equal coordinates, are proved right outright.
-  With radii, the weights in that are their exact squares.
+**The rest suppose one thing, which is only tested:** that when a stage or a shortcut works out a
+sign with floats, it's the exact one (rounding.stet). The prover can't follow rounding, so a slip in
+that arithmetic could break all of these rules and still pass `stet prove`. The big integers, and
+the ties that show in equal coordinates, are proved right without it.
+- Every sign is the one that exact arithmetic gives (exact.stet), unless that's zero and the tie was
+  broken. A radius counts as its exact square.
 - Swapping two points, along with any weights, radii and numbers, flips the sign. For a nearer test,
-  that's a and b.
+  that's a and b. For a circle or sphere test's broken tie with unequal radii, this is only tested.
 - Without weights, or with equal ones, a point that the side tests put inside a triangle or
-  tetrahedron is inside its circle or sphere, if it isn't at a corner. That leaves out flat ones.
-- A corner's copy is inside if it's heavier, and outside if it's lighter. Between equal weights,
-  it's inside if its number is higher, and outside if it's lower. That leaves out flat cells too.
-  With radii, this rule is only tested.
+  tetrahedron is inside its circle or sphere, if it isn't at a corner.
+- A copy of a corner is inside that circle or sphere if it's heavier than the corner, and outside if
+  it's lighter. Between equal weights, the higher number counts as the heavier. With unequal radii,
+  this is only tested.
 - In a nearer test's tie, the higher number is the nearer. If a is nearer than b, and b than c, then
   a is nearer than c. So among points with distinct numbers, one is nearer than every other.
+
+The two rules about triangles and tetrahedra leave out flat ones.
+
+**Some proofs about radii say nothing for now.** They suppose that the float stages are right for
+all radii, and one stage is wrong for huge equal radii on tiny coordinates (REVIEWS.md). No call
+gives it such radii, so no answer is affected. The rules above don't count on those proofs.
 
 The rules for one call are in predicates.stet, and those for several are in proved.stet and
 proofs/radii.stet. The proofs are of the source, and not of what it's compiled to.
