@@ -45,3 +45,50 @@ README.md names each of these, and each does as it says.
 - **Radii and `r * r` can't be mixed in a mesh.** With a (0.1, 0), and b and q at (0, 0), a nearer
   test gives 0 for radii 0.1 and 0, but 1 for weights `0.1 * 0.1` and 0.
 - **Exact signs rest on a supposition that's only tested.** The gate passed while it was false.
+
+## 2027-01-07, a second look at the same code
+
+No call gave a wrong answer or panicked. There's one small fault, and the one above is still open.
+
+### Found: breaking a tie on a fine grid allocates, where README.md says that it won't
+
+- **Input.** `side_of_plane([0, 2e-5, 0], [2e-5, 2e-5, 0], [0, 0, 0], [1e-5, 1e-5, 0])`, with
+  `numbers: [0, 1, 2, 3]`.
+- **The right answer.** 1, with no allocation. README.md allows one only for big integers, a nearer
+  test, or differences that span more than 65 bits, and these span 54.
+- **What it did.** It gave 1, and allocated 3 times. It doesn't without numbers, or with a spacing
+  of 0.1. `in_sphere_with_radii` allocated 40 times on (x, 0, 0), (2x, 0, 2x), (2x, 0, 0),
+  (2x, 0, x), (0, 0, x), with x = 1e-5, radii 0, 2x, 0, x, 2x and numbers 0 to 4. That took 2.6 µs,
+  against 0.8 µs for x = 0.1.
+- **The harm.** It only matters to a caller that mustn't allocate. On a grid of three points a side,
+  up to 0.5% of random calls allocate at a spacing of 1e-5 or 2.82e-10 (rock salt, in meters). None
+  did at 0.001, 0.1, 1 or 2.82.
+
+### Tried
+
+- Every way to place a side, circle or sphere test's points on small grids, with repeats, a random
+  numbering, and weights, radii or neither. That's 59 million placements and 18 million ties, each
+  at three spacings. All agreed with an independent tie-break in exact integers.
+- That the tests agree on flat cells. All 5,896 points that were inside one, and not at a corner,
+  were inside its circle or sphere.
+- 30 million circle and sphere ties built by symmetry from full-length floats of mixed sizes, half
+  with radii. Each gave 0, and then the known sign once a last bit was changed.
+- All of those through a C library, from four threads at once. The 30 million ran again with the
+  host flushing subnormals, rounding up and rounding toward zero, and no sign was wrong.
+- 280 calls of all ten functions with literal arguments, also worked out in a `const` at build
+  time. Signs and stages were those of the same calls at run time.
+- README.md's two tables of times, at a million points. They're about right on a noisy machine, and
+  the checksums match. The slowest call that I could make, with sizes far apart, took 0.3 ms.
+- The benchmark against the commit before radii. Existing calls have the same checksums, and three
+  unweighted clouds take the same number of instructions, within 0.01%.
+- bench/mesher.stet on 2,000 small sets, most with repeats, against trying every cell. Its cells
+  that aren't flat were always the right ones.
+
+### A gap that could hurt a user, for the owner to decide
+
+- **README.md offers bench/mesher.stet for large meshes, but it doesn't give the demo's mesh.** It
+  also returns flat cells, and those can use a lighter copy. On the ticket's case 8, whose only cell
+  is 0, 1, 2, it gives `[[0, 1, 2], [4, 1, 0]]` with the radii's squares as weights. README.md's own
+  example gets that extra cell too. For 5,000 points on one line in space, it took 19 s to make and
+  print 300 MB of flat cells. The file's comment rules out repeats, but README.md names neither
+  that nor the flat cells.
