@@ -1,4 +1,5 @@
 import random { Rng }
+import ./predicates { Answer }
 import ./tests/calls { ask, ask_with_radii, no_weights }
 import ./tests/model
 import ./tests/samples { Shape }
@@ -175,4 +176,22 @@ test "each is right about a radius's last bit, at every scale" {
       )
     }
   }
+}
+
+test "each is right about a tiny circle whose points have huge radii" {
+  (a, b, c, d) = ([0.0, 0.0], [4e-50, 0.0], [0.0, 4e-50], [1e-50, 1e-50])
+  (equal, unequal) = ([1e300; 4], [1e300, 1e300, 1e300, 9e299])
+  expect ask_with_radii([a, b, c, d], equal) == Answer { sign: 1, stage: :plain }
+  expect ask_with_radii([b, a, c, d], equal) == Answer { sign: -1, stage: :plain }
+  expect ask_with_radii([a, b, c, d], unequal) == Answer { sign: -1, stage: :big_integer }
+  check_radii([a, b, c, d], equal)
+  check_radii([b, a, c, d], equal)
+  check_radii([a, b, c, d], unequal)
+}
+
+test "each is right about a tiny sphere whose points have huge radii" {
+  x = 1e-45
+  points: [[F64; 3]; 5] = [[0, 0, 0], [4.0 * x, 0, 0], [0, 4.0 * x, 0], [0, 0, 4.0 * x], [x, x, x]]
+  expect ask_with_radii(points, [1e305; 5]) == Answer { sign: 1, stage: :plain }
+  check_radii(points, [1e305; 5])
 }
