@@ -2,7 +2,7 @@ import random { Rng }
 import ./predicates { Answer }
 import ./tests/calls { ask, ask_with_radii, no_weights }
 import ./tests/model
-import ./tests/samples { Shape }
+import ./tests/samples { Shape, array_of }
 import ./weighing { sizes_of }
 
 fn check<d, n, m>(points: [[F64; d]; n], weights: [F64; m] = no_weights) {
@@ -194,4 +194,38 @@ test "each is right about a tiny sphere whose points have huge radii" {
   points: [[F64; 3]; 5] = [[0, 0, 0], [4.0 * x, 0, 0], [0, 4.0 * x, 0], [0, 0, 4.0 * x], [x, x, x]]
   expect ask_with_radii(points, [1e305; 5]) == Answer { sign: 1, stage: :plain }
   check_radii(points, [1e305; 5])
+}
+
+// The floats are equal, or equal but for one, or all different. Each set is tried both as weights
+// and as radii.
+fn check_sizes<d, n, m>(edit rng: Rng, shape: Shape, power: Int, size: F64) {
+  drawn = samples.draw<d, d + 2>(edit rng, shape)
+  largest = F64.max_value()
+  points: [[F64; d]; n] =
+    array_of(i => array_of(axis => drawn[i][axis].ldexp(power).clamp(-largest, largest)))
+  var one_differs = [size; m]
+  one_differs[rng.below(m)] = [0.0, size.nextafter(0.0), size / 2.0][rng.below(3)]
+  for floats in [[size; m], one_differs, array_of<m, F64>(_ => size * rng.float())] {
+    check(points, floats)
+    check_radii(points, floats)
+  }
+}
+
+// Samples seldom pair one extreme with another. These powers of two are at the ends of the floats'
+// range, and just inside or outside each end of each test's range of expansions.
+const edge_powers = [
+  -1074, -1000, -970, -960, -464, -452, -360, -350, -208, -198, -156, -146, 0,
+  196, 202, 246, 252, 396, 402, 496, 502, 996, 1002, 1023,
+]
+
+test "each is right about weights and radii of any size, on coordinates of any other" {
+  (power, size_power) = (each(edge_powers), each(edge_powers))
+  var rng = random.new(u64.wrap(4096 * power + size_power))
+  size = (1.0 + rng.float()).ldexp(size_power)
+  for shape in [Shape.grid, Shape.all[rng.below(Shape.all.size)]] {
+    check_sizes<2, 4, 4>(edit rng, shape, power, size)
+    check_sizes<3, 5, 5>(edit rng, shape, power, size)
+    check_sizes<2, 3, 2>(edit rng, shape, power, size)
+    check_sizes<3, 3, 2>(edit rng, shape, power, size)
+  }
 }
