@@ -33,6 +33,8 @@ is a triangle or a tetrahedron, and it's flat if its side test without numbers i
 8. Equal radii give the signs and stages that no weights do, broken ties included.
 9. Negating a radius never changes an answer, or its stage.
 10. No call can give both weights and radii.
+11. What the proofs suppose is only about the arithmetic in floats. It's true of every input that it
+    speaks of, even one that no call would hand to that stage.
 
 ## Other rules
 - A tie is broken by moving the lowest-numbered point toward +x, then +y, then +z, and then the next

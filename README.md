@@ -255,7 +255,7 @@ the ties that show in equal coordinates, are proved right without it.
 - Every sign is the one that exact arithmetic gives (exact.stet), unless that's zero and the tie was
   broken. A radius counts as its exact square.
 - Swapping two points, along with any weights, radii and numbers, flips the sign. For a nearer test,
-  that's a and b. For a circle or sphere test's broken tie with unequal radii, this is only tested.
+  that's a and b. That includes broken ties.
 - Without weights, or with equal ones, a point that the side tests put inside a triangle or
   tetrahedron is inside its circle or sphere, if it isn't at a corner.
 - A copy of a corner is inside that circle or sphere if it's heavier than the corner, and outside if
@@ -266,18 +266,16 @@ the ties that show in equal coordinates, are proved right without it.
 
 The two rules about triangles and tetrahedra leave out flat ones.
 
-**Some proofs about radii say nothing for now.** They suppose that the float stages are right for
-all radii, and one stage is wrong for huge equal radii on tiny coordinates (REVIEWS.md). No call
-gives it such radii, so no answer is affected. The rules above don't count on those proofs.
-
 The rules for one call are in predicates.stet, and those for several are in proved.stet and
 proofs/radii.stet. The proofs are of the source, and not of what it's compiled to.
 
 ## What's only tested
 
 - **That the stages that use floats are right.** rounding.tests tries the very statement that the
-  proofs suppose, on ties, near ties and floats of every size. Other tests check each error bound
-  and the expansions' arithmetic, and compare the answers with a determinant in big integers.
+  proofs suppose, on ties, near ties and floats of every size. That includes weights and radii,
+  equal or not, that are any amount larger or smaller than the coordinates. Other tests check each
+  error bound and the expansions' arithmetic, and compare the answers with a determinant in big
+  integers.
 - **That a side, circle or sphere test's tie is broken as "Breaking ties" says, and that each then
   agrees with itself.** Broken ties, with weights, radii or neither, are compared with the whole
   polynomial of the changed points.

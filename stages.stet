@@ -203,7 +203,8 @@ inline fn are_in_range<d, n, m, W: Weight>(points: [[F64; d]; n], weights: [W; m
     all_weights &= expansion.is_weight_in_range(weight, degree(d, n))
   }
 
-  all & (all_weights | are_alike(weights))
+  // Equal weights cancel, whatever their size. Equal radii don't, since they're also added.
+  all & (all_weights | (not W.is_radius and are_alike(weights)))
 }
 
 fn leading_term<d, n, m, W: Weight>(points: [[F64; d]; n], weights: [W; m]) -> F64 {
