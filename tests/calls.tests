@@ -18,7 +18,7 @@ pub fn ask<d, n, m>(
 ) -> Answer {
   given = if m == 0 { none } else { some(weights) }
   if d == 2 {
-    flat = points.map(point => [point[0], point[1]])
+    flat = in_plane(points)
     if m == 2 {
       return nearer_in_plane(flat[0], flat[1], flat[2], resized(numbers), resized(given))
     }
@@ -30,7 +30,7 @@ pub fn ask<d, n, m>(
     return in_circle(flat[0], flat[1], flat[2], flat[3], resized(numbers), resized(given))
   }
 
-  solid = points.map(point => [point[0], point[1], point[2]])
+  solid = in_space(points)
   if m == 2 {
     return nearer_in_space(solid[0], solid[1], solid[2], resized(numbers), resized(given))
   }
@@ -49,7 +49,7 @@ pub fn ask_with_radii<d, n, m>(
   numbers: [Int; n]? = none,
 ) -> Answer {
   if d == 2 {
-    p = points.map(point => [point[0], point[1]])
+    p = in_plane(points)
     if m == 2 {
       return nearer_in_plane_with_radii(p[0], p[1], p[2], [radii[0], radii[1]], resized(numbers))
     }
@@ -57,12 +57,21 @@ pub fn ask_with_radii<d, n, m>(
     return in_circle_with_radii(p[0], p[1], p[2], p[3], array_of(i => radii[i]), resized(numbers))
   }
 
-  p = points.map(point => [point[0], point[1], point[2]])
+  p = in_space(points)
   if m == 2 {
     return nearer_in_space_with_radii(p[0], p[1], p[2], [radii[0], radii[1]], resized(numbers))
   }
 
   in_sphere_with_radii(p[0], p[1], p[2], p[3], p[4], array_of(i => radii[i]), resized(numbers))
+}
+
+// These give arrays, so that a call through this file allocates no more than the package does.
+fn in_plane<d, n>(points: [[F64; d]; n]) -> [[F64; 2]; n] {
+  array_of(i => [points[i][0], points[i][1]])
+}
+
+fn in_space<d, n>(points: [[F64; d]; n]) -> [[F64; 3]; n] {
+  array_of(i => [points[i][0], points[i][1], points[i][2]])
 }
 
 // There are enough items wherever this runs, but their types don't say so.
