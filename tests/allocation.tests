@@ -1,8 +1,12 @@
 // A call allocates only where README.md says that it may.
 
+import big { Integer }
 import predicates { Answer, Point2, Point3 }
+import random { Rng }
 import sim
 import ./calls { ask, ask_with_radii, no_weights }
+import ./model { whole }
+import ./samples { Shape, array_of }
 
 const broken = Answer { sign: 1, stage: :tie_break }
 
@@ -63,4 +67,115 @@ test "a difference of 65 bits allocates nothing, even if it rounds up to a power
   least = F64(1.0).ldexp(-65)
   points: [Point2; 3] = [[least, least], [0.3, 0.3], [1, 1]]
   expect measure(points, [1, 0, 2]) == (broken, Answer { sign: 0, stage: :expansion }, 0)
+}
+
+// README.md's limit of 65 bits, in whole numbers.
+fn fits<d>(points: [[F64; d]], weights: [F64] = [], radii: [F64] = []) -> Bool {
+  var lengths = List<Integer>(), squares = List<Integer>()
+  has_unequal_radii = radii.any(radius => radius.abs() != radii[0].abs())
+  for i in 0..points.size {
+    for j in 0..i {
+      for axis in 0..d {
+        lengths.push(whole(points[i][axis]).sub(whole(points[j][axis])))
+      }
+
+      if i < weights.size {
+        squares.push(whole(weights[i]).sub(whole(weights[j])).shl(1074))
+      }
+
+      if i < radii.size and has_unequal_radii {
+        (r, s) = (whole(radii[i]), whole(radii[j]))
+        lengths.append([r.add(s), r.sub(s)])
+      }
+    }
+  }
+
+  sizes = lengths.map(bit_count) + squares.map(square => bit_count(square).ceil_div(2))
+  step = max((sizes.max() else 0) - 65, 0)
+  lengths.all(length => length.shr(step).shl(step) == length)
+    and squares.all(square => square.shr(2 * step).shl(2 * step) == square)
+}
+
+fn bit_count(x: Integer) -> Int { x.magnitude.bit_length() }
+
+fn check_bytes(measured: (Answer, Answer, Int), does_fit: Bool) {
+  (numbered, unnumbered, bytes) = measured
+  if unnumbered.stage == :big_integer { return }
+  if does_fit or numbered.stage is :plain | :compensated { expect bytes == 0 }
+}
+
+// The weights are the radii's rounded squares, and negative where the radii are.
+fn check<d, n, m>(points: [[F64; d]; n], radii: [F64; m], edit rng: Rng) {
+  numbers = samples.distinct_numbers<n>(edit rng)
+  var weights = copy radii
+  for edit weight in weights { weight *= weight.abs() }
+  check_bytes(measure(points, numbers, weights), fits(points, weights))
+  if m > 0 {
+    check_bytes(measure_with_radii(points, numbers, radii), fits(points, radii: radii))
+  }
+}
+
+// A few neighbors on a grid, in any units and at any origin. They're often on a wall or a line, or
+// all at one place.
+fn check_grid<d, n, m>(edit rng: Rng) {
+  spacing = [1.0, 0.1, 1.0 + rng.float()][rng.below(3)].ldexp(rng.between(-146, 190))
+  var points = [[0.0; d]; n], radii = [0.0; m]
+  for axis in 0..d {
+    far = rng.float().ldexp(rng.between(-140, 190))
+    origin = [0.0, -spacing, 5e7 * spacing * rng.float(), far, -far][rng.below(5)]
+    width = rng.between(1, 3)
+    for edit point in points { point[axis] = origin + spacing * F64(rng.below(width)) }
+  }
+
+  for edit radius in radii { radius = spacing * F64(rng.between(-1, 2)) }
+  check(points, radii, edit rng)
+}
+
+test "a call on a grid allocates only where it may, in any units and at any origin" (seed: u64) {
+  var rng = random.new(seed)
+  for _ in 0..10 {
+    check_grid<2, 3, 0>(edit rng)
+    check_grid<3, 4, 0>(edit rng)
+    check_grid<2, 4, 0>(edit rng)
+    check_grid<3, 5, 0>(edit rng)
+    check_grid<2, 4, 4>(edit rng)
+    check_grid<3, 5, 5>(edit rng)
+    check_grid<2, 3, 2>(edit rng)
+    check_grid<3, 3, 2>(edit rng)
+  }
+}
+
+// A nearer test's points are on a circle or a sphere, and its place is often their center.
+fn draw<d, n, m>(edit rng: Rng, shape: Shape) -> [[F64; d]; n] {
+  if m != 2 { return samples.draw(edit rng, shape) }
+  round = samples.draw<d, d + 2>(edit rng, shape)
+  array_of(i => if i < 2 { round[i] } else { [0.0; d] })
+}
+
+// These have coordinates of mixed sizes, on both sides of the limit. Some are put on a wall.
+fn check_sample<d, n, m>(edit rng: Rng, shape: Shape) {
+  drawn = draw<d, n, m>(edit rng, shape)
+  (power, wall, level) = (rng.between(-60, 140), rng.below(2 * d), rng.float().ldexp(rng.below(60)))
+  points: [[F64; d]; n] =
+    array_of(i => array_of(axis => if axis == wall { level } else { drawn[i][axis].ldexp(power) }))
+  if points.any(point => point.any(x => not (x * x).is_finite())) { return }
+
+  var radii = [0.0; m]
+  axis = rng.below(d)
+  for i in 0..m { radii[i] = points[i][axis] }
+  check(points, radii, edit rng)
+}
+
+test "a hard call allocates only where it may" (seed: u64) {
+  var rng = random.new(seed)
+  for shape in Shape.all {
+    check_sample<2, 3, 0>(edit rng, shape)
+    check_sample<3, 4, 0>(edit rng, shape)
+    check_sample<2, 4, 0>(edit rng, shape)
+    check_sample<3, 5, 0>(edit rng, shape)
+    check_sample<2, 4, 4>(edit rng, shape)
+    check_sample<3, 5, 5>(edit rng, shape)
+    check_sample<2, 3, 2>(edit rng, shape)
+    check_sample<3, 3, 2>(edit rng, shape)
+  }
 }
