@@ -106,6 +106,12 @@ pub inline fn flat_axis<d, n>(points: [[F64; d]; n]) -> Int {
   flat_axis_of<d>(shared_with_first(points))
 }
 
+pub inline fn is_flat_along<d, n>(points: [[F64; d]; n], axis: Int) -> Bool {
+  claim result == is_flat(points, axis)
+
+  shared_along(points, axis) == 15
+}
+
 // Each axis has a byte, with a bit for each lane of its column that equals the first point's.
 inline fn shared_with_first<d, n>(points: [[F64; d]; n]) -> Int {
   claim is_shared(points, result)

@@ -463,7 +463,6 @@ fn first_nonzero_term<d, n, m, W: Weight>(points: [[F64; d]; n], weights: [W; m]
   claim if succeeds { result != 0 }
   claim if succeeds and lead_decides(points, m > 0) { result == lead(points, m > 0) }
 
-  // If the points are flat along an axis, a term is zero unless it shifts one of them along it.
   flat = evident.flat_axis(points)
   if n == d + 2 and flat == d {
     raised = first_raised_term(points, is_weighted: m > 0)
@@ -471,14 +470,21 @@ fn first_nonzero_term<d, n, m, W: Weight>(points: [[F64; d]; n], weights: [W; m]
   }
 
   spec axis = if flat == d { 0 } else { flat }
+  proof if lead_decides(points, m > 0) { others_are_not_flat(points, axis) }
   for at, term in if d == 2 { terms_2d[..] } else { terms_3d[..] } {
     invariant if lead_decides(points, m > 0) { at <= axis }
 
     // The first terms shift the first point along each axis in turn.
     prove if at < d { shifts_first_along(term, at) }
-    if flat < d and term[flat] is none { continue }
+
+    // If the points are flat along an axis, a term is zero unless it shifts one of them along it.
+    if d.any_below(k => term[k] is none and evident.is_flat_along(points, k)) { continue }
     (stand_ins, direction) = substitute(points, term)
-    proof if lead_decides(points, m > 0) { stand_ins_lead(points, stand_ins, direction, axis) }
+    proof if lead_decides(points, m > 0) {
+      leveling_keeps_shift(points, axis, stand_ins[n - 1][axis])
+      stand_ins_lead(leveled(points, axis, stand_ins[n - 1][axis]), stand_ins, direction, axis)
+    }
+
     var sign = exact_sign(stand_ins, weights)
     if n == d + 2 and sign == 0 { sign = first_raised_term(stand_ins, is_weighted: m > 0) }
     if sign != 0 { return direction * sign }
@@ -525,44 +531,73 @@ fn has_repeat<d, n>(points: [[F64; d]; n]) -> Bool {
 // test gives the coefficient's sign, once it's multiplied by the directions of those moves. The
 // move also changes the squared length, but that only adds an earlier term, which was zero. For the
 // same reason, it doesn't matter what a stand-in weighs.
+//
+// Each move is between two of the caller's own coordinates, so it's exact and takes no more bits
+// than the call's differences do. One of any other size could make the test allocate. A flat axis
+// has no such pair, but nor does it matter where the points are along it, so it borrows another's.
 fn substitute<d, n>(points: [[F64; d]; n], term: Term) -> ([[F64; d]; n], Sign) {
   claim if are_finite(points) { are_finite(result.0) }
   claim result.1 != 0
   claim every axis in 0..d {
     if are_finite(points) and shifts_first_along(term, axis) {
-      stands_in(points, result.0, result.1, axis)
+      stands_in(leveled(points, axis, result.0[n - 1][axis]), result.0, result.1, axis)
     }
   }
 
+  // The copies come first, since it's slow to read a whole point just after writing a part of it.
   var stand_ins = copy points, direction: Sign = 1
-  last = points[n - 1]
+  for axis in 0..d {
+    if term[axis] is some(rank) { stand_ins[rank] = points[n - 1] }
+  }
+
+  spec copies = stand_ins
   for axis in 0..d {
     invariant direction != 0
+    invariant if are_finite(points) { are_finite(stand_ins) }
     invariant every along in 0..d {
       if are_finite(points) and shifts_first_along(term, along) {
         if along < axis {
-          stands_in(points, stand_ins, direction, along)
+          stands_in(leveled(points, along, stand_ins[n - 1][along]), stand_ins, direction, along)
         } else {
-          identical(stand_ins, points) and direction == 1
+          identical(stand_ins, copies) and direction == 1
         }
       }
     }
 
     rank = term[axis] else continue
-    stand_ins[rank] = last
-
-    // Adding a step could overflow, or be rounded away. A short move keeps the error bounds small.
-    var moved = if last[axis] == 0.0 { 1.0 } else { 0.0 }
-    for point in points {
-      invariant moved != last[axis]
-      invariant if are_finite(points) { moved.is_finite() }
-
-      moved = if point[axis] == last[axis] { moved } else { point[axis] }
+    var from = points[n - 1][axis], to = points[n - 1][axis]
+    if evident.is_flat_along(points, axis) {
+      (from, to) = any_gap(points)
+      for i in 0..n { stand_ins[i][axis] = from }
+    } else {
+      for i in 0..n - 1 {
+        to = if points[i][axis] == from { to } else { points[i][axis] }
+      }
     }
 
-    stand_ins[rank][axis] = moved
-    direction = negated(direction, Int(moved < last[axis]))
+    stand_ins[rank][axis] = to
+    direction = negated(direction, Int(to < from))
   }
 
   (stand_ins, direction)
+}
+
+// Two of the points' coordinates that differ, along one axis. Points that are all at one place have
+// none, but they never need a stand-in.
+inline fn any_gap<d, n>(points: [[F64; d]; n]) -> (F64, F64) {
+  claim result.0 != result.1
+  claim if are_finite(points) { result.0.is_finite() and result.1.is_finite() }
+
+  for i in 1..n {
+    var from = 0.0, to = 0.0
+    for axis in 0..d {
+      is_shared = points[i][axis] == points[0][axis]
+      from = if is_shared { from } else { points[0][axis] }
+      to = if is_shared { to } else { points[i][axis] }
+    }
+
+    if from != to { return (from, to) }
+  }
+
+  (0.0, 1.0)
 }

@@ -48,6 +48,65 @@ spec fn shifts_first_along(term: Term, axis: Int) -> Bool {
   }
 }
 
+// If the points are flat along the axis, this puts them all at another level.
+spec fn leveled<d, n>(points: [[F64; d]; n], axis: Int, level: F64) -> [[F64; d]; n] {
+  opaque
+
+  require 0 <= axis < d
+  claim every i in 0..n {
+    every k in 0..d {
+      identical(
+        result[i][k],
+        if k == axis and evident.is_flat(points, axis) { level } else { points[i][k] },
+      )
+    }
+  }
+
+  var moved = points
+  if evident.is_flat(points, axis) {
+    for i in 0..n { moved[i][axis] = level }
+  }
+
+  moved
+}
+
+// A shift's coefficient is a test without its axis.
+proof fn leveling_keeps_shift<d, n>(points: [[F64; d]; n], axis: Int, level: F64) {
+  require are_finite(points), level.is_finite(), may_shift(points, axis)
+
+  spec moved = leveled(points, axis, level)
+  claim are_finite(moved), may_shift(moved, axis)
+  claim shift_sign(rows_of(moved), 0, 1, axis) == shift_sign(rows_of(points), 0, 1, axis)
+
+  if n == 5 {
+    shifted_is_circle(points, 0, 0, axis)
+    shifted_is_circle(moved, 0, 0, axis)
+    prove identical(four_seen(moved, 0, axis), four_seen(points, 0, axis))
+  } else {
+    shifted_is_smaller_test(points, [0; n], 0, axis)
+    shifted_is_smaller_test(moved, [0; n], 0, axis)
+  }
+}
+
+// Points that are flat along another axis stay flat, so their terms would be zero.
+proof fn others_are_not_flat<d, n>(points: [[F64; d]; n], axis: Int) {
+  require are_finite(points), 0 <= axis < d, shift_sign(rows_of(points), 0, 1, axis) != 0
+
+  claim every k in 0..d { k == axis or not evident.is_flat(points, k) }
+
+  prove every k in 0..d { k == axis or not evident.is_flat(points, k) } by {
+    if k != axis and evident.is_flat(points, k) {
+      shifted = rows_of(points).with_item_at(0, exact.unit(axis))
+      level = exact.whole(points[0][k])
+      evident.flat_rows(points, k)
+      exact.flat_is_zero(shifted, k, level)
+      if n == 5 {
+        exact.flat_is_zero(shifted.with_item_at(1, exact.lift(5)), k, level)
+      }
+    }
+  }
+}
+
 // The first point has become a copy of the last, which is moved along the axis in that direction.
 spec fn stands_in<d, n>(
   points: [[F64; d]; n],
@@ -196,17 +255,8 @@ proof fn shift_leads<d, n>(points: [[F64; d]; n], numbers: [Int; n], axis: Int) 
   prove shift_sign(rows, 0, 1, axis)
     == signed(shift_sign(rows_of(points), first, second, axis), inversions(numbers))
 
-  // Points that are flat along another axis stay flat, so their terms would be zero.
   flat = evident.flat_axis(sorted)
-  if flat != d and flat != axis {
-    level = exact.whole(sorted[0][flat])
-    evident.flat_rows(sorted, flat)
-    exact.flat_is_zero(rows.with_item_at(0, unit), flat, level)
-    if n == 5 {
-      exact.flat_is_zero(rows.with_item_at(0, unit).with_item_at(1, exact.lift(5)), flat, level)
-    }
-  }
-
+  others_are_not_flat(sorted, axis)
   if evident.is_flat(points, axis) { sorting_keeps_flat(points, numbers, axis) }
   prove flat == axis or (flat == d and n == d + 1 and axis == 0)
   prove lead(sorted, false) == shift_sign(rows, 0, 1, axis)
