@@ -25,11 +25,8 @@ const down_four = 1.0 / (base * base * base * base)
 const rounder = 6_755_399_441_055_744.0
 
 // A float that has the determinant's sign, unless a difference doesn't fit. The coordinates and
-// the weights have to be in the range of expansions.
+// the weights have to be in the range of expansions, though equal weights may be of any size.
 pub simd fn determinant_sign<d, n, m, W: Weight>(points: [[F64; d]; n], weights: [W; m]) -> F64? {
-  // A nearer test's ties are seldom rounded, and its expansions are short.
-  if m == 2 { return none }
-
   var largest = 1e-160  // This is less than any difference but zero, and keeps the scale finite.
   for i in 1..n {
     for axis in 0..d {
@@ -59,6 +56,8 @@ pub simd fn determinant_sign<d, n, m, W: Weight>(points: [[F64; d]; n], weights:
   heavier = weight_differences(weights, scale, edit left_over)
   if (left_over[0] + left_over[1]) + (left_over[2] + left_over[3]) != 0.0 { return none }
 
+  if m == 2 { return nearer<d>(x, y, z, heavier) }
+
   // Each lane has a point's last column, times the determinant of the others without it.
   if n == 3 {
     return sign_of_sum(product(x, picked(y, [1, 0, 0, 0])), [1.0, -1.0, 0.0, 0.0])
@@ -69,6 +68,14 @@ pub simd fn determinant_sign<d, n, m, W: Weight>(points: [[F64; d]; n], weights:
   if d == 3 { return sign_of_sum(product(z, areas), [1.0, 1.0, 1.0, 0.0]) }
   lifts = lifted<m>(sum(product(x, x), product(y, y)), heavier)
   sign_of_sum(product(carried(lifts), areas), [-1.0, -1.0, -1.0, 0.0])
+}
+
+// With u as the second point's offset and v as the place's, this is u·u - 2·u·v, plus how much
+// heavier the first point is.
+inline fn nearer<d>(x: Digits<3>, y: Digits<3>, z: Digits<3>, heavier: Digits<5>) -> F64 {
+  flat = sum(product(x, picked(x, [0; 4])), product(y, picked(y, [0; 4])))
+  dots = if d == 2 { flat } else { sum(flat, product(z, picked(z, [0; 4]))) }
+  sign_of_sum(sum(dots, heavier), [1.0, -2.0, 0.0, 0.0])
 }
 
 inline fn sphere<m>(x: Digits<3>, y: Digits<3>, z: Digits<3>, heavier: Digits<5>) -> F64 {
@@ -118,7 +125,13 @@ inline fn weight_differences<m, W: Weight>(
   var digits = [[0.0; 4]; 5]
   if m == 0 { return digits }
 
-  others = determinant.weight_column(weights)
+  // A nearer test's place has no weight, so its lanes get zero.
+  others = if m == 2 {
+    [weights[1], weights[0], weights[0], weights[0]]
+  } else {
+    determinant.weight_column(weights)
+  }
+
   if W.is_radius {
     var radii = [0.0; 4], negated = [0.0; 4]
     for k in 0..4 {
@@ -135,6 +148,11 @@ inline fn weight_differences<m, W: Weight>(
   for k in 0..4 {
     (rounded, error) = two_sum(weights[0].float(), -others[k].float())
     (high[k], low[k]) = (rounded * scale * scale * down_four, error * scale * scale * down_four)
+
+    // Only a nearer test's range is so wide that a weight can be scaled down to nothing.
+    if m == 2 and ((high[k] == 0.0 and rounded != 0.0) or (low[k] == 0.0 and error != 0.0)) {
+      left_over[k] += 1.0
+    }
   }
 
   for i in 0..5 {

@@ -15,8 +15,8 @@ fn check_sign<d, n, m>(points: [[F64; d]; n], weights: [F64; m] = no_weights) {
   }
 }
 
-fn check_weighted<d, n>(edit rng: Rng, shape: Shape) {
-  (points, weights) = samples.draw_weighted<d, n, n>(edit rng, shape)
+fn check_weighted<d, n, m>(edit rng: Rng, shape: Shape) {
+  (points, weights) = samples.draw_weighted<d, n, m>(edit rng, shape)
   check_sign(points, weights)
 }
 
@@ -27,8 +27,10 @@ test "the sign is the exact one, if the differences fit" (seed: u64) {
     check_sign(samples.draw_at_any_scale<3, 4>(edit rng, shape))
     check_sign(samples.draw_at_any_scale<2, 4>(edit rng, shape))
     check_sign(samples.draw_at_any_scale<3, 5>(edit rng, shape))
-    check_weighted<2, 4>(edit rng, shape)
-    check_weighted<3, 5>(edit rng, shape)
+    check_weighted<2, 4, 4>(edit rng, shape)
+    check_weighted<3, 5, 5>(edit rng, shape)
+    check_weighted<2, 3, 2>(edit rng, shape)
+    check_weighted<3, 3, 2>(edit rng, shape)
   }
 }
 
@@ -150,4 +152,36 @@ test "a 66th bit is noticed in every radius, whether or not adding rounds it off
   others = each(0.0, 0.75)
   check_each_radius<2, 4>(others)
   check_each_radius<3, 5>(others)
+}
+
+// The two points are mirror images through a plane that the place is on, or is a last bit from. So
+// every digit cancels, and the sign is from the last bits of the place and the weights or radii.
+fn check_full_nearer<d>(edit rng: Rng) {
+  var points: [[F64; d]; 3] = array_of(_ => array_of(_ => (rng.float() - 0.5).ldexp(65).round()))
+  axis = rng.below(d)
+  points[1] = points[0]
+  points[0][axis] = (rng.float() - 0.5).ldexp(rng.between(0, 65)).round()
+  (points[1][axis], points[2][axis]) = (-points[0][axis], F64(rng.between(-1, 1)))
+
+  weight = (rng.float() - 0.5).ldexp(rng.between(0, 130)).round()
+  weights = [weight, [weight, weight + 1.0, 4.0 * points[0][axis], 0.0][rng.below(4)]]
+  expect (points, weights, determinant_sign(points, weights).map(sign_of))
+    == (points, weights, model.sign(points, weights))
+
+  radius = rng.float().ldexp(rng.between(0, 64)).round()
+  radii = [radius, [radius + 1.0, 0.0][rng.below(2)]]
+  expect (points, radii, determinant_sign(points, sizes_of(radii)).map(sign_of))
+    == (points, radii, model.sign(points, radii: radii))
+}
+
+test "a nearer test's differences of 65 bits fit, and are exact" (seed: u64) {
+  var rng = random.new(seed)
+  check_full_nearer<2>(edit rng)
+  check_full_nearer<3>(edit rng)
+}
+
+test "a nearer test's slightest weight is noticed, whether or not subtracting rounds it off" {
+  (x, slight) = (F64(1.0).ldexp(499), F64(1.0).ldexp(-968))
+  expect determinant_sign([[x, 0.0], [0.0, x], [x, x]], [slight, 0.0]) is none
+  expect determinant_sign([[0.0, 0.0], [x, 0.0], [0.0, 0.0]], [slight, x * x]) is none
 }
