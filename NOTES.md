@@ -35,6 +35,9 @@ is a triangle or a tetrahedron, and it's flat if its side test without numbers i
 10. No call can give both weights and radii.
 11. What the proofs suppose is only about the arithmetic in floats. It's true of every input that it
     speaks of, even one that no call would hand to that stage.
+12. A call allocates only where README.md says that it may, with numbers or without. That goes by
+    the call's own input, so a change of units or of origin that stays within those limits never
+    makes it allocate.
 
 ## Other rules
 - A tie is broken by moving the lowest-numbered point toward +x, then +y, then +z, and then the next

@@ -193,9 +193,17 @@ The compiler can vectorize that benchmark's loop, so a clear call on its own tak
 first table's first row says. Close calls rely on fused multiply-add, and are much slower in
 JavaScript and Wasm, which lack it.
 
-A call allocates nothing unless it needs big integers, or expansions of differences that span more
-than 65 bits (130 for weights, and 65 for a sum of two radii), or a nearer test's expansions. Those
-take up to a few µs, and more as the coordinates' sizes get further apart.
+A call allocates nothing, with numbers or without, unless it needs big integers (see "Stages"), or
+its own input spans more than 65 bits. It's within that if there's one power of two, s, such that:
+- Along each axis, the exact difference between any two of its points is a whole multiple of s, and
+  smaller than 2^65 · s. A nearer test's q counts as a point.
+- So are the sum and the difference of any two of its radii, unless all of them are equal.
+- The difference between any two of its weights is a whole multiple of s², and smaller than
+  2^130 · s².
+
+The units and the origin don't matter otherwise, and no kind of tie is an exception. Beyond that
+limit, a call still allocates nothing if it's settled at the stage `plain` or `compensated`. One
+that does allocate takes up to a few µs, and more as the coordinates' sizes get further apart.
 
 ## Breaking ties
 
@@ -289,6 +297,8 @@ proofs/radii.stet. The proofs are of the source, and not of what it's compiled t
   with a plain version, in tests/plain.tests. That a clear call is plain, and the ranges that need
   no big integers, are only tested too. Radii are tested for those two, and on a small grid for
   giving the stages that their squares do.
+- **That a call allocates only where "Speed" says that it may.** tests/allocation.tests counts the
+  bytes, on hard samples and on grids in any units and at any origin.
 - **That each kind of build is right.** test/optimized.sh runs all of the tests on optimized vector
   code, and test/meshing.sh checks the built benchmark's answers. test/javascript_and_wasm.sh runs
   the examples, tests/builds.tests and near misses at every scale as JavaScript and as Wasm. The

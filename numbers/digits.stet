@@ -47,8 +47,9 @@ pub simd fn determinant_sign<d, n, m, W: Weight>(points: [[F64; d]; n], weights:
     largest = largest.max_ignoring_nan(heaviest.sqrt())
   }
 
-  // This power of two takes the largest difference to just under 2^65.
-  scale = F64.from_bits((2 * 1023 + 64 - (largest.bits() >> 52)) << 52)
+  // This power of two takes the largest difference to over 2^64, and at most 2^65. One that's 2^65
+  // here may have been rounded up to that, and so have only 65 bits.
+  scale = F64.from_bits((2 * 1023 + 64 - ((largest.bits() - 1) >> 52)) << 52)
   var left_over = [0.0; 4]
   x = differences(points, 0, scale, edit left_over)
   y = differences(points, 1, scale, edit left_over)

@@ -60,16 +60,23 @@ test "differences of 65 bits fit, and are exact" (seed: u64) {
 
 test "a 66th bit doesn't fit, whether or not subtracting rounds it off" {
   (fits, too_small) = (F64(1.0).ldexp(-64), F64(1.0).ldexp(-65))
-  expect determinant_sign([[0.0, 0.0], [1.0, 0.0], [1.0, fits]], no_weights).map(sign_of) == 1
-  expect determinant_sign([[0.0, 0.0], [1.0, 0.0], [1.0, too_small]], no_weights) is none
+  expect determinant_sign([[0.0, 0.0], [1.5, 0.0], [1.5, fits]], no_weights).map(sign_of) == 1
+  expect determinant_sign([[0.0, 0.0], [1.5, 0.0], [1.5, too_small]], no_weights) is none
   expect determinant_sign([[fits, 0.0], [1.5, 1.5], [0.5, 0.5]], no_weights).map(sign_of) == 1
   expect determinant_sign([[too_small, 0.0], [1.5, 1.5], [0.5, 0.5]], no_weights) is none
+}
+
+test "a largest difference that's a power of two may have been rounded up, so it gets a bit more" {
+  (fits, too_small) = (F64(1.0).ldexp(-65), F64(1.0).ldexp(-66))
+  expect determinant_sign([[fits, 0.0], [1.0, 1.0], [0.5, 0.5]], no_weights).map(sign_of) == 1
+  expect determinant_sign([[0.0, 0.0], [1.0, 0.0], [1.0, fits]], no_weights).map(sign_of) == 1
+  expect determinant_sign([[0.0, 0.0], [1.0, 0.0], [1.0, too_small]], no_weights) is none
 }
 
 fn check_each_place<d, n>() {
   for i in 1..n {
     for axis in 0..d {
-      var points: [[F64; d]; n] = array_of(at => [F64(min(at, 1)); d])
+      var points: [[F64; d]; n] = array_of(at => [1.5 * F64(min(at, 1)); d])
       points[i][axis] = F64(1.0).ldexp(-64)
       expect determinant_sign(points, no_weights) is not none
       points[i][axis] /= 2.0
@@ -104,7 +111,7 @@ test "differences in weight of 130 bits fit, and are exact" (seed: u64) {
 }
 
 fn check_each_weight<d, n>(others: F64) {
-  points: [[F64; d]; n] = array_of(at => [F64(min(at, 1)); d])
+  points: [[F64; d]; n] = array_of(at => [1.5 * F64(min(at, 1)); d])
   for i in 0..n {
     var weights = [others; n]
     weights[i] = F64(1.0).ldexp(-128)
@@ -138,7 +145,7 @@ test "sums of radii of 65 bits fit, and are exact" (seed: u64) {
 }
 
 fn check_each_radius<d, n>(others: F64) {
-  points: [[F64; d]; n] = array_of(at => [F64(min(at, 1)); d])
+  points: [[F64; d]; n] = array_of(at => [1.5 * F64(min(at, 1)); d])
   for i in 0..n {
     var radii = [others; n]
     radii[i] = F64(1.0).ldexp(-64)
