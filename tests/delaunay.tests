@@ -2,6 +2,7 @@
 // ties disagreed, the mesh would have a hole or an overlap.
 
 import random { Rng }
+import ../bench/mesher { Mesh }
 import ./calls { ask, ask_with_radii }
 import ./samples { array_of }
 
@@ -280,4 +281,39 @@ test "a small ball is hidden until it grows, and a larger copy is used over a hi
   cells = solid_cells(points, shown, :as_radii)
   expect cells == [[0, 1, 3], [0, 2, 3], [1, 2, 3]]
   expect check_owner(points, shown, cells, [1.0, 1.0], :as_radii) == 3
+}
+
+// All that the benchmark's mesher returns, in the order that `solid_cells` has once it's sorted.
+fn benchmark_cells<d>(points: [[F64; d]], weights: [F64] = []) -> List<List<Int>> {
+  var mesh = Mesh<d>.new(points, weights)
+  for point in d + 1..points.size { mesh.insert(u32(point)) }
+  mesh.inner_cells().map(cell => cell.map(corner => Int(corner)).sorted()).sorted()
+}
+
+// This uses that mesher as README.md says to.
+fn advised_cells<d>(points: [[F64; d]], weights: [F64] = []) -> List<List<Int>> {
+  benchmark_cells(points, weights)
+}
+
+test "the benchmark's mesher adds two flat cells to a 3 by 3 grid's eight" {
+  grid = List.filled_by(9, i => [F64(i / 3), F64(i % 3)])
+  solid: List<List<Int>> = [
+    [0, 1, 3],
+    [1, 2, 4],
+    [1, 3, 4],
+    [2, 4, 5],
+    [3, 4, 6],
+    [4, 5, 7],
+    [4, 6, 7],
+    [5, 7, 8],
+  ]
+  flat: List<List<Int>> = [[2, 5, 8], [6, 7, 8]]
+  expect benchmark_cells(grid) == (solid + flat).sorted()
+  expect solid_cells(grid).sorted() == solid
+  expect advised_cells(grid) == solid
+}
+
+test "used as advised, the benchmark's mesher gives the weighted example's two cells" {
+  points: [[F64; 2]] = [[0, 0], [4, 0], [0, 4], [1, 1], [4, 0], [5, 5]]
+  expect advised_cells(points, [0.0, 1.0, 0.0, -7.0, 0.0, 2.0]) == [[0, 1, 2], [1, 2, 5]]
 }
