@@ -317,3 +317,27 @@ test "used as advised, the benchmark's mesher gives the weighted example's two c
   points: [[F64; 2]] = [[0, 0], [4, 0], [0, 4], [1, 1], [4, 0], [5, 5]]
   expect advised_cells(points, [0.0, 1.0, 0.0, -7.0, 0.0, 2.0]) == [[0, 1, 2], [1, 2, 5]]
 }
+
+// Different points of a small grid, in any order. They may all be on a line or a plane, and with a
+// spacing of 0.1 some cells are only nearly flat.
+fn check_advice<d>(edit rng: Rng) {
+  widths: [Int; d] = array_of(axis => rng.between(1, 4) + if axis == 0 { d } else { 0 })
+  (spacing, slope) = ([1.0, 0.1][rng.below(2)], rng.below(2))
+  var points = List<[F64; d]>()
+  count = rng.between(d + 1, 11)
+  while points.size < min(count, widths[0] * widths[1]) {
+    var steps: [Int; d] = array_of(axis => rng.below(widths[axis]))
+    steps[d - 1] += slope * steps[0]
+    points.push_unique(array_of(axis => spacing * F64(steps[axis])))
+  }
+
+  for weights in [List<F64>(), draw_weights(edit rng, points.size)] {
+    expect advised_cells(points, weights) == solid_cells(points, weights).sorted()
+  }
+}
+
+test "used as advised, the benchmark's mesher gives the cells that trying each does" (seed: u64) {
+  var rng = random.new(seed)
+  check_advice<2>(edit rng)
+  check_advice<3>(edit rng)
+}
