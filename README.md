@@ -65,8 +65,7 @@ give the same answers as none.
   and numbers. If the mesh has cells, the owner is a corner, and stepping along edges to any nearer
   neighbor always ends there.
 
-This is demo/weighted.stet. It tries every triangle, so it's for a few points. bench/mesher.stet
-meshes millions, in the plane and in space.
+This is demo/weighted.stet. It tries every triangle, so it's for a few points.
 
 ```stet
 import geometry/predicates { Point2, in_circle, nearer_in_plane, side_of_line }
@@ -119,6 +118,15 @@ fn main() {
   Console.print("{owner(cells, [1, 1])} {owner(cells, [4, 4])}")  // 0 5
 }
 ```
+
+For millions of points, in the plane or in space, there's bench/mesher.stet. It's the benchmark's
+mesher, and **it doesn't give the example's mesh as it stands.**
+- It needs points at different places, so remove repeats first, and keep the heaviest copy of each.
+  It also needs at least three points in the plane, or four in space.
+- It also returns flat cells, which have no area or volume, and there can be very many. For 1,000
+  points on one line in space, it makes nearly half a million.
+- To get the example's kind of mesh, drop each cell whose side test without numbers is 0. That works
+  with weights and without.
 
 ## Radii
 
@@ -292,6 +300,7 @@ proofs/radii.stet. The proofs are of the source, and not of what it's compiled t
   overlaps, even with weights or radii and repeated points, and has to use the right copy of each.
   Flipping without weights or repeats has to leave no holes or overlaps either, in the plane and in
   space.
+- **That the benchmark's mesher gives the example's kind of mesh,** once its flat cells are dropped.
 - **That a place's owner is a corner of the mesh, and that every walk ends there.**
 - **Which stage settles a call,** and that the shortcuts don't change it. The tests compare them
   with a plain version, in tests/plain.tests. That a clear call is plain, and the ranges that need

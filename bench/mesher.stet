@@ -4,6 +4,9 @@
 // circle or sphere has the point inside, and joins the point to the walls of that cavity. Every
 // call has numbers, so no sign is zero. The points have to be at different places. With
 // weights, a point may be hidden, as soon as it's inserted or by a later one.
+//
+// Its side tests have numbers too, so some of its cells may be flat. To get the demo's kind of
+// mesh, drop each cell whose side test without numbers is 0.
 
 import predicates {
   Answer, in_circle, in_sphere, nearer_in_plane, nearer_in_space, side_of_line, side_of_plane,

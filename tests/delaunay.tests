@@ -292,7 +292,7 @@ fn benchmark_cells<d>(points: [[F64; d]], weights: [F64] = []) -> List<List<Int>
 
 // This uses that mesher as README.md says to.
 fn advised_cells<d>(points: [[F64; d]], weights: [F64] = []) -> List<List<Int>> {
-  benchmark_cells(points, weights)
+  benchmark_cells(points, weights).filter(cell => exact_side(points, cell) != 0)
 }
 
 test "the benchmark's mesher adds two flat cells to a 3 by 3 grid's eight" {
