@@ -81,7 +81,6 @@ proof fn leveling_keeps_shift<d, n>(points: [[F64; d]; n], axis: Int, level: F64
   if n == 5 {
     shifted_is_circle(points, 0, 0, axis)
     shifted_is_circle(moved, 0, 0, axis)
-    prove identical(four_seen(moved, 0, axis), four_seen(points, 0, axis))
   } else {
     shifted_is_smaller_test(points, [0; n], 0, axis)
     shifted_is_smaller_test(moved, [0; n], 0, axis)
