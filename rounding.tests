@@ -219,6 +219,8 @@ const edge_powers = [
 ]
 
 test "each is right about weights and radii of any size, on coordinates of any other" {
+  set_time_limit(20m)  // It takes seconds natively, but minutes as JavaScript.
+
   (power, size_power) = (each(edge_powers), each(edge_powers))
   var rng = random.new(u64.wrap(4096 * power + size_power))
   size = (1.0 + rng.float()).ldexp(size_power)
