@@ -1,21 +1,15 @@
 # Notes
 
-## Open questions about the spec
-None.
+README.md explains the terms that are used here.
 
 ## Rules that must always hold
-A place's power to a point is their squared distance minus the point's weight, which is 0 if none is
-given. A point with radius r has the weight r², exactly, even where no float is that number. A cell
-is a triangle or a tetrahedron, and it's flat if its side test without numbers is zero.
-
 1. Every sign is the one that exact arithmetic gives, and zero means truly degenerate. In a circle
    or sphere test, each point's squared length counts as less by its weight. A nearer test compares
-   a place's powers to two points.
+   a place's powers to two points. A radius r is the weight r², even where no float is that number.
 2. Swapping two points, with their weights or radii and their numbers, flips the sign. In a nearer
    test, that's a and b.
-3. With tie-breaking, distinctly numbered points never give zero.
-4. Tie-breaking never changes a sign that wasn't zero.
-5. As long as each point keeps its own number and weight, broken ties agree this far.
+3. Distinct numbers break every tie, and numbers never change a sign that wasn't zero.
+4. As long as each point keeps its own number and weight, broken ties agree this far.
    - Each test agrees with itself, even on repeated points.
    - For points at different places and with equal weights, the tests agree with each other. One
      that the side tests put inside a cell is inside its circle or sphere, so edges may be flipped.
@@ -27,29 +21,25 @@ is a triangle or a tetrahedron, and it's flat if its side test without numbers i
      they can use only the heaviest, and of those the highest-numbered.
    - One point is nearer to a place than every other. If that mesh has cells, it's a corner, and
      stepping along edges to any nearer neighbor always ends there.
-6. A coordinate, a weight or a radius that's a NaN or an infinity is refused and never gets a sign.
+5. A coordinate, a weight or a radius that's a NaN or an infinity is refused and never gets a sign.
    Nothing else is refused, not even a radius whose square would overflow.
-7. Equal weights give the signs that no weights do, broken ties included.
-8. Equal radii give the signs and stages that no weights do, broken ties included.
-9. Negating a radius never changes an answer, or its stage.
-10. No call can give both weights and radii.
-11. What the proofs suppose is only about the arithmetic in floats. It's true of every input that it
-    speaks of, even one that no call would hand to that stage.
-12. A call allocates only where README.md says that it may, with numbers or without. That goes by
+6. Equal weights or equal radii, of any size, give the signs and the stages that no weights do,
+   broken ties included.
+7. Negating a radius never changes a sign or its stage.
+8. No call can give both weights and radii.
+9. What the proofs suppose is only about the arithmetic in floats. It's true of every input that it
+   speaks of, even one that no call would hand to that stage.
+10. A call allocates only where README.md says that it may, with numbers or without. That goes by
     the call's own input, so a change of units or of origin that stays within those limits never
     makes it allocate.
 
 ## Other rules
-- A tie is broken by moving the lowest-numbered point toward +x, then +y, then +z, and then the next
-  point in the same way. Each keeps its weight. In a circle, sphere or nearer test, something else
-  is tried first: the lowest-numbered point counts as infinitesimally lighter. If the others are
-  flat, the next lowest is tried, and so on.
+- The shifts that break a tie move the lowest-numbered point toward +x, then +y, then +z, and then
+  the next point in the same way. Each keeps its weight. Making a point lighter comes before those,
+  and goes on to the next lowest number only if the other points are flat.
 - Numbers may be any Ints, and only their order matters.
-- -0.0 is the same coordinate or weight as 0.0.
-- The stage may depend on the order of the arguments. It's the first one that can settle the call,
-  even where a shortcut found the sign.
-- Equal weights, of any size, also give the stage that no weights do.
+- -0.0 is the same weight as 0.0.
+- The stage may depend on the order of the arguments. It's the first one that can settle the call.
 - A close call with unequal radii may be settled at another stage than with their squares as
   weights.
-- `NotFinite` gives the position of the first point with a bad coordinate, weight or radius,
-  counting from 0. A nearer test's place is at position 2. Every call's refusal has the same words.
+- Every call's refusal has the same words.
