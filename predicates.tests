@@ -74,6 +74,11 @@ test "a second float settles a near tie" {
   expect in_sphere(origin, unit_x, unit_y, unit_z, [1, 1, under]) == positive
 }
 
+test "the stage can depend on the order of the arguments" {
+  expect side_of_line([0, 0], [1, 0], [1e15, 1e15]) == Answer { sign: 1, stage: :plain }
+  expect side_of_line([1e15, 1e15], [0, 0], [1, 0]) == Answer { sign: 1, stage: :compensated }
+}
+
 test "a tie needs no expansions if no rounding affects it" {
   tie = Answer { sign: 0, stage: :compensated }
   expect side_of_line([0.1, 0.3], [0.7, 0.3], [1e9, 0.3]) == tie
@@ -106,6 +111,15 @@ test "in a tie, the point with the lowest number is moved along x first" {
   expect side_of_line(a, b, c, numbers: [8, 9, 7]) == Answer { sign: -1, stage: :tie_break }
   expect side_of_line(a, b, c, numbers: [8, 7, 9]) == Answer { sign: 1, stage: :tie_break }
   expect side_of_plane(origin, unit_y, unit_z, [0, 1, 1], numbers: [1, 2, 3, 0]).sign == 1
+}
+
+test "a tie is broken even if every point is at one place" {
+  (p, s) = ([1.0, 2.0], [1.0, 2.0, 3.0])
+  expect side_of_line(p, p, p, [0, 1, 2]) == Answer { sign: -1, stage: :tie_break }
+  expect side_of_plane(s, s, s, s, [0, 1, 2, 3]) == Answer { sign: 1, stage: :tie_break }
+  expect in_circle(p, p, p, p, [0, 1, 2, 3]) == Answer { sign: -1, stage: :tie_break }
+  expect in_sphere(s, s, s, s, s, [0, 1, 2, 3, 4]) == Answer { sign: 1, stage: :tie_break }
+  expect in_sphere(s, s, s, s, s) == Answer { sign: 0, stage: :compensated }
 }
 
 test "a repeated number leaves a tie as it is, and any other sign too" {

@@ -93,3 +93,37 @@ test "a radius counts even if its square would underflow or overflow" {
   expect nearer_in_plane_with_radii([0, 0], [4, 0], [2, 0], [size, size.nextafter(0.0)]).sign == 1
   expect ask_with_radii(row, [size, -size]) == clear(-1)
 }
+
+// The fixed digits hold these radii's differences, but not their sums.
+test "a tie is exact even where only the sums of its radii have too many bits" {
+  s = F64(1.0).ldexp(83)
+  points: [Point2; 4] = [[0, 0], [s, 0], [s, s], [0, s]]
+  var radii = [631_776_779_941.0, 1_087_344_516_773.0, 1_205_676_580_517.0, 818_828_320_421.0]
+  expect ask_with_radii(points, radii) == Answer { sign: 0, stage: :expansion }
+  expect ask_with_radii(points, radii, [0, 1, 2, 3]) == broken(1)
+  expect ask_with_radii(points, radii, [1, 2, 3, 0]) == broken(-1)
+  radii[3] += 1.0
+  expect ask_with_radii(points, radii) == Answer { sign: 1, stage: :expansion }
+}
+
+test "a nearer test that ties with radii needn't tie with their rounded squares" {
+  points: [Point3; 3] = [[0.1, 0, 0], [0, 0.7, 0], [0, 0, 0.3]]
+  expect ask_with_radii(points, [0.1, 0.7]) == Answer { sign: 0, stage: :expansion }
+  expect ask_with_radii(points, [0.1, 0.7], [5, 2, 0]) == broken(1)
+  expect ask_with_radii(points, [0.1, 0.7], [2, 5, 0]) == broken(-1)
+  expect ask(points, weights: [0.1 * 0.1, 0.7 * 0.7]) == Answer { sign: 1, stage: :compensated }
+}
+
+test "if all of a sphere's points are at one place, the last two radii break the tie" {
+  points: [Point3; 5] = [[1, 2, 3]; 5]
+  (last, sign) = each((1.0, -1), (2.0, 1))
+  radii = [0.0, 0.0, 0.0, -2.0, last]
+  expect ask_with_radii(points, radii, [0, 1, 2, 3, 4]) == broken(sign)
+  expect ask_with_radii(points, radii) == Answer { sign: 0, stage: :compensated }
+}
+
+test "huge equal radii leave a rounded tie at its stage" {
+  points: [Point2; 4] = [[0.1, 0.2], [0.7, 0.2], [0.7, 0.9], [0.1, 0.9]]
+  expect ask_with_radii(points, [1e300, -1e300, 1e300, -1e300])
+    == Answer { sign: 0, stage: :expansion }
+}

@@ -78,3 +78,17 @@ test "a refusal names the first point with a bad coordinate or weight" {
 test "weights whose differences overflow aren't refused" {
   expect ask(inner, weights: [1.7e308, -1.7e308, -1.7e308, 0.0]).sign == 1
 }
+
+test "if all of a sphere's points are at one place, the last two weights break the tie" {
+  points: [Point3; 5] = [[1, 2, 3]; 5]
+  (weights, sign) = each(([0.0, 0.0, 0.0, 1.0, 0.0], -1), ([0.0, 0.0, 0.0, 0.0, 1.0], 1))
+  expect ask(points, [0, 1, 2, 3, 4], weights) == broken(sign)
+  expect ask(points, none, weights) == Answer { sign: 0, stage: :compensated }
+}
+
+test "equal weights leave a rounded tie at its stage, even if they're huge or zeros of both signs" {
+  points: [Point2; 4] = [[0.1, 0.2], [0.7, 0.2], [0.7, 0.9], [0.1, 0.9]]
+  weights = each([0.0, -0.0, 0.0, -0.0], [1e300; 4])
+  expect ask(points, none, weights) == Answer { sign: 0, stage: :expansion }
+  expect ask(points, [0, 1, 2, 3], weights) == broken(1)
+}
