@@ -1,13 +1,73 @@
 // Lets one generic test cover all of the package's functions.
 
-import predicates {
+import ../predicates {
   Answer, in_circle, in_circle_with_radii, in_sphere, in_sphere_with_radii, nearer_in_plane,
   nearer_in_plane_with_radii, nearer_in_space, nearer_in_space_with_radii, side_of_line,
   side_of_plane,
 }
+import ../weighing { Radius, Weight, sizes_of }
+import ./model
 import ./samples { array_of }
 
 pub const no_weights: [F64; 0] = []
+
+pub fn clear(sign: Int) -> Answer { Answer { sign, stage: :plain } }
+
+pub fn broken(sign: Int) -> Answer { Answer { sign, stage: :tie_break } }
+
+// How a call gives its floats: F64 is for weights, and Radius for radii.
+pub trait Given: Weight { of(float: F64) -> Self }
+
+F64 is Given {
+  fn of(float: F64) -> F64 { float }
+}
+
+Radius is Given {
+  fn of(float: F64) -> Radius { sizes_of([float])[0] }
+}
+
+// The floats are the weights or radii as a caller passes them, so a radius may be negative.
+pub data Call<d, n, m, W: Given> { points: [[F64; d]; n], floats: [F64; m] }
+
+pub fn Call.ask(self, numbers: [Int; n]? = none) -> Answer {
+  if W.is_radius {
+    ask_with_radii(@points, @floats, numbers)
+  } else {
+    ask(@points, numbers, @floats)
+  }
+}
+
+// The same test of the same points, with no weights or radii passed.
+pub fn Call.ask_unweighted(self, numbers: [Int; n]? = none) -> Answer {
+  ask_optionally<d, n, m>(@points, numbers, none)
+}
+
+// How many of the points have numbers, and may be swapped. That leaves out a nearer test's place.
+pub fn Call.numbered(self) -> Int {
+  if m == 0 { n } else { m }
+}
+
+pub fn Call.swapped(self, i: Int, j: Int) -> Call<d, n, m, W> {
+  var swapped = copy self
+  swapped.points.swap(i, j)
+  if m > 0 { swapped.floats.swap(i, j) }
+  swapped
+}
+
+// The model's sign, for the points as they are and as the tie-break changes them.
+pub fn Call.exact_sign(self) -> Int { model.sign(@points, @weights_given(), @radii_given()) }
+
+pub fn Call.shifted_sign(self, numbers: [Int; n]) -> Int {
+  model.shifted_sign(@points, numbers, @weights_given(), @radii_given())
+}
+
+pub fn Call.weights_given(self) -> [F64] {
+  @floats[..if W.is_radius { 0 } else { m }]
+}
+
+pub fn Call.radii_given(self) -> [F64] {
+  @floats[..if W.is_radius { m } else { 0 }]
+}
 
 // Calls the function that takes n points in d dimensions, with m weights. A nearer test has two
 // weights, and uses the first two numbers.
@@ -16,7 +76,10 @@ pub fn ask<d, n, m>(
   numbers: [Int; n]? = none,
   weights: [F64; m] = no_weights,
 ) -> Answer {
-  given = if m == 0 { none } else { some(weights) }
+  ask_optionally(points, numbers, if m == 0 { none } else { some(weights) })
+}
+
+fn ask_optionally<d, n, m>(points: [[F64; d]; n], numbers: [Int; n]?, given: [F64; m]?) -> Answer {
   if d == 2 {
     flat = in_plane(points)
     if m == 2 {

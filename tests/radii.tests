@@ -3,16 +3,12 @@
 import predicates {
   Answer, NotFinite, Point2, Point3, in_circle_with_radii, nearer_in_plane_with_radii,
 }
-import ./calls { ask, ask_with_radii }
+import ./calls { ask, ask_with_radii, broken, clear }
 
 const inner: [Point2; 4] = [[0, 0], [4, 0], [0, 4], [1, 1]]
 const square: [Point2; 4] = [[0, 0], [1, 0], [1, 1], [0, 1]]
 const row: [Point2; 3] = [[0, 0], [4, 0], [3, 0]]
 const box: [Point3; 5] = [[0, 0, 0], [2, 0, 0], [0, 2, 0], [0, 0, 2], [2, 2, 2]]
-
-fn clear(sign: Int) -> Answer { Answer { sign, stage: :plain } }
-
-fn broken(sign: Int) -> Answer { Answer { sign, stage: :tie_break } }
 
 test "a ball that's small enough is hidden, though it's inside the triangle" {
   expect in_circle_with_radii([0, 0], [4, 0], [0, 4], [1, 1], radii: [2.5, 2.5, 2.5, 1]) == clear(1)

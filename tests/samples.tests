@@ -1,6 +1,7 @@
 // Points that are hard to judge. Random ones almost never are, so these are built on purpose.
 
 import random { Rng }
+import ./calls { Call, Given }
 
 pub type Shape =
   | scattered  // Anywhere in a box.
@@ -193,6 +194,32 @@ type Weighing =
   | slight   // Zero, or so small that they only matter near a tie.
   | shared   // One large weight, give or take its last bits.
   | extreme  // Drawn from a few floats of any size.
+
+// A sample at any scale, with weights or radii that are hard to judge it with.
+pub fn draw_call<d, n, m, W: Given>(edit rng: Rng, shape: Shape) -> Call<d, n, m, W> {
+  points = if m == 2 {
+    draw_for_nearer<d, n>(edit rng, shape)
+  } else {
+    draw_at_any_scale<d, n>(edit rng, shape)
+  }
+
+  call_on(points, edit rng)
+}
+
+pub fn draw_degenerate_call<d, n, m, W: Given>(edit rng: Rng) -> Call<d, n, m, W> {
+  points = draw_degenerate<d, n>(edit rng)
+  call_on(points, edit rng)
+}
+
+pub fn call_on<d, n, m, W: Given>(points: [[F64; d]; n], edit rng: Rng) -> Call<d, n, m, W> {
+  floats: [F64; m] = if W.is_radius {
+    radii_for(points, edit rng)
+  } else {
+    weights_for(points, edit rng)
+  }
+
+  Call { points, floats }
+}
 
 // A sample at any scale, and m weights that are hard to judge it with.
 pub fn draw_weighted<d, n, m>(edit rng: Rng, shape: Shape) -> ([[F64; d]; n], [F64; m]) {

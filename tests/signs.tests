@@ -1,147 +1,158 @@
+// The rules for a call without numbers, on hard samples.
+
 import predicates { NotFinite }
 import random { Rng }
-import ./calls { ask }
-import ./model
+import ./calls { Call, Given, ask }
+import ./kinds { Kind, Rule, check_rule, unweighted }
 import ./samples { Shape, array_of }
 
-fn check_exact<d, n, m>(edit rng: Rng, shape: Shape) {
-  (points, weights) = samples.draw_weighted<d, n, m>(edit rng, shape)
-  expect (points, weights, ask(points, none, weights).sign)
-    == (points, weights, model.sign(points, weights))
-}
+type SignIsExact {}
 
-test "every sign is the exact one" (seed: u64) {
-  var rng = random.new(seed)
-  for shape in Shape.all {
-    check_exact<2, 3, 0>(edit rng, shape)
-    check_exact<3, 4, 0>(edit rng, shape)
-    check_exact<2, 4, 0>(edit rng, shape)
-    check_exact<3, 5, 0>(edit rng, shape)
-    check_exact<2, 4, 4>(edit rng, shape)
-    check_exact<3, 5, 5>(edit rng, shape)
-    check_exact<2, 3, 2>(edit rng, shape)
-    check_exact<3, 3, 2>(edit rng, shape)
-  }
-}
-
-fn check_tied<d, n>(edit rng: Rng, shape: Shape) {
-  points = samples.draw<d, n>(edit rng, shape)
-  expect (points, ask(points).sign) == (points, 0)
-}
-
-// The answer is known from how the points were built, so this needs no model.
-test "points that were put exactly on a line, plane, circle or sphere give zero" (seed: u64) {
-  var rng = random.new(seed)
-  for _ in 0..50 {
-    check_tied<2, 3>(edit rng, :whole)
-    check_tied<3, 4>(edit rng, :whole)
-    for shape in [Shape.whole, Shape.mirrored] {
-      check_tied<2, 4>(edit rng, shape)
-      check_tied<3, 5>(edit rng, shape)
+SignIsExact is Rule {
+  fn check<d, n, m, W: Given>(self, edit rng: Rng) {
+    for shape in Shape.all {
+      call = samples.draw_call<d, n, m, W>(edit rng, shape)
+      expect (call, call.ask().sign) == (call, call.exact_sign())
     }
   }
 }
 
-fn check_swaps<d, n, m>(edit rng: Rng, shape: Shape) {
-  (points, weights) = samples.draw_weighted<d, n, m>(edit rng, shape)
-  sign = ask(points, none, weights).sign
-  for i in 0..n {
-    for j in 0..i {
-      var swapped = copy points, reweighted = copy weights
-      swapped.swap(i, j)
-      if m > 0 { reweighted.swap(i, j) }
-      expect (swapped, reweighted, ask(swapped, none, reweighted).sign)
-        == (swapped, reweighted, -sign)
+test "every sign is the exact one" (seed: u64) { check_rule(SignIsExact {}, Kind.all, seed) }
+
+// The answer is known from how the points were built, so this needs no model.
+type BuiltTieIsZero {}
+
+BuiltTieIsZero is Rule {
+  fn check<d, n, m, W: Given>(self, edit rng: Rng) {
+    // Mirror images are on one circle or sphere, but seldom on a line or a plane.
+    shapes: List<Shape> = if n == d + 2 { [:whole, :mirrored] } else { [:whole] }
+    for shape in shapes {
+      for _ in 0..50 {
+        points = samples.draw<d, n>(edit rng, shape)
+        expect (points, ask(points).sign) == (points, 0)
+      }
+    }
+  }
+}
+
+test "points that were put exactly on a line, plane, circle or sphere give zero" (seed: u64) {
+  check_rule(BuiltTieIsZero {}, unweighted, seed)
+}
+
+type SwapFlips {}
+
+SwapFlips is Rule {
+  fn check<d, n, m, W: Given>(self, edit rng: Rng) {
+    for shape in Shape.all {
+      call = samples.draw_call<d, n, m, W>(edit rng, shape)
+      sign = call.ask().sign
+      for i in 0..call.numbered() {
+        for j in 0..i {
+          swapped = call.swapped(i, j)
+          expect (swapped, swapped.ask().sign) == (swapped, -sign)
+        }
+      }
     }
   }
 }
 
 test "swapping any two points flips the sign" (seed: u64) {
-  var rng = random.new(seed)
-  for shape in Shape.all {
-    check_swaps<2, 3, 0>(edit rng, shape)
-    check_swaps<3, 4, 0>(edit rng, shape)
-    check_swaps<2, 4, 0>(edit rng, shape)
-    check_swaps<3, 5, 0>(edit rng, shape)
-    check_swaps<2, 4, 4>(edit rng, shape)
-    check_swaps<3, 5, 5>(edit rng, shape)
-  }
+  check_rule(SwapFlips {}, Kind.all, seed)
 }
 
-fn check_refused<d, n, m>(edit rng: Rng, shape: Shape, bad: F64) {
-  (points, weights) = samples.draw_weighted<d, n, m>(edit rng, shape)
+fn check_refused<d, n, m, W: Given>(call: Call<d, n, m, W>, bad: F64, edit rng: Rng) {
   for i in 0..n {
     for axis in 0..d {
-      var spoiled = copy points
-      spoiled[i][axis] = bad
-      expect ask(spoiled, none, weights) fails NotFinite { position } and position == i
+      var spoiled = copy call
+      spoiled.points[i][axis] = bad
+      expect spoiled.ask() fails NotFinite { position } and position == i
     }
   }
 
   for i in 0..m {
-    var spoiled = copy weights
-    spoiled[i] = bad
-    expect ask(points, none, spoiled) fails NotFinite { position } and position == i
+    var spoiled = copy call
+    spoiled.floats[i] = bad
+    expect spoiled.ask() fails NotFinite { position } and position == i
+
+    other = rng.below(n)
+    spoiled.points[other][rng.below(d)] = bad
+    expect spoiled.ask() fails NotFinite { position } and position == min(i, other)
+  }
+}
+
+type BadFloatIsRefused { shape: Shape }
+
+BadFloatIsRefused is Rule {
+  fn check<d, n, m, W: Given>(self, edit rng: Rng) {
+    for bad in [F64.nan(), F64.infinity(), -F64.infinity()] {
+      check_refused(samples.draw_call<d, n, m, W>(edit rng, @shape), bad, edit rng)
+    }
   }
 }
 
 test "a NaN or an infinity is refused wherever it is" (seed: u64, shape: Shape) {
-  var rng = random.new(seed)
-  for bad in [F64.nan(), F64.infinity(), -F64.infinity()] {
-    check_refused<2, 3, 0>(edit rng, shape, bad)
-    check_refused<3, 4, 0>(edit rng, shape, bad)
-    check_refused<2, 4, 0>(edit rng, shape, bad)
-    check_refused<3, 5, 0>(edit rng, shape, bad)
-    check_refused<2, 4, 4>(edit rng, shape, bad)
-    check_refused<3, 5, 5>(edit rng, shape, bad)
-    check_refused<2, 3, 2>(edit rng, shape, bad)
-    check_refused<3, 3, 2>(edit rng, shape, bad)
-  }
+  check_rule(BadFloatIsRefused { shape }, Kind.all, seed)
 }
 
-fn check_without_big_integers<d, n, m>(edit rng: Rng) {
-  sizes = [0.0, 1e-45, F64(1e-45).nextafter(1.0), 1.0, 1e60]
-  var points: [[F64; d]; n] =
-    array_of(_ => array_of(_ => sizes[rng.below(5)].copysign(rng.normal())))
-  if rng.chance(0.5) { points[rng.below(n)] = points[rng.below(n)] }
-  weight_sizes = [0.0, 1e-90, F64(1e-90).nextafter(1.0), 1.0, 1e120]
-  var weights = [0.0; m]
-  for edit weight in weights { weight = weight_sizes[rng.below(5)].copysign(rng.normal()) }
-  answer = ask(points, none, weights)
-  expect (points, weights, answer.sign, answer.stage == :big_integer)
-    == (points, weights, model.sign(points, weights), false)
+fn at_an_edge(edit rng: Rng, low: F64, high: F64) -> F64 {
+  [0.0, low, low.nextafter(1.0), 1.0, high][rng.below(5)].copysign(rng.normal())
+}
+
+type RangeNeedsNoBigIntegers {}
+
+RangeNeedsNoBigIntegers is Rule {
+  fn check<d, n, m, W: Given>(self, edit rng: Rng) {
+    var points: [[F64; d]; n] = array_of(_ => array_of(_ => at_an_edge(edit rng, 1e-45, 1e60)))
+    if rng.chance(0.5) { points[rng.below(n)] = points[rng.below(n)] }
+    (low, high) = if W.is_radius { (1e-45, 1e60) } else { (1e-90, 1e120) }
+    call = Call<d, n, m, W> { points, floats: array_of(_ => at_an_edge(edit rng, low, high)) }
+    answer = call.ask()
+    expect (call, answer.sign, answer.stage == :big_integer) == (call, call.exact_sign(), false)
+  }
 }
 
 // This is the range that README.md gives.
-test "coordinates from 1e-45 to 1e60, and weights from 1e-90 to 1e120, need no big integers" (
+test "coordinates and radii from 1e-45 to 1e60, and weights from 1e-90 to 1e120, need no big integers" (
   seed: u64,
 ) {
-  var rng = random.new(seed)
-  check_without_big_integers<2, 3, 0>(edit rng)
-  check_without_big_integers<3, 4, 0>(edit rng)
-  check_without_big_integers<2, 4, 0>(edit rng)
-  check_without_big_integers<3, 5, 0>(edit rng)
-  check_without_big_integers<2, 4, 4>(edit rng)
-  check_without_big_integers<3, 5, 5>(edit rng)
-  check_without_big_integers<2, 3, 2>(edit rng)
-  check_without_big_integers<3, 3, 2>(edit rng)
+  check_rule(RangeNeedsNoBigIntegers {}, Kind.all, seed)
 }
 
-fn check_clear<d, n, m>(edit rng: Rng) {
-  (points, scale) = (samples.draw<d, n>(edit rng, :scattered), rng.between(-140, 190))
-  scaled: [[F64; d]; n] = array_of(i => array_of(axis => points[i][axis].ldexp(scale)))
+// These are like the points' squared distances, on top of any weight that they share.
+fn clear_weights<m>(edit rng: Rng, scale: Int) -> [F64; m] {
   shared = [0.0, samples.any_float(edit rng), F64(1.0).ldexp(2 * scale + 45)][rng.below(3)]
-  weights: [F64; m] = array_of(_ => shared + rng.float().ldexp(2 * scale))
-  expect (scaled, weights, ask(scaled, none, weights).stage) == (scaled, weights, :plain)
+  array_of(_ => shared + rng.float().ldexp(2 * scale))
+}
+
+// These are like the points' distances, or nearly equal and far larger, or next to nothing.
+fn clear_radii<m>(edit rng: Rng, scale: Int) -> [F64; m] {
+  (shared, power) = [(0.0, scale), (1e13, scale), (0.0, -1000)][rng.below(3)]
+  array_of(_ => (shared + rng.float()).ldexp(power))
+}
+
+type ClearCallIsPlain {}
+
+ClearCallIsPlain is Rule {
+  fn check<d, n, m, W: Given>(self, edit rng: Rng) {
+    for _ in 0..1000 {
+      // The larger radii need room above the coordinates.
+      scale = rng.between(-140, if W.is_radius { 170 } else { 190 })
+      points = samples.draw<d, n>(edit rng, :scattered)
+      call = Call<d, n, m, W> {
+        points: array_of(i => array_of(axis => points[i][axis].ldexp(scale))),
+        floats: if W.is_radius {
+          clear_radii(edit rng, scale)
+        } else {
+          clear_weights(edit rng, scale)
+        },
+      }
+
+      expect (call, call.ask().stage) == (call, :plain)
+    }
+  }
 }
 
 // The seed is fixed, since scattered points come near a tie once in a long while.
-test "a clear call is plain at any scale, however large a weight its points share" {
-  var rng = random.new(1)
-  for _ in 0..1000 {
-    check_clear<2, 4, 4>(edit rng)
-    check_clear<3, 5, 5>(edit rng)
-    check_clear<2, 3, 2>(edit rng)
-    check_clear<3, 3, 2>(edit rng)
-  }
+test "a clear call is plain at any scale, however large a weight or radius its points share" {
+  check_rule(ClearCallIsPlain {}, Kind.all, 1)
 }

@@ -1,12 +1,10 @@
 // The circle and sphere tests with weights, on cases whose answers are known.
 
 import predicates { Answer, NotFinite, Point2, Point3, in_circle, in_sphere }
-import ./calls { ask }
+import ./calls { ask, broken }
 
 const inner: [Point2; 4] = [[0, 0], [4, 0], [0, 4], [1, 1]]
 const square: [Point2; 4] = [[0, 0], [1, 0], [1, 1], [0, 1]]
-
-fn broken(sign: Int) -> Answer { Answer { sign, stage: :tie_break } }
 
 test "a point that's light enough is hidden, though it's inside the triangle" {
   expect in_circle([0, 0], [4, 0], [0, 4], [1, 1], weights: [0, 0, 0, -5])
