@@ -5,38 +5,38 @@ import predicates {
   Answer, NotFinite, Point2, Point3, in_circle, in_sphere, side_of_line, side_of_plane,
 }
 import random { Rng }
-import ./calls { ask }
-import ./model
-import ./plain
+import ./calls { Call, Given, without_weights }
+import ./kinds { Kind, Rule, check_rule }
 import ./samples { Shape, array_of }
 
-fn check_call<d, n, m>(points: [[F64; d]; n], edit rng: Rng) {
+fn check_call<d, n, m, W: Given>(call: Call<d, n, m, W>, edit rng: Rng) {
   numbers = samples.distinct_numbers<n>(edit rng)
-  weights = samples.weights_for<d, n, m>(points, edit rng)
-  (exact, broken) = (ask(points, none, weights), ask(points, numbers, weights))
-  expect (points, weights, exact.sign) == (points, weights, model.sign(points, weights))
-  expect (points, weights, exact) == (points, weights, plain.decide(points, none, weights))
-  expect (points, numbers, weights, broken)
-    == (points, numbers, weights, plain.decide(points, numbers, weights))
+  (exact, broken) = (call.ask(), call.ask(numbers))
+  expect (call, exact.sign) == (call, call.exact_sign())
+  expect (call, exact) == (call, call.plain_answer())
+  expect (call, numbers, broken) == (call, numbers, call.plain_answer(numbers))
 
   // A repeated number breaks no tie, only the numbers' order matters, and -0.0 is the same as 0.0.
   var repeated = copy numbers
-  repeated[rng.between(1, n - 1)] = numbers[0]
-  expect ask(points, repeated, weights) == exact
-  expect ask(points, array_of<n, Int>(i => numbers.count(other => other < numbers[i])), weights)
-    == broken
-  expect ask(
-    with_some_replaced(points, edit rng, x => if x == 0.0 { -x } else { x }),
-    numbers,
-    weights,
-  ) == broken
+  repeated[rng.between(1, call.numbered() - 1)] = numbers[0]
+  expect call.ask(repeated) == exact
+  expect call.ask(array_of<n, Int>(i => numbers.count(other => other < numbers[i]))) == broken
+  negated = with_some_replaced(call.points, edit rng, x => if x == 0.0 { -x } else { x })
+  expect Call { ..call, points: negated }.ask(numbers) == broken
+
+  // A swap flips the sign, and equal weights or radii are the same as none.
+  var renumbered = copy numbers
+  renumbered.swap(0, 1)
+  expect call.swapped(0, 1).ask().sign == -exact.sign
+  expect call.swapped(0, 1).ask(renumbered).sign == -broken.sign
+  expect Call { ..call, floats: [samples.any_float(edit rng); m] }.ask() == call.ask_unweighted()
 
   // Equal infinities mustn't look like a tie.
   bad = [F64.nan(), F64.infinity(), -F64.infinity()][rng.below(3)]
-  spoiled = with_some_replaced(points, edit rng, _ => bad)
-  if spoiled.find_where(point => point.any(x => not x.is_finite())) is some(first) {
-    expect ask(spoiled, none, weights) fails NotFinite { position } and position == first
-    expect ask(spoiled, numbers, weights) fails NotFinite { position } and position == first
+  spoiled = Call { ..call, points: with_some_replaced(call.points, edit rng, _ => bad) }
+  if spoiled.points.find_where(point => point.any(x => not x.is_finite())) is some(first) {
+    expect spoiled.ask() fails NotFinite { position } and position == first
+    expect spoiled.ask(numbers) fails NotFinite { position } and position == first
   }
 }
 
@@ -54,24 +54,22 @@ fn with_some_replaced<d, n>(
   }))
 }
 
-fn check_calls<d, n, m>(edit rng: Rng) {
-  for shape in Shape.all {
-    check_call<d, n, m>(samples.draw_at_any_scale<d, n>(edit rng, shape), edit rng)
-  }
+type AnswersAreRight {}
 
-  for _ in 0..3 {
-    check_call<d, n, m>(samples.draw_degenerate<d, n>(edit rng), edit rng)
+AnswersAreRight is Rule {
+  fn check<d, n, m, W: Given>(self, edit rng: Rng) {
+    for shape in Shape.all {
+      check_call(samples.draw_call<d, n, m, W>(edit rng, shape), edit rng)
+    }
+
+    for _ in 0..3 {
+      check_call(samples.draw_degenerate_call<d, n, m, W>(edit rng), edit rng)
+    }
   }
 }
 
 test "hard, repeated and bad points get the right answers, with numbers or without" {
-  var rng = random.new(u64(each(0..40)))
-  check_calls<2, 3, 0>(edit rng)
-  check_calls<3, 4, 0>(edit rng)
-  check_calls<2, 4, 0>(edit rng)
-  check_calls<3, 5, 0>(edit rng)
-  check_calls<2, 4, 4>(edit rng)
-  check_calls<3, 5, 5>(edit rng)
+  check_rule(AnswersAreRight {}, Kind.all, u64(each(0..40)))
 }
 
 // A test is inlined in its caller's loop, and the compiler may then do several calls at once.
@@ -82,7 +80,7 @@ fn check_loop<d, n>(edit rng: Rng, sign_of: fn([[F64; d]; n]) -> Int fails NotFi
   }
 
   calls[rng.below(200)] = samples.draw_degenerate(edit rng)
-  expected = calls.sum(call => plain.decide(call, none).sign)
+  expected = calls.sum(call => without_weights(call).plain_answer().sign)
   expect sum_of_signs(calls, sign_of) == expected
 
   bad = rng.below(n)

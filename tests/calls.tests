@@ -7,6 +7,7 @@ import ../predicates {
 }
 import ../weighing { Radius, Weight, sizes_of }
 import ./model
+import ./plain
 import ./samples { array_of }
 
 pub const no_weights: [F64; 0] = []
@@ -29,12 +30,31 @@ Radius is Given {
 // The floats are the weights or radii as a caller passes them, so a radius may be negative.
 pub data Call<d, n, m, W: Given> { points: [[F64; d]; n], floats: [F64; m] }
 
+pub fn with_weights<d, n, m>(points: [[F64; d]; n], weights: [F64; m]) -> Call<d, n, m, F64> {
+  Call { points, floats: weights }
+}
+
+pub fn without_weights<d, n>(points: [[F64; d]; n]) -> Call<d, n, 0, F64> {
+  with_weights(points, no_weights)
+}
+
 pub fn Call.ask(self, numbers: [Int; n]? = none) -> Answer {
   if W.is_radius {
     ask_with_radii(@points, @floats, numbers)
   } else {
     ask(@points, numbers, @floats)
   }
+}
+
+// The floats as the package's inner functions take them.
+pub fn Call.weights(self) -> [W; m] {
+  var weights = [W.of(0.0); m]
+  for i in 0..m { weights[i] = W.of(@floats[i]) }
+  weights
+}
+
+pub fn Call.plain_answer(self, numbers: [Int; n]? = none) -> Answer {
+  plain.decide(@points, numbers, @weights())
 }
 
 // The same test of the same points, with no weights or radii passed.

@@ -1,10 +1,10 @@
-// The nearer tests' own rules. signs.tests has those that they share with the other tests.
+// The nearer tests' own rules. The other files have those that they share with the other tests.
 
 import predicates { Answer, NotFinite, Point2, nearer_in_plane, nearer_in_space }
 import random { Rng }
-import ./calls { ask }
-import ./plain
-import ./samples { Shape, array_of }
+import ./calls { Given, broken }
+import ./kinds { Rule, check_rule, nearer }
+import ./samples { Shape }
 
 const row: [Point2; 3] = [[0, 0], [4, 0], [3, 0]]
 
@@ -35,37 +35,19 @@ test "a call is clear from far away, where the two squared distances would round
   expect nearer_in_plane([0, 0], [1, 0], [1e30, 1e30]) == Answer { sign: -1, stage: :plain }
 }
 
-fn check_rules<d>(edit rng: Rng, shape: Shape) {
-  (points, weights) = samples.draw_weighted<d, 3, 2>(edit rng, shape)
-  numbers = samples.distinct_numbers<3>(edit rng)
-  (exact, broken) = (ask(points, none, weights), ask(points, numbers, weights))
-  unless_equal = if weights[0] == weights[1] { [0.0, 0.0] } else { weights }
-  expect (points, weights, exact) == (points, weights, plain.settle(points, unless_equal))
+type HigherNumberIsNearer {}
 
-  by_number = Answer { sign: if numbers[0] > numbers[1] { 1 } else { -1 }, stage: :tie_break }
-  expect broken == if exact.sign == 0 { by_number } else { exact }
-  expect ask(points, [numbers[0]; 3], weights) == exact
-
-  (swapped, reweighted) = ([points[1], points[0], points[2]], [weights[1], weights[0]])
-  expect ask(swapped, none, reweighted).sign == -exact.sign
-  expect ask(swapped, [numbers[1], numbers[0], numbers[2]], reweighted).sign == -broken.sign
-}
-
-test "the stage is the plain version's, numbers only change a zero, and a swap flips the sign" (
-  seed: u64,
-) {
-  var rng = random.new(seed)
-  for shape in Shape.all {
-    check_rules<2>(edit rng, shape)
-    check_rules<3>(edit rng, shape)
+HigherNumberIsNearer is Rule {
+  fn check<d, n, m, W: Given>(self, edit rng: Rng) {
+    for shape in Shape.all {
+      call = samples.draw_call<d, n, m, W>(edit rng, shape)
+      numbers = samples.distinct_numbers<n>(edit rng)
+      by_number = broken(if numbers[0] > numbers[1] { 1 } else { -1 })
+      expect call.ask(numbers) == if call.ask().sign == 0 { by_number } else { call.ask() }
+    }
   }
 }
 
-test "no weights are the same as equal ones, of any size" (seed: u64, shape: Shape) {
-  var rng = random.new(seed)
-  weights = [samples.any_float(edit rng); 2]
-  (p, _) = samples.draw_weighted<2, 3, 2>(edit rng, shape)
-  expect nearer_in_plane(p[0], p[1], p[2]) == ask(p, none, weights)
-  (s, _) = samples.draw_weighted<3, 3, 2>(edit rng, shape)
-  expect nearer_in_space(s[0], s[1], s[2]) == ask(s, none, weights)
+test "on hard samples, numbers give each tie to the higher one" (seed: u64) {
+  check_rule(HigherNumberIsNearer {}, nearer, seed)
 }

@@ -1,5 +1,6 @@
 // The package without any tuning. It tries each kind of number in turn, and breaks a tie
-// by sorting the points and trying each term. The tuned code has to give the same sign and stage.
+// by sorting the points and trying each term, or in a nearer test by comparing the two numbers. The
+// tuned code has to give the same sign and stage.
 
 import ../determinant { degree, no_weights }
 import ../numbers/compensated { Compensated }
@@ -7,14 +8,24 @@ import ../numbers/dyadic { Dyadic }
 import ../numbers/estimate { Estimate }
 import ../numbers/expansion { Expansion }
 import ../predicates { Answer, NotFinite, Sign }
+import ../weighing { Weight }
 import ./samples { array_of }
 
-pub fn decide<d, n, m>(
+pub fn decide<d, n, m, W: Weight>(
   points: [[F64; d]; n],
   numbers: [Int; n]?,
-  weights: [F64; m] = no_weights,
+  weights: [W; m],
 ) -> Answer {
-  is_equal = weights.all(weight => weight - weights[0] == 0.0)
+  is_equal = weights.all(weight => weight.float() - weights[0].float() == 0.0)
+  if m == 2 {
+    exact = if is_equal { settle(points, [0.0; 2]) } else { settle(points, weights) }
+    if exact.sign == 0 and numbers is some(given) and given[0] != given[1] {
+      return Answer { sign: if given[0] > given[1] { 1 } else { -1 }, stage: :tie_break }
+    }
+
+    return exact
+  }
+
   exact = if is_equal { settle(points, no_weights) } else { settle(points, weights) }
   if exact.sign == 0 and numbers is some(given) and Set.of(given).size == n {
     return Answer { sign: break_tie(points, given, weights), stage: :tie_break }
@@ -23,7 +34,7 @@ pub fn decide<d, n, m>(
   exact
 }
 
-pub fn settle<d, n, m>(points: [[F64; d]; n], weights: [F64; m]) -> Answer {
+fn settle<d, n, m, W: Weight>(points: [[F64; d]; n], weights: [W; m]) -> Answer {
   for position, point in points {
     if not point.all(x => x.is_finite()) { fail NotFinite { position } }
     if weights.get(position) is some(x) and not x.is_finite() { fail NotFinite { position } }
@@ -75,7 +86,11 @@ const terms_3d: List<[Int?; 3]> = [
   [2, 1, 0],
 ]
 
-fn break_tie<d, n, m>(points: [[F64; d]; n], numbers: [Int; n], weights: [F64; m]) -> Sign {
+fn break_tie<d, n, m, W: Weight>(
+  points: [[F64; d]; n],
+  numbers: [Int; n],
+  weights: [W; m],
+) -> Sign {
   var sorted = copy points, sorted_weights = copy weights, inversions = 0
   for i, number in numbers {
     sorted[numbers.count(other => other < number)] = points[i]
@@ -90,7 +105,7 @@ fn break_tie<d, n, m>(points: [[F64; d]; n], numbers: [Int; n], weights: [F64; m
   if inversions % 2 == 0 { sign } else { -sign }
 }
 
-fn first_nonzero_term<d, n, m>(points: [[F64; d]; n], weights: [F64; m]) -> Sign {
+fn first_nonzero_term<d, n, m, W: Weight>(points: [[F64; d]; n], weights: [W; m]) -> Sign {
   if n == d + 2 {
     raised = first_raised_term(points)
     if raised != 0 { return raised }
