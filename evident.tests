@@ -1,5 +1,7 @@
 import random { Rng }
 import ./determinant { no_weights }
+import ./tests/calls { Given }
+import ./tests/kinds { Rule, check_rule, unweighted }
 import ./tests/model
 import ./tests/samples { array_of }
 
@@ -14,19 +16,19 @@ fn draw_pattern<d, n>(edit rng: Rng) -> [[F64; d]; n] {
   array_of(_ => array_of(axis => values[axis][rng.below(values[axis].size)]))
 }
 
-fn check_pattern<d, n>(edit rng: Rng) {
-  points = draw_pattern<d, n>(edit rng)
-  if is_evident(points) { expect (points, model.sign(points)) == (points, 0) }
+type PatternTies {}
+
+PatternTies is Rule {
+  fn check<d, n, m, W: Given>(self, edit rng: Rng) {
+    for _ in 0..10 {
+      points = draw_pattern<d, n>(edit rng)
+      if is_evident(points) { expect (points, model.sign(points)) == (points, 0) }
+    }
+  }
 }
 
 test "points whose pattern says that they tie do" (seed: u64) {
-  var rng = random.new(seed)
-  for _ in 0..10 {
-    check_pattern<2, 3>(edit rng)
-    check_pattern<3, 4>(edit rng)
-    check_pattern<2, 4>(edit rng)
-    check_pattern<3, 5>(edit rng)
-  }
+  check_rule(PatternTies {}, unweighted, seed)
 }
 
 test "a grid's usual ties are evident, in any order" (seed: u64) {
@@ -72,24 +74,24 @@ test "a line's tie isn't made up from differences that were rounded, in any mix 
   }
 }
 
-fn check_coarse<d, n>(edit rng: Rng) {
-  (power, scale) = (rng.between(-1000, 1000), 1.0 + rng.float())
-  step = F64(1.0).ldexp(power / degree(d, n))
-  var points: [[F64; d]; n] = array_of(_ => array_of(_ => step * F64(rng.between(-9, 9))))
+type StepBeatsBound {}
 
-  // The determinant is a multiple of `least`.
-  least = step.powi(degree(d, n))
-  expect is_too_coarse_to_miss(points, least / 4.0 * scale)
-  points[rng.below(n)][rng.below(d)] = step * F64(2 * rng.between(-9, 9) + 1)
-  expect not is_too_coarse_to_miss(points, least / 2.0 * scale)
+StepBeatsBound is Rule {
+  fn check<d, n, m, W: Given>(self, edit rng: Rng) {
+    (power, scale) = (rng.between(-1000, 1000), 1.0 + rng.float())
+    step = F64(1.0).ldexp(power / degree(d, n))
+    var points: [[F64; d]; n] = array_of(_ => array_of(_ => step * F64(rng.between(-9, 9))))
+
+    // The determinant is a multiple of `least`.
+    least = step.powi(degree(d, n))
+    expect is_too_coarse_to_miss(points, least / 4.0 * scale)
+    points[rng.below(n)][rng.below(d)] = step * F64(2 * rng.between(-9, 9) + 1)
+    expect not is_too_coarse_to_miss(points, least / 2.0 * scale)
+  }
 }
 
 test "coordinates are coarse enough just if their step's power is over twice the bound" (
   seed: u64,
 ) {
-  var rng = random.new(seed)
-  check_coarse<2, 3>(edit rng)
-  check_coarse<3, 4>(edit rng)
-  check_coarse<2, 4>(edit rng)
-  check_coarse<3, 5>(edit rng)
+  check_rule(StepBeatsBound {}, unweighted, seed)
 }

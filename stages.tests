@@ -1,19 +1,20 @@
 import random { Rng }
-import ./tests/model
+import ./tests/calls { Given }
+import ./tests/kinds { Kind, Rule, check_rule }
 import ./tests/samples { Shape }
 
-fn check_weighted<d, n, m>(edit rng: Rng, shape: Shape) {
-  (points, weights) = samples.draw_weighted<d, n, m>(edit rng, shape)
-  found = settle(points, Rough.of(points, weights), weights)
-  expect (points, weights, found.sign) == (points, weights, model.sign(points, weights))
+type SignIsFound {}
+
+SignIsFound is Rule {
+  fn check<d, n, m, W: Given>(self, edit rng: Rng) {
+    for shape in Shape.all {
+      call = samples.draw_call<d, n, m, W>(edit rng, shape)
+      found = settle(call.points, Rough.of(call.points, call.weights()), call.weights())
+      expect (call, found.sign) == (call, call.exact_sign())
+    }
+  }
 }
 
-test "the stages find a weighted sign without the rough bound's help" (seed: u64) {
-  var rng = random.new(seed)
-  for shape in Shape.all {
-    check_weighted<2, 4, 4>(edit rng, shape)
-    check_weighted<3, 5, 5>(edit rng, shape)
-    check_weighted<2, 3, 2>(edit rng, shape)
-    check_weighted<3, 3, 2>(edit rng, shape)
-  }
+test "the stages find a sign without the rough bound's help" (seed: u64) {
+  check_rule(SignIsFound {}, Kind.all, seed)
 }

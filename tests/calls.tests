@@ -34,6 +34,10 @@ pub fn with_weights<d, n, m>(points: [[F64; d]; n], weights: [F64; m]) -> Call<d
   Call { points, floats: weights }
 }
 
+pub fn with_radii<d, n, m>(points: [[F64; d]; n], radii: [F64; m]) -> Call<d, n, m, Radius> {
+  Call { points, floats: radii }
+}
+
 pub fn without_weights<d, n>(points: [[F64; d]; n]) -> Call<d, n, 0, F64> {
   with_weights(points, no_weights)
 }

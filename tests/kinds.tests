@@ -24,7 +24,7 @@ pub const weighted: [Kind] = [
   :nearer_with_radii,
 ]
 
-pub const with_radii: [Kind] = [:round_with_radii, :nearer_with_radii]
+pub const radii_only: [Kind] = [:round_with_radii, :nearer_with_radii]
 pub const weighted_round: [Kind] = [:round_with_weights, :round_with_radii]
 pub const nearer: [Kind] = [:nearer_with_weights, :nearer_with_radii]
 pub const all_but_nearer: [Kind] = [:side, :round, :round_with_weights, :round_with_radii]

@@ -2,7 +2,7 @@
 
 import random { Rng }
 import ./calls { Call, Given, ask }
-import ./kinds { Rule, check_rule, with_radii }
+import ./kinds { Rule, check_rule, radii_only }
 import ./samples { Shape, array_of }
 
 type SignIsIgnored {}
@@ -21,7 +21,7 @@ SignIsIgnored is Rule {
 }
 
 test "negating a radius changes nothing" (seed: u64) {
-  check_rule(SignIsIgnored {}, with_radii, seed)
+  check_rule(SignIsIgnored {}, radii_only, seed)
 }
 
 type SquaresAreWeights {}
@@ -40,5 +40,5 @@ SquaresAreWeights is Rule {
 }
 
 test "short radii give the answers that their squares do as weights" (seed: u64) {
-  check_rule(SquaresAreWeights {}, with_radii, seed)
+  check_rule(SquaresAreWeights {}, radii_only, seed)
 }
