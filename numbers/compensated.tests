@@ -1,42 +1,34 @@
 import random { Rng }
-import ../determinant { degree }
-import ../tests/model
+import ../tests/calls { Call, Given }
+import ../tests/kinds { Kind, Rule, check_rule }
 import ../tests/samples { Shape }
-import ./expansion
 
 fn Compensated.bits(self) -> [u64; 3] { [@value.bits(), @correction.bits(), @lost.bits()] }
 
-fn check_bound<d, n, m>(edit rng: Rng, shape: Shape) {
-  (points, weights) = samples.draw_weighted<d, n, m>(edit rng, shape)
-  plain = determinant.of(points, (a, b) => Estimate.difference(a, b, degree(d, n)), weights)
-  (found, bound) = (determinant.of(points, Compensated.difference, weights), error_bound(plain))
-  expect Compensated.determinant(points, weights).bits() == found.bits()
+fn check_bound<d, n, m, W: Given>(call: Call<d, n, m, W>) {
+  found = determinant.of(call.points, Compensated.difference, call.weights())
+  bound = error_bound(call.estimate())
+  expect Compensated.determinant(call.points, call.weights()).bits() == found.bits()
 
   // If errors could cancel in `lost`, a value that's off could pass for exact.
   expect not (found.correction.abs() > found.lost)
   if bound.is_finite() and not found.corrected().is_nan() {
-    expect model.is_near(points, [found.value, found.correction], bound, weights)
+    expect call.is_near([found.value, found.correction], bound)
   }
 
-  if found.is_exact()
-      and points.all(p => p.all(x => expansion.is_in_range(x, degree(d, n))))
-      and weights.all(x => expansion.is_weight_in_range(x, degree(d, n))) {
-    expect model.is_near(points, [found.value], 0.0, weights)
+  if found.is_exact() and call.is_in_range() { expect call.is_near([found.value], 0.0) }
+}
+
+type BoundHolds {}
+
+BoundHolds is Rule {
+  fn check<d, n, m, W: Given>(self, edit rng: Rng) {
+    for shape in Shape.all { check_bound(samples.draw_call<d, n, m, W>(edit rng, shape)) }
   }
 }
 
 test "the exact determinant is within the bound, and is the value if nothing was lost" (seed: u64) {
-  var rng = random.new(seed)
-  for shape in Shape.all {
-    check_bound<2, 3, 0>(edit rng, shape)
-    check_bound<3, 4, 0>(edit rng, shape)
-    check_bound<2, 4, 0>(edit rng, shape)
-    check_bound<3, 5, 0>(edit rng, shape)
-    check_bound<2, 4, 4>(edit rng, shape)
-    check_bound<3, 5, 5>(edit rng, shape)
-    check_bound<2, 3, 2>(edit rng, shape)
-    check_bound<3, 3, 2>(edit rng, shape)
-  }
+  check_rule(BoundHolds {}, Kind.all, seed)
 }
 
 // Random points never meet the worst case, so they wouldn't notice a bound that was too tight.

@@ -1,6 +1,7 @@
 import big { Integer }
 import random { Rng }
-import ../tests/model
+import ../tests/calls { Given }
+import ../tests/kinds { Kind, Rule, check_rule }
 import ../tests/samples { Shape }
 
 // The proofs take exact.stet's word for what a float's bits mean. This asks the library instead.
@@ -13,15 +14,18 @@ test "a float is read as the number that it is" (seed: u64) {
   }
 }
 
-fn check_weighted<d, n, m>(edit rng: Rng, shape: Shape) {
-  (points, weights) = samples.draw_weighted<d, n, m>(edit rng, shape)
-  expect determinant.of(points, Dyadic.difference, weights).sign() == model.sign(points, weights)
+type SignIsExact {}
+
+SignIsExact is Rule {
+  fn check<d, n, m, W: Given>(self, edit rng: Rng) {
+    for shape in Shape.all {
+      call = samples.draw_call<d, n, m, W>(edit rng, shape)
+      expect determinant.of(call.points, Dyadic.difference, call.weights()).sign()
+        == call.exact_sign()
+    }
+  }
 }
 
-test "weights are scaled as squared lengths are" (seed: u64, shape: Shape) {
-  var rng = random.new(seed)
-  check_weighted<2, 4, 4>(edit rng, shape)
-  check_weighted<3, 5, 5>(edit rng, shape)
-  check_weighted<2, 3, 2>(edit rng, shape)
-  check_weighted<3, 3, 2>(edit rng, shape)
+test "the sign is exact, with weights and radii scaled as squared lengths are" (seed: u64) {
+  check_rule(SignIsExact {}, Kind.all, seed)
 }

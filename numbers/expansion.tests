@@ -1,7 +1,10 @@
 import big { Integer }
 import random { Rng }
 import ../determinant { degree }
+import ../tests/calls { Call, Given }
+import ../tests/kinds { Kind, Rule, check_rule }
 import ../tests/model { whole }
+import ../tests/samples { Shape, array_of }
 
 fn Expansion.terms(self) -> List<F64> { @smaller + [@largest] }
 
@@ -62,31 +65,43 @@ fn at_an_end(edit rng: Rng, ends: (F64, F64), share_of_low: F64) -> F64 {
   (size * (1.0 + rng.float())).copysign(rng.normal())
 }
 
-// The coordinates and weights are as small and as large as the range allows, and use their last
-// bits.
-fn check_ends_of_range<d, n, m>(edit rng: Rng) {
-  ends = ends_of(x => is_in_range(x, degree(d, n)))
-  weight_ends = ends_of(x => is_weight_in_range(x, degree(d, n)))
-  for share_of_low in [0.0, 0.5, 1.0] {
-    var points = [[0.0; d]; n], weights = [0.0; m]
-    for edit point in points {
-      for edit x in point { x = at_an_end(edit rng, ends, share_of_low) }
-    }
+// The coordinates, weights and radii are as small and as large as the range allows, and use their
+// last bits.
+type EndsAreExact {}
 
-    for edit x in weights { x = at_an_end(edit rng, weight_ends, share_of_low) }
-    terms = determinant.of(points, Expansion.difference, weights).terms()
-    expect model.is_near(points, terms, 0.0, weights)
+EndsAreExact is Rule {
+  fn check<d, n, m, W: Given>(self, edit rng: Rng) {
+    ends = ends_of(x => is_in_range(x, degree(d, n)))
+    weight_ends = ends_of(x => is_weight_in_range(W.of(x), degree(d, n)))
+    for share_of_low in [0.0, 0.5, 1.0] {
+      call = Call<d, n, m, W> {
+        points: array_of(_ => array_of(_ => at_an_end(edit rng, ends, share_of_low))),
+        floats: array_of(_ => at_an_end(edit rng, weight_ends, share_of_low)),
+      }
+
+      terms = determinant.of(call.points, Expansion.difference, call.weights()).terms()
+      expect call.is_near(terms, 0.0)
+    }
   }
 }
 
 test "a determinant is exact at both ends of the range" (seed: u64) {
-  var rng = random.new(seed)
-  check_ends_of_range<2, 3, 0>(edit rng)
-  check_ends_of_range<3, 4, 0>(edit rng)
-  check_ends_of_range<2, 4, 0>(edit rng)
-  check_ends_of_range<3, 5, 0>(edit rng)
-  check_ends_of_range<2, 4, 4>(edit rng)
-  check_ends_of_range<3, 5, 5>(edit rng)
-  check_ends_of_range<2, 3, 2>(edit rng)
-  check_ends_of_range<3, 3, 2>(edit rng)
+  check_rule(EndsAreExact {}, Kind.all, seed)
+}
+
+type SignIsExact {}
+
+SignIsExact is Rule {
+  fn check<d, n, m, W: Given>(self, edit rng: Rng) {
+    for shape in Shape.all {
+      call = samples.draw_call<d, n, m, W>(edit rng, shape)
+      if not call.is_in_range() { continue }
+      leading = determinant.of(call.points, Expansion.difference, call.weights()).leading_term()
+      expect Int(leading > 0.0) - Int(leading < 0.0) == call.exact_sign()
+    }
+  }
+}
+
+test "the leading term has the exact sign, on hard samples that are in range" (seed: u64) {
+  check_rule(SignIsExact {}, Kind.all, seed)
 }

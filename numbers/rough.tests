@@ -1,55 +1,48 @@
 import random { Rng }
-import ../determinant { no_weights }
+import ../tests/calls { Call, Given, with_weights, without_weights }
+import ../tests/kinds { Kind, Rule, check_rule }
 import ../tests/samples { Shape }
 
-fn check_bound<d, n, m>(points: [[F64; d]; n], weights: [F64; m] = no_weights) {
-  rough = Rough.of(points, weights)
-  plain = determinant.of(points, (a, b) => Estimate.difference(a, b, degree(d, n)), weights)
+fn check_bound<d, n, m, W: Given>(call: Call<d, n, m, W>) {
+  (rough, plain) = (Rough.of(call.points, call.weights()), call.estimate())
   if rough.bound().is_finite() {
     expect rough.value == plain.value and rough.bound() >= plain.error_bound()
 
-    // The bound has to overflow first, with room for the two to round differently.
-    expect n == d + 1 or (1.5 * plain.magnitude).is_finite()
+    // A bound of its own has to overflow first, with room for the two to round differently.
+    if n == d + 2 { expect (1.5 * plain.magnitude).is_finite() }
+  }
+}
+
+type BoundIsNoLess {}
+
+BoundIsNoLess is Rule {
+  fn check<d, n, m, W: Given>(self, edit rng: Rng) {
+    for shape in Shape.all { check_bound(samples.draw_call<d, n, m, W>(edit rng, shape)) }
   }
 }
 
 test "the bound is never less than the estimate's" (seed: u64) {
-  var rng = random.new(seed)
-  for shape in Shape.all {
-    check_bound(samples.draw_at_any_scale<2, 3>(edit rng, shape))
-    check_bound(samples.draw_at_any_scale<3, 4>(edit rng, shape))
-    check_bound(samples.draw_at_any_scale<2, 4>(edit rng, shape))
-    check_bound(samples.draw_at_any_scale<3, 5>(edit rng, shape))
-  }
-}
-
-fn check_weighted<d, n, m>(edit rng: Rng, shape: Shape) {
-  (points, weights) = samples.draw_weighted<d, n, m>(edit rng, shape)
-  check_bound(points, weights)
-}
-
-test "nor is it with weights" (seed: u64) {
-  var rng = random.new(seed)
-  for shape in Shape.all {
-    check_weighted<2, 4, 4>(edit rng, shape)
-    check_weighted<3, 5, 5>(edit rng, shape)
-  }
+  check_rule(BoundIsNoLess {}, Kind.all, seed)
 }
 
 // Random points never meet the worst case, so they wouldn't notice a bound that was too tight.
 test "the bound holds for the points that come nearest to it, at every scale" {
   for power in -1074..1024 {
     x = F64(1.0).ldexp(power)
-    check_bound([[0.0, 0.0, 0.0], [x, 0.0, 0.0], [0.0, x, 0.0], [0.0, 0.0, x]])
-    check_bound([[0.0, 0.0, 0.0], [x, 0.0, 0.0], [0.0, x, 0.0], [0.0, 0.0, 1.0 / x]])
-    check_bound([[0.0, 0.0], [x, x], [x, -x], [-x, x]])
-    check_bound([[0.0, 0.0, 0.0], [x, x, x], [x, -x, x], [-x, x, x], [x, x, -x]])
+    flat = [[0.0, 0.0], [x, x], [x, -x], [-x, x]]
+    solid = [[0.0, 0.0, 0.0], [x, x, x], [x, -x, x], [-x, x, x], [x, x, -x]]
+    check_bound(without_weights([[0.0, 0.0, 0.0], [x, 0.0, 0.0], [0.0, x, 0.0], [0.0, 0.0, x]]))
+    check_bound(without_weights([
+      [0.0, 0.0, 0.0],
+      [x, 0.0, 0.0],
+      [0.0, x, 0.0],
+      [0.0, 0.0, 1.0 / x],
+    ]))
+    check_bound(without_weights(flat))
+    check_bound(without_weights(solid))
     for weight in [0.0, x * x, -1.0] {
-      check_bound([[0.0, 0.0], [x, x], [x, -x], [-x, x]], [weight, 0.0, 0.0, 0.0])
-      check_bound(
-        [[0.0, 0.0, 0.0], [x, x, x], [x, -x, x], [-x, x, x], [x, x, -x]],
-        [weight, 0.0, 0.0, 0.0, 0.0],
-      )
+      check_bound(with_weights(flat, [weight, 0.0, 0.0, 0.0]))
+      check_bound(with_weights(solid, [weight, 0.0, 0.0, 0.0, 0.0]))
     }
   }
 }

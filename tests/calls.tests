@@ -1,5 +1,8 @@
 // Lets one generic test cover all of the package's functions.
 
+import ../determinant { degree }
+import ../numbers/estimate { Estimate }
+import ../numbers/expansion
 import ../predicates {
   Answer, in_circle, in_circle_with_radii, in_sphere, in_sphere_with_radii, nearer_in_plane,
   nearer_in_plane_with_radii, nearer_in_space, nearer_in_space_with_radii, side_of_line,
@@ -57,6 +60,16 @@ pub fn Call.weights(self) -> [W; m] {
   weights
 }
 
+pub fn Call.estimate(self) -> Estimate {
+  determinant.of(@points, (a, b) => Estimate.difference(a, b, degree(d, n)), @weights())
+}
+
+// Whether expansions stay exact on it.
+pub fn Call.is_in_range(self) -> Bool {
+  @points.all(point => point.all(x => expansion.is_in_range(x, degree(d, n))))
+    and @weights().all(weight => expansion.is_weight_in_range(weight, degree(d, n)))
+}
+
 pub fn Call.plain_answer(self, numbers: [Int; n]? = none) -> Answer {
   plain.decide(@points, numbers, @weights())
 }
@@ -83,6 +96,11 @@ pub fn Call.exact_sign(self) -> Int { model.sign(@points, @weights_given(), @rad
 
 pub fn Call.shifted_sign(self, numbers: [Int; n]) -> Int {
   model.shifted_sign(@points, numbers, @weights_given(), @radii_given())
+}
+
+// Whether the model's determinant is within `tolerance` of the sum of `parts`.
+pub fn Call.is_near(self, parts: [F64], tolerance: F64) -> Bool {
+  model.is_near(@points, parts, tolerance, @weights_given(), @radii_given())
 }
 
 pub fn Call.weights_given(self) -> [F64] {
