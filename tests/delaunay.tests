@@ -3,7 +3,8 @@
 
 import random { Rng }
 import ../bench/mesher { Mesh }
-import ./calls { ask, ask_with_radii }
+import ../weighing { Radius, sizes_of }
+import ./calls { Call, Given, ask, no_weights }
 import ./samples { array_of }
 
 // Every choice of `size` numbers under `count`, each in increasing order.
@@ -61,44 +62,36 @@ fn exact_side<d>(points: [[F64; d]], chosen: [Int]) -> Int {
   ask(array_of<d + 1, [F64; d]>(i => points[chosen[i]])).sign
 }
 
-// How the calls are given the floats in `weights`.
-type Given = as_weights | as_radii
-
-fn Given.sign<d, n, m>(self, points: [[F64; d]; n], numbers: [Int; n], floats: [F64; m]) -> Int {
-  match self {
-    :as_weights => ask(points, numbers, floats).sign
-    :as_radii => ask_with_radii(points, floats, numbers).sign
-  }
+// Each of the first m numbers picks its point's weight or radius.
+fn weighted_sign<d, n, m, W: Given>(points: [[F64; d]; n], weights: [W], numbers: [Int; n]) -> Int {
+  Call<d, n, m, W> { points, floats: array_of(i => weights[numbers[i]].float()) }.ask(numbers).sign
 }
 
-fn weighted_sign<d>(points: [[F64; d]], weights: [F64], given: Given, chosen: [Int]) -> Int {
+fn round_sign<d, W: Given>(points: [[F64; d]], weights: [W], chosen: [Int]) -> Int {
   if weights.is_empty() { return sign<d, d + 2>(points, chosen) }
   numbers: [Int; d + 2] = array_of(i => chosen[i])
-  floats: [F64; d + 2] = array_of(i => weights[chosen[i]])
-  given.sign(array_of<d + 2, [F64; d]>(i => points[chosen[i]]), numbers, floats)
+  weighted_sign<d, d + 2, d + 2, W>(
+    array_of<d + 2, [F64; d]>(i => points[numbers[i]]),
+    weights,
+    numbers,
+  )
 }
 
 // The way of meshing that's safe with repeated points. Only the circle or sphere test gets numbers,
 // and flat cells are left out.
-fn solid_cells<d>(
-  points: [[F64; d]],
-  weights: [F64] = [],
-  given: Given = :as_weights,
-) -> List<List<Int>> {
+fn solid_cells<d, W: Given>(points: [[F64; d]], weights: [W]) -> List<List<Int>> {
   all = List.filled_by(points.size, number => number)
   choices(points.size, d + 1).filter(cell => {
     side = exact_side(points, cell)
     side != 0
-      and all.all(
-        other => cell.has(other) or weighted_sign(points, weights, given, cell + [other]) == -side
-      )
+      and all.all(other => cell.has(other) or round_sign(points, weights, cell + [other]) == -side)
   })
 }
 
-// The points have small whole coordinates, so a weighted average of them is exact.
-fn check_solid_mesh<d>(points: [[F64; d]], weights: [F64] = [], given: Given = :as_weights) {
+// The points have small whole coordinates, so the average of four is exact.
+fn check_solid_mesh<d, W: Given>(points: [[F64; d]], weights: [W]) {
   all = List.filled_by(points.size, number => number)
-  cells = solid_cells(points, weights, given)
+  cells = solid_cells(points, weights)
   if choices(points.size, d + 1).all(cell => exact_side(points, cell) == 0) {
     expect cells.is_empty()
     return
@@ -111,7 +104,7 @@ fn check_solid_mesh<d>(points: [[F64; d]], weights: [F64] = [], given: Given = :
     // Any point may be hidden, and all of a point's copies but one have to be.
     for number in used {
       copies = all.filter(other => points[other] == points[number])
-      expect copies.max_by(other => (weights[other], other)) == number
+      expect copies.max_by(other => (weights[other].float(), other)) == number
     }
   }
 
@@ -150,17 +143,17 @@ fn grid_points_with_repeats<d, n>(edit rng: Rng) -> [[F64; d]; n] {
 
 test "triangles that aren't flat cover the hull once, with each point's highest copy" (seed: u64) {
   var rng = random.new(seed)
-  check_solid_mesh(grid_points_with_repeats<2, 9>(edit rng))
+  check_solid_mesh(grid_points_with_repeats<2, 9>(edit rng), no_weights)
 }
 
 test "tetrahedra that aren't flat fill the hull once, with each point's highest copy" (seed: u64) {
   var rng = random.new(seed)
-  check_solid_mesh(grid_points_with_repeats<3, 8>(edit rng))
+  check_solid_mesh(grid_points_with_repeats<3, 8>(edit rng), no_weights)
 }
 
 test "a square with a repeated corner is cut in two, without the lower copy" {
   square: [[F64; 2]] = [[0, 0], [1, 0], [1, 1], [0, 1], [0, 0]]
-  expect solid_cells(square) == [[1, 2, 4], [2, 3, 4]]
+  expect solid_cells(square, no_weights) == [[1, 2, 4], [2, 3, 4]]
 }
 
 fn six_times_volume(points: [[F64; 3]], cell: [Int]) -> F64 {
@@ -174,7 +167,7 @@ test "a 3 by 3 by 3 grid is filled however it's numbered, and every point is use
   var rng = random.new(seed)
   var grid = List.filled_by(27, i => [F64(i / 9), F64(i / 3 % 3), F64(i % 3)])
   rng.shuffle(edit grid)
-  cells = solid_cells(grid)
+  cells = solid_cells(grid, no_weights)
   expect cells.sum(cell => six_times_volume(grid, cell)) == 6.0 * 8.0
   expect every number in 0..27 { cells.any(cell => cell.has(number)) }
 }
@@ -186,37 +179,35 @@ fn draw_weights(edit rng: Rng, count: Int) -> List<F64> {
   List.filled_by(count, _ => shared + step * F64(rng.between(0, most)))
 }
 
-fn is_nearer<d>(
+fn is_nearer<d, W: Given>(
   points: [[F64; d]],
-  weights: [F64],
-  given: Given,
+  weights: [W],
   a: Int,
   b: Int,
   place: [F64; d],
 ) -> Bool {
-  given.sign([points[a], points[b], place], [a, b, 0], [weights[a], weights[b]]) == 1
+  weighted_sign<d, 3, 2, W>([points[a], points[b], place], weights, [a, b, 0]) == 1
 }
 
 // Returns the point that's nearer to the place than every other.
-fn check_owner<d>(
+fn check_owner<d, W: Given>(
   points: [[F64; d]],
-  weights: [F64],
+  weights: [W],
   cells: [List<Int>],
   place: [F64; d],
-  given: Given = :as_weights,
 ) -> Int {
   all = List.filled_by(points.size, number => number)
-  owners = all.filter(a => all.all(b => a == b or is_nearer(points, weights, given, a, b, place)))
+  owners = all.filter(a => all.all(b => a == b or is_nearer(points, weights, a, b, place)))
   expect owners.size == 1
   expect cells.is_empty() or cells.any(cell => cell.has(owners[0]))
 
   // A walk can only stop at the owner. Nor can it go around, since each step is to a point that's
   // nearer than more of the others.
-  wins = all.map(a => all.count(b => is_nearer(points, weights, given, a, b, place)))
+  wins = all.map(a => all.count(b => is_nearer(points, weights, a, b, place)))
   for at in all.filter(number => cells.any(cell => cell.has(number))) {
     steps = all.filter(
       next => cells.any(cell => cell.has(at) and cell.has(next))
-        and is_nearer(points, weights, given, next, at, place)
+        and is_nearer(points, weights, next, at, place)
     )
     expect steps.is_empty() == (at == owners[0])
     expect steps.all(next => wins[next] > wins[at])
@@ -225,26 +216,27 @@ fn check_owner<d>(
   owners[0]
 }
 
-fn check_weighted_mesh<d, n>(edit rng: Rng, given: Given = :as_weights) {
-  (points, weights) = (grid_points_with_repeats<d, n>(edit rng), draw_weights(edit rng, n))
-  check_solid_mesh(points, weights, given)
+fn check_weighted_mesh<d, n, W: Given>(edit rng: Rng) {
+  points = grid_points_with_repeats<d, n>(edit rng)
+  weights = draw_weights(edit rng, n).map(float => W.of(float))
+  check_solid_mesh(points, weights)
 
   // Half steps are often as near to several points, and some of these are outside the hull.
-  cells = solid_cells(points, weights, given)
+  cells = solid_cells(points, weights)
   for _ in 0..3 {
     place: [F64; d] = array_of(_ => F64(rng.between(-3, 3)) / 2.0)
-    _ = check_owner(points, weights, cells, place, given)
+    _ = check_owner(points, weights, cells, place)
   }
 }
 
 test "weighted triangles cover the hull once, and every walk ends at a place's owner" (seed: u64) {
   var rng = random.new(seed)
-  check_weighted_mesh<2, 9>(edit rng)
+  check_weighted_mesh<2, 9, F64>(edit rng)
 }
 
 test "weighted tetrahedra fill the hull once, and every walk ends at a place's owner" (seed: u64) {
   var rng = random.new(seed)
-  check_weighted_mesh<3, 8>(edit rng)
+  check_weighted_mesh<3, 8, F64>(edit rng)
 }
 
 test "a hidden point doesn't own even its own place, and a heavier copy is used over a higher one" {
@@ -269,18 +261,18 @@ test "a cube of rock salt is cut into five tetrahedra, around its heavier ions" 
 
 test "with radii too, cells fill the hull once, and every walk ends at the owner" (seed: u64) {
   var rng = random.new(seed)
-  check_weighted_mesh<2, 9>(edit rng, :as_radii)
-  check_weighted_mesh<3, 8>(edit rng, :as_radii)
+  check_weighted_mesh<2, 9, Radius>(edit rng)
+  check_weighted_mesh<3, 8, Radius>(edit rng)
 }
 
-test "a small ball is hidden until it grows, and a larger copy is used over a higher one" {
+test "a point with a small radius is hidden until that grows, and a larger copy is used over a higher one" {
   points: [[F64; 2]] = [[0, 0], [4, 0], [0, 4], [1, 1], [4, 0]]
-  (hidden, shown) = ([2.5, 3.0, 2.5, 0.0, 2.0], [2.5, 3.0, 2.5, 2.5, 2.0])
-  expect solid_cells(points, hidden, :as_radii) == [[0, 1, 2]]
-  expect check_owner(points, hidden, [[0, 1, 2]], [1.0, 1.0], :as_radii) == 0
-  cells = solid_cells(points, shown, :as_radii)
+  (hidden, shown) = (sizes_of([2.5, 3.0, 2.5, 0.0, 2.0]), sizes_of([2.5, 3.0, 2.5, 2.5, 2.0]))
+  expect solid_cells(points, hidden) == [[0, 1, 2]]
+  expect check_owner(points, hidden, [[0, 1, 2]], [1.0, 1.0]) == 0
+  cells = solid_cells(points, shown)
   expect cells == [[0, 1, 3], [0, 2, 3], [1, 2, 3]]
-  expect check_owner(points, shown, cells, [1.0, 1.0], :as_radii) == 3
+  expect check_owner(points, shown, cells, [1.0, 1.0]) == 3
 }
 
 // All that the benchmark's mesher returns, in the order that `solid_cells` has once it's sorted.
@@ -309,7 +301,7 @@ test "the benchmark's mesher adds two flat cells to a 3 by 3 grid's eight" {
   ]
   flat: List<List<Int>> = [[2, 5, 8], [6, 7, 8]]
   expect benchmark_cells(grid) == (solid + flat).sorted()
-  expect solid_cells(grid).sorted() == solid
+  expect solid_cells(grid, no_weights).sorted() == solid
   expect advised_cells(grid) == solid
 }
 

@@ -10,7 +10,7 @@ const square: [Point2; 4] = [[0, 0], [1, 0], [1, 1], [0, 1]]
 const row: [Point2; 3] = [[0, 0], [4, 0], [3, 0]]
 const box: [Point3; 5] = [[0, 0, 0], [2, 0, 0], [0, 2, 0], [0, 0, 2], [2, 2, 2]]
 
-test "a ball that's small enough is hidden, though it's inside the triangle" {
+test "a point whose radius is small enough is hidden, though it's inside the triangle" {
   expect in_circle_with_radii([0, 0], [4, 0], [0, 4], [1, 1], radii: [2.5, 2.5, 2.5, 1]) == clear(1)
   expect ask_with_radii(inner, [2.5, 2.5, 2.5, -1.0]) == clear(1)
   expect ask_with_radii(inner, [2.5, 2.5, 2.5, 0.25]) == clear(-1)
@@ -21,7 +21,7 @@ test "a ball that's small enough is hidden, though it's inside the triangle" {
   expect ask_with_radii(inner, tied, [1, 2, 3, 0]) == broken(-1)
 }
 
-test "a larger ball is further inside a sphere" {
+test "a larger radius is further inside a sphere" {
   expect ask_with_radii(box, [0.0, 1.0, 2.0, 2.0, 3.5]) == clear(1)
   expect ask_with_radii(box, [0.0, 1.0, 2.0, 2.0, 2.5]) == clear(-1)
   tied = [0.0, 1.0, 2.0, 2.0, 3.0]
@@ -30,7 +30,7 @@ test "a larger ball is further inside a sphere" {
   expect ask_with_radii(box, tied, [4, 0, 1, 2, 3]) == broken(1)
 }
 
-test "a larger ball is nearer in the plane, and in a tie the higher number is" {
+test "a larger radius is nearer in the plane, and in a tie the higher number is" {
   expect nearer_in_plane_with_radii([0, 0], [4, 0], [3, 0], radii: [3, 0]) == clear(1)
   expect ask_with_radii(row, [2.0, 0.0]) == clear(-1)
   (a, b, q) = (row[0], row[1], row[2])
@@ -40,21 +40,21 @@ test "a larger ball is nearer in the plane, and in a tie the higher number is" {
   expect nearer_in_plane_with_radii(a, b, q, [3, 1], numbers: [2, 2]).sign == 0
 }
 
-test "a larger ball is nearer in space" {
+test "a larger radius is nearer in space" {
   points: [Point3; 3] = [[1, 2, 2], [0, 0, -2], [0, 0, 0]]
   expect ask_with_radii(points, [3.0, 1.5]) == clear(1)
   expect ask_with_radii(points, [3.0, 2.0]).sign == 0
   expect ask_with_radii(points, [3.0, 2.5]) == clear(-1)
 }
 
-test "radii of one size are equal, whatever their signs" {
-  size = each(1.5, 0.0, 5e-324, F64.max_value())
-  radii = [size, -size, size, -size]
+test "radii that differ only in sign are equal" {
+  r = each(1.5, 0.0, 5e-324, F64.max_value())
+  radii = [r, -r, r, -r]
   expect ask_with_radii(square, radii) == Answer { sign: 0, stage: :compensated }
   expect ask_with_radii(square, radii, [0, 1, 2, 3]) == broken(1)
 }
 
-test "numbers only decide between copies of the same size" {
+test "numbers only decide between copies with equal radii" {
   points: [Point2; 4] = [[0, 0], [4, -1], [4, 1], [0, 0]]
   expect ask_with_radii(points, [1.0, 0.0, 0.0, -2.0], [1, 2, 3, 0]) == clear(1)
   expect ask_with_radii(points, [1.0, 0.0, 0.0, -1.0], [1, 2, 3, 0]) == broken(-1)
@@ -81,13 +81,13 @@ test "a radius's square isn't rounded" {
 }
 
 test "a radius counts even if its square would underflow or overflow" {
-  size = each(5e-324, 1e-200, 1e200, F64.max_value())
-  expect ask_with_radii(square, [0.0, 0.0, 0.0, size]).sign == 1
-  expect ask_with_radii(square, [0.0, 0.0, size, size]).sign == 0
-  expect ask_with_radii(square, [size, size, size, size.nextafter(0.0)]).sign == -1
-  expect ask_with_radii(box, [0.0, 0.0, 0.0, 0.0, size]).sign == 1
-  expect nearer_in_plane_with_radii([0, 0], [4, 0], [2, 0], [size, size.nextafter(0.0)]).sign == 1
-  expect ask_with_radii(row, [size, -size]) == clear(-1)
+  r = each(5e-324, 1e-200, 1e200, F64.max_value())
+  expect ask_with_radii(square, [0.0, 0.0, 0.0, r]).sign == 1
+  expect ask_with_radii(square, [0.0, 0.0, r, r]).sign == 0
+  expect ask_with_radii(square, [r, r, r, r.nextafter(0.0)]).sign == -1
+  expect ask_with_radii(box, [0.0, 0.0, 0.0, 0.0, r]).sign == 1
+  expect nearer_in_plane_with_radii([0, 0], [4, 0], [2, 0], [r, r.nextafter(0.0)]).sign == 1
+  expect ask_with_radii(row, [r, -r]) == clear(-1)
 }
 
 // The fixed digits hold these radii's differences, but not their sums.

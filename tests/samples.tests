@@ -105,14 +105,14 @@ fn on_lattice<d, n>(edit points: [[F64; d]; n], edit rng: Rng) {
   }
 }
 
-// The last point is a weighted average of the others.
+// The last point is a mix of the others.
 fn near_flat<d, n>(edit points: [[F64; d]; n], edit rng: Rng) {
   fill(edit points, () => signed(edit rng))
   points[n - 1] = points[0]
   for i in 1..n - 1 {
-    weight = signed(edit rng)
+    share = signed(edit rng)
     for axis in 0..d {
-      points[n - 1][axis] += weight * (points[i][axis] - points[0][axis])
+      points[n - 1][axis] += share * (points[i][axis] - points[0][axis])
     }
   }
 }
@@ -186,10 +186,10 @@ fn whole_round<d, n>(edit points: [[F64; d]; n], edit rng: Rng) {
   }
 }
 
-type Weighing =
+type WeightMix =
   | equal    // One float of any size.
   | whole    // Small whole numbers.
-  | species  // Two sizes, as in a crystal.
+  | species  // Two weights, as in a crystal.
   | fitted   // Such that the points would tie, but for rounding.
   | slight   // Zero, or so small that they only matter near a tie.
   | shared   // One large weight, give or take its last bits.
@@ -221,17 +221,6 @@ pub fn call_on<d, n, m, W: Given>(points: [[F64; d]; n], edit rng: Rng) -> Call<
   Call { points, floats }
 }
 
-// A sample at any scale, and m weights that are hard to judge it with.
-pub fn draw_weighted<d, n, m>(edit rng: Rng, shape: Shape) -> ([[F64; d]; n], [F64; m]) {
-  points = if m == 2 {
-    draw_for_nearer<d, n>(edit rng, shape)
-  } else {
-    draw_at_any_scale<d, n>(edit rng, shape)
-  }
-
-  (points, weights_for(points, edit rng))
-}
-
 // Two points of a circle's or a sphere's sample, and a place. Some shapes are centered on the
 // origin, and any two points' middle is a tie until it's rounded.
 fn draw_for_nearer<d, n>(edit rng: Rng, shape: Shape) -> [[F64; d]; n] {
@@ -241,19 +230,19 @@ fn draw_for_nearer<d, n>(edit rng: Rng, shape: Shape) -> [[F64; d]; n] {
   array_of(i => [round[0], round[1], place][i])
 }
 
-pub fn weights_for<d, n, m>(points: [[F64; d]; n], edit rng: Rng) -> [F64; m] {
+fn weights_for<d, n, m>(points: [[F64; d]; n], edit rng: Rng) -> [F64; m] {
   var weights = [0.0; m]
   if m == 0 { return weights }
 
   size = squared_distance(points[0], points[1])
-  sizes = [size * rng.float(), size * signed(edit rng)]
+  species = [size * rng.float(), size * signed(edit rng)]
   pool = List.filled_by(rng.between(2, 4), _ => any_float(edit rng))
-  (kind, shift) = (Weighing.all[rng.below(Weighing.all.size)], rng.between(10, 140))
+  (kind, shift) = (WeightMix.all[rng.below(WeightMix.all.size)], rng.between(10, 140))
   for i in 0..m {
     weight = match kind {
       :equal => pool[0]
       :whole => F64(rng.between(-2, 2))
-      :species => sizes[rng.below(2)]
+      :species => species[rng.below(2)]
       :fitted => squared_distance(points[i], points[n - 1])
       :slight => size.ldexp(-shift) * F64(rng.between(-1, 1))
       :shared => size.ldexp(shift) * (1.0 + F64(rng.between(-2, 2)) * F64.epsilon())
@@ -266,26 +255,26 @@ pub fn weights_for<d, n, m>(points: [[F64; d]; n], edit rng: Rng) -> [F64; m] {
   weights
 }
 
-type Sizing =
+type RadiusMix =
   | root        // The roots of hard weights. Their squares seldom fit in a float.
   | whole       // Small whole numbers.
   | coordinate  // One of each point's own coordinates, which leaves a box's corners tied.
   | shared      // One float of any size, or the next one down.
   | extreme     // Drawn from a few floats of any size.
 
-pub fn draw_with_radii<d, n, m>(edit rng: Rng, shape: Shape) -> ([[F64; d]; n], [F64; m]) {
-  (points, _) = draw_weighted<d, n, m>(edit rng, shape)
-  (points, radii_for(points, edit rng))
-}
-
 // About half of them are negative.
-pub fn radii_for<d, n, m>(points: [[F64; d]; n], edit rng: Rng) -> [F64; m] {
+fn radii_for<d, n, m>(points: [[F64; d]; n], edit rng: Rng) -> [F64; m] {
   weights = weights_for<d, n, m>(points, edit rng)
   pool = List.filled_by(rng.between(1, 4), _ => any_float(edit rng))
-  kind: Sizing = if rng.chance(0.4) { :root } else { Sizing.all[rng.below(Sizing.all.size)] }
+  kind: RadiusMix = if rng.chance(0.4) {
+    :root
+  } else {
+    RadiusMix.all[rng.below(RadiusMix.all.size)]
+  }
+
   axis = rng.below(d)
   array_of(i => {
-    size = match kind {
+    radius = match kind {
       :root => weights[i].abs().sqrt()
       :whole => F64(rng.below(3))
       :coordinate => points[i][axis]
@@ -293,7 +282,7 @@ pub fn radii_for<d, n, m>(points: [[F64; d]; n], edit rng: Rng) -> [F64; m] {
       :extreme => pool[rng.below(pool.size)]
     }
 
-    size.copysign(signed(edit rng))
+    radius.copysign(signed(edit rng))
   })
 }
 
