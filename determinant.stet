@@ -1,11 +1,7 @@
 // Each test is the sign of a determinant. The formulas are written once, here, and each stage runs
 // them on its own kind of number.
-//
-// Throughout the package, a call has n points in d dimensions, and m weights. With d + 1 points and
-// no weights it's a side test. With d + 2 points it's a circle or sphere test, and has a weight for
-// each point or for none. With two weights it's a nearer test, and the third point is the place.
-// These sizes are known when the program is built, so a call without weights has no code for them.
 
+import ./sizes { line_points, nearer_weights, plane_points, round_surplus }
 import ./weighing { Weight }
 
 pub trait Arithmetic: Owned {
@@ -29,17 +25,21 @@ pub inline fn of<T: Arithmetic, d, n, m, W: Weight>(
   difference: fn(F64, F64) -> T,
   weights: [W; m],
 ) -> T {
-  if m == 2 {
+  if m == nearer_weights {
     return lessened(nearer(points, difference), weights[1], weights[0])
   }
 
   if d == 2 {
     (u, v) = (offset2(points, 1, difference), offset2(points, 2, difference))
-    if n == 3 { area(u, v) } else { circle(u, v, offset2(points, 3, difference), weights) }
+    if n == line_points {
+      area(u, v)
+    } else {
+      circle(u, v, offset2(points, 3, difference), weights)
+    }
   } else {
     (u, v) = (offset3(points, 1, difference), offset3(points, 2, difference))
     w = offset3(points, 3, difference)
-    if n == 4 {
+    if n == plane_points {
       volume(u[2], v[2], w[2], area(v, w), area(u, w), area(u, v))
     } else {
       sphere(u, v, w, offset3(points, 4, difference), weights)
@@ -61,7 +61,7 @@ pub inline fn term<T: Arithmetic, d, n, m, W: Weight>(
     return lift([offset(at, 0), offset(at, 1)], weights, at).times(area(v, u))
   }
 
-  if n == 4 { return offset(at, 2).times(area(u, v)) }
+  if n == plane_points { return offset(at, 2).times(area(u, v)) }
 
   w = [offset(k, 0), offset(k, 1)]
   minor = volume(offset(i, 2), offset(j, 2), offset(k, 2), area(v, w), area(u, w), area(u, v))
@@ -91,7 +91,7 @@ pub inline fn sum_of_terms<T: Arithmetic>(points: Int, term_at: fn(Int) -> T) ->
 
 // How many differences are multiplied together in each of the determinant's terms.
 pub inline fn degree(dimensions: Int, points: Int) -> Int {
-  if points == dimensions + 2 { points } else { points - 1 }
+  if points == dimensions + round_surplus { points } else { points - 1 }
 }
 
 inline fn offset2<T: Arithmetic, d>(

@@ -4,6 +4,7 @@ part proofs/evident
 
 import ./determinant { column, degree }
 import ./exact { Row, rows_of }
+import ./sizes { line_points, plane_points, sphere_points }
 import ./numbers/error_free { two_product, two_sum }
 import ./numbers/rough { Rough }
 import ./weighing { Weight }
@@ -21,7 +22,7 @@ pub data Tie {
 pub spec fn describes<d, n>(tie: Tie, points: [[F64; d]; n]) -> Bool {
   0 <= tie.flat_axis <= d
     and (tie.flat_axis == d or is_flat(points, tie.flat_axis))
-    and (n < 5
+    and (n != sphere_points
       or not (0 <= tie.off_rectangle < 5)
       or exact.raised(rows_of(points), tie.off_rectangle) == 0)
 }
@@ -34,7 +35,7 @@ pub spec fn is_flat<d, n>(points: [[F64; d]; n], axis: Int) -> Bool {
 pub spec fn rounding_makes_up_no_tie<d, n>(points: [[F64; d]; n], rough: Rough<d, n>) -> Bool {
   opaque
 
-  is_tie = if n == 3 {
+  is_tie = if n == line_points {
     are_products_equal(points)
   } else {
     is_too_coarse_to_miss(points, rough.bound())
@@ -62,25 +63,30 @@ pub inline fn tie<d, n, m, W: Weight>(
   if not rough.is_bounded() { return none }
 
   // A line's evident ties all have equal products.
-  if n == 3 and rough.value != 0.0 { return none }
+  if n == line_points and rough.value != 0.0 { return none }
 
   // Sampled points seldom have a coordinate that's shared or short, so this spares them the rest.
   shared = shared_with_first(points)
-  if n > 3 and shared == 0 and not looks_like_grid(points) { return none }
+  if n != line_points and shared == 0 and not looks_like_grid(points) { return none }
 
   flat = flat_axis_of<d>(shared)
   prove is_first_flat_axis(points, flat)
   proof if flat < d { flat_points_tie(points, flat) }
   if flat < d { return Tie { flat_axis: flat } }
-  if n == 3 {
+  if n == line_points {
     return if are_products_equal(points) { Tie { flat_axis: d } } else { none }
   }
 
   (x, y) = (pattern(points, shared, 0), pattern(points, shared, 1))
   z = pattern(points, shared, d - 1)
   proof shapes_tie(points, x, y, z)
-  shapes = if n == 5 { shapes_allowed[x] & shapes_allowed[y] & shapes_allowed[z] } else { 0 }
-  has_shape = if n == 5 {
+  shapes = if n == sphere_points {
+    shapes_allowed[x] & shapes_allowed[y] & shapes_allowed[z]
+  } else {
+    0
+  }
+
+  has_shape = if n == sphere_points {
     shapes != 0
   } else if d == 2 {
     has_two_values(x) & has_two_values(y)  // They're corners of a rectangle.
@@ -97,7 +103,8 @@ pub inline fn tie<d, n, m, W: Weight>(
 inline fn looks_like_grid<d, n>(points: [[F64; d]; n]) -> Bool {
   is_short = (points[0][0].bits() | points[0][d - 1].bits()) & 0xffff == 0
   x = column(points, 0)
-  is_short or (n == 5 and lanes_where(k => (x[k] == x[(k + 1) & 3]) | (x[k] == x[k ^ 2])) != 0)
+  is_short
+    or (n == sphere_points and lanes_where(k => (x[k] == x[(k + 1) & 3]) | (x[k] == x[k ^ 2])) != 0)
 }
 
 pub inline fn flat_axis<d, n>(points: [[F64; d]; n]) -> Int {
@@ -148,12 +155,12 @@ const pairs_of_4 = [(0, 1), (0, 2), (0, 3), (1, 2), (2, 3), (3, 1)]
 const pairs_of_5 = [(0, 1), (0, 2), (0, 3), (0, 4), (1, 2), (2, 3), (3, 4), (4, 1), (1, 3), (2, 4)]
 
 inline fn pattern<d, n>(points: [[F64; d]; n], shared: Int, axis: Int) -> Pattern {
-  proved require is_shared(points, shared), 0 <= axis < d, n > 3
+  proved require is_shared(points, shared), 0 <= axis < d, n != line_points
 
   claim is_pattern(points, axis, result)
 
   (others, first) = (column(points, axis), shared >> (8 * axis))
-  if n == 4 {
+  if n != sphere_points {
     return (first & 7) | (lanes_where(k => others[k] == others[[1, 2, 0, 0][k]]) & 7) << 3
   }
 

@@ -7,6 +7,12 @@ part exact/cells, exact/minors, exact/order, exact/origin, exact/weights, exact/
 
 import ./weighing { Weight }
 
+// A call has n points in d dimensions, and m weights. These repeat sizes.stet, since a slip that
+// was shared with the code would go unnoticed.
+const nearer_weights = 2
+const round_surplus = 2
+const sphere_points = 5
+
 // A finite float times 2^1074, which is a whole number.
 pub spec fn whole(x: F64) -> Int {
   opaque
@@ -112,7 +118,7 @@ pub spec fn value<d, n>(points: [[F64; d]; n]) -> Int { det(rows_of(points)) }
 pub spec fn value_with<d, n, m, W: Weight>(points: [[F64; d]; n], weights: [W; m]) -> Int {
   if m == 0 {
     value(points)
-  } else if m == 2 {
+  } else if m == nearer_weights {
     power(points[2], points[1], weights[1]) - power(points[2], points[0], weights[0])
   } else {
     det(weighted_rows(points, weights))

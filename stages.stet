@@ -2,6 +2,7 @@
 
 import ./determinant { degree }
 import ./exact
+import ./sizes { line_points, nearer_weights, round_surplus }
 import ./numbers/anchored { Anchored }
 import ./numbers/compensated { Compensated }
 import ./numbers/digits
@@ -53,7 +54,7 @@ pub spec fn floats_give<d, n, m, W: Weight>(
 
   (plain, closer) = (estimate_of(points, weights), Compensated.determinant(points, weights))
   (not plain.is_certain() or has_sign(plain.value, sign))
-    and (n == 3 or m > 0 or anchors_give(sign, points, rough))
+    and (m > 0 or n == line_points or anchors_give(sign, points, rough))
     and (not closer.is_certain(plain) or has_sign(closer.corrected(), sign))
     and (not are_in_range(points, weights) or expansions_give(sign, points, weights))
 }
@@ -96,7 +97,7 @@ pub inline fn settle<d, n, m, W: Weight>(
     result.sign == exact.sign_with(points, weights)
   }
 
-  if n == 3 {
+  if m == nearer_weights or n == line_points {
     // A line or nearer test's rough bound was its estimate's, and it has too few terms to gain by
     // an anchor.
     closer = Compensated.determinant(points, weights)
@@ -115,7 +116,7 @@ pub inline fn settle<d, n, m, W: Weight>(
 
   // Only a circle's or a sphere's estimate can be certain where its rough bound wasn't.
   plain = estimate_of(points, weights).with_result(rough.value, closer.magnitude)
-  stage: Stage = if n == d + 2 and plain.is_certain() { :plain } else { :compensated }
+  stage: Stage = if n == d + round_surplus and plain.is_certain() { :plain } else { :compensated }
   Answer { sign: sign_of(closer.corrected()), stage }
 }
 

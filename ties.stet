@@ -19,6 +19,7 @@ part proofs/agreement, proofs/lead, proofs/sorting, proofs/swaps, proofs/terms
 import ./determinant { no_weights }
 import ./evident { Tie }
 import ./exact { Row, rows_of, sign_of, signed }
+import ./sizes { line_points, plane_points, round_surplus, sphere_points }
 import ./numbers/rough { Rough }
 import ./predicates { Answer, NotFinite, Sign, Stage }
 import ./rounding
@@ -291,7 +292,7 @@ inline fn break_tie<d, n, m, W: Weight>(
   claim succeeds and result != 0
   claim if succeeds and rounding.is_right() { is_broken_by(result, points, numbers, weights) }
 
-  sign = if n == d + 2 and tie.flat_axis == d {
+  sign = if n == d + round_surplus and tie.flat_axis == d {
     // Raising the point that's off a rectangle does nothing, since the others are on a plane.
     raised_term(points, lowest_except(numbers, tie.off_rectangle))
   } else {
@@ -319,10 +320,14 @@ inline fn lower(a: (Int, Int), b: (Int, Int)) -> (Int, Int) {
 
 inline fn lowest_except<n>(numbers: [Int; n], skipped: Int) -> Int {
   claim result
-    == if n == 5 and lowest(numbers) == skipped { second_lowest(numbers) } else { lowest(numbers) }
+    == if n == sphere_points and lowest(numbers) == skipped {
+      second_lowest(numbers)
+    } else {
+      lowest(numbers)
+    }
 
   least = lowest(numbers)
-  if n < 5 { return least }
+  if n != sphere_points { return least }
   next = other(lowest(four_others(numbers, least)), least)
   if least == skipped { next } else { least }
 }
@@ -343,7 +348,7 @@ inline fn negated(sign: Sign, times: Int) -> Sign { sign * (1 - 2 * (times & 1))
 
 // The term that raises one point. Its coefficient is a side test of the others.
 inline fn raised_term<d, n>(points: [[F64; d]; n], raised: Int) -> Sign fails NotFinite {
-  proved require n == d + 2, 0 <= raised < n
+  proved require n == d + round_surplus, 0 <= raised < n
 
   claim if are_finite(points) { succeeds }
   claim if succeeds and rounding.is_right() {
@@ -352,7 +357,7 @@ inline fn raised_term<d, n>(points: [[F64; d]; n], raised: Int) -> Sign fails No
 
   proof raised_is_side(points, raised)
   (a, b, c) = (points[other(0, raised)], points[other(1, raised)], points[other(2, raised)])
-  sign = if n == 4 {
+  sign = if d == 2 {
     exact_sign([a, b, c], no_weights)
   } else {
     exact_sign([a, b, c, points[other(3, raised)]], no_weights)
@@ -376,12 +381,12 @@ inline fn shifted_term<d, n>(points: [[F64; d]; n], numbers: [Int; n], axis: Int
   proof shifted_is_smaller_test(points, numbers, shifted, axis)
   (x, y) = (other(0, axis), other(1, axis))
   (a, b) = (points[other(0, shifted)], points[other(1, shifted)])
-  if n == 3 { return negated(compare(b[x], a[x]), shifted + axis + 1) }
+  if n == line_points { return negated(compare(b[x], a[x]), shifted + axis + 1) }
 
   c = points[other(2, shifted)]
   sign = if d == 2 {
     compare(a[x], b[x]) * compare(a[x], c[x]) * compare(b[x], c[x])
-  } else if n == 4 {
+  } else if n == plane_points {
     exact_sign([[a[x], a[y]], [b[x], b[y]], [c[x], c[y]]], no_weights)
   } else {
     e = points[other(3, shifted)]
@@ -464,7 +469,7 @@ fn first_nonzero_term<d, n, m, W: Weight>(points: [[F64; d]; n], weights: [W; m]
   claim if succeeds and lead_decides(points, m > 0) { result == lead(points, m > 0) }
 
   flat = evident.flat_axis(points)
-  if n == d + 2 and flat == d {
+  if n == d + round_surplus and flat == d {
     raised = first_raised_term(points, is_weighted: m > 0)
     if raised != 0 { return raised }
   }
@@ -486,7 +491,10 @@ fn first_nonzero_term<d, n, m, W: Weight>(points: [[F64; d]; n], weights: [W; m]
     }
 
     var sign = exact_sign(stand_ins, weights)
-    if n == d + 2 and sign == 0 { sign = first_raised_term(stand_ins, is_weighted: m > 0) }
+    if n == d + round_surplus and sign == 0 {
+      sign = first_raised_term(stand_ins, is_weighted: m > 0)
+    }
+
     if sign != 0 { return direction * sign }
   }
 
@@ -500,7 +508,7 @@ fn first_nonzero_term<d, n, m, W: Weight>(points: [[F64; d]; n], weights: [W; m]
 // points. Raising a stand-in only repeats an earlier term, which was zero. The last point is left
 // out, as its coefficient is zero if the rest are.
 simd fn first_raised_term<d, n>(points: [[F64; d]; n], is_weighted: Bool) -> Sign fails NotFinite {
-  proved require n == d + 2
+  proved require n == d + round_surplus
 
   claim if are_finite(points) { succeeds }
   claim if succeeds and rounding.is_right() {

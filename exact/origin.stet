@@ -8,7 +8,11 @@ pub spec fn offset<d, n, m, W: Weight>(points: [[F64; d]; n], weights: [W; m], a
 
   (to, from) = (points[at], points[0])
   (x, y, z) = (gap(to[0], from[0]), gap(to[1], from[1]), gap(to[d - 1], from[d - 1]))
-  found = if n == 5 {
+
+  // Both arms give the same row. A sphere's determinant is too large to multiply out, so its
+  // squares use `product`, as `sphere_from_origin` and the big integers' claims do. Otherwise the
+  // proof takes so long a search that an importing program may not find it.
+  found = if n == sphere_points {
     Row { one: 1, x, y, z, w: -(product(x, x) + product(y, y) + product(z, z)) }
   } else {
     row_at(d, x, y, z)
@@ -42,7 +46,7 @@ pub spec fn gap(to: F64, from: F64) -> Int {
 
 // The determinant that the code works out, which has the first point as its origin.
 pub spec fn value_from_first<d, n, m, W: Weight>(points: [[F64; d]; n], weights: [W; m]) -> Int {
-  if m == 2 {
+  if m == nearer_weights {
     return factored_powers(points) - weight_gap(weights[1], weights[0])
   }
 
@@ -81,7 +85,13 @@ proof fn regrouping_is_ignored(u: Row, v: Row, w: Row, p: Row) {
 
 pub proof fn origin_is_ignored<d, n, m, W: Weight>(points: [[F64; d]; n], weights: [W; m]) {
   require 2 <= d <= 3,
-    if m == 2 { n == 3 } else if m == 0 { d < n <= d + 2 } else { m == n == d + 2 }
+    if m == nearer_weights {
+      n == 3
+    } else if m == 0 {
+      d < n <= d + round_surplus
+    } else {
+      m == n == d + round_surplus
+    }
 
   claim value_from_first(points, weights) == value_with(points, weights)
 
@@ -94,7 +104,7 @@ pub proof fn origin_is_ignored<d, n, m, W: Weight>(points: [[F64; d]; n], weight
 }
 
 proof fn origin_of_unweighted<d, n, m, W: Weight>(points: [[F64; d]; n], weights: [W; m]) {
-  require 2 <= d <= 3, d < n <= d + 2, m == 0
+  require 2 <= d <= 3, d < n <= d + round_surplus, m == 0
 
   claim value_from_first(points, weights) == value(points)
 

@@ -33,7 +33,7 @@ spec fn raise<m, W: Weight>(rows: [Row], weights: [W; m], at: Int) -> Int {
 }
 
 proof fn weights_undo_raises<d, n, m, W: Weight>(points: [[F64; d]; n], weights: [W; m]) {
-  require 2 <= d <= 3, n == d + 2, m == n
+  require 2 <= d <= 3, n == d + round_surplus, m == n
 
   claim value_with(points, weights) == value(points) - raises(rows_of(points), weights)
 
@@ -166,7 +166,7 @@ proof fn weighted_sphere_moves(
 }
 
 proof fn origin_of_weighted<d, n, m, W: Weight>(points: [[F64; d]; n], weights: [W; m]) {
-  require 2 <= d <= 3, n == d + 2, m == n
+  require 2 <= d <= 3, n == d + round_surplus, m == n
 
   claim value_from_first(points, weights) == det(weighted_rows(points, weights))
 
@@ -198,7 +198,7 @@ pub proof fn equal_weights_cancel<d, n, m, W: Weight>(
   weights: [W; m],
   empty: [F64; 0],
 ) {
-  require 2 <= d <= 3, n == d + 2, m == n, every i in 0..m { weights[i] == weights[0] }
+  require 2 <= d <= 3, n == d + round_surplus, m == n, every i in 0..m { weights[i] == weights[0] }
 
   claim value_with(points, weights) == value(points)
 
@@ -216,7 +216,7 @@ pub proof fn copy_goes_by_weight<d, n, m, W: Weight>(
   weights: [W; m],
   corner: Int,
 ) {
-  require 2 <= d <= 3, n == d + 2, m == n, 0 <= corner < n - 1
+  require 2 <= d <= 3, n == d + round_surplus, m == n, 0 <= corner < n - 1
   require row(points[corner]) == row(points[n - 1]),
     weights[corner].is_finite(),
     weights[m - 1].is_finite()

@@ -10,6 +10,7 @@
 // leaving out their products is under 2^12·u² times the determinant's magnitude.
 
 import ../determinant { degree }
+import ../sizes { plane_points, sphere_points }
 import ./error_free { two_sum }
 import ./estimate { Estimate, roundoff }
 import ./rough { Rough }
@@ -28,7 +29,7 @@ pub inline fn Anchored.determinant<d, n>(points: [[F64; d]; n], rough: Rough<d, 
     (a, b, c) = determinant.others(k)
     (factor, minor) = if d == 2 {
       (sum_of_2(x.get(k), x.get(k), y.get(k), y.get(k)), area(x, y, b, a))
-    } else if n == 4 {
+    } else if n == plane_points {
       (z.get(k), area(x, y, a, b))
     } else {
       lift = sum_of_3(x.get(k), x.get(k), y.get(k), y.get(k), z.get(k), z.get(k))
@@ -43,7 +44,9 @@ pub inline fn Anchored.determinant<d, n>(points: [[F64; d]; n], rough: Rough<d, 
   }
 
   first = terms.get(0).plus(terms.get(1).negated())
-  first.plus(if n == 4 { terms.get(2) } else { terms.get(2).plus(terms.get(3).negated()) })
+  first.plus(
+    if n == sphere_points { terms.get(2).plus(terms.get(3).negated()) } else { terms.get(2) }
+  )
 }
 
 pub inline fn Anchored.corrected(self) -> F64 { @value + @correction }

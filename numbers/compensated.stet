@@ -3,6 +3,7 @@
 // or branches, so it's many times faster than expansions.
 
 import ../determinant { Arithmetic }
+import ../sizes { line_points, nearer_weights }
 import ./error_free { two_product, two_sum }
 import ./estimate { Estimate, roundoff }
 import ../weighing { Weight }
@@ -21,7 +22,7 @@ pub inline fn Compensated.determinant<d, n, m, W: Weight>(
   points: [[F64; d]; n],
   weights: [W; m],
 ) -> Compensated {
-  if n == 3 {
+  if m == nearer_weights or n == line_points {
     return determinant.of(points, Compensated.difference, weights)
   }
 

@@ -8,6 +8,7 @@
 // or after a carry, and no column adds up more than 24 products of those, so it's under 2^49.
 
 import ../determinant
+import ../sizes { line_points, nearer_weights, sphere_points }
 import ./error_free { two_sum }
 import ../weighing { Weight }
 
@@ -57,14 +58,14 @@ pub simd fn determinant_sign<d, n, m, W: Weight>(points: [[F64; d]; n], weights:
   heavier = weight_differences(weights, scale, edit left_over)
   if (left_over[0] + left_over[1]) + (left_over[2] + left_over[3]) != 0.0 { return none }
 
-  if m == 2 { return nearer<d>(x, y, z, heavier) }
+  if m == nearer_weights { return nearer<d>(x, y, z, heavier) }
 
   // Each lane has a point's last column, times the determinant of the others without it.
-  if n == 3 {
+  if n == line_points {
     return sign_of_sum(product(x, picked(y, [1, 0, 0, 0])), [1.0, -1.0, 0.0, 0.0])
   }
 
-  if n == 5 { return sphere<m>(x, y, z, heavier) }
+  if n == sphere_points { return sphere<m>(x, y, z, heavier) }
   areas = area(x, y, [1, 2, 0, 0], [2, 0, 1, 0])
   if d == 3 { return sign_of_sum(product(z, areas), [1.0, 1.0, 1.0, 0.0]) }
   lifts = lifted<m>(sum(product(x, x), product(y, y)), heavier)
@@ -127,7 +128,7 @@ inline fn weight_differences<m, W: Weight>(
   if m == 0 { return digits }
 
   // A nearer test's place has no weight, so its lanes get zero.
-  others = if m == 2 {
+  others = if m == nearer_weights {
     [weights[1], weights[0], weights[0], weights[0]]
   } else {
     determinant.weight_column(weights)
@@ -151,7 +152,8 @@ inline fn weight_differences<m, W: Weight>(
     (high[k], low[k]) = (rounded * scale * scale * down_four, error * scale * scale * down_four)
 
     // Only a nearer test's range is so wide that a weight can be scaled down to nothing.
-    if m == 2 and ((high[k] == 0.0 and rounded != 0.0) or (low[k] == 0.0 and error != 0.0)) {
+    if m == nearer_weights
+        and ((high[k] == 0.0 and rounded != 0.0) or (low[k] == 0.0 and error != 0.0)) {
       left_over[k] += 1.0
     }
   }

@@ -5,6 +5,7 @@
 // Like a magnitude, it's an infinity or a NaN if anything overflows, or a coordinate isn't finite.
 
 import ../determinant { degree }
+import ../sizes { round_surplus, sphere_points }
 import ../predicates { Sign }
 import ../stages { are_finite_with, big_integer_sign }
 import ./estimate { Estimate, roundoff }
@@ -18,7 +19,7 @@ pub inline fn Rough.of<d, n, m, W: Weight>(points: [[F64; d]; n], weights: [W; m
   tested claim if result.is_certain() { result.sign() == big_integer_sign(points, weights) }
 
   plain = determinant.of(points, (a, b) => Estimate.difference(a, b, degree(d, n)), weights)
-  limit = if n <= d + 1 {
+  limit = if n != d + round_surplus {
     // A side or nearer test's own bound is cheap, and a looser one costs more in misses.
     plain.error_bound()
   } else if d == 2 {
@@ -35,14 +36,14 @@ pub spec fn Rough.is_of<d, n, m, W: Weight>(self, points: [[F64; d]; n], weights
 }
 
 pub inline fn Rough.bound(self) -> F64 {
-  if n == 5 { @limit.sqrt() } else { @limit }
+  if n == sphere_points { @limit.sqrt() } else { @limit }
 }
 
 pub inline fn Rough.is_bounded(self) -> Bool { @limit <= F64.max_value() }
 
 // Whether the exact result is sure to have the sign of `value`, which then isn't zero.
 pub inline fn Rough.is_certain(self) -> Bool {
-  (if n == 5 { @value * @value } else { @value.abs() }) > @limit
+  (if n == sphere_points { @value * @value } else { @value.abs() }) > @limit
 }
 
 // The sign of a value that's certain. This doesn't branch, since it's as hard to predict as a coin.

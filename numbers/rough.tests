@@ -1,4 +1,5 @@
 import random { Rng }
+import ../sizes { round_surplus }
 import ../tests/calls { Call, Given, with_weights, without_weights }
 import ../tests/kinds { Kind, Rule, check_rule }
 import ../tests/samples { Shape }
@@ -9,7 +10,7 @@ fn check_bound<d, n, m, W: Given>(call: Call<d, n, m, W>) {
     expect rough.value == plain.value and rough.bound() >= plain.error_bound()
 
     // A bound of its own has to overflow first, with room for the two to round differently.
-    if n == d + 2 { expect (1.5 * plain.magnitude).is_finite() }
+    if n == d + round_surplus { expect (1.5 * plain.magnitude).is_finite() }
   }
 }
 

@@ -16,7 +16,7 @@ pub proof fn copies_are_ranked<d, n, m, W: Weight>(
   weights: [W; m],
   corner: Int,
 ) {
-  require n == d + 2,
+  require n == d + round_surplus,
     m == 0 or m == n,
     are_finite_with(points, weights),
     are_distinct(numbers),
@@ -39,7 +39,9 @@ pub proof fn copies_are_ranked<d, n, m, W: Weight>(
 }
 
 pub proof fn inside_cell_is_inside<d, n>(points: [[F64; d]; n]) {
-  require n == d + 2, are_finite(points), every i in 0..n - 1 { points[i] != points[n - 1] }
+  require n == d + round_surplus,
+    are_finite(points),
+    every i in 0..n - 1 { points[i] != points[n - 1] }
 
   spec rows = rows_of(points)
   spec turn = sign_of(exact.side(rows))

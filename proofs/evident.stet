@@ -31,7 +31,7 @@ spec fn same<d, n>(points: [[F64; d]; n], axis: Int, i: Int, j: Int) -> Int {
 spec fn has_bit(bits: u16, at: Int) -> Bool { 0 <= at < 16 and (bits >> at) & 1 == 1 }
 
 spec fn is_pattern<d, n>(points: [[F64; d]; n], axis: Int, equal: Int) -> Bool {
-  if n == 4 {
+  if n != sphere_points {
     equal
       == same(points, axis, 0, 1)
         + 2 * same(points, axis, 0, 2)
@@ -76,7 +76,7 @@ spec fn is_true_of(rows: [Row], axis: Int, equal: Pattern) -> Bool {
 }
 
 proof fn pattern_is_true<d, n>(points: [[F64; d]; n], axis: Int, equal: Pattern) {
-  require n > 3, 0 <= axis < d, is_pattern(points, axis, equal)
+  require n != line_points, 0 <= axis < d, is_pattern(points, axis, equal)
 
   claim is_true_of(rows_of(points), axis, equal)
 
@@ -196,15 +196,18 @@ proof fn two_lines_are_true(rows: [Row], first: Int, second: Int, x: Pattern, y:
 
 // Points whose patterns allow one of the shapes do tie.
 proof fn shapes_tie<d, n>(points: [[F64; d]; n], x: Pattern, y: Pattern, z: Pattern) {
-  require n > 3, is_pattern(points, 0, x), is_pattern(points, 1, y), is_pattern(points, d - 1, z)
+  require n != line_points,
+    is_pattern(points, 0, x),
+    is_pattern(points, 1, y),
+    is_pattern(points, d - 1, z)
 
   spec shapes = shapes_allowed[x] & shapes_allowed[y] & shapes_allowed[z]
   spec off = (shapes | box).trailing_zeros() / 3
-  claim if n == 5 and shapes != 0 { exact.value(points) == 0 }
-  claim if n == 5 and off < 5 { exact.raised(rows_of(points), off) == 0 }
+  claim if n == sphere_points and shapes != 0 { exact.value(points) == 0 }
+  claim if n == sphere_points and off < 5 { exact.raised(rows_of(points), off) == 0 }
   claim if d == 2 and has_two_values(x) and has_two_values(y) { exact.value(points) == 0 }
   claim if d == 3
-      and n == 4
+      and n == plane_points
       and (has_two_values(x & y) or has_two_values(x & z) or has_two_values(y & z)) {
     exact.value(points) == 0
   }
@@ -215,7 +218,7 @@ proof fn shapes_tie<d, n>(points: [[F64; d]; n], x: Pattern, y: Pattern, z: Patt
   pattern_is_true(points, 0, x)
   pattern_is_true(points, 1, y)
   pattern_is_true(points, d - 1, z)
-  if n == 5 {
+  if n == sphere_points {
     five_in_shape(rows, x, y, z)
   } else if d == 3 {
     // The lines may run along any axis.

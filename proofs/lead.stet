@@ -8,7 +8,7 @@ spec fn lead<d, n>(points: [[F64; d]; n], is_weighted: Bool) -> Int {
   opaque
 
   flat = evident.flat_axis(points)
-  if n == d + 2 and flat == d {
+  if n == d + round_surplus and flat == d {
     first_raise(rows_of(points), 0, raises_tried(points, is_weighted))
   } else if is_weighted {
     0
@@ -78,7 +78,7 @@ proof fn leveling_keeps_shift<d, n>(points: [[F64; d]; n], axis: Int, level: F64
   claim are_finite(moved), may_shift(moved, axis)
   claim shift_sign(rows_of(moved), 0, 1, axis) == shift_sign(rows_of(points), 0, 1, axis)
 
-  if n == 5 {
+  if n == sphere_points {
     shifted_is_circle(points, 0, 0, axis)
     shifted_is_circle(moved, 0, 0, axis)
   } else {
@@ -99,7 +99,7 @@ proof fn others_are_not_flat<d, n>(points: [[F64; d]; n], axis: Int) {
       level = exact.whole(points[0][k])
       evident.flat_rows(points, k)
       exact.flat_is_zero(shifted, k, level)
-      if n == 5 {
+      if n == sphere_points {
         exact.flat_is_zero(shifted.with_item_at(1, exact.lift(5)), k, level)
       }
     }
@@ -130,7 +130,7 @@ proof fn stand_ins_lead<d, n>(
   require stands_in(points, stand_ins, direction, axis),
     shift_sign(rows_of(points), 0, 1, axis) != 0
 
-  spec sign = if n == d + 2 and exact.sign(stand_ins) == 0 {
+  spec sign = if n == d + round_surplus and exact.sign(stand_ins) == 0 {
     first_raise(rows_of(stand_ins), 0, raises_tried(stand_ins, false))
   } else {
     exact.sign(stand_ins)
@@ -139,7 +139,7 @@ proof fn stand_ins_lead<d, n>(
   claim direction * sign == shift_sign(rows_of(points), 0, 1, axis)
 
   (rows, moved, level) = (rows_of(points), exact.row(stand_ins[0]), exact.whole(points[0][axis]))
-  if n == d + 2 { evident.flat_rows(points, axis) }
+  if n == d + round_surplus { evident.flat_rows(points, axis) }
   prove rows_of(stand_ins) == rows.with_item_at(0, moved)
   exact.floats_compare(stand_ins[0][axis], points[n - 1][axis])
   step = moved.along(axis) - rows[n - 1].along(axis)
@@ -169,10 +169,10 @@ proof fn quick_term_leads<d, n>(
   sign: Int,
   is_weighted: Bool,
 ) {
-  require not is_weighted or (n == d + 2 and tie.flat_axis == d)
+  require not is_weighted or (n == d + round_surplus and tie.flat_axis == d)
   require are_finite(points), are_distinct(numbers), evident.describes(tie, points), sign != 0
   require sign
-    == if n == d + 2 and tie.flat_axis == d {
+    == if n == d + round_surplus and tie.flat_axis == d {
       sign_of(exact.raised(rows_of(points), lowest_except(numbers, tie.off_rectangle)))
     } else {
       shift_sign(
@@ -185,7 +185,7 @@ proof fn quick_term_leads<d, n>(
 
   claim leading_sign(points, numbers, is_weighted) == sign
 
-  if n == d + 2 and tie.flat_axis == d {
+  if n == d + round_surplus and tie.flat_axis == d {
     raise_leads(points, numbers, lowest_except(numbers, tie.off_rectangle), is_weighted)
   } else {
     shift_leads(points, numbers, if tie.flat_axis == d { 0 } else { tie.flat_axis })
@@ -199,7 +199,7 @@ pub proof fn raise_leads<d, n>(
   at: Int,
   is_weighted: Bool,
 ) {
-  require n == d + 2, are_finite(points), are_distinct(numbers), 0 <= at < n
+  require n == d + round_surplus, are_finite(points), are_distinct(numbers), 0 <= at < n
   require exact.raised(rows_of(points), at) != 0
   require every i in 0..n {
     numbers[i] >= numbers[at] or exact.raised(rows_of(points), i) == 0
@@ -247,7 +247,7 @@ proof fn shift_leads<d, n>(points: [[F64; d]; n], numbers: [Int; n], axis: Int) 
   (rows, unit) = (rows_of(sorted), exact.unit(axis))
   lowest_ranks(numbers)
   sorting_keeps_row(points, numbers, first, unit)
-  if n == 5 {
+  if n == sphere_points {
     sorting_keeps_rows(points, numbers, first, unit, second, exact.lift(5))
   }
 
@@ -257,6 +257,6 @@ proof fn shift_leads<d, n>(points: [[F64; d]; n], numbers: [Int; n], axis: Int) 
   flat = evident.flat_axis(sorted)
   others_are_not_flat(sorted, axis)
   if evident.is_flat(points, axis) { sorting_keeps_flat(points, numbers, axis) }
-  prove flat == axis or (flat == d and n == d + 1 and axis == 0)
+  prove flat == axis or (flat == d and n != d + round_surplus and axis == 0)
   prove lead(sorted, false) == shift_sign(rows, 0, 1, axis)
 }

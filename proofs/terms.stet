@@ -4,7 +4,7 @@ part of ties
 
 // The position of the second lowest of five numbers.
 spec fn second_lowest<n>(numbers: [Int; n]) -> Int {
-  if n < 5 {
+  if n != sphere_points {
     0
   } else {
     exact.other(lowest(four_others(numbers, lowest(numbers))), lowest(numbers))
@@ -13,7 +13,7 @@ spec fn second_lowest<n>(numbers: [Int; n]) -> Int {
 
 // No term that comes before the lowest-numbered point's shift along this axis can matter.
 spec fn may_shift<d, n>(points: [[F64; d]; n], axis: Int) -> Bool {
-  evident.is_flat(points, axis) or (n == d + 1 and axis == 0)
+  evident.is_flat(points, axis) or (n != d + round_surplus and axis == 0)
 }
 
 // The sign from shifting the first point, or else for a sphere, from raising the second as well.
@@ -31,12 +31,12 @@ spec fn circle_sign(rows: [Row], at: Int) -> Int {
 }
 
 proof fn raised_is_side<d, n>(points: [[F64; d]; n], at: Int) {
-  require n == d + 2, 0 <= at < n
+  require n == d + round_surplus, 0 <= at < n
 
   spec (a, b, c) = (points[other(0, at)], points[other(1, at)], points[other(2, at)])
   spec found = exact.raised(rows_of(points), at)
-  claim if n == 4 { found == signed(exact.value([a, b, c]), at + n) }
-  claim if n == 5 {
+  claim if d == 2 { found == signed(exact.value([a, b, c]), at + n) }
+  claim if n == sphere_points {
     found == signed(exact.value([a, b, c, points[other(3, at)]]), at + n)
   }
 
@@ -61,13 +61,13 @@ proof fn shifted_is_smaller_test<d, n>(
   spec found = shift_sign(rows_of(points), at, second_lowest(numbers), axis)
   spec x = other(0, axis)
   spec (a, b) = (points[other(0, at)], points[other(1, at)])
-  claim if n == 3 { found == signed(compare(b[x], a[x]), at + axis + 1) }
-  claim if n == 4 and d == 2 {
+  claim if n == line_points { found == signed(compare(b[x], a[x]), at + axis + 1) }
+  claim if d == 2 and n == d + round_surplus {
     c = points[other(2, at)]
     found == signed(compare(a[x], b[x]) * compare(a[x], c[x]) * compare(b[x], c[x]), at + axis + 1)
   }
 
-  claim if n == 4 and d == 3 {
+  claim if d == 3 and n == plane_points {
     c = points[other(2, at)]
     found == signed(
       exact.sign([seen_along(a, axis), seen_along(b, axis), seen_along(c, axis)]),
@@ -75,7 +75,7 @@ proof fn shifted_is_smaller_test<d, n>(
     )
   }
 
-  claim if n == 5 and at == lowest(numbers) {
+  claim if n == sphere_points and at == lowest(numbers) {
     found == signed(
       circle_sign(rows_of(four_seen(points, at, axis)), lowest(four_others(numbers, at))),
       at + axis + 1,
@@ -85,10 +85,10 @@ proof fn shifted_is_smaller_test<d, n>(
   rows = rows_of(points)
   exact.moved_last(rows, at, exact.unit(axis))
   (p, q) = (exact.row(a), exact.row(b))
-  if n == 3 {
+  if n == line_points {
     exact.shifted_line(p, q, axis)
     exact.floats_compare(b[x], a[x])
-  } else if n == 4 {
+  } else if n != sphere_points {
     c = points[other(2, at)]
     r = exact.row(c)
     prove rows.without(at) + [exact.unit(axis)] == [p, q, r, exact.unit(axis)]
@@ -120,7 +120,7 @@ proof fn seen_line<d>(a: [F64; d], b: [F64; d], c: [F64; d], axis: Int) {
 }
 
 spec fn four_seen<d, n>(points: [[F64; d]; n], at: Int, axis: Int) -> [[F64; 2]; 4] {
-  require n == 5, d == 3, 0 <= at < 5, 0 <= axis < 3
+  require n == sphere_points, d == 3, 0 <= at < 5, 0 <= axis < 3
 
   [
     seen_along(points[other(0, at)], axis),
@@ -137,7 +137,7 @@ proof fn seen_row<d>(point: [F64; d], axis: Int, level: Int) {
 }
 
 proof fn shifted_is_circle<d, n>(points: [[F64; d]; n], at: Int, next: Int, axis: Int) {
-  require n == 5, d == 3, 0 <= at < 5, 0 <= next < 4, evident.is_flat(points, axis)
+  require n == sphere_points, d == 3, 0 <= at < 5, 0 <= next < 4, evident.is_flat(points, axis)
 
   spec (rows, seen) = (rows_of(points), rows_of(four_seen(points, at, axis)))
   claim shift_sign(rows, at, other(next, at), axis)

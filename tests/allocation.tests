@@ -1,9 +1,10 @@
 // A call allocates only where README.md says that it may.
 
 import big { Integer }
-import predicates { Answer, Point2, Point3 }
 import random { Rng }
 import sim
+import ../sizes { nearer_weights }
+import ../predicates { Answer, Point2, Point3 }
 import ./calls { Call, Given, broken, with_radii, with_weights, without_weights }
 import ./kinds { Kind, Rule, check_rule }
 import ./model { whole }
@@ -123,7 +124,7 @@ test "a call on a grid allocates only where it may, in any units and at any orig
 
 // A nearer test's points are on a circle or a sphere, and its place is often their center.
 fn draw<d, n, m>(edit rng: Rng, shape: Shape) -> [[F64; d]; n] {
-  if m != 2 { return samples.draw(edit rng, shape) }
+  if m != nearer_weights { return samples.draw(edit rng, shape) }
   round = samples.draw<d, d + 2>(edit rng, shape)
   array_of(i => if i < 2 { round[i] } else { [0.0; d] })
 }

@@ -1,6 +1,7 @@
 // Lets one generic test cover all of the package's functions.
 
 import ../determinant { degree }
+import ../sizes { line_points, nearer_weights, plane_points }
 import ../numbers/estimate { Estimate }
 import ../numbers/expansion
 import ../predicates {
@@ -124,11 +125,11 @@ pub fn ask<d, n, m>(
 fn ask_optionally<d, n, m>(points: [[F64; d]; n], numbers: [Int; n]?, given: [F64; m]?) -> Answer {
   if d == 2 {
     flat = in_plane(points)
-    if m == 2 {
+    if m == nearer_weights {
       return nearer_in_plane(flat[0], flat[1], flat[2], resized(numbers), resized(given))
     }
 
-    if n == 3 {
+    if n == line_points {
       return side_of_line(flat[0], flat[1], flat[2], resized(numbers))
     }
 
@@ -136,11 +137,11 @@ fn ask_optionally<d, n, m>(points: [[F64; d]; n], numbers: [Int; n]?, given: [F6
   }
 
   solid = in_space(points)
-  if m == 2 {
+  if m == nearer_weights {
     return nearer_in_space(solid[0], solid[1], solid[2], resized(numbers), resized(given))
   }
 
-  if n == 4 {
+  if n == plane_points {
     return side_of_plane(solid[0], solid[1], solid[2], solid[3], resized(numbers))
   }
 
@@ -155,7 +156,7 @@ pub fn ask_with_radii<d, n, m>(
 ) -> Answer {
   if d == 2 {
     p = in_plane(points)
-    if m == 2 {
+    if m == nearer_weights {
       return nearer_in_plane_with_radii(p[0], p[1], p[2], [radii[0], radii[1]], resized(numbers))
     }
 
@@ -163,7 +164,7 @@ pub fn ask_with_radii<d, n, m>(
   }
 
   p = in_space(points)
-  if m == 2 {
+  if m == nearer_weights {
     return nearer_in_space_with_radii(p[0], p[1], p[2], [radii[0], radii[1]], resized(numbers))
   }
 

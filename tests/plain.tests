@@ -17,7 +17,7 @@ pub fn decide<d, n, m, W: Weight>(
   weights: [W; m],
 ) -> Answer {
   is_equal = weights.all(weight => weight.float() - weights[0].float() == 0.0)
-  if m == 2 {
+  if m == 2 {  // This is a nearer test.
     exact = if is_equal { settle(points, [0.0; 2]) } else { settle(points, weights) }
     if exact.sign == 0 and numbers is some(given) and given[0] != given[1] {
       return Answer { sign: if given[0] > given[1] { 1 } else { -1 }, stage: :tie_break }

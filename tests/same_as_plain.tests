@@ -3,6 +3,7 @@
 import random { Rng }
 import ../bench/clouds { Cloud }
 import ../bench/mesher { Mesh }
+import ../sizes { round_surplus }
 import ./calls { Call, Given, with_weights, without_weights }
 import ./kinds { Kind, Rule, check_rule }
 import ./samples { Shape, array_of }
@@ -56,7 +57,7 @@ fn check_calls<d, n>(points: [[F64; d]], calls: [[u32; n]], weights: [F64] = [])
       (array_of<n, [F64; d]>(i => points[call[i]]), array_of<n, Int>(i => Int(call[i])))
     if weights.is_empty() {
       check_same(without_weights(picked), numbers)
-    } else if n == d + 2 {
+    } else if n == d + round_surplus {
       check_same(with_weights(picked, array_of<n, F64>(i => weights[call[i]])), numbers)
     }
   }

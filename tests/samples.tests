@@ -1,6 +1,8 @@
 // Points that are hard to judge. Random ones almost never are, so these are built on purpose.
 
 import random { Rng }
+import ../determinant { degree }
+import ../sizes { nearer_weights, round_surplus }
 import ./calls { Call, Given }
 
 pub type Shape =
@@ -21,7 +23,7 @@ pub fn draw<d, n>(edit rng: Rng, shape: Shape) -> [[F64; d]; n] {
     :scattered => fill(edit points, () => signed(edit rng))
     :grid => fill(edit points, () => F64(rng.between(-1, 1)))
     :lattice => on_lattice(edit points, edit rng)
-    :rounded => if n == d + 1 {
+    :rounded => if n != d + round_surplus {
       near_flat(edit points, edit rng)
     } else {
       near_round(edit points, edit rng)
@@ -33,7 +35,7 @@ pub fn draw<d, n>(edit rng: Rng, shape: Shape) -> [[F64; d]; n] {
       x = x.nextafter(signed(edit rng).sign() * F64.infinity())
     }
     :mirrored => mirror(edit points, edit rng)
-    :whole => if n == d + 1 {
+    :whole => if n != d + round_surplus {
       whole_flat(edit points, edit rng)
     } else {
       whole_round(edit points, edit rng)
@@ -54,8 +56,7 @@ pub fn draw_at_any_scale<d, n>(edit rng: Rng, shape: Shape) -> [[F64; d]; n] {
   points = draw<d, n>(edit rng, shape)
   if shape == :extreme or rng.chance(0.3) { return points }
 
-  degree = if n == d + 1 { d } else { n }
-  var shifts = [rng.between(-1120, 1050) / degree; d]
+  var shifts = [rng.between(-1120, 1050) / degree(d, n); d]
   if rng.chance(0.3) { shifts = array_of(_ => rng.between(-1070, 1000)) }
   largest = F64.max_value()
   array_of(i => array_of(axis => points[i][axis].ldexp(shifts[axis]).clamp(-largest, largest)))
@@ -131,7 +132,7 @@ fn near_round<d, n>(edit points: [[F64; d]; n], edit rng: Rng) {
 fn tie<d, n>(edit points: [[F64; d]; n], edit rng: Rng) {
   spread = rng.below(90)
   fill(edit points, () => signed(edit rng).ldexp(-rng.between(0, spread)))
-  if n == d + 1 {
+  if n != d + round_surplus {
     axis = rng.below(d)
     for edit point in points { point[axis] = point[(axis + 1) % d] }
   } else {
@@ -197,7 +198,7 @@ type WeightMix =
 
 // A sample at any scale, with weights or radii that are hard to judge it with.
 pub fn draw_call<d, n, m, W: Given>(edit rng: Rng, shape: Shape) -> Call<d, n, m, W> {
-  points = if m == 2 {
+  points = if m == nearer_weights {
     draw_for_nearer<d, n>(edit rng, shape)
   } else {
     draw_at_any_scale<d, n>(edit rng, shape)

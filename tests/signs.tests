@@ -1,7 +1,8 @@
 // The rules for a call without numbers, on hard samples.
 
-import predicates { NotFinite }
 import random { Rng }
+import ../sizes { round_surplus }
+import ../predicates { NotFinite }
 import ./calls { Call, Given, ask }
 import ./kinds { Kind, Rule, check_rule, unweighted }
 import ./samples { Shape, array_of }
@@ -25,7 +26,7 @@ type BuiltTieIsZero {}
 BuiltTieIsZero is Rule {
   fn check<d, n, m, W: Given>(self, edit rng: Rng) {
     // Mirror images are on one circle or sphere, but seldom on a line or a plane.
-    shapes: List<Shape> = if n == d + 2 { [:whole, :mirrored] } else { [:whole] }
+    shapes: List<Shape> = if n == d + round_surplus { [:whole, :mirrored] } else { [:whole] }
     for shape in shapes {
       for _ in 0..50 {
         points = samples.draw<d, n>(edit rng, shape)
