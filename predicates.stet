@@ -9,8 +9,8 @@
 //
 // The circle, sphere and nearer tests also take `weights`, with one for each point. A point's
 // squared length then counts as less by its weight. With unequal weights, a point can be inside a
-// triangle and outside its circle, and so be left out of the mesh. For balls, each of those tests
-// has a form that takes `radii` instead. A radius may be zero, and its sign is ignored.
+// triangle and outside its circle, and so be left out of the mesh. Each of those tests also has a
+// form that takes `radii` instead. A radius may be zero, and its sign is ignored.
 //
 // The only recursion that the claims let off is in the library that multiplies big integers.
 
@@ -21,7 +21,7 @@ import ./numbers/rough { Rough }
 import ./rounding
 import ./stages { are_alike, are_finite, are_finite_with, is_first_bad }
 import ./ties { has_right_sign, is_answer, is_exact, is_nearer_answer, is_right_answer }
-import ./weighing { sizes_of }
+import ./weighing { without_signs }
 
 // The coordinates x and y.
 pub type Point2 = [F64; 2]
@@ -248,7 +248,7 @@ pub inline fn in_circle_with_radii(
   numbers: [Int; 4]? = none,
 ) -> Answer fails NotFinite {
   spec points = [a, b, c, d]
-  spec given = sizes_of(radii)
+  spec given = without_signs(radii)
   claim succeeds == are_finite_with(points, radii)
   claim if fails NotFinite { position } { is_first_bad(points, position, radii) }
   claim if succeeds and are_alike(given) { is_right_answer(points, numbers, result, no_weights) }
@@ -256,8 +256,8 @@ pub inline fn in_circle_with_radii(
   claim never panics except ["deep recursion"]
   claim terminates
 
-  sizes = sizes_of(radii)
-  if are_alike(sizes) {
+  unsigned = without_signs(radii)
+  if are_alike(unsigned) {
     // Calling `in_circle` for this would make the code too large for the prover to look inside.
     proof rounding.applies_to(points, no_weights)
     rough = Rough.of([a, b, c, d], no_weights)
@@ -266,10 +266,10 @@ pub inline fn in_circle_with_radii(
   }
 
   // What's supposed of all points holds of these.
-  proof rounding.applies_to(points, sizes)
-  rough = Rough.of([a, b, c, d], sizes)
+  proof rounding.applies_to(points, unsigned)
+  rough = Rough.of([a, b, c, d], unsigned)
   if rough.is_certain() { return plain(rough.sign()) }
-  ties.decide([a, b, c, d], numbers, rough, sizes)
+  ties.decide([a, b, c, d], numbers, rough, unsigned)
 }
 
 // The same as `in_sphere`, where each point's weight is exactly its radius squared.
@@ -283,7 +283,7 @@ pub inline fn in_sphere_with_radii(
   numbers: [Int; 5]? = none,
 ) -> Answer fails NotFinite {
   spec points = [a, b, c, d, e]
-  spec given = sizes_of(radii)
+  spec given = without_signs(radii)
   claim succeeds == are_finite_with(points, radii)
   claim if fails NotFinite { position } { is_first_bad(points, position, radii) }
   claim if succeeds and are_alike(given) { is_right_answer(points, numbers, result, no_weights) }
@@ -291,8 +291,8 @@ pub inline fn in_sphere_with_radii(
   claim never panics except ["deep recursion"]
   claim terminates
 
-  sizes = sizes_of(radii)
-  if are_alike(sizes) {
+  unsigned = without_signs(radii)
+  if are_alike(unsigned) {
     proof rounding.applies_to(points, no_weights)
     rough = Rough.of([a, b, c, d, e], no_weights)
     if rough.is_certain() { return plain(rough.sign()) }
@@ -300,10 +300,10 @@ pub inline fn in_sphere_with_radii(
   }
 
   // What's supposed of all points holds of these.
-  proof rounding.applies_to(points, sizes)
-  rough = Rough.of([a, b, c, d, e], sizes)
+  proof rounding.applies_to(points, unsigned)
+  rough = Rough.of([a, b, c, d, e], unsigned)
   if rough.is_certain() { return plain(rough.sign()) }
-  ties.decide([a, b, c, d, e], numbers, rough, sizes)
+  ties.decide([a, b, c, d, e], numbers, rough, unsigned)
 }
 
 // The same as `nearer_in_plane`, where a's and b's weights are exactly their radii squared.
@@ -315,7 +315,7 @@ pub inline fn nearer_in_plane_with_radii(
   numbers: [Int; 2]? = none,
 ) -> Answer fails NotFinite {
   spec points = [a, b, q]
-  spec given = sizes_of(radii)
+  spec given = without_signs(radii)
   claim succeeds == are_finite_with(points, radii)
   claim if fails NotFinite { position } { is_first_bad(points, position, radii) }
   claim if succeeds and are_alike(given) { is_nearer_answer(points, numbers, result, [0.0; 2]) }
@@ -323,14 +323,14 @@ pub inline fn nearer_in_plane_with_radii(
   claim never panics except ["deep recursion"]
   claim terminates
 
-  sizes = sizes_of(radii)
-  rough = Rough.of([a, b, q], sizes)
+  unsigned = without_signs(radii)
+  rough = Rough.of([a, b, q], unsigned)
   if rough.is_certain() { return plain(rough.sign()) }
 
   // Equal radii have canceled so far, unless their sum overflowed. Asking any sooner would be a
   // branch that's hard to predict.
-  if are_alike(sizes) { return nearer_in_plane(a, b, q, numbers) }
-  ties.decide_nearer([a, b, q], numbers, rough, sizes)
+  if are_alike(unsigned) { return nearer_in_plane(a, b, q, numbers) }
+  ties.decide_nearer([a, b, q], numbers, rough, unsigned)
 }
 
 // The same as `nearer_in_space`, where a's and b's weights are exactly their radii squared.
@@ -342,7 +342,7 @@ pub inline fn nearer_in_space_with_radii(
   numbers: [Int; 2]? = none,
 ) -> Answer fails NotFinite {
   spec points = [a, b, q]
-  spec given = sizes_of(radii)
+  spec given = without_signs(radii)
   claim succeeds == are_finite_with(points, radii)
   claim if fails NotFinite { position } { is_first_bad(points, position, radii) }
   claim if succeeds and are_alike(given) { is_nearer_answer(points, numbers, result, [0.0; 2]) }
@@ -350,11 +350,11 @@ pub inline fn nearer_in_space_with_radii(
   claim never panics except ["deep recursion"]
   claim terminates
 
-  sizes = sizes_of(radii)
-  rough = Rough.of([a, b, q], sizes)
+  unsigned = without_signs(radii)
+  rough = Rough.of([a, b, q], unsigned)
   if rough.is_certain() { return plain(rough.sign()) }
-  if are_alike(sizes) { return nearer_in_space(a, b, q, numbers) }
-  ties.decide_nearer([a, b, q], numbers, rough, sizes)
+  if are_alike(unsigned) { return nearer_in_space(a, b, q, numbers) }
+  ties.decide_nearer([a, b, q], numbers, rough, unsigned)
 }
 
 // Each test builds its array of points anew for a close call, so that a clear one stores none.

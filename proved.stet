@@ -13,7 +13,7 @@ import ./predicates {
 import ./rounding
 import ./stages { are_finite, are_finite_with }
 import ./ties { is_exact, is_swap, outweighs }
-import ./weighing { Radius, sizes_of }
+import ./weighing { Radius, without_signs }
 
 spec fn all_differ(numbers: [Int]) -> Bool {
   every i in 0..numbers.size {

@@ -17,19 +17,19 @@ F64 is Weight {
 
 // A radius without its sign. It's never turned into a float weight, since its square would round,
 // overflow or underflow. Each stage takes r² - s² as (r - s)(r + s), in its own kind of number.
-pub type Radius { size: F64 } where not (size < 0.0)
+pub type Radius { length: F64 } where not (length < 0.0)
 
 pub Radius is Equal, Ordered
 
 pub Radius is Weight {
   is_radius = true
-  inline fn float(self) -> F64 { @size }
+  inline fn float(self) -> F64 { @length }
 }
 
-pub inline fn sizes_of<m>(radii: [F64; m]) -> [Radius; m] {
+pub inline fn without_signs<m>(radii: [F64; m]) -> [Radius; m] {
   claim every i in 0..m { identical(result[i].float(), radii[i].abs()) }
 
-  var sizes = [Radius { size: 0.0 }; m]
-  for i in 0..m { sizes[i] = Radius { size: radii[i].abs() } }
-  sizes
+  var unsigned = [Radius { length: 0.0 }; m]
+  for i in 0..m { unsigned[i] = Radius { length: radii[i].abs() } }
+  unsigned
 }

@@ -57,7 +57,7 @@ pub proof fn inside_cell_is_inside(rows: [Row]) {
   claim sign_of(det(rows)) == sign_of(side(rows))
 
   prove every i in 0..rows.size - 1 {
-    sign_of(weighted(rows, i)) == sign_of(raised(rows, i))
+    sign_of(distance_term(rows, i)) == sign_of(raised(rows, i))
       and sign_of(raised(rows, i)) != -sign_of(side(rows))
   } by {
     raised_replaces(rows, i)
@@ -82,7 +82,7 @@ proof fn apart_is_positive(dimensions: Int, a: Row, b: Row) {
   sign_of_product(a.z - b.z, a.z - b.z)
 }
 
-spec fn weighted(rows: [Row], corner: Int) -> Int {
+spec fn distance_term(rows: [Row], corner: Int) -> Int {
   opaque
 
   require 0 <= corner < rows.size
@@ -93,7 +93,7 @@ spec fn weighted(rows: [Row], corner: Int) -> Int {
 proof fn circle_by_distances(rows: [Row]) {
   require rows.size == 4, every i in 0..4 { is_point(2, rows[i]) }
 
-  claim det(rows) == weighted(rows, 0) + weighted(rows, 1) + weighted(rows, 2)
+  claim det(rows) == distance_term(rows, 0) + distance_term(rows, 1) + distance_term(rows, 2)
   claim raised(rows, 0) + raised(rows, 1) + raised(rows, 2) + raised(rows, 3) == 0
 
   (a, b, c, d) = (rows[0], rows[1], rows[2], rows[3])
@@ -113,17 +113,21 @@ proof fn circle_sums(a: Row, b: Row, c: Row, d: Row) {
       + squared_distance(2, c, d) * det3(a, b, d)
   claim det3(b, c, d) - det3(a, c, d) + det3(a, b, d) == det3(a, b, c)
 
-  weights = Row { one: d.z, x: 2 * d.x, y: 2 * d.y }
-  mix4_is_ignored(a, b, c, d, weights)
-  prove squared_distance(2, a, d) == -(a.z + mix(a, weights))
-  prove squared_distance(2, b, d) == -(b.z + mix(b, weights))
-  prove squared_distance(2, c, d) == -(c.z + mix(c, weights))
+  factors = Row { one: d.z, x: 2 * d.x, y: 2 * d.y }
+  mix4_is_ignored(a, b, c, d, factors)
+  prove squared_distance(2, a, d) == -(a.z + mix(a, factors))
+  prove squared_distance(2, b, d) == -(b.z + mix(b, factors))
+  prove squared_distance(2, c, d) == -(c.z + mix(c, factors))
 }
 
 proof fn sphere_by_distances(rows: [Row]) {
   require rows.size == 5, every i in 0..5 { is_point(3, rows[i]) }
 
-  claim det(rows) == weighted(rows, 0) + weighted(rows, 1) + weighted(rows, 2) + weighted(rows, 3)
+  claim det(rows)
+    == distance_term(rows, 0)
+      + distance_term(rows, 1)
+      + distance_term(rows, 2)
+      + distance_term(rows, 3)
   claim raised(rows, 0) + raised(rows, 1) + raised(rows, 2) + raised(rows, 3) + raised(rows, 4) == 0
 
   (a, b, c, d, e) = (rows[0], rows[1], rows[2], rows[3], rows[4])
@@ -146,14 +150,14 @@ proof fn sphere_sums(a: Row, b: Row, c: Row, d: Row, e: Row) {
   claim det4(a, b, c, e) - det4(a, b, d, e) + det4(a, c, d, e) - det4(b, c, d, e)
     == det4(a, b, c, d)
 
-  weights = Row { one: e.w, x: 2 * e.x, y: 2 * e.y, z: 2 * e.z }
-  mix_is_ignored(a, b, c, d, e, weights)
+  factors = Row { one: e.w, x: 2 * e.x, y: 2 * e.y, z: 2 * e.z }
+  mix_is_ignored(a, b, c, d, e, factors)
   mix_is_ignored(a, b, c, d, e, Row { one: 1 })
-  moved_lift(a, e, weights)
-  moved_lift(b, e, weights)
-  moved_lift(c, e, weights)
-  moved_lift(d, e, weights)
-  moved_lift(e, e, weights)
+  moved_lift(a, e, factors)
+  moved_lift(b, e, factors)
+  moved_lift(c, e, factors)
+  moved_lift(d, e, factors)
+  moved_lift(e, e, factors)
 }
 
 pub proof fn rows_are_equal<d>(a: [F64; d], b: [F64; d]) {

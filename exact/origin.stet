@@ -164,32 +164,32 @@ proof fn moving_sphere(a: Row, b: Row, c: Row, d: Row, e: Row) {
   moving_plane(a, b, d, e, a)
   moving_plane(a, c, d, e, a)
   moving_plane(b, c, d, e, a)
-  weights = Row { one: a.w, x: 2 * a.x, y: 2 * a.y, z: 2 * a.z }
-  mix_is_ignored(a, b, c, d, e, weights)
-  moved_lift(a, a, weights)
-  moved_lift(b, a, weights)
-  moved_lift(c, a, weights)
-  moved_lift(d, a, weights)
-  moved_lift(e, a, weights)
+  factors = Row { one: a.w, x: 2 * a.x, y: 2 * a.y, z: 2 * a.z }
+  mix_is_ignored(a, b, c, d, e, factors)
+  moved_lift(a, a, factors)
+  moved_lift(b, a, factors)
+  moved_lift(c, a, factors)
+  moved_lift(d, a, factors)
+  moved_lift(e, a, factors)
 }
 
-proof fn moved_lift(a: Row, o: Row, weights: Row) {
+proof fn moved_lift(a: Row, o: Row, factors: Row) {
   require is_point(3, a), is_point(3, o)
-  require weights == Row { one: o.w, x: 2 * o.x, y: 2 * o.y, z: 2 * o.z }
+  require factors == Row { one: o.w, x: 2 * o.x, y: 2 * o.y, z: 2 * o.z }
 
-  claim moved(3, a, o).w == a.w + mix(a, weights)
+  claim moved(3, a, o).w == a.w + mix(a, factors)
 }
 
-spec fn mix(a: Row, weights: Row) -> Int {
-  weights.one * a.one + weights.x * a.x + weights.y * a.y + weights.z * a.z
+spec fn mix(a: Row, factors: Row) -> Int {
+  factors.one * a.one + factors.x * a.x + factors.y * a.y + factors.z * a.z
 }
 
 // A determinant whose last column is a mix of the others is zero.
-proof fn mix_is_ignored(a: Row, b: Row, c: Row, d: Row, e: Row, weights: Row) {
-  claim mix(e, weights) * det4(a, b, c, d)
-      - mix(d, weights) * det4(a, b, c, e)
-      + mix(c, weights) * det4(a, b, d, e)
-      - mix(b, weights) * det4(a, c, d, e)
-      + mix(a, weights) * det4(b, c, d, e)
+proof fn mix_is_ignored(a: Row, b: Row, c: Row, d: Row, e: Row, factors: Row) {
+  claim mix(e, factors) * det4(a, b, c, d)
+      - mix(d, factors) * det4(a, b, c, e)
+      + mix(c, factors) * det4(a, b, d, e)
+      - mix(b, factors) * det4(a, c, d, e)
+      + mix(a, factors) * det4(b, c, d, e)
     == 0
 }

@@ -60,22 +60,22 @@ pub proof fn rectangle_is_on_circle(rows: [Row]) {
   claim det(rows) == 0
 
   (a, x, y) = (rows[0], other_value(rows, 0), other_value(rows, 1))
-  weights = Row { one: a.x * x + a.y * y, x: -(a.x + x), y: -(a.y + y) }
-  prove every i in 0..4 { rows[i].z == mix(rows[i], weights) } by {
+  factors = Row { one: a.x * x + a.y * y, x: -(a.x + x), y: -(a.y + y) }
+  prove every i in 0..4 { rows[i].z == mix(rows[i], factors) } by {
     square_is_linear(rows, 0, i)
     square_is_linear(rows, 1, i)
   }
 
-  mix4_is_ignored(a, rows[1], rows[2], rows[3], weights)
+  mix4_is_ignored(a, rows[1], rows[2], rows[3], factors)
 }
 
-proof fn mix4_is_ignored(a: Row, b: Row, c: Row, d: Row, weights: Row) {
-  require weights.z == 0
+proof fn mix4_is_ignored(a: Row, b: Row, c: Row, d: Row, factors: Row) {
+  require factors.z == 0
 
-  claim mix(d, weights) * det3(a, b, c)
-      - mix(c, weights) * det3(a, b, d)
-      + mix(b, weights) * det3(a, c, d)
-      - mix(a, weights) * det3(b, c, d)
+  claim mix(d, factors) * det3(a, b, c)
+      - mix(c, factors) * det3(a, b, d)
+      + mix(b, factors) * det3(a, c, d)
+      - mix(a, factors) * det3(b, c, d)
     == 0
 }
 
@@ -86,14 +86,14 @@ pub proof fn box_is_on_sphere(rows: [Row]) {
   claim det(rows) == 0
 
   (a, x, y, z) = (rows[0], other_value(rows, 0), other_value(rows, 1), other_value(rows, 2))
-  weights = Row { one: a.x * x + a.y * y + a.z * z, x: -(a.x + x), y: -(a.y + y), z: -(a.z + z) }
-  prove every i in 0..5 { rows[i].w == mix(rows[i], weights) } by {
+  factors = Row { one: a.x * x + a.y * y + a.z * z, x: -(a.x + x), y: -(a.y + y), z: -(a.z + z) }
+  prove every i in 0..5 { rows[i].w == mix(rows[i], factors) } by {
     square_is_linear(rows, 0, i)
     square_is_linear(rows, 1, i)
     square_is_linear(rows, 2, i)
   }
 
-  mix_is_ignored(a, rows[1], rows[2], rows[3], rows[4], weights)
+  mix_is_ignored(a, rows[1], rows[2], rows[3], rows[4], factors)
 }
 
 // Seen along the third axis, the two points are at one place.

@@ -2,32 +2,35 @@
 
 part of proved
 
-spec fn have_same_sizes<m>(r: [F64; m], s: [F64; m]) -> Bool {
+spec fn differ_only_in_sign<m>(r: [F64; m], s: [F64; m]) -> Bool {
   every i in 0..m { s[i] == r[i] or s[i] == -r[i] }
 }
 
 proof fn signs_are_dropped<m>(r: [F64; m], s: [F64; m]) {
-  require have_same_sizes(r, s)
+  require differ_only_in_sign(r, s)
 
-  claim identical(sizes_of(r), sizes_of(s))
+  claim identical(without_signs(r), without_signs(s))
 }
 
 spec fn are_squares_of<m>(weights: [Radius; m], r: [F64; m]) -> Bool {
   every i in 0..m { exact.whole_weight(weights[i]) == exact.square(r[i]) }
 }
 
-// The claims share `sizes_of` with the code, and this says that it gives each point the weight r².
+// The claims share `without_signs` with the code, and this says that it gives each point the weight
+// r².
 proof fn radii_weigh_their_squares<m>(r: [F64; m]) {
   require every radius in r { radius.is_finite() }
 
-  claim are_squares_of(sizes_of(r), r)
+  claim are_squares_of(without_signs(r), r)
 
-  prove every i in 0..m { exact.whole_weight(sizes_of(r)[i]) == exact.square(r[i]) } by {
+  prove every i in 0..m {
+    exact.whole_weight(without_signs(r)[i]) == exact.square(r[i])
+  } by {
     exact.square_ignores_sign(r[i])
   }
 }
 
-pub proof fn ball_circle_is_exact(
+pub proof fn circle_with_radii_is_exact(
   a: Point2,
   b: Point2,
   c: Point2,
@@ -37,25 +40,25 @@ pub proof fn ball_circle_is_exact(
 ) {
   require rounding.is_right_with_radii(), are_finite_with([a, b, c, d], r)
 
-  claim is_exact([a, b, c, d], in_circle_with_radii(a, b, c, d, r, k), sizes_of(r))
-  claim are_squares_of(sizes_of(r), r)
+  claim is_exact([a, b, c, d], in_circle_with_radii(a, b, c, d, r, k), without_signs(r))
+  claim are_squares_of(without_signs(r), r)
 
   radii_weigh_their_squares(r)
-  rounding.applies_to([a, b, c, d], sizes_of(r))
+  rounding.applies_to([a, b, c, d], without_signs(r))
   rounding.applies_to([a, b, c, d], no_weights)
-  if stages.are_alike(sizes_of(r)) {
-    exact.equal_weights_cancel([a, b, c, d], sizes_of(r), no_weights)
+  if stages.are_alike(without_signs(r)) {
+    exact.equal_weights_cancel([a, b, c, d], without_signs(r), no_weights)
   }
 }
 
 pub proof fn equal_radii_keep_circle(p: [Point2; 4], k: [Int; 4]?, r: [F64; 4]) {
-  require are_finite_with(p, r), have_same_sizes(r, [r[0]; 4])
+  require are_finite_with(p, r), differ_only_in_sign(r, [r[0]; 4])
 
   claim in_circle_with_radii(p[0], p[1], p[2], p[3], r, k) == in_circle(p[0], p[1], p[2], p[3], k)
 }
 
 pub proof fn negated_radii_keep_circle(p: [Point2; 4], k: [Int; 4]?, r: [F64; 4], s: [F64; 4]) {
-  require are_finite_with(p, r), have_same_sizes(r, s)
+  require are_finite_with(p, r), differ_only_in_sign(r, s)
 
   claim in_circle_with_radii(p[0], p[1], p[2], p[3], r, k)
     == in_circle_with_radii(p[0], p[1], p[2], p[3], s, k)
@@ -63,7 +66,7 @@ pub proof fn negated_radii_keep_circle(p: [Point2; 4], k: [Int; 4]?, r: [F64; 4]
   signs_are_dropped(r, s)
 }
 
-pub proof fn ball_circle_ties(
+pub proof fn circle_with_radii_ties(
   a: Point2,
   b: Point2,
   c: Point2,
@@ -76,7 +79,7 @@ pub proof fn ball_circle_ties(
   }
 }
 
-pub proof fn ball_circle_swaps(
+pub proof fn circle_with_radii_swaps(
   p: [Point2; 4],
   k: [Int; 4],
   r: [F64; 4],
@@ -96,14 +99,14 @@ pub proof fn ball_circle_swaps(
 
   (before, after) = ([p[0], p[1], p[2], p[3]], [q[0], q[1], q[2], q[3]])
 
-  // The sizes are swapped too, so both calls drop them or neither does.
-  prove is_swap(sizes_of(r), sizes_of(s), i, j)
-  prove stages.are_alike(sizes_of(s)) == stages.are_alike(sizes_of(r))
+  // Without their signs they're still swapped, so both calls drop them or neither does.
+  prove is_swap(without_signs(r), without_signs(s), i, j)
+  prove stages.are_alike(without_signs(s)) == stages.are_alike(without_signs(r))
   ties.swap_flips(before, k, no_weights, after, m, no_weights, i, j)
-  ties.swap_flips(before, k, sizes_of(r), after, m, sizes_of(s), i, j)
+  ties.swap_flips(before, k, without_signs(r), after, m, without_signs(s), i, j)
 }
 
-pub proof fn ball_sphere_is_exact(
+pub proof fn sphere_with_radii_is_exact(
   a: Point3,
   b: Point3,
   c: Point3,
@@ -114,26 +117,26 @@ pub proof fn ball_sphere_is_exact(
 ) {
   require rounding.is_right_with_radii(), are_finite_with([a, b, c, d, e], r)
 
-  claim is_exact([a, b, c, d, e], in_sphere_with_radii(a, b, c, d, e, r, k), sizes_of(r))
-  claim are_squares_of(sizes_of(r), r)
+  claim is_exact([a, b, c, d, e], in_sphere_with_radii(a, b, c, d, e, r, k), without_signs(r))
+  claim are_squares_of(without_signs(r), r)
 
   radii_weigh_their_squares(r)
-  rounding.applies_to([a, b, c, d, e], sizes_of(r))
+  rounding.applies_to([a, b, c, d, e], without_signs(r))
   rounding.applies_to([a, b, c, d, e], no_weights)
-  if stages.are_alike(sizes_of(r)) {
-    exact.equal_weights_cancel([a, b, c, d, e], sizes_of(r), no_weights)
+  if stages.are_alike(without_signs(r)) {
+    exact.equal_weights_cancel([a, b, c, d, e], without_signs(r), no_weights)
   }
 }
 
 pub proof fn equal_radii_keep_sphere(p: [Point3; 5], k: [Int; 5]?, r: [F64; 5]) {
-  require are_finite_with(p, r), have_same_sizes(r, [r[0]; 5])
+  require are_finite_with(p, r), differ_only_in_sign(r, [r[0]; 5])
 
   claim in_sphere_with_radii(p[0], p[1], p[2], p[3], p[4], r, k)
     == in_sphere(p[0], p[1], p[2], p[3], p[4], k)
 }
 
 pub proof fn negated_radii_keep_sphere(p: [Point3; 5], k: [Int; 5]?, r: [F64; 5], s: [F64; 5]) {
-  require are_finite_with(p, r), have_same_sizes(r, s)
+  require are_finite_with(p, r), differ_only_in_sign(r, s)
 
   claim in_sphere_with_radii(p[0], p[1], p[2], p[3], p[4], r, k)
     == in_sphere_with_radii(p[0], p[1], p[2], p[3], p[4], s, k)
@@ -141,7 +144,7 @@ pub proof fn negated_radii_keep_sphere(p: [Point3; 5], k: [Int; 5]?, r: [F64; 5]
   signs_are_dropped(r, s)
 }
 
-pub proof fn ball_sphere_ties(
+pub proof fn sphere_with_radii_ties(
   a: Point3,
   b: Point3,
   c: Point3,
@@ -159,7 +162,7 @@ pub proof fn ball_sphere_ties(
   }
 }
 
-pub proof fn ball_sphere_swaps(
+pub proof fn sphere_with_radii_swaps(
   p: [Point3; 5],
   k: [Int; 5],
   r: [F64; 5],
@@ -179,18 +182,18 @@ pub proof fn ball_sphere_swaps(
 
   (before, after) = ([p[0], p[1], p[2], p[3], p[4]], [q[0], q[1], q[2], q[3], q[4]])
 
-  // The sizes are swapped too, so both calls drop them or neither does.
-  prove is_swap(sizes_of(r), sizes_of(s), i, j)
-  prove stages.are_alike(sizes_of(s)) == stages.are_alike(sizes_of(r))
+  // Without their signs they're still swapped, so both calls drop them or neither does.
+  prove is_swap(without_signs(r), without_signs(s), i, j)
+  prove stages.are_alike(without_signs(s)) == stages.are_alike(without_signs(r))
   ties.swap_flips(before, k, no_weights, after, m, no_weights, i, j)
-  ties.swap_flips(before, k, sizes_of(r), after, m, sizes_of(s), i, j)
+  ties.swap_flips(before, k, without_signs(r), after, m, without_signs(s), i, j)
 }
 
-spec fn power_to_ball<d>(place: [F64; d], center: [F64; d], radius: F64) -> Int {
+spec fn power_with_radius<d>(place: [F64; d], center: [F64; d], radius: F64) -> Int {
   exact.power(place, center, 0.0) - exact.square(radius)
 }
 
-pub proof fn nearer_ball_in_plane_goes_by_power(
+pub proof fn nearer_in_plane_with_radii_goes_by_power(
   a: Point2,
   b: Point2,
   q: Point2,
@@ -200,15 +203,21 @@ pub proof fn nearer_ball_in_plane_goes_by_power(
   require rounding.is_right_with_radii(), are_finite_with([a, b, q], r)
 
   claim nearer_in_plane_with_radii(a, b, q, r, k).sign
-    == nearer_sign(power_to_ball(q, a, r[0]), power_to_ball(q, b, r[1]), k)
+    == nearer_sign(power_with_radius(q, a, r[0]), power_with_radius(q, b, r[1]), k)
 
-  rounding.applies_to([a, b, q], sizes_of(r))
+  rounding.applies_to([a, b, q], without_signs(r))
   rounding.applies_to([a, b, q], [0.0; 2])
   radii_weigh_their_squares(r)
   exact.equal_floats(r[0].abs(), r[1].abs())
 }
 
-pub proof fn nearer_ball_in_plane_swaps(a: Point2, b: Point2, q: Point2, k: [Int; 2], r: [F64; 2]) {
+pub proof fn nearer_in_plane_with_radii_swaps(
+  a: Point2,
+  b: Point2,
+  q: Point2,
+  k: [Int; 2],
+  r: [F64; 2],
+) {
   require rounding.is_right_with_radii(), are_finite_with([a, b, q], r)
 
   claim nearer_in_plane_with_radii(b, a, q, [r[1], r[0]]).sign
@@ -216,13 +225,19 @@ pub proof fn nearer_ball_in_plane_swaps(a: Point2, b: Point2, q: Point2, k: [Int
   claim nearer_in_plane_with_radii(b, a, q, [r[1], r[0]], [k[1], k[0]]).sign
     == -nearer_in_plane_with_radii(a, b, q, r, k).sign
 
-  nearer_ball_in_plane_goes_by_power(a, b, q, none, r)
-  nearer_ball_in_plane_goes_by_power(a, b, q, k, r)
-  nearer_ball_in_plane_goes_by_power(b, a, q, none, [r[1], r[0]])
-  nearer_ball_in_plane_goes_by_power(b, a, q, [k[1], k[0]], [r[1], r[0]])
+  nearer_in_plane_with_radii_goes_by_power(a, b, q, none, r)
+  nearer_in_plane_with_radii_goes_by_power(a, b, q, k, r)
+  nearer_in_plane_with_radii_goes_by_power(b, a, q, none, [r[1], r[0]])
+  nearer_in_plane_with_radii_goes_by_power(b, a, q, [k[1], k[0]], [r[1], r[0]])
 }
 
-pub proof fn nearer_ball_in_plane_ties(a: Point2, b: Point2, q: Point2, k: [Int; 2], r: [F64; 2]) {
+pub proof fn nearer_in_plane_with_radii_ties(
+  a: Point2,
+  b: Point2,
+  q: Point2,
+  k: [Int; 2],
+  r: [F64; 2],
+) {
   claim if are_finite_with([a, b, q], r) {
     only_breaks_ties(
       nearer_in_plane_with_radii(a, b, q, r),
@@ -232,13 +247,13 @@ pub proof fn nearer_ball_in_plane_ties(a: Point2, b: Point2, q: Point2, k: [Int;
   }
 }
 
-pub proof fn nearer_ball_in_plane_goes_by_size(
+pub proof fn nearer_in_plane_ignores_signs_of_radii(
   p: [Point2; 3],
   k: [Int; 2]?,
   r: [F64; 2],
   s: [F64; 2],
 ) {
-  require are_finite_with(p, r), have_same_sizes(r, s)
+  require are_finite_with(p, r), differ_only_in_sign(r, s)
 
   spec answer = nearer_in_plane_with_radii(p[0], p[1], p[2], r, k)
   claim answer == nearer_in_plane_with_radii(p[0], p[1], p[2], s, k)
@@ -247,7 +262,7 @@ pub proof fn nearer_ball_in_plane_goes_by_size(
   signs_are_dropped(r, s)
 }
 
-pub proof fn nearer_ball_in_space_goes_by_power(
+pub proof fn nearer_in_space_with_radii_goes_by_power(
   a: Point3,
   b: Point3,
   q: Point3,
@@ -257,15 +272,21 @@ pub proof fn nearer_ball_in_space_goes_by_power(
   require rounding.is_right_with_radii(), are_finite_with([a, b, q], r)
 
   claim nearer_in_space_with_radii(a, b, q, r, k).sign
-    == nearer_sign(power_to_ball(q, a, r[0]), power_to_ball(q, b, r[1]), k)
+    == nearer_sign(power_with_radius(q, a, r[0]), power_with_radius(q, b, r[1]), k)
 
-  rounding.applies_to([a, b, q], sizes_of(r))
+  rounding.applies_to([a, b, q], without_signs(r))
   rounding.applies_to([a, b, q], [0.0; 2])
   radii_weigh_their_squares(r)
   exact.equal_floats(r[0].abs(), r[1].abs())
 }
 
-pub proof fn nearer_ball_in_space_swaps(a: Point3, b: Point3, q: Point3, k: [Int; 2], r: [F64; 2]) {
+pub proof fn nearer_in_space_with_radii_swaps(
+  a: Point3,
+  b: Point3,
+  q: Point3,
+  k: [Int; 2],
+  r: [F64; 2],
+) {
   require rounding.is_right_with_radii(), are_finite_with([a, b, q], r)
 
   claim nearer_in_space_with_radii(b, a, q, [r[1], r[0]]).sign
@@ -273,13 +294,19 @@ pub proof fn nearer_ball_in_space_swaps(a: Point3, b: Point3, q: Point3, k: [Int
   claim nearer_in_space_with_radii(b, a, q, [r[1], r[0]], [k[1], k[0]]).sign
     == -nearer_in_space_with_radii(a, b, q, r, k).sign
 
-  nearer_ball_in_space_goes_by_power(a, b, q, none, r)
-  nearer_ball_in_space_goes_by_power(a, b, q, k, r)
-  nearer_ball_in_space_goes_by_power(b, a, q, none, [r[1], r[0]])
-  nearer_ball_in_space_goes_by_power(b, a, q, [k[1], k[0]], [r[1], r[0]])
+  nearer_in_space_with_radii_goes_by_power(a, b, q, none, r)
+  nearer_in_space_with_radii_goes_by_power(a, b, q, k, r)
+  nearer_in_space_with_radii_goes_by_power(b, a, q, none, [r[1], r[0]])
+  nearer_in_space_with_radii_goes_by_power(b, a, q, [k[1], k[0]], [r[1], r[0]])
 }
 
-pub proof fn nearer_ball_in_space_ties(a: Point3, b: Point3, q: Point3, k: [Int; 2], r: [F64; 2]) {
+pub proof fn nearer_in_space_with_radii_ties(
+  a: Point3,
+  b: Point3,
+  q: Point3,
+  k: [Int; 2],
+  r: [F64; 2],
+) {
   claim if are_finite_with([a, b, q], r) {
     only_breaks_ties(
       nearer_in_space_with_radii(a, b, q, r),
@@ -289,13 +316,13 @@ pub proof fn nearer_ball_in_space_ties(a: Point3, b: Point3, q: Point3, k: [Int;
   }
 }
 
-pub proof fn nearer_ball_in_space_goes_by_size(
+pub proof fn nearer_in_space_ignores_signs_of_radii(
   p: [Point3; 3],
   k: [Int; 2]?,
   r: [F64; 2],
   s: [F64; 2],
 ) {
-  require are_finite_with(p, r), have_same_sizes(r, s)
+  require are_finite_with(p, r), differ_only_in_sign(r, s)
 
   spec answer = nearer_in_space_with_radii(p[0], p[1], p[2], r, k)
   claim answer == nearer_in_space_with_radii(p[0], p[1], p[2], s, k)

@@ -9,7 +9,7 @@ import ../predicates {
   nearer_in_plane_with_radii, nearer_in_space, nearer_in_space_with_radii, side_of_line,
   side_of_plane,
 }
-import ../weighing { Radius, Weight, sizes_of }
+import ../weighing { Radius, Weight, without_signs }
 import ./model
 import ./plain
 import ./samples { array_of }
@@ -28,7 +28,7 @@ F64 is Given {
 }
 
 Radius is Given {
-  fn of(float: F64) -> Radius { sizes_of([float])[0] }
+  fn of(float: F64) -> Radius { without_signs([float])[0] }
 }
 
 // The floats are the weights or radii as a caller passes them, so a radius may be negative.

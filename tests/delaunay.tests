@@ -3,7 +3,7 @@
 
 import random { Rng }
 import ../bench/mesher { Mesh }
-import ../weighing { Radius, sizes_of }
+import ../weighing { Radius, without_signs }
 import ./calls { Call, Given, ask, no_weights }
 import ./samples { array_of }
 
@@ -267,7 +267,8 @@ test "with radii too, cells fill the hull once, and every walk ends at the owner
 
 test "a point with a small radius is hidden until that grows, and a larger copy is used over a higher one" {
   points: [[F64; 2]] = [[0, 0], [4, 0], [0, 4], [1, 1], [4, 0]]
-  (hidden, shown) = (sizes_of([2.5, 3.0, 2.5, 0.0, 2.0]), sizes_of([2.5, 3.0, 2.5, 2.5, 2.0]))
+  (hidden, shown) =
+    (without_signs([2.5, 3.0, 2.5, 0.0, 2.0]), without_signs([2.5, 3.0, 2.5, 2.5, 2.0]))
   expect solid_cells(points, hidden) == [[0, 1, 2]]
   expect check_owner(points, hidden, [[0, 1, 2]], [1.0, 1.0]) == 0
   cells = solid_cells(points, shown)
