@@ -20,6 +20,22 @@ const repeats = 3
 
 type Tally { time: Duration = 0s, checksum: u32 = 0, by_stage: [Int; 5] = [0; 5] }
 
+// The package's functions, in the order that they're reported.
+type Function =
+  | side_of_line
+  | in_circle
+  | side_of_plane
+  | in_sphere
+  | nearer_in_plane
+  | nearer_in_space
+  | in_circle_with_radii
+  | in_sphere_with_radii
+  | nearer_in_plane_with_radii
+  | nearer_in_space_with_radii
+
+// A function has a tally once a cloud has called it.
+type Tallies { by_function: Map<Function, Tally> = Map() }
+
 // A point's index is its number.
 inline fn line(p: [Point2], c: [u32; 3]) -> Answer {
   side_of_line(p[c[0]], p[c[1]], p[c[2]], [c[0], c[1], c[2]])
@@ -47,18 +63,18 @@ inline fn weighted_sphere(p: [Point3], w: [F64], c: [u32; 5]) -> Answer {
   in_sphere(p[c[0]], p[c[1]], p[c[2]], p[c[3]], p[c[4]], [c[0], c[1], c[2], c[3], c[4]], weights)
 }
 
-inline fn circle_of_balls(p: [Point2], r: [F64], c: [u32; 4]) -> Answer {
+inline fn circle_with_radii(p: [Point2], r: [F64], c: [u32; 4]) -> Answer {
   radii = [r[c[0]], r[c[1]], r[c[2]], r[c[3]]]
   in_circle_with_radii(p[c[0]], p[c[1]], p[c[2]], p[c[3]], radii, [c[0], c[1], c[2], c[3]])
 }
 
-inline fn sphere_of_balls(p: [Point3], r: [F64], c: [u32; 5]) -> Answer {
+inline fn sphere_with_radii(p: [Point3], r: [F64], c: [u32; 5]) -> Answer {
   radii = [r[c[0]], r[c[1]], r[c[2]], r[c[3]], r[c[4]]]
   numbers: [Int; 5] = [c[0], c[1], c[2], c[3], c[4]]
   in_sphere_with_radii(p[c[0]], p[c[1]], p[c[2]], p[c[3]], p[c[4]], radii, numbers)
 }
 
-inline fn nearer_ball<d>(p: [[F64; d]], r: [F64], places: [[F64; d]], c: [u32; 3]) -> Answer {
+inline fn nearer_with_radii<d>(p: [[F64; d]], r: [F64], places: [[F64; d]], c: [u32; 3]) -> Answer {
   (a, b, q, radii) = (p[c[0]], p[c[1]], places[c[2]], [r[c[0]], r[c[1]]])
   if d == 2 {
     nearer_in_plane_with_radii(mesher.flat(a), mesher.flat(b), mesher.flat(q), radii, [c[0], c[1]])
@@ -76,19 +92,25 @@ fn sum_of_signs<n>(calls: [[u32; n]], ask: fn([u32; n]) -> Answer fails NotFinit
   sum
 }
 
-fn Tally.replay<n>(edit self, calls: [[u32; n]], ask: fn([u32; n]) -> Answer fails NotFinite) {
+fn Tallies.replay<n>(
+  edit self,
+  function: Function,
+  calls: [[u32; n]],
+  ask: fn([u32; n]) -> Answer fails NotFinite,
+) {
+  edit tally = @by_function.get_or_insert(function, Tally {})
   var best = 1h
   for _ in 0..repeats {
     start = Clock.monotonic()
-    @checksum +%= u32.wrap(sum_of_signs(calls, ask))
+    tally.checksum +%= u32.wrap(sum_of_signs(calls, ask))
     best = min(best, Clock.monotonic() - start)
   }
 
-  @time += best
+  tally.time += best
   for call in calls {
     answer = ask(call)
-    @by_stage[Int(answer.stage)] += 1
-    @checksum = @checksum *% 31 +% u32(3 * Int(answer.stage) + answer.sign + 1)
+    tally.by_stage[Int(answer.stage)] += 1
+    tally.checksum = tally.checksum *% 31 +% u32(3 * Int(answer.stage) + answer.sign + 1)
   }
 }
 
@@ -127,13 +149,19 @@ fn mesh_in_batches<d>(
 }
 
 // Each walk starts where the last one ended. A few owners are checked against every other point.
-// The second tally is for radii.
-fn time_walks<d>(cloud: Cloud, edit mesh: Mesh<d>) -> (Tally, Tally) {
-  if mesh.weights.is_empty() { return (Tally {}, Tally {}) }
+fn time_walks<d>(cloud: Cloud, edit mesh: Mesh<d>, edit tallies: Tallies) {
+  if mesh.weights.is_empty() { return }
+
+  with_weights: Function = if d == 2 { :nearer_in_plane } else { :nearer_in_space }
+  with_radii: Function = if d == 2 {
+    :nearer_in_plane_with_radii
+  } else {
+    :nearer_in_space_with_radii
+  }
 
   (edges, places) = (mesh.edges(), clouds.places(cloud, mesh.points))
   radii = clouds.radii_of(cloud, mesh.points)
-  var tally = Tally {}, balls = Tally {}, owner = mesh.inner_cells()[0][0]
+  var owner = mesh.inner_cells()[0][0]
   for at, place in places {
     owner = mesh.owner(edges, owner, places, u32(at))
     if at % places.size.ceil_div(100) == 0 {
@@ -143,56 +171,50 @@ fn time_walks<d>(cloud: Cloud, edit mesh: Mesh<d>) -> (Tally, Tally) {
     }
 
     if mesh.nearer_calls.size > batch_size or at == places.size - 1 {
-      tally.replay(mesh.nearer_calls, call => mesh.nearer(call[0], call[1], places[call[2]]))
-      balls.replay(mesh.nearer_calls, call => nearer_ball(mesh.points, radii, places, call))
+      calls = mesh.nearer_calls
+      tallies.replay(with_weights, calls, call => mesh.nearer(call[0], call[1], places[call[2]]))
+      tallies.replay(with_radii, calls, call => nearer_with_radii(mesh.points, radii, places, call))
       mesh.nearer_calls.clear()
     }
   }
-
-  (tally, balls)
 }
 
 // Returns the time that the calls took.
 fn report(cloud: Cloud, count: Int) -> Duration {
-  var lines = Tally {}, circles = Tally {}, planes = Tally {}, spheres = Tally {}
-  var ball_circles = Tally {}, ball_spheres = Tally {}
+  var tallies = Tallies {}
   var flat = mesh_in_batches<2>(cloud, count, (mesh, radii) => {
-    lines.replay(mesh.side_calls, call => line(mesh.points, call))
+    (points, calls) = (mesh.points[..], mesh.sphere_calls[..])
+    tallies.replay(:side_of_line, mesh.side_calls, call => line(points, call))
     if mesh.weights.is_empty() {
-      circles.replay(mesh.sphere_calls, call => circle(mesh.points, call))
+      tallies.replay(:in_circle, calls, call => circle(points, call))
     } else {
-      circles.replay(mesh.sphere_calls, call => weighted_circle(mesh.points, mesh.weights, call))
-      ball_circles.replay(mesh.sphere_calls, call => circle_of_balls(mesh.points, radii, call))
+      tallies.replay(:in_circle, calls, call => weighted_circle(points, mesh.weights, call))
+      tallies.replay(:in_circle_with_radii, calls, call => circle_with_radii(points, radii, call))
     }
   })
 
   var solid = mesh_in_batches<3>(cloud, count, (mesh, radii) => {
-    planes.replay(mesh.side_calls, call => plane(mesh.points, call))
+    (points, calls) = (mesh.points[..], mesh.sphere_calls[..])
+    tallies.replay(:side_of_plane, mesh.side_calls, call => plane(points, call))
     if mesh.weights.is_empty() {
-      spheres.replay(mesh.sphere_calls, call => sphere(mesh.points, call))
+      tallies.replay(:in_sphere, calls, call => sphere(points, call))
     } else {
-      spheres.replay(mesh.sphere_calls, call => weighted_sphere(mesh.points, mesh.weights, call))
-      ball_spheres.replay(mesh.sphere_calls, call => sphere_of_balls(mesh.points, radii, call))
+      tallies.replay(:in_sphere, calls, call => weighted_sphere(points, mesh.weights, call))
+      tallies.replay(:in_sphere_with_radii, calls, call => sphere_with_radii(points, radii, call))
     }
   })
 
-  lines.print("{cloud.name} side_of_line")
-  circles.print("{cloud.name} in_circle")
-  planes.print("{cloud.name} side_of_plane")
-  spheres.print("{cloud.name} in_sphere")
-  (in_plane, in_space) = (time_walks(cloud, edit flat), time_walks(cloud, edit solid))
-  if not flat.weights.is_empty() {
-    in_plane.0.print("{cloud.name} nearer_in_plane")
-    in_space.0.print("{cloud.name} nearer_in_space")
-    ball_circles.print("{cloud.name} in_circle_with_radii")
-    ball_spheres.print("{cloud.name} in_sphere_with_radii")
-    in_plane.1.print("{cloud.name} nearer_in_plane_with_radii")
-    in_space.1.print("{cloud.name} nearer_in_space_with_radii")
+  time_walks(cloud, edit flat, edit tallies)
+  time_walks(cloud, edit solid, edit tallies)
+
+  var total = 0s
+  for function in Function.all {
+    tally = tallies.by_function.get(function) else continue
+    tally.print("{cloud.name} {function.name}")
+    total += tally.time
   }
 
-  with_radii = ball_circles.time + ball_spheres.time + in_plane.1.time + in_space.1.time
-  walks = in_plane.0.time + in_space.0.time
-  lines.time + circles.time + planes.time + spheres.time + walks + with_radii
+  total
 }
 
 data BadArgument { text: Text }
