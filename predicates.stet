@@ -16,11 +16,12 @@
 
 pub module
 
+import ./answers { has_right_sign, is_answer, is_exact, is_nearer_answer, is_right_answer }
+import ./close_calls
 import ./determinant { no_weights }
 import ./numbers/rough { Rough }
 import ./rounding
 import ./stages { are_alike, are_finite, are_finite_with, is_first_bad }
-import ./ties { has_right_sign, is_answer, is_exact, is_nearer_answer, is_right_answer }
 import ./weighing { without_signs }
 
 // The coordinates x and y.
@@ -75,7 +76,7 @@ pub inline fn side_of_line(a: Point2, b: Point2, c: Point2, numbers: [Int; 3]? =
   if rough.is_certain() {
     plain(rough.sign())
   } else {
-    ties.decide([a, b, c], numbers, rough, no_weights)
+    close_calls.decide([a, b, c], numbers, rough, no_weights)
   }
 }
 
@@ -109,7 +110,7 @@ pub inline fn side_of_plane(
   if rough.is_certain() {
     plain(rough.sign())
   } else {
-    ties.decide([a, b, c, d], numbers, rough, no_weights)
+    close_calls.decide([a, b, c, d], numbers, rough, no_weights)
   }
 }
 
@@ -137,7 +138,7 @@ pub inline fn in_circle(
     proof rounding.applies_to(points, unequal)
     rough = Rough.of([a, b, c, d], unequal)
     if rough.is_certain() { return plain(rough.sign()) }
-    return ties.decide([a, b, c, d], numbers, rough, unequal)
+    return close_calls.decide([a, b, c, d], numbers, rough, unequal)
   }
 
   // What's supposed of all points holds of these.
@@ -146,7 +147,7 @@ pub inline fn in_circle(
   if rough.is_certain() {
     plain(rough.sign())
   } else {
-    ties.decide([a, b, c, d], numbers, rough, no_weights)
+    close_calls.decide([a, b, c, d], numbers, rough, no_weights)
   }
 }
 
@@ -175,7 +176,7 @@ pub inline fn in_sphere(
     proof rounding.applies_to(points, unequal)
     rough = Rough.of([a, b, c, d, e], unequal)
     if rough.is_certain() { return plain(rough.sign()) }
-    return ties.decide([a, b, c, d, e], numbers, rough, unequal)
+    return close_calls.decide([a, b, c, d, e], numbers, rough, unequal)
   }
 
   // What's supposed of all points holds of these.
@@ -184,7 +185,7 @@ pub inline fn in_sphere(
   if rough.is_certain() {
     plain(rough.sign())
   } else {
-    ties.decide([a, b, c, d, e], numbers, rough, no_weights)
+    close_calls.decide([a, b, c, d, e], numbers, rough, no_weights)
   }
 }
 
@@ -210,7 +211,7 @@ pub inline fn nearer_in_plane(
   if rough.is_certain() {
     plain(rough.sign())
   } else {
-    ties.decide_nearer([a, b, q], numbers, rough, both)
+    close_calls.decide_nearer([a, b, q], numbers, rough, both)
   }
 }
 
@@ -234,7 +235,7 @@ pub inline fn nearer_in_space(
   if rough.is_certain() {
     plain(rough.sign())
   } else {
-    ties.decide_nearer([a, b, q], numbers, rough, both)
+    close_calls.decide_nearer([a, b, q], numbers, rough, both)
   }
 }
 
@@ -262,14 +263,14 @@ pub inline fn in_circle_with_radii(
     proof rounding.applies_to(points, no_weights)
     rough = Rough.of([a, b, c, d], no_weights)
     if rough.is_certain() { return plain(rough.sign()) }
-    return ties.decide([a, b, c, d], numbers, rough, no_weights)
+    return close_calls.decide([a, b, c, d], numbers, rough, no_weights)
   }
 
   // What's supposed of all points holds of these.
   proof rounding.applies_to(points, unsigned)
   rough = Rough.of([a, b, c, d], unsigned)
   if rough.is_certain() { return plain(rough.sign()) }
-  ties.decide([a, b, c, d], numbers, rough, unsigned)
+  close_calls.decide([a, b, c, d], numbers, rough, unsigned)
 }
 
 // The same as `in_sphere`, where each point's weight is exactly its radius squared.
@@ -296,14 +297,14 @@ pub inline fn in_sphere_with_radii(
     proof rounding.applies_to(points, no_weights)
     rough = Rough.of([a, b, c, d, e], no_weights)
     if rough.is_certain() { return plain(rough.sign()) }
-    return ties.decide([a, b, c, d, e], numbers, rough, no_weights)
+    return close_calls.decide([a, b, c, d, e], numbers, rough, no_weights)
   }
 
   // What's supposed of all points holds of these.
   proof rounding.applies_to(points, unsigned)
   rough = Rough.of([a, b, c, d, e], unsigned)
   if rough.is_certain() { return plain(rough.sign()) }
-  ties.decide([a, b, c, d, e], numbers, rough, unsigned)
+  close_calls.decide([a, b, c, d, e], numbers, rough, unsigned)
 }
 
 // The same as `nearer_in_plane`, where a's and b's weights are exactly their radii squared.
@@ -330,7 +331,7 @@ pub inline fn nearer_in_plane_with_radii(
   // Equal radii have canceled so far, unless their sum overflowed. Asking any sooner would be a
   // branch that's hard to predict.
   if are_alike(unsigned) { return nearer_in_plane(a, b, q, numbers) }
-  ties.decide_nearer([a, b, q], numbers, rough, unsigned)
+  close_calls.decide_nearer([a, b, q], numbers, rough, unsigned)
 }
 
 // The same as `nearer_in_space`, where a's and b's weights are exactly their radii squared.
@@ -354,7 +355,7 @@ pub inline fn nearer_in_space_with_radii(
   rough = Rough.of([a, b, q], unsigned)
   if rough.is_certain() { return plain(rough.sign()) }
   if are_alike(unsigned) { return nearer_in_space(a, b, q, numbers) }
-  ties.decide_nearer([a, b, q], numbers, rough, unsigned)
+  close_calls.decide_nearer([a, b, q], numbers, rough, unsigned)
 }
 
 // Each test builds its array of points anew for a close call, so that a clear one stores none.

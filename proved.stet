@@ -3,6 +3,7 @@
 
 part proofs/radii
 
+import ./answers { is_exact }
 import ./determinant { no_weights }
 import ./exact
 import ./predicates {
@@ -12,7 +13,7 @@ import ./predicates {
 }
 import ./rounding
 import ./stages { are_finite, are_finite_with }
-import ./ties { is_exact, is_swap, outweighs }
+import ./ties { is_swap, outweighs }
 import ./weighing { Radius, without_signs }
 
 spec fn all_differ(numbers: [Int]) -> Bool {
