@@ -58,7 +58,7 @@ simd fn settle_or_break<d, n, m, W: Weight>(
   }
 
   if numbers is some(given) and are_distinct(given) {
-    tie = seen else Tie { flat_axis: d }
+    tie = seen else Tie<d>.unexplained()
     return Answer { sign: break_tie(points, given, tie, weights), stage: :tie_break }
   }
 

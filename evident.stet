@@ -9,22 +9,27 @@ import ./numbers/error_free { two_product, two_sum }
 import ./numbers/rough { Rough }
 import ./weighing { Weight }
 
-// What's known about some points that tie. That says where to start in breaking the tie.
-pub data Tie {
-  // The first axis on which they all have the same coordinate, or else their number of dimensions.
-  flat_axis: Int,
+// What's known about some points that tie. That says where to start in breaking the tie. A field is
+// one past its range for none, as counting zero bits leaves it, since optionals made a sphere's
+// ties slower. Other modules ask the methods.
+pub type Tie<d> { axis: Int, off: Int }
 
-  // If four of a sphere test's points make a rectangle, this is the other one. Otherwise it's 5.
-  off_rectangle: Int = 5,
+pub inline fn Tie.unexplained() -> Tie<d> { Tie { axis: d, off: sphere_points } }
+
+// The first axis on which they all have the same coordinate, if there's one.
+pub inline fn Tie.flat_axis(self) -> Int? {
+  if @axis == d { none } else { @axis }
 }
 
+// Whether the other four of a sphere test's points make a rectangle.
+pub inline fn Tie.is_off_rectangle(self, point: Int) -> Bool { point == @off }
+
 // What it says of the points is true. Raising the one that's off a rectangle changes nothing.
-pub spec fn describes<d, n>(tie: Tie, points: [[F64; d]; n]) -> Bool {
-  0 <= tie.flat_axis <= d
-    and (tie.flat_axis == d or is_flat(points, tie.flat_axis))
+pub spec fn describes<d, n>(tie: Tie<d>, points: [[F64; d]; n]) -> Bool {
+  (if tie.flat_axis() is some(axis) { is_flat(points, axis) } else { true })
     and (n != sphere_points
-      or not (0 <= tie.off_rectangle < 5)
-      or exact.raised(rows_of(points), tie.off_rectangle) == 0)
+      or not (0 <= tie.off < n)
+      or exact.raised(rows_of(points), tie.off) == 0)
 }
 
 pub spec fn is_flat<d, n>(points: [[F64; d]; n], axis: Int) -> Bool {
@@ -49,7 +54,7 @@ pub inline fn tie<d, n, m, W: Weight>(
   points: [[F64; d]; n],
   rough: Rough<d, n>,
   weights: [W; m],
-) -> Tie? {
+) -> Tie<d>? {
   claim if result is not none { m == 0 and rough.is_bounded() }
   claim if result is some(found) { describes(found, points) }
   claim if result is not none and rounding_makes_up_no_tie(points, rough) {
@@ -71,10 +76,13 @@ pub inline fn tie<d, n, m, W: Weight>(
 
   flat = flat_axis_of<d>(shared)
   prove is_first_flat_axis(points, flat)
-  proof if flat < d { flat_points_tie(points, flat) }
-  if flat < d { return Tie { flat_axis: flat } }
+  if flat is some(axis) {
+    proof flat_points_tie(points, axis)
+    return Tie { axis, off: sphere_points }
+  }
+
   if n == line_points {
-    return if are_products_equal(points) { Tie { flat_axis: d } } else { none }
+    return if are_products_equal(points) { Tie<d>.unexplained() } else { none }
   }
 
   (x, y) = (pattern(points, shared, 0), pattern(points, shared, 1))
@@ -96,7 +104,7 @@ pub inline fn tie<d, n, m, W: Weight>(
   }
 
   if not has_shape and not is_too_coarse_to_miss(points, rough.bound()) { return none }
-  Tie { flat_axis: d, off_rectangle: (shapes | box).trailing_zeros() / 3 }
+  Tie { axis: d, off: (shapes | box).trailing_zeros() / 3 }
 }
 
 // Whether the first point's coordinates are short, or the other four might make a rectangle.
@@ -107,7 +115,7 @@ inline fn looks_like_grid<d, n>(points: [[F64; d]; n]) -> Bool {
     or (n == sphere_points and lanes_where(k => (x[k] == x[(k + 1) & 3]) | (x[k] == x[k ^ 2])) != 0)
 }
 
-pub inline fn flat_axis<d, n>(points: [[F64; d]; n]) -> Int {
+pub inline fn flat_axis<d, n>(points: [[F64; d]; n]) -> Int? {
   claim is_first_flat_axis(points, result)
 
   flat_axis_of<d>(shared_with_first(points))
@@ -135,8 +143,9 @@ inline fn shared_along<d, n>(points: [[F64; d]; n], axis: Int) -> Int {
 }
 
 // Adding 1 to an axis's byte carries into its fifth bit just if all four are set.
-inline fn flat_axis_of<d>(shared: Int) -> Int {
-  (((shared + 0x01_01_01) & 0x10_10_10) | 1 << (8 * d)).trailing_zeros() >> 3
+inline fn flat_axis_of<d>(shared: Int) -> Int? {
+  axis = (((shared + 0x01_01_01) & 0x10_10_10) | 1 << (8 * d)).trailing_zeros() >> 3
+  if axis < d { axis } else { none }
 }
 
 inline fn lanes_where(test: fn(Int) -> Bool) -> Int {

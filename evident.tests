@@ -47,9 +47,9 @@ test "a grid's usual ties are evident, in any order" (seed: u64) {
   rng.shuffle(edit whole)
   expect is_evident(line) and is_evident(square) and is_evident(edges)
   expect is_evident(cube) and is_evident(face) and is_evident(whole)
-  expect tie(cube, Rough.of(cube, no_weights), no_weights) == Tie { flat_axis: 3, off_rectangle: 5 }
-  expect tie(face, Rough.of(face, no_weights), no_weights)?.off_rectangle
-    == face.find([1.1, 1.2, 1.3])
+  expect tie(cube, Rough.of(cube, no_weights), no_weights) == Tie<3>.unexplained()
+  of_face = tie(face, Rough.of(face, no_weights), no_weights) else panic("it's evident")
+  expect every i in 0..5 { of_face.is_off_rectangle(i) == (face[i] == [1.1, 1.2, 1.3]) }
 }
 
 // Consecutive Fibonacci numbers make an area of 1, which is the least that isn't a tie.

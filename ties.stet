@@ -59,22 +59,21 @@ pub fn are_distinct<n>(numbers: [Int; n]) -> Bool {
 pub inline fn break_tie<d, n, m, W: Weight>(
   points: [[F64; d]; n],
   numbers: [Int; n],
-  tie: Tie,
+  tie: Tie<d>,
   weights: [W; m],
 ) -> Sign fails NotFinite {
   proved require are_finite_with(points, weights),
     are_distinct(numbers),
     evident.describes(tie, points)
-  proved require m == 0 or tie == Tie { flat_axis: d }
+  proved require m == 0 or tie == Tie<d>.unexplained()
 
   claim succeeds and result != 0
   claim if succeeds and rounding.is_right() { is_broken_by(result, points, numbers, weights) }
 
-  sign = if n == d + round_surplus and tie.flat_axis == d {
-    // Raising the point that's off a rectangle does nothing, since the others are on a plane.
-    raised_term(points, lowest_except(numbers, tie.off_rectangle))
+  sign = if n == d + round_surplus and tie.flat_axis() is none {
+    raised_term(points, lowest_to_raise(numbers, tie))
   } else {
-    shifted_term(points, numbers, if tie.flat_axis == d { 0 } else { tie.flat_axis })
+    shifted_term(points, numbers, tie.flat_axis() else 0)
   }
 
   proof if rounding.is_right() and sign != 0 { quick_term_leads(points, numbers, tie, sign, m > 0) }
@@ -96,9 +95,10 @@ inline fn lower(a: (Int, Int), b: (Int, Int)) -> (Int, Int) {
   (min(a.0, b.0), if b.0 < a.0 { b.1 } else { a.1 })
 }
 
-inline fn lowest_except<n>(numbers: [Int; n], skipped: Int) -> Int {
+// Raising the point that's off a rectangle does nothing, since the others are on a plane.
+inline fn lowest_to_raise<d, n>(numbers: [Int; n], tie: Tie<d>) -> Int {
   claim result
-    == if n == sphere_points and lowest(numbers) == skipped {
+    == if n == sphere_points and tie.is_off_rectangle(lowest(numbers)) {
       second_lowest(numbers)
     } else {
       lowest(numbers)
@@ -107,7 +107,7 @@ inline fn lowest_except<n>(numbers: [Int; n], skipped: Int) -> Int {
   least = lowest(numbers)
   if n != sphere_points { return least }
   next = other(lowest(four_others(numbers, least)), least)
-  if least == skipped { next } else { least }
+  if tie.is_off_rectangle(least) { next } else { least }
 }
 
 inline fn four_others<n>(numbers: [Int; n], left_out: Int) -> [Int; 4] {

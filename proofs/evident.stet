@@ -2,8 +2,9 @@
 
 part of evident
 
-pub spec fn is_first_flat_axis<d, n>(points: [[F64; d]; n], axis: Int) -> Bool {
-  (axis == d or is_flat(points, axis)) and every earlier in 0..axis { not is_flat(points, earlier) }
+pub spec fn is_first_flat_axis<d, n>(points: [[F64; d]; n], axis: Int?) -> Bool {
+  (if axis is some(flat) { is_flat(points, flat) } else { true })
+    and every earlier in 0..(axis else d) { not is_flat(points, earlier) }
 }
 
 spec fn is_shared<d, n>(points: [[F64; d]; n], shared: Int) -> Bool {

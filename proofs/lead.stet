@@ -8,12 +8,12 @@ spec fn lead<d, n>(points: [[F64; d]; n], is_weighted: Bool) -> Int {
   opaque
 
   flat = evident.flat_axis(points)
-  if n == d + round_surplus and flat == d {
+  if n == d + round_surplus and flat is none {
     first_raise(rows_of(points), 0, raises_tried(points, is_weighted))
   } else if is_weighted {
     0
   } else {
-    shift_sign(rows_of(points), 0, 1, if flat == d { 0 } else { flat })
+    shift_sign(rows_of(points), 0, 1, flat else 0)
   }
 }
 
@@ -165,30 +165,25 @@ proof fn stand_ins_lead<d, n>(
 proof fn quick_term_leads<d, n>(
   points: [[F64; d]; n],
   numbers: [Int; n],
-  tie: Tie,
+  tie: Tie<d>,
   sign: Int,
   is_weighted: Bool,
 ) {
-  require not is_weighted or (n == d + round_surplus and tie.flat_axis == d)
+  require not is_weighted or (n == d + round_surplus and tie.flat_axis() is none)
   require are_finite(points), are_distinct(numbers), evident.describes(tie, points), sign != 0
   require sign
-    == if n == d + round_surplus and tie.flat_axis == d {
-      sign_of(exact.raised(rows_of(points), lowest_except(numbers, tie.off_rectangle)))
+    == if n == d + round_surplus and tie.flat_axis() is none {
+      sign_of(exact.raised(rows_of(points), lowest_to_raise(numbers, tie)))
     } else {
-      shift_sign(
-        rows_of(points),
-        lowest(numbers),
-        second_lowest(numbers),
-        if tie.flat_axis == d { 0 } else { tie.flat_axis },
-      )
+      shift_sign(rows_of(points), lowest(numbers), second_lowest(numbers), tie.flat_axis() else 0)
     }
 
   claim leading_sign(points, numbers, is_weighted) == sign
 
-  if n == d + round_surplus and tie.flat_axis == d {
-    raise_leads(points, numbers, lowest_except(numbers, tie.off_rectangle), is_weighted)
+  if n == d + round_surplus and tie.flat_axis() is none {
+    raise_leads(points, numbers, lowest_to_raise(numbers, tie), is_weighted)
   } else {
-    shift_leads(points, numbers, if tie.flat_axis == d { 0 } else { tie.flat_axis })
+    shift_leads(points, numbers, tie.flat_axis() else 0)
   }
 }
 
@@ -219,8 +214,7 @@ pub proof fn raise_leads<d, n>(
 
   sorting_keeps_repeat(points, numbers)
   first_raise_is(rows, 0, rank, raises_tried(sorted, is_weighted))
-  flat = evident.flat_axis(sorted)
-  if flat != d {
+  if evident.flat_axis(sorted) is some(flat) {
     evident.flat_rows(sorted, flat)
     exact.flat_is_zero(rows.with_item_at(rank, exact.lift(n)), flat, exact.whole(sorted[0][flat]))
   }
@@ -257,6 +251,6 @@ proof fn shift_leads<d, n>(points: [[F64; d]; n], numbers: [Int; n], axis: Int) 
   flat = evident.flat_axis(sorted)
   others_are_not_flat(sorted, axis)
   if evident.is_flat(points, axis) { sorting_keeps_flat(points, numbers, axis) }
-  prove flat == axis or (flat == d and n != d + round_surplus and axis == 0)
+  prove flat == axis or (flat is none and n != d + round_surplus and axis == 0)
   prove lead(sorted, false) == shift_sign(rows, 0, 1, axis)
 }

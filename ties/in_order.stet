@@ -87,12 +87,12 @@ fn first_nonzero_term<d, n, m, W: Weight>(points: [[F64; d]; n], weights: [W; m]
   claim if succeeds and lead_decides(points, m > 0) { result == lead(points, m > 0) }
 
   flat = evident.flat_axis(points)
-  if n == d + round_surplus and flat == d {
+  if n == d + round_surplus and flat is none {
     raised = first_raised_term(points, is_weighted: m > 0)
     if raised != 0 { return raised }
   }
 
-  spec axis = if flat == d { 0 } else { flat }
+  spec axis = flat else 0
   proof if lead_decides(points, m > 0) { others_are_not_flat(points, axis) }
   for at, term in if d == 2 { terms_2d[..] } else { terms_3d[..] } {
     invariant if lead_decides(points, m > 0) { at <= axis }
