@@ -11,9 +11,9 @@ import ./weighing { Weight }
 
 // How a call's answer follows from the exact one, which doesn't depend on the numbers. The code is
 // too large for the prover to look inside, so the rules in proved.stet rest on this.
-pub spec fn is_answer<d, n, m, W: Weight>(
+pub spec fn is_answer<d, n, m, numbered, W: Weight>(
   points: [[F64; d]; n],
-  numbers: [Int; n]?,
+  numbers: [Int; numbered]?,
   answer: Answer,
   weights: [W; m],
 ) -> Bool {
@@ -25,19 +25,21 @@ pub spec fn is_answer<d, n, m, W: Weight>(
   }
 }
 
-pub spec fn is_close_answer<d, n, m, W: Weight>(
+pub spec fn is_close_answer<d, n, m, numbered, W: Weight>(
   points: [[F64; d]; n],
-  numbers: [Int; n]?,
+  numbers: [Int; numbered]?,
   rough: Rough<d, n>,
   answer: Answer,
   weights: [W; m],
 ) -> Bool {
   require rough.is_of(points, weights)
 
-  if evident.tie(points, rough, weights) is not none {
+  if m == 0 and evident.tie(points, rough, weights) is not none {
     follows_from(Answer { sign: 0, stage: stages.stage_of_tie(points, weights) }, numbers, answer)
   } else {
-    stages.settle(points, rough, weights) returns settled and follows_from(settled, numbers, answer)
+    stages.settle(points, rough, weights) returns settled
+      and settled.stage != :tie_break
+      and follows_from(settled, numbers, answer)
   }
 }
 
@@ -84,23 +86,14 @@ pub spec fn is_right_answer<d, n, m, W: Weight>(
     and (not rounding.is_right_with<W>() or has_right_sign(points, numbers, answer.sign, weights))
 }
 
-// What `is_right_answer` says of the other tests.
+// The same for a nearer test, whose tie goes to the higher number whether or not rounding is right.
 pub spec fn is_nearer_answer<d, W: Weight>(
   points: [[F64; d]; 3],
   numbers: [Int; 2]?,
   answer: Answer,
   weights: [W; 2],
 ) -> Bool {
-  rough = Rough.of(points, weights)
-  is_from_stages = if rough.is_certain() {
-    answer == Answer { sign: rough.sign(), stage: :plain }
-  } else {
-    stages.settle(points, rough, weights) returns settled
-      and settled.stage != :tie_break
-      and follows_from(settled, numbers, answer)
-  }
-
-  is_from_stages
+  is_answer(points, numbers, answer, weights)
     and (answer.stage != :tie_break
       or (numbers is some(given) and answer.sign == sign_of(given[0] - given[1])))
     and (not rounding.is_right_for(points, weights) or is_exact(points, answer, weights))
