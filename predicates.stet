@@ -16,13 +16,13 @@
 
 pub module
 
-import ./answers { has_right_sign, is_answer, is_exact, is_nearer_answer, is_right_answer }
+import ./answers { is_nearer_answer, is_right_answer }
 import ./close_calls
 import ./determinant { no_weights }
 import ./numbers/rough { Rough }
 import ./rounding
 import ./stages { are_alike, are_finite, are_finite_with, is_first_bad }
-import ./weighing { without_signs }
+import ./weighing { Weight, without_signs }
 
 // The coordinates x and y.
 pub type Point2 = [F64; 2]
@@ -58,26 +58,11 @@ pub inline fn side_of_line(a: Point2, b: Point2, c: Point2, numbers: [Int; 3]? =
     fails NotFinite {
   claim succeeds == are_finite([a, b, c])
   claim if fails NotFinite { position } { is_first_bad([a, b, c], position, no_weights) }
-  claim if succeeds { is_answer([a, b, c], numbers, result, no_weights) }
-  claim if succeeds and rounding.is_right_for([a, b, c], no_weights) {
-    is_exact([a, b, c], result, no_weights)
-  }
-
-  claim if succeeds and rounding.is_right() {
-    has_right_sign([a, b, c], numbers, result.sign, no_weights)
-  }
-
+  claim if succeeds { is_right_answer([a, b, c], numbers, result, no_weights) }
   claim never panics except ["deep recursion"]
   claim terminates
 
-  // What's supposed of all points holds of these.
-  proof rounding.applies_to([a, b, c], no_weights)
-  rough = Rough.of([a, b, c], no_weights)
-  if rough.is_certain() {
-    plain(rough.sign())
-  } else {
-    close_calls.decide([a, b, c], numbers, rough, no_weights)
-  }
+  answer(() => [a, b, c], numbers, no_weights)
 }
 
 // Gives 1 if d is above the plane through a, b and c, -1 if it's below, and 0 if the four points
@@ -92,26 +77,11 @@ pub inline fn side_of_plane(
 ) -> Answer fails NotFinite {
   claim succeeds == are_finite([a, b, c, d])
   claim if fails NotFinite { position } { is_first_bad([a, b, c, d], position, no_weights) }
-  claim if succeeds { is_answer([a, b, c, d], numbers, result, no_weights) }
-  claim if succeeds and rounding.is_right_for([a, b, c, d], no_weights) {
-    is_exact([a, b, c, d], result, no_weights)
-  }
-
-  claim if succeeds and rounding.is_right() {
-    has_right_sign([a, b, c, d], numbers, result.sign, no_weights)
-  }
-
+  claim if succeeds { is_right_answer([a, b, c, d], numbers, result, no_weights) }
   claim never panics except ["deep recursion"]
   claim terminates
 
-  // What's supposed of all points holds of these.
-  proof rounding.applies_to([a, b, c, d], no_weights)
-  rough = Rough.of([a, b, c, d], no_weights)
-  if rough.is_certain() {
-    plain(rough.sign())
-  } else {
-    close_calls.decide([a, b, c, d], numbers, rough, no_weights)
-  }
+  answer(() => [a, b, c, d], numbers, no_weights)
 }
 
 // Gives 1 if d is inside the circle through a, b and c, -1 if it's outside, and 0 if the four
@@ -134,21 +104,7 @@ pub inline fn in_circle(
   claim never panics except ["deep recursion"]
   claim terminates
 
-  if weights is some(unequal) and not are_alike(unequal) {
-    proof rounding.applies_to(points, unequal)
-    rough = Rough.of([a, b, c, d], unequal)
-    if rough.is_certain() { return plain(rough.sign()) }
-    return close_calls.decide([a, b, c, d], numbers, rough, unequal)
-  }
-
-  // What's supposed of all points holds of these.
-  proof rounding.applies_to([a, b, c, d], no_weights)
-  rough = Rough.of([a, b, c, d], no_weights)
-  if rough.is_certain() {
-    plain(rough.sign())
-  } else {
-    close_calls.decide([a, b, c, d], numbers, rough, no_weights)
-  }
+  round_answer(() => [a, b, c, d], numbers, weights)
 }
 
 // Gives 1 if e is inside the sphere through a, b, c and d, -1 if it's outside, and 0 if the five
@@ -172,21 +128,7 @@ pub inline fn in_sphere(
   claim never panics except ["deep recursion"]
   claim terminates
 
-  if weights is some(unequal) and not are_alike(unequal) {
-    proof rounding.applies_to(points, unequal)
-    rough = Rough.of([a, b, c, d, e], unequal)
-    if rough.is_certain() { return plain(rough.sign()) }
-    return close_calls.decide([a, b, c, d, e], numbers, rough, unequal)
-  }
-
-  // What's supposed of all points holds of these.
-  proof rounding.applies_to([a, b, c, d, e], no_weights)
-  rough = Rough.of([a, b, c, d, e], no_weights)
-  if rough.is_certain() {
-    plain(rough.sign())
-  } else {
-    close_calls.decide([a, b, c, d, e], numbers, rough, no_weights)
-  }
+  round_answer(() => [a, b, c, d, e], numbers, weights)
 }
 
 // Gives 1 if a is nearer than b to the place q, -1 if b is, and 0 if neither is. That goes by q's
@@ -206,13 +148,7 @@ pub inline fn nearer_in_plane(
   claim never panics except ["deep recursion"]
   claim terminates
 
-  both = weights else [0.0; 2]
-  rough = Rough.of([a, b, q], both)
-  if rough.is_certain() {
-    plain(rough.sign())
-  } else {
-    close_calls.decide_nearer([a, b, q], numbers, rough, both)
-  }
+  nearer_answer(() => [a, b, q], numbers, weights else [0.0; 2])
 }
 
 // The same as `nearer_in_plane`, for points in space.
@@ -230,13 +166,7 @@ pub inline fn nearer_in_space(
   claim never panics except ["deep recursion"]
   claim terminates
 
-  both = weights else [0.0; 2]
-  rough = Rough.of([a, b, q], both)
-  if rough.is_certain() {
-    plain(rough.sign())
-  } else {
-    close_calls.decide_nearer([a, b, q], numbers, rough, both)
-  }
+  nearer_answer(() => [a, b, q], numbers, weights else [0.0; 2])
 }
 
 // The same as `in_circle`, where each point's weight is exactly its radius squared.
@@ -257,20 +187,7 @@ pub inline fn in_circle_with_radii(
   claim never panics except ["deep recursion"]
   claim terminates
 
-  unsigned = without_signs(radii)
-  if are_alike(unsigned) {
-    // Calling `in_circle` for this would make the code too large for the prover to look inside.
-    proof rounding.applies_to(points, no_weights)
-    rough = Rough.of([a, b, c, d], no_weights)
-    if rough.is_certain() { return plain(rough.sign()) }
-    return close_calls.decide([a, b, c, d], numbers, rough, no_weights)
-  }
-
-  // What's supposed of all points holds of these.
-  proof rounding.applies_to(points, unsigned)
-  rough = Rough.of([a, b, c, d], unsigned)
-  if rough.is_certain() { return plain(rough.sign()) }
-  close_calls.decide([a, b, c, d], numbers, rough, unsigned)
+  round_answer(() => [a, b, c, d], numbers, some(without_signs(radii)))
 }
 
 // The same as `in_sphere`, where each point's weight is exactly its radius squared.
@@ -292,19 +209,7 @@ pub inline fn in_sphere_with_radii(
   claim never panics except ["deep recursion"]
   claim terminates
 
-  unsigned = without_signs(radii)
-  if are_alike(unsigned) {
-    proof rounding.applies_to(points, no_weights)
-    rough = Rough.of([a, b, c, d, e], no_weights)
-    if rough.is_certain() { return plain(rough.sign()) }
-    return close_calls.decide([a, b, c, d, e], numbers, rough, no_weights)
-  }
-
-  // What's supposed of all points holds of these.
-  proof rounding.applies_to(points, unsigned)
-  rough = Rough.of([a, b, c, d, e], unsigned)
-  if rough.is_certain() { return plain(rough.sign()) }
-  close_calls.decide([a, b, c, d, e], numbers, rough, unsigned)
+  round_answer(() => [a, b, c, d, e], numbers, some(without_signs(radii)))
 }
 
 // The same as `nearer_in_plane`, where a's and b's weights are exactly their radii squared.
@@ -324,14 +229,7 @@ pub inline fn nearer_in_plane_with_radii(
   claim never panics except ["deep recursion"]
   claim terminates
 
-  unsigned = without_signs(radii)
-  rough = Rough.of([a, b, q], unsigned)
-  if rough.is_certain() { return plain(rough.sign()) }
-
-  // Equal radii have canceled so far, unless their sum overflowed. Asking any sooner would be a
-  // branch that's hard to predict.
-  if are_alike(unsigned) { return nearer_in_plane(a, b, q, numbers) }
-  close_calls.decide_nearer([a, b, q], numbers, rough, unsigned)
+  nearer_answer_with_radii(() => [a, b, q], numbers, radii)
 }
 
 // The same as `nearer_in_space`, where a's and b's weights are exactly their radii squared.
@@ -351,12 +249,76 @@ pub inline fn nearer_in_space_with_radii(
   claim never panics except ["deep recursion"]
   claim terminates
 
-  unsigned = without_signs(radii)
-  rough = Rough.of([a, b, q], unsigned)
-  if rough.is_certain() { return plain(rough.sign()) }
-  if are_alike(unsigned) { return nearer_in_space(a, b, q, numbers) }
-  close_calls.decide_nearer([a, b, q], numbers, rough, unsigned)
+  nearer_answer_with_radii(() => [a, b, q], numbers, radii)
 }
 
-// Each test builds its array of points anew for a close call, so that a clear one stores none.
-inline fn plain(sign: Sign) -> Answer { Answer { sign, stage: :plain } }
+// The functions below take the points as a closure, and so build their array anew for a close call.
+// Given the array itself, the compiler stores it for every clear call too, which is slower.
+
+// Equal weights cancel, so such a call is the very one that has none.
+inline fn round_answer<d, n, W: Weight>(
+  points: fn() -> [[F64; d]; n],
+  numbers: [Int; n]?,
+  weights: [W; n]?,
+) -> Answer fails NotFinite {
+  if weights is some(given) and not are_alike(given) {
+    answer(points, numbers, given)
+  } else {
+    answer(points, numbers, no_weights)
+  }
+}
+
+// The rough bound settles a clear call in the caller's own code, and only a close one leaves it.
+inline fn answer<d, n, m, W: Weight>(
+  points: fn() -> [[F64; d]; n],
+  numbers: [Int; n]?,
+  weights: [W; m],
+) -> Answer fails NotFinite {
+  // What's supposed of all points holds of these.
+  proof rounding.applies_to(points(), weights)
+  rough = Rough.of(points(), weights)
+  if rough.is_certain() { return plain(rough) }
+  close_calls.decide(points(), numbers, rough, weights)
+}
+
+// This has the steps of `answer` again, since a nearer test has fewer numbers than points.
+inline fn nearer_answer<d>(
+  points: fn() -> [[F64; d]; 3],
+  numbers: [Int; 2]?,
+  weights: [F64; 2],
+) -> Answer fails NotFinite {
+  rough = Rough.of(points(), weights)
+  if rough.is_certain() { return plain(rough) }
+  close_calls.decide_nearer(points(), numbers, rough, weights)
+}
+
+// So has this, for speed. Asking whether two radii are equal is a branch that's hard to predict, so
+// it waits for a close call. Until then they cancel anyway, unless their sum overflows.
+inline fn nearer_answer_with_radii<d>(
+  points: fn() -> [[F64; d]; 3],
+  numbers: [Int; 2]?,
+  radii: [F64; 2],
+) -> Answer fails NotFinite {
+  proof equal_radii_cancel(points(), radii)
+  unsigned = without_signs(radii)
+  rough = Rough.of(points(), unsigned)
+  if rough.is_certain() { return plain(rough) }
+  if are_alike(unsigned) { return nearer_answer(points, numbers, [0.0; 2]) }
+  close_calls.decide_nearer(points(), numbers, rough, unsigned)
+}
+
+proof fn equal_radii_cancel<d>(points: [[F64; d]; 3], radii: [F64; 2]) {
+  spec unsigned = without_signs(radii)
+  spec (with_radii, without) = (Rough.of(points, unsigned), Rough.of(points, [0.0; 2]))
+  claim if are_alike(unsigned) and with_radii.is_certain() { identical(with_radii, without) }
+
+  // The difference of their squares is zero, or a NaN that leaves nothing certain.
+  if are_alike(unsigned) {
+    (r, s) = (unsigned[1].float(), unsigned[0].float())
+    gap = (r - s) * (r + s)
+    prove gap.is_nan() or identical(gap, 0.0)
+    prove if gap.is_nan() { with_radii.value.is_nan() } by bits
+  }
+}
+
+inline fn plain<d, n>(rough: Rough<d, n>) -> Answer { Answer { sign: rough.sign(), stage: :plain } }
