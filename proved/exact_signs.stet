@@ -7,16 +7,12 @@ pub proof fn line_is_exact(a: Point2, b: Point2, c: Point2, k: [Int; 3]?) {
   require rounding.is_right(), are_finite([a, b, c])
 
   claim is_exact([a, b, c], side_of_line(a, b, c, k), no_weights)
-
-  rounding.applies_to([a, b, c], no_weights)
 }
 
 pub proof fn plane_is_exact(a: Point3, b: Point3, c: Point3, d: Point3, k: [Int; 4]?) {
   require rounding.is_right(), are_finite([a, b, c, d])
 
   claim is_exact([a, b, c, d], side_of_plane(a, b, c, d, k), no_weights)
-
-  rounding.applies_to([a, b, c, d], no_weights)
 }
 
 // The code drops equal weights, and these say that the sign is still the weighted determinant's.
@@ -33,7 +29,6 @@ pub proof fn circle_is_exact(
   claim is_exact([a, b, c, d], in_circle(a, b, c, d, k), no_weights)
   claim is_exact([a, b, c, d], in_circle(a, b, c, d, k, w), w)
 
-  rounding.applies_to([a, b, c, d], no_weights)
   rounding.applies_to([a, b, c, d], w)
   if are_alike(w) { exact.equal_weights_cancel([a, b, c, d], w, no_weights) }
 }
@@ -52,7 +47,6 @@ pub proof fn sphere_is_exact(
   claim is_exact([a, b, c, d, e], in_sphere(a, b, c, d, e, k), no_weights)
   claim is_exact([a, b, c, d, e], in_sphere(a, b, c, d, e, k, w), w)
 
-  rounding.applies_to([a, b, c, d, e], no_weights)
   rounding.applies_to([a, b, c, d, e], w)
   if are_alike(w) { exact.equal_weights_cancel([a, b, c, d, e], w, no_weights) }
 }
@@ -141,8 +135,6 @@ pub proof fn nearer_in_plane_goes_by_power(
   spec given = w else [0.0; 2]
   claim nearer_in_plane(a, b, q, k, w).sign
     == nearer_sign(exact.power(q, a, given[0]), exact.power(q, b, given[1]), k)
-
-  rounding.applies_to([a, b, q], given)
 }
 
 pub proof fn nearer_in_space_goes_by_power(
@@ -157,8 +149,6 @@ pub proof fn nearer_in_space_goes_by_power(
   spec given = w else [0.0; 2]
   claim nearer_in_space(a, b, q, k, w).sign
     == nearer_sign(exact.power(q, a, given[0]), exact.power(q, b, given[1]), k)
-
-  rounding.applies_to([a, b, q], given)
 }
 
 spec fn power_with_radius<d>(place: [F64; d], center: [F64; d], radius: F64) -> Int {

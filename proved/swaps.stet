@@ -154,6 +154,7 @@ pub proof fn nearer_in_plane_swaps(
   claim nearer_in_plane(b, a, q, none, v).sign == -nearer_in_plane(a, b, q, none, w).sign
   claim nearer_in_plane(b, a, q, [k[1], k[0]], v).sign == -nearer_in_plane(a, b, q, k, w).sign
 
+  // Each of the four calls goes by the same two powers.
   nearer_in_plane_goes_by_power(a, b, q, none, w)
   nearer_in_plane_goes_by_power(a, b, q, k, w)
   nearer_in_plane_goes_by_power(b, a, q, none, v)
@@ -175,6 +176,7 @@ pub proof fn nearer_in_space_swaps(
   claim nearer_in_space(b, a, q, none, v).sign == -nearer_in_space(a, b, q, none, w).sign
   claim nearer_in_space(b, a, q, [k[1], k[0]], v).sign == -nearer_in_space(a, b, q, k, w).sign
 
+  // Each of the four calls goes by the same two powers.
   nearer_in_space_goes_by_power(a, b, q, none, w)
   nearer_in_space_goes_by_power(a, b, q, k, w)
   nearer_in_space_goes_by_power(b, a, q, none, v)
@@ -195,6 +197,7 @@ pub proof fn nearer_in_plane_with_radii_swaps(
   claim nearer_in_plane_with_radii(b, a, q, [r[1], r[0]], [k[1], k[0]]).sign
     == -nearer_in_plane_with_radii(a, b, q, r, k).sign
 
+  // Each of the four calls goes by the same two powers.
   nearer_in_plane_with_radii_goes_by_power(a, b, q, none, r)
   nearer_in_plane_with_radii_goes_by_power(a, b, q, k, r)
   nearer_in_plane_with_radii_goes_by_power(b, a, q, none, [r[1], r[0]])
@@ -215,6 +218,7 @@ pub proof fn nearer_in_space_with_radii_swaps(
   claim nearer_in_space_with_radii(b, a, q, [r[1], r[0]], [k[1], k[0]]).sign
     == -nearer_in_space_with_radii(a, b, q, r, k).sign
 
+  // Each of the four calls goes by the same two powers.
   nearer_in_space_with_radii_goes_by_power(a, b, q, none, r)
   nearer_in_space_with_radii_goes_by_power(a, b, q, k, r)
   nearer_in_space_with_radii_goes_by_power(b, a, q, none, [r[1], r[0]])
