@@ -5,8 +5,8 @@
 // call has numbers, so no sign is zero. The points have to be at different places. With
 // weights, a point may be hidden, as soon as it's inserted or by a later one.
 //
-// Its side tests have numbers too, so some of its cells may be flat. To get the demo's kind of
-// mesh, drop each cell whose side test without numbers is 0.
+// Its side tests have numbers too, so some of its cells may be flat. To get the mesh that
+// README.md's safe way gives, drop each cell whose side test without numbers is 0.
 
 import predicates {
   Answer, in_circle, in_sphere, nearer_in_plane, nearer_in_space, side_of_line, side_of_plane,

@@ -1,5 +1,5 @@
 #!/bin/sh
-# Runs the examples, every kind of call and the nearest misses as JavaScript and as Wasm, which have
+# Runs known cases, every kind of call and the nearest misses as JavaScript and as Wasm, which have
 # to imitate a fused multiply-add. slow/javascript_and_wasm.sh runs all of the tests.
 set -e
 for target in js wasm; do

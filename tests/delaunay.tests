@@ -306,7 +306,7 @@ test "the benchmark's mesher adds two flat cells to a 3 by 3 grid's eight" {
   expect advised_cells(grid) == solid
 }
 
-test "used as advised, the benchmark's mesher gives the weighted example's two cells" {
+test "used as advised, the benchmark's mesher gives demo/weighted.stet's two cells" {
   points: [[F64; 2]] = [[0, 0], [4, 0], [0, 4], [1, 1], [4, 0], [5, 5]]
   expect advised_cells(points, [0.0, 1.0, 0.0, -7.0, 0.0, 2.0]) == [[0, 1, 2], [1, 2, 5]]
 }
